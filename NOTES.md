@@ -1,0 +1,22 @@
+# Notes
+
+## Open questions about the spec
+- **When is a conflict reported?** The spec doesn't say. Here the class that would inherit two
+  unrelated defaults is refused when it's defined, so that no call can meet a conflict later. An
+  interface may extend both sides, since a class can still settle it with a method of its own.
+- **Does "a class's own method" include one from a superclass?** Here it does, as in Java: a method
+  anywhere in the chain of superclasses beats every default.
+- **What is "one name"?** Here it's a name with a number of arguments, so `add/1` and `add/2` never
+  override or conflict with each other.
+
+## Rules that must always hold
+1. A call reaches the method that a plain search of the hierarchy would find, or is reported as not
+   understood if that search finds none. It never reaches a method that only shares its slot.
+2. A class's method beats an interface's default, and a default beats those of the interfaces that
+   it extends. Two unrelated defaults are reported as a conflict, and neither is picked.
+3. A type test says yes for exactly the type itself, its superclasses and their interfaces.
+4. Adding classes changes no answer for the classes that were already there, even in the middle of
+   a program, and even if slots are reassigned. A refused definition changes nothing.
+5. A call or a type test takes a fixed few reads, however large the hierarchy is.
+6. The tables stay far smaller than full ones, and the saving that the host sees is the real one.
+7. Bad bytecode is refused or ends in a fault. It never crashes the host.

@@ -1,0 +1,3 @@
+# dispatch
+
+A class-based bytecode machine with compact dispatch tables. SPEC.md describes it.
