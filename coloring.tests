@@ -1,0 +1,74 @@
+import random
+
+// A table beside a plain version, which has a Map from keys to entries for each row.
+type Pair { table: ColoredTable, plain: List<Map<u32, u32>> = [] }
+
+fn Pair.new(key_count: Size) -> Pair {
+  var table = ColoredTable.new()
+  for _ in 0..key_count { _ = table.add_key() }
+  Pair { table }
+}
+
+fn Pair.add(edit self, parent: u32?, keys: [u32]) {
+  var entries = List<u32>(), plain_row = Map<u32, u32>()
+  if parent is some(row) { plain_row = @plain[row] }
+  for key in keys {
+    entry = @table.add_entry(key)
+    entries.push(entry)
+    plain_row[key] = entry
+  }
+
+  row = @table.add_row()
+  @table.fill_row(row, parent, entries)
+  @plain.push(plain_row)
+}
+
+fn Pair.add_random(edit self, edit rng: random.Rng) {
+  parent = if @plain.size > 0 and rng.chance(0.7) { u32(rng.below(@plain.size)) } else { none }
+  keys = List.filled_by(rng.below(6), _ => u32(rng.below(@table.colors.size)))
+  @add(parent, Set.of(keys).keys())
+}
+
+fn Pair.expect_agreement(self) {
+  for key in 0..u32(@table.colors.size) {
+    var users = List<u32>()
+    for row in 0..u32(@plain.size) {
+      expect @table.find(row, key) == @plain[row].get(key)
+      if @plain[row].has(key) { users.push(row) }
+    }
+
+    expect @table.rows_with(key).sorted() == users
+    expect @table.usages[key].row_count == users.size
+  }
+
+  expect @table.slot_count == @table.rows.sum(row => row.size)
+}
+
+test "keys that no row uses together share a slot, and aren't mistaken for each other" {
+  var pair = Pair.new(3)
+  pair.add(none, [0])
+  pair.add(none, [1])
+  expect pair.table.colors == [0, 0, nothing] and pair.table.slot_count == 2
+  pair.expect_agreement()
+}
+
+test "when two keys of one color meet, the one in fewer rows moves" {
+  popular = each(u32(0), u32(1))
+  var pair = Pair.new(2)
+  pair.add(none, [0])
+  pair.add(none, [1])
+  for _ in 0..3 { pair.add(popular, []) }
+
+  pair.add(0, [1])
+  expect pair.table.colors[popular] == 0 and pair.table.colors[1 - popular] == 1
+  expect pair.table.reassignments == 1
+  pair.expect_agreement()
+}
+
+test "a table agrees with a Map for each row" (seed: u32) {
+  var rng = random.new(seed), pair = Pair.new(16)
+  for _ in 0..25 {
+    pair.add_random(edit rng)
+    pair.expect_agreement()
+  }
+}
