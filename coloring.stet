@@ -7,6 +7,9 @@
 // Marks an empty slot, a key with no color, and the end of a linked list.
 const nothing: u32 = 0xffff_ffff
 
+// A smaller table isn't worth recoloring unless the host asks.
+const min_slots_to_recolor = 1024
+
 // Keys, entries and rows are each numbered from 0, in the order that they were added.
 internal type ColoredTable {
   // These three are all that a lookup reads.
@@ -18,6 +21,7 @@ internal type ColoredTable {
   introductions: List<Introduction> = [],
   families: List<Family> = [],
   internal readonly slot_count: Int = 0,
+  next_recolor_at: Int = min_slots_to_recolor,
   // How many times a key that was in use has been given another color.
   internal readonly reassignments: Int = 0,
 }
@@ -98,6 +102,7 @@ internal fn ColoredTable.fill_row(edit self, row: u32, parent: u32?, entries: [u
   }
 
   @rows[row].shrink_to_fit()
+  if @slot_count >= @next_recolor_at { @recolor() }
 }
 
 fn ColoredTable.inherit(edit self, row: u32, parent: u32) {
@@ -191,4 +196,65 @@ fn ColoredTable.rows_with(self, key: u32) -> List<u32> {
   }
 
   found
+}
+
+// Colors all the keys afresh, now that it's known how widely each is used, and keeps the result if
+// it's smaller. This also happens whenever the table has grown by half, which spreads its cost.
+internal fn ColoredTable.recolor(edit self) {
+  plan = @plan_colors()
+  slot_count = plan.row_sizes.sum()
+  if slot_count < @slot_count {
+    for row, size in plan.row_sizes {
+      var slots = List.filled(size, nothing)
+      for entry in @rows[row] {
+        if entry != nothing { slots[plan.colors[@entry_keys[entry]]] = entry }
+      }
+
+      @rows[row] = slots
+    }
+
+    for key, color in plan.colors { @reassignments += Int(color != @colors[key]) }
+    @colors = plan.colors
+    @slot_count = slot_count
+  }
+
+  @next_recolor_at = max(min_slots_to_recolor, @slot_count + @slot_count / 2)
+}
+
+type Plan { colors: List<u32>, row_sizes: List<Int> }
+
+// Gives each key in turn, the most widely used first, the lowest color that all its rows have free.
+fn ColoredTable.plan_colors(self) -> Plan {
+  var colors = List.filled(@colors.size, nothing), row_sizes = List.filled(@rows.size, 0)
+  var taken = List.filled(@rows.size, List<u64>())  // Each row has a bit for each color.
+  var keys = List.filled_by(@colors.size, key => u32(key))
+  keys.retain(key => @usages[key].row_count > 0)
+  keys.sort_by_int(key => -Int(@usages[key].row_count))
+
+  for key in keys {
+    users = @rows_with(key)
+    color = lowest_free_color(taken, users)
+    colors[key] = u32(color)
+    for row in users {
+      taken[row].grow_to(color / 64 + 1, 0)
+      taken[row][color / 64] |= u64(1) << (color % 64)
+      row_sizes[row] = max(row_sizes[row], color + 1)
+    }
+  }
+
+  Plan { colors, row_sizes }
+}
+
+fn lowest_free_color(taken: [List<u64>], rows: [u32]) -> Int {
+  var word = 0
+  loop {
+    var bits: u64 = 0
+    for row in rows {
+      if word < taken[row].size { bits |= taken[row][word] }
+      if bits == u64.max_value() { break }
+    }
+
+    if bits != u64.max_value() { return word * 64 + (~bits).trailing_zeros() }
+    word += 1
+  }
 }

@@ -69,6 +69,31 @@ test "a table agrees with a Map for each row" (seed: u32) {
   var rng = random.new(seed), pair = Pair.new(16)
   for _ in 0..25 {
     pair.add_random(edit rng)
+    if rng.chance(0.2) {
+      before = pair.table.slot_count
+      pair.table.recolor()
+      expect pair.table.slot_count <= before
+    }
+
     pair.expect_agreement()
   }
+}
+
+test "recoloring gives the first slot to a key that turned out to be popular" {
+  var pair = Pair.new(4)
+  pair.add(none, [0, 1, 2, 3])
+  for _ in 0..10 { pair.add(none, [3]) }
+  expect pair.table.slot_count == 44
+
+  pair.table.recolor()
+  expect pair.table.slot_count == 14 and pair.table.colors == [1, 2, 3, 0]
+  pair.expect_agreement()
+}
+
+test "a growing table recolors itself, with more colors than fit in a word" {
+  var pair = Pair.new(200)
+  pair.add(none, List.filled_by(200, key => u32(key)))
+  for _ in 0..20 { pair.add(none, [198, 199]) }
+  expect pair.table.slot_count == 200 + 20 * 2
+  pair.expect_agreement()
 }
