@@ -64,12 +64,21 @@ fn next_number(count: Size) -> u32 {
   u32(count)
 }
 
-// Returns the row's entry for the key. The slot may hold an entry of another key of that color.
+// Returns what the row has in the key's slot, which may be no entry, or one for another key.
+internal inline fn ColoredTable.slot(self, row: u32, key: u32) -> u32 {
+  @rows[row].get(@colors[key]) else nothing
+}
+
+// Returns the row's entry for the key.
 internal inline fn ColoredTable.find(self, row: u32, key: u32) -> u32? {
   claim if result is some(entry) { @entry_keys.get(entry) == key }
 
-  entry = try @rows[row].get(@colors[key])
+  entry = @slot(row, key)
   if (try @entry_keys.get(entry)) == key { entry } else { none }
+}
+
+internal fn ColoredTable.entries(self, row: u32) -> List<u32> {
+  @rows[row].filter(entry => entry != nothing)
 }
 
 // Gives an empty row its parent's entries and then these, which replace any for the same keys.

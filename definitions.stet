@@ -1,0 +1,95 @@
+// Defining classes and interfaces. Every check comes before the first edit, so a refusal changes
+// nothing.
+
+part of dispatch
+
+pub data Class { extends: TypeId? = none, implements: List<TypeId> = [] }
+
+pub data Interface { extends: List<TypeId> = [] }
+
+// Why a definition was refused.
+pub type Refusal =
+  | already_defined(Text)
+  | not_defined(Text)
+  | not_a_class(Text)
+  | not_an_interface(Text)
+
+Refusal is Shown {
+  fn text(self) -> Text {
+    match self {
+      :already_defined(name) => "{name} is already defined"
+      :not_defined(name) => "{name} has to be defined before a type can inherit from it"
+      :not_a_class(name) => "{name} is an interface, where a class is needed"
+      :not_an_interface(name) => "{name} is a class, where an interface is needed"
+    }
+  }
+}
+
+// Defines an interface, whose parents have to be defined already.
+pub fn Machine.define_interface(edit self, name: Str, interface: Interface) -> TypeId
+    fails Refusal {
+  @check_is_new(name)
+  for parent in interface.extends { @check_is_interface(parent) }
+  ancestors = @new_interfaces(none, interface.extends)
+
+  id = @declare(name)
+  @types[id.index] = TypeInfo { kind: :interface }
+  @record_ancestry(id, none, ancestors)
+  id
+}
+
+// Defines a class, whose superclass and interfaces have to be defined already.
+pub fn Machine.define_class(edit self, name: Str, class: Class) -> TypeId fails Refusal {
+  @check_is_new(name)
+  if class.extends is some(parent) { @check_is_class(parent) }
+  for interface in class.implements { @check_is_interface(interface) }
+  interfaces = @new_interfaces(class.extends, class.implements)
+
+  id = @declare(name)
+  @types[id.index] = TypeInfo { kind: :class }
+  @record_ancestry(id, class.extends, interfaces)
+  id
+}
+
+fn Machine.check_is_new(self, name: Str) fails Refusal {
+  if @type_ids.get(name) is some(id) and @is_defined(id) { fail :already_defined(name) }
+}
+
+fn Machine.check_is_class(self, id: TypeId) fails Refusal {
+  match @types[id.index].kind {
+    :class => {}
+    :interface => fail :not_a_class(@type_name(id))
+    :undefined => fail :not_defined(@type_name(id))
+  }
+}
+
+fn Machine.check_is_interface(self, id: TypeId) fails Refusal {
+  match @types[id.index].kind {
+    :interface => {}
+    :class => fail :not_an_interface(@type_name(id))
+    :undefined => fail :not_defined(@type_name(id))
+  }
+}
+
+// Returns the listed interfaces and all that they extend, apart from those that the parent has.
+fn Machine.new_interfaces(self, parent: TypeId?, listed: [TypeId]) -> List<TypeId> {
+  var found = Set<TypeId>()
+  for interface in listed {
+    for ancestor in @ancestors(interface) {
+      if not (parent is some(class) and @is_subtype(class, ancestor)) { found.add(ancestor) }
+    }
+  }
+
+  found.keys()
+}
+
+// Includes the type itself.
+fn Machine.ancestors(self, id: TypeId) -> List<TypeId> {
+  @ancestry.entries(id.index).map(index => TypeId { index })
+}
+
+fn Machine.record_ancestry(edit self, id: TypeId, parent: TypeId?, interfaces: [TypeId]) {
+  var entries = interfaces.map(interface => interface.index)
+  entries.push(id.index)
+  @ancestry.fill_row(id.index, parent?.index, entries)
+}

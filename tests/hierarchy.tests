@@ -1,0 +1,86 @@
+import dispatch { Class, Interface, Machine, TypeId }
+import random
+import ./model { Model }
+
+test "a type test follows superclasses, interfaces and what they extend" {
+  var machine = Machine.new()
+  shape = machine.define_interface("Shape", Interface {})
+  polygon = machine.define_interface("Polygon", Interface { extends: [shape] })
+  rectangle = machine.define_class("Rectangle", Class { implements: [polygon, polygon] })
+  square = machine.define_class("Square", Class { extends: rectangle, implements: [shape] })
+  circle = machine.define_class("Circle", Class { implements: [shape] })
+
+  expect [square, rectangle, polygon, shape].all(each_type => machine.is_subtype(square, each_type))
+  expect not machine.is_subtype(rectangle, square) and not machine.is_subtype(circle, polygon)
+  expect machine.is_subtype(polygon, shape) and not machine.is_subtype(shape, polygon)
+}
+
+test "a type keeps the id that it was declared with" {
+  var machine = Machine.new()
+  later = machine.declare("Later")
+  expect machine.type_name(later) == "Later"
+  expect not machine.is_defined(later) and not machine.is_subtype(later, later)
+  expect machine.define_class("Later", Class {}) == later
+  expect machine.is_defined(later) and machine.is_subtype(later, later)
+}
+
+test "a definition is refused unless its name is new and its parents are of the right kind" {
+  var machine = Machine.new()
+  class = machine.define_class("C", Class {})
+  interface = machine.define_interface("I", Interface {})
+  itself = machine.declare("X")
+
+  expect machine.define_class("I", Class {}) fails :already_defined("I")
+  expect machine.define_interface("C", Interface {}) fails :already_defined("C")
+  expect machine.define_class("X", Class { extends: itself }) fails :not_defined("X")
+  expect machine.define_interface("X", Interface { extends: [itself] }) fails :not_defined("X")
+  expect machine.define_class("X", Class { extends: interface }) fails :not_a_class("I")
+  expect machine.define_class("X", Class { implements: [class] }) fails :not_an_interface("C")
+  expect machine.define_interface("X", Interface { extends: [class] }) fails :not_an_interface("C")
+  expect not machine.is_defined(itself)
+}
+
+// A machine and a model that are given the same random definitions.
+type World {
+  rng: random.Rng,
+  machine: Machine = Machine.new(),
+  model: Model = Model.new(),
+  classes: List<TypeId> = [],
+  interfaces: List<TypeId> = [],
+}
+
+fn World.some_interfaces(edit self) -> List<TypeId> {
+  @rng.sample(@interfaces, min(@rng.below(4), @interfaces.size))
+}
+
+fn World.add_interface(edit self, name: Str) {
+  interface = Interface { extends: @some_interfaces() }
+  id = @machine.define_interface(name, interface)
+  @model.add_interface(id, interface)
+  @interfaces.push(id)
+}
+
+fn World.add_class(edit self, name: Str) {
+  extends = if @rng.chance(0.7) { @rng.choice(@classes) } else { none }
+  class = Class { extends, implements: @some_interfaces() }
+  id = @machine.define_class(name, class)
+  @model.add_class(id, class)
+  @classes.push(id)
+}
+
+fn World.expect_agreement(self) {
+  types = @classes + @interfaces
+  for id in types {
+    for other in types {
+      expect @machine.is_subtype(id, other) == @model.is_subtype(id, other)
+    }
+  }
+}
+
+test "after each definition, every answer is the one that a plain search finds" (seed: u32) {
+  var world = World { rng: random.new(seed) }
+  for n in 0..24 {
+    if world.rng.chance(0.35) { world.add_interface("I{n}") } else { world.add_class("C{n}") }
+    world.expect_agreement()
+  }
+}
