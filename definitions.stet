@@ -3,7 +3,13 @@
 
 part of dispatch
 
-pub data Class { extends: TypeId? = none, implements: List<TypeId> = [] }
+pub data Method { selector: Selector }
+
+pub data Class {
+  extends: TypeId? = none,
+  implements: List<TypeId> = [],
+  methods: List<Method> = [],
+}
 
 pub data Interface { extends: List<TypeId> = [] }
 
@@ -13,6 +19,7 @@ pub type Refusal =
   | not_defined(Text)
   | not_a_class(Text)
   | not_an_interface(Text)
+  | duplicate_method(Text)
 
 Refusal is Shown {
   fn text(self) -> Text {
@@ -21,6 +28,7 @@ Refusal is Shown {
       :not_defined(name) => "{name} has to be defined before a type can inherit from it"
       :not_a_class(name) => "{name} is an interface, where a class is needed"
       :not_an_interface(name) => "{name} is a class, where an interface is needed"
+      :duplicate_method(name) => "there are two methods for {name}"
     }
   }
 }
@@ -44,10 +52,13 @@ pub fn Machine.define_class(edit self, name: Str, class: Class) -> TypeId fails 
   if class.extends is some(parent) { @check_is_class(parent) }
   for interface in class.implements { @check_is_interface(interface) }
   interfaces = @new_interfaces(class.extends, class.implements)
+  own = @selectors_of(class.methods)
 
   id = @declare(name)
   @types[id.index] = TypeInfo { kind: :class }
   @record_ancestry(id, class.extends, interfaces)
+  entries = own.keys().map(selector => @add_method(id, selector))
+  @method_table.fill_row(id.index, class.extends?.index, entries)
   id
 }
 
@@ -71,6 +82,17 @@ fn Machine.check_is_interface(self, id: TypeId) fails Refusal {
   }
 }
 
+fn Machine.selectors_of(self, methods: [Method]) -> Set<Selector> fails Refusal {
+  var selectors = Set<Selector>()
+  for method in methods {
+    if not selectors.add(method.selector) {
+      fail :duplicate_method(@selector_name(method.selector))
+    }
+  }
+
+  selectors
+}
+
 // Returns the listed interfaces and all that they extend, apart from those that the parent has.
 fn Machine.new_interfaces(self, parent: TypeId?, listed: [TypeId]) -> List<TypeId> {
   var found = Set<TypeId>()
@@ -92,4 +114,10 @@ fn Machine.record_ancestry(edit self, id: TypeId, parent: TypeId?, interfaces: [
   var entries = interfaces.map(interface => interface.index)
   entries.push(id.index)
   @ancestry.fill_row(id.index, parent?.index, entries)
+}
+
+// Returns the method's entry, which is also its position in `methods`.
+fn Machine.add_method(edit self, owner: TypeId, selector: Selector) -> u32 {
+  @methods.push(MethodInfo { owner, selector })
+  @method_table.add_entry(selector.index)
 }

@@ -12,16 +12,28 @@ pub type TypeId { index: u32 }
 
 TypeId is Equal
 
+// Stands for a method's name and its number of arguments. Use it only with the machine that it came
+// from.
+pub type Selector { index: u32 }
+
+Selector is Equal
+
 // Holds classes and interfaces. More can be added at any time, but none is changed or removed.
 pub type Machine {
   type_ids: Map<Text, TypeId> = Map(),
   types: List<TypeInfo> = [],
+  selector_ids: Map<Signature, Selector> = Map(),
+  methods: List<MethodInfo> = [],
+  // The rows are types, the keys are selectors, and the entries are positions in `methods`.
+  method_table: ColoredTable = ColoredTable.new(),
   // A type's index is its row, its key and its one entry. Its row has itself and all its ancestors.
   ancestry: ColoredTable = ColoredTable.new(),
 }
 
 type TypeInfo { kind: Kind = :undefined }
 type Kind = undefined | interface | class
+type Signature { name: Text, arity: u16 }
+type MethodInfo { owner: TypeId, selector: Selector }
 
 pub fn Machine.new() -> Machine { Machine {} }
 
@@ -33,9 +45,27 @@ pub fn Machine.declare(edit self, name: Str) -> TypeId {
   id = TypeId { index: @ancestry.add_key() }
   _ = @ancestry.add_entry(id.index)
   _ = @ancestry.add_row()
+  _ = @method_table.add_row()
   @types.push(TypeInfo {})
   @type_ids[name] = id
   id
+}
+
+// Returns the selector for a name and a number of arguments, which is the same each time. The
+// receiver doesn't count as an argument.
+pub fn Machine.selector(edit self, name: Str, arity: u16 = 0) -> Selector {
+  signature = Signature { name, arity }
+  if @selector_ids.get(signature) is some(known) { return known }
+
+  selector = Selector { index: @method_table.add_key() }
+  @selector_ids[signature] = selector
+  selector
+}
+
+// Returns the name and the number of arguments, as in "add/2".
+pub fn Machine.selector_name(self, selector: Selector) -> Text {
+  signature = @selector_ids.key_at(selector.index)
+  "{signature.name}/{signature.arity}"
 }
 
 pub fn Machine.type_name(self, id: TypeId) -> Str { @type_ids.key_at(id.index) }
@@ -46,4 +76,10 @@ pub fn Machine.is_defined(self, id: TypeId) -> Bool { @types[id.index].kind != :
 // isn't defined yet.
 pub inline fn Machine.is_subtype(self, id: TypeId, ancestor: TypeId) -> Bool {
   @ancestry.slot(id.index, ancestor.index) == ancestor.index
+}
+
+// Returns the type whose method a call on an object of this class would run, or none if the class
+// doesn't understand the selector.
+pub inline fn Machine.method_owner(self, class: TypeId, selector: Selector) -> TypeId? {
+  @methods[try @method_table.find(class.index, selector.index)].owner
 }

@@ -1,4 +1,4 @@
-import dispatch { Class, Interface, Machine, TypeId }
+import dispatch { Class, Interface, Machine, Method, Selector, TypeId }
 import random
 import ./model { Model }
 
@@ -40,6 +40,27 @@ test "a definition is refused unless its name is new and its parents are of the 
   expect not machine.is_defined(itself)
 }
 
+fn stub(selector: Selector) -> Method { Method { selector } }
+
+test "a class inherits methods, and can override them" {
+  var machine = Machine.new()
+  (eat, speak) = (machine.selector("eat"), machine.selector("speak"))
+  animal = machine.define_class("Animal", Class { methods: [stub(eat), stub(speak)] })
+  dog = machine.define_class("Dog", Class { extends: animal, methods: [stub(speak)] })
+
+  expect machine.method_owner(dog, eat) == animal and machine.method_owner(dog, speak) == dog
+  expect machine.method_owner(animal, speak) == animal
+  expect machine.method_owner(dog, machine.selector("eat", 0)) == animal
+  expect machine.method_owner(dog, machine.selector("eat", 1)) is none
+}
+
+test "a class can't have two methods for one selector" {
+  var machine = Machine.new()
+  eat = machine.selector("eat", 2)
+  class = Class { methods: [stub(eat), stub(eat)] }
+  expect machine.define_class("Animal", class) fails :duplicate_method("eat/2")
+}
+
 // A machine and a model that are given the same random definitions.
 type World {
   rng: random.Rng,
@@ -47,6 +68,17 @@ type World {
   model: Model = Model.new(),
   classes: List<TypeId> = [],
   interfaces: List<TypeId> = [],
+  selectors: List<Selector> = [],
+}
+
+fn World.new(seed: u32) -> World {
+  var world = World { rng: random.new(seed) }
+  for n in 0..12 { world.selectors.push(world.machine.selector("m{n}")) }
+  world
+}
+
+fn World.some_methods(edit self) -> List<Method> {
+  @rng.sample(@selectors, @rng.below(4)).map(stub)
 }
 
 fn World.some_interfaces(edit self) -> List<TypeId> {
@@ -62,7 +94,7 @@ fn World.add_interface(edit self, name: Str) {
 
 fn World.add_class(edit self, name: Str) {
   extends = if @rng.chance(0.7) { @rng.choice(@classes) } else { none }
-  class = Class { extends, implements: @some_interfaces() }
+  class = Class { extends, implements: @some_interfaces(), methods: @some_methods() }
   id = @machine.define_class(name, class)
   @model.add_class(id, class)
   @classes.push(id)
@@ -75,10 +107,16 @@ fn World.expect_agreement(self) {
       expect @machine.is_subtype(id, other) == @model.is_subtype(id, other)
     }
   }
+
+  for class in @classes {
+    for selector in @selectors {
+      expect @machine.method_owner(class, selector) == @model.search(class, selector)
+    }
+  }
 }
 
 test "after each definition, every answer is the one that a plain search finds" (seed: u32) {
-  var world = World { rng: random.new(seed) }
+  var world = World.new(seed)
   for n in 0..24 {
     if world.rng.chance(0.35) { world.add_interface("I{n}") } else { world.add_class("C{n}") }
     world.expect_agreement()

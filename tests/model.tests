@@ -1,6 +1,6 @@
 // A plain version of the machine, written from the spec. It keeps the definitions as they were
 // given, and searches them to answer each question.
-import dispatch { Class, Interface, TypeId }
+import dispatch { Class, Interface, Selector, TypeId }
 
 pub type Model { classes: Map<TypeId, Class> = Map(), interfaces: Map<TypeId, Interface> = Map() }
 
@@ -21,4 +21,11 @@ pub fn Model.is_subtype(self, id: TypeId, ancestor: TypeId) -> Bool {
 
   interface = @interfaces.get(id) else return false
   id == ancestor or interface.extends.any(parent => @is_subtype(parent, ancestor))
+}
+
+// Returns the nearest class, from this one up, that has a method for the selector.
+pub fn Model.search(self, id: TypeId, selector: Selector) -> TypeId? {
+  class = @classes[id]
+  if class.methods.any(method => method.selector == selector) { return id }
+  @search(try class.extends, selector)
 }
