@@ -11,7 +11,7 @@ pub data Class {
   methods: List<Method> = [],
 }
 
-pub data Interface { extends: List<TypeId> = [] }
+pub data Interface { extends: List<TypeId> = [], defaults: List<Method> = [] }
 
 // Why a definition was refused.
 pub type Refusal =
@@ -20,6 +20,7 @@ pub type Refusal =
   | not_a_class(Text)
   | not_an_interface(Text)
   | duplicate_method(Text)
+  | conflict(Conflict)
 
 Refusal is Shown {
   fn text(self) -> Text {
@@ -29,6 +30,8 @@ Refusal is Shown {
       :not_a_class(name) => "{name} is an interface, where a class is needed"
       :not_an_interface(name) => "{name} is a class, where an interface is needed"
       :duplicate_method(name) => "there are two methods for {name}"
+      :conflict(both) =>
+        "{both.first} and {both.second} have unrelated defaults for {both.selector}"
     }
   }
 }
@@ -39,9 +42,11 @@ pub fn Machine.define_interface(edit self, name: Str, interface: Interface) -> T
   @check_is_new(name)
   for parent in interface.extends { @check_is_interface(parent) }
   ancestors = @new_interfaces(none, interface.extends)
+  own = @selectors_of(interface.defaults)
 
   id = @declare(name)
-  @types[id.index] = TypeInfo { kind: :interface }
+  defaults = own.keys().map(selector => @add_method(id, selector))
+  @types[id.index] = TypeInfo { kind: :interface, defaults }
   @record_ancestry(id, none, ancestors)
   id
 }
@@ -53,12 +58,13 @@ pub fn Machine.define_class(edit self, name: Str, class: Class) -> TypeId fails 
   for interface in class.implements { @check_is_interface(interface) }
   interfaces = @new_interfaces(class.extends, class.implements)
   own = @selectors_of(class.methods)
+  defaults = @choose_defaults(class.extends, interfaces, own)
 
   id = @declare(name)
   @types[id.index] = TypeInfo { kind: :class }
   @record_ancestry(id, class.extends, interfaces)
   entries = own.keys().map(selector => @add_method(id, selector))
-  @method_table.fill_row(id.index, class.extends?.index, entries)
+  @method_table.fill_row(id.index, class.extends?.index, entries + defaults.values())
   id
 }
 

@@ -2,7 +2,7 @@
 
 pub module
 
-part definitions
+part definitions, defaults
 
 import ./coloring { ColoredTable }
 
@@ -30,7 +30,7 @@ pub type Machine {
   ancestry: ColoredTable = ColoredTable.new(),
 }
 
-type TypeInfo { kind: Kind = :undefined }
+type TypeInfo { kind: Kind = :undefined, defaults: List<u32> = [] }
 type Kind = undefined | interface | class
 type Signature { name: Text, arity: u16 }
 type MethodInfo { owner: TypeId, selector: Selector }

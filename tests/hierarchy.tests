@@ -1,6 +1,6 @@
-import dispatch { Class, Interface, Machine, Method, Selector, TypeId }
+import dispatch { Class, Interface, Machine, Method, Refusal, Selector, TypeId }
 import random
-import ./model { Model }
+import ./model { Model, stub }
 
 test "a type test follows superclasses, interfaces and what they extend" {
   var machine = Machine.new()
@@ -40,8 +40,6 @@ test "a definition is refused unless its name is new and its parents are of the 
   expect not machine.is_defined(itself)
 }
 
-fn stub(selector: Selector) -> Method { Method { selector } }
-
 test "a class inherits methods, and can override them" {
   var machine = Machine.new()
   (eat, speak) = (machine.selector("eat"), machine.selector("speak"))
@@ -54,11 +52,13 @@ test "a class inherits methods, and can override them" {
   expect machine.method_owner(dog, machine.selector("eat", 1)) is none
 }
 
-test "a class can't have two methods for one selector" {
+test "a type can't have two methods for one selector" {
   var machine = Machine.new()
   eat = machine.selector("eat", 2)
   class = Class { methods: [stub(eat), stub(eat)] }
   expect machine.define_class("Animal", class) fails :duplicate_method("eat/2")
+  interface = Interface { defaults: class.methods }
+  expect machine.define_interface("Eater", interface) fails :duplicate_method("eat/2")
 }
 
 // A machine and a model that are given the same random definitions.
@@ -86,7 +86,7 @@ fn World.some_interfaces(edit self) -> List<TypeId> {
 }
 
 fn World.add_interface(edit self, name: Str) {
-  interface = Interface { extends: @some_interfaces() }
+  interface = Interface { extends: @some_interfaces(), defaults: @some_methods() }
   id = @machine.define_interface(name, interface)
   @model.add_interface(id, interface)
   @interfaces.push(id)
@@ -95,9 +95,26 @@ fn World.add_interface(edit self, name: Str) {
 fn World.add_class(edit self, name: Str) {
   extends = if @rng.chance(0.7) { @rng.choice(@classes) } else { none }
   class = Class { extends, implements: @some_interfaces(), methods: @some_methods() }
-  id = @machine.define_class(name, class)
+  id = @machine.declare(name)
+  _ = @machine.define_class(name, class) catch refusal {
+    expect @is_justified(refusal, class, id) and not @machine.is_defined(id)
+    return
+  }
+
   @model.add_class(id, class)
   @classes.push(id)
+}
+
+fn World.is_justified(self, refusal: Refusal, class: Class, id: TypeId) -> Bool {
+  @selectors.any(selector => {
+    name = @machine.selector_name(selector)
+    owners = @model.search(class, id, selector).map(owner => Text(@machine.type_name(owner)))
+    refusal is :conflict(conflict)
+      and conflict.selector == name
+      and conflict.first != conflict.second
+      and owners.has(conflict.first)
+      and owners.has(conflict.second)
+  })
 }
 
 fn World.expect_agreement(self) {
@@ -110,7 +127,7 @@ fn World.expect_agreement(self) {
 
   for class in @classes {
     for selector in @selectors {
-      expect @machine.method_owner(class, selector) == @model.search(class, selector)
+      expect @machine.method_owner(class, selector) == @model.method_owner(class, selector)
     }
   }
 }

@@ -1,6 +1,6 @@
 // A plain version of the machine, written from the spec. It keeps the definitions as they were
 // given, and searches them to answer each question.
-import dispatch { Class, Interface, Selector, TypeId }
+import dispatch { Class, Interface, Method, Selector, TypeId }
 
 pub type Model { classes: Map<TypeId, Class> = Map(), interfaces: Map<TypeId, Interface> = Map() }
 
@@ -23,9 +23,38 @@ pub fn Model.is_subtype(self, id: TypeId, ancestor: TypeId) -> Bool {
   id == ancestor or interface.extends.any(parent => @is_subtype(parent, ancestor))
 }
 
-// Returns the nearest class, from this one up, that has a method for the selector.
-pub fn Model.search(self, id: TypeId, selector: Selector) -> TypeId? {
-  class = @classes[id]
-  if class.methods.any(method => method.selector == selector) { return id }
-  @search(try class.extends, selector)
+// Returns the types whose methods could answer a call. Two or more are a conflict.
+pub fn Model.search(self, class: Class, id: TypeId, selector: Selector) -> List<TypeId> {
+  if @search_classes(class, id, selector) is some(owner) { return [owner] }
+
+  offers = @interfaces.keys().filter(interface => {
+    @implements(class, interface) and has_method(@interfaces[interface].defaults, selector)
+  })
+
+  offers.filter(offer => not offers.any(other => other != offer and @is_subtype(other, offer)))
 }
+
+// Returns the nearest class, from this one up, that has a method for the selector.
+fn Model.search_classes(self, class: Class, id: TypeId, selector: Selector) -> TypeId? {
+  if has_method(class.methods, selector) { return id }
+  parent = try class.extends
+  @search_classes(@classes[parent], parent, selector)
+}
+
+fn Model.implements(self, class: Class, interface: TypeId) -> Bool {
+  class.implements.any(listed => @is_subtype(listed, interface))
+    or (class.extends is some(parent) and @is_subtype(parent, interface))
+}
+
+pub fn Model.method_owner(self, id: TypeId, selector: Selector) -> TypeId? {
+  owners = @search(@classes[id], id, selector)
+  expect owners.size <= 1
+  owners.first()
+}
+
+fn has_method(methods: [Method], selector: Selector) -> Bool {
+  methods.any(method => method.selector == selector)
+}
+
+// A method for tests that don't run it.
+pub fn stub(selector: Selector) -> Method { Method { selector } }
