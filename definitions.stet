@@ -9,9 +9,19 @@ pub data Class {
   extends: TypeId? = none,
   implements: List<TypeId> = [],
   methods: List<Method> = [],
+  // An abstract class has no objects of its own, so it may lack methods that its interfaces
+  // require.
+  is_abstract: Bool = false,
 }
 
-pub data Interface { extends: List<TypeId> = [], defaults: List<Method> = [] }
+pub data Interface {
+  extends: List<TypeId> = [],
+  // A class has to have a method for each of these, though it may be inherited or a default.
+  requires: List<Selector> = [],
+  defaults: List<Method> = [],
+}
+
+pub data MissingMethod { selector: Text, interface: Text }
 
 // Why a definition was refused.
 pub type Refusal =
@@ -21,6 +31,7 @@ pub type Refusal =
   | not_an_interface(Text)
   | duplicate_method(Text)
   | conflict(Conflict)
+  | missing_method(MissingMethod)
 
 Refusal is Shown {
   fn text(self) -> Text {
@@ -32,6 +43,7 @@ Refusal is Shown {
       :duplicate_method(name) => "there are two methods for {name}"
       :conflict(both) =>
         "{both.first} and {both.second} have unrelated defaults for {both.selector}"
+      :missing_method(missing) => "{missing.interface} requires a method for {missing.selector}"
     }
   }
 }
@@ -46,7 +58,7 @@ pub fn Machine.define_interface(edit self, name: Str, interface: Interface) -> T
 
   id = @declare(name)
   defaults = own.keys().map(selector => @add_method(id, selector))
-  @types[id.index] = TypeInfo { kind: :interface, defaults }
+  @types[id.index] = TypeInfo { kind: :interface, required: interface.requires, defaults }
   @record_ancestry(id, none, ancestors)
   id
 }
@@ -59,9 +71,16 @@ pub fn Machine.define_class(edit self, name: Str, class: Class) -> TypeId fails 
   interfaces = @new_interfaces(class.extends, class.implements)
   own = @selectors_of(class.methods)
   defaults = @choose_defaults(class.extends, interfaces, own)
+  if not class.is_abstract {
+    @check_is_complete(
+      class.extends,
+      interfaces,
+      selector => own.has(selector) or defaults.has(selector),
+    )
+  }
 
   id = @declare(name)
-  @types[id.index] = TypeInfo { kind: :class }
+  @types[id.index] = TypeInfo { kind: if class.is_abstract { :abstract_class } else { :class } }
   @record_ancestry(id, class.extends, interfaces)
   entries = own.keys().map(selector => @add_method(id, selector))
   @method_table.fill_row(id.index, class.extends?.index, entries + defaults.values())
@@ -74,7 +93,7 @@ fn Machine.check_is_new(self, name: Str) fails Refusal {
 
 fn Machine.check_is_class(self, id: TypeId) fails Refusal {
   match @types[id.index].kind {
-    :class => {}
+    :class | :abstract_class => {}
     :interface => fail :not_a_class(@type_name(id))
     :undefined => fail :not_defined(@type_name(id))
   }
@@ -83,8 +102,30 @@ fn Machine.check_is_class(self, id: TypeId) fails Refusal {
 fn Machine.check_is_interface(self, id: TypeId) fails Refusal {
   match @types[id.index].kind {
     :interface => {}
-    :class => fail :not_an_interface(@type_name(id))
+    :class | :abstract_class => fail :not_an_interface(@type_name(id))
     :undefined => fail :not_defined(@type_name(id))
+  }
+}
+
+// Checks that a new class inherits or `adds` every method that its interfaces require.
+fn Machine.check_is_complete(
+  self,
+  parent: TypeId?,
+  interfaces: [TypeId],
+  adds: fn(Selector) -> Bool,
+) fails Refusal {
+  var unchecked = copy interfaces
+  if parent is some(class) and @types[class.index].kind == :abstract_class {
+    unchecked.append(@ancestors(class))
+  }
+
+  for interface in unchecked.sorted_by(id => id.index) {
+    for required in @types[interface.index].required {
+      if not adds(required) and @inherited_method(parent, required) is none {
+        selector = @selector_name(required)
+        fail :missing_method(MissingMethod { selector, interface: @type_name(interface) })
+      }
+    }
   }
 }
 

@@ -30,8 +30,8 @@ pub type Machine {
   ancestry: ColoredTable = ColoredTable.new(),
 }
 
-type TypeInfo { kind: Kind = :undefined, defaults: List<u32> = [] }
-type Kind = undefined | interface | class
+type TypeInfo { kind: Kind = :undefined, required: List<Selector> = [], defaults: List<u32> = [] }
+type Kind = undefined | interface | abstract_class | class
 type Signature { name: Text, arity: u16 }
 type MethodInfo { owner: TypeId, selector: Selector }
 

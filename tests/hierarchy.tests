@@ -1,4 +1,6 @@
-import dispatch { Class, Interface, Machine, Method, Refusal, Selector, TypeId }
+import dispatch {
+  Class, Conflict, Interface, Machine, Method, MissingMethod, Refusal, Selector, TypeId,
+}
 import random
 import ./model { Model, stub }
 
@@ -61,6 +63,21 @@ test "a type can't have two methods for one selector" {
   expect machine.define_interface("Eater", interface) fails :duplicate_method("eat/2")
 }
 
+test "only an abstract class may lack a method that an interface requires" {
+  var machine = Machine.new()
+  area = machine.selector("area")
+  shape = machine.define_interface("Shape", Interface { requires: [area] })
+  base = machine.define_class("Base", Class { implements: [shape], is_abstract: true })
+
+  incomplete = each(Class { implements: [shape] }, Class { extends: base })
+  expect machine.define_class("Blob", incomplete) fails :missing_method(MissingMethod {
+    selector: "area/0",
+    interface: "Shape",
+  })
+
+  expect machine.define_class("Blob", Class { ..incomplete, methods: [stub(area)] }) succeeds
+}
+
 // A machine and a model that are given the same random definitions.
 type World {
   rng: random.Rng,
@@ -86,7 +103,8 @@ fn World.some_interfaces(edit self) -> List<TypeId> {
 }
 
 fn World.add_interface(edit self, name: Str) {
-  interface = Interface { extends: @some_interfaces(), defaults: @some_methods() }
+  requires = @rng.sample(@selectors, Int(@rng.chance(0.3)))
+  interface = Interface { extends: @some_interfaces(), requires, defaults: @some_methods() }
   id = @machine.define_interface(name, interface)
   @model.add_interface(id, interface)
   @interfaces.push(id)
@@ -94,7 +112,13 @@ fn World.add_interface(edit self, name: Str) {
 
 fn World.add_class(edit self, name: Str) {
   extends = if @rng.chance(0.7) { @rng.choice(@classes) } else { none }
-  class = Class { extends, implements: @some_interfaces(), methods: @some_methods() }
+  class = Class {
+    extends,
+    implements: @some_interfaces(),
+    methods: @some_methods(),
+    is_abstract: @rng.chance(0.3),
+  }
+
   id = @machine.declare(name)
   _ = @machine.define_class(name, class) catch refusal {
     expect @is_justified(refusal, class, id) and not @machine.is_defined(id)
@@ -109,11 +133,14 @@ fn World.is_justified(self, refusal: Refusal, class: Class, id: TypeId) -> Bool 
   @selectors.any(selector => {
     name = @machine.selector_name(selector)
     owners = @model.search(class, id, selector).map(owner => Text(@machine.type_name(owner)))
-    refusal is :conflict(conflict)
-      and conflict.selector == name
-      and conflict.first != conflict.second
-      and owners.has(conflict.first)
-      and owners.has(conflict.second)
+    requirers = @model.requirers(class, selector).map(owner => Text(@machine.type_name(owner)))
+    match refusal {
+      :conflict(Conflict { selector: named, first, second }) =>
+        named == name and first != second and owners.has(first) and owners.has(second)
+      :missing_method(MissingMethod { selector: named, interface }) =>
+        named == name and requirers.has(interface) and owners.is_empty() and not class.is_abstract
+      else => false
+    }
   })
 }
 

@@ -46,9 +46,17 @@ fn Model.implements(self, class: Class, interface: TypeId) -> Bool {
     or (class.extends is some(parent) and @is_subtype(parent, interface))
 }
 
+// Returns the class's interfaces that require the selector.
+pub fn Model.requirers(self, class: Class, selector: Selector) -> List<TypeId> {
+  @interfaces.keys().filter(id => @implements(class, id) and @interfaces[id].requires.has(selector))
+}
+
 pub fn Model.method_owner(self, id: TypeId, selector: Selector) -> TypeId? {
   owners = @search(@classes[id], id, selector)
   expect owners.size <= 1
+  expect owners.size == 1
+    or @classes[id].is_abstract
+    or @requirers(@classes[id], selector).is_empty()
   owners.first()
 }
 
