@@ -3,11 +3,13 @@
 
 part of dispatch
 
-pub data Method { selector: Selector }
+pub data Method { selector: Selector, code: List<Op> }
 
 pub data Class {
   extends: TypeId? = none,
   implements: List<TypeId> = [],
+  // How many fields it adds to those of its superclass.
+  field_count: u32 = 0,
   methods: List<Method> = [],
   // An abstract class has no objects of its own, so it may lack methods that its interfaces
   // require.
@@ -32,6 +34,7 @@ pub type Refusal =
   | duplicate_method(Text)
   | conflict(Conflict)
   | missing_method(MissingMethod)
+  | bad_code(BadCode)
 
 Refusal is Shown {
   fn text(self) -> Text {
@@ -44,6 +47,7 @@ Refusal is Shown {
       :conflict(both) =>
         "{both.first} and {both.second} have unrelated defaults for {both.selector}"
       :missing_method(missing) => "{missing.interface} requires a method for {missing.selector}"
+      :bad_code(bad) => "in {bad.selector} at {bad.at}, {bad.problem.description}"
     }
   }
 }
@@ -55,6 +59,7 @@ pub fn Machine.define_interface(edit self, name: Str, interface: Interface) -> T
   for parent in interface.extends { @check_is_interface(parent) }
   ancestors = @new_interfaces(none, interface.extends)
   own = @selectors_of(interface.defaults)
+  for method in interface.defaults { _ = @verify(method, Scope {}) }
 
   id = @declare(name)
   defaults = own.keys().map(selector => @add_method(id, selector))
@@ -79,8 +84,18 @@ pub fn Machine.define_class(edit self, name: Str, class: Class) -> TypeId fails 
     )
   }
 
+  inherited_fields = if class.extends is some(parent) {
+    @types[parent.index].field_count
+  } else {
+    0
+  }
+
+  scope = Scope { parent: class.extends, field_count: inherited_fields + class.field_count }
+  for method in class.methods { _ = @verify(method, scope) }
+
   id = @declare(name)
-  @types[id.index] = TypeInfo { kind: if class.is_abstract { :abstract_class } else { :class } }
+  kind: Kind = if class.is_abstract { :abstract_class } else { :class }
+  @types[id.index] = TypeInfo { kind, field_count: scope.field_count }
   @record_ancestry(id, class.extends, interfaces)
   entries = own.keys().map(selector => @add_method(id, selector))
   @method_table.fill_row(id.index, class.extends?.index, entries + defaults.values())

@@ -2,7 +2,7 @@
 
 pub module
 
-part definitions, defaults
+part definitions, defaults, bytecode
 
 import ./coloring { ColoredTable }
 
@@ -30,7 +30,13 @@ pub type Machine {
   ancestry: ColoredTable = ColoredTable.new(),
 }
 
-type TypeInfo { kind: Kind = :undefined, required: List<Selector> = [], defaults: List<u32> = [] }
+type TypeInfo {
+  kind: Kind = :undefined,
+  field_count: Int = 0,
+  required: List<Selector> = [],
+  defaults: List<u32> = [],
+}
+
 type Kind = undefined | interface | abstract_class | class
 type Signature { name: Text, arity: u16 }
 type MethodInfo { owner: TypeId, selector: Selector }
@@ -67,6 +73,8 @@ pub fn Machine.selector_name(self, selector: Selector) -> Text {
   signature = @selector_ids.key_at(selector.index)
   "{signature.name}/{signature.arity}"
 }
+
+fn Machine.arity(self, selector: Selector) -> Int { @selector_ids.key_at(selector.index).arity }
 
 pub fn Machine.type_name(self, id: TypeId) -> Str { @type_ids.key_at(id.index) }
 

@@ -65,4 +65,4 @@ fn has_method(methods: [Method], selector: Selector) -> Bool {
 }
 
 // A method for tests that don't run it.
-pub fn stub(selector: Selector) -> Method { Method { selector } }
+pub fn stub(selector: Selector) -> Method { Method { selector, code: [:nil, :return] } }

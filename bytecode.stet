@@ -1,0 +1,120 @@
+// The instructions that a host writes, and the check that each method passes before it's accepted.
+
+part of dispatch
+
+// An instruction for a stack machine. An operation's left operand is pushed first.
+pub type Op =
+  | nil
+  | int(Int)
+  // Pushes the object that the method was called on.
+  | receiver
+  // Locals are numbered from 0. The arguments come first, and the rest start as nil.
+  | load(u16)
+  | store(u16)
+  // A method can reach only its receiver's fields. The superclass's are numbered first.
+  | get_field(u32)
+  | set_field(u32)
+  | duplicate
+  | drop
+  // These take two ints. Division rounds toward 0, and a result that doesn't fit is a fault.
+  | add
+  | subtract
+  | multiply
+  | divide
+  | remainder
+  // The comparisons push 1 or 0. `less` takes two ints, and an object is equal only to itself.
+  | less
+  | equal
+  // Marks a place to jump to, with any number that the method has no other label for.
+  | label(Int)
+  | jump(Int)
+  // These pop an int, and take any but 0 as true.
+  | jump_if(Int)
+  | jump_unless(Int)
+  // Pushes a new object of the class, whose fields are nil.
+  | new(TypeId)
+  // Pops a value, and pushes 1 if it's an object of that class or interface, or else 0.
+  | is_a(TypeId)
+  // Pops a receiver and the arguments that were pushed after it, and pushes the method's result.
+  | call(Selector)
+  // Pops only the arguments, and runs the superclass's method on this method's receiver.
+  | call_super(Selector)
+  // Pops the method's result.
+  | return
+
+// `at` is a position in the method's code.
+pub data BadCode { selector: Text, at: Int, problem: CodeProblem }
+
+pub table CodeProblem | description: Str {
+  stack_underflow     | "the stack has too few values"
+  stack_mismatch      | "two paths arrive with stacks of different depths"
+  missing_return      | "the code runs past its end"
+  unknown_label       | "there's no such label"
+  duplicate_label     | "the label is already in use"
+  no_such_field       | "there's no such field"
+  no_super_method     | "there's no such method in a superclass"
+}
+
+// What a method's code can refer to in the type that has it.
+type Scope { parent: TypeId? = none, field_count: Int = 0 }
+
+// Returns the depth of the stack before each instruction, or none for one that no path reaches.
+fn Machine.verify(self, method: Method, scope: Scope) -> List<Int?> fails Refusal {
+  code = method.code
+  var labels = Map<Int, Int>()
+  for at, op in code {
+    if op is :label(label) and labels.put(label, at) is not none {
+      fail @bad_code(method, at, :duplicate_label)
+    }
+  }
+
+  var depths = List<Int?>.filled(code.size, none), arrivals: List<(Int, Int)> = [(0, 0)]
+  while arrivals.pop() is some((at, depth)) {
+    op = code.get(at) else fail @bad_code(method, at, :missing_return)
+    if depths[at] is some(known) {
+      if known != depth { fail @bad_code(method, at, :stack_mismatch) }
+      continue
+    }
+
+    depths[at] = depth
+    (popped, pushed) = @stack_effect(op)
+    if popped > depth { fail @bad_code(method, at, :stack_underflow) }
+    if @scope_problem(op, scope) is some(problem) { fail @bad_code(method, at, problem) }
+
+    depth_after = depth - popped + pushed
+    if op is :jump(label) | :jump_if(label) | :jump_unless(label) {
+      target = labels.get(label) else fail @bad_code(method, at, :unknown_label)
+      arrivals.push((target, depth_after))
+    }
+
+    if not (op is :jump(_) | :return) { arrivals.push((at + 1, depth_after)) }
+  }
+
+  depths
+}
+
+// Returns how many values an instruction pops, and how many it then pushes.
+fn Machine.stack_effect(self, op: Op) -> (Int, Int) {
+  match op {
+    :label(_) | :jump(_) => (0, 0)
+    :nil | :int(_) | :receiver | :load(_) | :get_field(_) | :new(_) => (0, 1)
+    :store(_) | :set_field(_) | :drop | :jump_if(_) | :jump_unless(_) | :return => (1, 0)
+    :is_a(_) => (1, 1)
+    :duplicate => (1, 2)
+    :add | :subtract | :multiply | :divide | :remainder | :less | :equal => (2, 1)
+    :call(selector) => (@arity(selector) + 1, 1)
+    :call_super(selector) => (@arity(selector), 1)
+  }
+}
+
+fn Machine.scope_problem(self, op: Op, scope: Scope) -> CodeProblem? {
+  match op {
+    :get_field(field) | :set_field(field) if field >= scope.field_count => :no_such_field
+    :call_super(selector) if @inherited_method(scope.parent, selector) is none => :no_super_method
+    else => none
+  }
+}
+
+fn Machine.bad_code(self, method: Method, at: Int, problem: CodeProblem) -> Refusal {
+  :bad_code(BadCode { selector: @selector_name(method.selector), at, problem })
+}
