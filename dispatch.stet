@@ -2,7 +2,7 @@
 
 pub module
 
-part definitions, defaults, bytecode
+part definitions, defaults, bytecode, objects, faults
 
 import ./coloring { ColoredTable }
 

@@ -1,0 +1,76 @@
+// Values, and the memory that holds a program's objects.
+
+part of dispatch
+
+pub type Value = nil | int(Int) | object(Object)
+
+// Refers to an object in one Program. It carries its class, so a call doesn't read the object.
+pub type Object { pub readonly class: TypeId, address: u32 }
+
+Object is Equal
+
+// Both are counted in values, of 16 bytes each, and memory is only taken as it's needed.
+pub data Limits {
+  // A call takes one for its receiver, and one for each local and each operand on its stack.
+  max_stack: u32 = 1 << 20,
+  // An object takes one more than it has fields.
+  max_heap: u32 = u32.max_value(),
+}
+
+// Owns the objects that its code and its host create, until it's dropped. Always use it with the
+// same machine, which can gain classes in between.
+pub type Program {
+  limits: Limits,
+  // An object is a reference to itself, followed by its fields.
+  heap: List<Value> = [],
+}
+
+pub fn Program.new(limits: Limits = Limits {}) -> Program { Program { limits } }
+
+// Creates an object, given all its fields with the superclass's first.
+pub fn Program.new_object(edit self, machine: Machine, class: TypeId, fields: [Value] = []) -> Value
+    fails Fault {
+  info = machine.types[class.index]
+  if info.kind != :class { fail Fault { problem: machine.cannot_create(class) } }
+  @check_values(fields, info.field_count)
+
+  object = allocate(edit @heap, class, fields.size, @limits)
+    else fail Fault { problem: :heap_limit }
+  first = Int(object.address) + 1
+  @heap[first..].copy_from(fields)
+  :object(object)
+}
+
+// Returns none if the value isn't one of this program's objects.
+pub fn Program.fields(self, machine: Machine, value: Value) -> [Value]? {
+  from self
+
+  :object(object) = value else return none
+  if not @owns(value) { return none }
+  first = Int(object.address) + 1
+  @heap[first..first + machine.types[object.class.index].field_count]
+}
+
+inline fn allocate(
+  edit heap: List<Value>,
+  class: TypeId,
+  field_count: Int,
+  limits: Limits,
+) -> Object? {
+  if field_count >= Int(limits.max_heap) - heap.size { return none }
+
+  object = Object { class, address: u32(heap.size) }
+  heap.push(:object(object))
+  heap.grow_by(field_count, :nil)
+  object
+}
+
+// The interpreter trusts every object's address, so each value from the host is checked here.
+fn Program.check_values(self, values: [Value], expected: Int) fails Fault {
+  if values.size != expected { fail Fault { problem: :wrong_count(expected) } }
+  if not values.all(value => @owns(value)) { fail Fault { problem: :foreign_object } }
+}
+
+fn Program.owns(self, value: Value) -> Bool {
+  if value is :object(object) { @heap.get(object.address) == value } else { true }
+}

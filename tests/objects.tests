@@ -1,0 +1,61 @@
+import dispatch { Class, Fault, Interface, Limits, Machine, Program, Value }
+
+test "an object has its superclass's fields and then its own, and is equal only to itself" {
+  var machine = Machine.new(), program = Program.new()
+  empty = machine.define_class("Empty", Class {})
+  base = machine.define_class("Base", Class { field_count: 1 })
+  pair = machine.define_class("Pair", Class { extends: base, field_count: 1 })
+
+  first = program.new_object(machine, empty)
+  expect program.new_object(machine, empty) != first
+  value = program.new_object(machine, pair, [first, :int(7)])
+  expect value is :object(object) and object.class == pair
+  expect program.fields(machine, value) is some(fields) and fields == [first, Value.int(7)]
+  expect program.fields(machine, :int(0)) is none
+  expect program.new_object(machine, pair, [:nil]) fails Fault {
+    problem: :wrong_count(2),
+    place: none,
+  }
+}
+
+test "only a class that's defined and isn't abstract has objects" {
+  var machine = Machine.new(), program = Program.new()
+  later = machine.declare("Later")
+  interface = machine.define_interface("I", Interface {})
+  base = machine.define_class("Base", Class { is_abstract: true })
+  expect program.new_object(machine, later) fails Fault {
+    problem: :not_defined("Later"),
+    place: none,
+  }
+
+  expect program.new_object(machine, interface) fails Fault {
+    problem: :abstract_type("I"),
+    place: none,
+  }
+
+  expect program.new_object(machine, base) fails Fault {
+    problem: :abstract_type("Base"),
+    place: none,
+  }
+}
+
+test "the heap holds exactly as much as its limit says" {
+  var machine = Machine.new(), program = Program.new(Limits { max_heap: 4 })
+  cell = machine.define_class("Cell", Class { field_count: 1 })
+  for _ in 0..2 { _ = program.new_object(machine, cell, [:nil]) }
+  empty = machine.define_class("Empty", Class {})
+  expect program.new_object(machine, empty) fails Fault { problem: :heap_limit, place: none }
+}
+
+test "a program doesn't accept a reference that leads to none of its objects" {
+  var machine = Machine.new(), program = Program.new(), other = Program.new()
+  empty = machine.define_class("Empty", Class {})
+  cell = machine.define_class("Cell", Class { field_count: 1 })
+  _ = program.new_object(machine, empty)
+  foreign = other.new_object(machine, cell, [:nil])
+  expect program.fields(machine, foreign) is none
+  expect program.new_object(machine, cell, [foreign]) fails Fault {
+    problem: :foreign_object,
+    place: none,
+  }
+}
