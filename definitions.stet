@@ -58,11 +58,11 @@ pub fn Machine.define_interface(edit self, name: Str, interface: Interface) -> T
   @check_is_new(name)
   for parent in interface.extends { @check_is_interface(parent) }
   ancestors = @new_interfaces(none, interface.extends)
-  own = @selectors_of(interface.defaults)
-  for method in interface.defaults { _ = @verify(method, Scope {}) }
+  _ = @selectors_of(interface.defaults)
+  depths = interface.defaults.map(method => @verify(method, Scope {}))
 
   id = @declare(name)
-  defaults = own.keys().map(selector => @add_method(id, selector))
+  defaults = @add_methods(id, interface.defaults, Scope {}, depths)
   @types[id.index] = TypeInfo { kind: :interface, required: interface.requires, defaults }
   @record_ancestry(id, none, ancestors)
   id
@@ -91,13 +91,13 @@ pub fn Machine.define_class(edit self, name: Str, class: Class) -> TypeId fails 
   }
 
   scope = Scope { parent: class.extends, field_count: inherited_fields + class.field_count }
-  for method in class.methods { _ = @verify(method, scope) }
+  depths = class.methods.map(method => @verify(method, scope))
 
   id = @declare(name)
   kind: Kind = if class.is_abstract { :abstract_class } else { :class }
   @types[id.index] = TypeInfo { kind, field_count: scope.field_count }
   @record_ancestry(id, class.extends, interfaces)
-  entries = own.keys().map(selector => @add_method(id, selector))
+  entries = @add_methods(id, class.methods, scope, depths)
   @method_table.fill_row(id.index, class.extends?.index, entries + defaults.values())
   id
 }
@@ -178,8 +178,12 @@ fn Machine.record_ancestry(edit self, id: TypeId, parent: TypeId?, interfaces: [
   @ancestry.fill_row(id.index, parent?.index, entries)
 }
 
-// Returns the method's entry, which is also its position in `methods`.
-fn Machine.add_method(edit self, owner: TypeId, selector: Selector) -> u32 {
-  @methods.push(MethodInfo { owner, selector })
-  @method_table.add_entry(selector.index)
+fn Machine.add_methods(
+  edit self,
+  owner: TypeId,
+  methods: [Method],
+  scope: Scope,
+  depths: [List<Int?>],
+) -> List<u32> {
+  List.filled_by(methods.size, i => @add_method(owner, methods[i], scope, depths[i]))
 }

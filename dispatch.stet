@@ -2,7 +2,7 @@
 
 pub module
 
-part definitions, defaults, bytecode, objects, faults
+part definitions, defaults, bytecode, translation, objects, interpreter, faults
 
 import ./coloring { ColoredTable }
 
@@ -24,6 +24,9 @@ pub type Machine {
   types: List<TypeInfo> = [],
   selector_ids: Map<Signature, Selector> = Map(),
   methods: List<MethodInfo> = [],
+  // The methods' instructions, in the same order, and the position of the Op that each came from.
+  code: List<Instruction> = [],
+  origins: List<u32> = [],
   // The rows are types, the keys are selectors, and the entries are positions in `methods`.
   method_table: ColoredTable = ColoredTable.new(),
   // A type's index is its row, its key and its one entry. Its row has itself and all its ancestors.
@@ -39,7 +42,7 @@ type TypeInfo {
 
 type Kind = undefined | interface | abstract_class | class
 type Signature { name: Text, arity: u16 }
-type MethodInfo { owner: TypeId, selector: Selector }
+type MethodInfo { owner: TypeId, selector: Selector, address: u32, frame_size: u32 }
 
 pub fn Machine.new() -> Machine { Machine {} }
 

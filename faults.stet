@@ -2,16 +2,26 @@
 
 part of dispatch
 
+import hint
+
 // `place` is none if the fault was in the host's own request.
 pub data Fault { problem: Problem, place: Place? = none }
 
 // `at` is a position in the code of the method that `owner` has for `selector`.
 pub data Place { owner: Text, selector: Text, at: Int }
 
+// `receiver` is a class's name, "nil" or "an int".
+pub data NotUnderstood { receiver: Text, selector: Text }
+
 pub type Problem =
+  | not_understood(NotUnderstood)
+  | not_an_int
+  | overflow
+  | division_by_zero
   | not_defined(Text)
   // It's an interface or an abstract class.
   | abstract_type(Text)
+  | stack_limit
   | heap_limit
   // The host should have passed this many values.
   | wrong_count(Int)
@@ -27,8 +37,13 @@ Fault is Shown {
 
 fn describe(problem: Problem) -> Text {
   match problem {
+    :not_understood(call) => "{call.receiver} doesn't understand {call.selector}"
+    :not_an_int => "an operand isn't an int"
+    :overflow => "the result doesn't fit in 64 bits"
+    :division_by_zero => "the divisor is 0"
     :not_defined(name) => "{name} isn't defined"
     :abstract_type(name) => "{name} is abstract, so it can't have objects of its own"
+    :stack_limit => "the calls in progress would exceed max_stack"
     :heap_limit => "the program's objects would exceed max_heap"
     :wrong_count(expected) => "expected {expected.with_noun("value", "values")}"
     :foreign_object => "the object belongs to another program"
@@ -38,4 +53,23 @@ fn describe(problem: Problem) -> Text {
 fn Machine.cannot_create(self, class: TypeId) -> Problem {
   name = @type_name(class)
   if @is_defined(class) { :abstract_type(name) } else { :not_defined(name) }
+}
+
+fn Machine.not_understood(self, receiver: Value, selector: Selector) -> Problem {
+  name = match receiver {
+    :nil => "nil"
+    :int(_) => "an int"
+    :object(object) => @type_name(object.class)
+  }
+
+  :not_understood(NotUnderstood { receiver: name, selector: @selector_name(selector) })
+}
+
+// Returns a fault in the instruction at that address.
+fn Machine.fault(self, address: Int, take problem: Problem) -> Fault {
+  hint.no_inline()
+
+  method = @methods[@methods.partition_point(method => method.address <= address) - 1]
+  (owner, selector) = (@type_name(method.owner), @selector_name(method.selector))
+  Fault { problem, place: Place { owner, selector, at: @origins[address] } }
 }

@@ -1,0 +1,125 @@
+import dispatch {
+  Class, Fault, Interface, Limits, Machine, Method, Op, Place, Problem, Program, Value,
+}
+
+// Adds a class Main with one field, whose method `run` has this code, and calls that.
+fn run_in(edit machine: Machine, code: [Op], limits: Limits = Limits {}) -> Value {
+  selector = machine.selector("run")
+  main =
+    machine.define_class("Main", Class { field_count: 1, methods: [Method { selector, code }] })
+  var program = Program.new(limits)
+  receiver = program.new_object(machine, main, [:int(40)])
+  program.call(machine, receiver, selector)
+}
+
+fn result_of(code: [Op]) -> Value {
+  var machine = Machine.new()
+  run_in(edit machine, code + [Op.return])
+}
+
+fn problem_of(code: [Op]) -> Problem? {
+  _ = result_of(code) catch Fault(fault) { return fault.problem }
+  none
+}
+
+test result_of {
+  [:int(7), :int(2), :subtract, :int(3), :multiply, :int(1), :add] => :int(16)
+  [:int(-7), :int(2), :divide]                  => :int(-3)
+  [:int(-7), :int(2), :remainder]               => :int(-1)
+  [:int(Int.min_value()), :int(-1), :remainder] => :int(0)
+  [:int(2), :duplicate, :less]                  => :int(0)
+  [:int(1), :int(2), :less, :nil, :drop]        => :int(1)
+  [:nil, :int(0), :equal]                       => :int(0)
+  [:receiver, :receiver, :equal]                => :int(1)
+  [:load(65_535)]                               => :nil
+  [:get_field(0), :int(2), :add, :set_field(0), :get_field(0)] => :int(42)
+  [:int(1), :store(0), :load(0), :int(2), :store(0), :load(0), :subtract] => :int(-1)
+  [:int(5), :int(-1), :jump_if(0), :drop, :int(6), :label(0)] => :int(5)
+  [:int(5), :int(-1), :jump_unless(0), :drop, :int(6), :label(0)] => :int(6)
+}
+
+test problem_of {
+  [:int(Int.max_value()), :int(1), :add]                          => :overflow
+  [:int(Int.min_value()), :int(1), :subtract]                     => :overflow
+  [:int(Int.min_value()), :int(-1), each(Op.multiply, Op.divide)] => :overflow
+  [:int(1), :int(0), each(Op.divide, Op.remainder)]               => :division_by_zero
+  [:int(1), :nil, each(Op.add, Op.subtract, Op.multiply, Op.divide, Op.remainder, Op.less)] => :not_an_int
+  [:nil, each(Op.jump_if(0), Op.jump_unless(0)), :label(0), :nil] => :not_an_int
+}
+
+test "a default calls back into the class, and an override calls its superclass" {
+  var machine = Machine.new()
+  (minus, twice) = (machine.selector("minus", 2), machine.selector("twice"))
+  doubling = Method {
+    selector: twice,
+    code: [:receiver, :int(9), :int(4), :call(minus), :int(2), :multiply, :return],
+  }
+
+  interface = machine.define_interface("Doubling", Interface { defaults: [doubling] })
+  plain = Method { selector: minus, code: [:load(0), :load(1), :subtract, :return] }
+  base = machine.define_class("Base", Class { implements: [interface], methods: [plain] })
+  swapped = Method { selector: minus, code: [:load(1), :load(0), :call_super(minus), :return] }
+  derived = machine.define_class("Derived", Class { extends: base, methods: [swapped] })
+
+  (code, expected): (List<Op>, Int) = each(
+    ([:new(base), :call(twice), :return], 10),
+    ([:new(derived), :call(twice), :return], -10),
+    ([:new(derived), :is_a(interface), :return], 1),
+    ([:new(base), :is_a(derived), :return], 0),
+    ([:nil, :is_a(base), :return], 0),
+  )
+
+  expect run_in(edit machine, code) == :int(expected)
+}
+
+test "a call that the receiver doesn't understand is a fault, which says where it was" {
+  var machine = Machine.new()
+  quack = machine.selector("quack")  // It shares its slot with Main's `run`.
+  _ = machine.define_class("Duck", Class {
+    methods: [Method { selector: quack, code: [:nil, :return] }],
+  })
+
+  (push, name) = each((Op.receiver, "Main"), (Op.nil, "nil"), (Op.int(0), "an int"))
+  _ = run_in(edit machine, [push, :call(quack), :return]) catch Fault(fault) {
+    expect "{fault}" == "in Main.run/0 at 1, {name} doesn't understand quack/0"
+    return
+  }
+
+  expect false
+}
+
+test "endless recursion or allocation stops at a limit" {
+  var machine = Machine.new()
+  (code, problem): (List<Op>, Problem) = each(
+    ([:receiver, :call(machine.selector("run")), :return], :stack_limit),
+    ([:label(0), :new(machine.declare("Main")), :drop, :jump(0)], :heap_limit),
+  )
+
+  place = Place { owner: "Main", selector: "run/0", at: 1 }
+  expect run_in(edit machine, code, Limits { max_stack: 100, max_heap: 100 }) fails Fault {
+    problem,
+    place,
+  }
+}
+
+test "the host's call is checked" {
+  var machine = Machine.new(), program = Program.new(), other = Program.new()
+  echo = machine.selector("echo", 1)
+  class = machine.define_class("Echo", Class {
+    methods: [Method { selector: echo, code: [:load(0), :return] }],
+  })
+
+  object = program.new_object(machine, class)
+
+  expect program.call(machine, object, echo, [object]) == object
+  expect program.call(machine, object, echo) fails Fault { problem: :wrong_count(1), place: none }
+  expect program.call(machine, :nil, echo, [:nil]) fails Fault {
+    problem: :not_understood(_),
+    place: none,
+  }
+
+  expect other.call(machine, object, echo, [:nil]) fails Fault {
+    problem: :foreign_object,
+    place: none,
+  }
+}
