@@ -31,7 +31,8 @@ pub type Op =
   // These pop an int, and take any but 0 as true.
   | jump_if(Int)
   | jump_unless(Int)
-  // Pushes a new object of the class, whose fields are nil.
+  // Pushes a new object of the class, whose fields are nil. If the class isn't defined yet, the
+  // program pauses to ask the host for it.
   | new(TypeId)
   // Pops a value, and pushes 1 if it's an object of that class or interface, or else 0.
   | is_a(TypeId)
@@ -39,6 +40,8 @@ pub type Op =
   | call(Selector)
   // Pops only the arguments, and runs the superclass's method on this method's receiver.
   | call_super(Selector)
+  // Pops a value, pauses to give it to the host, and pushes the host's answer.
+  | yield
   // Pops the method's result.
   | return
 
@@ -99,7 +102,7 @@ fn Machine.stack_effect(self, op: Op) -> (Int, Int) {
     :label(_) | :jump(_) => (0, 0)
     :nil | :int(_) | :receiver | :load(_) | :get_field(_) | :new(_) => (0, 1)
     :store(_) | :set_field(_) | :drop | :jump_if(_) | :jump_unless(_) | :return => (1, 0)
-    :is_a(_) => (1, 1)
+    :is_a(_) | :yield => (1, 1)
     :duplicate => (1, 2)
     :add | :subtract | :multiply | :divide | :remainder | :less | :equal => (2, 1)
     :call(selector) => (@arity(selector) + 1, 1)

@@ -26,6 +26,9 @@ pub type Problem =
   // The host should have passed this many values.
   | wrong_count(Int)
   | foreign_object
+  | cannot_yield
+  | not_started
+  | not_yielded
 
 Fault is Shown {
   fn text(self) -> Text {
@@ -47,6 +50,9 @@ fn describe(problem: Problem) -> Text {
     :heap_limit => "the program's objects would exceed max_heap"
     :wrong_count(expected) => "expected {expected.with_noun("value", "values")}"
     :foreign_object => "the object belongs to another program"
+    :cannot_yield => "a method can yield only if it was begun with start"
+    :not_started => "the program has no call to run"
+    :not_yielded => "the program isn't waiting for an answer"
   }
 }
 

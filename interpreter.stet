@@ -3,53 +3,32 @@
 part of dispatch
 
 // A call from the host that's in progress.
-type Run { registers: List<Value>, callers: List<Frame> = [], current: Frame }
+type Run {
+  registers: List<Value>,
+  callers: List<Frame> = [],
+  current: Frame,
+  // Where the host's answer goes, while the run is paused at a `yield`.
+  answer_register: Int? = none,
+}
 
 // A method's next instruction, and its first register.
 type Frame { address: u32, base: u32 }
-
-// Calls a method, and runs it to its end.
-pub fn Program.call(
-  edit self,
-  machine: Machine,
-  receiver: Value,
-  selector: Selector,
-  arguments: [Value] = [],
-) -> Value fails Fault {
-  var run = @enter(machine, receiver, selector, arguments)
-  execute(machine, edit run, edit @heap, @limits)
-}
-
-fn Program.enter(
-  self,
-  machine: Machine,
-  receiver: Value,
-  selector: Selector,
-  arguments: [Value],
-) -> Run fails Fault {
-  @check_values([receiver], 1)
-  @check_values(arguments, machine.arity(selector))
-  entry = machine.dispatch(receiver, selector)
-    else fail Fault { problem: machine.not_understood(receiver, selector) }
-  method = machine.methods[entry]
-  if method.frame_size > @limits.max_stack { fail Fault { problem: :stack_limit } }
-
-  var registers = List.filled(method.frame_size, Value.nil)
-  registers[0] = receiver
-  registers[1..1 + arguments.size].copy_from(arguments)
-  Run { registers, current: Frame { address: method.address, base: 0 } }
-}
 
 inline fn Machine.dispatch(self, receiver: Value, selector: Selector) -> u32? {
   :object(object) = receiver else return none
   @method_table.find(object.class.index, selector.index)
 }
 
-fn execute(machine: Machine, edit run: Run, edit heap: List<Value>, limits: Limits) -> Value
-    fails Fault {
+fn execute(
+  machine: Machine,
+  edit run: Run,
+  edit heap: List<Value>,
+  limits: Limits,
+  steps: Steps,
+) -> Outcome fails Fault {
   code = machine.code[..]
   var next = Int(run.current.address), base = Int(run.current.base)
-  loop {
+  for _ in 0..steps {
     at = next
     next += 1
     edit registers = run.registers
@@ -105,6 +84,11 @@ fn execute(machine: Machine, edit run: Run, edit heap: List<Value>, limits: Limi
       }
       :new(to, class) => {
         info = machine.types[class.index]
+        if info.kind == :undefined {
+          run.pause(at, base)
+          return :needs_class(class)
+        }
+
         if info.kind != :class { fail machine.fault(at, machine.cannot_create(class)) }
         object = allocate(edit heap, class, info.field_count, limits)
           else fail machine.fault(at, :heap_limit)
@@ -134,13 +118,26 @@ fn execute(machine: Machine, edit run: Run, edit heap: List<Value>, limits: Limi
 
         (next, base) = (method.address, base + first)
       }
+      :yield(register) => {
+        value = replace(edit registers[base + register], :nil)
+        run.answer_register = base + register
+        run.pause(next, base)
+        return :yielded(value)
+      }
       :return(from) => {
         registers[base] = registers[base + from]
-        caller = run.callers.pop() else return run.registers[0]
+        caller = run.callers.pop() else return :returned(run.registers[0])
         (next, base) = (caller.address, caller.base)
       }
     }
   }
+
+  run.pause(next, base)
+  :out_of_steps
+}
+
+inline fn Run.pause(edit self, next: Int, base: Int) {
+  @current = Frame { address: u32(next), base: u32(base) }
 }
 
 // Saves the caller's place and makes room for the callee. Returns false if the stack is too deep.

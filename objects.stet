@@ -23,6 +23,7 @@ pub type Program {
   limits: Limits,
   // An object is a reference to itself, followed by its fields.
   heap: List<Value> = [],
+  paused: Run? = none,
 }
 
 pub fn Program.new(limits: Limits = Limits {}) -> Program { Program { limits } }

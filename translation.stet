@@ -28,6 +28,7 @@ type Instruction =
   // It holds the selector and not its color, so no code has to change when a color does.
   | call(u32, Selector)
   | call_method(u32, u32)
+  | yield(u32)
   | return(u32)
 
 type Translation {
@@ -114,6 +115,7 @@ fn Machine.translate(self, edit out: Translation, op: Op, scope: Scope) {
       out.depth -= @arity(selector) + 1
       out.produce(to => :call_method(to, method))
     }
+    :yield => out.emit(:yield(out.home(out.depth - 1)))
     :return => out.emit(:return(out.pop()))
   }
 }

@@ -1,0 +1,84 @@
+// The host's side of running code: calling a method, or running one a slice at a time.
+
+part of dispatch
+
+// Why `run` returned. After any but `returned`, the host can define more types and run again.
+pub type Outcome =
+  | returned(Value)
+  // The program passed this to `yield`. The host can `answer` it.
+  | yielded(Value)
+  // The program wants an object of a class that's only declared. The next run will try again.
+  | needs_class(TypeId)
+  | out_of_steps
+
+pub type Steps = Int where it >= 0
+
+// Calls a method and runs it to its end, however long that takes. It's a fault if the method yields
+// or needs a class. This doesn't disturb a run that's paused.
+pub fn Program.call(
+  edit self,
+  machine: Machine,
+  receiver: Value,
+  selector: Selector,
+  arguments: [Value] = [],
+) -> Value fails Fault {
+  var run = @enter(machine, receiver, selector, arguments)
+  loop {
+    match execute(machine, edit run, edit @heap, @limits, Int.max_value()) {
+      :returned(value) => return value
+      :yielded(_) => fail machine.fault(Int(run.current.address) - 1, :cannot_yield)
+      :needs_class(class) => fail machine.fault(run.current.address, machine.cannot_create(class))
+      :out_of_steps => {}
+    }
+  }
+}
+
+// Sets up a call for `run` to carry out, in place of any that's unfinished.
+pub fn Program.start(
+  edit self,
+  machine: Machine,
+  receiver: Value,
+  selector: Selector,
+  arguments: [Value] = [],
+) fails Fault {
+  @paused = @enter(machine, receiver, selector, arguments)
+}
+
+// Continues the call that was started, for at most that many steps. A step is about one Op. A
+// result or a fault ends the call, but the objects stay.
+pub fn Program.run(edit self, machine: Machine, steps: Steps = Int.max_value()) -> Outcome
+    fails Fault {
+  var run = @paused.take() else fail Fault { problem: :not_started }
+  run.answer_register = none
+  outcome = execute(machine, edit run, edit @heap, @limits, steps)
+  if outcome is not :returned(_) { @paused = run }
+  outcome
+}
+
+// Sets what the program's `yield` will push, which is otherwise nil.
+pub fn Program.answer(edit self, value: Value) fails Fault {
+  @check_values([value], 1)
+  edit run = @paused else fail Fault { problem: :not_yielded }
+  register = run.answer_register else fail Fault { problem: :not_yielded }
+  run.registers[register] = value
+}
+
+fn Program.enter(
+  self,
+  machine: Machine,
+  receiver: Value,
+  selector: Selector,
+  arguments: [Value],
+) -> Run fails Fault {
+  @check_values([receiver], 1)
+  @check_values(arguments, machine.arity(selector))
+  entry = machine.dispatch(receiver, selector)
+    else fail Fault { problem: machine.not_understood(receiver, selector) }
+  method = machine.methods[entry]
+  if method.frame_size > @limits.max_stack { fail Fault { problem: :stack_limit } }
+
+  var registers = List.filled(method.frame_size, Value.nil)
+  registers[0] = receiver
+  registers[1..1 + arguments.size].copy_from(arguments)
+  Run { registers, current: Frame { address: method.address, base: 0 } }
+}

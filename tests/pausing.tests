@@ -1,0 +1,90 @@
+import dispatch { Class, Fault, Interface, Machine, Method, Op, Place, Program, Selector, Value }
+
+fn returning(selector: Selector, n: Int) -> Method { Method { selector, code: [:int(n), :return] } }
+
+// Adds a class Main whose method `run` has this code, and starts a program on it.
+fn start(edit machine: Machine, code: [Op]) -> Program {
+  selector = machine.selector("run")
+  main = machine.define_class("Main", Class { methods: [Method { selector, code }] })
+  var program = Program.new()
+  receiver = program.new_object(machine, main)
+  program.start(machine, receiver, selector)
+  program
+}
+
+test "a program waits for a class that it needs, and then carries on" {
+  var machine = Machine.new()
+  (later, size) = (machine.declare("Later"), machine.selector("size"))
+  var program = start(edit machine, [:int(2), :new(later), :call(size), :add, :return])
+  for _ in 0..2 { expect program.run(machine) == :needs_class(later) }
+
+  _ = machine.define_class("Later", Class { methods: [returning(size, 40)] })
+  expect program.run(machine) == :returned(:int(42))
+  expect program.run(machine) fails Fault { problem: :not_started, place: none }
+}
+
+test "a call in a loop reaches the right methods after a new class has moved their slots" {
+  var machine = Machine.new()
+  (size, weight) = (machine.selector("size"), machine.selector("weight"))
+  small = machine.define_class("Small", Class { methods: [returning(size, 1)] })
+  heavy = machine.define_interface("Heavy", Interface { defaults: [returning(weight, 99)] })
+  _ = machine.define_class("Anvil", Class { implements: [heavy] })
+  var program = start(edit machine, [:nil, :label(0), :yield, :call(size), :jump(0)])
+  expect program.run(machine) == :yielded(:nil)
+
+  old_object = program.new_object(machine, small)
+  program.answer(old_object)
+  expect program.run(machine) == :yielded(:int(1))
+
+  both = machine.define_class("Both", Class { implements: [heavy], methods: [returning(size, 2)] })
+  new_object = program.new_object(machine, both)
+  expect program.call(machine, new_object, weight) == :int(99)
+  for (object, expected) in [(new_object, 2), (old_object, 1)] {
+    program.answer(object)
+    expect program.run(machine) == :yielded(:int(expected))
+  }
+}
+
+test "an endless loop stops when its steps are used up" {
+  var machine = Machine.new()
+  var program = start(edit machine, [:label(0), :jump(0)])
+  expect program.run(machine, each(0, 1, 1000)) == :out_of_steps
+}
+
+test "only a yield can be answered, and it gets nil if it isn't" {
+  var machine = Machine.new()
+  var program = start(edit machine, [:int(1), :yield, :yield, :return])
+  expect program.answer(:nil) fails Fault { problem: :not_yielded, place: none }
+  expect program.run(machine) == :yielded(:int(1))
+  expect program.run(machine) == :yielded(:nil)
+  expect program.run(machine, 0) == :out_of_steps
+  expect program.answer(:int(5)) fails Fault { problem: :not_yielded, place: none }
+  expect program.run(machine) == :returned(:nil)
+}
+
+test "a fault ends the call" {
+  var machine = Machine.new()
+  var program = start(edit machine, [:nil, :nil, :add, :return])
+  expect program.run(machine) fails Fault { problem: :not_an_int, place: _ }
+  expect program.run(machine) fails Fault { problem: :not_started, place: none }
+}
+
+test "a plain call can't pause" {
+  var machine = Machine.new(), program = Program.new()
+  (run, later) = (machine.selector("run"), machine.declare("Later"))
+  op = each(Op.yield, Op.new(later))
+  main = machine.define_class("Main", Class {
+    methods: [Method { selector: run, code: [:nil, op, :return] }],
+  })
+
+  receiver = program.new_object(machine, main)
+
+  expected = Fault {
+    problem: if op is :yield { :cannot_yield } else { :not_defined("Later") },
+    place: Place { owner: "Main", selector: "run/0", at: 1 },
+  }
+
+  var found: Fault? = none
+  _ = program.call(machine, receiver, run) catch fault { found = fault }
+  expect found == expected
+}
