@@ -267,3 +267,18 @@ fn lowest_free_color(taken: [List<u64>], rows: [u32]) -> Int {
     word += 1
   }
 }
+
+internal fn ColoredTable.keys_in_use(self) -> Int { @usages.count(usage => usage.row_count > 0) }
+
+internal fn ColoredTable.color_count(self) -> Int {
+  Set.of(@colors).count(color => color != nothing)
+}
+
+internal fn ColoredTable.filled_slots(self) -> Int { @usages.sum(usage => Int(usage.row_count)) }
+
+// Adds up the items of every list. A row's own List takes 24 bytes.
+internal fn ColoredTable.bytes(self) -> Int {
+  numbers = @slot_count + @colors.size + @entry_keys.size
+  pairs = @usages.size + @introductions.size + @families.size
+  4 * numbers + 8 * pairs + 24 * @rows.size
+}

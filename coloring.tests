@@ -1,4 +1,5 @@
 import random
+import sim
 
 // A table beside a plain version, which has a Map from keys to entries for each row.
 type Pair { table: ColoredTable, plain: List<Map<u32, u32>> = [] }
@@ -96,4 +97,11 @@ test "a growing table recolors itself, with more colors than fit in a word" {
   for _ in 0..20 { pair.add(none, [198, 199]) }
   expect pair.table.slot_count == 200 + 20 * 2
   pair.expect_agreement()
+}
+
+test "a table's size in bytes is what a copy of it allocates" (seed: u32) {
+  var rng = random.new(seed), pair = Pair.new(16), duplicate = ColoredTable.new()
+  for _ in 0..25 { pair.add_random(edit rng) }
+  expect sim.bytes_allocated(() => { duplicate = pair.table }) == pair.table.bytes()
+  expect duplicate.bytes() == pair.table.bytes()
 }

@@ -2,7 +2,7 @@
 
 pub module
 
-part definitions, defaults, bytecode, translation, objects, running, interpreter, faults
+part definitions, defaults, bytecode, translation, objects, running, interpreter, faults, space
 
 import ./coloring { ColoredTable }
 

@@ -163,6 +163,7 @@ test "after each definition, every answer is the one that a plain search finds" 
   var world = World.new(seed)
   for n in 0..24 {
     if world.rng.chance(0.35) { world.add_interface("I{n}") } else { world.add_class("C{n}") }
+    if world.rng.chance(0.2) { world.machine.compact() }
     world.expect_agreement()
   }
 }

@@ -37,6 +37,7 @@ test "a call in a loop reaches the right methods after a new class has moved the
   expect program.run(machine) == :yielded(:int(1))
 
   both = machine.define_class("Both", Class { implements: [heavy], methods: [returning(size, 2)] })
+  expect machine.space().methods.reassignments == 1
   new_object = program.new_object(machine, both)
   expect program.call(machine, new_object, weight) == :int(99)
   for (object, expected) in [(new_object, 2), (old_object, 1)] {

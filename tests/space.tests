@@ -1,0 +1,57 @@
+import dispatch { Class, Machine, TableSpace, TypeId }
+import random
+import ./model { stub }
+
+test "the report counts what a small machine holds" {
+  var machine = Machine.new()
+  (a, b) = (machine.selector("a"), machine.selector("b"))
+  _ = (machine.selector("unused"), machine.declare("Undefined"))
+  first = machine.define_class("A", Class { methods: [stub(a)] })
+  _ = machine.define_class("B", Class { methods: [stub(b)] })
+  _ = machine.define_class("Both", Class { extends: first, methods: [stub(b)] })
+
+  // There are 5 slots, 4 rows, 3 keys, 3 methods, and 3 places where a key is introduced.
+  bytes = 5 * 4 + 4 * 32 + 3 * 12 + 3 * 4 + 3 * 8
+  space = machine.space()
+  expect space.methods == TableSpace {
+    keys: 2,
+    colors: 2,
+    slots: 5,
+    filled_slots: 4,
+    bytes,
+    full_bytes: 24,
+    reassignments: 1,
+  }
+
+  expect "{space.methods}"
+    == "220 bytes in place of 24, with 2 names in 2 colors and 4 of 5 slots filled"
+  expect space.ancestry.filled_slots == 4 and space.ancestry.full_bytes == 2
+  expect space.saved_bytes() == 24 + 2 - bytes - space.ancestry.bytes
+}
+
+test "a tree of classes with names of their own wastes no slot" (seed: u32) {
+  var rng = random.new(seed), machine = Machine.new(), classes = List<TypeId>()
+  for n in 0..100 {
+    methods = List.filled_by(rng.below(5), i => stub(machine.selector("m{n}_{i}")))
+    classes.push(machine.define_class("C{n}", Class { extends: rng.choice(classes), methods }))
+  }
+
+  space = machine.space()
+  for table in [space.methods, space.ancestry] {
+    expect table.filled_slots == table.slots and table.reassignments == 0
+  }
+}
+
+test "compacting takes back the slots that an unlucky order wasted" {
+  var machine = Machine.new()
+  selectors = List.filled_by(20, n => machine.selector("m{n}"))
+  _ = machine.define_class("Wide", Class { methods: selectors.map(stub) })
+  for n in 0..10 {
+    _ = machine.define_class("C{n}", Class { methods: [stub(selectors[19])] })
+  }
+
+  expect machine.space().methods.slots == 220
+
+  machine.compact()
+  expect machine.space().methods.slots == 30
+}
