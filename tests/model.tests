@@ -1,6 +1,6 @@
 // A plain version of the machine, written from the spec. It keeps the definitions as they were
 // given, and searches them to answer each question.
-import dispatch { Class, Interface, Method, Selector, TypeId }
+import dispatch { Class, Interface, Method, Op, Selector, TypeId }
 
 pub type Model { classes: Map<TypeId, Class> = Map(), interfaces: Map<TypeId, Interface> = Map() }
 
@@ -58,6 +58,20 @@ pub fn Model.method_owner(self, id: TypeId, selector: Selector) -> TypeId? {
     or @classes[id].is_abstract
     or @requirers(@classes[id], selector).is_empty()
   owners.first()
+}
+
+pub fn Model.super_owner(self, class: TypeId, selector: Selector) -> TypeId? {
+  @method_owner(try @classes[class].extends, selector)
+}
+
+pub fn Model.code(self, owner: TypeId, selector: Selector) -> List<Op> {
+  methods = if @classes.has(owner) { @classes[owner].methods } else { @interfaces[owner].defaults }
+  methods.first_where(method => method.selector == selector)?.code else panic("it's the owner")
+}
+
+pub fn Model.field_count(self, id: TypeId) -> Int {
+  class = @classes[id]
+  class.field_count + if class.extends is some(parent) { @field_count(parent) } else { 0 }
 }
 
 fn has_method(methods: [Method], selector: Selector) -> Bool {

@@ -1,0 +1,227 @@
+// Runs random programs on the machine and on the plain interpreter, and compares what they do.
+import dispatch { Class, Fault, Interface, Machine, Method, Op, Program, Selector, TypeId, Value }
+import random
+import ./model { Model }
+import ./plain_interpreter { Event, Seen, plain_events }
+
+const numbers = [
+  0,
+  1,
+  1,
+  2,
+  3,
+  -1,
+  -5,
+  100,
+  1 << 31,
+  -(1 << 31) - 1,
+  Int.min_value(),
+  Int.max_value(),
+]
+
+type World {
+  rng: random.Rng,
+  machine: Machine = Machine.new(),
+  model: Model = Model.new(),
+  arities: Map<Selector, Int> = Map(),
+  classes: List<TypeId> = [],
+  interfaces: List<TypeId> = [],
+}
+
+fn World.new(seed: u32) -> World {
+  var world = World { rng: random.new(seed) }
+  for n in 0..10 {
+    world.arities[world.machine.selector("m{n}", u16(n % 3))] = n % 3
+  }
+
+  while world.classes.size < 6 { world.add_type() }
+  world
+}
+
+fn World.pick<T: Copy>(edit self, items: [T]) -> T { items[@rng.below(items.size)] }
+
+// Tries to add a class or an interface. A class may be refused, for a conflict.
+fn World.add_type(edit self) {
+  name = "T{@classes.size + @interfaces.size}"
+  interfaces = @rng.sample(@interfaces, min(@rng.below(3), @interfaces.size))
+  is_class = @rng.chance(0.7)
+  extends = if is_class and @rng.chance(0.8) { @rng.choice(@classes) } else { none }
+  selectors = @rng.sample(@arities.keys(), 1 + @rng.below(5))
+  methods =
+    selectors.map(selector => Method { selector, code: @some_code(is_class, extends, selectors) })
+  if is_class {
+    class = Class { extends, implements: interfaces, field_count: 2, methods }
+    id = @machine.define_class(name, class) catch :conflict(_) { return }
+    @model.add_class(id, class)
+    @classes.push(id)
+  } else {
+    interface = Interface { extends: interfaces, defaults: methods }
+    id = @machine.define_interface(name, interface)
+    @model.add_interface(id, interface)
+    @interfaces.push(id)
+  }
+}
+
+// Returns valid code whose jumps go anywhere that the stack has the same depth. A label is named
+// for that depth.
+fn World.some_code(edit self, is_class: Bool, parent: TypeId?, siblings: [Selector]) -> List<Op> {
+  var code: List<Op> = [:int(7), :store(1), :int(2), :store(2)], depth = 0
+  if @rng.chance(0.2) { code.clear() }
+  for _ in 0..@rng.below(30) {
+    (ops, change) = @some_ops(depth, is_class, parent, siblings)
+    if ops[0] is :label(_) and code.has(ops[0]) { continue }
+    code.extend(ops)
+    depth += change
+  }
+
+  code.extend(ending(depth))
+  for op in copy code {
+    if op is :jump(label) | :jump_if(label) | :jump_unless(label) and not code.has(:label(label)) {
+      code.push(:label(label))
+      code.extend(ending(label))
+    }
+  }
+
+  code
+}
+
+// Shows the host what's on the stack and in the locals, and returns.
+fn ending(depth: Int) -> List<Op> {
+  shown: List<Op> = [:yield, :drop]
+  shown.repeat(depth) + [Op.load(0), :yield, :load(1), :yield, :load(2), :return]
+}
+
+// Returns a few Ops that can run on a stack of that depth, and how much they deepen it.
+fn World.some_ops(
+  edit self,
+  depth: Int,
+  is_class: Bool,
+  parent: TypeId?,
+  siblings: [Selector],
+) -> (List<Op>, Int) {
+  (local, field) = (u16(@rng.below(3)), u32(@rng.below(if parent is none { 2 } else { 4 })))
+  match @rng.below(18) {
+    0 | 1 if depth >= 2 =>
+      ([@pick([Op.add, :subtract, :multiply, :divide, :remainder, :less, :equal])], -1)
+    2 if depth >= 2 => ([@pick([Op.less, :equal]), @some_branch(depth - 2)], -2)
+    3 if depth >= 1 => ([:int(@pick(numbers)), @pick([Op.add, :subtract, :less])], 0)
+    4 if depth >= 1 => ([@some_branch(depth - 1)], -1)
+    5 | 6 if depth >= 1 => ([@pick([Op.store(local), :store(local), :drop])], -1)
+    7 if depth >= 1 => ([:duplicate], 1)
+    8 if depth >= 1 => ([:yield], 0)
+    9 => ([:label(depth)], 0)
+    10 if is_class and depth >= 1 => ([:set_field(field)], -1)
+    11 if is_class => ([:get_field(field), :yield], 1)
+    12 if not @classes.is_empty() => ([@some_object(), :is_a(@pick(@classes + @interfaces))], 1)
+    13 => {
+      selector = if @rng.chance(0.7) { @pick(siblings) } else { @pick(@arities.keys()) }
+      arguments = List.filled_by(@arities[selector], n => @pick([Op.load(u16(n)), :int(n)]))
+      ([@some_object()] + arguments + [Op.call(selector)], 1)
+    }
+    14 if parent is some(class) => {
+      selector = @pick(@arities.keys())
+      is_valid = @model.method_owner(class, selector) is not none and depth >= @arities[selector]
+      if is_valid { ([:call_super(selector)], 1 - @arities[selector]) } else { ([:int(1)], 1) }
+    }
+    15 if @rng.chance(0.3) =>
+      @pick([([Op.jump(depth)].list(), 0), ([Op.nil].list(), 1), ([Op.receiver].list(), 1)])
+    else => ([@pick([Op.load(local), :int(@pick(numbers[..8]))])], 1)
+  }
+}
+
+fn World.some_branch(edit self, label: Int) -> Op {
+  @pick([Op.jump_if(label), :jump_unless(label)])
+}
+
+fn World.some_object(edit self) -> Op {
+  if @classes.is_empty() or @rng.chance(0.6) { :receiver } else { :new(@pick(@classes)) }
+}
+
+// Runs a call in short slices until it has that many events, and changes the tables in between.
+fn World.events(edit self, class: TypeId, selector: Selector, count: Int) -> List<Event> {
+  var program = Program.new(), events = List<Event>()
+  receiver = program.new_object(@machine, class, List.filled(@model.field_count(class), Value.nil))
+  program.start(
+    @machine,
+    receiver,
+    selector,
+    List.filled_by(@arities[selector], n => Value.int(n + 3)),
+  )
+  for _ in 0..10_000 {
+    if events.size == count { break }
+    if @rng.chance(0.02) and @classes.size < 20 { @add_type() }
+    if @rng.chance(0.01) { @machine.compact() }
+    outcome = program.run(@machine, @rng.below(20)) catch fault {
+      return events + [@event_of(fault)]
+    }
+
+    match outcome {
+      :returned(value) => return events + [Event.returned(seen(value))]
+      :yielded(value) => {
+        events.push(:yielded(seen(value)))
+        program.answer(:int(events.size))
+      }
+      :needs_class(_) => panic("every class is defined")
+      :out_of_steps => {}
+    }
+  }
+
+  events
+}
+
+fn World.event_of(edit self, fault: Fault) -> Event {
+  place = fault.place else panic("the fault is in a method")
+  name = match fault.problem {
+    :not_understood(_) => "not_understood"
+    :not_an_int => "not_an_int"
+    :overflow => "overflow"
+    :division_by_zero => "division_by_zero"
+    else => "{fault}"
+  }
+
+  :fault(name, @machine.declare(place.owner), place.at)
+}
+
+fn seen(value: Value) -> Seen {
+  match value {
+    :nil => :nil
+    :int(n) => :int(n)
+    :object(object) => :object(object.class)
+  }
+}
+
+test "a program does what the plain interpreter does, while classes are added" (seed: u32) {
+  var world = World.new(seed)
+  for class in copy world.classes {
+    for selector in world.arities.keys() {
+      if world.model.method_owner(class, selector) is none { continue }
+      expected = plain_events(world.model, world.arities, class, selector)
+      expect world.events(class, selector, expected.size) == expected
+    }
+  }
+}
+
+test "damaged code is refused, or runs without crashing the host" (seed: u32) {
+  var world = World.new(seed)
+  (selector, parent) = (world.arities.key_at(0), world.classes[0])
+  for n in 0..30 {
+    var code = world.some_code(true, parent, [selector])
+    donor = world.some_code(true, parent, [selector])
+      + [Op.get_field(4), :new(world.machine.declare("Missing"))]
+    code[world.rng.below(code.size)] = world.pick(donor)
+    class = Class { extends: parent, field_count: 2, methods: [Method { selector, code }] }
+    id = world.machine.define_class("Damaged{n}", class) catch :bad_code(_) { continue }
+
+    var program = Program.new()
+    receiver = program.new_object(world.machine, id, [Value.int(1); 4])
+    program.start(world.machine, receiver, selector)
+    for _ in 0..20 {
+      outcome = program.run(world.machine, 50) catch fault {
+        expect fault.place is not none
+        break
+      }
+
+      if outcome is :returned(_) { break }
+    }
+  }
+}
