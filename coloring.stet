@@ -134,8 +134,6 @@ fn ColoredTable.make_room(edit self, row: u32, key: u32, first_free: u32) {
     return
   }
 
-  if @is_free(row, color) { return }  // Its rival has moved since it was put off.
-
   rival = @entry_keys[@rows[row][color]]
   mover = if @usages[rival].row_count < @usages[key].row_count { rival } else { key }
   @move_key(mover, row, first_free)
