@@ -3,6 +3,9 @@
 // A call's registers are its receiver, its locals, and then one for each position on its stack. A
 // callee's registers begin where the caller pushed the receiver, so arguments aren't copied, and
 // the result is left in the same place.
+//
+// Pushing a local or a number emits nothing. It stays pending, and the instruction that pops it
+// reads it from where it is.
 
 part of dispatch
 
@@ -31,6 +34,8 @@ type Instruction =
   | yield(u32)
   | return(u32)
 
+type Operand = register(u32) | int(Int)
+
 type Translation {
   // Where the method will start in the machine's code.
   address: Int,
@@ -45,6 +50,8 @@ type Translation {
   stack_start: Int,
   depth: Int = 0,
   max_depth: Int = 0,
+  // The top of the stack. Each value below these is in its own register.
+  pending: List<Operand> = [],
 }
 
 // Adds the method to the machine, and returns its entry, which is also its position in `methods`.
@@ -80,13 +87,20 @@ fn Machine.add_method(
 fn Machine.translate(self, edit out: Translation, op: Op, scope: Scope) {
   match op {
     :nil => out.produce(to => :set_nil(to))
-    :int(n) => out.produce(to => :set_int(to, n))
-    :receiver => out.push_copy(0)
-    :load(local) => out.push_copy(out.local_registers[local])
-    :store(local) => out.emit(:move(out.local_registers[local], out.pop()))
+    :int(n) => out.push(:int(n))
+    :receiver => out.push(:register(0))
+    :load(local) => out.push(:register(out.local_registers[local]))
+    :store(local) => {
+      value = out.pop()
+      out.settle()
+      out.assign(out.local_registers[local], value)
+    }
     :get_field(field) => out.produce(to => :get_field(to, field))
-    :set_field(field) => out.emit(:set_field(field, out.pop()))
-    :duplicate => out.push_copy(out.home(out.depth - 1))
+    :set_field(field) => out.emit(:set_field(field, out.pop_register()))
+    :duplicate => {
+      value = out.pop()
+      for _ in 0..2 { out.push(value) }
+    }
     :drop => _ = out.pop()
     :add => out.combine((to, a, b) => :add(to, a, b))
     :subtract => out.combine((to, a, b) => :subtract(to, a, b))
@@ -95,28 +109,30 @@ fn Machine.translate(self, edit out: Translation, op: Op, scope: Scope) {
     :remainder => out.combine((to, a, b) => :remainder(to, a, b))
     :less => out.combine((to, a, b) => :less(to, a, b))
     :equal => out.combine((to, a, b) => :equal(to, a, b))
-    :label(label) => out.label_addresses[label] = u32(out.address + out.instructions.size)
+    :label(label) => {
+      out.settle()
+      out.label_addresses[label] = u32(out.address + out.instructions.size)
+    }
     :jump(label) => out.emit_jump(:jump(0), label)
-    :jump_if(label) => out.emit_jump(:jump_if(0, out.pop()), label)
-    :jump_unless(label) => out.emit_jump(:jump_unless(0, out.pop()), label)
+    :jump_if(label) => out.emit_jump(:jump_if(0, out.pop_register()), label)
+    :jump_unless(label) => out.emit_jump(:jump_unless(0, out.pop_register()), label)
     :new(class) => out.produce(to => :new(to, class))
     :is_a(ancestor) => {
-      value = out.pop()
+      value = out.pop_register()
       out.produce(to => :is_a(to, value, ancestor))
     }
-    :call(selector) => {
-      out.depth -= @arity(selector) + 1
-      out.produce(to => :call(to, selector))
-    }
+    :call(selector) => out.hand_over(@arity(selector) + 1, first => :call(first, selector))
     :call_super(selector) => {
       // The superclass never changes, so the method can be chosen now.
       method = @inherited_method(scope.parent, selector) else panic("verify found the method")
       out.insert_receiver(@arity(selector))
-      out.depth -= @arity(selector) + 1
-      out.produce(to => :call_method(to, method))
+      out.hand_over(@arity(selector) + 1, first => :call_method(first, method))
     }
-    :yield => out.emit(:yield(out.home(out.depth - 1)))
-    :return => out.emit(:return(out.pop()))
+    :yield => out.hand_over(1, register => :yield(register))
+    :return => {
+      out.emit(:return(out.pop_register()))
+      out.pending.clear()
+    }
   }
 }
 
@@ -142,37 +158,71 @@ fn Translation.place_locals(edit self, code: [Op]) {
 // Returns the register for a position on the stack.
 fn Translation.home(self, position: Int) -> u32 { u32(@stack_start + position) }
 
-fn Translation.pop(edit self) -> u32 {
+fn Translation.push(edit self, operand: Operand) {
+  @pending.push(operand)
+  @depth += 1
+  @max_depth = max(@max_depth, @depth)
+}
+
+fn Translation.pop(edit self) -> Operand {
   @depth -= 1
+  @pending.pop() else :register(@home(@depth))
+}
+
+// Pops a value, and returns a register that holds it.
+fn Translation.pop_register(edit self) -> u32 {
+  operand = @pop()
+  if operand is :register(register) { return register }
+  @assign(@home(@depth), operand)
   @home(@depth)
 }
 
-fn Translation.push(edit self) -> u32 {
-  @depth += 1
-  @max_depth = max(@max_depth, @depth)
-  @home(@depth - 1)
+fn Translation.assign(edit self, to: u32, operand: Operand) {
+  match operand {
+    :register(from) => if from != to { @emit(:move(to, from)) }
+    :int(n) => @emit(:set_int(to, n))
+  }
 }
 
-fn Translation.push_copy(edit self, from: u32) { @produce(to => :move(to, from)) }
+// Puts each pending value in its own register. That's needed where paths part or meet, and before a
+// local is changed.
+fn Translation.settle(edit self) {
+  first = @depth - @pending.size
+  for i, operand in @pending.take() { @assign(@home(first + i), operand) }
+}
 
 // Emits an instruction that pushes a value.
 fn Translation.produce(edit self, instruction: fn(u32) -> Instruction) {
-  @emit(instruction(@push()))
+  to = @home(@depth)
+  @emit(instruction(to))
+  @push(:register(to))
 }
 
 // Emits an instruction that pops two values and pushes one.
 fn Translation.combine(edit self, instruction: fn(u32, u32, u32) -> Instruction) {
-  right = @pop()
-  left = @pop()
+  right = @pop_register()
+  left = @pop_register()
   @produce(to => instruction(to, left, right))
 }
 
-// Puts this method's receiver under the arguments at the top of the stack.
+// Pops values into their own registers, for an instruction that replaces them with one.
+fn Translation.hand_over(edit self, count: Int, instruction: fn(u32) -> Instruction) {
+  for _ in 0..count {
+    operand = @pop()
+    @assign(@home(@depth), operand)
+  }
+
+  first = @home(@depth)
+  @emit(instruction(first))
+  @push(:register(first))
+}
+
+// Puts this method's receiver under the arguments at the top of the stack. Each argument is then
+// pending in the register below its own, so `hand_over` has to move the last one first.
 fn Translation.insert_receiver(edit self, arity: Int) {
-  top = @push()
-  first = @home(@depth - 1 - arity)
-  for from in reverse first..top { @emit(:move(from + 1, from)) }
-  @emit(:move(first, 0))
+  arguments = List.filled_by(arity, _ => @pop())
+  @push(:register(0))
+  for argument in reverse arguments { @push(argument) }
 }
 
 fn Translation.emit(edit self, instruction: Instruction) {
@@ -182,6 +232,7 @@ fn Translation.emit(edit self, instruction: Instruction) {
 
 // The jump gets its address from `link_jumps`.
 fn Translation.emit_jump(edit self, jump: Instruction, label: Int) {
+  @settle()
   @jumps.push((@instructions.size, label))
   @emit(jump)
 }

@@ -72,6 +72,18 @@ test "a default calls back into the class, and an override calls its superclass"
   expect run_in(edit machine, code) == :int(expected)
 }
 
+test "a super call leaves the values under its arguments alone" {
+  var machine = Machine.new(), program = Program.new()
+  minus = machine.selector("minus", 1)
+  plain = Method { selector: minus, code: [:get_field(0), :load(0), :subtract, :return] }
+  base = machine.define_class("Base", Class { field_count: 1, methods: [plain] })
+  code: List<Op> = [:int(100), :load(0), :int(1), :call_super(minus), :add, :add, :return]
+  class = Class { extends: base, methods: [Method { selector: minus, code }] }
+  derived = machine.define_class("Derived", class)
+  object = program.new_object(machine, derived, [:int(5)])
+  expect program.call(machine, object, minus, [:int(20)]) == :int(124)
+}
+
 test "a call that the receiver doesn't understand is a fault, which says where it was" {
   var machine = Machine.new()
   quack = machine.selector("quack")  // It shares its slot with Main's `run`.
