@@ -44,6 +44,10 @@ fn execute(
           ints(registers[base + a], registers[base + b]) else fail machine.fault(at, :not_an_int)
         registers[base + to] = :int(x.checked_add(y) else fail machine.fault(at, :overflow))
       }
+      :add_int(to, a, y) => {
+        :int(x) = registers[base + a] else fail machine.fault(at, :not_an_int)
+        registers[base + to] = :int(x.checked_add(y) else fail machine.fault(at, :overflow))
+      }
       :subtract(to, a, b) => {
         (x, y) =
           ints(registers[base + a], registers[base + b]) else fail machine.fault(at, :not_an_int)
@@ -74,13 +78,18 @@ fn execute(
       :equal(to, a, b) =>
         registers[base + to] = :int(Int(registers[base + a] == registers[base + b]))
       :jump(target) => next = target
-      :jump_if(target, from) => {
+      :branch(target, from, expected) => {
         :int(n) = registers[base + from] else fail machine.fault(at, :not_an_int)
-        if n != 0 { next = target }
+        if (n != 0) == expected { next = target }
       }
-      :jump_unless(target, from) => {
-        :int(n) = registers[base + from] else fail machine.fault(at, :not_an_int)
-        if n == 0 { next = target }
+      :branch_less(target, a, b, expected) => {
+        (x, y) =
+          ints(registers[base + a], registers[base + b]) else fail machine.fault(at, :not_an_int)
+        if (x < y) == expected { next = target }
+      }
+      :branch_less_int(target, a, y, expected) => {
+        :int(x) = registers[base + a] else fail machine.fault(at, :not_an_int)
+        if (x < y) == expected { next = target }
       }
       :new(to, class) => {
         info = machine.types[class.index]

@@ -17,6 +17,7 @@ type Instruction =
   | get_field(u32, u32)
   | set_field(u32, u32)
   | add(u32, u32, u32)
+  | add_int(u32, u32, i32)
   | subtract(u32, u32, u32)
   | multiply(u32, u32, u32)
   | divide(u32, u32, u32)
@@ -24,8 +25,10 @@ type Instruction =
   | less(u32, u32, u32)
   | equal(u32, u32, u32)
   | jump(u32)
-  | jump_if(u32, u32)
-  | jump_unless(u32, u32)
+  // These jump if their test has the result that comes last.
+  | branch(u32, u32, Bool)
+  | branch_less(u32, u32, u32, Bool)
+  | branch_less_int(u32, u32, i32, Bool)
   | new(u32, TypeId)
   | is_a(u32, u32, TypeId)
   // It holds the selector and not its color, so no code has to change when a color does.
@@ -52,6 +55,9 @@ type Translation {
   max_depth: Int = 0,
   // The top of the stack. Each value below these is in its own register.
   pending: List<Operand> = [],
+  // The next Op, and whether its work has been merged into this one's instruction.
+  upcoming: Op? = none,
+  has_merged: Bool = false,
 }
 
 // Adds the method to the machine, and returns its entry, which is also its position in `methods`.
@@ -65,7 +71,9 @@ fn Machine.add_method(
   var out = Translation { address: @code.size, stack_start: 1 + @arity(method.selector) }
   out.place_locals(method.code)
   for at, op in method.code {
+    if replace(edit out.has_merged, false) { continue }
     out.depth = depths[at] else continue
+    out.upcoming = method.code.get(at + 1)
     out.origin = u32(at)
     @translate(edit out, op, scope)
   }
@@ -102,20 +110,29 @@ fn Machine.translate(self, edit out: Translation, op: Op, scope: Scope) {
       for _ in 0..2 { out.push(value) }
     }
     :drop => _ = out.pop()
+    :add | :subtract if out.small_int() is some(n) => {
+      _ = out.pop()
+      left = out.pop_register()
+      out.produce(to => :add_int(to, left, if op is :add { n } else { -n }))
+    }
     :add => out.combine((to, a, b) => :add(to, a, b))
     :subtract => out.combine((to, a, b) => :subtract(to, a, b))
     :multiply => out.combine((to, a, b) => :multiply(to, a, b))
     :divide => out.combine((to, a, b) => :divide(to, a, b))
     :remainder => out.combine((to, a, b) => :remainder(to, a, b))
-    :less => out.combine((to, a, b) => :less(to, a, b))
+    :less => match out.upcoming {
+      some(:jump_if(label)) => out.branch_on_less(label, true)
+      some(:jump_unless(label)) => out.branch_on_less(label, false)
+      else => out.combine((to, a, b) => :less(to, a, b))
+    }
     :equal => out.combine((to, a, b) => :equal(to, a, b))
     :label(label) => {
       out.settle()
       out.label_addresses[label] = u32(out.address + out.instructions.size)
     }
     :jump(label) => out.emit_jump(:jump(0), label)
-    :jump_if(label) => out.emit_jump(:jump_if(0, out.pop_register()), label)
-    :jump_unless(label) => out.emit_jump(:jump_unless(0, out.pop_register()), label)
+    :jump_if(label) => out.emit_jump(:branch(0, out.pop_register(), true), label)
+    :jump_unless(label) => out.emit_jump(:branch(0, out.pop_register(), false), label)
     :new(class) => out.produce(to => :new(to, class))
     :is_a(ancestor) => {
       value = out.pop_register()
@@ -191,8 +208,33 @@ fn Translation.settle(edit self) {
   for i, operand in @pending.take() { @assign(@home(first + i), operand) }
 }
 
-// Emits an instruction that pushes a value.
+// Returns the top of the stack, if it's a pending number that still fits in an i32 when negated.
+fn Translation.small_int(self) -> i32? {
+  :int(n) = (try @pending.last()) else return none
+  if -(1 << 31) < n < 1 << 31 { i32(n) } else { none }
+}
+
+// Emits one instruction for a `less` and the jump that follows it.
+fn Translation.branch_on_less(edit self, label: Int, expected: Bool) {
+  @has_merged = true
+  if @small_int() is some(n) {
+    _ = @pop()
+    @emit_jump(:branch_less_int(0, @pop_register(), n, expected), label)
+  } else {
+    right = @pop_register()
+    @emit_jump(:branch_less(0, @pop_register(), right, expected), label)
+  }
+}
+
+// Emits an instruction that pushes a value, or writes it straight to the local that it's bound for.
 fn Translation.produce(edit self, instruction: fn(u32) -> Instruction) {
+  if @upcoming is some(:store(local)) {
+    @has_merged = true
+    @settle()
+    @emit(instruction(@local_registers[local]))
+    return
+  }
+
   to = @home(@depth)
   @emit(instruction(to))
   @push(:register(to))
@@ -240,7 +282,8 @@ fn Translation.emit_jump(edit self, jump: Instruction, label: Int) {
 fn Translation.link_jumps(edit self) {
   for (at, label) in @jumps {
     match edit @instructions[at] {
-      :jump(to) | :jump_if(to, _) | :jump_unless(to, _) => to = @label_addresses[label]
+      :jump(to) | :branch(to, _, _) | :branch_less(to, _, _, _) | :branch_less_int(to, _, _, _) =>
+        to = @label_addresses[label]
       else => panic("only jumps are listed")
     }
   }

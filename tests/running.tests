@@ -24,6 +24,8 @@ fn problem_of(code: [Op]) -> Problem? {
 
 test result_of {
   [:int(7), :int(2), :subtract, :int(3), :multiply, :int(1), :add] => :int(16)
+  [:int(0), :int(-(1 << 31)), :subtract]        => :int(0x8000_0000)
+  [:int(0), :int(1 << 31), :add]                => :int(0x8000_0000)
   [:int(-7), :int(2), :divide]                  => :int(-3)
   [:int(-7), :int(2), :remainder]               => :int(-1)
   [:int(Int.min_value()), :int(-1), :remainder] => :int(0)
