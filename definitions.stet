@@ -55,6 +55,8 @@ Refusal is Shown {
 // Defines an interface, whose parents have to be defined already.
 pub fn Machine.define_interface(edit self, name: Str, interface: Interface) -> TypeId
     fails Refusal {
+  claim if fails { identical(self, old self) }
+
   @check_is_new(name)
   for parent in interface.extends { @check_is_interface(parent) }
   ancestors = @new_interfaces(none, interface.extends)
@@ -70,6 +72,8 @@ pub fn Machine.define_interface(edit self, name: Str, interface: Interface) -> T
 
 // Defines a class, whose superclass and interfaces have to be defined already.
 pub fn Machine.define_class(edit self, name: Str, class: Class) -> TypeId fails Refusal {
+  claim if fails { identical(self, old self) }
+
   @check_is_new(name)
   if class.extends is some(parent) { @check_is_class(parent) }
   for interface in class.implements { @check_is_interface(interface) }
