@@ -35,6 +35,7 @@ pub type Refusal =
   | conflict(Conflict)
   | missing_method(MissingMethod)
   | bad_code(BadCode)
+  | foreign_id
 
 Refusal is Shown {
   fn text(self) -> Text {
@@ -48,6 +49,7 @@ Refusal is Shown {
         "{both.first} and {both.second} have unrelated defaults for {both.selector}"
       :missing_method(missing) => "{missing.interface} requires a method for {missing.selector}"
       :bad_code(bad) => "in {bad.selector} at {bad.at}, {bad.problem.description}"
+      :foreign_id => "a type or a selector came from another machine"
     }
   }
 }
@@ -58,6 +60,7 @@ pub fn Machine.define_interface(edit self, name: Str, interface: Interface) -> T
   claim if fails { identical(self, old self) }
 
   @check_is_new(name)
+  @check_ids(interface.extends, interface.requires, interface.defaults)
   for parent in interface.extends { @check_is_interface(parent) }
   ancestors = @new_interfaces(none, interface.extends)
   _ = @selectors_of(interface.defaults)
@@ -75,7 +78,12 @@ pub fn Machine.define_class(edit self, name: Str, class: Class) -> TypeId fails 
   claim if fails { identical(self, old self) }
 
   @check_is_new(name)
-  if class.extends is some(parent) { @check_is_class(parent) }
+  @check_ids(class.implements, [], class.methods)
+  if class.extends is some(parent) {
+    @check_ids([parent], [], [])
+    @check_is_class(parent)
+  }
+
   for interface in class.implements { @check_is_interface(interface) }
   interfaces = @new_interfaces(class.extends, class.implements)
   own = @selectors_of(class.methods)
@@ -88,12 +96,7 @@ pub fn Machine.define_class(edit self, name: Str, class: Class) -> TypeId fails 
     )
   }
 
-  inherited_fields = if class.extends is some(parent) {
-    @types[parent.index].field_count
-  } else {
-    0
-  }
-
+  inherited_fields = class.extends.map(parent => @types[parent.index].field_count) else 0
   scope = Scope { parent: class.extends, field_count: inherited_fields + class.field_count }
   depths = class.methods.map(method => @verify(method, scope))
 
@@ -108,6 +111,29 @@ pub fn Machine.define_class(edit self, name: Str, class: Class) -> TypeId fails 
 
 fn Machine.check_is_new(self, name: Str) fails Refusal {
   if @type_ids.get(name) is some(id) and @is_defined(id) { fail :already_defined(name) }
+}
+
+// An id that this machine never gave out would otherwise cause a panic, perhaps much later.
+fn Machine.check_ids(self, types: [TypeId], selectors: [Selector], methods: [Method])
+    fails Refusal {
+  is_known = types.all(id => @has_type(id))
+    and selectors.all(selector => @has_selector(selector))
+    and methods.all(
+      method => @has_selector(method.selector) and method.code.all(op => @has_ids_of(op))
+    )
+  if not is_known { fail :foreign_id }
+}
+
+fn Machine.has_type(self, id: TypeId) -> Bool { id.index < @types.size }
+
+fn Machine.has_selector(self, selector: Selector) -> Bool { selector.index < @selector_ids.size }
+
+fn Machine.has_ids_of(self, op: Op) -> Bool {
+  match op {
+    :new(id) | :is_a(id) => @has_type(id)
+    :call(selector) | :call_super(selector) => @has_selector(selector)
+    else => true
+  }
 }
 
 fn Machine.check_is_class(self, id: TypeId) fails Refusal {

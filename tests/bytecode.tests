@@ -54,3 +54,35 @@ test "a default can't use fields" {
     problem: :no_such_field,
   })
 }
+
+test "an id that the machine never gave out is refused" {
+  var machine = Machine.new(), other = Machine.new()
+  selector = machine.selector("run")
+  _ = other.selector("first")
+  (foreign_selector, foreign_type) = (other.selector("second"), other.declare("Other"))
+  op = each(
+    Op.new(foreign_type),
+    Op.is_a(foreign_type),
+    Op.call(foreign_selector),
+    Op.call_super(foreign_selector),
+  )
+  methods: List<Method> = [
+    each(stub(foreign_selector), Method { selector, code: [:nil, op, :return] }),
+  ]
+
+  for class in [
+    Class { methods },
+    Class { extends: foreign_type },
+    Class { implements: [foreign_type] },
+  ] {
+    expect machine.define_class("C", class) fails :foreign_id
+  }
+
+  for interface in [
+    Interface { defaults: methods },
+    Interface { extends: [foreign_type] },
+    Interface { requires: [foreign_selector] },
+  ] {
+    expect machine.define_interface("I", interface) fails :foreign_id
+  }
+}
