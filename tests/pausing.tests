@@ -61,6 +61,29 @@ test "only a yield can be answered, and it gets nil if it isn't" {
   expect program.run(machine, 0) == :out_of_steps
   expect program.answer(:int(5)) fails Fault { problem: :not_yielded, place: none }
   expect program.run(machine) == :returned(:nil)
+  expect program.answer(:nil) fails Fault { problem: :not_yielded, place: none }
+}
+
+test "a type test is false until the type is defined, and doesn't wait for it" {
+  var machine = Machine.new()
+  later = machine.declare("Later")
+  var program = start(edit machine, [:receiver, :label(0), :is_a(later), :yield, :jump(0)])
+  expect program.run(machine) == :yielded(:int(0))
+
+  _ = machine.define_interface("Later", Interface {})
+  plugin = machine.define_class("Plugin", Class { implements: [later] })
+  object = program.new_object(machine, plugin)
+  program.answer(object)
+  expect program.run(machine) == :yielded(:int(1))
+}
+
+test "starting a call abandons the one that's paused" {
+  var machine = Machine.new()
+  var program = start(edit machine, [:receiver, :yield, :return])
+  :yielded(receiver) = program.run(machine) else panic("it yields first")
+  run = machine.selector("run")
+  program.start(machine, receiver, run)
+  expect program.run(machine) == :yielded(receiver)
 }
 
 test "a fault ends the call" {

@@ -137,3 +137,25 @@ test "the host's call is checked" {
     place: none,
   }
 }
+
+test "a call of any kind needs room on the stack" {
+  var machine = Machine.new(), program = Program.new(Limits { max_stack: 3 })
+  (big, run) = (machine.selector("big"), machine.selector("run"))
+  wide = Method { selector: big, code: [:nil, :nil, :nil, :return] }
+  base = machine.define_class("Base", Class { methods: [wide] })
+  calling = Method { selector: run, code: [:call_super(big), :return] }
+  derived = machine.define_class("Derived", Class { extends: base, methods: [calling] })
+  object = program.new_object(machine, derived)
+
+  expect program.call(machine, object, big) fails Fault { problem: :stack_limit, place: none }
+  expect program.call(machine, object, run) fails Fault { problem: :stack_limit, place: some(_) }
+}
+
+test "code can't create an object of an interface" {
+  var machine = Machine.new()
+  shape = machine.define_interface("Shape", Interface {})
+  expect run_in(edit machine, [:new(shape), :return]) fails Fault {
+    problem: :abstract_type("Shape"),
+    place: some(_),
+  }
+}
