@@ -9,6 +9,8 @@ pub data Library {
   hash: Selector,
   classes: List<TypeId>,
   interfaces: List<TypeId>,
+  class_definitions: Map<TypeId, Class>,
+  interface_definitions: Map<TypeId, Interface>,
   // Pairs of a class and a selector that it has a method for.
   calls: List<(TypeId, Selector)>,
 }
@@ -19,7 +21,10 @@ pub fn build(class_count: Int) -> Library {
   hash = machine.selector("hash")
   basics = List.filled_by(8, n => machine.selector("basic{n}")) + [hash]
   common = List.filled_by(class_count / 2 + 1, n => machine.selector("common{n}"))
-  root = machine.define_class("Object", Class { methods: basics.map(constant) })
+  root_class = Class { methods: basics.map(constant) }
+  root = machine.define_class("Object", root_class)
+  var class_definitions = Map.of_pairs([(root, root_class)])
+  var interface_definitions = Map<TypeId, Interface>()
 
   var interfaces = List<TypeId>(), classes: List<TypeId> = [root]
   var calls = basics.map(selector => (root, selector))
@@ -27,7 +32,10 @@ pub fn build(class_count: Int) -> Library {
     if n % 10 == 1 {
       defaults = List.filled_by(2, i => constant(machine.selector("default{n}_{i}")))
       extends = rng.sample(interfaces, min(Int(rng.chance(0.3)), interfaces.size))
-      interfaces.push(machine.define_interface("Interface{n}", Interface { extends, defaults }))
+      interface = Interface { extends, defaults }
+      id = machine.define_interface("Interface{n}", interface)
+      interfaces.push(id)
+      interface_definitions[id] = interface
     }
 
     var selectors = Set<Selector>()
@@ -45,10 +53,20 @@ pub fn build(class_count: Int) -> Library {
 
     id = machine.define_class("Class{n}", class)
     classes.push(id)
+    class_definitions[id] = class
     for selector in selectors { calls.push((id, selector)) }
   }
 
-  Library { machine, root, hash, classes, interfaces, calls }
+  Library {
+    machine,
+    root,
+    hash,
+    classes,
+    interfaces,
+    class_definitions,
+    interface_definitions,
+    calls,
+  }
 }
 
 fn constant(selector: Selector) -> Method { Method { selector, code: [:int(1), :return] } }
