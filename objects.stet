@@ -4,6 +4,16 @@ part of dispatch
 
 pub type Value = nil | int(Int) | object(Object)
 
+Value is Shown {
+  fn text(self) -> Text {
+    match self {
+      :nil => "nil"
+      :int(n) => "{n}"
+      :object(object) => "object #{object.address}"
+    }
+  }
+}
+
 // Refers to an object in one Program. It carries its class, so a call doesn't read the object.
 pub type Object { pub readonly class: TypeId, address: u32 }
 

@@ -3,6 +3,7 @@ import dispatch { Selector, TypeId }
 import ../bench/library { Library }
 
 // Returns the type and its ancestors, with each class before its superclass.
+// allow(may-not-terminate): a type's parents are defined before it, and this library is shallow.
 fn ancestors(built: Library, id: TypeId) -> List<TypeId> {
   var found: List<TypeId> = [id]
   if built.class_definitions.get(id) is some(class) {
