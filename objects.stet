@@ -24,7 +24,7 @@ pub data Limits {
   // A call takes one for its receiver, and one for each local and each operand on its stack.
   max_stack: u32 = 1 << 20,
   // An object takes one more than it has fields.
-  max_heap: u32 = u32.max_value(),
+  max_heap: u32 = 1 << 26,
 }
 
 // Owns the objects that its code and its host create, until it's dropped. Always use it with the

@@ -159,3 +159,9 @@ test "code can't create an object of an interface" {
     place: some(_),
   }
 }
+
+test "by default, one huge object is a fault and doesn't exhaust the host's memory" {
+  var machine = Machine.new()
+  huge = machine.define_class("Huge", Class { field_count: 4_000_000_000 })
+  expect run_in(edit machine, [:new(huge), :return]) fails Fault { problem: :heap_limit, place: _ }
+}
