@@ -18,5 +18,19 @@
 4. Adding classes changes no answer for the classes that were already there, even in the middle of
    a program, and even if slots are reassigned. A refused definition changes nothing.
 5. A call or a type test takes a fixed few reads, however large the hierarchy is.
-6. The tables stay far smaller than full ones, and the saving that the host sees is the real one.
+6. For a large library of ordinary shape, the tables are far smaller than full ones. The saving that
+   the host sees is the real one, even when it's negative.
 7. Bad bytecode is refused or ends in a fault. It never crashes the host.
+
+## Other rules
+- A defined type never changes and is never removed. Its parents have to be defined before it.
+- Classes and interfaces share one set of names.
+- An abstract class is refused for a conflict, just as any other is.
+- An interface that requires a selector doesn't cancel a default that it inherits for it.
+- Nil and ints understand no selector, and fail every type test.
+- A type test against a type that's only declared is false, and doesn't pause the program.
+- Code that no path reaches is checked only for repeated labels and unknown ids.
+- Ids belong to one machine, and objects to one program. A definition refuses an id that its machine
+  never gave out, and other calls panic on one. A program refuses a reference that leads to none of
+  its objects. A foreign id or reference that happens to equal a local one is taken for that one.
+- By default a program has about a million values of stack, and 67 million of heap.

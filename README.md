@@ -1,3 +1,88 @@
 # dispatch
+A class-based bytecode machine whose calls and type tests take constant time, in little memory.
 
-A class-based bytecode machine with compact dispatch tables. SPEC.md describes it.
+A full table of which class runs which method would be nearly empty. Here each selector gets a
+*color*, which is its slot in every class that understands it, and selectors that no class uses
+together share one. Ancestry is colored in the same way, so a type test is three reads. If a new
+class brings two names of one color together, one of them moves, even while programs are running.
+
+Add it to a project with `stet add PATH/TO/dispatch vm/dispatch`.
+
+```stet
+import vm/dispatch { Class, Interface, Machine, Method, Program }
+
+fn main() {
+  var machine = Machine.new()
+  (area, price) = (machine.selector("area"), machine.selector("price"))
+  by_area = Method { selector: price, code: [:receiver, :call(area), :int(3), :multiply, :return] }
+  shape = machine.define_interface("Shape", Interface { requires: [area], defaults: [by_area] })
+
+  squared = Method { selector: area, code: [:get_field(0), :duplicate, :multiply, :return] }
+  class = Class { implements: [shape], field_count: 1, methods: [squared] }
+  square = machine.define_class("Square", class)
+
+  var program = Program.new()
+  tile = program.new_object(machine, square, [:int(5)])
+  Console.print("{program.call(machine, tile, price)}")  // 75
+  Console.print("{machine.is_subtype(square, shape)}")  // true
+}
+```
+
+demo/main.stet goes on to load classes while a program runs, report a conflict and show the space
+saved. Run it with `stet run demo/main.stet`.
+
+## The calls
+| `Machine` | |
+|-|-|
+| `selector(name, arity)`, `declare(name)` | Return the id for a name. A declared type can be used in code before it's defined. |
+| `define_class`, `define_interface` | Add a type, or fail with a `Refusal`, such as a conflict or bad code. |
+| `method_owner(class, selector)` | Says whose method a call would run. |
+| `is_subtype(type, ancestor)` | Tests a type. |
+| `space()` | Reports the tables' sizes beside those of full ones, and has `saved_bytes()`. |
+| `compact()` | Recolors the tables now. That also happens by itself as they grow. |
+
+| `Program` | |
+|-|-|
+| `new_object`, `fields` | Create and read objects. |
+| `call` | Runs a method to its end, or fails with a `Fault` that says where it went wrong. |
+| `start`, `run(machine, steps)` | Run a method until it returns, yields, needs a class or uses up its steps. Define more classes between runs. Use these for code that might not end. |
+| `answer(value)` | Gives the program the result of its `yield`. |
+
+A method's code is a list of stack instructions, which bytecode.stet describes under `Op`.
+
+A call runs the class's own method, or else the nearest superclass's, or else the default whose
+interface extends all the others that have one. If there are defaults but no such one, the class is
+refused with a `conflict` that names two of them. A method of its own settles that.
+
+## Size and speed
+These are from `stet build bench/main.stet -o tmp/bench && tmp/bench 5000`, on one core of a Xeon
+virtual machine. Its made-up classes each understand about 60 selectors.
+
+| Classes | Selectors | Method table | A full one | Ancestry | A bit matrix | Defining all | Random lookup | Random type test |
+|-:|-:|-:|-:|-:|-:|-:|-:|-:|
+| 5,000 | 18,986 | 3.0 MB | 380 MB | 0.65 MB | 3.8 MB | 0.1 s | 8 ns | 5 ns |
+| 100,000 | 386,398 | 97 MB | 155 GB | 23 MB | 1.5 GB | 4 s | 31 ns | 13 ns |
+
+A recursive Fibonacci in bytecode takes about 23 ns a call.
+
+- The saving depends on the hierarchy. One class that uses thousands of other classes' names forces
+  that many colors, and each of those classes then has a long row. A chain of thousands of
+  subclasses, or a few hundred types in all, takes more for its ancestry than a bit matrix would.
+  `space()` shows that as a negative saving.
+- A definition sometimes recolors a whole table, which takes about 10 ms at 5,000 classes.
+- There's no garbage collector. A program's objects are freed when it's dropped, and `Limits` bounds
+  its heap and its stack.
+
+## What's proved
+- Finding a call's method and testing a type take constant time, and allocate nothing.
+- A table lookup returns only an entry that's recorded under the key that was asked for, and never
+  one that just shares its slot. Filling the table with the right entries is only tested.
+- A refused definition leaves the machine exactly as it was.
+
+## What's only tested
+- Calls, conflicts, missing methods and type tests agree with a plain search, after each definition
+  in random hierarchies. So do all the lookups and type tests among 10,000 classes.
+- Random programs do what a plain interpreter does, while classes are added and slots move.
+- Damaged code is refused or runs without a panic. The interpreter's indexes are checked at run time.
+- A table's reported size is what a copy of it allocates. At 10,000 classes, the method table is
+  under a hundredth of a full one.

@@ -1,4 +1,7 @@
 // A class-based bytecode machine, with constant-time calls and type tests in little memory.
+//
+// A Machine holds the types and their code, and a Program holds objects and runs methods on them.
+// README.md has an example.
 
 pub module
 
