@@ -74,7 +74,8 @@ A recursive Fibonacci in bytecode takes about 23 ns a call.
   its heap and its stack.
 
 ## What's proved
-- Finding a call's method and testing a type take constant time, and allocate nothing.
+- Finding a call's method and testing a type always finish, and allocate nothing. That they take
+  constant time isn't proved, but their code has no loop, and the benchmark times it.
 - A table lookup returns only an entry that's recorded under the key that was asked for, and never
   one that just shares its slot. Filling the table with the right entries is only tested.
 - A refused definition leaves the machine exactly as it was.

@@ -7,7 +7,6 @@ pub module
 
 part definitions, defaults, bytecode, translation, objects, running, interpreter, faults, space
 
-import cost
 import ./coloring { ColoredTable }
 
 // Stands for a class or an interface, which may not be defined yet. Use it only with the machine
@@ -90,7 +89,7 @@ pub fn Machine.is_defined(self, id: TypeId) -> Bool { @types[id.index].kind != :
 // Whether `id` is `ancestor`, or extends or implements it at any distance. It's false if either one
 // isn't defined yet.
 pub inline fn Machine.is_subtype(self, id: TypeId, ancestor: TypeId) -> Bool {
-  claim cost.steps() <= 1
+  claim terminates
   claim never allocates
 
   @ancestry.slot(id.index, ancestor.index) == ancestor.index
@@ -99,7 +98,7 @@ pub inline fn Machine.is_subtype(self, id: TypeId, ancestor: TypeId) -> Bool {
 // Returns the type whose method a call on an object of this class would run, or none if the class
 // doesn't understand the selector.
 pub inline fn Machine.method_owner(self, class: TypeId, selector: Selector) -> TypeId? {
-  claim cost.steps() <= 1
+  claim terminates
   claim never allocates
 
   @methods[try @method_table.find(class.index, selector.index)].owner

@@ -2,8 +2,6 @@
 
 part of dispatch
 
-import hint
-
 // `place` is none if the fault was in the host's own request.
 pub data Fault { problem: Problem, place: Place? = none }
 
@@ -73,8 +71,6 @@ fn Machine.not_understood(self, receiver: Value, selector: Selector) -> Problem 
 
 // Returns a fault in the instruction at that address.
 fn Machine.fault(self, address: Int, take problem: Problem) -> Fault {
-  hint.no_inline()
-
   method = @methods[@methods.partition_point(method => method.address <= address) - 1]
   (owner, selector) = (@type_name(method.owner), @selector_name(method.selector))
   Fault { problem, place: Place { owner, selector, at: @origins[address] } }

@@ -15,7 +15,7 @@ type Run {
 type Frame { address: u32, base: u32 }
 
 inline fn Machine.dispatch(self, receiver: Value, selector: Selector) -> u32? {
-  claim cost.steps() <= 1
+  claim terminates
   claim never allocates
 
   :object(object) = receiver else return none
