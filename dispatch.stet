@@ -5,7 +5,8 @@
 
 pub module
 
-part definitions, defaults, bytecode, translation, objects, running, interpreter, faults, space
+part definitions, defaults, bytecode, translation, faults, space
+part objects, memory, running, interpreter
 
 import ./coloring { ColoredTable }
 
@@ -30,6 +31,7 @@ pub type Machine {
   // The methods' instructions, in the same order, and the position of the Op that each came from.
   code: List<Instruction> = [],
   origins: List<u32> = [],
+  largest_frame: u32 = 0,
   // The rows are types, the keys are selectors, and the entries are positions in `methods`.
   method_table: ColoredTable = ColoredTable.new(),
   // A type's index is its row, its key and its one entry. Its row has itself and all its ancestors.

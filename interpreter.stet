@@ -4,15 +4,14 @@ part of dispatch
 
 // A call from the host that's in progress.
 type Run {
-  registers: List<Value>,
-  callers: List<Frame> = [],
-  current: Frame,
+  // The first register of the method that the host called, and of the one that's running.
+  floor: Size,
+  base: Size,
+  address: u32,
+  may_pause: Bool,
   // Where the host's answer goes, while the run is paused at a `yield`.
   answer_register: Int? = none,
 }
-
-// A method's next instruction, and its first register.
-type Frame { address: u32, base: u32 }
 
 inline fn Machine.dispatch(self, receiver: Value, selector: Selector) -> u32? {
   claim terminates
@@ -22,160 +21,127 @@ inline fn Machine.dispatch(self, receiver: Value, selector: Selector) -> u32? {
   @method_table.find(object.class.index, selector.index)
 }
 
-fn execute(
-  machine: Machine,
-  edit run: Run,
-  edit heap: List<Value>,
-  limits: Limits,
-  steps: Steps,
-) -> Outcome fails Fault {
-  code = machine.code[..]
-  var next = Int(run.current.address), base = Int(run.current.base)
+fn Program.execute(edit self, machine: Machine, edit run: Run, steps: Steps) -> Outcome
+    fails Fault {
   for _ in 0..steps {
-    at = next
-    next += 1
-    edit registers = run.registers
-    match code[at] {
-      :move(to, from) => registers[base + to] = registers[base + from]
-      :set_nil(to) => registers[base + to] = :nil
-      :set_int(to, n) => registers[base + to] = :int(n)
-      :get_field(to, field) => registers[base + to] = heap[field_address(registers[base], field)]
-      :set_field(field, from) =>
-        heap[field_address(registers[base], field)] = registers[base + from]
-      :add(to, a, b) => {
-        (x, y) =
-          ints(registers[base + a], registers[base + b]) else fail machine.fault(at, :not_an_int)
-        registers[base + to] = :int(x.checked_add(y) else fail machine.fault(at, :overflow))
-      }
-      :add_int(to, a, y) => {
-        :int(x) = registers[base + a] else fail machine.fault(at, :not_an_int)
-        registers[base + to] = :int(x.checked_add(y) else fail machine.fault(at, :overflow))
-      }
-      :subtract(to, a, b) => {
-        (x, y) =
-          ints(registers[base + a], registers[base + b]) else fail machine.fault(at, :not_an_int)
-        registers[base + to] = :int(x.checked_sub(y) else fail machine.fault(at, :overflow))
-      }
-      :multiply(to, a, b) => {
-        (x, y) =
-          ints(registers[base + a], registers[base + b]) else fail machine.fault(at, :not_an_int)
-        registers[base + to] = :int(x.checked_mul(y) else fail machine.fault(at, :overflow))
-      }
-      :divide(to, a, b) => {
-        (x, y) =
-          ints(registers[base + a], registers[base + b]) else fail machine.fault(at, :not_an_int)
-        if y == 0 { fail machine.fault(at, :division_by_zero) }
-        registers[base + to] = :int(x.checked_div(y) else fail machine.fault(at, :overflow))
-      }
-      :remainder(to, a, b) => {
-        (x, y) =
-          ints(registers[base + a], registers[base + b]) else fail machine.fault(at, :not_an_int)
-        if y == 0 { fail machine.fault(at, :division_by_zero) }
-        registers[base + to] = :int(if y == -1 { 0 } else { x % y })  // The lowest Int % -1 traps.
-      }
-      :less(to, a, b) => {
-        (x, y) =
-          ints(registers[base + a], registers[base + b]) else fail machine.fault(at, :not_an_int)
-        registers[base + to] = :int(Int(x < y))
-      }
-      :equal(to, a, b) =>
-        registers[base + to] = :int(Int(registers[base + a] == registers[base + b]))
-      :jump(target) => next = target
-      :branch(target, from, expected) => {
-        :int(n) = registers[base + from] else fail machine.fault(at, :not_an_int)
-        if (n != 0) == expected { next = target }
-      }
-      :branch_less(target, a, b, expected) => {
-        (x, y) =
-          ints(registers[base + a], registers[base + b]) else fail machine.fault(at, :not_an_int)
-        if (x < y) == expected { next = target }
-      }
-      :branch_less_int(target, a, y, expected) => {
-        :int(x) = registers[base + a] else fail machine.fault(at, :not_an_int)
-        if (x < y) == expected { next = target }
-      }
-      :new(to, class) => {
-        info = machine.types[class.index]
-        if info.kind == :undefined {
-          run.pause(at, base)
-          return :needs_class(class)
-        }
-
-        if info.kind != :class { fail machine.fault(at, machine.cannot_create(class)) }
-        object = allocate(edit heap, class, info.field_count, limits)
-          else fail machine.fault(at, :heap_limit)
-        registers[base + to] = :object(object)
-      }
-      :is_a(to, from, ancestor) => {
-        passes =
-          registers[base + from] is :object(object) and machine.is_subtype(object.class, ancestor)
-        registers[base + to] = :int(Int(passes))
-      }
-      :call(first, selector) => {
-        receiver = registers[base + first]
-        entry = machine.dispatch(receiver, selector)
-          else fail machine.fault(at, machine.not_understood(receiver, selector))
-        method = machine.methods[entry]
-        if not run.push_frame(next, base, first, method, limits) {
-          fail machine.fault(at, :stack_limit)
-        }
-
-        (next, base) = (method.address, base + first)
-      }
-      :call_method(first, entry) => {
-        method = machine.methods[entry]
-        if not run.push_frame(next, base, first, method, limits) {
-          fail machine.fault(at, :stack_limit)
-        }
-
-        (next, base) = (method.address, base + first)
-      }
-      :yield(register) => {
-        value = replace(edit registers[base + register], :nil)
-        run.answer_register = base + register
-        run.pause(next, base)
-        return :yielded(value)
-      }
-      :return(from) => {
-        registers[base] = registers[base + from]
-        caller = run.callers.pop() else return :returned(run.registers[0])
-        (next, base) = (caller.address, caller.base)
-      }
+    at = run.address
+    run.address += 1
+    outcome = @perform(machine, edit run, machine.code[at]) catch problem {
+      fail machine.fault(at, problem)
     }
+
+    if outcome is some(:needs_class(_)) { run.address = at }
+    if outcome is some(reason) { return reason }
   }
 
-  run.pause(next, base)
   :out_of_steps
 }
 
-inline fn Run.pause(edit self, next: Int, base: Int) {
-  @current = Frame { address: u32(next), base: u32(base) }
-}
-
-// Saves the caller's place and makes room for the callee. Returns false if the stack is too deep.
-inline fn Run.push_frame(
+// Carries out one instruction, and returns none unless the run has to stop.
+inline fn Program.perform(
   edit self,
-  next: Int,
-  base: Int,
-  first: u32,
-  callee: MethodInfo,
-  limits: Limits,
-) -> Bool {
-  end = base + first + callee.frame_size
-  if end > @registers.size {
-    if end > limits.max_stack { return false }
-    @registers.grow_to(end, :nil)
+  machine: Machine,
+  edit run: Run,
+  instruction: Instruction,
+) -> Outcome? fails Problem {
+  base = run.base
+  edit cells = @memory.cells
+  match instruction {
+    :move(to, from) => cells[base + to] = cells[base + from]
+    :set_nil(to) => cells[base + to] = :nil
+    :set_int(to, n) => cells[base + to] = :int(n)
+    :get_field(to, field) => {
+      value = @memory.cells[@memory.receiver_fields(base) + field]
+      @memory.cells[base + to] = value
+    }
+    :set_field(field, from) => {
+      to = @memory.receiver_fields(base) + field
+      @memory.cells[to] = @memory.cells[base + from]
+    }
+    :calculate(to, operator, a, b) =>
+      cells[base + to] = :int(calculate(operator, cells[base + a], cells[base + b]))
+    :add_int(to, a, n) => cells[base + to] = :int(calculate(:add, cells[base + a], :int(n)))
+    :jump(target) => run.address = target
+    :branch(target, from, expected) => if (int_of(cells[base + from]) != 0) == expected {
+      run.address = target
+    }
+    :branch_less(target, a, b, expected) => if (int_of(cells[base + a]) < int_of(cells[base + b]))
+        == expected {
+      run.address = target
+    }
+    :branch_less_int(target, a, n, expected) => if (int_of(cells[base + a]) < n) == expected {
+      run.address = target
+    }
+    :new(to, class) => {
+      info = machine.types[class.index]
+      if info.kind == :undefined and run.may_pause { return :needs_class(class) }
+      if info.kind != :class { fail machine.cannot_create(class) }
+      object = @memory.allocate(class, info.field_count, @limits) else fail :heap_limit
+      @memory.cells[base + to] = :object(object)
+    }
+    :is_a(to, from, ancestor) =>
+      cells[base + to] = :int(Int(machine.is_instance(cells[base + from], ancestor)))
+    :call(first, selector) => {
+      receiver = cells[base + first]
+      entry =
+        machine.dispatch(receiver, selector) else fail machine.not_understood(receiver, selector)
+      @push_frame(edit run, first, machine.methods[entry])
+    }
+    :call_method(first, entry) => @push_frame(edit run, first, machine.methods[entry])
+    :yield(register) => {
+      if not run.may_pause { fail :cannot_yield }
+      run.answer_register = base + register
+      return :yielded(replace(edit cells[base + register], :nil))
+    }
+    :return(from) => {
+      if base == run.floor { return :returned(cells[base + from]) }
+      cells[base] = cells[base + from]
+      link = @memory.links[base]
+      (run.address, run.base) = (link.address, base - link.distance)
+    }
   }
 
-  @callers.push(Frame { address: u32(next), base: u32(base) })
-  true
+  none
 }
 
-inline fn ints(left: Value, right: Value) -> (Int, Int)? {
-  if left is :int(x) and right is :int(y) { (x, y) } else { none }
+// Saves the caller's place, and enters the callee, whose registers begin at the caller's `first`.
+inline fn Program.push_frame(edit self, edit run: Run, first: u32, callee: MethodInfo)
+    fails Problem {
+  base = run.base + first
+  ceiling = run.floor + @limits.max_stack
+  if base + callee.frame_size > ceiling { fail :stack_limit }
+
+  @memory.reserve_stack(base + callee.frame_size, ceiling)
+  @memory.links[base] = Link { address: run.address, distance: first }
+  (run.address, run.base) = (callee.address, base)
 }
 
-inline fn field_address(receiver: Value, field: u32) -> Int {
-  :object(object) = receiver else panic("only an object has methods")
-  Int(object.address) + 1 + field
+inline fn Machine.is_instance(self, value: Value, ancestor: TypeId) -> Bool {
+  value is :object(object) and @is_subtype(object.class, ancestor)
+}
+
+inline fn calculate(operator: Operator, left: Value, right: Value) -> Int fails Problem {
+  if operator == :equal { return Int(left == right) }
+
+  (x, y) = (int_of(left), int_of(right))
+  arithmetic(operator, x, y) else fail if y == 0 { :division_by_zero } else { :overflow }
+}
+
+// Returns none if the result doesn't fit, or the divisor is 0.
+inline fn arithmetic(operator: Operator, x: Int, y: Int) -> Int? {
+  match operator {
+    :add => x.checked_add(y)
+    :subtract => x.checked_sub(y)
+    :multiply => x.checked_mul(y)
+    :divide => x.checked_div(y)
+    :remainder if y == 0 => none
+    :remainder => if y == -1 { 0 } else { x % y }  // The lowest Int % -1 traps.
+    :less => Int(x < y)
+    :equal => Int(x == y)
+  }
+}
+
+inline fn int_of(value: Value) -> Int fails Problem {
+  :int(n) = value else fail :not_an_int
+  n
 }

@@ -1,4 +1,4 @@
-// Values, and the memory that holds a program's objects.
+// Values, and the programs that hold objects.
 
 part of dispatch
 
@@ -29,12 +29,7 @@ pub data Limits {
 
 // Owns the objects that its code and its host create, until it's dropped. Always use it with the
 // same machine, which can gain classes in between.
-pub type Program {
-  limits: Limits,
-  // An object is a reference to itself, followed by its fields.
-  heap: List<Value> = [],
-  paused: Run? = none,
-}
+pub type Program { limits: Limits, memory: Memory = Memory {}, paused: Run? = none }
 
 pub fn Program.new(limits: Limits = Limits {}) -> Program { Program { limits } }
 
@@ -45,10 +40,9 @@ pub fn Program.new_object(edit self, machine: Machine, class: TypeId, fields: [V
   if info.kind != :class { fail Fault { problem: machine.cannot_create(class) } }
   @check_values(fields, info.field_count)
 
-  object = allocate(edit @heap, class, fields.size, @limits)
-    else fail Fault { problem: :heap_limit }
-  first = Int(object.address) + 1
-  @heap[first..].copy_from(fields)
+  object = @memory.allocate(class, fields.size, @limits) else fail Fault { problem: :heap_limit }
+  first = @memory.first_field(object)
+  @memory.cells[first..].copy_from(fields)
   :object(object)
 }
 
@@ -57,31 +51,13 @@ pub fn Program.fields(self, machine: Machine, value: Value) -> [Value]? {
   from self
 
   :object(object) = value else return none
-  if not @owns(value) { return none }
-  first = Int(object.address) + 1
-  @heap[first..first + machine.types[object.class.index].field_count]
-}
-
-inline fn allocate(
-  edit heap: List<Value>,
-  class: TypeId,
-  field_count: Int,
-  limits: Limits,
-) -> Object? {
-  if field_count >= Int(limits.max_heap) - heap.size { return none }
-
-  object = Object { class, address: u32(heap.size) }
-  heap.push(:object(object))
-  heap.grow_by(field_count, :nil)
-  object
+  if not @memory.owns(value) { return none }
+  first = @memory.first_field(object)
+  @memory.cells[first..first + machine.types[object.class.index].field_count]
 }
 
 // The interpreter trusts every object's address, so each value from the host is checked here.
-fn Program.check_values(self, values: [Value], expected: Int) fails Fault {
+inline fn Program.check_values(self, values: [Value], expected: Int) fails Fault {
   if values.size != expected { fail Fault { problem: :wrong_count(expected) } }
-  if not values.all(value => @owns(value)) { fail Fault { problem: :foreign_object } }
-}
-
-fn Program.owns(self, value: Value) -> Bool {
-  if value is :object(object) { @heap.get(object.address) == value } else { true }
+  if not values.all(value => @memory.owns(value)) { fail Fault { problem: :foreign_object } }
 }

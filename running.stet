@@ -22,14 +22,11 @@ pub fn Program.call(
   selector: Selector,
   arguments: [Value] = [],
 ) -> Value fails Fault {
-  var run = @enter(machine, receiver, selector, arguments)
+  // Its registers go above any that the paused run is using.
+  floor = if @paused is some(paused) { paused.base + machine.largest_frame } else { 0 }
+  var run = @enter(machine, receiver, selector, arguments, floor, may_pause: false)
   loop {
-    match execute(machine, edit run, edit @heap, @limits, Int.max_value()) {
-      :returned(value) => return value
-      :yielded(_) => fail machine.fault(Int(run.current.address) - 1, :cannot_yield)
-      :needs_class(class) => fail machine.fault(run.current.address, machine.cannot_create(class))
-      :out_of_steps => {}
-    }
+    if @execute(machine, edit run, Int.max_value()) is :returned(value) { return value }
   }
 }
 
@@ -41,7 +38,7 @@ pub fn Program.start(
   selector: Selector,
   arguments: [Value] = [],
 ) fails Fault {
-  @paused = @enter(machine, receiver, selector, arguments)
+  @paused = @enter(machine, receiver, selector, arguments, floor: 0, may_pause: true)
 }
 
 // Continues the call that was started, for at most that many steps. A step is about one Op. A
@@ -50,7 +47,7 @@ pub fn Program.run(edit self, machine: Machine, steps: Steps = Int.max_value()) 
     fails Fault {
   var run = @paused.take() else fail Fault { problem: :not_started }
   run.answer_register = none
-  outcome = execute(machine, edit run, edit @heap, @limits, steps)
+  outcome = @execute(machine, edit run, steps)
   if outcome is not :returned(_) { @paused = run }
   outcome
 }
@@ -58,17 +55,19 @@ pub fn Program.run(edit self, machine: Machine, steps: Steps = Int.max_value()) 
 // Sets what the program's `yield` will push, which is otherwise nil.
 pub fn Program.answer(edit self, value: Value) fails Fault {
   @check_values([value], 1)
-  edit run = @paused else fail Fault { problem: :not_yielded }
+  run = @paused else fail Fault { problem: :not_yielded }
   register = run.answer_register else fail Fault { problem: :not_yielded }
-  run.registers[register] = value
+  @memory.cells[register] = value
 }
 
-fn Program.enter(
-  self,
+inline fn Program.enter(
+  edit self,
   machine: Machine,
   receiver: Value,
   selector: Selector,
   arguments: [Value],
+  floor: Size,
+  may_pause: Bool,
 ) -> Run fails Fault {
   @check_values([receiver], 1)
   @check_values(arguments, machine.arity(selector))
@@ -77,8 +76,8 @@ fn Program.enter(
   method = machine.methods[entry]
   if method.frame_size > @limits.max_stack { fail Fault { problem: :stack_limit } }
 
-  var registers = List.filled(method.frame_size, Value.nil)
-  registers[0] = receiver
-  registers[1..1 + arguments.size].copy_from(arguments)
-  Run { registers, current: Frame { address: method.address, base: 0 } }
+  @memory.reserve_stack(floor + method.frame_size, floor + @limits.max_stack)
+  @memory.cells[floor] = receiver
+  for i, argument in arguments { @memory.cells[floor + 1 + i] = argument }
+  Run { floor, base: floor, address: method.address, may_pause }
 }

@@ -16,14 +16,8 @@ type Instruction =
   | set_int(u32, Int)
   | get_field(u32, u32)
   | set_field(u32, u32)
-  | add(u32, u32, u32)
+  | calculate(u32, Operator, u32, u32)
   | add_int(u32, u32, i32)
-  | subtract(u32, u32, u32)
-  | multiply(u32, u32, u32)
-  | divide(u32, u32, u32)
-  | remainder(u32, u32, u32)
-  | less(u32, u32, u32)
-  | equal(u32, u32, u32)
   | jump(u32)
   // These jump if their test has the result that comes last.
   | branch(u32, u32, Bool)
@@ -37,6 +31,7 @@ type Instruction =
   | yield(u32)
   | return(u32)
 
+type Operator = add | subtract | multiply | divide | remainder | less | equal
 type Operand = register(u32) | int(Int)
 
 type Translation {
@@ -80,6 +75,7 @@ fn Machine.add_method(
 
   out.link_jumps()
   frame_size = u32(out.stack_start + out.max_depth)
+  @largest_frame = max(@largest_frame, frame_size)
   @methods.push(MethodInfo {
     owner,
     selector: method.selector,
@@ -115,17 +111,17 @@ fn Machine.translate(self, edit out: Translation, op: Op, scope: Scope) {
       left = out.pop_register()
       out.produce(to => :add_int(to, left, if op is :add { n } else { -n }))
     }
-    :add => out.combine((to, a, b) => :add(to, a, b))
-    :subtract => out.combine((to, a, b) => :subtract(to, a, b))
-    :multiply => out.combine((to, a, b) => :multiply(to, a, b))
-    :divide => out.combine((to, a, b) => :divide(to, a, b))
-    :remainder => out.combine((to, a, b) => :remainder(to, a, b))
+    :add => out.combine(:add)
+    :subtract => out.combine(:subtract)
+    :multiply => out.combine(:multiply)
+    :divide => out.combine(:divide)
+    :remainder => out.combine(:remainder)
     :less => match out.upcoming {
       some(:jump_if(label)) => out.branch_on_less(label, true)
       some(:jump_unless(label)) => out.branch_on_less(label, false)
-      else => out.combine((to, a, b) => :less(to, a, b))
+      else => out.combine(:less)
     }
-    :equal => out.combine((to, a, b) => :equal(to, a, b))
+    :equal => out.combine(:equal)
     :label(label) => {
       out.settle()
       out.label_addresses[label] = u32(out.address + out.instructions.size)
@@ -241,10 +237,10 @@ fn Translation.produce(edit self, instruction: fn(u32) -> Instruction) {
 }
 
 // Emits an instruction that pops two values and pushes one.
-fn Translation.combine(edit self, instruction: fn(u32, u32, u32) -> Instruction) {
+fn Translation.combine(edit self, operator: Operator) {
   right = @pop_register()
   left = @pop_register()
-  @produce(to => instruction(to, left, right))
+  @produce(to => :calculate(to, operator, left, right))
 }
 
 // Pops values into their own registers, for an instruction that replaces them with one.

@@ -1,4 +1,6 @@
-import dispatch { Class, Fault, Interface, Machine, Method, Op, Place, Program, Selector, Value }
+import dispatch {
+  Class, Fault, Interface, Limits, Machine, Method, Op, Place, Program, Selector, Value,
+}
 
 fn returning(selector: Selector, n: Int) -> Method { Method { selector, code: [:int(n), :return] } }
 
@@ -111,4 +113,41 @@ test "a plain call can't pause" {
   var found: Fault? = none
   _ = program.call(machine, receiver, run) catch fault { found = fault }
   expect found == expected
+}
+
+test "a host's deep call leaves the paused run and the objects as they were" {
+  var machine = Machine.new()
+  (sum, run) = (machine.selector("sum", 1), machine.selector("run"))
+
+  // if n == 0 { return yield field }; return n + sum(n - 1), where the plain one doesn't yield.
+  ending: List<Op> = [:return, :label(0), :load(0), :receiver, :load(0), :int(1), :subtract]
+  code = [Op.load(0), :jump_if(0), :get_field(0)] + ending + [Op.call(sum), :add, :return]
+  yielding = code[..3] + [Op.yield] + code[3..]
+  base = machine.define_class("Base", Class { field_count: 1 })
+  plain = machine.define_class("Plain", Class {
+    extends: base,
+    methods: [Method { selector: sum, code }],
+  })
+
+  pausing = machine.define_class("Pausing", Class {
+    extends: base,
+    methods: [Method { selector: sum, code: yielding }],
+  })
+
+  // Each of the two calls needs nearly all of the limit.
+  var program = Program.new(Limits { max_stack: 3100 })
+  first = program.new_object(machine, pausing, [:int(7)])
+  second = program.new_object(machine, plain, [:int(9)])
+  program.start(machine, first, sum, [:int(1000)])
+  expect program.run(machine) == :yielded(:int(7))
+  expect program.call(machine, second, sum, [:int(1000)]) == :int(500_509)
+  expect program.call(machine, second, sum, [:int(1100)]) fails Fault {
+    problem: :stack_limit,
+    place: some(_),
+  }
+
+  expect program.start(machine, first, run) fails Fault { problem: :not_understood(_), place: none }
+  program.answer(:int(3))
+  expect program.run(machine) == :returned(:int(500_503))
+  expect program.fields(machine, first) is some(fields) and fields == [Value.int(7)]
 }
