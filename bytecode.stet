@@ -61,8 +61,15 @@ pub table CodeProblem | description: Str {
 // What a method's code can refer to in the type that has it.
 type Scope { parent: TypeId? = none, field_count: Int = 0 }
 
-// Returns the depth of the stack before each instruction, or none for one that no path reaches.
-fn Machine.verify(self, method: Method, scope: Scope) -> List<Int?> fails Refusal {
+// What checking a method has found out.
+type Verified {
+  // The depth of the stack before each instruction, or none for one that no path reaches.
+  depths: List<Int?>,
+  // Each label's position.
+  labels: Map<Int, Int>,
+}
+
+fn Machine.verify(self, method: Method, scope: Scope) -> Verified fails Refusal {
   code = method.code
   var labels = Map<Int, Int>()
   for at, op in code {
@@ -93,7 +100,7 @@ fn Machine.verify(self, method: Method, scope: Scope) -> List<Int?> fails Refusa
     if not (op is :jump(_) | :return) { arrivals.push((at + 1, depth_after)) }
   }
 
-  depths
+  Verified { depths, labels }
 }
 
 // Returns how many values an instruction pops, and how many it then pushes.

@@ -64,10 +64,10 @@ pub fn Machine.define_interface(edit self, name: Str, interface: Interface) -> T
   for parent in interface.extends { @check_is_interface(parent) }
   ancestors = @new_interfaces(none, interface.extends)
   _ = @selectors_of(interface.defaults)
-  depths = interface.defaults.map(method => @verify(method, Scope {}))
+  verified = interface.defaults.map(method => @verify(method, Scope {}))
 
   id = @declare(name)
-  defaults = @add_methods(id, interface.defaults, Scope {}, depths)
+  defaults = @add_methods(id, interface.defaults, Scope {}, verified)
   @types[id.index] = TypeInfo { kind: :interface, required: interface.requires, defaults }
   @record_ancestry(id, none, ancestors)
   id
@@ -98,13 +98,13 @@ pub fn Machine.define_class(edit self, name: Str, class: Class) -> TypeId fails 
 
   inherited_fields = class.extends.map(parent => @types[parent.index].field_count) else 0
   scope = Scope { parent: class.extends, field_count: inherited_fields + class.field_count }
-  depths = class.methods.map(method => @verify(method, scope))
+  verified = class.methods.map(method => @verify(method, scope))
 
   id = @declare(name)
   kind: Kind = if class.is_abstract { :abstract_class } else { :class }
   @types[id.index] = TypeInfo { kind, field_count: scope.field_count }
   @record_ancestry(id, class.extends, interfaces)
-  entries = @add_methods(id, class.methods, scope, depths)
+  entries = @add_methods(id, class.methods, scope, verified)
   @method_table.fill_row(id.index, class.extends?.index, entries + defaults.values())
   id
 }
@@ -213,7 +213,7 @@ fn Machine.add_methods(
   owner: TypeId,
   methods: [Method],
   scope: Scope,
-  depths: [List<Int?>],
+  verified: [Verified],
 ) -> List<u32> {
-  List.filled_by(methods.size, i => @add_method(owner, methods[i], scope, depths[i]))
+  List.filled_by(methods.size, i => @add_method(owner, methods[i], scope, verified[i]))
 }

@@ -5,8 +5,8 @@
 
 pub module
 
-part definitions, defaults, bytecode, translation, faults, space
-part objects, memory, running, interpreter
+part definitions, defaults, bytecode, translation, fusion, space
+part objects, memory, running, interpreter, fast_path, faults
 
 import ./coloring { ColoredTable }
 
@@ -31,6 +31,10 @@ pub type Machine {
   // The methods' instructions, in the same order, and the position of the Op that each came from.
   code: List<Instruction> = [],
   origins: List<u32> = [],
+  // The same code in fewer instructions, and where each one's work starts in `code`. An address is
+  // a position here.
+  fused: List<Fused> = [],
+  plain_starts: List<u32> = [],
   largest_frame: u32 = 0,
   // The rows are types, the keys are selectors, and the entries are positions in `methods`.
   method_table: ColoredTable = ColoredTable.new(),

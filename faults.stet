@@ -69,9 +69,9 @@ fn Machine.not_understood(self, receiver: Value, selector: Selector) -> Problem 
   :not_understood(NotUnderstood { receiver: name, selector: @selector_name(selector) })
 }
 
-// Returns a fault in the instruction at that address.
-fn Machine.fault(self, address: Int, take problem: Problem) -> Fault {
+// Returns a fault at a position in the method that has that address.
+fn Machine.fault(self, address: u32, at: Int, take problem: Problem) -> Fault {
   method = @methods[@methods.partition_point(method => method.address <= address) - 1]
   (owner, selector) = (@type_name(method.owner), @selector_name(method.selector))
-  Fault { problem, place: Place { owner, selector, at: @origins[address] } }
+  Fault { problem, place: Place { owner, selector, at } }
 }

@@ -7,7 +7,10 @@ type Run {
   // The first register of the method that the host called, and of the one that's running.
   floor: Size,
   base: Size,
+  // The next fused instruction, and how many of its steps have been taken one at a time.
   address: u32,
+  steps_done: u8 = 0,
+  steps_left: Steps = 0,
   may_pause: Bool,
   // Where the host's answer goes, while the run is paused at a `yield`.
   answer_register: Int? = none,
@@ -21,20 +24,35 @@ inline fn Machine.dispatch(self, receiver: Value, selector: Selector) -> u32? {
   @method_table.find(object.class.index, selector.index)
 }
 
-fn Program.execute(edit self, machine: Machine, edit run: Run, steps: Steps) -> Outcome
-    fails Fault {
-  for _ in 0..steps {
-    at = run.address
-    run.address += 1
-    outcome = @perform(machine, edit run, machine.code[at]) catch problem {
-      fail machine.fault(at, problem)
+// Runs fused instructions where it can, and otherwise the register instructions that they stand
+// for.
+fn Program.execute(edit self, machine: Machine, edit run: Run) -> Outcome fails Fault {
+  loop {
+    if run.steps_done == 0 and machine.fused[run.address].action is not :plain {
+      stack_end = min(@memory.stack_end(), run.floor + @limits.max_stack)
+      heap_start = @memory.heap_start
+      result =
+        run_fused(machine, edit @memory.cells, edit @memory.links, edit run, heap_start, stack_end)
+      if result is some(value) { return :returned(value) }
     }
 
-    if outcome is some(:needs_class(_)) { run.address = at }
+    if run.steps_left == 0 { return :out_of_steps }
+
+    (address, steps_done) = (run.address, run.steps_done)
+    at = machine.plain_starts[address] + steps_done
+    run.steps_left -= 1
+    run.steps_done += 1
+    if run.steps_done == machine.fused[address].steps {
+      (run.address, run.steps_done) = (address + 1, 0)
+    }
+
+    outcome = @perform(machine, edit run, machine.code[at]) catch problem {
+      fail machine.fault(address, machine.origins[at], problem)
+    }
+
+    if outcome is some(:needs_class(_)) { (run.address, run.steps_done) = (address, steps_done) }
     if outcome is some(reason) { return reason }
   }
-
-  :out_of_steps
 }
 
 // Carries out one instruction, and returns none unless the run has to stop.

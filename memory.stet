@@ -3,9 +3,10 @@
 part of dispatch
 
 type Memory {
-  // The stack, and then the heap. An object is a reference to itself, followed by its fields.
-  cells: List<Value> = [],
-  heap_start: Size = 0,
+  // The constants, the stack and the heap. An object is a reference to itself, followed by its
+  // fields.
+  cells: List<Value> = constants,
+  heap_start: Size = constants.size,
   // For each call in progress, the link at its first register leads back to its caller.
   links: List<Link> = [],
 }
@@ -13,7 +14,13 @@ type Memory {
 // The caller's next instruction, and how far below the callee's registers its own begin.
 type Link { address: u32, distance: u32 }
 
-const min_stack = 64
+// A fused call passes three arguments whatever its arity, so the stack has that many cells to
+// spare.
+const spare_cells = 3
+
+const stack_margin = 64
+
+inline fn Memory.stack_end(self) -> Size { @heap_start - spare_cells }
 
 inline fn Memory.heap_size(self) -> Int { @cells.size - @heap_start }
 
@@ -36,13 +43,14 @@ inline fn Memory.allocate(edit self, class: TypeId, field_count: Int, limits: Li
 
 // Makes the stack reach as far as `end`, of a possible `ceiling`.
 inline fn Memory.reserve_stack(edit self, end: Int, ceiling: Int) {
-  if end > @heap_start { @grow_stack(end, ceiling) }
+  if end > @stack_end() { @grow_stack(end, ceiling) }
 }
 
 // This moves the heap, so the larger that is, the more room is made at once.
 fn Memory.grow_stack(edit self, end: Int, ceiling: Int) {
   heap_size = @heap_size()
-  size = min(max(2 * end, max(min_stack, heap_size / 16)), ceiling)
+  margin = max(stack_margin, max(end - constants.size, heap_size / 16))
+  size = min(end + margin, ceiling) + spare_cells
   @cells.grow_to(size + heap_size, :nil)
   @cells.copy_items(@heap_start, size, heap_size)
   @heap_start = size

@@ -23,10 +23,11 @@ pub fn Program.call(
   arguments: [Value] = [],
 ) -> Value fails Fault {
   // Its registers go above any that the paused run is using.
-  floor = if @paused is some(paused) { paused.base + machine.largest_frame } else { 0 }
+  floor = if @paused is some(paused) { paused.base + machine.largest_frame } else { constants.size }
   var run = @enter(machine, receiver, selector, arguments, floor, may_pause: false)
   loop {
-    if @execute(machine, edit run, Int.max_value()) is :returned(value) { return value }
+    run.steps_left = Int.max_value()
+    if @execute(machine, edit run) is :returned(value) { return value }
   }
 }
 
@@ -38,7 +39,7 @@ pub fn Program.start(
   selector: Selector,
   arguments: [Value] = [],
 ) fails Fault {
-  @paused = @enter(machine, receiver, selector, arguments, floor: 0, may_pause: true)
+  @paused = @enter(machine, receiver, selector, arguments, floor: constants.size, may_pause: true)
 }
 
 // Continues the call that was started, for at most that many steps. A step is about one Op. A
@@ -46,8 +47,8 @@ pub fn Program.start(
 pub fn Program.run(edit self, machine: Machine, steps: Steps = Int.max_value()) -> Outcome
     fails Fault {
   var run = @paused.take() else fail Fault { problem: :not_started }
-  run.answer_register = none
-  outcome = @execute(machine, edit run, steps)
+  (run.answer_register, run.steps_left) = (none, steps)
+  outcome = @execute(machine, edit run)
   if outcome is not :returned(_) { @paused = run }
   outcome
 }

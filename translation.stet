@@ -34,16 +34,24 @@ type Instruction =
 type Operator = add | subtract | multiply | divide | remainder | less | equal
 type Operand = register(u32) | int(Int)
 
+// An instruction, with what it takes to fuse it with its neighbors.
+type Line {
+  instruction: Instruction,
+  // The position of the Op that it came from.
+  origin: u32,
+  // No register from this one up is read afterward, until it's been set again.
+  live: u32 = u32.max_value(),
+  is_target: Bool = false,
+  // It clears a local that's always set before it's read.
+  is_needless: Bool = false,
+}
+
 type Translation {
-  // Where the method will start in the machine's code.
-  address: Int,
-  instructions: List<Instruction> = [],
-  // For each instruction, the position of the Op that it came from.
-  origins: List<u32> = [],
+  lines: List<Line> = [],
   origin: u32 = 0,
   local_registers: Map<u16, u32> = Map(),
-  label_addresses: Map<Int, u32> = Map(),
-  // Each jump's position in `instructions`, and its label.
+  label_lines: Map<Int, u32> = Map(),
+  // Each jump's position in `lines`, and its label.
   jumps: List<(Int, Int)> = [],
   stack_start: Int,
   depth: Int = 0,
@@ -61,16 +69,20 @@ fn Machine.add_method(
   owner: TypeId,
   method: Method,
   scope: Scope,
-  depths: [Int?],
+  verified: Verified,
 ) -> u32 {
-  var out = Translation { address: @code.size, stack_start: 1 + @arity(method.selector) }
-  out.place_locals(method.code)
+  var out = Translation { stack_start: 1 + @arity(method.selector) }
+  out.place_locals(method.code, verified.labels)
   for at, op in method.code {
     if replace(edit out.has_merged, false) { continue }
-    out.depth = depths[at] else continue
+    out.depth = verified.depths[at] else continue
     out.upcoming = method.code.get(at + 1)
     out.origin = u32(at)
+    line_count = out.lines.size
     @translate(edit out, op, scope)
+    if out.lines.size > line_count {
+      out.lines[out.lines.size - 1].live = if op is :return { 0 } else { out.home(out.depth) }
+    }
   }
 
   out.link_jumps()
@@ -79,12 +91,11 @@ fn Machine.add_method(
   @methods.push(MethodInfo {
     owner,
     selector: method.selector,
-    address: u32(out.address),
+    address: u32(@fused.size),
     frame_size,
   })
 
-  @code.extend(out.instructions)
-  @origins.extend(out.origins)
+  @add_code(out.lines)
   @method_table.add_entry(method.selector.index)
 }
 
@@ -124,7 +135,7 @@ fn Machine.translate(self, edit out: Translation, op: Op, scope: Scope) {
     :equal => out.combine(:equal)
     :label(label) => {
       out.settle()
-      out.label_addresses[label] = u32(out.address + out.instructions.size)
+      out.label_lines[label] = u32(out.lines.size)
     }
     :jump(label) => out.emit_jump(:jump(0), label)
     :jump_if(label) => out.emit_jump(:branch(0, out.pop_register(), true), label)
@@ -150,9 +161,15 @@ fn Machine.translate(self, edit out: Translation, op: Op, scope: Scope) {
 }
 
 // Gives a register to each local that's used, and clears those that aren't arguments.
-fn Translation.place_locals(edit self, code: [Op]) {
+fn Translation.place_locals(edit self, code: [Op], labels: Map<Int, Int>) {
   arity = @stack_start - 1
-  for op in code {
+  var farthest_target = 0
+  for at, op in code {
+    if op is :jump(label) | :jump_if(label) | :jump_unless(label)
+        and labels.get(label) is some(target) {
+      farthest_target = max(farthest_target, target)
+    }
+
     local = match op {
       :load(local) | :store(local) if not @local_registers.has(local) => local
       else => continue
@@ -163,6 +180,7 @@ fn Translation.place_locals(edit self, code: [Op]) {
     } else {
       @local_registers[local] = u32(@stack_start)
       @emit(:set_nil(u32(@stack_start)))
+      @lines[@lines.size - 1].is_needless = op is :store(_) and farthest_target < at
       @stack_start += 1
     }
   }
@@ -264,23 +282,29 @@ fn Translation.insert_receiver(edit self, arity: Int) {
 }
 
 fn Translation.emit(edit self, instruction: Instruction) {
-  @instructions.push(instruction)
-  @origins.push(@origin)
+  @lines.push(Line { instruction, origin: @origin })
 }
 
 // The jump gets its address from `link_jumps`.
 fn Translation.emit_jump(edit self, jump: Instruction, label: Int) {
   @settle()
-  @jumps.push((@instructions.size, label))
+  @jumps.push((@lines.size, label))
   @emit(jump)
 }
 
 fn Translation.link_jumps(edit self) {
   for (at, label) in @jumps {
-    match edit @instructions[at] {
-      :jump(to) | :branch(to, _, _) | :branch_less(to, _, _, _) | :branch_less_int(to, _, _, _) =>
-        to = @label_addresses[label]
-      else => panic("only jumps are listed")
-    }
+    target = @label_lines[label]
+    @lines[at].instruction.retarget(_ => target)
+    @lines[target].is_target = true
+  }
+}
+
+// Changes where the instruction jumps to, if it's a jump.
+inline fn Instruction.retarget(edit self, new_target: fn(u32) -> u32) {
+  match edit self {
+    :jump(to) | :branch(to, _, _) | :branch_less(to, _, _, _) | :branch_less_int(to, _, _, _) =>
+      to = new_target(to)
+    else => {}
   }
 }

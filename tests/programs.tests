@@ -1,8 +1,8 @@
 // Runs random programs on the machine and on the plain interpreter, and compares what they do.
-import dispatch { Class, Fault, Interface, Machine, Method, Op, Program, Selector, TypeId, Value }
+import dispatch { Class, Interface, Machine, Method, Op, Program, Selector, TypeId, Value }
 import random
 import ./model { Model }
-import ./plain_interpreter { Event, Seen, plain_events }
+import ./plain_interpreter { Event, event_of, plain_events, seen }
 
 const numbers = [
   0,
@@ -152,7 +152,7 @@ fn World.events(edit self, class: TypeId, selector: Selector, count: Int) -> Lis
     if @rng.chance(0.02) and @classes.size < 20 { @add_type() }
     if @rng.chance(0.01) { @machine.compact() }
     outcome = program.run(@machine, @rng.below(20)) catch fault {
-      return events + [@event_of(fault)]
+      return events + [event_of(edit @machine, fault)]
     }
 
     match outcome {
@@ -167,27 +167,6 @@ fn World.events(edit self, class: TypeId, selector: Selector, count: Int) -> Lis
   }
 
   events
-}
-
-fn World.event_of(edit self, fault: Fault) -> Event {
-  place = fault.place else panic("the fault is in a method")
-  name = match fault.problem {
-    :not_understood(_) => "not_understood"
-    :not_an_int => "not_an_int"
-    :overflow => "overflow"
-    :division_by_zero => "division_by_zero"
-    else => "{fault}"
-  }
-
-  :fault(name, @machine.declare(place.owner), place.at)
-}
-
-fn seen(value: Value) -> Seen {
-  match value {
-    :nil => :nil
-    :int(n) => :int(n)
-    :object(object) => :object(object.class)
-  }
 }
 
 test "a program does what the plain interpreter does, while classes are added" (seed: u32) {
