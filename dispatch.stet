@@ -5,7 +5,7 @@
 
 pub module
 
-part definitions, defaults, bytecode, translation, fusion, space
+part definitions, defaults, bytecode, translation, fusion, formulas, space
 part objects, memory, running, interpreter, fast_path, faults
 
 import ./coloring { ColoredTable }
@@ -35,6 +35,7 @@ pub type Machine {
   // a position here.
   fused: List<Fused> = [],
   plain_starts: List<u32> = [],
+  divisions: Divisions = Divisions {},
   largest_frame: u32 = 0,
   // The rows are types, the keys are selectors, and the entries are positions in `methods`.
   method_table: ColoredTable = ColoredTable.new(),

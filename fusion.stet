@@ -7,41 +7,45 @@
 part of dispatch
 
 // It stands for `steps` register instructions, none but the first of which is a jump's target.
-type Fused { steps: u8, action: Action }
+// Nearly every action starts by reading its `source`.
+type Fused { steps: u8 = 1, source: Cell = nil_cell, action: Action }
 
 // The first operand is the cell or the address that the action goes to.
 type Action =
   // It's left to the register instructions.
   | plain
-  | move(Cell, Cell)
-  | set_int(Cell, Int)
-  | calculate(Cell, Operator, Cell, Cell)
-  | calculate_int(Cell, Operator, Cell, Int)
-  | is_a(Cell, Cell, TypeId)
+  | move(Cell)
+  // The number's halves are kept apart, or a Fused wouldn't fit in 16 bytes.
+  | set_int(Cell, i32, u32)
+  // These two have the parts of a Formula, whose x is the source.
+  | linear(Cell, Cell, i8, i16, i16, u16)
+  | product(Cell, Cell, i16, u16)
+  | calculate(Cell, Operator, Cell)
+  | is_a(Cell, TypeId)
   | jump(u32)
   // These jump if their test has the result that comes last.
-  | branch(u32, Cell, Bool)
-  | branch_less(u32, Cell, Cell, Bool)
-  | branch_less_int(u32, Cell, i32, Bool)
-  | branch_equal(u32, Cell, Cell, Bool)
-  | branch_is_a(u32, Cell, TypeId, Bool)
+  | branch(u32, Bool)
+  | branch_less(u32, Cell, Bool)
+  | branch_less_int(u32, i32, Bool)
+  | branch_equal(u32, Cell, Bool)
+  | branch_is_a(u32, TypeId, Bool)
   | call(u8, Passed, Selector)
   | call_method(u8, Passed, u32)
-  | return(Cell)
+  | return
 
 // An operand. Every area is read in the same way, so that reading one takes no branch.
 type Cell { area: Area, offset: u8 }
 type Area = constants | registers | fields
 
-// Where a call finds its receiver and its first three arguments. Any more are in place already.
-type Passed = [Cell; 4]
+// Where a call finds its first three arguments. Any more are in place already.
+type Passed = [Cell; 3]
 
 // What a register would hold, in terms of the cells as they were before the group began.
 type Symbol =
   | cell(Cell)
   | int(Int)
   | calculation(Operator, Cell, Cell)
-  | calculation_with(Operator, Cell, Int)
+  | formula(Formula)
   | is_a(Cell, TypeId)
 
 // A write that hasn't been made. It can be skipped if the register dies, unless that would also
@@ -54,18 +58,18 @@ type Group { deferred: List<Deferred> = [] }
 const max_deferred = 5
 
 // Returns the longest fused instruction that starts at the first line.
-fn Group.fuse(edit self, lines: [Line]) -> Fused {
+fn Group.fuse(edit self, lines: [Line], edit divisions: Divisions) -> Fused {
   @deferred.clear()
-  var longest = Fused { steps: 1, action: :plain }
+  var longest = Fused { action: :plain }
   for i, line in lines.first_items(u8.max_value()) {
     if i > 0 and line.is_target { break }
     if line.is_needless { continue }
 
     steps = u8(i + 1)
-    (register, symbol) = @written_by(line.instruction) else {
-      action = @final_action(line.instruction) else break
+    (register, symbol) = @written_by(line.instruction, edit divisions) else {
+      fused = @ending_with(line.instruction) else break
       return if @forget_dead(line.live) and @deferred.is_empty() {
-        Fused { steps, action }
+        Fused { ..fused, steps }
       } else {
         longest
       }
@@ -74,7 +78,7 @@ fn Group.fuse(edit self, lines: [Line]) -> Fused {
     if not (@defer(register, symbol) and @forget_dead(line.live)) { break }
     if @deferred.size > max_deferred { break }
     if @deferred.size == 1 and register_cell(register) is some(to) {
-      longest = Fused { steps, action: symbol.write_to(to) }
+      longest = Fused { ..symbol.write_to(to), steps }
     }
   }
 
@@ -82,66 +86,113 @@ fn Group.fuse(edit self, lines: [Line]) -> Fused {
 }
 
 // Returns the register that the instruction sets and what it gets, if that's all that it does.
-inline fn Group.written_by(edit self, instruction: Instruction) -> (u32, Symbol)? {
+inline fn Group.written_by(
+  edit self,
+  instruction: Instruction,
+  edit divisions: Divisions,
+) -> (u32, Symbol)? {
   match instruction {
     :move(to, from) => (to, try @read(from))
     :set_nil(to) => (to, :cell(nil_cell))
-    :set_int(to, n) => (to, if constant_cell(n) is some(cell) { :cell(cell) } else { :int(n) })
+    :set_int(to, n) => (to, :int(n))
     :get_field(to, field) => (to, :cell(try field_cell(field)))
-    :calculate(to, operator, a, b) => (to, try combined(operator, try @read(a), try @read(b)))
-    :add_int(to, a, n) => (to, try combined(:add, try @read(a), :int(n)))
+    :calculate(to, operator, a, b) =>
+      (to, try combined(operator, try @read(a), try @read(b), edit divisions))
+    :add_int(to, a, n) => (to, try combined(:add, try @read(a), :int(n), edit divisions))
     :is_a(to, from, ancestor) => (to, :is_a(try @read_cell(from), ancestor))
     else => none
   }
 }
 
-// Returns the action for a group that ends with an instruction that does more than set a register.
-inline fn Group.final_action(edit self, instruction: Instruction) -> Action? {
-  match instruction {
-    :set_field(field, from) => (try @read(from)).write_to(try field_cell(field))
-    :jump(target) => :jump(target)
+// Fuses a group whose last instruction does more than set a register.
+inline fn Group.ending_with(edit self, instruction: Instruction) -> Fused? {
+  (source, action): (Cell, Action) = match instruction {
+    :set_field(field, from) => return (try @read(from)).write_to(try field_cell(field))
+    :jump(target) => (nil_cell, :jump(target))
     :branch(target, from, expected) => match try @read(from) {
-      :cell(cell) => :branch(target, cell, expected)
-      :calculation(:equal, a, b) => :branch_equal(target, a, b, expected)
-      :is_a(cell, ancestor) => :branch_is_a(target, cell, ancestor, expected)
-      else => none
+      :cell(cell) => (cell, :branch(target, expected))
+      :calculation(:equal, a, b) => (a, :branch_equal(target, b, expected))
+      :is_a(cell, ancestor) => (cell, :branch_is_a(target, ancestor, expected))
+      else => return none
     }
     :branch_less(target, a, b, expected) =>
-      :branch_less(target, try @read_cell(a), try @read_cell(b), expected)
+      (try @read_cell(a), :branch_less(target, try @read_cell(b), expected))
     :branch_less_int(target, a, n, expected) =>
-      :branch_less_int(target, try @read_cell(a), n, expected)
-    :call(first, selector) => :call(try u8.of(first), try @pass(first), selector)
-    :call_method(first, method) => :call_method(try u8.of(first), try @pass(first), method)
-    :return(from) => :return(try @read_cell(from))
+      (try @read_cell(a), :branch_less_int(target, n, expected))
+    :call(first, selector) =>
+      (try @read_cell(first), :call(try u8.of(first), try @pass(first), selector))
+    :call_method(first, method) =>
+      (try @read_cell(first), :call_method(try u8.of(first), try @pass(first), method))
+    :return(from) => (try @read_cell(from), :return)
+    else => return none
+  }
+
+  Fused { source, action }
+}
+
+fn combined(operator: Operator, left: Symbol, right: Symbol, edit divisions: Divisions) -> Symbol? {
+  if left is :int(x) and right is :int(y) { return :int(try arithmetic(operator, x, y)) }
+  if computed(operator, left, right, edit divisions) is some(both) { return :formula(both) }
+  if operator is :add | :subtract | :multiply { return none }
+  :calculation(operator, try left.as_cell(), try right.as_cell())
+}
+
+inline fn computed(
+  operator: Operator,
+  left: Symbol,
+  right: Symbol,
+  edit divisions: Divisions,
+) -> Formula? {
+  match (operator, left, right) {
+    (:add, other, :int(n)) | (:add, :int(n), other) => (try other.as_formula()).plus_int(n)
+    (:add, _, _) => (try left.as_formula()).plus(try right.as_formula())
+    (:subtract, _, :int(n)) => (try left.as_formula()).plus_int(try n.checked_mul(-1))
+    (:subtract, :int(n), _) => (try right.negated()).plus_int(n)
+    (:subtract, _, _) => (try left.as_formula()).plus(try right.negated())
+    (:multiply, other, :int(n)) | (:multiply, :int(n), other) =>
+      (try other.as_formula()).times_int(n)
+    (:multiply, :cell(x), :cell(y)) => Formula.product(x, y)
+    (:divide | :remainder, _, :int(n)) =>
+      (try left.as_formula()).divided(try divisions.position(n, operator == :remainder))
     else => none
   }
 }
 
-fn combined(operator: Operator, left: Symbol, right: Symbol) -> Symbol? {
-  :cell(a) = left else return none
-  match right {
-    :cell(b) => :calculation(operator, a, b)
-    :int(n) => :calculation_with(operator, a, n)
-    else => none
-  }
-}
-
-fn Symbol.write_to(self, to: Cell) -> Action {
+inline fn Symbol.as_cell(self) -> Cell? {
   match self {
-    :cell(from) => :move(to, from)
-    :int(n) => :set_int(to, n)
-    :calculation(operator, a, b) => :calculate(to, operator, a, b)
-    :calculation_with(operator, a, n) => :calculate_int(to, operator, a, n)
-    :is_a(from, ancestor) => :is_a(to, from, ancestor)
+    :cell(cell) => cell
+    :int(n) => constant_cell(n)
+    else => none
   }
 }
 
-// Hands over the deferred writes to the four registers from `first` on. One that isn't an argument
-// is dead, and is copied onto itself.
+inline fn Symbol.as_formula(self) -> Formula? {
+  match self {
+    :cell(cell) => Formula.of(cell)
+    :formula(formula) => formula
+    else => none
+  }
+}
+
+fn Symbol.negated(self) -> Formula? { (try @as_formula()).times_int(-1) }
+
+fn Symbol.write_to(self, to: Cell) -> Fused {
+  match self {
+    :cell(source) => Fused { source, action: :move(to) }
+    :int(n) if Formula.of(zero_cell).plus_int(n) is some(sum) => sum.write_to(to)
+    :int(n) => Fused { action: :set_int(to, i32(n >> 32), u32.wrap(n)) }
+    :formula(formula) => formula.write_to(to)
+    :calculation(operator, source, b) => Fused { source, action: :calculate(to, operator, b) }
+    :is_a(source, ancestor) => Fused { source, action: :is_a(to, ancestor) }
+  }
+}
+
+// Hands over the deferred writes to a call whose receiver goes in `first`. A register past its last
+// argument is dead, and is copied onto itself.
 fn Group.pass(edit self, first: u32) -> Passed? {
-  var passed = [nil_cell; 4]
-  for i in 0..u32(4) { passed[i] = try @read_cell(first + i) }
-  if not @deferred.all(write => first <= write.register < first + 4) { return none }
+  var passed = [nil_cell; 3]
+  for i in 0..u32(3) { passed[i] = try @read_cell(first + 1 + i) }
+  if not @deferred.all(write => first <= write.register <= first + 3) { return none }
 
   @deferred.clear()
   passed
@@ -158,9 +209,7 @@ inline fn Group.read(edit self, register: u32) -> Symbol? {
   :cell(try register_cell(register))
 }
 
-inline fn Group.read_cell(edit self, register: u32) -> Cell? {
-  if (try @read(register)) is :cell(cell) { cell } else { none }
-}
+inline fn Group.read_cell(edit self, register: u32) -> Cell? { (try @read(register)).as_cell() }
 
 // These two return false if they'd have to drop a write that can't be skipped.
 inline fn Group.defer(edit self, register: u32, symbol: Symbol) -> Bool {
@@ -193,6 +242,7 @@ const lowest_constant = -2
 const constants: List<Value> =
   List.filled_by(255, i => Value.int(lowest_constant + i)) + [Value.nil]
 
+const zero_cell = Cell { area: :constants, offset: u8(-lowest_constant) }
 const nil_cell = Cell { area: :constants, offset: 255 }
 
 inline fn constant_cell(n: Int) -> Cell? {
@@ -206,7 +256,7 @@ fn Machine.add_code(edit self, lines: [Line]) {
   (first_fused, first_plain) = (@fused.size, @code.size)
   var group = Group {}, addresses = List.filled(lines.size, u32(0)), at = 0
   while at < lines.size {
-    fused = group.fuse(lines[at..])
+    fused = group.fuse(lines[at..], edit @divisions)
     addresses[at] = u32(@fused.size)
     @fused.push(fused)
     @plain_starts.push(u32(first_plain + at))
@@ -216,11 +266,11 @@ fn Machine.add_code(edit self, lines: [Line]) {
   for edit fused in @fused[first_fused..] {
     match edit fused.action {
       :jump(to)
-        | :branch(to, _, _)
-        | :branch_less(to, _, _, _)
-        | :branch_less_int(to, _, _, _)
-        | :branch_equal(to, _, _, _)
-        | :branch_is_a(to, _, _, _) => to = addresses[to]
+        | :branch(to, _)
+        | :branch_less(to, _, _)
+        | :branch_less_int(to, _, _)
+        | :branch_equal(to, _, _)
+        | :branch_is_a(to, _, _) => to = addresses[to]
       else => {}
     }
   }

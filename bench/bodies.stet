@@ -55,6 +55,7 @@ pub fn generate(edit rng: random.Rng, name: Name, around: Surroundings) -> List<
   }
 }
 
+// allow(may-not-terminate): a nested statement has none inside it.
 fn Body.statement(edit self, edit rng: random.Rng, around: Surroundings, is_nested: Bool) {
   roll = rng.below(100)
   if roll < 28 and not is_nested {

@@ -1,0 +1,41 @@
+import random
+
+// A number of any length, often right beside a power of two.
+fn some_number(edit rng: random.Rng, bits: Int) -> Int {
+  power = 1 << rng.between(1, bits)
+  if rng.chance(0.5) { power + rng.between(-1, 1) } else { rng.between(1, power) }
+}
+
+test "dividing by a reciprocal gives the processor's quotient and remainder" (seed: u32) {
+  var rng = random.new(seed)
+  for _ in 0..200 {
+    divisor = some_number(edit rng, 62).clamp(2, (1 << 62) - 1)
+    (quotient, remainder) = (Division.new(divisor, false), Division.new(divisor, true))
+    for size in [some_number(edit rng, 62), (1 << 62) - 1] {
+      multiple = size - size % divisor
+      for near in [size, multiple - 1, multiple, multiple + 1] {
+        if near >= 1 << 62 { continue }
+        for n in [near, -near] {
+          expect (quotient.apply(n), remainder.apply(n)) == (n / divisor, n % divisor)
+          expect no_division.apply(n) == n
+        }
+      }
+    }
+  }
+}
+
+test "a division keeps its position, and none is given out after the last" {
+  var divisions = Divisions {}
+  for divisor in 2..=65_536 { _ = divisions.position(divisor, true) }
+  expect divisions.position(2, true) == 1 and divisions.position(65_536, true) == 65_535
+  expect divisions.position(2, false) is none
+}
+
+test "a typical statement is one fused instruction" {
+  var machine = Machine.new()
+  code: List<Op> = [Op.get_field(0), :int(31), :multiply, :load(0), :subtract, :int(5), :add]
+    + [Op.int(1_000_003), :remainder, :set_field(1), :nil, :return]
+  method = Method { selector: machine.selector("mix", 1), code }
+  _ = machine.define_class("Hash", Class { field_count: 2, methods: [method] })
+  expect machine.fused.map(fused => fused.action.name) == ["linear", "return"]
+}
