@@ -5,21 +5,26 @@
 // and one from types to their ancestors.
 
 // Marks an empty slot, a key with no color, and the end of a linked list.
-const nothing: u32 = 0xffff_ffff
+internal const nothing: u32 = 0xffff_ffff
 
 // A smaller table isn't worth recoloring unless the host asks.
 const min_slots_to_recolor = 1024
 
-// Keys, entries and rows are each numbered from 0, in the order that they were added.
+// Keys and rows are each numbered from 0, in the order that they were added. An entry is any number
+// that its key can be told from, by the `key_of` that the methods are given.
 internal type ColoredTable {
-  // These three are all that a lookup reads.
+  // These three are all that a lookup reads. It doesn't need the row's size: past the end of its
+  // row it finds another's slot, which is for a different color, because no two rows start
+  // together.
   colors: List<u32> = [],
-  rows: List<List<u32>> = [],
-  entry_keys: List<u32> = [],
+  starts: List<Size> = [],
+  // Empty rows start at the first slot, which stays empty. So do those that a row has moved out of.
+  slots: List<u32> = [nothing],
+  rows: List<Row> = [],
   // These find the rows that have a key, without keeping a list of them as large as the table.
   usages: List<Usage> = [],
   introductions: List<Introduction> = [],
-  families: List<Family> = [],
+  // The total of the rows' sizes.
   internal readonly slot_count: Int = 0,
   next_recolor_at: Int = min_slots_to_recolor,
   // How many times a key that was in use has been given another color.
@@ -31,7 +36,7 @@ type Usage { row_count: u32 = 0, last_introduction: u32 = nothing }
 // A row that has a key although its parent doesn't. All the rows below it have that key too.
 type Introduction { row: u32, previous: u32 }
 
-type Family { first_child: u32 = nothing, next_sibling: u32 = nothing }
+type Row { size: u32 = 0, first_child: u32 = nothing, next_sibling: u32 = nothing }
 
 internal fn ColoredTable.new() -> ColoredTable { ColoredTable {} }
 
@@ -42,20 +47,11 @@ internal fn ColoredTable.add_key(edit self) -> u32 {
   key
 }
 
-// An entry is a value that rows can hold under one key.
-internal fn ColoredTable.add_entry(edit self, key: u32) -> u32 {
-  require key < @colors.size
-
-  entry = next_number(@entry_keys.size)
-  @entry_keys.push(key)
-  entry
-}
-
 // Adds a row with no entries. `fill_row` can give it some, until another row inherits from it.
 internal fn ColoredTable.add_row(edit self) -> u32 {
   row = next_number(@rows.size)
-  @rows.push([])
-  @families.push(Family {})
+  @starts.push(0)
+  @rows.push(Row {})
   row
 }
 
@@ -66,75 +62,95 @@ fn next_number(count: Size) -> u32 {
 
 // Returns what the row has in the key's slot, which may be no entry, or one for another key.
 internal inline fn ColoredTable.slot(self, row: u32, key: u32) -> u32 {
-  @rows[row].get(@colors[key]) else nothing
+  @slots.get(@starts[row] + @colors[key]) else nothing
 }
 
 // Returns the row's entry for the key.
-internal inline fn ColoredTable.find(self, row: u32, key: u32) -> u32? {
-  claim if result is some(entry) { @entry_keys.get(entry) == key }
-
+internal inline fn ColoredTable.find(
+  self,
+  row: u32,
+  key: u32,
+  key_of: pure fn(u32) -> u32,
+) -> u32? {
   entry = @slot(row, key)
-  if (try @entry_keys.get(entry)) == key { entry } else { none }
+  if entry != nothing and key_of(entry) == key { entry } else { none }
+}
+
+inline fn ColoredTable.slots_of(self, row: u32) -> [u32] {
+  @slots[@starts[row]..@starts[row] + @rows[row].size]
 }
 
 internal fn ColoredTable.entries(self, row: u32) -> List<u32> {
-  @rows[row].filter(entry => entry != nothing)
+  @slots_of(row).filter(entry => entry != nothing)
 }
 
 // Gives an empty row its parent's entries and then these, which replace any for the same keys.
 // Keys that meet here for the first time may have the same color, and then one of them moves.
-internal fn ColoredTable.fill_row(edit self, row: u32, parent: u32?, entries: [u32]) {
-  require @rows[row].is_empty() and @families[row].first_child == nothing
+internal fn ColoredTable.fill_row(
+  edit self,
+  row: u32,
+  parent: u32?,
+  entries: [u32],
+  key_of: pure fn(u32) -> u32,
+) {
+  require @rows[row].size == 0 and @rows[row].first_child == nothing
 
-  if parent is some(source) { @inherit(row, source) }
+  if parent is some(source) { @inherit(row, source, key_of) }
 
   // Keys that can keep their colors go first, so that the others don't take their slots.
   var waiting = List<u32>()
   for entry in entries {
-    key = @entry_keys[entry]
-    if @find(row, key) is not none {
-      @rows[row][@colors[key]] = entry
+    key = key_of(entry)
+    if @find(row, key, key_of) is not none {
+      @slots[@starts[row] + @colors[key]] = entry
     } else if @colors[key] != nothing and @is_free(row, @colors[key]) {
-      @introduce(row, entry)
+      @introduce(row, key, entry)
     } else {
       waiting.push(entry)
     }
   }
 
   // The most widely used keys get the lowest colors, since that lengthens the fewest rows.
-  waiting.sort_by_int(entry => -Int(@usages[@entry_keys[entry]].row_count))
+  waiting.sort_by_int(entry => -Int(@usages[key_of(entry)].row_count))
   var first_free: u32 = 0
   for entry in waiting {
     while not @is_free(row, first_free) { first_free += 1 }
-    @make_room(row, @entry_keys[entry], first_free)
-    @introduce(row, entry)
+    @make_room(row, key_of(entry), first_free, key_of)
+    @introduce(row, key_of(entry), entry)
   }
 
-  @rows[row].shrink_to_fit()
-  if @slot_count >= @next_recolor_at { @recolor() }
+  if @slot_count >= @next_recolor_at { @recolor(key_of) }
+  if @slots.size > @slot_count + @slot_count / 4 + min_slots_to_recolor { @close_gaps() }
 }
 
-fn ColoredTable.inherit(edit self, row: u32, parent: u32) {
-  @rows[row] = @rows[parent]
-  @slot_count += @rows[row].size
-  for entry in @rows[row] {
-    if entry != nothing { @usages[@entry_keys[entry]].row_count += 1 }
+fn ColoredTable.inherit(edit self, row: u32, parent: u32, key_of: pure fn(u32) -> u32) {
+  size = @rows[parent].size
+  @lengthen(row, size)
+  @slots.copy_items(@starts[parent], @starts[row], size)
+  for entry in @slots[@starts[row]..][..size] {
+    if entry != nothing { @usages[key_of(entry)].row_count += 1 }
   }
 
-  @families[row].next_sibling = @families[parent].first_child
-  @families[parent].first_child = row
+  @rows[row].next_sibling = @rows[parent].first_child
+  @rows[parent].first_child = row
 }
 
 // Arranges for the key to have a color that's free in the row, where all below `first_free` are
 // taken. Of two keys that want one slot, the one that fewer rows have is moved.
-fn ColoredTable.make_room(edit self, row: u32, key: u32, first_free: u32) {
+fn ColoredTable.make_room(
+  edit self,
+  row: u32,
+  key: u32,
+  first_free: u32,
+  key_of: pure fn(u32) -> u32,
+) {
   color = @colors[key]
   if color == nothing {
     @colors[key] = first_free
     return
   }
 
-  rival = @entry_keys[@rows[row][color]]
+  rival = key_of(@slots_of(row)[color])
   mover = if @usages[rival].row_count < @usages[key].row_count { rival } else { key }
   @move_key(mover, row, first_free)
 }
@@ -147,17 +163,14 @@ fn ColoredTable.move_key(edit self, key: u32, new_row: u32, lowest: u32) {
 
   old_color = @colors[key]
   for row in users {
-    entry = replace(edit @rows[row][old_color], nothing)
-    @rows[row].reserve_exact(max(0, Int(color) + 1 - @rows[row].size))
-    @put(row, color, entry)
+    @put(row, color, replace(edit @slots[@starts[row] + old_color], nothing))
   }
 
   @colors[key] = color
   @reassignments += 1
 }
 
-fn ColoredTable.introduce(edit self, row: u32, entry: u32) {
-  key = @entry_keys[entry]
+fn ColoredTable.introduce(edit self, row: u32, key: u32, entry: u32) {
   @put(row, @colors[key], entry)
 
   edit usage = @usages[key]
@@ -169,17 +182,43 @@ fn ColoredTable.introduce(edit self, row: u32, entry: u32) {
 fn ColoredTable.put(edit self, row: u32, color: u32, entry: u32) {
   require @is_free(row, color)
 
-  edit slots = @rows[row]
-  if color >= slots.size {
-    @slot_count += Int(color) + 1 - slots.size
-    slots.grow_to(Int(color) + 1, nothing)
-  }
-
-  slots[color] = entry
+  @lengthen(row, color + 1)
+  @slots[@starts[row] + color] = entry
 }
 
-fn ColoredTable.is_free(self, row: u32, color: u32) -> Bool {
-  color >= @rows[row].size or @rows[row][color] == nothing
+// Makes the row at least that long. Unless it's the last one, it has to move to the end first.
+fn ColoredTable.lengthen(edit self, row: u32, size: u32) {
+  (start, old_size) = (@starts[row], @rows[row].size)
+  if size <= old_size { return }
+
+  if start + old_size != @slots.size {
+    @starts[row] = @slots.size
+    @slots.grow_by(old_size, nothing)
+    @slots.copy_items(start, @starts[row], old_size)
+    @slots[start..start + old_size].fill(nothing)
+  }
+
+  @slots.grow_by(size - old_size, nothing)
+  @slot_count += size - old_size
+  @rows[row].size = size
+}
+
+// Moves the rows down over the slots that others have left.
+fn ColoredTable.close_gaps(edit self) {
+  var order = List.filled_by(@rows.size, row => u32(row)), end = 1
+  order.retain(row => @rows[row].size > 0)
+  order.sort_by_int(row => @starts[row])
+  for row in order {
+    @slots.copy_items(@starts[row], end, @rows[row].size)
+    @starts[row] = end
+    end += @rows[row].size
+  }
+
+  @slots.truncate(end)
+}
+
+inline fn ColoredTable.is_free(self, row: u32, color: u32) -> Bool {
+  color >= @rows[row].size or @slots[@starts[row] + color] == nothing
 }
 
 // Returns the rows that introduced the key, and all that descend from them.
@@ -193,10 +232,10 @@ fn ColoredTable.rows_with(self, key: u32) -> List<u32> {
 
   var visited = 0
   while visited < found.size {
-    var child = @families[found[visited]].first_child
+    var child = @rows[found[visited]].first_child
     while child != nothing {
       found.push(child)
-      child = @families[child].next_sibling
+      child = @rows[child].next_sibling
     }
 
     visited += 1
@@ -207,19 +246,23 @@ fn ColoredTable.rows_with(self, key: u32) -> List<u32> {
 
 // Colors all the keys afresh, now that it's known how widely each is used, and keeps the result if
 // it's smaller. This also happens whenever the table has grown by half, which spreads its cost.
-internal fn ColoredTable.recolor(edit self) {
+internal fn ColoredTable.recolor(edit self, key_of: pure fn(u32) -> u32) {
   plan = @plan_colors()
   slot_count = plan.row_sizes.sum()
-  if slot_count < @slot_count {
+  if slot_count >= @slot_count {
+    @close_gaps()
+  } else {
+    var slots = List.filled(1 + slot_count, nothing), end = 1
     for row, size in plan.row_sizes {
-      var slots = List.filled(size, nothing)
-      for entry in @rows[row] {
-        if entry != nothing { slots[plan.colors[@entry_keys[entry]]] = entry }
+      for entry in @slots_of(u32(row)) {
+        if entry != nothing { slots[end + plan.colors[key_of(entry)]] = entry }
       }
 
-      @rows[row] = slots
+      (@starts[row], @rows[row].size) = (if size == 0 { 0 } else { end }, u32(size))
+      end += size
     }
 
+    @slots = slots
     for key, color in plan.colors { @reassignments += Int(color != @colors[key]) }
     @colors = plan.colors
     @slot_count = slot_count
@@ -269,14 +312,20 @@ fn lowest_free_color(taken: [List<u64>], rows: [u32]) -> Int {
 internal fn ColoredTable.keys_in_use(self) -> Int { @usages.count(usage => usage.row_count > 0) }
 
 internal fn ColoredTable.color_count(self) -> Int {
-  Set.of(@colors).count(color => color != nothing)
+  var is_used = List<Bool>()
+  for color in @colors {
+    if color == nothing { continue }
+    is_used.grow_to(Int(color) + 1, false)
+    is_used[color] = true
+  }
+
+  is_used.count(used => used)
 }
 
 internal fn ColoredTable.filled_slots(self) -> Int { @usages.sum(usage => Int(usage.row_count)) }
 
-// Adds up the items of every list. A row's own List takes 24 bytes.
+// Adds up the items of every list, which includes the gaps between rows.
 internal fn ColoredTable.bytes(self) -> Int {
-  numbers = @slot_count + @colors.size + @entry_keys.size
-  pairs = @usages.size + @introductions.size + @families.size
-  4 * numbers + 8 * pairs + 24 * @rows.size
+  numbers = @slots.size + @colors.size + 3 * @rows.size
+  4 * numbers + 8 * (@starts.size + @usages.size + @introductions.size)
 }

@@ -2,7 +2,7 @@ import random
 import sim
 
 // A table beside a plain version, which has a Map from keys to entries for each row.
-type Pair { table: ColoredTable, plain: List<Map<u32, u32>> = [] }
+type Pair { table: ColoredTable, plain: List<Map<u32, u32>> = [], entry_keys: List<u32> = [] }
 
 fn Pair.new(key_count: Size) -> Pair {
   var table = ColoredTable.new()
@@ -14,15 +14,18 @@ fn Pair.add(edit self, parent: u32?, keys: [u32]) {
   var entries = List<u32>(), plain_row = Map<u32, u32>()
   if parent is some(row) { plain_row = @plain[row] }
   for key in keys {
-    entry = @table.add_entry(key)
+    entry = u32(@entry_keys.size)
+    @entry_keys.push(key)
     entries.push(entry)
     plain_row[key] = entry
   }
 
   row = @table.add_row()
-  @table.fill_row(row, parent, entries)
+  @table.fill_row(row, parent, entries, entry => @entry_keys[entry])
   @plain.push(plain_row)
 }
+
+fn Pair.recolor(edit self) { @table.recolor(entry => @entry_keys[entry]) }
 
 fn Pair.add_random(edit self, edit rng: random.Rng) {
   parent = if @plain.size > 0 and rng.chance(0.7) { u32(rng.below(@plain.size)) } else { none }
@@ -34,7 +37,7 @@ fn Pair.expect_agreement(self) {
   for key in 0..u32(@table.colors.size) {
     var users = List<u32>()
     for row in 0..u32(@plain.size) {
-      expect @table.find(row, key) == @plain[row].get(key)
+      expect @table.find(row, key, entry => @entry_keys[entry]) == @plain[row].get(key)
       if @plain[row].has(key) { users.push(row) }
     }
 
@@ -42,7 +45,8 @@ fn Pair.expect_agreement(self) {
     expect @table.usages[key].row_count == users.size
   }
 
-  expect @table.slot_count == @table.rows.sum(row => row.size)
+  expect @table.slot_count == @table.rows.sum(row => Int(row.size))
+  expect @table.slots.count(entry => entry != nothing) == @table.filled_slots()
 }
 
 test "keys that no row uses together share a slot, and aren't mistaken for each other" {
@@ -72,7 +76,7 @@ test "a table agrees with a Map for each row" (seed: u32) {
     pair.add_random(edit rng)
     if rng.chance(0.2) {
       before = pair.table.slot_count
-      pair.table.recolor()
+      pair.recolor()
       expect pair.table.slot_count <= before
     }
 
@@ -86,7 +90,7 @@ test "recoloring gives the first slot to a key that turned out to be popular" {
   for _ in 0..10 { pair.add(none, [3]) }
   expect pair.table.slot_count == 44
 
-  pair.table.recolor()
+  pair.recolor()
   expect pair.table.slot_count == 14 and pair.table.colors == [1, 2, 3, 0]
   pair.expect_agreement()
 }
@@ -96,6 +100,24 @@ test "a growing table recolors itself, with more colors than fit in a word" {
   pair.add(none, List.filled_by(200, key => u32(key)))
   for _ in 0..20 { pair.add(none, [198, 199]) }
   expect pair.table.slot_count == 200 + 20 * 2
+  pair.expect_agreement()
+}
+
+test "the gaps that lengthened rows leave behind are closed before they're a quarter of the table" {
+  var pair = Pair.new(80)
+  pair.add(none, List.filled_by(40, key => u32(key)))
+  for _ in 0..40 { pair.add(0, []) }
+  for key in 40..u32(44) {
+    // Two families meet, so that every row of the smaller has to take a new color.
+    pair.add(none, [key])
+    for _ in 0..45 { pair.add(u32(pair.plain.size - 1), []) }
+    pair.add(0, [key])
+    expect pair.table.slots.size <= pair.table.slot_count * 5 / 4 + min_slots_to_recolor
+  }
+
+  pair.expect_agreement()
+  pair.recolor()
+  expect pair.table.slots.size == 1 + pair.table.slot_count
   pair.expect_agreement()
 }
 

@@ -1,5 +1,4 @@
-// Decides which interface defaults a new class gets. A method is named by its position in
-// `Machine.methods`.
+// Decides which interface defaults a new class gets. A method is named by its address.
 
 part of dispatch
 
@@ -17,7 +16,7 @@ fn Machine.choose_defaults(
   var offers = Map<Selector, List<u32>>()
   for interface in interfaces {
     for method in @types[interface.index].defaults {
-      selector = @methods[method].selector
+      selector = selector_at(@fused, method)
       if not own.has(selector) { offers.get_or_insert(selector, []).push(method) }
     }
   }
@@ -42,16 +41,16 @@ fn Machine.choose_defaults(
 }
 
 fn Machine.inherited_method(self, parent: TypeId?, selector: Selector) -> u32? {
-  @method_table.find((try parent).index, selector.index)
+  @find_method(try parent, selector)?.address
 }
 
 fn Machine.is_default(self, method: u32) -> Bool {
-  @types[@methods[method].owner.index].kind == :interface
+  @types[@owner_of(method).index].kind == :interface
 }
 
 // A method counts as overriding itself.
 fn Machine.overrides(self, method: u32, other: u32) -> Bool {
-  @is_subtype(@methods[method].owner, @methods[other].owner)
+  @is_subtype(@owner_of(method), @owner_of(other))
 }
 
 // Returns a candidate that no other one overrides.
@@ -69,8 +68,8 @@ fn Machine.most_specific(self, candidates: [u32]) -> u32 {
 // The interface that was defined first is named first.
 fn Machine.conflict(self, method: u32, rival: u32) -> Conflict {
   Conflict {
-    selector: @selector_name(@methods[method].selector),
-    first: @type_name(@methods[min(method, rival)].owner),
-    second: @type_name(@methods[max(method, rival)].owner),
+    selector: @selector_name(selector_at(@fused, method)),
+    first: @type_name(@owner_of(min(method, rival))),
+    second: @type_name(@owner_of(max(method, rival))),
   }
 }

@@ -105,7 +105,12 @@ pub fn Machine.define_class(edit self, name: Str, class: Class) -> TypeId fails 
   @types[id.index] = TypeInfo { kind, field_count: scope.field_count }
   @record_ancestry(id, class.extends, interfaces)
   entries = @add_methods(id, class.methods, scope, verified)
-  @method_table.fill_row(id.index, class.extends?.index, entries + defaults.values())
+  @method_table.fill_row(
+    id.index,
+    class.extends?.index,
+    entries + defaults.values(),
+    address => selector_at(@fused, address).index,
+  )
   id
 }
 
@@ -205,7 +210,7 @@ fn Machine.ancestors(self, id: TypeId) -> List<TypeId> {
 fn Machine.record_ancestry(edit self, id: TypeId, parent: TypeId?, interfaces: [TypeId]) {
   var entries = interfaces.map(interface => interface.index)
   entries.push(id.index)
-  @ancestry.fill_row(id.index, parent?.index, entries)
+  @ancestry.fill_row(id.index, parent?.index, entries, entry => entry)
 }
 
 fn Machine.add_methods(

@@ -27,8 +27,7 @@ pub type Machine {
   type_ids: Map<Text, TypeId> = Map(),
   types: List<TypeInfo> = [],
   selector_ids: Map<Signature, Selector> = Map(),
-  methods: List<MethodInfo> = [],
-  // The methods' instructions, in the same order, and the position of the Op that each came from.
+  // The methods' instructions, and the position of the Op that each came from.
   code: List<Instruction> = [],
   origins: List<u32> = [],
   // The same code in fewer instructions, and where each one's work starts in `code`. An address is
@@ -37,7 +36,7 @@ pub type Machine {
   plain_starts: List<u32> = [],
   divisions: Divisions = Divisions {},
   largest_frame: u32 = 0,
-  // The rows are types, the keys are selectors, and the entries are positions in `methods`.
+  // The rows are types, the keys are selectors, and the entries are methods' addresses.
   method_table: ColoredTable = ColoredTable.new(),
   // A type's index is its row, its key and its one entry. Its row has itself and all its ancestors.
   ancestry: ColoredTable = ColoredTable.new(),
@@ -52,7 +51,6 @@ type TypeInfo {
 
 type Kind = undefined | interface | abstract_class | class
 type Signature { name: Text, arity: u16 }
-type MethodInfo { owner: TypeId, selector: Selector, address: u32, frame_size: u32 }
 
 pub fn Machine.new() -> Machine { Machine {} }
 
@@ -62,7 +60,6 @@ pub fn Machine.declare(edit self, name: Str) -> TypeId {
   if @type_ids.get(name) is some(known) { return known }
 
   id = TypeId { index: @ancestry.add_key() }
-  _ = @ancestry.add_entry(id.index)
   _ = @ancestry.add_row()
   _ = @method_table.add_row()
   @types.push(TypeInfo {})
@@ -108,5 +105,31 @@ pub inline fn Machine.method_owner(self, class: TypeId, selector: Selector) -> T
   claim terminates
   claim never allocates
 
-  @methods[try @method_table.find(class.index, selector.index)].owner
+  @owner_of((try @find_method(class, selector)).address)
+}
+
+// Where a method's header is, and how many registers it needs.
+type Callee { address: u32, frame_size: u32 }
+
+// A slot leads straight to a method's code, whose header says whether it's the one that's wanted.
+inline fn Machine.find_method(self, class: TypeId, selector: Selector) -> Callee? {
+  claim if result is some(callee) {
+    @fused[callee.address].action == :header(selector, callee.frame_size)
+  }
+
+  address = @method_table.slot(class.index, selector.index)
+  :header(found, frame_size) = (try @fused.get(address)).action else return none
+  if found == selector { Callee { address, frame_size } } else { none }
+}
+
+inline fn header_at(code: [Fused], address: u32) -> (Selector, Callee) {
+  :header(selector, frame_size) = code[address].action else panic("a method starts there")
+  (selector, Callee { address, frame_size })
+}
+
+inline fn selector_at(code: [Fused], address: u32) -> Selector { header_at(code, address).0 }
+
+inline fn Machine.owner_of(self, address: u32) -> TypeId {
+  :owner(owner) = @fused[address - 1].action else panic("a method's owner comes before its header")
+  owner
 }

@@ -37,5 +37,5 @@ test "a typical statement is one fused instruction" {
     + [Op.int(1_000_003), :remainder, :set_field(1), :nil, :return]
   method = Method { selector: machine.selector("mix", 1), code }
   _ = machine.define_class("Hash", Class { field_count: 2, methods: [method] })
-  expect machine.fused.map(fused => fused.action.name) == ["linear", "return"]
+  expect machine.fused.map(fused => fused.action.name) == ["owner", "header", "linear", "return"]
 }

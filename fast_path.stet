@@ -27,7 +27,7 @@ simd fn run_fused(
 
     source = cells[index_of(fused.source, starts)]
     match fused.action {
-      :plain => break
+      :owner(_) | :header(_, _) | :plain => break
       :move(to) => {
         cells[index_of(to, starts)] = source
         address += 1
@@ -84,22 +84,22 @@ simd fn run_fused(
         address = if passes == expected { target } else { address + 1 }
       }
       :call(first, passed, selector) => {
-        callee = machine.methods[machine.dispatch(source, selector) else break]
+        callee = machine.dispatch(source, selector) else break
         base = starts[1] + first
         if base + callee.frame_size > stack_end { break }
         pass(edit cells, base, source, passed, starts)
         links[base] = Link { address: u32(address + 1), distance: first }
         (starts[1], starts[2]) = (base, fields_of(source, heap_start))
-        address = callee.address
+        address = Int(callee.address) + 1
       }
-      :call_method(first, passed, entry) => {
-        callee = machine.methods[entry]
+      :call_method(first, passed, method) => {
+        (_, callee) = header_at(code, method)
         base = starts[1] + first
         if base + callee.frame_size > stack_end { break }
         pass(edit cells, base, source, passed, starts)
         links[base] = Link { address: u32(address + 1), distance: first }
         starts[1] = base
-        address = callee.address
+        address = Int(callee.address) + 1
       }
       :return => {
         base = starts[1]

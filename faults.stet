@@ -71,7 +71,8 @@ fn Machine.not_understood(self, receiver: Value, selector: Selector) -> Problem 
 
 // Returns a fault at a position in the method that has that address.
 fn Machine.fault(self, address: u32, at: Int, take problem: Problem) -> Fault {
-  method = @methods[@methods.partition_point(method => method.address <= address) - 1]
-  (owner, selector) = (@type_name(method.owner), @selector_name(method.selector))
+  found = @fused[..address].find_last_where(fused => fused.action is :header(_, _))
+  method = u32(found else panic("a method starts with its header"))
+  (owner, selector) = (@type_name(@owner_of(method)), @selector_name(selector_at(@fused, method)))
   Fault { problem, place: Place { owner, selector, at } }
 }

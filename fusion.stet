@@ -12,6 +12,9 @@ type Fused { steps: u8 = 1, source: Cell = nil_cell, action: Action }
 
 // The first operand is the cell or the address that the action goes to.
 type Action =
+  // Each method begins with these two, which never run. The number is its count of registers.
+  | owner(TypeId)
+  | header(Selector, u32)
   // It's left to the register instructions.
   | plain
   | move(Cell)
@@ -248,6 +251,13 @@ const nil_cell = Cell { area: :constants, offset: 255 }
 inline fn constant_cell(n: Int) -> Cell? {
   if not (lowest_constant <= n < lowest_constant + 255) { return none }
   Cell { area: :constants, offset: u8(n - lowest_constant) }
+}
+
+fn Machine.add_header(edit self, owner: TypeId, selector: Selector, frame_size: u32) -> u32 {
+  @fused.extend([Fused { action: :owner(owner) }, Fused { action: :header(selector, frame_size) }])
+  @plain_starts.grow_by(2, u32(@code.size))
+  @largest_frame = max(@largest_frame, frame_size)
+  u32(@fused.size - 1)
 }
 
 // Adds a method's code in both forms. Each jump comes with the number of the line that it goes to,

@@ -16,12 +16,12 @@ type Run {
   answer_register: Int? = none,
 }
 
-inline fn Machine.dispatch(self, receiver: Value, selector: Selector) -> u32? {
+inline fn Machine.dispatch(self, receiver: Value, selector: Selector) -> Callee? {
   claim terminates
   claim never allocates
 
   :object(object) = receiver else return none
-  @method_table.find(object.class.index, selector.index)
+  @find_method(object.class, selector)
 }
 
 // Runs fused instructions where it can, and otherwise the register instructions that they stand
@@ -101,11 +101,12 @@ inline fn Program.perform(
       cells[base + to] = :int(Int(machine.is_instance(cells[base + from], ancestor)))
     :call(first, selector) => {
       receiver = cells[base + first]
-      entry =
+      callee =
         machine.dispatch(receiver, selector) else fail machine.not_understood(receiver, selector)
-      @push_frame(edit run, first, machine.methods[entry])
+      @push_frame(edit run, first, callee)
     }
-    :call_method(first, entry) => @push_frame(edit run, first, machine.methods[entry])
+    :call_method(first, address) =>
+      @push_frame(edit run, first, header_at(machine.fused, address).1)
     :yield(register) => {
       if not run.may_pause { fail :cannot_yield }
       run.answer_register = base + register
@@ -123,15 +124,14 @@ inline fn Program.perform(
 }
 
 // Saves the caller's place, and enters the callee, whose registers begin at the caller's `first`.
-inline fn Program.push_frame(edit self, edit run: Run, first: u32, callee: MethodInfo)
-    fails Problem {
+inline fn Program.push_frame(edit self, edit run: Run, first: u32, callee: Callee) fails Problem {
   base = run.base + first
   ceiling = run.floor + @limits.max_stack
   if base + callee.frame_size > ceiling { fail :stack_limit }
 
   @memory.reserve_stack(base + callee.frame_size, ceiling)
   @memory.links[base] = Link { address: run.address, distance: first }
-  (run.address, run.base) = (callee.address, base)
+  (run.address, run.base) = (callee.address + 1, base)
 }
 
 inline fn Machine.is_instance(self, value: Value, ancestor: TypeId) -> Bool {

@@ -72,13 +72,12 @@ inline fn Program.enter(
 ) -> Run fails Fault {
   @check_values([receiver], 1)
   @check_values(arguments, machine.arity(selector))
-  entry = machine.dispatch(receiver, selector)
+  method = machine.dispatch(receiver, selector)
     else fail Fault { problem: machine.not_understood(receiver, selector) }
-  method = machine.methods[entry]
   if method.frame_size > @limits.max_stack { fail Fault { problem: :stack_limit } }
 
   @memory.reserve_stack(floor + method.frame_size, floor + @limits.max_stack)
   @memory.cells[floor] = receiver
   for i, argument in arguments { @memory.cells[floor + 1 + i] = argument }
-  Run { floor, base: floor, address: method.address, may_pause }
+  Run { floor, base: floor, address: method.address + 1, may_pause }
 }

@@ -63,7 +63,7 @@ type Translation {
   has_merged: Bool = false,
 }
 
-// Adds the method to the machine, and returns its entry, which is also its position in `methods`.
+// Adds the method to the machine, and returns its address.
 fn Machine.add_method(
   edit self,
   owner: TypeId,
@@ -86,17 +86,9 @@ fn Machine.add_method(
   }
 
   out.link_jumps()
-  frame_size = u32(out.stack_start + out.max_depth)
-  @largest_frame = max(@largest_frame, frame_size)
-  @methods.push(MethodInfo {
-    owner,
-    selector: method.selector,
-    address: u32(@fused.size),
-    frame_size,
-  })
-
+  address = @add_header(owner, method.selector, u32(out.stack_start + out.max_depth))
   @add_code(out.lines)
-  @method_table.add_entry(method.selector.index)
+  address
 }
 
 fn Machine.translate(self, edit out: Translation, op: Op, scope: Scope) {

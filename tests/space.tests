@@ -10,8 +10,9 @@ test "the report counts what a small machine holds" {
   _ = machine.define_class("B", Class { methods: [stub(b)] })
   _ = machine.define_class("Both", Class { extends: first, methods: [stub(b)] })
 
-  // There are 5 slots, 4 rows, 3 keys, 3 methods, and 3 places where a key is introduced.
-  bytes = 5 * 4 + 4 * 32 + 3 * 12 + 3 * 4 + 3 * 8
+  // There are 5 slots, a first one that's never used, and 2 that rows left when they grew. Then
+  // there are 4 rows, 3 keys, and 3 places where a key is introduced.
+  bytes = (5 + 1 + 2) * 4 + 4 * 20 + 3 * 12 + 3 * 8
   space = machine.space()
   expect space.methods == TableSpace {
     keys: 2,
@@ -24,7 +25,7 @@ test "the report counts what a small machine holds" {
   }
 
   expect "{space.methods}"
-    == "220 bytes in place of 24, with 2 names in 2 colors and 4 of 5 slots filled"
+    == "172 bytes in place of 24, with 2 names in 2 colors and 4 of 5 slots filled"
   expect space.ancestry.filled_slots == 4 and space.ancestry.full_bytes == 2
   expect space.saved_bytes() == 24 + 2 - bytes - space.ancestry.bytes
 }
