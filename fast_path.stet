@@ -18,79 +18,94 @@ simd fn run_fused(
   stack_end: Size,
 ) -> Value? {
   (code, divisions) = (machine.fused[..], machine.divisions.items[..])
-  var address: Size = run.address, steps: Int = run.steps_left
+  var address: Size = run.address
   var starts: Starts = [0, run.base, fields_of(cells[run.base], heap_start)]
+  run.steps_left -= code[address].steps
+  if run.steps_left < 0 {
+    run.steps_left += code[address].steps
+    return none
+  }
+
   loop {
     fused = code[address]
-    steps -= fused.steps
-    if steps < 0 { break }
-
     source = cells[index_of(fused.source, starts)]
-    match fused.action {
+    address = match fused.action {
       :owner(_) | :header(_, _) | :plain => break
       :move(to) => {
         cells[index_of(to, starts)] = source
         address += 1
+        continue
       }
       :set_int(to, high, low) => {
         cells[index_of(to, starts)] = :int((Int(high) << 32) + low)
         address += 1
+        continue
       }
-      :linear(to, other, y_factor, x_factor, offset, division) => {
+      :linear(to, other, y_factor, numbers) => {
         :int(x) = source else break
         :int(y) = cells[index_of(other, starts)] else break
-        sum = linear_sum(x, x_factor, y, y_factor, offset) else break
-        result = divisions[division].apply(sum)
+        result = numbers.linear(x, y, y_factor, divisions) else break
         cells[index_of(to, starts)] = :int(result)
         address += 1
+        continue
       }
-      :product(to, other, offset, division) => {
+      :product(to, other, numbers) => {
         :int(x) = source else break
         :int(y) = cells[index_of(other, starts)] else break
-        result = divisions[division].apply(product_sum(x, y, offset) else break)
+        result = numbers.product(x, y, divisions) else break
         cells[index_of(to, starts)] = :int(result)
         address += 1
+        continue
       }
       :calculate(to, operator, other) => {
         :int(x) = source else break
         :int(y) = cells[index_of(other, starts)] else break
         cells[index_of(to, starts)] = :int(arithmetic(operator, x, y) else break)
         address += 1
+        continue
       }
       :is_a(to, ancestor) => {
         cells[index_of(to, starts)] = :int(Int(machine.is_instance(source, ancestor)))
         address += 1
+        continue
       }
-      :jump(target) => address = target
+      :jump(target) => target
       :branch(target, expected) => {
         :int(x) = source else break
-        address = if (x != 0) == expected { target } else { address + 1 }
+        if (x != 0) == expected { target } else { address + 1 }
       }
       :branch_less(target, other, expected) => {
         :int(x) = source else break
         :int(y) = cells[index_of(other, starts)] else break
-        address = if (x < y) == expected { target } else { address + 1 }
+        if (x < y) == expected { target } else { address + 1 }
       }
       :branch_less_int(target, y, expected) => {
         :int(x) = source else break
-        address = if (x < y) == expected { target } else { address + 1 }
+        if (x < y) == expected { target } else { address + 1 }
       }
       :branch_equal(target, other, expected) => {
         is_equal = source == cells[index_of(other, starts)]
-        address = if is_equal == expected { target } else { address + 1 }
+        if is_equal == expected { target } else { address + 1 }
       }
-      :branch_is_a(target, ancestor, expected) => {
-        passes = machine.is_instance(source, ancestor)
-        address = if passes == expected { target } else { address + 1 }
+      :branch_is_a(target, ancestor, expected) => if machine.is_instance(source, ancestor)
+          == expected {
+        target
+      } else {
+        address + 1
       }
       :call(first, passed, selector) => {
-        callee = machine.dispatch(source, selector) else break
+        :object(receiver) = source else break
+        fields = heap_start + receiver.address + 1
+
+        cells.prefetch(fields + 3)  // They can arrive while the method is being found.
+        callee = machine.find_method(receiver.class, selector) else break
+
         base = starts[1] + first
         if base + callee.frame_size > stack_end { break }
         pass(edit cells, base, source, passed, starts)
         links[base] = Link { address: u32(address + 1), distance: first }
-        (starts[1], starts[2]) = (base, fields_of(source, heap_start))
-        address = Int(callee.address) + 1
+        (starts[1], starts[2]) = (base, fields)
+        Int(callee.address) + 1
       }
       :call_method(first, passed, method) => {
         (_, callee) = header_at(code, method)
@@ -99,7 +114,7 @@ simd fn run_fused(
         pass(edit cells, base, source, passed, starts)
         links[base] = Link { address: u32(address + 1), distance: first }
         starts[1] = base
-        address = Int(callee.address) + 1
+        Int(callee.address) + 1
       }
       :return => {
         base = starts[1]
@@ -108,12 +123,16 @@ simd fn run_fused(
         link = links[base]
         starts[1] = base - link.distance
         starts[2] = fields_of(cells[base - link.distance], heap_start)
-        address = link.address
+        link.address
       }
     }
+
+    run.steps_left -= code[address].steps
+    if run.steps_left < 0 { break }
   }
 
-  (run.address, run.base, run.steps_left) = (u32(address), starts[1], steps + code[address].steps)
+  run.steps_left += code[address].steps
+  (run.address, run.base) = (u32(address), starts[1])
   none
 }
 

@@ -14,16 +14,21 @@ type Formula {
   division: u16 = 0,
 }
 
-// Returns none if a term is so large that one of the steps that were fused might overflow. None of
-// them had a larger factor than the formula has, so otherwise none can.
-inline fn linear_sum(x: Int, x_factor: i16, y: Int, y_factor: i8, offset: i16) -> Dividend? {
-  first = (try x.checked_mul(4 * Int(x_factor))) >> 2
+// An action has room for a formula only if it's split up like this.
+type Numbers { x_factor: i16, offset: i16, division: u16 }
+
+// These return none if a term is so large that one of the steps that were fused might overflow.
+// None of those had a larger factor than the formula has, so otherwise none can.
+inline fn Numbers.linear(self, x: Int, y: Int, y_factor: i8, divisions: [Division]) -> Int? {
   second = (try y.checked_mul(8 * Int(y_factor))) >> 3
-  first + second + offset
+  first = (try x.checked_mul(4 * Int(@x_factor))) >> 2
+  sum = first + second + @offset
+  divisions[@division].apply(sum)
 }
 
-inline fn product_sum(x: Int, y: Int, offset: i16) -> Dividend? {
-  ((try (try x.checked_mul(y)).checked_mul(4)) >> 2) + offset
+inline fn Numbers.product(self, x: Int, y: Int, divisions: [Division]) -> Int? {
+  sum = ((try (try x.checked_mul(y)).checked_mul(4)) >> 2) + @offset
+  divisions[@division].apply(sum)
 }
 
 fn Formula.of(x: Cell) -> Formula { Formula { x, y: x } }
@@ -62,10 +67,11 @@ fn Formula.divided(self, division: u16) -> Formula? {
 }
 
 fn Formula.write_to(self, to: Cell) -> Fused {
+  numbers = Numbers { x_factor: @x_factor, offset: @offset, division: @division }
   action: Action = if @x_factor == 0 {
-    :product(to, @y, @offset, @division)
+    :product(to, @y, numbers)
   } else {
-    :linear(to, @y, @y_factor, @x_factor, @offset, @division)
+    :linear(to, @y, @y_factor, numbers)
   }
 
   Fused { source: @x, action }

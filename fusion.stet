@@ -6,9 +6,14 @@
 
 part of dispatch
 
-// It stands for `steps` register instructions, none but the first of which is a jump's target.
-// Nearly every action starts by reading its `source`.
-type Fused { steps: u8 = 1, source: Cell = nil_cell, action: Action }
+// It stands for one or more register instructions, none but the first of which is a jump's target.
+type Fused {
+  // Steps are paid for a stretch at a time, so this counts on to the first action that ends one.
+  steps: u16 = 1,
+  // Nearly every action starts by reading this.
+  source: Cell = nil_cell,
+  action: Action,
+}
 
 // The first operand is the cell or the address that the action goes to.
 type Action =
@@ -21,8 +26,8 @@ type Action =
   // The number's halves are kept apart, or a Fused wouldn't fit in 16 bytes.
   | set_int(Cell, i32, u32)
   // These two have the parts of a Formula, whose x is the source.
-  | linear(Cell, Cell, i8, i16, i16, u16)
-  | product(Cell, Cell, i16, u16)
+  | linear(Cell, Cell, i8, Numbers)
+  | product(Cell, Cell, Numbers)
   | calculate(Cell, Operator, Cell)
   | is_a(Cell, TypeId)
   | jump(u32)
@@ -59,16 +64,28 @@ type Group { deferred: List<Deferred> = [] }
 
 // A group that's holding back more writes than this won't come down to one.
 const max_deferred = 5
+const max_group = 200
+
+// A slice that's shorter than a stretch takes it a step at a time, so stretches are kept short.
+const max_stretch = 1000
+
+fn Action.ends_stretch(self) -> Bool {
+  match self {
+    :move(_) | :set_int(_, _, _) | :linear(_, _, _, _) | :product(_, _, _) => false
+    :calculate(_, _, _) | :is_a(_, _) => false
+    else => true
+  }
+}
 
 // Returns the longest fused instruction that starts at the first line.
 fn Group.fuse(edit self, lines: [Line], edit divisions: Divisions) -> Fused {
   @deferred.clear()
   var longest = Fused { action: :plain }
-  for i, line in lines.first_items(u8.max_value()) {
+  for i, line in lines.first_items(max_group) {
     if i > 0 and line.is_target { break }
     if line.is_needless { continue }
 
-    steps = u8(i + 1)
+    steps = u16(i + 1)
     (register, symbol) = @written_by(line.instruction, edit divisions) else {
       fused = @ending_with(line.instruction) else break
       return if @forget_dead(line.live) and @deferred.is_empty() {
@@ -264,16 +281,26 @@ fn Machine.add_header(edit self, owner: TypeId, selector: Selector, frame_size: 
 // and is given the address of the fused instruction that starts there.
 fn Machine.add_code(edit self, lines: [Line]) {
   (first_fused, first_plain) = (@fused.size, @code.size)
-  var group = Group {}, addresses = List.filled(lines.size, u32(0)), at = 0
+  var group = Group {}, addresses = List.filled(lines.size, u32(0)), at = 0, stretch = 0
   while at < lines.size {
-    fused = group.fuse(lines[at..], edit @divisions)
+    fused = if stretch < max_stretch {
+      group.fuse(lines[at..], edit @divisions)
+    } else {
+      Fused { action: :plain }
+    }
+
+    stretch = if fused.action.ends_stretch() { 0 } else { stretch + fused.steps }
     addresses[at] = u32(@fused.size)
     @fused.push(fused)
     @plain_starts.push(u32(first_plain + at))
     at += fused.steps
   }
 
-  for edit fused in @fused[first_fused..] {
+  var steps_after: u16 = 0
+  for address in reverse first_fused..@fused.size {
+    edit fused = @fused[address]
+    if not fused.action.ends_stretch() { fused.steps += steps_after }
+    steps_after = fused.steps
     match edit fused.action {
       :jump(to)
         | :branch(to, _)

@@ -7,10 +7,10 @@ type Run {
   // The first register of the method that the host called, and of the one that's running.
   floor: Size,
   base: Size,
-  // The next fused instruction, and how many of its steps have been taken one at a time.
+  // The next fused instruction, and the next of its register instructions if some have been run.
   address: u32,
-  steps_done: u8 = 0,
-  steps_left: Steps = 0,
+  partway: u32? = none,
+  steps_left: Int = 0,
   may_pause: Bool,
   // Where the host's answer goes, while the run is paused at a `yield`.
   answer_register: Int? = none,
@@ -28,7 +28,7 @@ inline fn Machine.dispatch(self, receiver: Value, selector: Selector) -> Callee?
 // for.
 fn Program.execute(edit self, machine: Machine, edit run: Run) -> Outcome fails Fault {
   loop {
-    if run.steps_done == 0 and machine.fused[run.address].action is not :plain {
+    if run.partway is none and machine.fused[run.address].action is not :plain {
       stack_end = min(@memory.stack_end(), run.floor + @limits.max_stack)
       heap_start = @memory.heap_start
       result =
@@ -38,19 +38,17 @@ fn Program.execute(edit self, machine: Machine, edit run: Run) -> Outcome fails 
 
     if run.steps_left == 0 { return :out_of_steps }
 
-    (address, steps_done) = (run.address, run.steps_done)
-    at = machine.plain_starts[address] + steps_done
+    address = run.address
+    at = run.partway else machine.plain_starts[address]
+    is_last = at + 1 == (machine.plain_starts.get(address + 1) else machine.code.size)
+    (run.address, run.partway) = if is_last { (address + 1, none) } else { (address, at + 1) }
     run.steps_left -= 1
-    run.steps_done += 1
-    if run.steps_done == machine.fused[address].steps {
-      (run.address, run.steps_done) = (address + 1, 0)
-    }
 
     outcome = @perform(machine, edit run, machine.code[at]) catch problem {
       fail machine.fault(address, machine.origins[at], problem)
     }
 
-    if outcome is some(:needs_class(_)) { (run.address, run.steps_done) = (address, steps_done) }
+    if outcome is some(:needs_class(_)) { (run.address, run.partway) = (address, at) }
     if outcome is some(reason) { return reason }
   }
 }

@@ -165,3 +165,19 @@ test "by default, one huge object is a fault and doesn't exhaust the host's memo
   huge = machine.define_class("Huge", Class { field_count: 4_000_000_000 })
   expect run_in(edit machine, [:new(huge), :return]) fails Fault { problem: :heap_limit, place: _ }
 }
+
+test "a long run of straight code stops after exactly its steps" {
+  var machine = Machine.new(), program = Program.new()
+  run = machine.selector("run")
+  counting: List<Op> = [:get_field(0), :int(1), :add, :set_field(0)]  // This is 3 steps.
+  code = counting.repeat(30_000) + [Op.receiver, :return]
+  class =
+    machine.define_class("A", Class { field_count: 1, methods: [Method { selector: run, code }] })
+  counter = program.new_object(machine, class, [:int(0)])
+  program.start(machine, counter, run)
+
+  steps = each(2, 3, 1001, 1002, 65_538, 90_000)
+  expect program.run(machine, steps) == :out_of_steps
+  expect program.fields(machine, counter) is some(fields) and fields == [Value.int(steps / 3)]
+  expect program.run(machine, 90_001 - steps) == :returned(counter)
+}
