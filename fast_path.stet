@@ -42,9 +42,16 @@ simd fn run_fused(
         continue
       }
       :linear(to, other, y_factor, numbers) => {
-        :int(x) = source else break
+        :int(x) = source else {
+          if other != move_marker { break }
+          cells[index_of(to, starts)] = source
+          address += 1
+          continue
+        }
+
         :int(y) = cells[index_of(other, starts)] else break
-        result = numbers.linear(x, y, y_factor, divisions) else break
+        sum = numbers.sum(x, y, y_factor) else break
+        result = divisions[numbers.division].apply(sum)
         cells[index_of(to, starts)] = :int(result)
         address += 1
         continue
@@ -52,7 +59,23 @@ simd fn run_fused(
       :product(to, other, numbers) => {
         :int(x) = source else break
         :int(y) = cells[index_of(other, starts)] else break
-        result = numbers.product(x, y, divisions) else break
+        product = numbers.product(x, y) else break
+        result = divisions[numbers.division].apply(product)
+        cells[index_of(to, starts)] = :int(result)
+        address += 1
+        continue
+      }
+      :sum(to, other, y_factor, numbers) => {
+        :int(x) = source else break
+        :int(y) = cells[index_of(other, starts)] else break
+        result = numbers.sum(x, y, y_factor) else break
+        cells[index_of(to, starts)] = :int(result)
+        address += 1
+        continue
+      }
+      :add_int(to, offset) => {
+        :int(x) = source else break
+        result = incremented(x, offset) else break
         cells[index_of(to, starts)] = :int(result)
         address += 1
         continue

@@ -19,17 +19,17 @@ type Numbers { x_factor: i16, offset: i16, division: u16 }
 
 // These return none if a term is so large that one of the steps that were fused might overflow.
 // None of those had a larger factor than the formula has, so otherwise none can.
-inline fn Numbers.linear(self, x: Int, y: Int, y_factor: i8, divisions: [Division]) -> Int? {
+inline fn Numbers.sum(self, x: Int, y: Int, y_factor: i8) -> Dividend? {
   second = (try y.checked_mul(8 * Int(y_factor))) >> 3
   first = (try x.checked_mul(4 * Int(@x_factor))) >> 2
-  sum = first + second + @offset
-  divisions[@division].apply(sum)
+  first + second + @offset
 }
 
-inline fn Numbers.product(self, x: Int, y: Int, divisions: [Division]) -> Int? {
-  sum = ((try (try x.checked_mul(y)).checked_mul(4)) >> 2) + @offset
-  divisions[@division].apply(sum)
+inline fn Numbers.product(self, x: Int, y: Int) -> Dividend? {
+  ((try (try x.checked_mul(y)).checked_mul(4)) >> 2) + @offset
 }
+
+inline fn incremented(x: Int, offset: i16) -> Int? { ((try x.checked_mul(4)) >> 2) + offset }
 
 fn Formula.of(x: Cell) -> Formula { Formula { x, y: x } }
 

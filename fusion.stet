@@ -28,6 +28,9 @@ type Action =
   // These two have the parts of a Formula, whose x is the source.
   | linear(Cell, Cell, i8, Numbers)
   | product(Cell, Cell, Numbers)
+  // These two are cheaper forms of `linear`, for code that the processor can predict.
+  | sum(Cell, Cell, i8, Numbers)
+  | add_int(Cell, i16)
   | calculate(Cell, Operator, Cell)
   | is_a(Cell, TypeId)
   | jump(u32)
@@ -72,7 +75,7 @@ const max_stretch = 1000
 fn Action.ends_stretch(self) -> Bool {
   match self {
     :move(_) | :set_int(_, _, _) | :linear(_, _, _, _) | :product(_, _, _) => false
-    :calculate(_, _, _) | :is_a(_, _) => false
+    :sum(_, _, _, _) | :add_int(_, _) | :calculate(_, _, _) | :is_a(_, _) => false
     else => true
   }
 }
@@ -270,6 +273,32 @@ inline fn constant_cell(n: Int) -> Cell? {
   Cell { area: :constants, offset: u8(n - lowest_constant) }
 }
 
+// In a loop or a recursion, the processor soon learns which action comes next, so the cheapest is
+// the best.
+fn Fused.specialized(self) -> Fused {
+  :linear(to, y, y_factor, numbers) = @action else return self
+  if numbers.division != 0 { return self }
+
+  is_increment = numbers.x_factor == 1 and y_factor == 0
+  action: Action = if is_increment {
+    :add_int(to, numbers.offset)
+  } else {
+    :sum(to, y, y_factor, numbers)
+  }
+
+  Fused { ..self, action }
+}
+
+// Elsewhere it tends to guess `linear`, so it pays to move an int in that way too.
+fn Fused.generalized(self) -> Fused {
+  :move(to) = @action else return self
+  if @source == nil_cell { return self }
+  Fused { ..Formula { x: @source, y: move_marker }.write_to(to), steps: @steps }
+}
+
+// No other formula has this as its y. It lets the source be any value.
+const move_marker = Cell { area: :constants, offset: 0 }
+
 fn Machine.add_header(edit self, owner: TypeId, selector: Selector, frame_size: u32) -> u32 {
   @fused.extend([Fused { action: :owner(owner) }, Fused { action: :header(selector, frame_size) }])
   @plain_starts.grow_by(2, u32(@code.size))
@@ -279,7 +308,7 @@ fn Machine.add_header(edit self, owner: TypeId, selector: Selector, frame_size: 
 
 // Adds a method's code in both forms. Each jump comes with the number of the line that it goes to,
 // and is given the address of the fused instruction that starts there.
-fn Machine.add_code(edit self, lines: [Line]) {
+fn Machine.add_code(edit self, lines: [Line], is_repetitive: Bool) {
   (first_fused, first_plain) = (@fused.size, @code.size)
   var group = Group {}, addresses = List.filled(lines.size, u32(0)), at = 0, stretch = 0
   while at < lines.size {
@@ -291,7 +320,7 @@ fn Machine.add_code(edit self, lines: [Line]) {
 
     stretch = if fused.action.ends_stretch() { 0 } else { stretch + fused.steps }
     addresses[at] = u32(@fused.size)
-    @fused.push(fused)
+    @fused.push(if is_repetitive { fused.specialized() } else { fused.generalized() })
     @plain_starts.push(u32(first_plain + at))
     at += fused.steps
   }

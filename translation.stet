@@ -87,7 +87,7 @@ fn Machine.add_method(
 
   out.link_jumps()
   address = @add_header(owner, method.selector, u32(out.stack_start + out.max_depth))
-  @add_code(out.lines)
+  @add_code(out.lines, out.has_loop() or method.code.has(:call(method.selector)))
   address
 }
 
@@ -283,6 +283,8 @@ fn Translation.emit_jump(edit self, jump: Instruction, label: Int) {
   @jumps.push((@lines.size, label))
   @emit(jump)
 }
+
+fn Translation.has_loop(self) -> Bool { @jumps.any(((at, label)) => @label_lines[label] <= at) }
 
 fn Translation.link_jumps(edit self) {
   for (at, label) in @jumps {

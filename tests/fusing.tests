@@ -85,6 +85,11 @@ fn Writer.body(edit self) -> List<Op> {
   for _ in 0..3 { @statement() }
   for local in 0..u16(4) { @code.extend([:load(local), :yield, :drop]) }
   for field in fields { @code.extend([:get_field(field), :yield, :drop]) }
+  if @rng.chance(0.5) {
+    // A method with a loop is fused in another way, even if the loop only runs once.
+    @code.extend([:label(-1), :int(0), :jump_if(-1)])
+  }
+
   @expression(@rng.below(3))
   @code.take() + [Op.return]
 }
