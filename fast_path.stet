@@ -9,14 +9,10 @@ type Starts = [Int; 3]
 inline fn index_of(cell: Cell, starts: Starts) -> Int { starts[Int(cell.area)] + cell.offset }
 
 // Returns the result of the host's call, or none on reaching an instruction that it can't finish.
-simd fn run_fused(
-  machine: Machine,
-  edit cells: [Value],
-  edit links: [Link],
-  edit run: Run,
-  heap_start: Size,
-  stack_end: Size,
-) -> Value? {
+simd fn run_fused(machine: Machine, edit memory: Memory, edit run: Run, stack_end: Size) -> Value? {
+  edit cells = memory.cells[..]
+  edit links = memory.links[..]
+  heap_start = memory.heap_start
   (code, divisions) = (machine.fused[..], machine.divisions.items[..])
   var address: Size = run.address
   var starts: Starts = [0, run.base, fields_of(cells[run.base], heap_start)]
@@ -89,6 +85,20 @@ simd fn run_fused(
       }
       :is_a(to, ancestor) => {
         cells[index_of(to, starts)] = :int(Int(machine.is_instance(source, ancestor)))
+        address += 1
+        continue
+      }
+      :new(to, class) => {
+        info = machine.types[class.index]
+        if info.kind != :class { break }
+        object = place_object(
+          edit cells,
+          heap_start,
+          edit memory.heap_size,
+          class,
+          info.field_count,
+        ) else break
+        cells[index_of(to, starts)] = :object(object)
         address += 1
         continue
       }

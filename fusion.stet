@@ -33,6 +33,7 @@ type Action =
   | add_int(Cell, i16)
   | calculate(Cell, Operator, Cell)
   | is_a(Cell, TypeId)
+  | new(Cell, TypeId)
   | jump(u32)
   // These jump if their test has the result that comes last.
   | branch(u32, Bool)
@@ -75,7 +76,7 @@ const max_stretch = 1000
 fn Action.ends_stretch(self) -> Bool {
   match self {
     :move(_) | :set_int(_, _, _) | :linear(_, _, _, _) | :product(_, _, _) => false
-    :sum(_, _, _, _) | :add_int(_, _) | :calculate(_, _, _) | :is_a(_, _) => false
+    :sum(_, _, _, _) | :add_int(_, _) | :calculate(_, _, _) | :is_a(_, _) | :new(_, _) => false
     else => true
   }
 }
@@ -131,6 +132,7 @@ inline fn Group.written_by(
 inline fn Group.ending_with(edit self, instruction: Instruction) -> Fused? {
   (source, action): (Cell, Action) = match instruction {
     :set_field(field, from) => return (try @read(from)).write_to(try field_cell(field))
+    :new(to, class) => (nil_cell, :new(try register_cell(to), class))
     :jump(target) => (nil_cell, :jump(target))
     :branch(target, from, expected) => match try @read(from) {
       :cell(cell) => (cell, :branch(target, expected))

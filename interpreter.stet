@@ -30,9 +30,7 @@ fn Program.execute(edit self, machine: Machine, edit run: Run) -> Outcome fails 
   loop {
     if run.partway is none and machine.fused[run.address].action is not :plain {
       stack_end = min(@memory.stack_end(), run.floor + @limits.max_stack)
-      heap_start = @memory.heap_start
-      result =
-        run_fused(machine, edit @memory.cells, edit @memory.links, edit run, heap_start, stack_end)
+      result = run_fused(machine, edit @memory, edit run, stack_end)
       if result is some(value) { return :returned(value) }
     }
 

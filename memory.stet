@@ -7,6 +7,8 @@ type Memory {
   // fields.
   cells: List<Value> = constants,
   heap_start: Size = constants.size,
+  // Any cells past the heap's size are nil, and the limit allows new objects to take them.
+  heap_size: Size = 0,
   // For each call in progress, the link at its first register leads back to its caller.
   links: List<Link> = [],
 }
@@ -19,10 +21,9 @@ type Link { address: u32, distance: u32 }
 const spare_cells = 3
 
 const stack_margin = 64
+const max_heap_margin = 4096
 
 inline fn Memory.stack_end(self) -> Size { @heap_start - spare_cells }
-
-inline fn Memory.heap_size(self) -> Int { @cells.size - @heap_start }
 
 inline fn Memory.first_field(self, object: Object) -> Int { @heap_start + object.address + 1 }
 
@@ -33,11 +34,29 @@ inline fn Memory.receiver_fields(self, base: Int) -> Int {
 }
 
 inline fn Memory.allocate(edit self, class: TypeId, field_count: Int, limits: Limits) -> Object? {
-  if field_count >= Int(limits.max_heap) - @heap_size() { return none }
+  if field_count >= Int(limits.max_heap) - @heap_size { return none }
 
-  object = Object { class, address: u32(@heap_size()) }
-  @cells.push(:object(object))
-  @cells.grow_by(field_count, :nil)
+  needed = @heap_size + 1 + field_count
+  if @heap_start + needed > @cells.size {
+    @cells.grow_to(@heap_start + min(needed + min(needed, max_heap_margin), limits.max_heap), :nil)
+  }
+
+  place_object(edit @cells, @heap_start, edit @heap_size, class, field_count)
+}
+
+// Makes an object out of the spare cells, or returns none if there aren't enough.
+inline fn place_object(
+  edit cells: [Value],
+  heap_start: Size,
+  edit heap_size: Size,
+  class: TypeId,
+  field_count: Int,
+) -> Object? {
+  if field_count >= cells.size - heap_start - heap_size { return none }
+
+  object = Object { class, address: u32(heap_size) }
+  cells[heap_start + heap_size] = :object(object)
+  heap_size += 1 + field_count
   object
 }
 
@@ -48,7 +67,7 @@ inline fn Memory.reserve_stack(edit self, end: Int, ceiling: Int) {
 
 // This moves the heap, so the larger that is, the more room is made at once.
 fn Memory.grow_stack(edit self, end: Int, ceiling: Int) {
-  heap_size = @heap_size()
+  heap_size = @cells.size - @heap_start
   margin = max(stack_margin, max(end - constants.size, heap_size / 16))
   size = min(end + margin, ceiling) + spare_cells
   @cells.grow_to(size + heap_size, :nil)

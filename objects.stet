@@ -42,7 +42,7 @@ pub fn Program.new_object(edit self, machine: Machine, class: TypeId, fields: [V
 
   object = @memory.allocate(class, fields.size, @limits) else fail Fault { problem: :heap_limit }
   first = @memory.first_field(object)
-  @memory.cells[first..].copy_from(fields)
+  @memory.cells[first..first + fields.size].copy_from(fields)
   :object(object)
 }
 

@@ -1,4 +1,4 @@
-import dispatch { Class, Fault, Interface, Limits, Machine, Program, Value }
+import dispatch { Class, Fault, Interface, Limits, Machine, Method, Program, Value }
 
 test "an object has its superclass's fields and then its own, and is equal only to itself" {
   var machine = Machine.new(), program = Program.new()
@@ -45,6 +45,34 @@ test "the heap holds exactly as much as its limit says" {
   for _ in 0..2 { _ = program.new_object(machine, cell, [:nil]) }
   empty = machine.define_class("Empty", Class {})
   expect program.new_object(machine, empty) fails Fault { problem: :heap_limit, place: none }
+}
+
+test "code can fill the heap exactly, with objects whose fields are nil" {
+  var machine = Machine.new()
+  (cell, fill) = (machine.declare("Cell"), machine.selector("fill"))
+  counting = Method {
+    selector: fill,
+    code: [
+      :label(0),
+      :new(cell),
+      :set_field(0),
+      :get_field(1),
+      :int(1),
+      :add,
+      :set_field(1),
+      :jump(0),
+    ],
+  }
+
+  _ = machine.define_class("Cell", Class { field_count: 2, methods: [counting] })
+  max_heap = each(u32(6), u32(8), u32(9), u32(20_000))
+  var program = Program.new(Limits { max_heap })
+  first = program.new_object(machine, cell, [:nil, :int(1)])
+  expect program.call(machine, first, fill) fails Fault { problem: :heap_limit, place: some(_) }
+
+  fields = program.fields(machine, first) else panic("it's this program's")
+  expect fields[1] == :int(max_heap / 3)
+  expect program.fields(machine, fields[0]) is some(empty) and empty == [Value.nil, Value.nil]
 }
 
 test "a program doesn't accept a reference that leads to none of its objects" {
