@@ -5,9 +5,10 @@
 
 pub module
 
-part definitions, defaults, bytecode, translation, fusion, formulas, space
+part definitions, defaults, bytecode, translation, packing, fusion, formulas, space
 part objects, memory, running, interpreter, fast_path, faults
 
+import leb128
 import ./coloring { ColoredTable }
 
 // Stands for a class or an interface, which may not be defined yet. Use it only with the machine
@@ -27,13 +28,12 @@ pub type Machine {
   type_ids: Map<Text, TypeId> = Map(),
   types: List<TypeInfo> = [],
   selector_ids: Map<Signature, Selector> = Map(),
-  // The methods' instructions, and the position of the Op that each came from.
-  code: List<Instruction> = [],
-  origins: List<u32> = [],
-  // The same code in fewer instructions, and where each one's work starts in `code`. An address is
-  // a position here.
+  // The methods' register instructions, packed.
+  packed: List<u8> = [],
+  // The same code in fewer instructions, and where each one's work starts in `packed`. An address
+  // is a position here.
   fused: List<Fused> = [],
-  plain_starts: List<u32> = [],
+  packed_starts: List<u32> = [],
   divisions: Divisions = Divisions {},
   largest_frame: u32 = 0,
   // The rows are types, the keys are selectors, and the entries are methods' addresses.

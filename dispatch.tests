@@ -39,3 +39,12 @@ test "a typical statement is one fused instruction" {
   _ = machine.define_class("Hash", Class { field_count: 2, methods: [method] })
   expect machine.fused.map(fused => fused.action.name) == ["owner", "header", "linear", "return"]
 }
+
+test "instructions are unpacked as they were packed" (lines: List<(Instruction, u32)>) {
+  var bytes = List<u8>()
+  for (instruction, origin) in lines { pack(edit bytes, instruction, origin) }
+
+  var unpacker = Unpacker { bytes, at: 0 }
+  for line in lines { expect unpacker.next() == line }
+  expect unpacker.at == bytes.size
+}

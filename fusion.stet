@@ -303,7 +303,7 @@ const move_marker = Cell { area: :constants, offset: 0 }
 
 fn Machine.add_header(edit self, owner: TypeId, selector: Selector, frame_size: u32) -> u32 {
   @fused.extend([Fused { action: :owner(owner) }, Fused { action: :header(selector, frame_size) }])
-  @plain_starts.grow_by(2, u32(@code.size))
+  @packed_starts.grow_by(2, u32(@packed.size))
   @largest_frame = max(@largest_frame, frame_size)
   u32(@fused.size - 1)
 }
@@ -311,8 +311,8 @@ fn Machine.add_header(edit self, owner: TypeId, selector: Selector, frame_size: 
 // Adds a method's code in both forms. Each jump comes with the number of the line that it goes to,
 // and is given the address of the fused instruction that starts there.
 fn Machine.add_code(edit self, lines: [Line], is_repetitive: Bool) {
-  (first_fused, first_plain) = (@fused.size, @code.size)
-  var group = Group {}, addresses = List.filled(lines.size, u32(0)), at = 0, stretch = 0
+  first_fused = @fused.size
+  var group = Group {}, addresses = List<u32?>.filled(lines.size, none), at = 0, stretch = 0
   while at < lines.size {
     fused = if stretch < max_stretch {
       group.fuse(lines[at..], edit @divisions)
@@ -323,7 +323,6 @@ fn Machine.add_code(edit self, lines: [Line], is_repetitive: Bool) {
     stretch = if fused.action.ends_stretch() { 0 } else { stretch + fused.steps }
     addresses[at] = u32(@fused.size)
     @fused.push(if is_repetitive { fused.specialized() } else { fused.generalized() })
-    @plain_starts.push(u32(first_plain + at))
     at += fused.steps
   }
 
@@ -338,15 +337,19 @@ fn Machine.add_code(edit self, lines: [Line], is_repetitive: Bool) {
         | :branch_less(to, _, _)
         | :branch_less_int(to, _, _)
         | :branch_equal(to, _, _)
-        | :branch_is_a(to, _, _) => to = addresses[to]
+        | :branch_is_a(to, _, _) => to = address_of(addresses, to)
       else => {}
     }
   }
 
-  for line in lines {
+  for i, line in lines {
+    if addresses[i] is not none { @packed_starts.push(u32(@packed.size)) }
     var instruction = line.instruction
-    instruction.retarget(to => addresses[to])
-    @code.push(instruction)
-    @origins.push(line.origin)
+    instruction.retarget(to => address_of(addresses, to))
+    pack(edit @packed, instruction, line.origin)
   }
+}
+
+inline fn address_of(addresses: [u32?], line: u32) -> u32 {
+  addresses[line] else panic("a jump's target starts a fused instruction")
 }

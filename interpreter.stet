@@ -9,7 +9,7 @@ type Run {
   base: Size,
   // The next fused instruction, and the next of its register instructions if some have been run.
   address: u32,
-  partway: u32? = none,
+  partway: Int? = none,
   steps_left: Int = 0,
   may_pause: Bool,
   // Where the host's answer goes, while the run is paused at a `yield`.
@@ -37,13 +37,15 @@ fn Program.execute(edit self, machine: Machine, edit run: Run) -> Outcome fails 
     if run.steps_left == 0 { return :out_of_steps }
 
     address = run.address
-    at = run.partway else machine.plain_starts[address]
-    is_last = at + 1 == (machine.plain_starts.get(address + 1) else machine.code.size)
-    (run.address, run.partway) = if is_last { (address + 1, none) } else { (address, at + 1) }
+    at = run.partway else machine.packed_starts[address]
+    var unpacker = Unpacker { bytes: machine.packed, at }
+    (instruction, origin) = unpacker.next()
+    is_last = unpacker.at == (machine.packed_starts.get(address + 1) else machine.packed.size)
+    (run.address, run.partway) = if is_last { (address + 1, none) } else { (address, unpacker.at) }
     run.steps_left -= 1
 
-    outcome = @perform(machine, edit run, machine.code[at]) catch problem {
-      fail machine.fault(address, machine.origins[at], problem)
+    outcome = @perform(machine, edit run, instruction) catch problem {
+      fail machine.fault(address, origin, problem)
     }
 
     if outcome is some(:needs_class(_)) { (run.address, run.partway) = (address, at) }
