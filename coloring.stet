@@ -120,7 +120,7 @@ internal fn ColoredTable.fill_row(
   }
 
   if @slot_count >= @next_recolor_at { @recolor(key_of) }
-  if @slots.size > @slot_count + @slot_count / 4 + min_slots_to_recolor { @close_gaps() }
+  if @slots.size > @slot_count + @slot_count / 8 + min_slots_to_recolor { @close_gaps() }
 }
 
 fn ColoredTable.inherit(edit self, row: u32, parent: u32, key_of: pure fn(u32) -> u32) {
@@ -252,23 +252,36 @@ internal fn ColoredTable.recolor(edit self, key_of: pure fn(u32) -> u32) {
   if slot_count >= @slot_count {
     @close_gaps()
   } else {
-    var slots = List.filled(1 + slot_count, nothing), end = 1
-    for row, size in plan.row_sizes {
-      for entry in @slots_of(u32(row)) {
-        if entry != nothing { slots[end + plan.colors[key_of(entry)]] = entry }
-      }
-
-      (@starts[row], @rows[row].size) = (if size == 0 { 0 } else { end }, u32(size))
-      end += size
-    }
-
-    @slots = slots
+    @rearrange(plan, key_of)
     for key, color in plan.colors { @reassignments += Int(color != @colors[key]) }
     @colors = plan.colors
     @slot_count = slot_count
   }
 
   @next_recolor_at = max(min_slots_to_recolor, @slot_count + @slot_count / 2)
+}
+
+// Only the entries are set aside meanwhile, since a second table would take far more memory.
+fn ColoredTable.rearrange(edit self, plan: Plan, key_of: pure fn(u32) -> u32) {
+  var entries = List<u32>(), ends = List<Int>()
+  entries.reserve_exact(@filled_slots())
+  for row in 0..u32(@rows.size) {
+    for entry in @slots_of(row) {
+      if entry != nothing { entries.push(entry) }
+    }
+
+    ends.push(entries.size)
+  }
+
+  @slots.truncate(1)
+  var first = 0
+  for row, size in plan.row_sizes {
+    start = if size == 0 { 0 } else { @slots.size }
+    (@starts[row], @rows[row].size) = (start, u32(size))
+    @slots.grow_by(size, nothing)
+    for entry in entries[first..ends[row]] { @slots[start + plan.colors[key_of(entry)]] = entry }
+    first = ends[row]
+  }
 }
 
 type Plan { colors: List<u32>, row_sizes: List<Int> }

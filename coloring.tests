@@ -103,7 +103,7 @@ test "a growing table recolors itself, with more colors than fit in a word" {
   pair.expect_agreement()
 }
 
-test "the gaps that lengthened rows leave behind are closed before they're a quarter of the table" {
+test "the gaps that lengthened rows leave behind are closed before they're much of the table" {
   var pair = Pair.new(80)
   pair.add(none, List.filled_by(40, key => u32(key)))
   for _ in 0..40 { pair.add(0, []) }
@@ -112,7 +112,7 @@ test "the gaps that lengthened rows leave behind are closed before they're a qua
     pair.add(none, [key])
     for _ in 0..45 { pair.add(u32(pair.plain.size - 1), []) }
     pair.add(0, [key])
-    expect pair.table.slots.size <= pair.table.slot_count * 5 / 4 + min_slots_to_recolor
+    expect pair.table.slots.size <= pair.table.slot_count * 9 / 8 + min_slots_to_recolor
   }
 
   pair.expect_agreement()
