@@ -78,11 +78,13 @@ fn Machine.verify(self, method: Method, scope: Scope) -> Verified fails Refusal 
     }
   }
 
-  var depths = List<Int?>.filled(code.size, none), arrivals: List<(Int, Int)> = [(0, 0)]
-  while arrivals.pop() is some((at, depth)) {
+  // Each path is followed as far as it goes, and then the last jump that was passed.
+  var depths = List<Int?>.filled(code.size, none), jumps = List<(Int, Int)>(), at = 0, depth = 0
+  loop {
     op = code.get(at) else fail @bad_code(method, at, :missing_return)
     if depths[at] is some(known) {
       if known != depth { fail @bad_code(method, at, :stack_mismatch) }
+      (at, depth) = jumps.pop() else break
       continue
     }
 
@@ -91,20 +93,21 @@ fn Machine.verify(self, method: Method, scope: Scope) -> Verified fails Refusal 
     if popped > depth { fail @bad_code(method, at, :stack_underflow) }
     if @scope_problem(op, scope) is some(problem) { fail @bad_code(method, at, problem) }
 
-    depth_after = depth - popped + pushed
+    depth += pushed - popped
     if op is :jump(label) | :jump_if(label) | :jump_unless(label) {
       target = labels.get(label) else fail @bad_code(method, at, :unknown_label)
-      arrivals.push((target, depth_after))
+      jumps.push((target, depth))
     }
 
-    if not (op is :jump(_) | :return) { arrivals.push((at + 1, depth_after)) }
+    at += 1
+    if op is :jump(_) | :return { (at, depth) = jumps.pop() else break }
   }
 
   Verified { depths, labels }
 }
 
 // Returns how many values an instruction pops, and how many it then pushes.
-fn Machine.stack_effect(self, op: Op) -> (Int, Int) {
+inline fn Machine.stack_effect(self, op: Op) -> (Int, Int) {
   match op {
     :label(_) | :jump(_) => (0, 0)
     :nil | :int(_) | :receiver | :load(_) | :get_field(_) | :new(_) => (0, 1)
@@ -117,7 +120,7 @@ fn Machine.stack_effect(self, op: Op) -> (Int, Int) {
   }
 }
 
-fn Machine.scope_problem(self, op: Op, scope: Scope) -> CodeProblem? {
+inline fn Machine.scope_problem(self, op: Op, scope: Scope) -> CodeProblem? {
   match op {
     :get_field(field) | :set_field(field) if field >= scope.field_count => :no_such_field
     :call_super(selector) if @inherited_method(scope.parent, selector) is none => :no_super_method

@@ -220,5 +220,9 @@ fn Machine.add_methods(
   scope: Scope,
   verified: [Verified],
 ) -> List<u32> {
-  List.filled_by(methods.size, i => @add_method(owner, methods[i], scope, verified[i]))
+  var translation = Translation {}
+  List.filled_by(
+    methods.size,
+    i => @add_method(owner, methods[i], scope, verified[i], edit translation),
+  )
 }

@@ -312,7 +312,9 @@ fn Machine.add_header(edit self, owner: TypeId, selector: Selector, frame_size: 
 // and is given the address of the fused instruction that starts there.
 fn Machine.add_code(edit self, lines: [Line], is_repetitive: Bool) {
   first_fused = @fused.size
-  var group = Group {}, addresses = List<u32?>.filled(lines.size, none), at = 0, stretch = 0
+  var group = Group {}
+  group.deferred.reserve(max_deferred + 1)
+  var addresses = List<u32?>.filled(lines.size, none), at = 0, stretch = 0
   while at < lines.size {
     fused = if stretch < max_stretch {
       group.fuse(lines[at..], edit @divisions)

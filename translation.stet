@@ -46,14 +46,17 @@ type Line {
   is_needless: Bool = false,
 }
 
+// One of these serves for all the methods of a type, so that its lists are only allocated once.
 type Translation {
   lines: List<Line> = [],
   origin: u32 = 0,
-  local_registers: Map<u16, u32> = Map(),
+  // The locals that are used, and each one's register. It's 0 for any other.
+  locals: List<u16> = [],
+  local_registers: List<u32> = [],
   label_lines: Map<Int, u32> = Map(),
   // Each jump's position in `lines`, and its label.
   jumps: List<(Int, Int)> = [],
-  stack_start: Int,
+  stack_start: Int = 0,
   depth: Int = 0,
   max_depth: Int = 0,
   // The top of the stack. Each value below these is in its own register.
@@ -70,8 +73,9 @@ fn Machine.add_method(
   method: Method,
   scope: Scope,
   verified: Verified,
+  edit out: Translation,
 ) -> u32 {
-  var out = Translation { stack_start: 1 + @arity(method.selector) }
+  out.restart(@arity(method.selector))
   out.place_locals(method.code, verified.labels)
   for at, op in method.code {
     if replace(edit out.has_merged, false) { continue }
@@ -91,7 +95,7 @@ fn Machine.add_method(
   address
 }
 
-fn Machine.translate(self, edit out: Translation, op: Op, scope: Scope) {
+inline fn Machine.translate(self, edit out: Translation, op: Op, scope: Scope) {
   match op {
     :nil => out.produce(to => :set_nil(to))
     :int(n) => out.push(:int(n))
@@ -152,6 +156,16 @@ fn Machine.translate(self, edit out: Translation, op: Op, scope: Scope) {
   }
 }
 
+fn Translation.restart(edit self, arity: Int) {
+  for local in @locals { @local_registers[local] = 0 }
+  @locals.clear()
+  @lines.clear()
+  @label_lines.clear()
+  @jumps.clear()
+  @pending.clear()
+  (@stack_start, @origin, @max_depth, @has_merged) = (1 + arity, 0, 0, false)
+}
+
 // Gives a register to each local that's used, and clears those that aren't arguments.
 fn Translation.place_locals(edit self, code: [Op], labels: Map<Int, Int>) {
   arity = @stack_start - 1
@@ -163,10 +177,14 @@ fn Translation.place_locals(edit self, code: [Op], labels: Map<Int, Int>) {
     }
 
     local = match op {
-      :load(local) | :store(local) if not @local_registers.has(local) => local
+      :load(local) | :store(local) => local
       else => continue
     }
 
+    @local_registers.grow_to(Int(local) + 1, 0)
+    if @local_registers[local] != 0 { continue }
+
+    @locals.push(local)
     if local < arity {
       @local_registers[local] = u32(local) + 1
     } else {
@@ -211,7 +229,8 @@ fn Translation.assign(edit self, to: u32, operand: Operand) {
 // local is changed.
 fn Translation.settle(edit self) {
   first = @depth - @pending.size
-  for i, operand in @pending.take() { @assign(@home(first + i), operand) }
+  for i in 0..@pending.size { @assign(@home(first + i), @pending[i]) }
+  @pending.clear()
 }
 
 // Returns the top of the stack, if it's a pending number that still fits in an i32 when negated.
