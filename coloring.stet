@@ -10,6 +10,9 @@ internal const nothing: u32 = 0xffff_ffff
 // A smaller table isn't worth recoloring unless the host asks.
 const min_slots_to_recolor = 1024
 
+const slots_per_line = 16
+const prefetched_lines = 4
+
 // Keys and rows are each numbered from 0, in the order that they were added. An entry is any number
 // that its key can be told from, by the `key_of` that the methods are given.
 internal type ColoredTable {
@@ -74,6 +77,12 @@ internal inline fn ColoredTable.find(
 ) -> u32? {
   entry = @slot(row, key)
   if entry != nothing and key_of(entry) == key { entry } else { none }
+}
+
+// Starts to load the row's lowest colors, which the most widely used keys have.
+internal inline fn ColoredTable.prefetch(self, row: u32) {
+  start = @starts[row]
+  for line in 0..prefetched_lines { @slots.prefetch(start + line * slots_per_line) }
 }
 
 inline fn ColoredTable.slots_of(self, row: u32) -> [u32] {

@@ -129,25 +129,24 @@ simd fn run_fused(machine: Machine, edit memory: Memory, edit run: Run, stack_en
       :call(first, passed, selector) => {
         :object(receiver) = source else break
         fields = heap_start + receiver.address + 1
-
-        cells.prefetch(fields + 3)  // They can arrive while the method is being found.
+        prefetch_object(machine, cells, receiver.class, fields)
         callee = machine.find_method(receiver.class, selector) else break
-
-        base = starts[1] + first
-        if base + callee.frame_size > stack_end { break }
-        pass(edit cells, base, source, passed, starts)
-        links[base] = Link { address: u32(address + 1), distance: first }
-        (starts[1], starts[2]) = (base, fields)
-        Int(callee.address) + 1
+        if starts[1] + first + callee.frame_size > stack_end { break }
+        push_link(edit cells, edit links, edit starts, address, first, source, passed)
+        starts[2] = fields
+        first_instruction(code, callee)
+      }
+      :call_own(first, passed, selector) => {
+        callee = machine.dispatch(source, selector) else break
+        if starts[1] + first + callee.frame_size > stack_end { break }
+        push_link(edit cells, edit links, edit starts, address, first, source, passed)
+        first_instruction(code, callee)
       }
       :call_method(first, passed, method) => {
         (_, callee) = header_at(code, method)
-        base = starts[1] + first
-        if base + callee.frame_size > stack_end { break }
-        pass(edit cells, base, source, passed, starts)
-        links[base] = Link { address: u32(address + 1), distance: first }
-        starts[1] = base
-        Int(callee.address) + 1
+        if starts[1] + first + callee.frame_size > stack_end { break }
+        push_link(edit cells, edit links, edit starts, address, first, source, passed)
+        first_instruction(code, callee)
       }
       :return => {
         base = starts[1]
@@ -169,13 +168,40 @@ simd fn run_fused(machine: Machine, edit memory: Memory, edit run: Run, stack_en
   none
 }
 
-// A source may be another's destination, so all are read first.
-inline fn pass(edit cells: [Value], base: Int, receiver: Value, passed: Passed, starts: Starts) {
+// A method on another object is likely to read its fields, call it again and test its type. Among
+// thousands of classes, each of those would wait for memory in turn.
+inline fn prefetch_object(machine: Machine, cells: [Value], class: TypeId, fields: Int) {
+  cells.prefetch(fields)
+  cells.prefetch(fields + 7)
+  machine.method_table.prefetch(class.index)
+  machine.ancestry.prefetch(class.index)
+}
+
+inline fn first_instruction(code: [Fused], callee: Callee) -> Int {
+  code.prefetch(Int(callee.address) + 4)
+  code.prefetch(Int(callee.address) + 8)
+  Int(callee.address) + 1
+}
+
+// Moves on to the registers of a call that's made at that address, and fills in the first four.
+inline fn push_link(
+  edit cells: [Value],
+  edit links: [Link],
+  edit starts: Starts,
+  address: Int,
+  first: u8,
+  receiver: Value,
+  passed: Passed,
+) {
+  // One argument may be where another is going, so all are read first.
   a = cells[index_of(passed[0], starts)]
   b = cells[index_of(passed[1], starts)]
   c = cells[index_of(passed[2], starts)]
+  base = starts[1] + first
   edit frame = cells[base..base + 4]
   (frame[0], frame[1], frame[2], frame[3]) = (receiver, a, b, c)
+  links[base] = Link { address: u32(address + 1), distance: first }
+  starts[1] = base
 }
 
 inline fn fields_of(receiver: Value, heap_start: Size) -> Int {

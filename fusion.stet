@@ -42,6 +42,8 @@ type Action =
   | branch_equal(u32, Cell, Bool)
   | branch_is_a(u32, TypeId, Bool)
   | call(u8, Passed, Selector)
+  // The source is this method's own receiver.
+  | call_own(u8, Passed, Selector)
   | call_method(u8, Passed, u32)
   | return
 
@@ -144,8 +146,18 @@ inline fn Group.ending_with(edit self, instruction: Instruction) -> Fused? {
       (try @read_cell(a), :branch_less(target, try @read_cell(b), expected))
     :branch_less_int(target, a, n, expected) =>
       (try @read_cell(a), :branch_less_int(target, n, expected))
-    :call(first, selector) =>
-      (try @read_cell(first), :call(try u8.of(first), try @pass(first), selector))
+    :call(first, selector) => {
+      (receiver, register, passed) = (try @read_cell(first), try u8.of(first), try @pass(first))
+      is_own = receiver == register_cell(0)
+      (
+        receiver,
+        if is_own {
+          :call_own(register, passed, selector)
+        } else {
+          :call(register, passed, selector)
+        },
+      )
+    }
     :call_method(first, method) =>
       (try @read_cell(first), :call_method(try u8.of(first), try @pass(first), method))
     :return(from) => (try @read_cell(from), :return)
