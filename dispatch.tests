@@ -40,6 +40,14 @@ test "a typical statement is one fused instruction" {
   expect machine.fused.map(fused => fused.action.name) == ["owner", "header", "linear", "return"]
 }
 
+test "clearing locals that are set before they're read doesn't leave the fused code" {
+  var machine = Machine.new()
+  code: List<Op> = [:label(0), :int(1), :store(0), :int(2), :store(1), :jump(0)]
+  method = Method { selector: machine.selector("spin"), code }
+  _ = machine.define_class("Top", Class { methods: [method] })
+  expect not machine.fused.any(fused => fused.action is :plain)
+}
+
 test "instructions are unpacked as they were packed" (lines: List<(Instruction, u32)>) {
   var bytes = List<u8>()
   for (instruction, origin) in lines { pack(edit bytes, instruction, origin) }

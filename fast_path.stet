@@ -9,6 +9,7 @@ type Starts = [Int; 3]
 inline fn index_of(cell: Cell, starts: Starts) -> Int { starts[Int(cell.area)] + cell.offset }
 
 // Returns the result of the host's call, or none on reaching an instruction that it can't finish.
+// The run has to have enough steps left for its first stretch.
 simd fn run_fused(machine: Machine, edit memory: Memory, edit run: Run, stack_end: Size) -> Value? {
   edit cells = memory.cells[..]
   edit links = memory.links[..]
@@ -17,11 +18,8 @@ simd fn run_fused(machine: Machine, edit memory: Memory, edit run: Run, stack_en
   var address: Size = run.address
   var starts: Starts = [0, run.base, fields_of(cells[run.base], heap_start)]
   run.steps_left -= code[address].steps
-  if run.steps_left < 0 {
-    run.steps_left += code[address].steps
-    return none
-  }
 
+  // An action either continues with its stretch, or gives the address where the next one starts.
   loop {
     fused = code[address]
     source = cells[index_of(fused.source, starts)]
@@ -83,6 +81,21 @@ simd fn run_fused(machine: Machine, edit memory: Memory, edit run: Run, stack_en
         address += 1
         continue
       }
+      :equal(to, other) => {
+        cells[index_of(to, starts)] = :int(Int(source == cells[index_of(other, starts)]))
+        address += 1
+        continue
+      }
+      :get_field(to, field) => {
+        cells[index_of(to, starts)] = cells[starts[2] + field]
+        address += 1
+        continue
+      }
+      :set_field(field) => {
+        cells[starts[2] + field] = source
+        address += 1
+        continue
+      }
       :is_a(to, ancestor) => {
         cells[index_of(to, starts)] = :int(Int(machine.is_instance(source, ancestor)))
         address += 1
@@ -120,11 +133,9 @@ simd fn run_fused(machine: Machine, edit memory: Memory, edit run: Run, stack_en
         is_equal = source == cells[index_of(other, starts)]
         if is_equal == expected { target } else { address + 1 }
       }
-      :branch_is_a(target, ancestor, expected) => if machine.is_instance(source, ancestor)
-          == expected {
-        target
-      } else {
-        address + 1
+      :branch_is_a(target, ancestor, expected) => {
+        passes = machine.is_instance(source, ancestor)
+        if passes == expected { target } else { address + 1 }
       }
       :call(first, passed, selector) => {
         :object(receiver) = source else break

@@ -32,6 +32,10 @@ type Action =
   | sum(Cell, Cell, i8, Numbers)
   | add_int(Cell, i16)
   | calculate(Cell, Operator, Cell)
+  | equal(Cell, Cell)
+  // These are for a field that a Cell can't reach.
+  | get_field(Cell, u32)
+  | set_field(u32)
   | is_a(Cell, TypeId)
   | new(Cell, TypeId)
   | jump(u32)
@@ -79,6 +83,7 @@ fn Action.ends_stretch(self) -> Bool {
   match self {
     :move(_) | :set_int(_, _, _) | :linear(_, _, _, _) | :product(_, _, _) => false
     :sum(_, _, _, _) | :add_int(_, _) | :calculate(_, _, _) | :is_a(_, _) | :new(_, _) => false
+    :equal(_, _) | :get_field(_, _) | :set_field(_) => false
     else => true
   }
 }
@@ -89,9 +94,13 @@ fn Group.fuse(edit self, lines: [Line], edit divisions: Divisions) -> Fused {
   var longest = Fused { action: :plain }
   for i, line in lines.first_items(max_group) {
     if i > 0 and line.is_target { break }
-    if line.is_needless { continue }
 
     steps = u16(i + 1)
+    if line.is_needless {
+      if @deferred.is_empty() { longest = Fused { steps, action: :move(nil_cell) } }
+      continue
+    }
+
     (register, symbol) = @written_by(line.instruction, edit divisions) else {
       fused = @ending_with(line.instruction) else break
       return if @forget_dead(line.live) and @deferred.is_empty() {
@@ -133,7 +142,11 @@ inline fn Group.written_by(
 // Fuses a group whose last instruction does more than set a register.
 inline fn Group.ending_with(edit self, instruction: Instruction) -> Fused? {
   (source, action): (Cell, Action) = match instruction {
-    :set_field(field, from) => return (try @read(from)).write_to(try field_cell(field))
+    :get_field(to, field) => (nil_cell, :get_field(try register_cell(to), field))
+    :set_field(field, from) => {
+      if field_cell(field) is some(to) { return (try @read(from)).write_to(to) }
+      (try @read_cell(from), :set_field(field))
+    }
     :new(to, class) => (nil_cell, :new(try register_cell(to), class))
     :jump(target) => (nil_cell, :jump(target))
     :branch(target, from, expected) => match try @read(from) {
@@ -148,15 +161,11 @@ inline fn Group.ending_with(edit self, instruction: Instruction) -> Fused? {
       (try @read_cell(a), :branch_less_int(target, n, expected))
     :call(first, selector) => {
       (receiver, register, passed) = (try @read_cell(first), try u8.of(first), try @pass(first))
-      is_own = receiver == register_cell(0)
-      (
-        receiver,
-        if is_own {
-          :call_own(register, passed, selector)
-        } else {
-          :call(register, passed, selector)
-        },
-      )
+      if receiver == register_cell(0) {
+        return Fused { source: receiver, action: :call_own(register, passed, selector) }
+      }
+
+      (receiver, :call(register, passed, selector))
     }
     :call_method(first, method) =>
       (try @read_cell(first), :call_method(try u8.of(first), try @pass(first), method))
@@ -219,6 +228,7 @@ fn Symbol.write_to(self, to: Cell) -> Fused {
     :int(n) if Formula.of(zero_cell).plus_int(n) is some(sum) => sum.write_to(to)
     :int(n) => Fused { action: :set_int(to, i32(n >> 32), u32.wrap(n)) }
     :formula(formula) => formula.write_to(to)
+    :calculation(:equal, source, b) => Fused { source, action: :equal(to, b) }
     :calculation(operator, source, b) => Fused { source, action: :calculate(to, operator, b) }
     :is_a(source, ancestor) => Fused { source, action: :is_a(to, ancestor) }
   }

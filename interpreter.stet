@@ -28,7 +28,8 @@ inline fn Machine.dispatch(self, receiver: Value, selector: Selector) -> Callee?
 // for.
 fn Program.execute(edit self, machine: Machine, edit run: Run) -> Outcome fails Fault {
   loop {
-    if run.partway is none and machine.fused[run.address].action is not :plain {
+    next = machine.fused[run.address]
+    if run.partway is none and next.steps <= run.steps_left and next.action is not :plain {
       stack_end = min(@memory.stack_end(), run.floor + @limits.max_stack)
       result = run_fused(machine, edit @memory, edit run, stack_end)
       if result is some(value) { return :returned(value) }
