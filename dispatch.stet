@@ -5,8 +5,8 @@
 
 pub module
 
-part definitions, defaults, bytecode, translation, packing, fusion, formulas, space
-part objects, memory, running, interpreter, fast_path, faults
+part definitions, defaults, bytecode, translation, packing, fusion, formulas, fused_code
+part objects, memory, running, interpreter, fast_path, faults, space
 
 import leb128
 import ./coloring { ColoredTable }
