@@ -115,6 +115,19 @@ test "a plain call can't pause" {
   expect found == expected
 }
 
+test "a host's call doesn't touch the paused method's receiver, locals or stack" {
+  var machine = Machine.new()
+  busy = machine.selector("busy", 3)
+  other = machine.define_class("Other", Class { methods: [returning(busy, 0)] })
+  before: List<Op> = [:int(1000), :store(0), :int(2000), :label(0), :nil, :yield, :drop]
+  var program = start(edit machine, before + [Op.load(0), :add, :return])
+  expect program.run(machine) == :yielded(:nil)
+
+  object = program.new_object(machine, other)
+  expect program.call(machine, object, busy, [:nil, :nil, :nil]) == :int(0)
+  expect program.run(machine) == :returned(:int(3000))
+}
+
 test "a host's deep call leaves the paused run and the objects as they were" {
   var machine = Machine.new()
   (sum, run) = (machine.selector("sum", 1), machine.selector("run"))

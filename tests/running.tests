@@ -181,3 +181,41 @@ test "a long run of straight code stops after exactly its steps" {
   expect program.fields(machine, counter) is some(fields) and fields == [Value.int(steps / 3)]
   expect program.run(machine, 90_001 - steps) == :returned(counter)
 }
+
+test "an overflow is found even if a later step would have undone it" {
+  (large, steps): (Int, List<Op>) = each(
+    (Int.max_value(), [:int(5), :add, :int(5), :subtract]),
+    (Int.min_value(), [:int(5), :subtract, :int(5), :add]),
+    (Int.max_value(), [:int(5), :add, :load(0), :subtract]),
+    (1 << 62, [:int(2), :multiply, :int(0), :multiply]),
+    (1 << 62, [:int(2), :multiply, :int(4), :remainder]),
+    (1 << 32, [:load(0), :multiply, :int(4), :divide]),
+  )
+
+  // The label keeps the number from being known in advance, and a loop changes how it's fused.
+  ending: List<Op> = each([], [:label(1), :int(0), :jump_if(1)])
+  start: List<Op> = [:int(large), :store(0), :label(0), :load(0)]
+  expect problem_of(start + steps + ending) == :overflow
+}
+
+test "each kind of call can use the stack up to its limit, and no further" {
+  var machine = Machine.new()
+  (leaf, run) = (machine.selector("leaf"), machine.selector("run"))
+  base = machine.define_class("Base", Class {
+    methods: [Method { selector: leaf, code: [:nil, :nil, :nil, :return] }],
+  })
+
+  call: List<Op> = each([:receiver, :call(leaf)], [:new(base), :call(leaf)], [:call_super(leaf)])
+  calling = Method { selector: run, code: call + [Op.return] }
+  derived = machine.define_class("Derived", Class { extends: base, methods: [calling] })
+
+  // The callee's four values begin after the caller's receiver.
+  max_stack = each(u32(4), u32(5))
+  var program = Program.new(Limits { max_stack })
+  object = program.new_object(machine, derived)
+  if max_stack == 5 {
+    expect program.call(machine, object, run) == :nil
+  } else {
+    expect program.call(machine, object, run) fails Fault { problem: :stack_limit, place: some(_) }
+  }
+}
