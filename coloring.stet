@@ -5,7 +5,7 @@
 // and one from types to their ancestors.
 
 // Marks an empty slot, a key with no color, and the end of a linked list.
-internal const nothing: u32 = 0xffff_ffff
+const nothing: u32 = 0xffff_ffff
 
 // A smaller table isn't worth recoloring unless the host asks.
 const min_slots_to_recolor = 1024
@@ -21,7 +21,7 @@ internal type ColoredTable {
   // together.
   colors: List<u32> = [],
   starts: List<Size> = [],
-  // Empty rows start at the first slot, which stays empty. So do those that a row has moved out of.
+  // Empty rows start at the first slot. It's kept empty, as are the gaps that rows leave by moving.
   slots: List<u32> = [nothing],
   rows: List<Row> = [],
   // These find the rows that have a key, without keeping a list of them as large as the table.

@@ -33,7 +33,7 @@ pub type Machine {
   // The same code in fewer instructions, and where each one's work starts in `packed`. An address
   // is a position here.
   fused: List<Fused> = [],
-  packed_starts: List<u32> = [],
+  packed_starts: Positions = Positions {},
   divisions: Divisions = Divisions {},
   largest_frame: u32 = 0,
   // The rows are types, the keys are selectors, and the entries are methods' addresses.

@@ -48,6 +48,15 @@ test "clearing locals that are set before they're read doesn't leave the fused c
   expect not machine.fused.any(fused => fused.action is :plain)
 }
 
+test "positions have room for the largest groups, however much code comes before them" {
+  most = u32.max_value()
+  var bytes = List<u8>(), positions = Positions {}
+  pack(edit bytes, :branch_less(most, most, most, true), most)
+  expected = List.filled_by(3 * block_size, n => (1 << 40) + n * max_group * 26)
+  for position in expected { positions.push(position) }
+  expect bytes.size <= 26 and List.filled_by(expected.size, i => positions.at(i)) == expected
+}
+
 test "instructions are unpacked as they were packed" (lines: List<(Instruction, u32)>) {
   var bytes = List<u8>()
   for (instruction, origin) in lines { pack(edit bytes, instruction, origin) }

@@ -114,7 +114,7 @@ const move_marker = Cell { area: :constants, offset: 0 }
 
 fn Machine.add_header(edit self, owner: TypeId, selector: Selector, frame_size: u32) -> u32 {
   @fused.extend([Fused { action: :owner(owner) }, Fused { action: :header(selector, frame_size) }])
-  @packed_starts.grow_by(2, u32(@packed.size))
+  for _ in 0..2 { @packed_starts.push(@packed.size) }
   @largest_frame = max(@largest_frame, frame_size)
   u32(@fused.size - 1)
 }
@@ -156,7 +156,7 @@ fn Machine.add_code(edit self, lines: [Line], is_repetitive: Bool) {
   }
 
   for i, line in lines {
-    if addresses[i] is not none { @packed_starts.push(u32(@packed.size)) }
+    if addresses[i] is not none { @packed_starts.push(@packed.size) }
     var instruction = line.instruction
     instruction.retarget(to => address_of(addresses, to))
     pack(edit @packed, instruction, line.origin)

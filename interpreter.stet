@@ -38,10 +38,10 @@ fn Program.execute(edit self, machine: Machine, edit run: Run) -> Outcome fails 
     if run.steps_left == 0 { return :out_of_steps }
 
     address = run.address
-    at = run.partway else machine.packed_starts[address]
+    at = run.partway else machine.packed_starts.at(address)
     var unpacker = Unpacker { bytes: machine.packed, at }
     (instruction, origin) = unpacker.next()
-    is_last = unpacker.at == (machine.packed_starts.get(address + 1) else machine.packed.size)
+    is_last = unpacker.at == machine.packed_end(address)
     (run.address, run.partway) = if is_last { (address + 1, none) } else { (address, unpacker.at) }
     run.steps_left -= 1
 

@@ -48,6 +48,25 @@ inline fn put_number(edit bytes: List<u8>, n: u32) {
   if n < 0x80 { bytes.push(u8(n)) } else { leb128.put(edit bytes, n) }
 }
 
+// A list of rising positions, each kept as its distance from the first in its block. An instruction
+// packs into 26 bytes at most, and a group has at most `max_group` of them, so a distance fits.
+type Positions { block_starts: List<Size> = [], distances: List<u16> = [] }
+
+const block_size = 8
+
+fn Positions.push(edit self, position: Size) {
+  if @distances.size % block_size == 0 { @block_starts.push(position) }
+  @distances.push(u16(position - @block_starts[@distances.size / block_size]))
+}
+
+inline fn Positions.at(self, i: Size) -> Int { @block_starts[i / block_size] + @distances[i] }
+
+// Returns where the register instructions of the fused one at that address end.
+inline fn Machine.packed_end(self, address: u32) -> Int {
+  next = Int(address) + 1
+  if next < @fused.size { @packed_starts.at(next) } else { @packed.size }
+}
+
 type Unpacker { bytes: [u8], at: Int }
 
 // Returns the next instruction and its origin.
