@@ -21,6 +21,7 @@
 6. For a large library of ordinary shape, the tables are far smaller than full ones. The saving that
    the host sees is the real one, even when it's negative.
 7. Bad bytecode is refused or ends in a fault. It never crashes the host.
+8. How a run is sliced changes none of its results or faults, nor the steps that it takes in all.
 
 ## Other rules
 - A defined type never changes and is never removed. Its parents have to be defined before it.
@@ -33,4 +34,6 @@
 - Ids belong to one machine, and objects to one program. A definition refuses an id that its machine
   never gave out, and other calls panic on one. A program refuses a reference that leads to none of
   its objects. A foreign id or reference that happens to equal a local one is taken for that one.
+- A table's reported bytes include the gaps that rows leave when they grow, until `compact()`.
+- A host's call has the whole of `max_stack`, even while another call is paused.
 - By default a program has about a million values of stack, and 67 million of heap.

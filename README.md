@@ -60,10 +60,25 @@ virtual machine. Its made-up classes each understand about 60 selectors.
 
 | Classes | Selectors | Method table | A full one | Ancestry | A bit matrix | Defining all | Random lookup | Random type test |
 |-:|-:|-:|-:|-:|-:|-:|-:|-:|
-| 5,000 | 18,986 | 3.0 MB | 380 MB | 0.65 MB | 3.8 MB | 0.1 s | 8 ns | 5 ns |
-| 100,000 | 386,398 | 97 MB | 155 GB | 23 MB | 1.5 GB | 4 s | 31 ns | 13 ns |
+| 5,000 | 18,986 | 2.9 MB | 380 MB | 0.59 MB | 3.8 MB | 0.1 s | 10 ns | 2 ns |
+| 100,000 | 386,398 | 98 MB | 155 GB | 23 MB | 1.5 GB | 5 s | 39 ns | 11 ns |
 
-A recursive Fibonacci in bytecode takes about 23 ns a call.
+bench/load.stet is a host that loads 20,000 classes and 2,000 interfaces, half of them while its
+program is paused. It takes about 20 s and 245 MB, of which 150 MB are the program's objects.
+
+| Part of that load | Time |
+|-|-:|
+| 205 million calls of methods with 5 to 50 instructions, among 5,000 classes | 18 s, or 88 ns each |
+| All the definitions | 0.9 s |
+| 5 million calls from the host | 0.6 s |
+| 100 space reports, and the host's 5 million lookups and 5 million type tests | under 0.05 s |
+
+A recursive Fibonacci in bytecode takes about 23 ns a call, and a new `Program` about 150 ns.
+
+A method is translated to register instructions, and runs of those are fused, so that a statement
+is usually one instruction. Whatever is rare is left to the register instructions, at about 15 ns
+each: a fault, a `yield`, the last steps of a slice, arithmetic on numbers beyond about 2^60, and a
+method's locals and operands past the 256th. bench/unusual.stet times programs that live there.
 
 - The saving depends on the hierarchy. One class that uses thousands of other classes' names forces
   that many colors, and each of those classes then has a long row. A chain of thousands of
@@ -76,14 +91,17 @@ A recursive Fibonacci in bytecode takes about 23 ns a call.
 ## What's proved
 - Finding a call's method and testing a type always finish, and allocate nothing. That they take
   constant time isn't proved, but their code has no loop, and the benchmark times it.
-- A table lookup returns only an entry that's recorded under the key that was asked for, and never
-  one that just shares its slot. Filling the table with the right entries is only tested.
+- A lookup returns only a method whose header names the selector that was asked for, and never one
+  that just shares its slot. That it's the right class's method is only tested.
 - A refused definition leaves the machine exactly as it was.
 
 ## What's only tested
 - Calls, conflicts, missing methods and type tests agree with a plain search, after each definition
   in random hierarchies. So do all the lookups and type tests among 10,000 classes.
 - Random programs do what a plain interpreter does, while classes are added and slots move.
+- Fused code gives the plain interpreter's results and faults, and takes the same number of steps
+  however a run is sliced. Dividing by a reciprocal agrees with the processor's division.
+- A twentieth of the load gives the answers that it gave before any code was fused.
 - Damaged code is refused or runs without a panic. The interpreter's indexes are checked at run time.
 - A table's reported size is what a copy of it allocates. At 10,000 classes, the method table is
   under a hundredth of a full one.
