@@ -4,31 +4,21 @@
 // its highest color. The machine keeps two such tables, one from classes and selectors to methods,
 // and one from types to their ancestors.
 
-// Marks an empty slot, a key with no color, and the end of a linked list.
-const nothing: u32 = 0xffff_ffff
+import ./grid { Grid, nothing }
 
 // A smaller table isn't worth recoloring unless the host asks.
 const min_slots_to_recolor = 1024
 
-const slots_per_line = 16
-const prefetched_lines = 4
-
 // Keys and rows are each numbered from 0, in the order that they were added. An entry is any number
 // that its key can be told from, by the `key_of` that the methods are given.
 internal type ColoredTable {
-  // These three are all that a lookup reads. It doesn't need the row's size: past the end of its
-  // row it finds another's slot, which is for a different color, because no two rows start
-  // together.
+  // These two are all that a lookup reads.
   colors: List<u32> = [],
-  starts: List<Size> = [],
-  // Empty rows start at the first slot. It's kept empty, as are the gaps that rows leave by moving.
-  slots: List<u32> = [nothing],
+  grid: Grid = Grid.new(),
   rows: List<Row> = [],
   // These find the rows that have a key, without keeping a list of them as large as the table.
   usages: List<Usage> = [],
   introductions: List<Introduction> = [],
-  // The total of the rows' sizes.
-  internal readonly slot_count: Int = 0,
   next_recolor_at: Int = min_slots_to_recolor,
   // How many times a key that was in use has been given another color.
   internal readonly reassignments: Int = 0,
@@ -39,7 +29,7 @@ type Usage { row_count: u32 = 0, last_introduction: u32 = nothing }
 // A row that has a key although its parent doesn't. All the rows below it have that key too.
 type Introduction { row: u32, previous: u32 }
 
-type Row { size: u32 = 0, first_child: u32 = nothing, next_sibling: u32 = nothing }
+type Row { first_child: u32 = nothing, next_sibling: u32 = nothing }
 
 internal fn ColoredTable.new() -> ColoredTable { ColoredTable {} }
 
@@ -53,7 +43,7 @@ internal fn ColoredTable.add_key(edit self) -> u32 {
 // Adds a row with no entries. `fill_row` can give it some, until another row inherits from it.
 internal fn ColoredTable.add_row(edit self) -> u32 {
   row = next_number(@rows.size)
-  @starts.push(0)
+  @grid.add_row()
   @rows.push(Row {})
   row
 }
@@ -65,7 +55,7 @@ fn next_number(count: Size) -> u32 {
 
 // Returns what the row has in the key's slot, which may be no entry, or one for another key.
 internal inline fn ColoredTable.slot(self, row: u32, key: u32) -> u32 {
-  @slots.get(@starts[row] + @colors[key]) else nothing
+  @grid.peek(row, @colors[key])
 }
 
 // Returns the row's entry for the key.
@@ -80,17 +70,10 @@ internal inline fn ColoredTable.find(
 }
 
 // Starts to load the row's lowest colors, which the most widely used keys have.
-internal inline fn ColoredTable.prefetch(self, row: u32) {
-  start = @starts[row]
-  for line in 0..prefetched_lines { @slots.prefetch(start + line * slots_per_line) }
-}
-
-inline fn ColoredTable.slots_of(self, row: u32) -> [u32] {
-  @slots[@starts[row]..@starts[row] + @rows[row].size]
-}
+internal inline fn ColoredTable.prefetch(self, row: u32) { @grid.prefetch(row) }
 
 internal fn ColoredTable.entries(self, row: u32) -> List<u32> {
-  @slots_of(row).filter(entry => entry != nothing)
+  @grid.slots_of(row).filter(entry => entry != nothing)
 }
 
 // Gives an empty row its parent's entries and then these, which replace any for the same keys.
@@ -102,7 +85,7 @@ internal fn ColoredTable.fill_row(
   entries: [u32],
   key_of: pure fn(u32) -> u32,
 ) {
-  require @rows[row].size == 0 and @rows[row].first_child == nothing
+  require @grid.sizes[row] == 0 and @rows[row].first_child == nothing
 
   if parent is some(source) { @inherit(row, source, key_of) }
 
@@ -111,8 +94,8 @@ internal fn ColoredTable.fill_row(
   for entry in entries {
     key = key_of(entry)
     if @find(row, key, key_of) is not none {
-      @slots[@starts[row] + @colors[key]] = entry
-    } else if @colors[key] != nothing and @is_free(row, @colors[key]) {
+      @grid.set(row, @colors[key], entry)
+    } else if @colors[key] != nothing and @grid.is_free(row, @colors[key]) {
       @introduce(row, key, entry)
     } else {
       waiting.push(entry)
@@ -123,20 +106,18 @@ internal fn ColoredTable.fill_row(
   waiting.sort_by_int(entry => -Int(@usages[key_of(entry)].row_count))
   var first_free: u32 = 0
   for entry in waiting {
-    while not @is_free(row, first_free) { first_free += 1 }
+    while not @grid.is_free(row, first_free) { first_free += 1 }
     @make_room(row, key_of(entry), first_free, key_of)
     @introduce(row, key_of(entry), entry)
   }
 
-  if @slot_count >= @next_recolor_at { @recolor(key_of) }
-  if @slots.size > @slot_count + @slot_count / 8 + min_slots_to_recolor { @close_gaps() }
+  if @grid.slot_count >= @next_recolor_at { @recolor(key_of) }
+  if @grid.unused_slots() > @grid.slot_count / 8 + min_slots_to_recolor { @grid.close_gaps() }
 }
 
 fn ColoredTable.inherit(edit self, row: u32, parent: u32, key_of: pure fn(u32) -> u32) {
-  size = @rows[parent].size
-  @lengthen(row, size)
-  @slots.copy_items(@starts[parent], @starts[row], size)
-  for entry in @slots[@starts[row]..][..size] {
+  @grid.copy_row(parent, row)
+  for entry in @grid.slots_of(row) {
     if entry != nothing { @usages[key_of(entry)].row_count += 1 }
   }
 
@@ -159,7 +140,7 @@ fn ColoredTable.make_room(
     return
   }
 
-  rival = key_of(@slots_of(row)[color])
+  rival = key_of(@grid.slots_of(row)[color])
   mover = if @usages[rival].row_count < @usages[key].row_count { rival } else { key }
   @move_key(mover, row, first_free)
 }
@@ -168,11 +149,14 @@ fn ColoredTable.make_room(
 fn ColoredTable.move_key(edit self, key: u32, new_row: u32, lowest: u32) {
   users = @rows_with(key)
   var color = lowest
-  while not (@is_free(new_row, color) and users.all(row => @is_free(row, color))) { color += 1 }
+  while not (@grid.is_free(new_row, color) and users.all(row => @grid.is_free(row, color))) {
+    color += 1
+  }
 
   old_color = @colors[key]
   for row in users {
-    @put(row, color, replace(edit @slots[@starts[row] + old_color], nothing))
+    @put(row, color, @grid.peek(row, old_color))
+    @grid.set(row, old_color, nothing)
   }
 
   @colors[key] = color
@@ -189,45 +173,9 @@ fn ColoredTable.introduce(edit self, row: u32, key: u32, entry: u32) {
 }
 
 fn ColoredTable.put(edit self, row: u32, color: u32, entry: u32) {
-  require @is_free(row, color)
+  require @grid.is_free(row, color)
 
-  @lengthen(row, color + 1)
-  @slots[@starts[row] + color] = entry
-}
-
-// Makes the row at least that long. Unless it's the last one, it has to move to the end first.
-fn ColoredTable.lengthen(edit self, row: u32, size: u32) {
-  (start, old_size) = (@starts[row], @rows[row].size)
-  if size <= old_size { return }
-
-  if start + old_size != @slots.size {
-    @starts[row] = @slots.size
-    @slots.grow_by(old_size, nothing)
-    @slots.copy_items(start, @starts[row], old_size)
-    @slots[start..start + old_size].fill(nothing)
-  }
-
-  @slots.grow_by(size - old_size, nothing)
-  @slot_count += size - old_size
-  @rows[row].size = size
-}
-
-// Moves the rows down over the slots that others have left.
-fn ColoredTable.close_gaps(edit self) {
-  var order = List.filled_by(@rows.size, row => u32(row)), end = 1
-  order.retain(row => @rows[row].size > 0)
-  order.sort_by_int(row => @starts[row])
-  for row in order {
-    @slots.copy_items(@starts[row], end, @rows[row].size)
-    @starts[row] = end
-    end += @rows[row].size
-  }
-
-  @slots.truncate(end)
-}
-
-inline fn ColoredTable.is_free(self, row: u32, color: u32) -> Bool {
-  color >= @rows[row].size or @slots[@starts[row] + color] == nothing
+  @grid.set(row, color, entry)
 }
 
 // Returns the rows that introduced the key, and all that descend from them.
@@ -257,17 +205,15 @@ fn ColoredTable.rows_with(self, key: u32) -> List<u32> {
 // it's smaller. This also happens whenever the table has grown by half, which spreads its cost.
 internal fn ColoredTable.recolor(edit self, key_of: pure fn(u32) -> u32) {
   plan = @plan_colors()
-  slot_count = plan.row_sizes.sum()
-  if slot_count >= @slot_count {
-    @close_gaps()
+  if plan.row_sizes.sum() >= @grid.slot_count {
+    @grid.close_gaps()
   } else {
     @rearrange(plan, key_of)
     for key, color in plan.colors { @reassignments += Int(color != @colors[key]) }
     @colors = plan.colors
-    @slot_count = slot_count
   }
 
-  @next_recolor_at = max(min_slots_to_recolor, @slot_count + @slot_count / 2)
+  @next_recolor_at = max(min_slots_to_recolor, @grid.slot_count + @grid.slot_count / 2)
 }
 
 // Only the entries are set aside meanwhile, since a second table would take far more memory.
@@ -275,20 +221,21 @@ fn ColoredTable.rearrange(edit self, plan: Plan, key_of: pure fn(u32) -> u32) {
   var entries = List<u32>(), ends = List<Int>()
   entries.reserve_exact(@filled_slots())
   for row in 0..u32(@rows.size) {
-    for entry in @slots_of(row) {
+    for entry in @grid.slots_of(row) {
       if entry != nothing { entries.push(entry) }
     }
 
     ends.push(entries.size)
   }
 
-  @slots.truncate(1)
+  @grid.clear()
   var first = 0
   for row, size in plan.row_sizes {
-    start = if size == 0 { 0 } else { @slots.size }
-    (@starts[row], @rows[row].size) = (start, u32(size))
-    @slots.grow_by(size, nothing)
-    for entry in entries[first..ends[row]] { @slots[start + plan.colors[key_of(entry)]] = entry }
+    @grid.lengthen(u32(row), u32(size))
+    for entry in entries[first..ends[row]] {
+      @grid.set(u32(row), plan.colors[key_of(entry)], entry)
+    }
+
     first = ends[row]
   }
 }
@@ -344,10 +291,11 @@ internal fn ColoredTable.color_count(self) -> Int {
   is_used.count(used => used)
 }
 
+internal fn ColoredTable.slot_count(self) -> Int { @grid.slot_count }
+
 internal fn ColoredTable.filled_slots(self) -> Int { @usages.sum(usage => Int(usage.row_count)) }
 
 // Adds up the items of every list, which includes the gaps between rows.
 internal fn ColoredTable.bytes(self) -> Int {
-  numbers = @slots.size + @colors.size + 3 * @rows.size
-  4 * numbers + 8 * (@starts.size + @usages.size + @introductions.size)
+  @grid.bytes() + 4 * @colors.size + 8 * (@rows.size + @usages.size + @introductions.size)
 }

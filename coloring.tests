@@ -45,15 +45,17 @@ fn Pair.expect_agreement(self) {
     expect @table.usages[key].row_count == users.size
   }
 
-  expect @table.slot_count == @table.rows.sum(row => Int(row.size))
-  expect @table.slots.count(entry => entry != nothing) == @table.filled_slots()
+  expect @table.slot_count() == @table.grid.sizes.sum(size => Int(size))
+  filled = List.filled_by(@plain.size, row => @table.entries(u32(row)).size)
+  expect filled.sum() == @table.filled_slots()
+  expect @table.grid.slots.count(entry => entry != nothing) == @table.filled_slots()
 }
 
 test "keys that no row uses together share a slot, and aren't mistaken for each other" {
   var pair = Pair.new(3)
   pair.add(none, [0])
   pair.add(none, [1])
-  expect pair.table.colors == [0, 0, nothing] and pair.table.slot_count == 2
+  expect pair.table.colors == [0, 0, nothing] and pair.table.slot_count() == 2
   pair.expect_agreement()
 }
 
@@ -75,9 +77,9 @@ test "a table agrees with a Map for each row" (seed: u32) {
   for _ in 0..25 {
     pair.add_random(edit rng)
     if rng.chance(0.2) {
-      before = pair.table.slot_count
+      before = pair.table.slot_count()
       pair.recolor()
-      expect pair.table.slot_count <= before
+      expect pair.table.slot_count() <= before
     }
 
     pair.expect_agreement()
@@ -88,10 +90,10 @@ test "recoloring gives the first slot to a key that turned out to be popular" {
   var pair = Pair.new(4)
   pair.add(none, [0, 1, 2, 3])
   for _ in 0..10 { pair.add(none, [3]) }
-  expect pair.table.slot_count == 44
+  expect pair.table.slot_count() == 44
 
   pair.recolor()
-  expect pair.table.slot_count == 14 and pair.table.colors == [1, 2, 3, 0]
+  expect pair.table.slot_count() == 14 and pair.table.colors == [1, 2, 3, 0]
   pair.expect_agreement()
 }
 
@@ -99,7 +101,7 @@ test "a growing table recolors itself, with more colors than fit in a word" {
   var pair = Pair.new(200)
   pair.add(none, List.filled_by(200, key => u32(key)))
   for _ in 0..20 { pair.add(none, [198, 199]) }
-  expect pair.table.slot_count == 200 + 20 * 2
+  expect pair.table.slot_count() == 200 + 20 * 2
   pair.expect_agreement()
 }
 
@@ -112,12 +114,12 @@ test "the gaps that lengthened rows leave behind are closed before they're much 
     pair.add(none, [key])
     for _ in 0..45 { pair.add(u32(pair.plain.size - 1), []) }
     pair.add(0, [key])
-    expect pair.table.slots.size <= pair.table.slot_count * 9 / 8 + min_slots_to_recolor
+    expect pair.table.grid.slots.size <= pair.table.slot_count() * 9 / 8 + min_slots_to_recolor
   }
 
   pair.expect_agreement()
   pair.recolor()
-  expect pair.table.slots.size == 1 + pair.table.slot_count
+  expect pair.table.grid.slots.size == 1 + pair.table.slot_count()
   pair.expect_agreement()
 }
 

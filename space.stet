@@ -53,7 +53,7 @@ fn measure(colored: ColoredTable, full_bytes: Int) -> TableSpace {
   TableSpace {
     keys: colored.keys_in_use(),
     colors: colored.color_count(),
-    slots: colored.slot_count,
+    slots: colored.slot_count(),
     filled_slots: colored.filled_slots(),
     bytes: colored.bytes(),
     full_bytes,
