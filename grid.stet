@@ -10,15 +10,55 @@ const prefetched_lines = 4
 internal type Grid {
   starts: List<Size> = [],
   internal readonly sizes: List<u32> = [],
-  // Empty rows start at the first slot. It's kept empty, as are the gaps that rows leave by moving.
   internal readonly slots: List<u32> = [nothing],
   // The total of the rows' sizes.
   internal readonly slot_count: Int = 0,
 }
+  claim @starts.size == @sizes.size and @slots.size > 0
+  // Empty rows start at the first slot, and no others do.
+  claim every r in 0..@sizes.size {
+    (@sizes[r] == 0) == (@starts[r] == 0) and @starts[r] + @sizes[r] <= @slots.size
+  }
+  // No two rows overlap.
+  claim every r in 0..@sizes.size {
+    every other in 0..@sizes.size { r == other or are_apart(@starts, @sizes, r, other) }
+  }
+  // The first slot is empty, as are the gaps that rows leave by moving.
+  claim every i in 0..@slots.size { @slots[i] == nothing or is_in_a_row(@starts, @sizes, i) }
 
-internal fn Grid.new() -> Grid { Grid {} }
+spec fn are_apart(starts: [Size], sizes: [u32], a: Int, b: Int) -> Bool {
+  require starts.size == sizes.size, 0 <= a < sizes.size, 0 <= b < sizes.size
+
+  starts[a] + sizes[a] <= starts[b] or starts[b] + sizes[b] <= starts[a]
+}
+
+spec fn is_in_a_row(starts: [Size], sizes: [u32], i: Int) -> Bool {
+  require starts.size == sizes.size
+
+  any r in 0..sizes.size { starts[r] <= i < starts[r] + sizes[r] }
+}
+
+// What a row has in a column, which is nothing past its end.
+internal spec fn Grid.at(self, row: Int, column: Int) -> u32 {
+  if 0 <= row < @sizes.size and 0 <= column < @sizes[row] {
+    @slots[@starts[row] + column]
+  } else {
+    nothing
+  }
+}
+
+internal fn Grid.new() -> Grid {
+  claim result.sizes.is_empty()
+
+  Grid {}
+}
 
 internal fn Grid.add_row(edit self) {
+  claim @sizes == old @sizes + [0]
+  claim every r: u32 {
+    every c: u32 { @at(r, c) == (old self).at(r, c) }
+  }
+
   @starts.push(0)
   @sizes.push(0)
 }
@@ -26,6 +66,11 @@ internal fn Grid.add_row(edit self) {
 // Reads a slot without looking at the row's size. Past the end of its row it finds another's slot,
 // which is in a different column, because no two rows start together.
 internal inline fn Grid.peek(self, row: u32, column: u32) -> u32 {
+  claim result == @at(row, column)
+    or (@at(row, column) == nothing and any r in 0..@sizes.size {
+      any c in 0..@sizes[r] { c != column and @at(r, c) == result }
+    })
+
   @slots.get(@starts[row] + column) else nothing
 }
 
@@ -36,21 +81,42 @@ internal inline fn Grid.prefetch(self, row: u32) {
 }
 
 internal inline fn Grid.slots_of(self, row: u32) -> [u32] {
+  claim result.size == @sizes[row]
+  claim every c in 0..result.size { result[c] == @at(row, c) }
+
   @slots[@starts[row]..@starts[row] + @sizes[row]]
 }
 
 internal inline fn Grid.is_free(self, row: u32, column: u32) -> Bool {
+  claim result == (@at(row, column) == nothing)
+
   column >= @sizes[row] or @slots[@starts[row] + column] == nothing
 }
 
 // Sets a slot, and lengthens the row if it's too short to have it.
 internal inline fn Grid.set(edit self, row: u32, column: u32, value: u32) {
+  claim @sizes.size == old @sizes.size
+  claim column != nothing
+  claim every r: u32 {
+    every c: u32 {
+      @at(r, c) == if r == row and c == column { value } else { (old self).at(r, c) }
+    }
+  }
+
   if column >= @sizes[row] { @lengthen(row, column + 1) }
   @slots[@starts[row] + column] = value
 }
 
 // Makes an empty row a copy of another.
 internal fn Grid.copy_row(edit self, from: u32, to: u32) {
+  proved require to < @sizes.size and @sizes[to] == 0
+  claim @sizes.size == old @sizes.size
+  claim every r: u32 {
+    every c: u32 {
+      @at(r, c) == (old self).at(if r == to { from } else { r }, c)
+    }
+  }
+
   size = @sizes[from]
   @lengthen(to, size)
   @slots.copy_items(@starts[from], @starts[to], size)
@@ -58,6 +124,11 @@ internal fn Grid.copy_row(edit self, from: u32, to: u32) {
 
 // Makes the row at least that long. Unless it's the last one, it has to move to the end first.
 internal fn Grid.lengthen(edit self, row: u32, size: u32) {
+  claim @sizes == (old @sizes).with_item_at(row, max(size, (old @sizes)[row]))
+  claim every r: u32 {
+    every c: u32 { @at(r, c) == (old self).at(r, c) }
+  }
+
   (start, old_size) = (@starts[row], @sizes[row])
   if size <= old_size { return }
 
@@ -75,10 +146,56 @@ internal fn Grid.lengthen(edit self, row: u32, size: u32) {
 
 // Moves the rows down over the slots that others have left.
 internal fn Grid.close_gaps(edit self) {
+  claim @sizes.size == old @sizes.size
+  claim every r: u32 {
+    every c: u32 { @at(r, c) == (old self).at(r, c) }
+  }
+
   var order = List.filled_by(@sizes.size, row => u32(row)), end = 1
   order.retain(row => @sizes[row] > 0)
   order.sort_by_int(row => @starts[row])
-  for row in order {
+  prove every row in order { row < @sizes.size and @sizes[row] > 0 }
+  prove every r in 0..@sizes.size {
+    @sizes[r] == 0 or any j in 0..order.size { order[j] == r }
+  }
+
+  prove every j in 0..order.size {
+    every i in 0..j { order[i] != order[j] }
+  }
+
+  prove every j in 0..order.size {
+    every i in 0..j { @starts[order[i]] + @sizes[order[i]] <= @starts[order[j]] }
+  }
+
+  for done, row in order {
+    invariant @starts.size == @sizes.size
+      and 1 <= end <= @slots.size
+      and @slots.size == old @slots.size
+    invariant @slots[0] == nothing
+    invariant every r in 0..@sizes.size { @sizes[r] > 0 or @starts[r] == 0 }
+    invariant every j in done..order.size {
+      end <= @starts[order[j]] and @starts[order[j]] == (old @starts)[order[j]]
+    }
+
+    invariant every i in end..@slots.size { @slots[i] == (old @slots)[i] }
+    invariant every j in 0..done {
+      1 <= @starts[order[j]] and @starts[order[j]] + @sizes[order[j]] <= end
+    }
+
+    invariant every j in 0..done {
+      every i in 0..j { @starts[order[i]] + @sizes[order[i]] <= @starts[order[j]] }
+    }
+
+    invariant every j in 0..done {
+      every c in 0..@sizes[order[j]] { @slots[@starts[order[j]] + c] == (old self).at(order[j], c) }
+    }
+
+    invariant every i in 1..end {
+      any j in 0..done {
+        @starts[order[j]] <= i < @starts[order[j]] + @sizes[order[j]]
+      }
+    }
+
     @slots.copy_items(@starts[row], end, @sizes[row])
     @starts[row] = end
     end += @sizes[row]
@@ -89,6 +206,11 @@ internal fn Grid.close_gaps(edit self) {
 
 // Empties every row, and keeps the memory.
 internal fn Grid.clear(edit self) {
+  claim @sizes.size == old @sizes.size
+  claim every r: u32 {
+    every c: u32 { @at(r, c) == nothing }
+  }
+
   @starts.fill(0)
   @sizes.fill(0)
   @slots.truncate(1)
