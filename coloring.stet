@@ -5,6 +5,7 @@
 // and one from types to their ancestors.
 
 import ./grid { Grid, nothing }
+import ./lineage { Lineage }
 
 // A smaller table isn't worth recoloring unless the host asks.
 const min_slots_to_recolor = 1024
@@ -15,42 +16,23 @@ internal type ColoredTable {
   // These two are all that a lookup reads.
   colors: List<u32> = [],
   grid: Grid = Grid.new(),
-  rows: List<Row> = [],
-  // These find the rows that have a key, without keeping a list of them as large as the table.
-  usages: List<Usage> = [],
-  introductions: List<Introduction> = [],
+  lineage: Lineage = Lineage.new(),
   next_recolor_at: Int = min_slots_to_recolor,
   // How many times a key that was in use has been given another color.
   internal readonly reassignments: Int = 0,
 }
 
-type Usage { row_count: u32 = 0, last_introduction: u32 = nothing }
-
-// A row that has a key although its parent doesn't. All the rows below it have that key too.
-type Introduction { row: u32, previous: u32 }
-
-type Row { first_child: u32 = nothing, next_sibling: u32 = nothing }
-
 internal fn ColoredTable.new() -> ColoredTable { ColoredTable {} }
 
 internal fn ColoredTable.add_key(edit self) -> u32 {
-  key = next_number(@colors.size)
   @colors.push(nothing)
-  @usages.push(Usage {})
-  key
+  @lineage.add_key()
 }
 
 // Adds a row with no entries. `fill_row` can give it some, until another row inherits from it.
 internal fn ColoredTable.add_row(edit self) -> u32 {
-  row = next_number(@rows.size)
   @grid.add_row()
-  @rows.push(Row {})
-  row
-}
-
-fn next_number(count: Size) -> u32 {
-  if count >= nothing { panic("a table has run out of 32-bit numbers") }
-  u32(count)
+  @lineage.add_row()
 }
 
 // Returns what the row has in the key's slot, which may be no entry, or one for another key.
@@ -85,7 +67,7 @@ internal fn ColoredTable.fill_row(
   entries: [u32],
   key_of: pure fn(u32) -> u32,
 ) {
-  require @grid.sizes[row] == 0 and @rows[row].first_child == nothing
+  require @grid.sizes[row] == 0 and @lineage.is_childless(row)
 
   if parent is some(source) { @inherit(row, source, key_of) }
 
@@ -103,7 +85,7 @@ internal fn ColoredTable.fill_row(
   }
 
   // The most widely used keys get the lowest colors, since that lengthens the fewest rows.
-  waiting.sort_by_int(entry => -Int(@usages[key_of(entry)].row_count))
+  waiting.sort_by_int(entry => -Int(@lineage.use_count(key_of(entry))))
   var first_free: u32 = 0
   for entry in waiting {
     while not @grid.is_free(row, first_free) { first_free += 1 }
@@ -117,12 +99,10 @@ internal fn ColoredTable.fill_row(
 
 fn ColoredTable.inherit(edit self, row: u32, parent: u32, key_of: pure fn(u32) -> u32) {
   @grid.copy_row(parent, row)
+  @lineage.inherit(row, parent)
   for entry in @grid.slots_of(row) {
-    if entry != nothing { @usages[key_of(entry)].row_count += 1 }
+    if entry != nothing { @lineage.count_use(key_of(entry)) }
   }
-
-  @rows[row].next_sibling = @rows[parent].first_child
-  @rows[parent].first_child = row
 }
 
 // Arranges for the key to have a color that's free in the row, where all below `first_free` are
@@ -141,13 +121,13 @@ fn ColoredTable.make_room(
   }
 
   rival = key_of(@grid.slots_of(row)[color])
-  mover = if @usages[rival].row_count < @usages[key].row_count { rival } else { key }
+  mover = if @lineage.use_count(rival) < @lineage.use_count(key) { rival } else { key }
   @move_key(mover, row, first_free)
 }
 
 // Gives the key the lowest color from `lowest` up that's free in `new_row` and wherever it's used.
 fn ColoredTable.move_key(edit self, key: u32, new_row: u32, lowest: u32) {
-  users = @rows_with(key)
+  users = @lineage.rows_with(key)
   var color = lowest
   while not (@grid.is_free(new_row, color) and users.all(row => @grid.is_free(row, color))) {
     color += 1
@@ -165,40 +145,13 @@ fn ColoredTable.move_key(edit self, key: u32, new_row: u32, lowest: u32) {
 
 fn ColoredTable.introduce(edit self, row: u32, key: u32, entry: u32) {
   @put(row, @colors[key], entry)
-
-  edit usage = @usages[key]
-  previous = replace(edit usage.last_introduction, next_number(@introductions.size))
-  usage.row_count += 1
-  @introductions.push(Introduction { row, previous })
+  @lineage.introduce(row, key)
 }
 
 fn ColoredTable.put(edit self, row: u32, color: u32, entry: u32) {
   require @grid.is_free(row, color)
 
   @grid.set(row, color, entry)
-}
-
-// Returns the rows that introduced the key, and all that descend from them.
-fn ColoredTable.rows_with(self, key: u32) -> List<u32> {
-  var found = List<u32>(), link = @usages[key].last_introduction
-  found.reserve_exact(@usages[key].row_count)
-  while link != nothing {
-    found.push(@introductions[link].row)
-    link = @introductions[link].previous
-  }
-
-  var visited = 0
-  while visited < found.size {
-    var child = @rows[found[visited]].first_child
-    while child != nothing {
-      found.push(child)
-      child = @rows[child].next_sibling
-    }
-
-    visited += 1
-  }
-
-  found
 }
 
 // Colors all the keys afresh, now that it's known how widely each is used, and keeps the result if
@@ -220,7 +173,7 @@ internal fn ColoredTable.recolor(edit self, key_of: pure fn(u32) -> u32) {
 fn ColoredTable.rearrange(edit self, plan: Plan, key_of: pure fn(u32) -> u32) {
   var entries = List<u32>(), ends = List<Int>()
   entries.reserve_exact(@filled_slots())
-  for row in 0..u32(@rows.size) {
+  for row in 0..u32(@grid.sizes.size) {
     for entry in @grid.slots_of(row) {
       if entry != nothing { entries.push(entry) }
     }
@@ -244,14 +197,14 @@ type Plan { colors: List<u32>, row_sizes: List<Int> }
 
 // Gives each key in turn, the most widely used first, the lowest color that all its rows have free.
 fn ColoredTable.plan_colors(self) -> Plan {
-  var colors = List.filled(@colors.size, nothing), row_sizes = List.filled(@rows.size, 0)
-  var taken = List.filled(@rows.size, List<u64>())  // Each row has a bit for each color.
+  var colors = List.filled(@colors.size, nothing), row_sizes = List.filled(@grid.sizes.size, 0)
+  var taken = List.filled(@grid.sizes.size, List<u64>())  // Each row has a bit for each color.
   var keys = List.filled_by(@colors.size, key => u32(key))
-  keys.retain(key => @usages[key].row_count > 0)
-  keys.sort_by_int(key => -Int(@usages[key].row_count))
+  keys.retain(key => @lineage.use_count(key) > 0)
+  keys.sort_by_int(key => -Int(@lineage.use_count(key)))
 
   for key in keys {
-    users = @rows_with(key)
+    users = @lineage.rows_with(key)
     color = lowest_free_color(taken, users)
     colors[key] = u32(color)
     for row in users {
@@ -278,7 +231,7 @@ fn lowest_free_color(taken: [List<u64>], rows: [u32]) -> Int {
   }
 }
 
-internal fn ColoredTable.keys_in_use(self) -> Int { @usages.count(usage => usage.row_count > 0) }
+internal fn ColoredTable.keys_in_use(self) -> Int { @lineage.keys_in_use() }
 
 internal fn ColoredTable.color_count(self) -> Int {
   var is_used = List<Bool>()
@@ -293,9 +246,7 @@ internal fn ColoredTable.color_count(self) -> Int {
 
 internal fn ColoredTable.slot_count(self) -> Int { @grid.slot_count }
 
-internal fn ColoredTable.filled_slots(self) -> Int { @usages.sum(usage => Int(usage.row_count)) }
+internal fn ColoredTable.filled_slots(self) -> Int { @lineage.total_uses() }
 
 // Adds up the items of every list, which includes the gaps between rows.
-internal fn ColoredTable.bytes(self) -> Int {
-  @grid.bytes() + 4 * @colors.size + 8 * (@rows.size + @usages.size + @introductions.size)
-}
+internal fn ColoredTable.bytes(self) -> Int { @grid.bytes() + 4 * @colors.size + @lineage.bytes() }

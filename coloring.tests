@@ -41,8 +41,8 @@ fn Pair.expect_agreement(self) {
       if @plain[row].has(key) { users.push(row) }
     }
 
-    expect @table.rows_with(key).sorted() == users
-    expect @table.usages[key].row_count == users.size
+    expect @table.lineage.rows_with(key).sorted() == users
+    expect @table.lineage.use_count(key) == users.size
   }
 
   expect @table.slot_count() == @table.grid.sizes.sum(size => Int(size))
