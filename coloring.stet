@@ -20,23 +20,89 @@ internal type ColoredTable {
   next_recolor_at: Int = min_slots_to_recolor,
   // How many times a key that was in use has been given another color.
   internal readonly reassignments: Int = 0,
+  // The key of each entry that the table has been given.
+  internal readonly keys: ProofOnly<SpecMap<u32, u32>> = proof_only(SpecMap<u32, u32>()),
+}
+  claim @colors.size == @lineage.key_count() and @grid.sizes.size == @lineage.row_count()
+  claim not @keys.has(nothing)
+  // Each entry is in the column of its key's color, in a row that's known to have that key.
+  claim every r: u32 {
+    every c: u32 {
+      entry = @grid.at(r, c)
+      entry == nothing
+        or (@keys.get(entry) is some(k) and @lineage.has(r, k) and @colors.get(k) == c)
+    }
+  }
+  // A row has an entry for each of its keys.
+  claim every r: u32 {
+    every k: u32 {
+      if @lineage.has(r, k) { k < @colors.size and @keys.get(@grid.at(r, @colors[k])) == k }
+    }
+  }
+
+// The row's entry for the key. The claims below say what each call does to it.
+internal spec fn ColoredTable.get(self, row: u32, key: u32) -> u32? {
+  claim if result is some(entry) {
+    @keys.get(entry) == key and row < @row_count() and key < @key_count()
+  }
+
+  if @lineage.has(row, key) { @grid.at(row, @colors[key]) } else { none }
 }
 
-internal fn ColoredTable.new() -> ColoredTable { ColoredTable {} }
+internal spec fn ColoredTable.row_count(self) -> Int { @grid.sizes.size }
+
+internal spec fn ColoredTable.key_count(self) -> Int { @colors.size }
+
+// Whether the row has no entries, no parent and no children.
+internal spec fn ColoredTable.is_blank(self, row: u32) -> Bool {
+  @lineage.is_alone(row) and every k: u32 { not @lineage.has(row, k) }
+}
+
+internal spec fn ColoredTable.has_entries_of(self, other: ColoredTable) -> Bool {
+  every r: u32 {
+    every k: u32 { @get(r, k) == other.get(r, k) }
+  }
+}
+
+// Whether `key_of` gives each of these entries its key.
+internal spec fn tells(key_of: pure fn(u32) -> u32, keys: SpecMap<u32, u32>) -> Bool {
+  every entry: u32 {
+    if keys.get(entry) is some(key) { key_of(entry) == key }
+  }
+}
+
+internal fn ColoredTable.new() -> ColoredTable {
+  claim result.row_count() == 0 and result.key_count() == 0 and result.keys.is_empty()
+
+  ColoredTable {}
+}
 
 internal fn ColoredTable.add_key(edit self) -> u32 {
+  claim result == (old self).key_count() and @key_count() == result + 1
+  claim @has_entries_of(old self)
+  claim every r: u32 { @is_blank(r) == (old self).is_blank(r) }
+
   @colors.push(nothing)
   @lineage.add_key()
 }
 
 // Adds a row with no entries. `fill_row` can give it some, until another row inherits from it.
 internal fn ColoredTable.add_row(edit self) -> u32 {
+  claim result == (old self).row_count() and @row_count() == result + 1
+  claim @has_entries_of(old self)
+  claim every r: u32 { @is_blank(r) == (r == result or (old self).is_blank(r)) }
+
   @grid.add_row()
   @lineage.add_row()
 }
 
 // Returns what the row has in the key's slot, which may be no entry, or one for another key.
 internal inline fn ColoredTable.slot(self, row: u32, key: u32) -> u32 {
+  claim match @get(row, key) {
+    some(entry) => result == entry
+    none => result == nothing or (@keys.get(result) is some(other) and other != key)
+  }
+
   @grid.peek(row, @colors[key])
 }
 
@@ -47,6 +113,9 @@ internal inline fn ColoredTable.find(
   key: u32,
   key_of: pure fn(u32) -> u32,
 ) -> u32? {
+  proved require tells(key_of, @keys)
+  claim result == @get(row, key)
+
   entry = @slot(row, key)
   if entry != nothing and key_of(entry) == key { entry } else { none }
 }
@@ -55,6 +124,8 @@ internal inline fn ColoredTable.find(
 internal inline fn ColoredTable.prefetch(self, row: u32) { @grid.prefetch(row) }
 
 internal fn ColoredTable.entries(self, row: u32) -> List<u32> {
+  claim @is_row(row, result)
+
   @grid.slots_of(row).filter(entry => entry != nothing)
 }
 
@@ -68,15 +139,146 @@ internal fn ColoredTable.fill_row(
   key_of: pure fn(u32) -> u32,
 ) {
   require @grid.sizes[row] == 0 and @lineage.is_childless(row)
+  proved require @is_blank(row) and if parent is some(p) { p != row and p < @row_count() }
+  proved require tells(key_of, @keys)
+  proved require not entries.has(nothing)
+  proved require every a in entries {
+    every b in entries { a == b or key_of(a) != key_of(b) }
+  }
 
+  claim every entry in entries { @get(row, key_of(entry)) == entry }
+  claim every k: u32 {
+    (any entry in entries { key_of(entry) == k })
+      or @get(row, k) == if parent is some(p) { (old self).get(p, k) } else { none }
+  }
+
+  claim @has_other_rows_of(old self, row)
+  claim every r: u32 {
+    r == row or parent == r or @is_blank(r) == (old self).is_blank(r)
+  }
+
+  claim every e: u32 {
+    @keys.get(e) == if entries.has(e) { key_of(e) } else { (old @keys).get(e) }
+  }
+
+  claim @row_count() == (old self).row_count() and @key_count() == (old self).key_count()
+
+  @note_keys(entries, key_of)
+  prove @has_entries_of(old self)
+  prove tells(key_of, @keys) and have_own_keys(entries, @keys)
   if parent is some(source) { @inherit(row, source, key_of) }
+  prove @has_other_rows_of(old self, row)
+  prove every k: u32 {
+    @get(row, k) == if parent is some(p) { (old self).get(p, k) } else { none }
+  }
+
+  spec inherited = self
+  @place(row, entries, key_of)
+  @tidy(key_of)
+  prove @has_placed(inherited, row, entries)
+  prove @has_other_rows_of(old self, row)
+  prove every r: u32 {
+    every k: u32 { r == row or @lineage.has(r, k) == (old @lineage).has(r, k) }
+  }
+}
+
+fn ColoredTable.place(edit self, row: u32, entries: [u32], key_of: pure fn(u32) -> u32) {
+  proved require tells(key_of, @keys) and have_own_keys(entries, @keys) and @lineage.is_leaf(row)
+  claim @has_shape_of(old self) and @has_placed(old self, row, entries)
 
   // Keys that can keep their colors go first, so that the others don't take their slots.
+  var waiting = @place_where_free(row, entries, key_of)
+
+  // The most widely used keys get the lowest colors, since that lengthens the fewest rows.
+  waiting.sort_by_int(entry => -Int(@lineage.use_count(key_of(entry))))
+  @place_by_moving(row, waiting, key_of)
+}
+
+fn ColoredTable.tidy(edit self, key_of: pure fn(u32) -> u32) {
+  proved require tells(key_of, @keys)
+  claim @has_entries_of(old self)
+
+  if @grid.slot_count >= @next_recolor_at { @recolor(key_of) }
+  if @grid.unused_slots() > @grid.slot_count / 8 + min_slots_to_recolor { @grid.close_gaps() }
+}
+
+internal spec fn ColoredTable.has_other_rows_of(self, other: ColoredTable, row: u32) -> Bool {
+  every r: u32 {
+    every k: u32 { r == row or @get(r, k) == other.get(r, k) }
+  }
+}
+
+// This is only for the proofs.
+inline fn ColoredTable.note_keys(edit self, entries: [u32], key_of: pure fn(u32) -> u32) {
+  proved require tells(key_of, @keys) and not entries.has(nothing)
+  claim every e: u32 {
+    @keys.get(e) == if entries.has(e) { key_of(e) } else { (old @keys).get(e) }
+  }
+
+  for done, entry in entries {
+    invariant every e: u32 {
+      @keys.get(e) == if entries[..done].has(e) { key_of(e) } else { (old @keys).get(e) }
+    }
+
+    key = key_of(entry)
+    @keys = proof_only(@keys.with_entry(entry, key))
+  }
+}
+
+// Whether the two have the same rows and keys, with the same parents and children.
+spec fn ColoredTable.has_shape_of(self, other: ColoredTable) -> Bool {
+  @row_count() == other.row_count() and @key_count() == other.key_count() and every r: u32 {
+    @lineage.is_leaf(r) == other.lineage.is_leaf(r)
+      and @lineage.is_alone(r) == other.lineage.is_alone(r)
+  }
+}
+
+// Whether each entry has a key, and no two have the same one.
+spec fn have_own_keys(entries: [u32], keys: SpecMap<u32, u32>) -> Bool {
+  every a in entries {
+    keys.has(a) and every b in entries { a == b or keys.get(a) != keys.get(b) }
+  }
+}
+
+// Whether the row has each of these entries, and all else is as it was.
+spec fn ColoredTable.has_placed(self, before: ColoredTable, row: u32, entries: [u32]) -> Bool {
+  (every entry in entries { @keys.get(entry) is some(k) and @get(row, k) == entry })
+    and @differs_only_in(before, row, entries)
+}
+
+spec fn ColoredTable.differs_only_in(self, before: ColoredTable, row: u32, entries: [u32]) -> Bool {
+  every r: u32 {
+    every k: u32 {
+      @get(r, k) == before.get(r, k) or (r == row and @get(r, k) is some(e) and entries.has(e))
+    }
+  }
+}
+
+// Puts in each entry whose key has a slot in the row, or can have one. It returns the others.
+fn ColoredTable.place_where_free(
+  edit self,
+  row: u32,
+  entries: [u32],
+  key_of: pure fn(u32) -> u32,
+) -> List<u32> {
+  proved require tells(key_of, @keys) and have_own_keys(entries, @keys) and @lineage.is_leaf(row)
+  claim @has_shape_of(old self) and @differs_only_in(old self, row, entries)
+  claim every entry in result { entries.has(entry) }
+  claim every entry in entries {
+    result.has(entry) or (@keys.get(entry) is some(k) and @get(row, k) == entry)
+  }
+
   var waiting = List<u32>()
-  for entry in entries {
+  for done, entry in entries {
+    invariant @has_shape_of(old self) and @differs_only_in(old self, row, entries)
+    invariant every e in waiting { entries.has(e) }
+    invariant every e in entries[..done] {
+      waiting.has(e) or (@keys.get(e) is some(k) and @get(row, k) == e)
+    }
+
     key = key_of(entry)
     if @find(row, key, key_of) is not none {
-      @grid.set(row, @colors[key], entry)
+      @override(row, key, entry)
     } else if @colors[key] != nothing and @grid.is_free(row, @colors[key]) {
       @introduce(row, key, entry)
     } else {
@@ -84,20 +286,42 @@ internal fn ColoredTable.fill_row(
     }
   }
 
-  // The most widely used keys get the lowest colors, since that lengthens the fewest rows.
-  waiting.sort_by_int(entry => -Int(@lineage.use_count(key_of(entry))))
+  waiting
+}
+
+fn ColoredTable.place_by_moving(edit self, row: u32, entries: [u32], key_of: pure fn(u32) -> u32) {
+  proved require tells(key_of, @keys) and have_own_keys(entries, @keys) and @lineage.is_leaf(row)
+  claim @has_shape_of(old self) and @has_placed(old self, row, entries)
+
   var first_free: u32 = 0
-  for entry in waiting {
+  for done, entry in entries {
+    invariant @has_shape_of(old self) and @differs_only_in(old self, row, entries)
+    invariant every e in entries[..done] { @keys.get(e) is some(k) and @get(row, k) == e }
+
     while not @grid.is_free(row, first_free) { first_free += 1 }
     @make_room(row, key_of(entry), first_free, key_of)
     @introduce(row, key_of(entry), entry)
   }
-
-  if @grid.slot_count >= @next_recolor_at { @recolor(key_of) }
-  if @grid.unused_slots() > @grid.slot_count / 8 + min_slots_to_recolor { @grid.close_gaps() }
 }
 
 fn ColoredTable.inherit(edit self, row: u32, parent: u32, key_of: pure fn(u32) -> u32) {
+  proved require @is_blank(row)
+    and @grid.sizes[row] == 0
+    and parent != row
+    and parent < @row_count()
+  claim every r: u32 {
+    every k: u32 {
+      @get(r, k) == (old self).get(if r == row { parent } else { r }, k)
+    }
+  }
+
+  claim @lineage.is_leaf(row)
+  claim every r: u32 {
+    r == row or r == parent or @lineage.is_alone(r) == (old @lineage).is_alone(r)
+  }
+
+  claim @row_count() == (old self).row_count() and @key_count() == (old self).key_count()
+
   @grid.copy_row(parent, row)
   @lineage.inherit(row, parent)
   for entry in @grid.slots_of(row) {
@@ -114,6 +338,9 @@ fn ColoredTable.make_room(
   first_free: u32,
   key_of: pure fn(u32) -> u32,
 ) {
+  claim @has_entries_of(old self)
+  claim @row_count() == (old self).row_count() and @key_count() == (old self).key_count()
+
   color = @colors[key]
   if color == nothing {
     @colors[key] = first_free
@@ -127,6 +354,9 @@ fn ColoredTable.make_room(
 
 // Gives the key the lowest color from `lowest` up that's free in `new_row` and wherever it's used.
 fn ColoredTable.move_key(edit self, key: u32, new_row: u32, lowest: u32) {
+  claim @has_entries_of(old self)
+  claim @row_count() == (old self).row_count() and @key_count() == (old self).key_count()
+
   users = @lineage.rows_with(key)
   var color = lowest
   while not (@grid.is_free(new_row, color) and users.all(row => @grid.is_free(row, color))) {
@@ -134,8 +364,22 @@ fn ColoredTable.move_key(edit self, key: u32, new_row: u32, lowest: u32) {
   }
 
   old_color = @colors[key]
-  for row in users {
-    @put(row, color, @grid.peek(row, old_color))
+  for done, row in users {
+    invariant @grid.sizes.size == old @grid.sizes.size
+    invariant every r: u32 {
+      every c: u32 {
+        was = old @grid
+        is_moved = users[..done].has(r)
+        @grid.at(r, c)
+          == if is_moved and c == old_color {
+            nothing
+          } else {
+            was.at(r, if is_moved and c == color { old_color } else { c })
+          }
+      }
+    }
+
+    @grid.put(row, color, @grid.peek(row, old_color))
     @grid.set(row, old_color, nothing)
   }
 
@@ -143,53 +387,174 @@ fn ColoredTable.move_key(edit self, key: u32, new_row: u32, lowest: u32) {
   @reassignments += 1
 }
 
-fn ColoredTable.introduce(edit self, row: u32, key: u32, entry: u32) {
-  @put(row, @colors[key], entry)
-  @lineage.introduce(row, key)
+inline fn ColoredTable.override(edit self, row: u32, key: u32, entry: u32) {
+  proved require @lineage.has(row, key) and @keys.get(entry) == key
+  claim every r: u32 {
+    every k: u32 {
+      @get(r, k) == if r == row and k == key { entry } else { (old self).get(r, k) }
+    }
+  }
+
+  claim @has_shape_of(old self)
+
+  @grid.set(row, @colors[key], entry)
 }
 
-fn ColoredTable.put(edit self, row: u32, color: u32, entry: u32) {
-  require @grid.is_free(row, color)
+fn ColoredTable.introduce(edit self, row: u32, key: u32, entry: u32) {
+  proved require @lineage.is_leaf(row) and @keys.get(entry) == key
+  claim every r: u32 {
+    every k: u32 {
+      @get(r, k) == if r == row and k == key { entry } else { (old self).get(r, k) }
+    }
+  }
 
-  @grid.set(row, color, entry)
+  claim @has_shape_of(old self)
+
+  @grid.put(row, @colors[key], entry)
+  @lineage.introduce(row, key)
 }
 
 // Colors all the keys afresh, now that it's known how widely each is used, and keeps the result if
 // it's smaller. This also happens whenever the table has grown by half, which spreads its cost.
 internal fn ColoredTable.recolor(edit self, key_of: pure fn(u32) -> u32) {
+  proved require tells(key_of, @keys)
+  claim @has_entries_of(old self)
+  claim @row_count() == (old self).row_count() and @key_count() == (old self).key_count()
+
   plan = @plan_colors()
   if plan.row_sizes.sum() >= @grid.slot_count {
     @grid.close_gaps()
   } else {
     @rearrange(plan, key_of)
-    for key, color in plan.colors { @reassignments += Int(color != @colors[key]) }
-    @colors = plan.colors
   }
 
   @next_recolor_at = max(min_slots_to_recolor, @grid.slot_count + @grid.slot_count / 2)
 }
 
 // Only the entries are set aside meanwhile, since a second table would take far more memory.
-fn ColoredTable.rearrange(edit self, plan: Plan, key_of: pure fn(u32) -> u32) {
-  var entries = List<u32>(), ends = List<Int>()
-  entries.reserve_exact(@filled_slots())
+fn ColoredTable.rearrange(edit self, take plan: Plan, key_of: pure fn(u32) -> u32) {
+  proved require tells(key_of, @keys) and keeps_apart(plan.colors, @lineage)
+  claim @has_entries_of(old self)
+  claim @row_count() == (old self).row_count() and @key_count() == (old self).key_count()
+
+  spec was = self
+  (entries, bounds) = @all_entries()
+  @grid.clear()
   for row in 0..u32(@grid.sizes.size) {
-    for entry in @grid.slots_of(row) {
-      if entry != nothing { entries.push(entry) }
+    invariant @grid.sizes.size == was.row_count()
+    invariant every r: u32 {
+      every k: u32 {
+        if r < row and was.get(r, k) is some(e) { @grid.at(r, plan.colors[k]) == e }
+      }
     }
 
-    ends.push(entries.size)
+    invariant was.has_all_in(@grid, plan.colors)
+
+    @grid.lengthen(row, u32(plan.row_sizes[row]))
+    own = entries[bounds[row]..bounds[row + 1]]
+    prove was.is_row(row, own)
+    prove every k: u32 {
+      if was.get(row, k) is some(e) { own.has(e) }
+    }
+
+    lay_out(edit @grid, row, own, plan.colors, key_of, @keys)
   }
 
-  @grid.clear()
-  var first = 0
-  for row, size in plan.row_sizes {
-    @grid.lengthen(u32(row), u32(size))
-    for entry in entries[first..ends[row]] {
-      @grid.set(u32(row), plan.colors[key_of(entry)], entry)
+  for key, color in plan.colors { @reassignments += Int(color != @colors[key]) }
+  @colors = plan.colors
+}
+
+inline fn lay_out(
+  edit into: Grid,
+  row: u32,
+  entries: [u32],
+  colors: [u32],
+  key_of: pure fn(u32) -> u32,
+  keys: ProofOnly<SpecMap<u32, u32>>,
+) {
+  proved require tells(key_of, keys) and every e in entries { keys.has(e) }
+  proved require every a in entries {
+    every b in entries {
+      a == b or color_of(a, keys, colors) != color_of(b, keys, colors)
+    }
+  }
+
+  claim into.sizes.size == old into.sizes.size
+  claim every e in entries { into.at(row, color_of(e, keys, colors)) == e }
+  claim every r: u32 {
+    every c: u32 {
+      e = into.at(r, c)
+      e == (old into).at(r, c) or (r == row and entries.has(e) and color_of(e, keys, colors) == c)
+    }
+  }
+
+  for done, entry in entries {
+    invariant into.sizes.size == old into.sizes.size
+    invariant every e in entries[..done] { into.at(row, color_of(e, keys, colors)) == e }
+    invariant every r: u32 {
+      every c: u32 {
+        e = into.at(r, c)
+        e == (old into).at(r, c) or (r == row and entries.has(e) and color_of(e, keys, colors) == c)
+      }
     }
 
-    first = ends[row]
+    into.set(row, colors[key_of(entry)], entry)
+  }
+}
+
+spec fn color_of(entry: u32, keys: SpecMap<u32, u32>, colors: [u32]) -> u32 {
+  if keys.get(entry) is some(key) and key < colors.size { colors[key] } else { nothing }
+}
+
+// Whether all that's in the grid is one of this table's entries, in its own row and its new color.
+spec fn ColoredTable.has_all_in(self, other: Grid, colors: [u32]) -> Bool {
+  every r: u32 {
+    every c: u32 {
+      entry = other.at(r, c)
+      entry == nothing
+        or (@keys.get(entry) is some(k) and @get(r, k) == entry and colors.get(k) == c)
+    }
+  }
+}
+
+internal spec fn ColoredTable.is_row(self, row: u32, entries: [u32]) -> Bool {
+  every entry: u32 {
+    entries.has(entry) == (@keys.get(entry) is some(k) and @get(row, k) == entry)
+  }
+}
+
+// Returns every row's entries, and the position where each row's begin, followed by their end.
+fn ColoredTable.all_entries(self) -> (List<u32>, List<Size>) {
+  claim result.1.size == @row_count() + 1 and @are_rows(result.0, result.1)
+
+  var entries = List<u32>(), bounds: List<Size> = [0]
+  entries.reserve_exact(@filled_slots())
+  for row in 0..u32(@grid.sizes.size) {
+    invariant bounds.size == row + 1 and bounds[row] == entries.size and @are_rows(entries, bounds)
+
+    entries.append(@entries(row))
+    bounds.push(entries.size)
+  }
+
+  (entries, bounds)
+}
+
+spec fn ColoredTable.are_rows(self, entries: [u32], bounds: [Size]) -> Bool {
+  every r: u32 {
+    if r + 1 < bounds.size {
+      bounds[r] <= bounds[r + 1] <= entries.size and @is_row(r, entries[bounds[r]..bounds[r + 1]])
+    }
+  }
+}
+
+// Whether no two keys of any row have the same color.
+spec fn keeps_apart(colors: [u32], lineage: Lineage) -> Bool {
+  colors.size == lineage.key_count() and every r: u32 {
+    every a: u32 {
+      every b: u32 {
+        if a != b and lineage.has(r, a) and lineage.has(r, b) { colors[a] != colors[b] }
+      }
+    }
   }
 }
 
@@ -197,36 +562,87 @@ type Plan { colors: List<u32>, row_sizes: List<Int> }
 
 // Gives each key in turn, the most widely used first, the lowest color that all its rows have free.
 fn ColoredTable.plan_colors(self) -> Plan {
+  claim keeps_apart(result.colors, @lineage)
+
   var colors = List.filled(@colors.size, nothing), row_sizes = List.filled(@grid.sizes.size, 0)
   var taken = List.filled(@grid.sizes.size, List<u64>())  // Each row has a bit for each color.
   var keys = List.filled_by(@colors.size, key => u32(key))
   keys.retain(key => @lineage.use_count(key) > 0)
   keys.sort_by_int(key => -Int(@lineage.use_count(key)))
 
-  for key in keys {
+  prove every r: u32 {
+    every k: u32 {
+      if @lineage.has(r, k) { keys.has(k) }
+    }
+  }
+
+  for done, key in keys {
+    invariant colors.size == @colors.size and taken.size == @row_count()
+    invariant every r: u32 {
+      every k in keys[..done] {
+        if @lineage.has(r, k) { has_bit(taken[r], colors[k]) }
+      }
+    }
+
+    invariant every r: u32 {
+      every a in keys[..done] {
+        every b in keys[..done] {
+          if a != b and @lineage.has(r, a) and @lineage.has(r, b) { colors[a] != colors[b] }
+        }
+      }
+    }
+
     users = @lineage.rows_with(key)
     color = lowest_free_color(taken, users)
-    colors[key] = u32(color)
-    for row in users {
-      taken[row].grow_to(color / 64 + 1, 0)
-      taken[row][color / 64] |= u64(1) << (color % 64)
-      row_sizes[row] = max(row_sizes[row], color + 1)
+    colors[key] = color
+    spec before = taken
+    for marked, row in users {
+      invariant taken.size == before.size
+      invariant every r in users[..marked] { has_bit(taken[r], color) }
+      invariant every r in 0..taken.size {
+        every c: u32 {
+          if has_bit(before[r], c) { has_bit(taken[r], c) }
+        }
+      }
+
+      set_bit(edit taken[row], color)
+      row_sizes[row] = max(row_sizes[row], Int(color) + 1)
     }
   }
 
   Plan { colors, row_sizes }
 }
 
-fn lowest_free_color(taken: [List<u64>], rows: [u32]) -> Int {
+spec fn has_bit(words: [u64], n: u32) -> Bool {
+  n / 64 < words.size and (words[n / 64] >> (n % 64)) & 1 == 1
+}
+
+inline fn set_bit(edit words: List<u64>, n: u32) {
+  claim has_bit(words, n)
+  claim every other: u32 {
+    if has_bit(old words, other) { has_bit(words, other) }
+  }
+
+  words.grow_to(n / 64 + 1, 0)
+  words[n / 64] |= u64(1) << (n % 64)
+}
+
+fn lowest_free_color(taken: [List<u64>], rows: [u32]) -> u32 {
+  claim every row in rows { row < taken.size and not has_bit(taken[row], result) }
+
   var word = 0
   loop {
     var bits: u64 = 0
-    for row in rows {
+    for done, row in rows {
+      invariant every r in rows[..done] {
+        r < taken.size and (word >= taken[r].size or taken[r][word] & ~bits == 0)
+      }
+
       if word < taken[row].size { bits |= taken[row][word] }
       if bits == u64.max_value() { break }
     }
 
-    if bits != u64.max_value() { return word * 64 + (~bits).trailing_zeros() }
+    if bits != u64.max_value() { return u32(word * 64 + (~bits).trailing_zeros()) }
     word += 1
   }
 }

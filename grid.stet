@@ -107,6 +107,13 @@ internal inline fn Grid.set(edit self, row: u32, column: u32, value: u32) {
   @slots[@starts[row] + column] = value
 }
 
+// Sets a slot that has to be empty.
+internal fn Grid.put(edit self, row: u32, column: u32, value: u32) {
+  require @is_free(row, column)
+
+  @set(row, column, value)
+}
+
 // Makes an empty row a copy of another.
 internal fn Grid.copy_row(edit self, from: u32, to: u32) {
   proved require to < @sizes.size and @sizes[to] == 0
