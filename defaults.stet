@@ -16,7 +16,7 @@ fn Machine.choose_defaults(
   var offers = Map<Selector, List<u32>>()
   for interface in interfaces {
     for method in @types[interface.index].defaults {
-      selector = selector_at(@fused, method)
+      selector = selector_at(@code.fused, method)
       if not own.has(selector) { offers.get_or_insert(selector, []).push(method) }
     }
   }
@@ -68,7 +68,7 @@ fn Machine.most_specific(self, candidates: [u32]) -> u32 {
 // The interface that was defined first is named first.
 fn Machine.conflict(self, method: u32, rival: u32) -> Conflict {
   Conflict {
-    selector: @selector_name(selector_at(@fused, method)),
+    selector: @selector_name(selector_at(@code.fused, method)),
     first: @type_name(@owner_of(min(method, rival))),
     second: @type_name(@owner_of(max(method, rival))),
   }

@@ -109,7 +109,7 @@ pub fn Machine.define_class(edit self, name: Str, class: Class) -> TypeId fails 
     id.index,
     class.extends?.index,
     entries + defaults.values(),
-    address => selector_at(@fused, address).index,
+    address => selector_at(@code.fused, address).index,
   )
   id
 }

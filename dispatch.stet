@@ -10,6 +10,7 @@ part objects, memory, running, interpreter, fast_path, faults, space
 
 import leb128
 import ./coloring { ColoredTable }
+import ./grid { nothing }
 
 // Stands for a class or an interface, which may not be defined yet. Use it only with the machine
 // that it came from.
@@ -28,14 +29,7 @@ pub type Machine {
   type_ids: Map<Text, TypeId> = Map(),
   types: List<TypeInfo> = [],
   selector_ids: Map<Signature, Selector> = Map(),
-  // The methods' register instructions, packed.
-  packed: List<u8> = [],
-  // The same code in fewer instructions, and where each one's work starts in `packed`. An address
-  // is a position here.
-  fused: List<Fused> = [],
-  packed_starts: Positions = Positions {},
-  divisions: Divisions = Divisions {},
-  largest_frame: u32 = 0,
+  code: Code = Code {},
   // The rows are types, the keys are selectors, and the entries are methods' addresses.
   method_table: ColoredTable = ColoredTable.new(),
   // A type's index is its row, its key and its one entry. Its row has itself and all its ancestors.
@@ -114,11 +108,11 @@ type Callee { address: u32, frame_size: u32 }
 // A slot leads straight to a method's code, whose header says whether it's the one that's wanted.
 inline fn Machine.find_method(self, class: TypeId, selector: Selector) -> Callee? {
   claim if result is some(callee) {
-    @fused[callee.address].action == :header(selector, callee.frame_size)
+    @code.fused[callee.address].action == :header(selector, callee.frame_size)
   }
 
   address = @method_table.slot(class.index, selector.index)
-  :header(found, frame_size) = (try @fused.get(address)).action else return none
+  :header(found, frame_size) = (try @code.fused.get(address)).action else return none
   if found == selector { Callee { address, frame_size } } else { none }
 }
 
@@ -130,6 +124,7 @@ inline fn header_at(code: [Fused], address: u32) -> (Selector, Callee) {
 inline fn selector_at(code: [Fused], address: u32) -> Selector { header_at(code, address).0 }
 
 inline fn Machine.owner_of(self, address: u32) -> TypeId {
-  :owner(owner) = @fused[address - 1].action else panic("a method's owner comes before its header")
+  :owner(owner) =
+    @code.fused[address - 1].action else panic("a method's owner comes before its header")
   owner
 }

@@ -37,7 +37,8 @@ test "a typical statement is one fused instruction" {
     + [Op.int(1_000_003), :remainder, :set_field(1), :nil, :return]
   method = Method { selector: machine.selector("mix", 1), code }
   _ = machine.define_class("Hash", Class { field_count: 2, methods: [method] })
-  expect machine.fused.map(fused => fused.action.name) == ["owner", "header", "linear", "return"]
+  expect machine.code.fused.map(fused => fused.action.name)
+    == ["owner", "header", "linear", "return"]
 }
 
 test "clearing locals that are set before they're read doesn't leave the fused code" {
@@ -45,7 +46,7 @@ test "clearing locals that are set before they're read doesn't leave the fused c
   code: List<Op> = [:label(0), :int(1), :store(0), :int(2), :store(1), :jump(0)]
   method = Method { selector: machine.selector("spin"), code }
   _ = machine.define_class("Top", Class { methods: [method] })
-  expect not machine.fused.any(fused => fused.action is :plain)
+  expect not machine.code.fused.any(fused => fused.action is :plain)
 }
 
 test "positions have room for the largest groups, however much code comes before them" {

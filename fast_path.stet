@@ -14,7 +14,7 @@ simd fn run_fused(machine: Machine, edit memory: Memory, edit run: Run, stack_en
   edit cells = memory.cells[..]
   edit links = memory.links[..]
   heap_start = memory.heap_start
-  (code, divisions) = (machine.fused[..], machine.divisions.items[..])
+  (code, divisions) = (machine.code.fused[..], machine.code.divisions.items[..])
   var address: Size = run.address
   var starts: Starts = [0, run.base, fields_of(cells[run.base], heap_start)]
   run.steps_left -= code[address].steps

@@ -2,6 +2,36 @@
 
 part of dispatch
 
+// The code of all a machine's methods, which is only ever added to.
+type Code {
+  // The methods' register instructions, packed.
+  packed: List<u8> = [],
+  // The same code in fewer instructions, and where each one's work starts in `packed`. An address
+  // is a position here.
+  fused: List<Fused> = [],
+  packed_starts: Positions = Positions {},
+  divisions: Divisions = Divisions {},
+  largest_frame: u32 = 0,
+}
+  // An empty slot leads to no code.
+  claim @fused.size <= nothing
+
+type Header { owner: TypeId, selector: Selector }
+
+// Whose method is at that address, and for which selector.
+spec fn Code.header(self, address: u32) -> Header? {
+  if not (0 < address < @fused.size) { return none }
+  :header(selector, _) = @fused[address].action else return none
+  :owner(owner) = @fused[address - 1].action else return none
+  Header { owner, selector }
+}
+
+spec fn Code.has_methods_of(self, earlier: Code) -> Bool {
+  every address: u32 {
+    earlier.header(address) is none or @header(address) == earlier.header(address)
+  }
+}
+
 // It stands for one or more register instructions, none but the first of which is a jump's target.
 type Fused {
   // Steps are paid for a stretch at a time, so this counts on to the first action that ends one.
@@ -112,21 +142,35 @@ fn Fused.generalized(self) -> Fused {
 // No other formula has this as its y. It lets the source be any value.
 const move_marker = Cell { area: :constants, offset: 0 }
 
-fn Machine.add_header(edit self, owner: TypeId, selector: Selector, frame_size: u32) -> u32 {
-  @fused.extend([Fused { action: :owner(owner) }, Fused { action: :header(selector, frame_size) }])
+// Returns the instruction's address.
+inline fn Code.push(edit self, fused: Fused) -> u32 {
+  if @fused.size >= nothing { panic("the code has run out of 32-bit addresses") }
+  @fused.push(fused)
+  u32(@fused.size - 1)
+}
+
+fn Code.add_header(edit self, owner: TypeId, selector: Selector, frame_size: u32) -> u32 {
+  claim @has_methods_of(old self) and @header(result) == Header { owner, selector }
+
+  _ = @push(Fused { action: :owner(owner) })
   for _ in 0..2 { @packed_starts.push(@packed.size) }
   @largest_frame = max(@largest_frame, frame_size)
-  u32(@fused.size - 1)
+  @push(Fused { action: :header(selector, frame_size) })
 }
 
 // Adds a method's code in both forms. Each jump comes with the number of the line that it goes to,
 // and is given the address of the fused instruction that starts there.
-fn Machine.add_code(edit self, lines: [Line], is_repetitive: Bool) {
+fn Code.add_code(edit self, lines: [Line], is_repetitive: Bool) {
+  claim @has_methods_of(old self)
+
   first_fused = @fused.size
   var group = Group {}
   group.deferred.reserve(max_deferred + 1)
   var addresses = List<u32?>.filled(lines.size, none), at = 0, stretch = 0
   while at < lines.size {
+    invariant first_fused <= @fused.size <= nothing
+    invariant every i in 0..first_fused { @fused[i] == (old @fused)[i] }
+
     fused = if stretch < max_stretch {
       group.fuse(lines[at..], edit @divisions)
     } else {
@@ -134,13 +178,15 @@ fn Machine.add_code(edit self, lines: [Line], is_repetitive: Bool) {
     }
 
     stretch = if fused.action.ends_stretch() { 0 } else { stretch + fused.steps }
-    addresses[at] = u32(@fused.size)
-    @fused.push(if is_repetitive { fused.specialized() } else { fused.generalized() })
+    addresses[at] = @push(if is_repetitive { fused.specialized() } else { fused.generalized() })
     at += fused.steps
   }
 
   var steps_after: u16 = 0
   for address in reverse first_fused..@fused.size {
+    invariant first_fused <= @fused.size <= nothing
+    invariant every i in 0..first_fused { @fused[i] == (old @fused)[i] }
+
     edit fused = @fused[address]
     if not fused.action.ends_stretch() { fused.steps += steps_after }
     steps_after = fused.steps

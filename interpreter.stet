@@ -28,7 +28,7 @@ inline fn Machine.dispatch(self, receiver: Value, selector: Selector) -> Callee?
 // for.
 fn Program.execute(edit self, machine: Machine, edit run: Run) -> Outcome fails Fault {
   loop {
-    next = machine.fused[run.address]
+    next = machine.code.fused[run.address]
     if run.partway is none and next.steps <= run.steps_left and next.action is not :plain {
       stack_end = min(@memory.stack_end(), run.floor + @limits.max_stack)
       result = run_fused(machine, edit @memory, edit run, stack_end)
@@ -38,10 +38,10 @@ fn Program.execute(edit self, machine: Machine, edit run: Run) -> Outcome fails 
     if run.steps_left == 0 { return :out_of_steps }
 
     address = run.address
-    at = run.partway else machine.packed_starts.at(address)
-    var unpacker = Unpacker { bytes: machine.packed, at }
+    at = run.partway else machine.code.packed_starts.at(address)
+    var unpacker = Unpacker { bytes: machine.code.packed, at }
     (instruction, origin) = unpacker.next()
-    is_last = unpacker.at == machine.packed_end(address)
+    is_last = unpacker.at == machine.code.packed_end(address)
     (run.address, run.partway) = if is_last { (address + 1, none) } else { (address, unpacker.at) }
     run.steps_left -= 1
 
@@ -105,7 +105,7 @@ inline fn Program.perform(
       @push_frame(edit run, first, callee)
     }
     :call_method(first, address) =>
-      @push_frame(edit run, first, header_at(machine.fused, address).1)
+      @push_frame(edit run, first, header_at(machine.code.fused, address).1)
     :yield(register) => {
       if not run.may_pause { fail :cannot_yield }
       run.answer_register = base + register

@@ -62,7 +62,7 @@ fn Positions.push(edit self, position: Size) {
 inline fn Positions.at(self, i: Size) -> Int { @block_starts[i / block_size] + @distances[i] }
 
 // Returns where the register instructions of the fused one at that address end.
-inline fn Machine.packed_end(self, address: u32) -> Int {
+inline fn Code.packed_end(self, address: u32) -> Int {
   next = Int(address) + 1
   if next < @fused.size { @packed_starts.at(next) } else { @packed.size }
 }

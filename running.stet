@@ -23,7 +23,12 @@ pub fn Program.call(
   arguments: [Value] = [],
 ) -> Value fails Fault {
   // Its registers go above any that the paused run is using.
-  floor = if @paused is some(paused) { paused.base + machine.largest_frame } else { constants.size }
+  floor = if @paused is some(paused) {
+    paused.base + machine.code.largest_frame
+  } else {
+    constants.size
+  }
+
   var run = @enter(machine, receiver, selector, arguments, floor, may_pause: false)
   loop {
     run.steps_left = Int.max_value()

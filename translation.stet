@@ -90,8 +90,8 @@ fn Machine.add_method(
   }
 
   out.link_jumps()
-  address = @add_header(owner, method.selector, u32(out.stack_start + out.max_depth))
-  @add_code(out.lines, out.has_loop() or method.code.has(:call(method.selector)))
+  address = @code.add_header(owner, method.selector, u32(out.stack_start + out.max_depth))
+  @code.add_code(out.lines, out.has_loop() or method.code.has(:call(method.selector)))
   address
 }
 
