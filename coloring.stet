@@ -152,16 +152,11 @@ internal fn ColoredTable.fill_row(
       or @get(row, k) == if parent is some(p) { (old self).get(p, k) } else { none }
   }
 
-  claim @has_other_rows_of(old self, row)
-  claim every r: u32 {
-    r == row or parent == r or @is_blank(r) == (old self).is_blank(r)
-  }
+  claim @has_filled_only(old self, row, parent)
 
   claim every e: u32 {
     @keys.get(e) == if entries.has(e) { key_of(e) } else { (old @keys).get(e) }
   }
-
-  claim @row_count() == (old self).row_count() and @key_count() == (old self).key_count()
 
   @note_keys(entries, key_of)
   prove @has_entries_of(old self)
@@ -200,6 +195,21 @@ fn ColoredTable.tidy(edit self, key_of: pure fn(u32) -> u32) {
 
   if @grid.slot_count >= @next_recolor_at { @recolor(key_of) }
   if @grid.unused_slots() > @grid.slot_count / 8 + min_slots_to_recolor { @grid.close_gaps() }
+}
+
+// Whether the other rows are as they were, except that the parent is no longer blank.
+internal spec fn ColoredTable.has_filled_only(
+  self,
+  before: ColoredTable,
+  row: u32,
+  parent: u32?,
+) -> Bool {
+  @row_count() == before.row_count()
+    and @key_count() == before.key_count()
+    and @has_other_rows_of(before, row)
+    and every r: u32 {
+      r == row or parent == r or @is_blank(r) == before.is_blank(r)
+    }
 }
 
 internal spec fn ColoredTable.has_other_rows_of(self, other: ColoredTable, row: u32) -> Bool {

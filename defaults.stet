@@ -12,32 +12,197 @@ fn Machine.choose_defaults(
   parent: TypeId?,
   interfaces: [TypeId],
   own: Set<Selector>,
+  class: ProofOnly<Outline>,
 ) -> Map<Selector, u32> fails Refusal {
-  var offers = Map<Selector, List<u32>>()
-  for interface in interfaces {
-    for method in @types[interface.index].defaults {
-      selector = selector_at(@code.fused, method)
-      if not own.has(selector) { offers.get_or_insert(selector, []).push(method) }
-    }
+  proved require parent == class.superclass and if parent is some(p) { is_class(@types, p) }
+  proved require are_new_ancestors(@known, class, interfaces)
+  proved require every s: Selector { own.has(s) == class.selectors.has(s) }
+  claim if fails {
+    fails :conflict(_) and any s: Selector { has_conflict(@known, class, s) }
   }
 
+  claim if succeeds {
+    every s: Selector { is_right_choice(@code, @known, class, s, result.get(s)) }
+  }
+
+  claim if succeeds {
+    every s: Selector { not has_conflict(@known, class, s) }
+  }
+
+  offers = @defaults_of(interfaces)
   var chosen = Map<Selector, u32>()
   for selector, offered in offers {
-    var candidates = copy offered
-    if @inherited_method(parent, selector) is some(inherited) {
-      if not @is_default(inherited) { continue }
-
-      // This one overrides all the parent's other defaults, or the parent would have been refused.
-      candidates.insert(0, inherited)
+    invariant every s: Selector {
+      if _rest.has(s) {
+        not chosen.has(s)
+      } else {
+        is_right_choice(@code, @known, class, s, chosen.get(s))
+      }
     }
 
-    best = @most_specific(candidates)
-    rivals = candidates.filter(other => not @overrides(best, other))
-    if not rivals.is_empty() { fail :conflict(@conflict(best, @most_specific(rivals))) }
-    chosen[selector] = best
+    if own.has(selector) { continue }
+    prove offers.get(selector) == offered
+    if @choose_default(parent, selector, offered, class) is some(best) { chosen[selector] = best }
+  }
+
+  prove every s: Selector { not has_conflict(@known, class, s) } by {
+    settles_conflict(self, class, s, chosen.get(s))
   }
 
   chosen
+}
+
+// Returns all the defaults that these interfaces have for each selector.
+fn Machine.defaults_of(self, interfaces: [TypeId]) -> Map<Selector, List<u32>> {
+  claim every s: Selector {
+    if result.get(s) is some(methods) {
+      methods.size > 0 and every m in methods {
+        @code.header(m) is some(h)
+          and h.selector == s
+          and interfaces.has(h.owner)
+          and has_default(@known, h.owner, s)
+      }
+    }
+  }
+
+  claim every s: Selector {
+    every i in interfaces {
+      if has_default(@known, i, s) {
+        result.get(s) is some(methods) and any m in methods { @code.header(m)?.owner == i }
+      }
+    }
+  }
+
+  var all = List<u32>()
+  for done, interface in interfaces {
+    invariant every m in all {
+      @code.header(m) is some(h)
+        and interfaces.has(h.owner)
+        and has_default(@known, h.owner, h.selector)
+    }
+
+    invariant every i in interfaces[..done] {
+      i.index < @types.size and every m in @types[i.index].defaults { all.has(m) }
+    }
+
+    all.extend(@types[interface.index].defaults)
+  }
+
+  @code.by_selector(all)
+}
+
+fn Code.by_selector(self, methods: [u32]) -> Map<Selector, List<u32>> {
+  proved require every m in methods { @header(m) is not none }
+  claim @are_grouped(methods, result)
+
+  var groups = Map<Selector, List<u32>>()
+  for done, method in methods {
+    invariant @are_grouped(methods[..done], groups)
+
+    groups.get_or_insert(selector_at(@fused, method), []).push(method)
+  }
+
+  groups
+}
+
+spec fn Code.are_grouped(self, methods: [u32], groups: Map<Selector, List<u32>>) -> Bool {
+  (every m in methods {
+    @header(m) is some(h) and groups.get(h.selector) is some(group) and group.has(m)
+  })
+    and every s: Selector {
+      if groups.get(s) is some(group) {
+        group.size > 0 and every m in group { methods.has(m) and @header(m)?.selector == s }
+      }
+    }
+}
+
+// Returns the best of the parent's default and those that are newly offered, or none if a
+// superclass has a method of its own.
+fn Machine.choose_default(
+  self,
+  parent: TypeId?,
+  selector: Selector,
+  offered: [u32],
+  class: ProofOnly<Outline>,
+) -> u32? fails Refusal {
+  proved require parent == class.superclass and if parent is some(p) { is_class(@types, p) }
+  proved require not class.selectors.has(selector) and @are_offered(class, selector, offered)
+  proved require every i: TypeId {
+    if is_offered(@known, class, selector, i) {
+      (parent is some(p) and descends(@known, p, i))
+        or any m in offered { @code.header(m)?.owner == i }
+    }
+  }
+
+  claim if succeeds { is_right_choice(@code, @known, class, selector, result) }
+  claim if fails { fails :conflict(_) and has_conflict(@known, class, selector) }
+
+  prove if parent is some(p) {
+    finds(@known, p, selector, owner_in(@method_table, @code, p, selector))
+  }
+
+  var candidates = copy offered
+  if @inherited_method(parent, selector) is some(inherited) {
+    if not @is_default(inherited) { return none }
+
+    // This one overrides all the parent's other defaults, or the parent would have been refused.
+    candidates.insert(0, inherited)
+  }
+
+  @winner(candidates, class, proof_only(selector))
+}
+
+spec fn Machine.are_offered(self, class: Outline, selector: Selector, methods: [u32]) -> Bool {
+  every m in methods {
+    @code.header(m) is some(h)
+      and h.selector == selector
+      and is_offered(@known, class, selector, h.owner)
+  }
+}
+
+// Whether each default that the class is offered is one of these, or is overridden by one.
+spec fn Machine.cover_offers(self, class: Outline, selector: Selector, methods: [u32]) -> Bool {
+  every i: TypeId {
+    if is_offered(@known, class, selector, i) {
+      any m in methods { @code.header(m) is some(h) and descends(@known, h.owner, i) }
+    }
+  }
+}
+
+// Returns the candidate that overrides all the others, or fails with two that nothing overrides.
+fn Machine.winner(
+  self,
+  candidates: [u32],
+  class: ProofOnly<Outline>,
+  selector: ProofOnly<Selector>,
+) -> u32 fails Refusal {
+  proved require lacks_method(@known, class, selector)
+  proved require @are_offered(class, selector, candidates)
+  proved require @cover_offers(class, selector, candidates)
+  claim if succeeds { is_right_choice(@code, @known, class, selector, result) }
+  claim if fails { fails :conflict(_) and has_conflict(@known, class, selector) }
+
+  best = @most_specific(candidates)
+  rivals = candidates.filter(other => not @overrides(best, other))
+  prove every m: u32 { rivals.has(m) == (candidates.has(m) and not @beats(best, m)) }
+  if rivals.is_empty() { return best }
+
+  rival = @most_specific(rivals)
+  prove @is_most_specific(rival, candidates)
+  proof rivals_conflict(self, class, selector, candidates, best, rival)
+  fail :conflict(@conflict(best, rival))
+}
+
+spec fn Machine.beats(self, method: u32, other: u32) -> Bool {
+  @code.header(method) is some(a)
+    and @code.header(other) is some(b)
+    and descends(@known, a.owner, b.owner)
+}
+
+spec fn Machine.is_most_specific(self, method: u32, candidates: [u32]) -> Bool {
+  every other in candidates {
+    if @beats(other, method) { @beats(method, other) }
+  }
 }
 
 fn Machine.inherited_method(self, parent: TypeId?, selector: Selector) -> u32? {
@@ -50,15 +215,23 @@ fn Machine.is_default(self, method: u32) -> Bool {
 
 // A method counts as overriding itself.
 fn Machine.overrides(self, method: u32, other: u32) -> Bool {
+  claim if @code.header(method) is not none and @code.header(other) is not none {
+    result == @beats(method, other)
+  }
+
   @is_subtype(@owner_of(method), @owner_of(other))
 }
 
 // Returns a candidate that no other one overrides.
 fn Machine.most_specific(self, candidates: [u32]) -> u32 {
   require not candidates.is_empty()
+  proved require every m in candidates { @code.header(m) is not none }
+  claim candidates.has(result) and @is_most_specific(result, candidates)
 
   var best = candidates[0]
-  for method in candidates {
+  for done, method in candidates {
+    invariant candidates.has(best) and @is_most_specific(best, candidates[..done])
+
     if @overrides(method, best) { best = method }
   }
 

@@ -58,25 +58,37 @@ Refusal is Shown {
 pub fn Machine.define_interface(edit self, name: Str, interface: Interface) -> TypeId
     fails Refusal {
   claim if fails { identical(self, old self) }
+  claim if succeeds {
+    @known == old @known + [Definition { id: result, outline: interface.outline() }]
+  }
 
+  outline: ProofOnly<Outline> = proof_only(interface.outline())
   @check_is_new(name)
   @check_ids(interface.extends, interface.requires, interface.defaults)
   for parent in interface.extends { @check_is_interface(parent) }
   ancestors = @new_interfaces(none, interface.extends)
+  prove are_new_ancestors(@known, outline, ancestors)
   _ = @selectors_of(interface.defaults)
   verified = interface.defaults.map(method => @verify(method, Scope {}))
 
   id = @declare(name)
   defaults = @add_methods(id, interface.defaults, Scope {}, verified)
-  @types[id.index] = TypeInfo { kind: :interface, required: interface.requires, defaults }
-  @record_ancestry(id, none, ancestors)
+  info = TypeInfo { kind: :interface, required: interface.requires, defaults }
+  @record(id, info, none, ancestors, [], outline)
   id
 }
 
 // Defines a class, whose superclass and interfaces have to be defined already.
 pub fn Machine.define_class(edit self, name: Str, class: Class) -> TypeId fails Refusal {
+  spec conflicts = any s: Selector { has_conflict(old @known, class.outline(), s) }
+  claim if succeeds { not conflicts }
+  claim if fails :conflict(_) { conflicts }
   claim if fails { identical(self, old self) }
+  claim if succeeds {
+    @known == old @known + [Definition { id: result, outline: class.outline() }]
+  }
 
+  outline: ProofOnly<Outline> = proof_only(class.outline())
   @check_is_new(name)
   @check_ids(class.implements, [], class.methods)
   if class.extends is some(parent) {
@@ -86,8 +98,9 @@ pub fn Machine.define_class(edit self, name: Str, class: Class) -> TypeId fails 
 
   for interface in class.implements { @check_is_interface(interface) }
   interfaces = @new_interfaces(class.extends, class.implements)
+  prove are_new_ancestors(@known, outline, interfaces)
   own = @selectors_of(class.methods)
-  defaults = @choose_defaults(class.extends, interfaces, own)
+  defaults = @choose_defaults(class.extends, interfaces, own, outline)
   if not class.is_abstract {
     @check_is_complete(
       class.extends,
@@ -102,19 +115,73 @@ pub fn Machine.define_class(edit self, name: Str, class: Class) -> TypeId fails 
 
   id = @declare(name)
   kind: Kind = if class.is_abstract { :abstract_class } else { :class }
-  @types[id.index] = TypeInfo { kind, field_count: scope.field_count }
-  @record_ancestry(id, class.extends, interfaces)
-  entries = @add_methods(id, class.methods, scope, verified)
-  @method_table.fill_row(
-    id.index,
-    class.extends?.index,
-    entries + defaults.values(),
-    address => selector_at(@code.fused, address).index,
-  )
+  info = TypeInfo { kind, field_count: scope.field_count }
+  var entries = @add_methods(id, class.methods, scope, verified)
+  spec added = entries
+  entries.append(defaults.values())
+  proof own_and_chosen_suffice(@code, @known, Definition { id, outline }, added, defaults, entries)
+  @record(id, info, class.extends, interfaces, entries, outline)
   id
 }
 
+// Enters a type in the tables, given the interfaces and the methods that it adds to its parent's.
+fn Machine.record(
+  edit self,
+  id: TypeId,
+  take info: TypeInfo,
+  parent: TypeId?,
+  interfaces: [TypeId],
+  methods: [u32],
+  outline: ProofOnly<Outline>,
+) {
+  proved require id.index < @types.size and not descends(@known, id, id)
+  proved require info.kind != :undefined and outline.is_interface == (info.kind == :interface)
+  proved require parent == outline.superclass and if parent is some(p) { is_class(@types, p) }
+  proved require are_new_ancestors(@known, outline, interfaces)
+  proved require if outline.is_interface {
+    are_methods(@code, info.defaults, id, outline.selectors)
+  } else {
+    info.defaults.is_empty() and are_new_entries(@code, @known, Definition { id, outline }, methods)
+  }
+
+  claim @known == old @known + [Definition { id, outline }]
+
+  spec new = Definition { id, outline }
+  proof descent_after(@known, new)
+  proof stays_ordered(@known, new)
+  proof defaults_after(@known, new)
+  prove every t: TypeId {
+    every s: Selector {
+      if is_class(@types, t) {
+        finds(@known + [new], t, s, owner_in(@method_table, @code, t, s))
+      }
+    }
+  } by {
+    old_answer_stays(@known, new, t, s, owner_in(@method_table, @code, t, s))
+  }
+
+  prove every t: TypeId {
+    every s: Selector {
+      if nearest_class(@known + [new], t, s) is some(owner) {
+        is_class(@types, owner) or (owner == id and not outline.is_interface)
+      }
+    }
+  }
+
+  prove are_defaults(@code, @known + [new], id, info.defaults)
+
+  record_ancestry(edit @ancestry, id, parent, interfaces, @known, outline)
+  if info.kind != :interface {
+    record_methods(edit @method_table, @code, id, parent, methods, @known, outline)
+  }
+
+  @types[id.index] = info
+  @known = proof_only(@known + [new])
+}
+
 fn Machine.check_is_new(self, name: Str) fails Refusal {
+  claim if succeeds and @type_ids.get(name) is some(id) { not descends(@known, id, id) }
+
   if @type_ids.get(name) is some(id) and @is_defined(id) { fail :already_defined(name) }
 }
 
@@ -180,8 +247,16 @@ fn Machine.check_is_complete(
 }
 
 fn Machine.selectors_of(self, methods: [Method]) -> Set<Selector> fails Refusal {
+  spec listed = methods.map(method => method.selector)
+  claim if succeeds {
+    are_distinct(listed) and every s: Selector { result.has(s) == listed.has(s) }
+  }
+
   var selectors = Set<Selector>()
-  for method in methods {
+  for done, method in methods {
+    invariant are_distinct(listed[..done])
+    invariant every s: Selector { selectors.has(s) == listed[..done].has(s) }
+
     if not selectors.add(method.selector) {
       fail :duplicate_method(@selector_name(method.selector))
     }
@@ -192,25 +267,93 @@ fn Machine.selectors_of(self, methods: [Method]) -> Set<Selector> fails Refusal 
 
 // Returns the listed interfaces and all that they extend, apart from those that the parent has.
 fn Machine.new_interfaces(self, parent: TypeId?, listed: [TypeId]) -> List<TypeId> {
-  var found = Set<TypeId>()
-  for interface in listed {
-    for ancestor in @ancestors(interface) {
-      if not (parent is some(class) and @is_subtype(class, ancestor)) { found.add(ancestor) }
-    }
+  claim every a: TypeId {
+    result.has(a)
+      == ((any i in listed { descends(@known, i, a) })
+        and not (parent is some(p) and descends(@known, p, a)))
   }
 
-  found.keys()
+  var found = Set<TypeId>()
+  for done, interface in listed {
+    invariant every a: TypeId {
+      found.has(a) == any i in listed[..done] { descends(@known, i, a) }
+    }
+
+    found.extend(@ancestors(interface))
+  }
+
+  found.keys().filter(ancestor => not (parent is some(class) and @is_subtype(class, ancestor)))
 }
 
 // Includes the type itself.
 fn Machine.ancestors(self, id: TypeId) -> List<TypeId> {
+  claim every a: TypeId { result.has(a) == descends(@known, id, a) }
+
   @ancestry.entries(id.index).map(index => TypeId { index })
 }
 
-fn Machine.record_ancestry(edit self, id: TypeId, parent: TypeId?, interfaces: [TypeId]) {
+fn record_ancestry(
+  edit ancestry: ColoredTable,
+  id: TypeId,
+  parent: TypeId?,
+  interfaces: [TypeId],
+  known: ProofOnly<List<Definition>>,
+  outline: ProofOnly<Outline>,
+) {
+  proved require encodes_ancestry(ancestry, known) and ancestry.is_blank(id.index)
+  proved require id.index != nothing and every i in interfaces { i.index != nothing }
+  proved require parent == outline.superclass and if parent is some(p) { descends(known, p, p) }
+  proved require are_new_ancestors(known, outline, interfaces)
+  claim encodes_ancestry(ancestry, known + [Definition { id, outline }])
+  claim ancestry.has_filled_only(old ancestry, id.index, parent?.index)
+
+  proof descent_after(known, Definition { id, outline })
   var entries = interfaces.map(interface => interface.index)
   entries.push(id.index)
-  @ancestry.fill_row(id.index, parent?.index, entries, entry => entry)
+  prove every a: TypeId { entries.has(a.index) == (a == id or interfaces.has(a)) }
+  ancestry.fill_row(id.index, parent?.index, entries, entry => entry)
+}
+
+fn record_methods(
+  edit methods: ColoredTable,
+  code: Code,
+  id: TypeId,
+  parent: TypeId?,
+  entries: [u32],
+  known: ProofOnly<List<Definition>>,
+  outline: ProofOnly<Outline>,
+) {
+  spec new = Definition { id, outline }
+  proved require is_ordered(known) and not descends(known, id, id) and not outline.is_interface
+  proved require leads_to_headers(methods, code) and methods.is_blank(id.index)
+  proved require parent == outline.superclass and are_new_entries(code, known, new, entries)
+  proved require if parent is some(p) {
+    p != id and p.index < methods.row_count() and is_right_row(methods, code, known, p)
+  }
+
+  claim leads_to_headers(methods, code) and is_right_row(methods, code, known + [new], id)
+  claim methods.has_filled_only(old methods, id.index, parent?.index)
+
+  methods.fill_row(
+    id.index,
+    parent?.index,
+    entries,
+    address => selector_at(code.fused, address).index,
+  )
+  prove every m in entries {
+    code.header(m) is some(h) and methods.get(id.index, h.selector.index) == m
+  }
+
+  prove every s: Selector { finds(known + [new], id, s, owner_in(methods, code, id, s)) } by {
+    if entries.first_where(m => code.header(m)?.selector == s) is some(m)
+        and code.header(m) is some(header) {
+      new_answer(known, new, header)
+    } else {
+      prove owner_in(methods, code, id, s)
+        == if parent is some(p) { owner_in(old methods, code, p, s) } else { none }
+      inherited_answer(known, new, s, owner_in(methods, code, id, s))
+    }
+  }
 }
 
 fn Machine.add_methods(
@@ -220,9 +363,16 @@ fn Machine.add_methods(
   scope: Scope,
   verified: [Verified],
 ) -> List<u32> {
-  var translation = Translation {}
-  List.filled_by(
-    methods.size,
-    i => @add_method(owner, methods[i], scope, verified[i], edit translation),
-  )
+  spec selectors = methods.map(method => method.selector)
+  claim @code.has_methods_of(old @code) and are_methods(@code, result, owner, selectors)
+
+  var translation = Translation {}, addresses = List<u32>()
+  for i, method in methods {
+    invariant @code.has_methods_of(old @code)
+      and are_methods(@code, addresses, owner, selectors[..i])
+
+    addresses.push(@add_method(owner, method, scope, verified[i], edit translation))
+  }
+
+  addresses
 }

@@ -7,6 +7,7 @@ pub module
 
 part definitions, defaults, bytecode, translation, packing, fusion, formulas, fused_code
 part objects, memory, running, interpreter, fast_path, faults, space
+part search, proofs/search
 
 import leb128
 import ./coloring { ColoredTable }
@@ -34,7 +35,35 @@ pub type Machine {
   method_table: ColoredTable = ColoredTable.new(),
   // A type's index is its row, its key and its one entry. Its row has itself and all its ancestors.
   ancestry: ColoredTable = ColoredTable.new(),
+  // Each definition that has been accepted, in order.
+  known: ProofOnly<List<Definition>> = proof_only([]),
 }
+  claim @types.size == @method_table.row_count() == @ancestry.row_count() == @ancestry.key_count()
+  claim every _, id in @type_ids { id.index < @types.size }
+  claim @types.size <= nothing
+  claim is_ordered(@known)
+  claim every t: TypeId {
+    descends(@known, t, t) == (t.index < @types.size and @types[t.index].kind != :undefined)
+  }
+  claim every r: u32 {
+    if r < @types.size and @types[r].kind == :undefined {
+      @ancestry.is_blank(r) and @method_table.is_blank(r)
+    }
+  }
+  // The tables hold what the plain search finds.
+  claim encodes_ancestry(@ancestry, @known)
+  claim leads_to_headers(@method_table, @code)
+  claim encodes_methods(@method_table, @code, @types, @known)
+  claim every t: TypeId {
+    if t.index < @types.size { are_defaults(@code, @known, t, @types[t.index].defaults) }
+  }
+  claim every t: TypeId {
+    every s: Selector {
+      (if has_default(@known, t, s) {
+        t.index < @types.size and @types[t.index].kind == :interface
+      }) and if nearest_class(@known, t, s) is some(owner) { is_class(@types, owner) }
+    }
+  }
 
 type TypeInfo {
   kind: Kind = :undefined,
@@ -51,6 +80,14 @@ pub fn Machine.new() -> Machine { Machine {} }
 // Returns the id for a class's or an interface's name, which is the same each time. The type can be
 // defined later, so that classes can refer to each other.
 pub fn Machine.declare(edit self, name: Str) -> TypeId {
+  claim result.index < @types.size
+  claim match (old @type_ids).get(name) {
+    some(id) => result == id
+    none => not descends(@known, result, result)
+  }
+
+  claim @method_table.has_entries_of(old @method_table)
+
   if @type_ids.get(name) is some(known) { return known }
 
   id = TypeId { index: @ancestry.add_key() }
@@ -87,6 +124,7 @@ pub fn Machine.is_defined(self, id: TypeId) -> Bool { @types[id.index].kind != :
 // Whether `id` is `ancestor`, or extends or implements it at any distance. It's false if either one
 // isn't defined yet.
 pub inline fn Machine.is_subtype(self, id: TypeId, ancestor: TypeId) -> Bool {
+  claim result == descends(@known, id, ancestor)
   claim terminates
   claim never allocates
 
@@ -96,6 +134,12 @@ pub inline fn Machine.is_subtype(self, id: TypeId, ancestor: TypeId) -> Bool {
 // Returns the type whose method a call on an object of this class would run, or none if the class
 // doesn't understand the selector.
 pub inline fn Machine.method_owner(self, class: TypeId, selector: Selector) -> TypeId? {
+  claim if is_class(@types, class) {
+    finds(@known, class, selector, result)
+  } else {
+    result is none
+  }
+
   claim terminates
   claim never allocates
 
@@ -107,6 +151,7 @@ type Callee { address: u32, frame_size: u32 }
 
 // A slot leads straight to a method's code, whose header says whether it's the one that's wanted.
 inline fn Machine.find_method(self, class: TypeId, selector: Selector) -> Callee? {
+  claim result?.address == @method_table.get(class.index, selector.index)
   claim if result is some(callee) {
     @code.fused[callee.address].action == :header(selector, callee.frame_size)
   }

@@ -75,6 +75,22 @@ fn Machine.add_method(
   verified: Verified,
   edit out: Translation,
 ) -> u32 {
+  claim @code.has_methods_of(old @code)
+  claim @code.header(result) == Header { owner, selector: method.selector }
+
+  @translate_method(edit out, method, scope, verified)
+  address = @code.add_header(owner, method.selector, u32(out.stack_start + out.max_depth))
+  @code.add_code(out.lines, out.has_loop() or method.code.has(:call(method.selector)))
+  address
+}
+
+fn Machine.translate_method(
+  self,
+  edit out: Translation,
+  method: Method,
+  scope: Scope,
+  verified: Verified,
+) {
   out.restart(@arity(method.selector))
   out.place_locals(method.code, verified.labels)
   for at, op in method.code {
@@ -90,9 +106,6 @@ fn Machine.add_method(
   }
 
   out.link_jumps()
-  address = @code.add_header(owner, method.selector, u32(out.stack_start + out.max_depth))
-  @code.add_code(out.lines, out.has_loop() or method.code.has(:call(method.selector)))
-  address
 }
 
 inline fn Machine.translate(self, edit out: Translation, op: Op, scope: Scope) {
