@@ -4,6 +4,8 @@
 // its highest color. The machine keeps two such tables, one from classes and selectors to methods,
 // and one from types to their ancestors.
 
+part recoloring, proofs/coloring
+
 import ./grid { Grid, nothing }
 import ./lineage { Lineage }
 
@@ -62,6 +64,28 @@ internal spec fn ColoredTable.has_entries_of(self, other: ColoredTable) -> Bool 
   every r: u32 {
     every k: u32 { @get(r, k) == other.get(r, k) }
   }
+}
+
+// Whether these are just the entries that the row has.
+internal spec fn ColoredTable.is_row(self, row: u32, entries: [u32]) -> Bool {
+  every entry: u32 {
+    entries.has(entry) == (@keys.get(entry) is some(k) and @get(row, k) == entry)
+  }
+}
+
+// Whether the other rows are as they were, except that the parent is no longer blank.
+internal spec fn ColoredTable.has_filled_only(
+  self,
+  before: ColoredTable,
+  row: u32,
+  parent: u32?,
+) -> Bool {
+  @row_count() == before.row_count()
+    and @key_count() == before.key_count()
+    and @has_other_rows_of(before, row)
+    and every r: u32 {
+      r == row or parent == r or @is_blank(r) == before.is_blank(r)
+    }
 }
 
 // Whether `key_of` gives each of these entries its key.
@@ -177,6 +201,7 @@ internal fn ColoredTable.fill_row(
   }
 }
 
+// Puts the entries in the row, in place of any that it has for the same keys.
 fn ColoredTable.place(edit self, row: u32, entries: [u32], key_of: pure fn(u32) -> u32) {
   proved require tells(key_of, @keys) and have_own_keys(entries, @keys) and @lineage.is_leaf(row)
   claim @has_shape_of(old self) and @has_placed(old self, row, entries)
@@ -189,6 +214,7 @@ fn ColoredTable.place(edit self, row: u32, entries: [u32], key_of: pure fn(u32) 
   @place_by_moving(row, waiting, key_of)
 }
 
+// Takes back wasted slots, once there may be enough of them to be worth it.
 fn ColoredTable.tidy(edit self, key_of: pure fn(u32) -> u32) {
   proved require tells(key_of, @keys)
   claim @has_entries_of(old self)
@@ -197,28 +223,7 @@ fn ColoredTable.tidy(edit self, key_of: pure fn(u32) -> u32) {
   if @grid.unused_slots() > @grid.slot_count / 8 + min_slots_to_recolor { @grid.close_gaps() }
 }
 
-// Whether the other rows are as they were, except that the parent is no longer blank.
-internal spec fn ColoredTable.has_filled_only(
-  self,
-  before: ColoredTable,
-  row: u32,
-  parent: u32?,
-) -> Bool {
-  @row_count() == before.row_count()
-    and @key_count() == before.key_count()
-    and @has_other_rows_of(before, row)
-    and every r: u32 {
-      r == row or parent == r or @is_blank(r) == before.is_blank(r)
-    }
-}
-
-internal spec fn ColoredTable.has_other_rows_of(self, other: ColoredTable, row: u32) -> Bool {
-  every r: u32 {
-    every k: u32 { r == row or @get(r, k) == other.get(r, k) }
-  }
-}
-
-// This is only for the proofs.
+// Records the entries' keys, which only the proofs read.
 inline fn ColoredTable.note_keys(edit self, entries: [u32], key_of: pure fn(u32) -> u32) {
   proved require tells(key_of, @keys) and not entries.has(nothing)
   claim every e: u32 {
@@ -232,35 +237,6 @@ inline fn ColoredTable.note_keys(edit self, entries: [u32], key_of: pure fn(u32)
 
     key = key_of(entry)
     @keys = proof_only(@keys.with_entry(entry, key))
-  }
-}
-
-// Whether the two have the same rows and keys, with the same parents and children.
-spec fn ColoredTable.has_shape_of(self, other: ColoredTable) -> Bool {
-  @row_count() == other.row_count() and @key_count() == other.key_count() and every r: u32 {
-    @lineage.is_leaf(r) == other.lineage.is_leaf(r)
-      and @lineage.is_alone(r) == other.lineage.is_alone(r)
-  }
-}
-
-// Whether each entry has a key, and no two have the same one.
-spec fn have_own_keys(entries: [u32], keys: SpecMap<u32, u32>) -> Bool {
-  every a in entries {
-    keys.has(a) and every b in entries { a == b or keys.get(a) != keys.get(b) }
-  }
-}
-
-// Whether the row has each of these entries, and all else is as it was.
-spec fn ColoredTable.has_placed(self, before: ColoredTable, row: u32, entries: [u32]) -> Bool {
-  (every entry in entries { @keys.get(entry) is some(k) and @get(row, k) == entry })
-    and @differs_only_in(before, row, entries)
-}
-
-spec fn ColoredTable.differs_only_in(self, before: ColoredTable, row: u32, entries: [u32]) -> Bool {
-  every r: u32 {
-    every k: u32 {
-      @get(r, k) == before.get(r, k) or (r == row and @get(r, k) is some(e) and entries.has(e))
-    }
   }
 }
 
@@ -299,6 +275,7 @@ fn ColoredTable.place_where_free(
   waiting
 }
 
+// Puts in entries whose keys have no color yet, or one that's taken in this row.
 fn ColoredTable.place_by_moving(edit self, row: u32, entries: [u32], key_of: pure fn(u32) -> u32) {
   proved require tells(key_of, @keys) and have_own_keys(entries, @keys) and @lineage.is_leaf(row)
   claim @has_shape_of(old self) and @has_placed(old self, row, entries)
@@ -422,239 +399,6 @@ fn ColoredTable.introduce(edit self, row: u32, key: u32, entry: u32) {
 
   @grid.put(row, @colors[key], entry)
   @lineage.introduce(row, key)
-}
-
-// Colors all the keys afresh, now that it's known how widely each is used, and keeps the result if
-// it's smaller. This also happens whenever the table has grown by half, which spreads its cost.
-internal fn ColoredTable.recolor(edit self, key_of: pure fn(u32) -> u32) {
-  proved require tells(key_of, @keys)
-  claim @has_entries_of(old self)
-  claim @row_count() == (old self).row_count() and @key_count() == (old self).key_count()
-
-  plan = @plan_colors()
-  if plan.row_sizes.sum() >= @grid.slot_count {
-    @grid.close_gaps()
-  } else {
-    @rearrange(plan, key_of)
-  }
-
-  @next_recolor_at = max(min_slots_to_recolor, @grid.slot_count + @grid.slot_count / 2)
-}
-
-// Only the entries are set aside meanwhile, since a second table would take far more memory.
-fn ColoredTable.rearrange(edit self, take plan: Plan, key_of: pure fn(u32) -> u32) {
-  proved require tells(key_of, @keys) and keeps_apart(plan.colors, @lineage)
-  claim @has_entries_of(old self)
-  claim @row_count() == (old self).row_count() and @key_count() == (old self).key_count()
-
-  spec was = self
-  (entries, bounds) = @all_entries()
-  @grid.clear()
-  for row in 0..u32(@grid.sizes.size) {
-    invariant @grid.sizes.size == was.row_count()
-    invariant every r: u32 {
-      every k: u32 {
-        if r < row and was.get(r, k) is some(e) { @grid.at(r, plan.colors[k]) == e }
-      }
-    }
-
-    invariant was.has_all_in(@grid, plan.colors)
-
-    @grid.lengthen(row, u32(plan.row_sizes[row]))
-    own = entries[bounds[row]..bounds[row + 1]]
-    prove was.is_row(row, own)
-    prove every k: u32 {
-      if was.get(row, k) is some(e) { own.has(e) }
-    }
-
-    lay_out(edit @grid, row, own, plan.colors, key_of, @keys)
-  }
-
-  for key, color in plan.colors { @reassignments += Int(color != @colors[key]) }
-  @colors = plan.colors
-}
-
-inline fn lay_out(
-  edit into: Grid,
-  row: u32,
-  entries: [u32],
-  colors: [u32],
-  key_of: pure fn(u32) -> u32,
-  keys: ProofOnly<SpecMap<u32, u32>>,
-) {
-  proved require tells(key_of, keys) and every e in entries { keys.has(e) }
-  proved require every a in entries {
-    every b in entries {
-      a == b or color_of(a, keys, colors) != color_of(b, keys, colors)
-    }
-  }
-
-  claim into.sizes.size == old into.sizes.size
-  claim every e in entries { into.at(row, color_of(e, keys, colors)) == e }
-  claim every r: u32 {
-    every c: u32 {
-      e = into.at(r, c)
-      e == (old into).at(r, c) or (r == row and entries.has(e) and color_of(e, keys, colors) == c)
-    }
-  }
-
-  for done, entry in entries {
-    invariant into.sizes.size == old into.sizes.size
-    invariant every e in entries[..done] { into.at(row, color_of(e, keys, colors)) == e }
-    invariant every r: u32 {
-      every c: u32 {
-        e = into.at(r, c)
-        e == (old into).at(r, c) or (r == row and entries.has(e) and color_of(e, keys, colors) == c)
-      }
-    }
-
-    into.set(row, colors[key_of(entry)], entry)
-  }
-}
-
-spec fn color_of(entry: u32, keys: SpecMap<u32, u32>, colors: [u32]) -> u32 {
-  if keys.get(entry) is some(key) and key < colors.size { colors[key] } else { nothing }
-}
-
-// Whether all that's in the grid is one of this table's entries, in its own row and its new color.
-spec fn ColoredTable.has_all_in(self, other: Grid, colors: [u32]) -> Bool {
-  every r: u32 {
-    every c: u32 {
-      entry = other.at(r, c)
-      entry == nothing
-        or (@keys.get(entry) is some(k) and @get(r, k) == entry and colors.get(k) == c)
-    }
-  }
-}
-
-internal spec fn ColoredTable.is_row(self, row: u32, entries: [u32]) -> Bool {
-  every entry: u32 {
-    entries.has(entry) == (@keys.get(entry) is some(k) and @get(row, k) == entry)
-  }
-}
-
-// Returns every row's entries, and the position where each row's begin, followed by their end.
-fn ColoredTable.all_entries(self) -> (List<u32>, List<Size>) {
-  claim result.1.size == @row_count() + 1 and @are_rows(result.0, result.1)
-
-  var entries = List<u32>(), bounds: List<Size> = [0]
-  entries.reserve_exact(@filled_slots())
-  for row in 0..u32(@grid.sizes.size) {
-    invariant bounds.size == row + 1 and bounds[row] == entries.size and @are_rows(entries, bounds)
-
-    entries.append(@entries(row))
-    bounds.push(entries.size)
-  }
-
-  (entries, bounds)
-}
-
-spec fn ColoredTable.are_rows(self, entries: [u32], bounds: [Size]) -> Bool {
-  every r: u32 {
-    if r + 1 < bounds.size {
-      bounds[r] <= bounds[r + 1] <= entries.size and @is_row(r, entries[bounds[r]..bounds[r + 1]])
-    }
-  }
-}
-
-// Whether no two keys of any row have the same color.
-spec fn keeps_apart(colors: [u32], lineage: Lineage) -> Bool {
-  colors.size == lineage.key_count() and every r: u32 {
-    every a: u32 {
-      every b: u32 {
-        if a != b and lineage.has(r, a) and lineage.has(r, b) { colors[a] != colors[b] }
-      }
-    }
-  }
-}
-
-type Plan { colors: List<u32>, row_sizes: List<Int> }
-
-// Gives each key in turn, the most widely used first, the lowest color that all its rows have free.
-fn ColoredTable.plan_colors(self) -> Plan {
-  claim keeps_apart(result.colors, @lineage)
-
-  var colors = List.filled(@colors.size, nothing), row_sizes = List.filled(@grid.sizes.size, 0)
-  var taken = List.filled(@grid.sizes.size, List<u64>())  // Each row has a bit for each color.
-  var keys = List.filled_by(@colors.size, key => u32(key))
-  keys.retain(key => @lineage.use_count(key) > 0)
-  keys.sort_by_int(key => -Int(@lineage.use_count(key)))
-
-  prove every r: u32 {
-    every k: u32 {
-      if @lineage.has(r, k) { keys.has(k) }
-    }
-  }
-
-  for done, key in keys {
-    invariant colors.size == @colors.size and taken.size == @row_count()
-    invariant every r: u32 {
-      every k in keys[..done] {
-        if @lineage.has(r, k) { has_bit(taken[r], colors[k]) }
-      }
-    }
-
-    invariant every r: u32 {
-      every a in keys[..done] {
-        every b in keys[..done] {
-          if a != b and @lineage.has(r, a) and @lineage.has(r, b) { colors[a] != colors[b] }
-        }
-      }
-    }
-
-    users = @lineage.rows_with(key)
-    color = lowest_free_color(taken, users)
-    colors[key] = color
-    spec before = taken
-    for marked, row in users {
-      invariant taken.size == before.size
-      invariant every r in users[..marked] { has_bit(taken[r], color) }
-      invariant every r in 0..taken.size {
-        every c: u32 {
-          if has_bit(before[r], c) { has_bit(taken[r], c) }
-        }
-      }
-
-      set_bit(edit taken[row], color)
-      row_sizes[row] = max(row_sizes[row], Int(color) + 1)
-    }
-  }
-
-  Plan { colors, row_sizes }
-}
-
-spec fn has_bit(words: [u64], n: u32) -> Bool {
-  n / 64 < words.size and (words[n / 64] >> (n % 64)) & 1 == 1
-}
-
-inline fn set_bit(edit words: List<u64>, n: u32) {
-  claim has_bit(words, n)
-  claim every other: u32 {
-    if has_bit(old words, other) { has_bit(words, other) }
-  }
-
-  words.grow_to(n / 64 + 1, 0)
-  words[n / 64] |= u64(1) << (n % 64)
-}
-
-fn lowest_free_color(taken: [List<u64>], rows: [u32]) -> u32 {
-  claim every row in rows { row < taken.size and not has_bit(taken[row], result) }
-
-  var word = 0
-  loop {
-    var bits: u64 = 0
-    for done, row in rows {
-      invariant every r in rows[..done] {
-        r < taken.size and (word >= taken[r].size or taken[r][word] & ~bits == 0)
-      }
-
-      if word < taken[row].size { bits |= taken[row][word] }
-      if bits == u64.max_value() { break }
-    }
-
-    if bits != u64.max_value() { return u32(word * 64 + (~bits).trailing_zeros()) }
-    word += 1
-  }
 }
 
 internal fn ColoredTable.keys_in_use(self) -> Int { @lineage.keys_in_use() }

@@ -5,7 +5,7 @@
 
 pub module
 
-part definitions, defaults, bytecode, translation, packing, fusion, formulas, fused_code
+part definitions, recording, defaults, bytecode, translation, packing, fusion, formulas, fused_code
 part objects, memory, running, interpreter, fast_path, faults, space
 part search, proofs/search
 
