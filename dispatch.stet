@@ -41,6 +41,7 @@ pub type Machine {
   claim @types.size == @method_table.row_count() == @ancestry.row_count() == @ancestry.key_count()
   claim every _, id in @type_ids { id.index < @types.size }
   claim @types.size <= nothing
+  // The defined types are those in `known`, and the others' rows are untouched.
   claim is_ordered(@known)
   claim every t: TypeId {
     descends(@known, t, t) == (t.index < @types.size and @types[t.index].kind != :undefined)
@@ -54,6 +55,7 @@ pub type Machine {
   claim encodes_ancestry(@ancestry, @known)
   claim leads_to_headers(@method_table, @code)
   claim encodes_methods(@method_table, @code, @types, @known)
+  // Only interfaces have defaults, and `types` lists them all.
   claim every t: TypeId {
     if t.index < @types.size { are_defaults(@code, @known, t, @types[t.index].defaults) }
   }
@@ -64,6 +66,19 @@ pub type Machine {
       }) and if nearest_class(@known, t, s) is some(owner) { is_class(@types, owner) }
     }
   }
+  claim every pub method { @keeps_answers_of(old self) }
+
+// Whether each type that was defined earlier still has the same ancestors and the same methods.
+spec fn Machine.keeps_answers_of(self, earlier: Machine) -> Bool {
+  @code.has_methods_of(earlier.code) and every t: TypeId {
+    if descends(earlier.known, t, t) {
+      (every a: TypeId { descends(@known, t, a) == descends(earlier.known, t, a) })
+        and every key: u32 {
+          @method_table.get(t.index, key) == earlier.method_table.get(t.index, key)
+        }
+    }
+  }
+}
 
 type TypeInfo {
   kind: Kind = :undefined,
@@ -167,6 +182,12 @@ inline fn header_at(code: [Fused], address: u32) -> (Selector, Callee) {
 }
 
 inline fn selector_at(code: [Fused], address: u32) -> Selector { header_at(code, address).0 }
+
+// Returns the method table's key for an entry. It can't panic, so proofs needn't assume that it
+// returns, and they show that it's only given methods' addresses.
+inline fn key_at(code: [Fused], address: u32) -> u32 {
+  if code.get(address)?.action is some(:header(selector, _)) { selector.index } else { nothing }
+}
 
 inline fn Machine.owner_of(self, address: u32) -> TypeId {
   :owner(owner) =

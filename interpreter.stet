@@ -17,6 +17,13 @@ type Run {
 }
 
 inline fn Machine.dispatch(self, receiver: Value, selector: Selector) -> Callee? {
+  claim result?.address
+    == if receiver is :object(object) {
+      @method_table.get(object.class.index, selector.index)
+    } else {
+      none
+    }
+
   claim terminates
   claim never allocates
 
@@ -134,6 +141,8 @@ inline fn Program.push_frame(edit self, edit run: Run, first: u32, callee: Calle
 }
 
 inline fn Machine.is_instance(self, value: Value, ancestor: TypeId) -> Bool {
+  claim result == (value is :object(object) and descends(@known, object.class, ancestor))
+
   value is :object(object) and @is_subtype(object.class, ancestor)
 }
 

@@ -23,6 +23,7 @@ fn Machine.record(
   }
 
   claim @known == old @known + [Definition { id, outline }]
+  claim @keeps_answers_of(old self)
 
   spec new = Definition { id, outline }
   proof descent_after(@known, new)
@@ -100,12 +101,7 @@ fn record_methods(
   claim leads_to_headers(methods, code) and is_right_row(methods, code, known + [new], id)
   claim methods.has_filled_only(old methods, id.index, parent?.index)
 
-  methods.fill_row(
-    id.index,
-    parent?.index,
-    entries,
-    address => selector_at(code.fused, address).index,
-  )
+  methods.fill_row(id.index, parent?.index, entries, address => key_at(code.fused, address))
   prove every m in entries {
     code.header(m) is some(h) and methods.get(id.index, h.selector.index) == m
   }

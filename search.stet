@@ -75,6 +75,19 @@ spec fn finds(known: [Definition], class: TypeId, selector: Selector, owner: Typ
     }
 }
 
+// The search never leaves a choice of two answers.
+pub proof fn finds_one_answer(
+  machine: Machine,
+  class: TypeId,
+  selector: Selector,
+  a: TypeId?,
+  b: TypeId?,
+) {
+  claim if finds(machine.known, class, selector, a) and finds(machine.known, class, selector, b) {
+    a == b
+  }
+}
+
 // Whether neither a new class nor any of its superclasses has a method of its own for the selector.
 spec fn lacks_method(known: [Definition], class: Outline, selector: Selector) -> Bool {
   not class.selectors.has(selector)

@@ -64,6 +64,6 @@ fn measure(colored: ColoredTable, full_bytes: Int) -> TableSpace {
 // Reassigns slots wherever that makes a table smaller. The machine does this by itself as it grows,
 // but it can save more after a batch of classes. It's safe while programs are paused.
 pub fn Machine.compact(edit self) {
-  @method_table.recolor(address => selector_at(@code.fused, address).index)
+  @method_table.recolor(address => key_at(@code.fused, address))
   @ancestry.recolor(entry => entry)
 }
