@@ -125,6 +125,13 @@ inline fn computed(
   right: Symbol,
   edit divisions: Divisions,
 ) -> Formula? {
+  // It holds whatever divisions are added later.
+  claim every inputs: Inputs {
+    if result is some(formula) and divisions.items.is_prefix_of(inputs.divisions) {
+      formula.replaces(operator, left, right, inputs)
+    }
+  }
+
   match (operator, left, right) {
     (:add, other, :int(n)) | (:add, :int(n), other) => (try other.as_formula()).plus_int(n)
     (:add, _, _) => (try left.as_formula()).plus(try right.as_formula())

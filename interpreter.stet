@@ -155,6 +155,8 @@ inline fn calculate(operator: Operator, left: Value, right: Value) -> Int fails 
 
 // Returns none if the result doesn't fit, or the divisor is 0.
 inline fn arithmetic(operator: Operator, x: Int, y: Int) -> Int? {
+  claim result == step_value(operator, x, y)
+
   match operator {
     :add => x.checked_add(y)
     :subtract => x.checked_sub(y)
