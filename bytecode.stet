@@ -69,10 +69,61 @@ type Verified {
   labels: Map<Int, Int>,
 }
 
+// Whether code that starts with an empty stack can only reach instructions that are safe to run.
+spec fn Machine.is_sound(self, code: [Op], scope: Scope, verified: Verified) -> Bool {
+  verified.depths.size == code.size
+    and has_depth(verified.depths, [], 0, 0)
+    and (every label, at in verified.labels { code.get(at) == Op.label(label) })
+    and @are_safe(code, scope, verified.labels, verified.depths, [])
+}
+
+// Whether each instruction that has a depth finds its operands, uses only what its type has, and
+// leads to instructions that have the depth that it leaves. Those may be among the `unvisited`.
+spec fn Machine.are_safe(
+  self,
+  code: [Op],
+  scope: Scope,
+  labels: Map<Int, Int>,
+  depths: [Int?],
+  unvisited: [(Int, Int)],
+) -> Bool {
+  depths.size == code.size and every at, op in code {
+    if depths[at] is some(depth) {
+      (popped, pushed) = @stack_effect(op)
+      next = depth + pushed - popped
+      popped <= depth
+        and @is_in_scope(op, scope)
+        and (op is :jump(_) | :return or has_depth(depths, unvisited, at + 1, next))
+        and if op is :jump(label) | :jump_if(label) | :jump_unless(label) {
+          labels.get(label) is some(target) and has_depth(depths, unvisited, target, next)
+        }
+    }
+  }
+}
+
+spec fn Machine.is_in_scope(self, op: Op, scope: Scope) -> Bool {
+  match op {
+    :get_field(field) | :set_field(field) => field < scope.field_count
+    :call_super(selector) =>
+      scope.parent is some(parent) and @method_table.get(parent.index, selector.index) is not none
+    else => true
+  }
+}
+
+spec fn has_depth(depths: [Int?], unvisited: [(Int, Int)], at: Int, depth: Int) -> Bool {
+  (0 <= at < depths.size and depths[at] is some(known) and known == depth)
+    or any place in unvisited { place.0 == at and place.1 == depth }
+}
+
 fn Machine.verify(self, method: Method, scope: Scope) -> Verified fails Refusal {
+  claim if succeeds { @is_sound(method.code, scope, result) }
+  claim if fails { fails :bad_code(_) }
+
   code = method.code
   var labels = Map<Int, Int>()
   for at, op in code {
+    invariant every label, position in labels { code.get(position) == Op.label(label) }
+
     if op is :label(label) and labels.put(label, at) is not none {
       fail @bad_code(method, at, :duplicate_label)
     }
@@ -81,6 +132,9 @@ fn Machine.verify(self, method: Method, scope: Scope) -> Verified fails Refusal 
   // Each path is followed as far as it goes, and then the last jump that was passed.
   var depths = List<Int?>.filled(code.size, none), jumps = List<(Int, Int)>(), at = 0, depth = 0
   loop {
+    invariant has_depth(depths, jumps + [(at, depth)], 0, 0)
+    invariant @are_safe(code, scope, labels, depths, jumps + [(at, depth)])
+
     op = code.get(at) else fail @bad_code(method, at, :missing_return)
     if depths[at] is some(known) {
       if known != depth { fail @bad_code(method, at, :stack_mismatch) }
