@@ -110,6 +110,7 @@ simd fn run_fused(machine: Machine, edit memory: Memory, edit run: Run, stack_en
           edit memory.heap_size,
           class,
           info.field_count,
+          proof_only(machine.types),
         ) else break
         cells[index_of(to, starts)] = :object(object)
         address += 1

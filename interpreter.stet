@@ -100,7 +100,8 @@ inline fn Program.perform(
       info = machine.types[class.index]
       if info.kind == :undefined and run.may_pause { return :needs_class(class) }
       if info.kind != :class { fail machine.cannot_create(class) }
-      object = @memory.allocate(class, info.field_count, @limits) else fail :heap_limit
+      object = @memory.allocate(class, info.field_count, @limits, proof_only(machine.types))
+        else fail :heap_limit
       @memory.cells[base + to] = :object(object)
     }
     :is_a(to, from, ancestor) =>

@@ -33,7 +33,15 @@ inline fn Memory.receiver_fields(self, base: Int) -> Int {
   @first_field(object)
 }
 
-inline fn Memory.allocate(edit self, class: TypeId, field_count: Int, limits: Limits) -> Object? {
+inline fn Memory.allocate(
+  edit self,
+  class: TypeId,
+  field_count: Int,
+  limits: Limits,
+  types: ProofOnly<List<TypeInfo>>,
+) -> Object? {
+  proved require has_objects(types, class, field_count)
+
   if field_count >= Int(limits.max_heap) - @heap_size { return none }
 
   needed = @heap_size + 1 + field_count
@@ -41,7 +49,7 @@ inline fn Memory.allocate(edit self, class: TypeId, field_count: Int, limits: Li
     @cells.grow_to(@heap_start + min(needed + min(needed, max_heap_margin), limits.max_heap), :nil)
   }
 
-  place_object(edit @cells, @heap_start, edit @heap_size, class, field_count)
+  place_object(edit @cells, @heap_start, edit @heap_size, class, field_count, types)
 }
 
 // Makes an object out of the spare cells, or returns none if there aren't enough.
@@ -51,13 +59,22 @@ inline fn place_object(
   edit heap_size: Size,
   class: TypeId,
   field_count: Int,
+  types: ProofOnly<List<TypeInfo>>,
 ) -> Object? {
+  // Every object is made here, so each way of asking for one has to prove this.
+  proved require has_objects(types, class, field_count)
+
   if field_count >= cells.size - heap_start - heap_size { return none }
 
   object = Object { class, address: u32(heap_size) }
   cells[heap_start + heap_size] = :object(object)
   heap_size += 1 + field_count
   object
+}
+
+// Whether it's a class that isn't abstract, and has that many fields.
+spec fn has_objects(types: [TypeInfo], class: TypeId, field_count: Int) -> Bool {
+  types.get(class.index) is some(info) and info.kind == :class and info.field_count == field_count
 }
 
 // Makes the stack reach as far as `end`, of a possible `ceiling`.

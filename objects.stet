@@ -40,7 +40,8 @@ pub fn Program.new_object(edit self, machine: Machine, class: TypeId, fields: [V
   if info.kind != :class { fail Fault { problem: machine.cannot_create(class) } }
   @check_values(fields, info.field_count)
 
-  object = @memory.allocate(class, fields.size, @limits) else fail Fault { problem: :heap_limit }
+  object = @memory.allocate(class, fields.size, @limits, proof_only(machine.types))
+    else fail Fault { problem: :heap_limit }
   first = @memory.first_field(object)
   @memory.cells[first..first + fields.size].copy_from(fields)
   :object(object)

@@ -160,6 +160,15 @@ test "code can't create an object of an interface" {
   }
 }
 
+test "code can't create an object of an abstract class" {
+  var machine = Machine.new()
+  base = machine.define_class("Base", Class { is_abstract: true })
+  expect run_in(edit machine, [:new(base), :return]) fails Fault {
+    problem: :abstract_type("Base"),
+    place: some(_),
+  }
+}
+
 test "by default, one huge object is a fault and doesn't exhaust the host's memory" {
   var machine = Machine.new()
   huge = machine.define_class("Huge", Class { field_count: 4_000_000_000 })
