@@ -69,6 +69,10 @@ pub fn Model.code(self, owner: TypeId, selector: Selector) -> List<Op> {
   methods.first_where(method => method.selector == selector)?.code else panic("it's the owner")
 }
 
+pub fn Model.has_objects(self, id: TypeId) -> Bool {
+  @classes.get(id) is some(class) and not class.is_abstract
+}
+
 pub fn Model.field_count(self, id: TypeId) -> Int {
   class = @classes[id]
   class.field_count + if class.extends is some(parent) { @field_count(parent) } else { 0 }

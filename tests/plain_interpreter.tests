@@ -44,6 +44,7 @@ pub fn event_of(edit machine: Machine, fault: Fault) -> Event {
     :not_an_int => "not_an_int"
     :overflow => "overflow"
     :division_by_zero => "division_by_zero"
+    :abstract_type(_) => "abstract_type"
     else => "{fault}"
   }
 
@@ -108,6 +109,7 @@ fn Plain.run(
         if (n != 0) == (op is :jump_if(_)) { at = find_label(code, label) }
       }
       :new(class) => {
+        if not model.has_objects(class) { fail :fault("abstract_type", owner, at) }
         stack.push(:object(@objects.size))
         @objects.push(PlainObject { class })
       }
