@@ -100,7 +100,15 @@ fn ColoredTable.all_entries(self) -> (List<u32>, List<Size>) {
   for row in 0..u32(@grid.sizes.size) {
     invariant bounds.size == row + 1 and bounds[row] == entries.size and @are_rows(entries, bounds)
 
-    entries.append(@entries(row))
+    spec earlier = entries
+    slots = @grid.slots_of(row)
+    for done, entry in slots {
+      invariant entries == earlier + slots[..done].filter(e => e != nothing)
+
+      if entry != nothing { entries.push(entry) }
+    }
+
+    prove @is_row(row, slots.filter(e => e != nothing))
     bounds.push(entries.size)
   }
 
