@@ -164,3 +164,60 @@ test "a host's deep call leaves the paused run and the objects as they were" {
   expect program.run(machine) == :returned(:int(500_503))
   expect program.fields(machine, first) is some(fields) and fields == [Value.int(7)]
 }
+
+test "a run keeps to its stack limit after a host's call has made the stack longer" {
+  var machine = Machine.new()
+  run = machine.selector("run")
+  code: List<Op> = [:get_field(0), :int(1), :add, :set_field(0), :receiver, :call(run), :return]
+  class = machine.define_class("Deep", Class {
+    field_count: 1,
+    methods: [Method { selector: run, code }],
+  })
+
+  var program = Program.new(Limits { max_stack: 50 })
+  paused = program.new_object(machine, class, [:int(0)])
+  called = program.new_object(machine, class, [:int(0)])
+  program.start(machine, paused, run)
+  expect program.call(machine, called, run) fails Fault { problem: :stack_limit, place: some(_) }
+  expect program.run(machine) fails Fault { problem: :stack_limit, place: some(_) }
+
+  // Each call starts one value higher, and the last needs three.
+  for object in [paused, called] {
+    expect program.fields(machine, object) is some(fields) and fields == [Value.int(48)]
+  }
+}
+
+test "an answer in the last register of the largest method survives a host's call" {
+  var machine = Machine.new()
+  size = machine.selector("size")
+  other = machine.define_class("Other", Class { methods: [returning(size, 1)] })
+  var program = start(edit machine, [:nil, :yield, :return])
+  expect program.run(machine) == :yielded(:nil)
+  program.answer(:int(7))
+
+  object = program.new_object(machine, other)
+  expect program.call(machine, object, size) == :int(1)
+  expect program.run(machine) == :returned(:int(7))
+}
+
+test "an answer can't be another program's object" {
+  var machine = Machine.new(), other = Program.new()
+  class = machine.define_class("Other", Class {})
+  var program = start(edit machine, [:nil, :yield, :return])
+  expect program.run(machine) == :yielded(:nil)
+  expect program.answer(other.new_object(machine, class)) fails Fault {
+    problem: :foreign_object,
+    place: none,
+  }
+
+  expect program.run(machine) == :returned(:nil)
+}
+
+test "waiting for a class repeats none of the steps that came before" {
+  var machine = Machine.new()
+  later = machine.declare("Later")
+  var program = start(edit machine, [:nil, :drop, :new(later), :return])
+  expect program.run(machine) == :needs_class(later)
+  _ = machine.define_class("Later", Class {})
+  expect program.run(machine, 2) is :returned(:object(_))
+}

@@ -38,6 +38,7 @@ test result_of {
   [:int(1), :store(0), :load(0), :int(2), :store(0), :load(0), :subtract] => :int(-1)
   [:int(5), :int(-1), :jump_if(0), :drop, :int(6), :label(0)] => :int(5)
   [:int(5), :int(-1), :jump_unless(0), :drop, :int(6), :label(0)] => :int(6)
+  [:int(1), :jump_if(0), :int(7), :int(8), :int(9), :return, :label(0), :nil] => :nil
 }
 
 test problem_of {
@@ -227,4 +228,25 @@ test "each kind of call can use the stack up to its limit, and no further" {
   } else {
     expect program.call(machine, object, run) fails Fault { problem: :stack_limit, place: some(_) }
   }
+}
+
+test "a call can use the last of the stack, in a slice of any size" {
+  var machine = Machine.new()
+  (leaf, run) = (machine.selector("leaf"), machine.selector("run"))
+  base = machine.define_class("Base", Class {
+    methods: [Method { selector: leaf, code: [:nil, :return] }],
+  })
+
+  call: List<Op> = each([:receiver, :call(leaf)], [:new(base), :call(leaf)], [:call_super(leaf)])
+  calling = Method { selector: run, code: call + [Op.return] }
+  derived = machine.define_class("Derived", Class { extends: base, methods: [calling] })
+
+  (selector, max_stack) = each((leaf, u32(2)), (run, u32(3)))
+  var program = Program.new(Limits { max_stack })
+  object = program.new_object(machine, derived)
+  program.start(machine, object, selector)
+  slice = each(1, 1000)
+  var outcome = program.run(machine, slice)
+  while outcome == :out_of_steps { outcome = program.run(machine, slice) }
+  expect outcome == :returned(:nil)
 }
