@@ -184,7 +184,6 @@ internal fn ColoredTable.fill_row(
 
   @note_keys(entries, key_of)
   prove @has_entries_of(old self)
-  prove tells(key_of, @keys) and have_own_keys(entries, @keys)
   if parent is some(source) { @inherit(row, source, key_of) }
   prove @has_other_rows_of(old self, row)
   prove every k: u32 {
@@ -255,13 +254,7 @@ fn ColoredTable.place_where_free(
   }
 
   var waiting = List<u32>()
-  for done, entry in entries {
-    invariant @has_shape_of(old self) and @differs_only_in(old self, row, entries)
-    invariant every e in waiting { entries.has(e) }
-    invariant every e in entries[..done] {
-      waiting.has(e) or (@keys.get(e) is some(k) and @get(row, k) == e)
-    }
-
+  for entry in entries {
     key = key_of(entry)
     if @find(row, key, key_of) is not none {
       @override(row, key, entry)
@@ -352,7 +345,6 @@ fn ColoredTable.move_key(edit self, key: u32, new_row: u32, lowest: u32) {
 
   old_color = @colors[key]
   for done, row in users {
-    invariant @grid.sizes.size == old @grid.sizes.size
     invariant every r: u32 {
       every c: u32 {
         was = old @grid

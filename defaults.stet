@@ -230,6 +230,7 @@ fn Machine.most_specific(self, candidates: [u32]) -> u32 {
 
   var best = candidates[0]
   for done, method in candidates {
+    // One pass is enough, since whatever overrides a later best overrides the earlier ones too.
     invariant candidates.has(best) and @is_most_specific(best, candidates[..done])
 
     if @overrides(method, best) { best = method }

@@ -67,7 +67,6 @@ pub fn Machine.define_interface(edit self, name: Str, interface: Interface) -> T
   @check_ids(interface.extends, interface.requires, interface.defaults)
   for parent in interface.extends { @check_is_interface(parent) }
   ancestors = @new_interfaces(none, interface.extends)
-  prove are_new_ancestors(@known, outline, ancestors)
   _ = @selectors_of(interface.defaults)
   verified = interface.defaults.map(method => @verify(method, Scope {}))
 
@@ -249,9 +248,6 @@ fn Machine.add_methods(
 
   var translation = Translation {}, addresses = List<u32>()
   for i, method in methods {
-    invariant @code.has_methods_of(old @code)
-      and are_methods(@code, addresses, owner, selectors[..i])
-
     addresses.push(@add_method(owner, method, scope, verified[i], edit translation))
   }
 

@@ -127,7 +127,6 @@ fn Division.new(divisor: Int, wants_remainder: Bool) -> Division {
   spec shift = bits - 1
   prove 0 <= shift < 62 and divisor <= 2 * (1 << shift)
   prove 1 << (62 + bits) == (1 << 63) * (1 << shift)
-  prove (1 << 63) * (1 << shift) < reciprocal * divisor <= (1 << 63) * (1 << shift) + divisor
   prove every n: Dividend {
     (((2 * n * reciprocal) >> 64) >> shift) + (if n < 0 { 1 } else { 0 }) == n / divisor
   } by {

@@ -168,9 +168,6 @@ fn Code.add_code(edit self, lines: [Line], is_repetitive: Bool) {
   group.deferred.reserve(max_deferred + 1)
   var addresses = List<u32?>.filled(lines.size, none), at = 0, stretch = 0
   while at < lines.size {
-    invariant first_fused <= @fused.size <= nothing
-    invariant every i in 0..first_fused { @fused[i] == (old @fused)[i] }
-
     fused = if stretch < max_stretch {
       group.fuse(lines[at..], edit @divisions)
     } else {
@@ -184,7 +181,6 @@ fn Code.add_code(edit self, lines: [Line], is_repetitive: Bool) {
 
   var steps_after: u16 = 0
   for address in reverse first_fused..@fused.size {
-    invariant first_fused <= @fused.size <= nothing
     invariant every i in 0..first_fused { @fused[i] == (old @fused)[i] }
 
     edit fused = @fused[address]

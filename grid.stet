@@ -161,25 +161,13 @@ internal fn Grid.close_gaps(edit self) {
   var order = List.filled_by(@sizes.size, row => u32(row)), end = 1
   order.retain(row => @sizes[row] > 0)
   order.sort_by_int(row => @starts[row])
-  prove every row in order { row < @sizes.size and @sizes[row] > 0 }
-  prove every r in 0..@sizes.size {
-    @sizes[r] == 0 or any j in 0..order.size { order[j] == r }
-  }
 
-  prove every j in 0..order.size {
-    every i in 0..j { order[i] != order[j] }
-  }
-
+  // In this order, moving a row down never overwrites one that has yet to move.
   prove every j in 0..order.size {
     every i in 0..j { @starts[order[i]] + @sizes[order[i]] <= @starts[order[j]] }
   }
 
   for done, row in order {
-    invariant @starts.size == @sizes.size
-      and 1 <= end <= @slots.size
-      and @slots.size == old @slots.size
-    invariant @slots[0] == nothing
-    invariant every r in 0..@sizes.size { @sizes[r] > 0 or @starts[r] == 0 }
     invariant every j in done..order.size {
       end <= @starts[order[j]] and @starts[order[j]] == (old @starts)[order[j]]
     }
@@ -190,17 +178,7 @@ internal fn Grid.close_gaps(edit self) {
     }
 
     invariant every j in 0..done {
-      every i in 0..j { @starts[order[i]] + @sizes[order[i]] <= @starts[order[j]] }
-    }
-
-    invariant every j in 0..done {
       every c in 0..@sizes[order[j]] { @slots[@starts[order[j]] + c] == (old self).at(order[j], c) }
-    }
-
-    invariant every i in 1..end {
-      any j in 0..done {
-        @starts[order[j]] <= i < @starts[order[j]] + @sizes[order[j]]
-      }
     }
 
     @slots.copy_items(@starts[row], end, @sizes[row])

@@ -228,27 +228,11 @@ internal fn Lineage.rows_with(self, key: u32) -> List<u32> {
 
   var visited = 0
   while visited < found.size {
-    invariant 0 <= visited <= found.size
-    invariant every r: u32 {
-      if leads_to(@introducers, first, r) { found.has(r) }
-    }
-
     invariant every r in found { @has(r, key) }
-    invariant every i in 0..visited {
-      every c: u32 {
-        if @is_child(c, found[i]) { found.has(c) }
-      }
-    }
 
     spec parent = found[visited]
     var child = @rows[found[visited]].first_child
     while child != nothing {
-      invariant visited < found.size and found[visited] == parent
-      invariant every r: u32 {
-        if leads_to(@introducers, first, r) { found.has(r) }
-      }
-
-      invariant every r in found { @has(r, key) }
       invariant every i in 0..visited {
         every c: u32 {
           if @is_child(c, found[i]) { found.has(c) }

@@ -36,14 +36,9 @@ fn ColoredTable.rearrange(edit self, take plan: Plan, key_of: pure fn(u32) -> u3
       }
     }
 
-    invariant was.has_all_in(@grid, plan.colors)
-
     @grid.lengthen(row, u32(plan.row_sizes[row]))
     own = entries[bounds[row]..bounds[row + 1]]
     prove was.is_row(row, own)
-    prove every k: u32 {
-      if was.get(row, k) is some(e) { own.has(e) }
-    }
 
     lay_out(edit @grid, row, own, plan.colors, key_of, @keys)
   }
@@ -77,18 +72,7 @@ inline fn lay_out(
     }
   }
 
-  for done, entry in entries {
-    invariant into.sizes.size == old into.sizes.size
-    invariant every e in entries[..done] { into.at(row, color_of(e, keys, colors)) == e }
-    invariant every r: u32 {
-      every c: u32 {
-        e = into.at(r, c)
-        e == (old into).at(r, c) or (r == row and entries.has(e) and color_of(e, keys, colors) == c)
-      }
-    }
-
-    into.set(row, colors[key_of(entry)], entry)
-  }
+  for entry in entries { into.set(row, colors[key_of(entry)], entry) }
 }
 
 // Returns every row's entries, and the position where each row's begin, followed by their end.
@@ -145,7 +129,6 @@ fn ColoredTable.plan_colors(self) -> Plan {
   }
 
   for done, key in keys {
-    invariant colors.size == @colors.size and taken.size == @row_count()
     invariant every r: u32 {
       every k in keys[..done] {
         if @lineage.has(r, k) { has_bit(taken[r], colors[k]) }
@@ -165,7 +148,6 @@ fn ColoredTable.plan_colors(self) -> Plan {
     colors[key] = color
     spec before = taken
     for marked, row in users {
-      invariant taken.size == before.size
       invariant every r in users[..marked] { has_bit(taken[r], color) }
       invariant every r in 0..taken.size {
         every c: u32 {

@@ -35,8 +35,6 @@ fn Machine.record(
         finds(@known + [new], t, s, owner_in(@method_table, @code, t, s))
       }
     }
-  } by {
-    old_answer_stays(@known, new, t, s, owner_in(@method_table, @code, t, s))
   }
 
   prove every t: TypeId {
@@ -77,7 +75,6 @@ fn record_ancestry(
   proof descent_after(known, Definition { id, outline })
   var entries = interfaces.map(interface => interface.index)
   entries.push(id.index)
-  prove every a: TypeId { entries.has(a.index) == (a == id or interfaces.has(a)) }
   ancestry.fill_row(id.index, parent?.index, entries, entry => entry)
 }
 
@@ -111,8 +108,6 @@ fn record_methods(
         and code.header(m) is some(header) {
       new_answer(known, new, header)
     } else {
-      prove owner_in(methods, code, id, s)
-        == if parent is some(p) { owner_in(old methods, code, p, s) } else { none }
       inherited_answer(known, new, s, owner_in(methods, code, id, s))
     }
   }

@@ -41,17 +41,6 @@ spec fn color_of(entry: u32, keys: SpecMap<u32, u32>, colors: [u32]) -> u32 {
   if keys.get(entry) is some(key) and key < colors.size { colors[key] } else { nothing }
 }
 
-// Whether all that's in the grid is one of this table's entries, in its own row and its new color.
-spec fn ColoredTable.has_all_in(self, other: Grid, colors: [u32]) -> Bool {
-  every r: u32 {
-    every c: u32 {
-      entry = other.at(r, c)
-      entry == nothing
-        or (@keys.get(entry) is some(k) and @get(r, k) == entry and colors.get(k) == c)
-    }
-  }
-}
-
 spec fn ColoredTable.are_rows(self, entries: [u32], bounds: [Size]) -> Bool {
   every r: u32 {
     if r + 1 < bounds.size {

@@ -10,13 +10,11 @@ proof fn reciprocal_is_close(n: Int, divisor: Int, reciprocal: Int, scale: Int) 
   claim n == 0 or (n / divisor) * scale < n * reciprocal
 
   excess = reciprocal * divisor - scale
-  left_over = n * reciprocal - (n / divisor) * scale
   prove 0 <= n * excess < scale
-  prove n == 0 or n * excess > 0
+
+  // Past the quotient there's the remainder, which is at most divisor - 1, and less than one more.
+  left_over = n * reciprocal - (n / divisor) * scale
   prove left_over * divisor == (n % divisor) * scale + n * excess
-  prove 0 <= (n % divisor) * scale <= (divisor - 1) * scale
-  prove 0 <= left_over * divisor < scale * divisor
-  prove 0 <= left_over < scale
 }
 
 proof fn reciprocal_divides(n: Int, divisor: Int, reciprocal: Int, shift: Int) {
@@ -27,7 +25,4 @@ proof fn reciprocal_divides(n: Int, divisor: Int, reciprocal: Int, shift: Int) {
   power = 1 << shift
   reciprocal_is_close(if n < 0 { -n } else { n }, divisor, reciprocal, (1 << 63) * power)
   prove (-n) / divisor == -(n / divisor)
-  floor = n / divisor - if n < 0 { 1 } else { 0 }
-  prove floor * power * (1 << 63) <= n * reciprocal < (floor + 1) * power * (1 << 63)
-  prove floor * power <= (2 * n * reciprocal) >> 64 < (floor + 1) * power
 }

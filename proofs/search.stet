@@ -34,15 +34,6 @@ proof fn descent_after(known: [Definition], new: Definition) {
 proof fn stays_ordered(known: [Definition], new: Definition) {
   require is_ordered(known) and not descends(known, new.id, new.id)
   claim is_ordered(known + [new])
-
-  descent_after(known, new)
-  prove every a: TypeId {
-    if inherits(known, new.outline, a) {
-      descends(known, a, a) and every b: TypeId {
-        if descends(known, a, b) { inherits(known, new.outline, b) }
-      }
-    }
-  }
 }
 
 // Whether these are the types that the outline inherits from, and its superclass doesn't.
@@ -78,22 +69,6 @@ proof fn defaults_after(known: [Definition], new: Definition) {
   }
 }
 
-proof fn old_answer_stays(
-  known: [Definition],
-  new: Definition,
-  class: TypeId,
-  selector: Selector,
-  owner: TypeId?,
-) {
-  require is_ordered(known) and not descends(known, new.id, new.id)
-  require class != new.id and finds(known, class, selector, owner)
-  claim finds(known + [new], class, selector, owner)
-
-  descent_after(known, new)
-  defaults_after(known, new)
-  prove nearest_class(known + [new], class, selector) == nearest_class(known, class, selector)
-}
-
 // Whether the class should get this interface's default.
 spec fn is_best(known: [Definition], class: Outline, selector: Selector, best: TypeId) -> Bool {
   lacks_method(known, class, selector)
@@ -125,11 +100,6 @@ proof fn new_answer(known: [Definition], new: Definition, method: Header) {
   require is_ordered(known) and not descends(known, new.id, new.id)
   require not new.outline.is_interface and belongs(known, new, method)
   claim finds(known + [new], new.id, method.selector, method.owner)
-
-  descent_after(known, new)
-  defaults_after(known, new)
-  prove nearest_class(known + [new], new.id, method.selector)
-    == if new.outline.selectors.has(method.selector) { new.id } else { none }
 }
 
 proof fn inherited_answer(
@@ -148,11 +118,6 @@ proof fn inherited_answer(
   }
 
   claim finds(known + [new], new.id, selector, owner)
-
-  descent_after(known, new)
-  defaults_after(known, new)
-  prove nearest_class(known + [new], new.id, selector)
-    == if new.outline.superclass is some(p) { nearest_class(known, p, selector) } else { none }
 }
 
 spec fn is_class(types: [TypeInfo], id: TypeId) -> Bool {
@@ -263,20 +228,9 @@ proof fn own_and_chosen_suffice(
 
   claim are_new_entries(code, known, new, entries)
 
-  prove every m in entries {
-    code.header(m) is some(h)
-      and if new.outline.selectors.has(h.selector) {
-        own.has(m)
-      } else {
-        chosen.get(h.selector) == m
-      }
-  }
-
   prove every s: Selector {
     if chosen.get(s) is some(m) { entries.has(m) }
   }
-
-  prove every m in own { entries.has(m) }
 }
 
 spec fn are_distinct(selectors: [Selector]) -> Bool {
@@ -304,7 +258,6 @@ proof fn rivals_conflict(
   if machine.code.header(best) is some(a) and machine.code.header(rival) is some(b) {
     prove is_unbeaten(machine.known, class, selector, a.owner)
     prove is_unbeaten(machine.known, class, selector, b.owner)
-    prove a.owner != b.owner
   }
 }
 
