@@ -43,6 +43,7 @@ pub type Machine {
   claim @types.size <= nothing
   // The defined types are those in `known`, and the others' rows are untouched.
   claim is_ordered(@known)
+  claim every t: TypeId { defines_class(@known, t) == is_class(@types, t) }
   claim every t: TypeId {
     descends(@known, t, t) == (t.index < @types.size and @types[t.index].kind != :undefined)
   }
@@ -149,7 +150,7 @@ pub inline fn Machine.is_subtype(self, id: TypeId, ancestor: TypeId) -> Bool {
 // Returns the type whose method a call on an object of this class would run, or none if the class
 // doesn't understand the selector.
 pub inline fn Machine.method_owner(self, class: TypeId, selector: Selector) -> TypeId? {
-  claim if is_class(@types, class) {
+  claim if defines_class(@known, class) {
     finds(@known, class, selector, result)
   } else {
     result is none

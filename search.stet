@@ -40,6 +40,10 @@ spec fn inherits(known: [Definition], outline: Outline, ancestor: TypeId) -> Boo
     or any interface in outline.interfaces { descends(known, interface, ancestor) }
 }
 
+spec fn defines_class(known: [Definition], id: TypeId) -> Bool {
+  any definition in known { definition.id == id and not definition.outline.is_interface }
+}
+
 // Returns the nearest class, from this one up, that has a method of its own for the selector.
 spec fn nearest_class(known: [Definition], id: TypeId, selector: Selector) -> TypeId? {
   latest = try known.last()
