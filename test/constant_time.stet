@@ -1,5 +1,5 @@
 // Checks that calls and type tests take no longer at the bottom of a deep hierarchy than in a tiny
-// one. A search would take hundreds of times as long, so the limit leaves room for a busy machine.
+// one. A search would take far longer there, so the limit leaves room for a busy machine.
 import dispatch { Class, Interface, Machine, Method, Op, Program, Selector, TypeId }
 
 const depth = 2000

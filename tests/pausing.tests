@@ -216,7 +216,7 @@ test "an answer can't be another program's object" {
 test "waiting for a class repeats none of the steps that came before" {
   var machine = Machine.new()
   later = machine.declare("Later")
-  var program = start(edit machine, [:nil, :drop, :new(later), :return])
+  var program = start(edit machine, [:nil, :drop, :new(later), :store(0), :load(0), :return])
   expect program.run(machine) == :needs_class(later)
   _ = machine.define_class("Later", Class {})
   expect program.run(machine, 2) is :returned(:object(_))

@@ -136,8 +136,9 @@ test "each operation treats each kind of operand as the plain interpreter does" 
 
 test "a method sees its own fields when it's called through a field, and so does its caller after" {
   var world = World.new()
-  calling: List<Op> = [:load(0), :set_field(0), :get_field(0), :load(1), :call(world.swap), :yield]
-  world.check_on(:new(world.other), :int(4), calling + [Op.drop, :get_field(1)])
+  calling: List<Op> = [:load(0), :set_field(0), :get_field(0), :load(1), :call(world.swap)]
+  ending: List<Op> = each([], [:get_field(1)])
+  world.check_on(:new(world.other), :int(4), calling + ending)
 }
 
 test "arithmetic is exact on both sides of each limit that a formula has" {
