@@ -29,6 +29,9 @@
 - An abstract class is refused for a conflict, just as any other is.
 - An interface that requires a selector doesn't cancel a default that it inherits for it.
 - Nil and ints understand no selector, and fail every type test.
+- `method_owner` is none for an interface, even one with a default, and for a type that's only
+  declared.
+- Asking for an object of an abstract class or an interface is a fault, from the host or from code.
 - A type test against a type that's only declared is false, and doesn't pause the program.
 - Code that no path reaches is checked only for repeated labels and unknown ids.
 - Ids belong to one machine, and objects to one program. A definition refuses an id that its machine

@@ -89,19 +89,50 @@ method's locals and operands past the 256th. bench/unusual.stet times programs t
   its heap and its stack.
 
 ## What's proved
-- Finding a call's method and testing a type always finish, and allocate nothing. That they take
-  constant time isn't proved, but their code has no loop, and the benchmark times it.
-- A lookup returns only a method whose header names the selector that was asked for, and never one
-  that just shares its slot. That it's the right class's method is only tested.
-- A refused definition leaves the machine exactly as it was.
+The proofs are about calls that return or fail. None of them rules out a panic. The plain search
+that they refer to is in search.stet, and reads only the definitions that the host gave.
+
+- **Lookups.** `method_owner` returns the type that the plain search finds, or none if it finds
+  none. A class's method beats every default, and a default is found only if its interface extends
+  all the others that have one. The lookup that a running call uses finds the same method's header.
+  That the code after that header does what the method says is only tested.
+- **Type tests.** `is_subtype` is true for exactly a defined type and all that it inherits from. So
+  is the test that `is_a` uses, of an object's class.
+- **Conflicts.** A class that would have to pick between two unrelated defaults is never accepted,
+  and no other is refused for a conflict. Which selector and interfaces the report names is only
+  tested, as is when the other refusals are given.
+- **Changes.** No definition and no `compact()` changes those answers for a type that was already
+  defined. A refused definition leaves the machine exactly as it was. That a paused program then
+  carries on properly is only tested.
+- **The tables.** Filling a row, moving a key, closing gaps and recoloring keep every other entry.
+  Rows never overlap, and the first slot and all gaps stay empty, so a read past the end of a row
+  never finds an entry for the name that it wants. That any of this saves space is only tested.
+- **Formulas.** Where a formula has a value, the step that was merged into it has no fault and gives
+  that value, and so on back through its operands. The fused sums, products and divisions by a
+  reciprocal are exact. Giving them the right cells, and going back to the register instructions
+  for a fault, are only tested.
+- **Accepted bytecode** never pops an empty stack, runs past its end, jumps to a missing label, or
+  names a field or a super method that isn't there. How many values each instruction pops and
+  pushes comes from the verifier's own table, which is only tested.
+- **Objects.** The host, the register code and the fused code only create objects of a class that's
+  defined and isn't abstract.
+
+## What's checked at run time
+These panic if they fail, which would take a foreign id or a bug in the package: every index and sum
+that the compiler hasn't proved, including the interpreter's, that a row is empty before it's
+filled, and that a slot is free before a name moves into it. The tables' proofs rely on the last
+two. A machine also panics if it runs out of 32-bit ids or addresses.
 
 ## What's only tested
-- Calls, conflicts, missing methods and type tests agree with a plain search, after each definition
-  in random hierarchies. So do all the lookups and type tests among 10,000 classes.
+- Calls and type tests take constant time. The lookups are proved to end and to allocate nothing,
+  and test/constant_time.stet fails if one is 8 times as slow at the bottom of 2,000 subclasses.
+- Conflicts and missing methods are reported where a plain search finds them, after each definition
+  in random hierarchies. Lookups and type tests are compared with it too, and among 10,000 classes.
 - Random programs do what a plain interpreter does, while classes are added and slots move.
 - Fused code gives the plain interpreter's results and faults, and takes the same number of steps
-  however a run is sliced. Dividing by a reciprocal agrees with the processor's division.
+  however a run is sliced. Besides random code, that's tried for every sequence of three out of 30
+  instructions, each operation on each kind of operand, and numbers at a formula's limits.
 - A twentieth of the load gives the answers that it gave before any code was fused.
-- Damaged code is refused or runs without a panic. The interpreter's indexes are checked at run time.
+- Damaged code is refused or runs without a panic, and a program keeps to its `Limits`.
 - A table's reported size is what a copy of it allocates. At 10,000 classes, the method table is
   under a hundredth of a full one.
