@@ -129,3 +129,23 @@ test "a table's size in bytes is what a copy of it allocates" (seed: u32) {
   expect sim.bytes_allocated(() => { duplicate = pair.table }) == pair.table.bytes()
   expect duplicate.bytes() == pair.table.bytes()
 }
+
+// Returns how many slots the table holds memory for and doesn't report, by adding slots until it
+// has to allocate.
+fn spare_slots(take table: ColoredTable) -> Int {
+  row = table.add_row()
+  var spare: u32 = 0
+  while sim.bytes_allocated(() => table.grid.lengthen(row, spare + 1)) == 0 { spare += 1 }
+  spare
+}
+
+test "the slots that recoloring saves are freed" {
+  var pair = Pair.new(20)
+  pair.add(none, List.filled_by(20, key => u32(key)))
+  for _ in 0..10 { pair.add(none, [19]) }
+  expect pair.table.slot_count() == 220
+
+  pair.recolor()
+  expect pair.table.slot_count() == 30
+  expect spare_slots(take pair.table) == 0
+}
