@@ -33,6 +33,16 @@ fn Pair.add_random(edit self, edit rng: random.Rng) {
   @add(parent, Set.of(keys).keys())
 }
 
+// Returns a parent and keys for a row, and how many rows are to be like it. Some rows are wide, and
+// some have many copies, so that whole families have to move when they meet.
+fn Pair.some_rows(self, edit rng: random.Rng) -> (u32?, List<u32>, Int) {
+  parent = if @plain.size > 0 and rng.chance(0.5) { u32(rng.below(@plain.size)) } else { none }
+  size = rng.below(if rng.chance(0.4) { @table.colors.size / 2 } else { 3 })
+  first = rng.below(@table.colors.size - size)
+  count = if rng.chance(0.3) { 1 + rng.below(40) } else { 1 }
+  (parent, List.filled_by(size, n => u32(first + n)), count)
+}
+
 fn Pair.expect_agreement(self) {
   for key in 0..u32(@table.colors.size) {
     var users = List<u32>()
@@ -148,4 +158,19 @@ test "the slots that recoloring saves are freed" {
   pair.recolor()
   expect pair.table.slot_count() == 30
   expect spare_slots(take pair.table) == 0
+}
+
+test "after any recoloring, a table holds memory for just the slots that it reports" (seed: u32) {
+  var rng = random.new(seed), pair = Pair.new(100)
+  for _ in 0..12 {
+    (parent, keys, count) = pair.some_rows(edit rng)
+    for _ in 0..count {
+      (is_asked, was_due_at) = (rng.chance(0.05), pair.table.next_recolor_at)
+      if is_asked { pair.recolor() } else { pair.add(parent, keys) }
+      if is_asked or pair.table.next_recolor_at != was_due_at {
+        duplicate = copy pair.table
+        expect spare_slots(replace(edit pair.table, duplicate)) == 0
+      }
+    }
+  }
 }
