@@ -189,8 +189,11 @@ internal fn Grid.close_gaps(edit self) {
   @slots.truncate(end)
 }
 
-// Empties every row, and keeps the memory.
-internal fn Grid.clear(edit self) {
+// Frees the memory that no slot is using.
+internal fn Grid.shrink(edit self) { @slots.shrink_to_fit() }
+
+// Empties every row, and keeps memory for just that many slots.
+internal fn Grid.clear(edit self, room: Int) {
   claim @sizes.size == old @sizes.size
   claim every r: u32 {
     every c: u32 { @at(r, c) == nothing }
@@ -198,7 +201,8 @@ internal fn Grid.clear(edit self) {
 
   @starts.fill(0)
   @sizes.fill(0)
-  @slots.truncate(1)
+  @slots = [nothing]
+  @slots.reserve_exact(room)
   @slot_count = 0
 }
 

@@ -12,6 +12,7 @@ internal fn ColoredTable.recolor(edit self, key_of: pure fn(u32) -> u32) {
   plan = @plan_colors()
   if plan.row_sizes.sum() >= @grid.slot_count {
     @grid.close_gaps()
+    @grid.shrink()
   } else {
     @rearrange(plan, key_of)
   }
@@ -27,7 +28,7 @@ fn ColoredTable.rearrange(edit self, take plan: Plan, key_of: pure fn(u32) -> u3
 
   spec was = self
   (entries, bounds) = @all_entries()
-  @grid.clear()
+  @grid.clear(room: plan.row_sizes.sum())
   for row in 0..u32(@grid.sizes.size) {
     invariant @grid.sizes.size == was.row_count()
     invariant every r: u32 {

@@ -16,6 +16,7 @@ pub data TableSpace {
   slots: Int,
   filled_slots: Int,
   // Counts the slots and all the bookkeeping, but not the spare room in lists or in the allocator.
+  // After `compact`, the slots have none.
   bytes: Int,
   full_bytes: Int,
   // How many times a selector or a type has been moved to another slot.
@@ -61,8 +62,9 @@ fn measure(colored: ColoredTable, full_bytes: Int) -> TableSpace {
   }
 }
 
-// Reassigns slots wherever that makes a table smaller. The machine does this by itself as it grows,
-// but it can save more after a batch of classes. It's safe while programs are paused.
+// Reassigns slots wherever that makes a table smaller, and frees the memory that's saved. The
+// machine does this by itself as it grows, but it can save more after a batch of classes. It's safe
+// while programs are paused.
 pub fn Machine.compact(edit self) {
   @method_table.recolor(address => key_at(@code.fused, address))
   @ancestry.recolor(entry => entry)
