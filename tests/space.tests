@@ -1,5 +1,6 @@
 import dispatch { Class, Machine, TableSpace, TypeId }
 import random
+import sim
 import ./model { stub }
 
 test "the report counts what a small machine holds" {
@@ -55,4 +56,38 @@ test "compacting takes back the slots that an unlucky order wasted" {
 
   machine.compact()
   expect machine.space().methods.slots == 30
+}
+
+test "a class that joins two large families takes memory in proportion to the tables" {
+  var machine = Machine.new()
+  (widget_methods, model_methods) = (
+    List.filled_by(100, n => stub(machine.selector("widget{n}"))),
+    List.filled_by(100, n => stub(machine.selector("model{n}"))),
+  )
+
+  widget = machine.define_class("Widget", Class { methods: widget_methods })
+  model = machine.define_class("Model", Class { methods: model_methods })
+  for n in 0..200 {
+    _ = machine.define_class("Widget{n}", Class { extends: widget })
+    _ = machine.define_class("Model{n}", Class { extends: model })
+  }
+
+  both = Class { extends: widget, methods: model_methods }
+  allocated = sim.bytes_allocated(() => { _ = machine.define_class("Both", both) })
+  expect allocated < 10 * machine.space().methods.bytes
+}
+
+test "a common name that meets a wide class doesn't make all its rows as wide" {
+  var machine = Machine.new()
+  (draw, save) = (stub(machine.selector("draw")), stub(machine.selector("save")))
+  others = List.filled_by(500, n => stub(machine.selector("m{n}")))
+  wide = machine.define_class("Wide", Class { methods: [draw] + others })
+  for n in 0..500 {
+    _ = machine.define_class("Drawn{n}", Class { methods: [draw] })
+    _ = machine.define_class("Saved{n}", Class { methods: [save] })
+  }
+
+  both = Class { extends: wide, methods: [save] }
+  allocated = sim.bytes_allocated(() => { _ = machine.define_class("Both", both) })
+  expect allocated < 10 * machine.space().methods.bytes
 }
