@@ -2,7 +2,13 @@ import random
 import sim
 
 // A table beside a plain version, which has a Map from keys to entries for each row.
-type Pair { table: ColoredTable, plain: List<Map<u32, u32>> = [], entry_keys: List<u32> = [] }
+type Pair {
+  table: ColoredTable,
+  plain: List<Map<u32, u32>> = [],
+  entry_keys: List<u32> = [],
+  // The bytes that the table asked for, as it filled the latest row.
+  allocated: Int = 0,
+}
 
 fn Pair.new(key_count: Size) -> Pair {
   var table = ColoredTable.new()
@@ -21,7 +27,8 @@ fn Pair.add(edit self, parent: u32?, keys: [u32]) {
   }
 
   row = @table.add_row()
-  @table.fill_row(row, parent, entries, entry => @entry_keys[entry])
+  @allocated =
+    sim.bytes_allocated(() => @table.fill_row(row, parent, entries, entry => @entry_keys[entry]))
   @plain.push(plain_row)
 }
 
@@ -37,9 +44,9 @@ fn Pair.add_random(edit self, edit rng: random.Rng) {
 // some have many copies, so that whole families have to move when they meet.
 fn Pair.some_rows(self, edit rng: random.Rng) -> (u32?, List<u32>, Int) {
   parent = if @plain.size > 0 and rng.chance(0.5) { u32(rng.below(@plain.size)) } else { none }
-  size = rng.below(if rng.chance(0.4) { @table.colors.size / 2 } else { 3 })
+  size = rng.below(if rng.chance(0.7) { @table.colors.size / 2 } else { 3 })
   first = rng.below(@table.colors.size - size)
-  count = if rng.chance(0.3) { 1 + rng.below(40) } else { 1 }
+  count = if rng.chance(0.5) { 1 + rng.below(60) } else { 1 }
   (parent, List.filled_by(size, n => u32(first + n)), count)
 }
 
@@ -173,4 +180,20 @@ test "after any recoloring, a table holds memory for just the slots that it repo
       }
     }
   }
+}
+
+test "filling a row takes memory in proportion to the table, however much has to move" (seed: u32) {
+  var rng = random.new(seed), pair = Pair.new(400)
+  for _ in 0..8 {
+    (parent, keys, count) = pair.some_rows(edit rng)
+    for _ in 0..count {
+      before = pair.table.bytes()
+      pair.add(parent, keys)
+
+      // A list that doubles as it grows asks for up to four times its final size in all.
+      expect pair.allocated < 12 * max(before, pair.table.bytes())
+    }
+  }
+
+  pair.expect_agreement()
 }
