@@ -210,7 +210,8 @@ fn ColoredTable.place(edit self, row: u32, entries: [u32], key_of: pure fn(u32) 
 
   // The most widely used keys get the lowest colors, since that lengthens the fewest rows.
   waiting.sort_by_int(entry => -Int(@lineage.use_count(key_of(entry))))
-  @place_by_moving(row, waiting, key_of)
+  placed = @place_by_moving(row, waiting, key_of)
+  if placed < waiting.size { @place_by_recoloring(row, waiting[placed..], key_of) }
 }
 
 // Takes back wasted slots, once there may be enough of them to be worth it.
@@ -268,18 +269,49 @@ fn ColoredTable.place_where_free(
   waiting
 }
 
-// Puts in entries whose keys have no color yet, or one that's taken in this row.
-fn ColoredTable.place_by_moving(edit self, row: u32, entries: [u32], key_of: pure fn(u32) -> u32) {
+// Puts in entries whose keys have no color yet, or one that's taken in this row, and returns how
+// many it got through. A move copies each row that it lengthens, so it stops before those copies
+// would double the table.
+fn ColoredTable.place_by_moving(
+  edit self,
+  row: u32,
+  entries: [u32],
+  key_of: pure fn(u32) -> u32,
+) -> Size {
   proved require tells(key_of, @keys) and have_own_keys(entries, @keys) and @lineage.is_leaf(row)
-  claim @has_shape_of(old self) and @has_placed(old self, row, entries)
+  claim @has_shape_of(old self) and @differs_only_in(old self, row, entries)
+  claim result <= entries.size and @has_all(row, entries[..result])
 
+  max_slots = 2 * @grid.slots.size + min_slots_to_recolor
   var first_free: u32 = 0
   for done, entry in entries {
     invariant @has_shape_of(old self) and @differs_only_in(old self, row, entries)
-    invariant every e in entries[..done] { @keys.get(e) is some(k) and @get(row, k) == e }
+    invariant @has_all(row, entries[..done])
 
     while not @grid.is_free(row, first_free) { first_free += 1 }
-    @make_room(row, key_of(entry), first_free, key_of)
+    if not @make_room(row, key_of(entry), first_free, max_slots, key_of) { return done }
+    @introduce(row, key_of(entry), entry)
+  }
+
+  entries.size
+}
+
+// Puts in entries whose keys the row doesn't have yet, by laying the whole table out just once.
+fn ColoredTable.place_by_recoloring(
+  edit self,
+  row: u32,
+  entries: [u32],
+  key_of: pure fn(u32) -> u32,
+) {
+  proved require tells(key_of, @keys) and have_own_keys(entries, @keys) and @lineage.is_leaf(row)
+  claim @has_shape_of(old self) and @has_placed(old self, row, entries)
+
+  @rearrange(@plan_colors(joining: Map.of(entries, entry => (key_of(entry), row))), key_of)
+  @schedule_recoloring()
+  for done, entry in entries {
+    invariant @has_shape_of(old self) and @differs_only_in(old self, row, entries)
+    invariant @has_all(row, entries[..done])
+
     @introduce(row, key_of(entry), entry)
   }
 }
@@ -310,30 +342,33 @@ fn ColoredTable.inherit(edit self, row: u32, parent: u32, key_of: pure fn(u32) -
 }
 
 // Arranges for the key to have a color that's free in the row, where all below `first_free` are
-// taken. Of two keys that want one slot, the one that fewer rows have is moved.
+// taken. Of two keys that want one slot, the one that fewer rows have is moved. It returns false if
+// that can't be done within `max_slots`.
 fn ColoredTable.make_room(
   edit self,
   row: u32,
   key: u32,
   first_free: u32,
+  max_slots: Int,
   key_of: pure fn(u32) -> u32,
-) {
+) -> Bool {
   claim @has_entries_of(old self)
   claim @row_count() == (old self).row_count() and @key_count() == (old self).key_count()
 
   color = @colors[key]
   if color == nothing {
     @colors[key] = first_free
-    return
+    return true
   }
 
   rival = key_of(@grid.slots_of(row)[color])
   mover = if @lineage.use_count(rival) < @lineage.use_count(key) { rival } else { key }
-  @move_key(mover, row, first_free)
+  @move_key(mover, row, first_free, max_slots)
 }
 
 // Gives the key the lowest color from `lowest` up that's free in `new_row` and wherever it's used.
-fn ColoredTable.move_key(edit self, key: u32, new_row: u32, lowest: u32) {
+// If that could take the grid past `max_slots`, it returns false and changes nothing.
+fn ColoredTable.move_key(edit self, key: u32, new_row: u32, lowest: u32, max_slots: Int) -> Bool {
   claim @has_entries_of(old self)
   claim @row_count() == (old self).row_count() and @key_count() == (old self).key_count()
 
@@ -342,6 +377,9 @@ fn ColoredTable.move_key(edit self, key: u32, new_row: u32, lowest: u32) {
   while not (@grid.is_free(new_row, color) and users.all(row => @grid.is_free(row, color))) {
     color += 1
   }
+
+  lengthened = users.count(row => @grid.sizes[row] <= color)
+  if @grid.slots.size + lengthened * (Int(color) + 1) > max_slots { return false }
 
   old_color = @colors[key]
   for done, row in users {
@@ -364,6 +402,7 @@ fn ColoredTable.move_key(edit self, key: u32, new_row: u32, lowest: u32) {
 
   @colors[key] = color
   @reassignments += 1
+  true
 }
 
 inline fn ColoredTable.override(edit self, row: u32, key: u32, entry: u32) {

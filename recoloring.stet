@@ -3,7 +3,7 @@
 part of coloring
 
 // Colors all the keys afresh, now that it's known how widely each is used, and keeps the result if
-// it's smaller. This also happens whenever the table has grown by half, which spreads its cost.
+// it's smaller.
 internal fn ColoredTable.recolor(edit self, key_of: pure fn(u32) -> u32) {
   proved require tells(key_of, @keys)
   claim @has_entries_of(old self)
@@ -17,6 +17,11 @@ internal fn ColoredTable.recolor(edit self, key_of: pure fn(u32) -> u32) {
     @rearrange(plan, key_of)
   }
 
+  @schedule_recoloring()
+}
+
+// A table is recolored whenever it has grown by half, which spreads the cost.
+fn ColoredTable.schedule_recoloring(edit self) {
   @next_recolor_at = max(min_slots_to_recolor, @grid.slot_count + @grid.slot_count / 2)
 }
 
@@ -44,7 +49,10 @@ fn ColoredTable.rearrange(edit self, take plan: Plan, key_of: pure fn(u32) -> u3
     lay_out(edit @grid, row, own, plan.colors, key_of, @keys)
   }
 
-  for key, color in plan.colors { @reassignments += Int(color != @colors[key]) }
+  for key, color in @colors {
+    @reassignments += Int(color != nothing and color != plan.colors[key])
+  }
+
   @colors = plan.colors
 }
 
@@ -114,13 +122,14 @@ spec fn keeps_apart(colors: [u32], lineage: Lineage) -> Bool {
 type Plan { colors: List<u32>, row_sizes: List<Int> }
 
 // Gives each key in turn, the most widely used first, the lowest color that all its rows have free.
-fn ColoredTable.plan_colors(self) -> Plan {
+// For each key in `joining`, those include a row that's about to be given it.
+fn ColoredTable.plan_colors(self, joining: Map<u32, u32> = Map()) -> Plan {
   claim keeps_apart(result.colors, @lineage)
 
   var colors = List.filled(@colors.size, nothing), row_sizes = List.filled(@grid.sizes.size, 0)
   var taken = List.filled(@grid.sizes.size, List<u64>())  // Each row has a bit for each color.
   var keys = List.filled_by(@colors.size, key => u32(key))
-  keys.retain(key => @lineage.use_count(key) > 0)
+  keys.retain(key => @lineage.use_count(key) > 0 or joining.has(key))
   keys.sort_by_int(key => -Int(@lineage.use_count(key)))
 
   prove every r: u32 {
@@ -144,7 +153,8 @@ fn ColoredTable.plan_colors(self) -> Plan {
       }
     }
 
-    users = @lineage.rows_with(key)
+    var users = @lineage.rows_with(key)
+    if joining.get(key) is some(row) { users.push(row) }
     color = lowest_free_color(taken, users)
     colors[key] = color
     spec before = taken

@@ -23,10 +23,13 @@ spec fn have_own_keys(entries: [u32], keys: SpecMap<u32, u32>) -> Bool {
   }
 }
 
+spec fn ColoredTable.has_all(self, row: u32, entries: [u32]) -> Bool {
+  every entry in entries { @keys.get(entry) is some(k) and @get(row, k) == entry }
+}
+
 // Whether the row has each of these entries, and all else is as it was.
 spec fn ColoredTable.has_placed(self, before: ColoredTable, row: u32, entries: [u32]) -> Bool {
-  (every entry in entries { @keys.get(entry) is some(k) and @get(row, k) == entry })
-    and @differs_only_in(before, row, entries)
+  @has_all(row, entries) and @differs_only_in(before, row, entries)
 }
 
 spec fn ColoredTable.differs_only_in(self, before: ColoredTable, row: u32, entries: [u32]) -> Bool {
