@@ -1,6 +1,7 @@
 import dispatch {
   Class, Fault, Interface, Limits, Machine, Method, Op, Place, Program, Selector, Value,
 }
+import sim
 
 fn returning(selector: Selector, n: Int) -> Method { Method { selector, code: [:int(n), :return] } }
 
@@ -220,4 +221,18 @@ test "waiting for a class repeats none of the steps that came before" {
   expect program.run(machine) == :needs_class(later)
   _ = machine.define_class("Later", Class {})
   expect program.run(machine, 2) is :returned(:object(_))
+}
+
+test "a host's call keeps a paused program to its limits, though the machine has a huge method" {
+  var machine = Machine.new(), program = Program.new(Limits { max_stack: 100, max_heap: 100 })
+  (wait, size) = (machine.selector("wait"), machine.selector("size"))
+  waiting = Method { selector: wait, code: [:nil, :yield, :return] }
+  small = machine.define_class("Small", Class { methods: [waiting, returning(size, 1)] })
+  huge = Method { selector: size, code: List.filled(60_000, Op.nil) + [Op.return] }
+  _ = machine.define_class("Huge", Class { methods: [huge] })
+
+  object = program.new_object(machine, small)
+  program.start(machine, object, wait)
+  expect program.run(machine) == :yielded(:nil)
+  expect sim.bytes_allocated(() => { _ = program.call(machine, object, size) }) < 20_000
 }
