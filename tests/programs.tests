@@ -1,5 +1,6 @@
 // Runs random programs on the machine and on the plain interpreter, and compares what they do.
-import dispatch { Class, Interface, Machine, Method, Op, Program, Selector, TypeId, Value }
+import bytes
+import dispatch { Class, Interface, Limits, Machine, Method, Op, Program, Selector, TypeId, Value }
 import random
 import ./model { Model }
 import ./plain_interpreter { Event, event_of, plain_events, seen }
@@ -26,10 +27,17 @@ type World {
   arities: Map<Selector, Int> = Map(),
   classes: List<TypeId> = [],
   interfaces: List<TypeId> = [],
+  // The host calls this class's method to overwrite any registers that it's given.
+  scribbler: TypeId,
+  scribble: Selector,
 }
 
 fn World.new(seed: u32) -> World {
-  var world = World { rng: random.new(seed) }
+  var machine = Machine.new()
+  scribble = machine.selector("scribble", 8)
+  methods: List<Method> = [Method { selector: scribble, code: [:nil, :return] }]
+  scribbler = machine.define_class("Scribbler", Class { methods })
+  var world = World { rng: random.new(seed), machine, scribbler, scribble }
   for n in 0..10 {
     world.arities[world.machine.selector("m{n}", u16(n % 3))] = n % 3
   }
@@ -137,9 +145,8 @@ fn World.some_object(edit self) -> Op {
   if @classes.is_empty() or @rng.chance(0.6) { :receiver } else { :new(@pick(@classes)) }
 }
 
-// Runs a call in short slices until it has that many events, and changes the tables in between.
-fn World.events(edit self, class: TypeId, selector: Selector, count: Int) -> List<Event> {
-  var program = Program.new(), events = List<Event>()
+fn World.start(self, class: TypeId, selector: Selector, limits: Limits = Limits {}) -> Program {
+  var program = Program.new(limits)
   receiver = program.new_object(@machine, class, List.filled(@model.field_count(class), Value.nil))
   program.start(
     @machine,
@@ -147,10 +154,23 @@ fn World.events(edit self, class: TypeId, selector: Selector, count: Int) -> Lis
     selector,
     List.filled_by(@arities[selector], n => Value.int(n + 3)),
   )
+  program
+}
+
+fn World.interrupt(self, edit program: Program) {
+  scribbler = program.new_object(@machine, @scribbler)
+  _ = program.call(@machine, scribbler, @scribble, [Value.int(-99); 8])
+}
+
+// Runs a call in short slices until it has that many events. In between, it changes the tables and
+// makes calls of its own.
+fn World.events(edit self, class: TypeId, selector: Selector, count: Int) -> List<Event> {
+  var program = @start(class, selector), events = List<Event>()
   for _ in 0..10_000 {
     if events.size == count { break }
     if @rng.chance(0.02) and @classes.size < 20 { @add_type() }
     if @rng.chance(0.01) { @machine.compact() }
+    if @rng.chance(0.5) { @interrupt(edit program) }
     outcome = program.run(@machine, @rng.below(20)) catch fault {
       return events + [event_of(edit @machine, fault)]
     }
@@ -178,6 +198,36 @@ test "a program does what the plain interpreter does, while classes are added" (
       expect world.events(class, selector, expected.size) == expected
     }
   }
+}
+
+// Returns the size of a program after its first slices, with a host's call after each.
+fn World.bytes_taken(self, class: TypeId, selector: Selector, limits: Limits) -> Int {
+  var program = @start(class, selector, limits)
+  for _ in 0..20 {
+    _ = program.run(@machine, 7) catch _ { break }
+    @interrupt(edit program)
+  }
+
+  bytes.memory_size(program) else panic("a program holds only plain lists")
+}
+
+test "a program takes no memory for methods that it doesn't run" (seed: u32) {
+  var world = World.new(seed)
+  limits = world.pick([Limits {}, Limits { max_stack: 50 }])
+  class = world.pick(copy world.classes)
+  selectors = world.arities.keys().filter(s => world.model.method_owner(class, s) is not none)
+  before = selectors.map(selector => world.bytes_taken(class, selector, limits))
+
+  size = u16(world.rng.below(2000))
+  deep = List.filled(Int(size) + 1, Op.nil) + [Op.return]
+  many_locals = List.filled_by(size, n => [Op.nil, :store(u16(n))].list()).flatten()
+  method = Method {
+    selector: world.machine.selector("unused", world.pick([0, size])),
+    code: world.pick([deep, many_locals + [Op.nil, :return]]),
+  }
+
+  _ = world.machine.define_class("Unused", Class { methods: [method] })
+  expect selectors.map(selector => world.bytes_taken(class, selector, limits)) == before
 }
 
 test "damaged code is refused, or runs without crashing the host" (seed: u32) {
