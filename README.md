@@ -70,7 +70,7 @@ program is paused. It takes about 20 s and 245 MB, of which 150 MB are the progr
 |-|-:|
 | 205 million calls of methods with 5 to 50 instructions, among 5,000 classes | 18 s, or 88 ns each |
 | All the definitions | 0.9 s |
-| 5 million calls from the host | 0.6 s |
+| 5 million calls from the host | 0.7 s |
 | 100 space reports, and the host's 5 million lookups and 5 million type tests | under 0.05 s |
 
 A recursive Fibonacci in bytecode takes about 23 ns a call, and a new `Program` about 150 ns.

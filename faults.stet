@@ -71,9 +71,7 @@ fn Machine.not_understood(self, receiver: Value, selector: Selector) -> Problem 
 
 // Returns a fault at a position in the method that has that address.
 fn Machine.fault(self, address: u32, at: Int, take problem: Problem) -> Fault {
-  found = @code.fused[..address].find_last_where(fused => fused.action is :header(_, _))
-  method = u32(found else panic("a method starts with its header"))
-  (owner, selector) =
-    (@type_name(@owner_of(method)), @selector_name(selector_at(@code.fused, method)))
-  Fault { problem, place: Place { owner, selector, at } }
+  (selector, method) = @code.method_around(address)
+  owner = @type_name(@owner_of(method.address))
+  Fault { problem, place: Place { owner, selector: @selector_name(selector), at } }
 }

@@ -11,7 +11,8 @@ type Code {
   fused: List<Fused> = [],
   packed_starts: Positions = Positions {},
   divisions: Divisions = Divisions {},
-  largest_frame: u32 = 0,
+  // The methods' addresses, in order.
+  methods: List<u32> = [],
 }
   // An empty slot leads to no code.
   claim @fused.size <= nothing
@@ -154,8 +155,14 @@ fn Code.add_header(edit self, owner: TypeId, selector: Selector, frame_size: u32
 
   _ = @push(Fused { action: :owner(owner) })
   for _ in 0..2 { @packed_starts.push(@packed.size) }
-  @largest_frame = max(@largest_frame, frame_size)
-  @push(Fused { action: :header(selector, frame_size) })
+  address = @push(Fused { action: :header(selector, frame_size) })
+  @methods.push(address)
+  address
+}
+
+// Returns the selector and the header of the method that an instruction is in.
+inline fn Code.method_around(self, address: u32) -> (Selector, Callee) {
+  header_at(@fused, @methods[@methods.partition_point(method => method < address) - 1])
 }
 
 // Adds a method's code in both forms. Each jump comes with the number of the line that it goes to,

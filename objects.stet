@@ -19,7 +19,8 @@ pub type Object { pub readonly class: TypeId, address: u32 }
 
 Object is Equal
 
-// Both are counted in values, of 9 bytes each, and memory is only taken as it's needed.
+// Both are counted in values, which take 17 bytes each on the stack and 9 on the heap. Memory is
+// only taken as it's needed.
 pub data Limits {
   // A call takes one for its receiver, and one for each local and each operand on its stack.
   max_stack: u32 = 1 << 20,

@@ -24,7 +24,7 @@ pub fn Program.call(
 ) -> Value fails Fault {
   // Its registers go above any that the paused run is using.
   floor = if @paused is some(paused) {
-    paused.base + machine.code.largest_frame
+    paused.base + machine.code.method_around(paused.address).1.frame_size
   } else {
     constants.size
   }

@@ -188,7 +188,7 @@ test "a run keeps to its stack limit after a host's call has made the stack long
   }
 }
 
-test "an answer in the last register of the largest method survives a host's call" {
+test "an answer in the last register of the paused method survives a host's call" {
   var machine = Machine.new()
   size = machine.selector("size")
   other = machine.define_class("Other", Class { methods: [returning(size, 1)] })
