@@ -89,9 +89,12 @@ spec fn Machine.are_safe(
 ) -> Bool {
   depths.size == code.size and every at, op in code {
     if depths[at] is some(depth) {
-      (popped, pushed) = @stack_effect(op)
+      // An unknown selector has no arity, so `stack_effect` wouldn't return.
+      is_known = not (op is :call(s) | :call_super(s) and not @has_selector(s))
+      (popped, pushed) = if is_known { @stack_effect(op) } else { (0, 0) }
       next = depth + pushed - popped
-      popped <= depth
+      is_known
+        and popped <= depth
         and @is_in_scope(op, scope)
         and (op is :jump(_) | :return or has_depth(depths, unvisited, at + 1, next))
         and if op is :jump(label) | :jump_if(label) | :jump_unless(label) {

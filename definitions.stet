@@ -243,6 +243,10 @@ fn Machine.add_methods(
   scope: Scope,
   verified: [Verified],
 ) -> List<u32> {
+  // No code gets into the machine without passing the check.
+  proved require verified.size == methods.size
+    and every i, method in methods { @is_sound(method.code, scope, verified[i]) }
+
   spec selectors = methods.map(method => method.selector)
   claim @code.has_methods_of(old @code) and are_methods(@code, result, owner, selectors)
 
