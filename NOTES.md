@@ -8,6 +8,16 @@
   anywhere in the chain of superclasses beats every default.
 - **What is "one name"?** Here it's a name with a number of arguments, so `add/1` and `add/2` never
   override or conflict with each other.
+- **Should an object from another program always be refused?** Here it's taken for a local one if
+  their classes and addresses match, which is likely when two programs are set up alike. A call then
+  uses the wrong object's fields, with no fault. Ids from another machine are the same. Refusing
+  them would take a tag from the host for each program and machine, and a larger `Value`.
+- **Does a class that has thousands of other classes' names need to be cheap?** Here it isn't: with
+  10,000 classes of one method each, one class that has all their names makes a table of 200 MB,
+  which is half of a full one. Rows that start at their lowest color would avoid that, but each
+  lookup would do more work.
+- **Should a long run get its dead objects back?** Here there's no garbage collector, so a program
+  that keeps creating objects ends at `max_heap`, and the host has to start a new one.
 
 ## Rules that must always hold
 1. A call reaches the method that a plain search of the hierarchy would find, or is reported as not
@@ -22,6 +32,7 @@
    the host sees is the real one, even when it's negative.
 7. Bad bytecode is refused or ends in a fault. It never crashes the host.
 8. How a run is sliced changes none of its results or faults, nor the steps that it takes in all.
+9. A definition takes memory in proportion to the tables, and a program only for what it runs.
 
 ## Other rules
 - A defined type never changes and is never removed. Its parents have to be defined before it.
@@ -36,7 +47,8 @@
 - Code that no path reaches is checked only for repeated labels and unknown ids.
 - Ids belong to one machine, and objects to one program. A definition refuses an id that its machine
   never gave out, and other calls panic on one. A program refuses a reference that leads to none of
-  its objects. A foreign id or reference that happens to equal a local one is taken for that one.
+  its objects.
 - A table's reported bytes include the gaps that rows leave when they grow, until `compact()`.
+- Between recolorings, a table may keep up to about as much memory again as it reports, for reuse.
 - A host's call has the whole of `max_stack`, even while another call is paused.
 - By default a program has about a million values of stack, and 67 million of heap.

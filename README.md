@@ -39,7 +39,7 @@ saved. Run it with `stet run demo/main.stet`.
 | `method_owner(class, selector)` | Says whose method a call would run. |
 | `is_subtype(type, ancestor)` | Tests a type. |
 | `space()` | Reports the tables' sizes beside those of full ones, and has `saved_bytes()`. |
-| `compact()` | Recolors the tables now. That also happens by itself as they grow. |
+| `compact()` | Recolors the tables now, and frees the memory that's saved. That also happens by itself as they grow. |
 
 | `Program` | |
 |-|-|
@@ -84,18 +84,20 @@ method's locals and operands past the 256th. bench/unusual.stet times programs t
   that many colors, and each of those classes then has a long row. A chain of thousands of
   subclasses, or a few hundred types in all, takes more for its ancestry than a bit matrix would.
   `space()` shows that as a negative saving.
-- A definition sometimes recolors a whole table, which takes about 10 ms at 5,000 classes.
+- A definition sometimes recolors a whole table, which takes about 10 ms at 5,000 classes. While a
+  table is recolored or grows, it can briefly take a few times its size.
 - There's no garbage collector. A program's objects are freed when it's dropped, and `Limits` bounds
   its heap and its stack.
 
 ## What's proved
 The proofs are about calls that return or fail. None of them rules out a panic. The plain search
-that they refer to is in search.stet, and reads only the definitions that the host gave.
+that they refer to is in search.stet, and reads only the definitions that the host gave. It works
+with ids, and that each name has an id of its own is only tested.
 
 - **Lookups.** `method_owner` returns the type that the plain search finds, or none if it finds
   none. A class's method beats every default, and a default is found only if its interface extends
-  all the others that have one. The lookup that a running call uses finds the same method's header.
-  That the code after that header does what the method says is only tested.
+  all the others that have one. A running call uses the same lookup. That it then runs that method,
+  and that `call_super` looks in the right class, are only tested.
 - **Type tests.** `is_subtype` is true for exactly a defined type and all that it inherits from. So
   is the test that `is_a` uses, of an object's class.
 - **Conflicts.** A class that would have to pick between two unrelated defaults is never accepted,
@@ -112,8 +114,9 @@ that they refer to is in search.stet, and reads only the definitions that the ho
   reciprocal are exact. Giving them the right cells, and going back to the register instructions
   for a fault, are only tested.
 - **Accepted bytecode** never pops an empty stack, runs past its end, jumps to a missing label, or
-  names a field or a super method that isn't there. How many values each instruction pops and
-  pushes comes from the verifier's own table, which is only tested.
+  names a field or a super method that isn't there. That's about the code as the host wrote it, and
+  its translation is only tested. So are the check's count of each instruction's operands, the
+  fields and superclass that it's told a class has, and that good code is accepted.
 - **Objects.** The host, the register code and the fused code only create objects of a class that's
   defined and isn't abstract.
 
@@ -128,11 +131,14 @@ two. A machine also panics if it runs out of 32-bit ids or addresses.
   and test/constant_time.stet fails if one is 8 times as slow at the bottom of 2,000 subclasses.
 - Conflicts and missing methods are reported where a plain search finds them, after each definition
   in random hierarchies. Lookups and type tests are compared with it too, and among 10,000 classes.
-- Random programs do what a plain interpreter does, while classes are added and slots move.
+- Random programs do what a plain interpreter does, while classes are added, slots move and the host
+  makes calls of its own.
 - Fused code gives the plain interpreter's results and faults, and takes the same number of steps
   however a run is sliced. Besides random code, that's tried for every sequence of three out of 30
   instructions, each operation on each kind of operand, and numbers at a formula's limits.
 - A twentieth of the load gives the answers that it gave before any code was fused.
-- Damaged code is refused or runs without a panic, and a program keeps to its `Limits`.
-- A table's reported size is what a copy of it allocates. At 10,000 classes, the method table is
-  under a hundredth of a full one.
+- Damaged code is refused or runs without a panic, and a program keeps to its `Limits`. It takes no
+  memory for methods that it doesn't run.
+- A table's reported size is what a copy of it allocates, and a recoloring frees what it saves. At
+  10,000 classes, the method table is under a hundredth of a full one.
+- However many names a definition moves, it takes memory in proportion to the tables.
