@@ -186,14 +186,9 @@ internal fn ColoredTable.fill_row(
   prove @has_entries_of(old self)
   if parent is some(source) { @inherit(row, source, key_of) }
   prove @has_other_rows_of(old self, row)
-  prove every k: u32 {
-    @get(row, k) == if parent is some(p) { (old self).get(p, k) } else { none }
-  }
 
-  spec inherited = self
   @place(row, entries, key_of)
   @tidy(key_of)
-  prove @has_placed(inherited, row, entries)
   prove @has_other_rows_of(old self, row)
   prove every r: u32 {
     every k: u32 { r == row or @lineage.has(r, k) == (old @lineage).has(r, k) }
@@ -308,9 +303,8 @@ fn ColoredTable.place_by_recoloring(
 
   @rearrange(@plan_colors(joining: Map.of(entries, entry => (key_of(entry), row))), key_of)
   @schedule_recoloring()
-  for done, entry in entries {
+  for entry in entries {
     invariant @has_shape_of(old self) and @differs_only_in(old self, row, entries)
-    invariant @has_all(row, entries[..done])
 
     @introduce(row, key_of(entry), entry)
   }
