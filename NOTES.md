@@ -1,23 +1,7 @@
 # Notes
 
 ## Open questions about the spec
-- **When is a conflict reported?** The spec doesn't say. Here the class that would inherit two
-  unrelated defaults is refused when it's defined, so that no call can meet a conflict later. An
-  interface may extend both sides, since a class can still settle it with a method of its own.
-- **Does "a class's own method" include one from a superclass?** Here it does, as in Java: a method
-  anywhere in the chain of superclasses beats every default.
-- **What is "one name"?** Here it's a name with a number of arguments, so `add/1` and `add/2` never
-  override or conflict with each other.
-- **Should an object from another program always be refused?** Here it's taken for a local one if
-  their classes and addresses match, which is likely when two programs are set up alike. A call then
-  uses the wrong object's fields, with no fault. Ids from another machine are the same. Refusing
-  them would take a tag from the host for each program and machine, and a larger `Value`.
-- **Does a class that has thousands of other classes' names need to be cheap?** Here it isn't: with
-  10,000 classes of one method each, one class that has all their names makes a table of 200 MB,
-  which is half of a full one. Rows that start at their lowest color would avoid that, but each
-  lookup would do more work.
-- **Should a long run get its dead objects back?** Here there's no garbage collector, so a program
-  that keeps creating objects ends at `max_heap`, and the host has to start a new one.
+None.
 
 ## Rules that must always hold
 1. A call reaches the method that a plain search of the hierarchy would find, or is reported as not
@@ -33,11 +17,18 @@
 7. Bad bytecode is refused or ends in a fault. It never crashes the host.
 8. How a run is sliced changes none of its results or faults, nor the steps that it takes in all.
 9. A definition takes memory in proportion to the tables, and a program only for what it runs.
+10. Collecting never changes a live object, nor a run's results, faults or steps, however the run is
+    sliced.
+11. In its own program, a reference never leads to or equals any object but the one that it was
+    given for.
+12. A program whose live objects always fit the heap limit never faults on it.
 
 ## Other rules
 - A defined type never changes and is never removed. Its parents have to be defined before it.
 - Classes and interfaces share one set of names.
-- An abstract class is refused for a conflict, just as any other is.
+- A name includes its number of arguments, so `add/1` and `add/2` never override or conflict.
+- An abstract class is refused for a conflict, just as any other is. An interface may extend both
+  sides of one.
 - An interface that requires a selector doesn't cancel a default that it inherits for it.
 - Nil and ints understand no selector, and fail every type test.
 - `method_owner` is none for an interface, even one with a default, and for a type that's only
@@ -47,8 +38,19 @@
 - Code that no path reaches is checked only for repeated labels and unknown ids.
 - Ids belong to one machine, and objects to one program. A definition refuses an id that its machine
   never gave out, and other calls panic on one. A program refuses a reference that leads to none of
-  its objects.
+  its objects, which includes one whose object has been reclaimed.
 - A table's reported bytes include the gaps that rows leave when they grow, until `compact()`.
 - Between recolorings, a table may keep up to about as much memory again as it reports, for reuse.
 - A host's call has the whole of `max_stack`, even while another call is paused.
 - By default a program has about a million values of stack, and 67 million of heap.
+- An object is live if the host holds it or passed it in the request that's under way, if it's the
+  receiver, a local or an operand of a running or paused call, or if a live object refers to it.
+- A local counts until it's overwritten or its method ends, even if it's never read again.
+- An argument of `call` is live until that call ends. One of `start` is then just a local, and an
+  answer is just an operand.
+- A run that's out of steps has already dropped the operands that it can drop without a step.
+- The host gets a hold each time that it creates an object, or has it returned or yielded. Releasing
+  an object that has no hold is a fault. Holding or releasing nil or an int does nothing.
+- A creation faults exactly when the live objects and the new one would exceed `max_heap`.
+- Only a creation or the host starts a collection, and it takes no steps.
+- The report's `held` counts objects, however many holds each one has.
