@@ -12,6 +12,7 @@ part search, formula_values, proofs/search, proofs/division
 import leb128
 import ./coloring { ColoredTable }
 import ./grid { nothing }
+import ./ids { Ids }
 
 // Stands for a class or an interface, which may not be defined yet. Use it only with the machine
 // that it came from.

@@ -10,7 +10,7 @@ inline fn index_of(cell: Cell, starts: Starts) -> Int { starts[Int(cell.area)] +
 
 // Returns the result of the host's call, or none on reaching an instruction that it can't finish.
 // The run has to have enough steps left for its first stretch.
-simd fn run_fused(machine: Machine, edit memory: Memory, edit run: Run, stack_end: Size) -> Value? {
+simd fn run_fused(machine: Machine, edit memory: Memory, edit run: Run, stack_end: Size) -> Word? {
   edit cells = memory.cells[..]
   edit links = memory.links[..]
   heap_start = memory.heap_start
@@ -182,7 +182,7 @@ simd fn run_fused(machine: Machine, edit memory: Memory, edit run: Run, stack_en
 
 // A method on another object is likely to read its fields, call it again and test its type. Among
 // thousands of classes, each of those would wait for memory in turn.
-inline fn prefetch_object(machine: Machine, cells: [Value], class: TypeId, fields: Int) {
+inline fn prefetch_object(machine: Machine, cells: [Word], class: TypeId, fields: Int) {
   cells.prefetch(fields)
   cells.prefetch(fields + 7)
   machine.method_table.prefetch(class.index)
@@ -197,12 +197,12 @@ inline fn first_instruction(code: [Fused], callee: Callee) -> Int {
 
 // Moves on to the registers of a call that's made at that address, and fills in the first four.
 inline fn push_link(
-  edit cells: [Value],
+  edit cells: [Word],
   edit links: [Link],
   edit starts: Starts,
   address: Int,
   first: u8,
-  receiver: Value,
+  receiver: Word,
   passed: Passed,
 ) {
   // One argument may be where another is going, so all are read first.
@@ -216,7 +216,7 @@ inline fn push_link(
   starts[1] = base
 }
 
-inline fn fields_of(receiver: Value, heap_start: Size) -> Int {
+inline fn fields_of(receiver: Word, heap_start: Size) -> Int {
   :object(object) = receiver else panic("only an object has methods")
   heap_start + object.address + 1
 }

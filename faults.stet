@@ -59,7 +59,7 @@ fn Machine.cannot_create(self, class: TypeId) -> Problem {
   if @is_defined(class) { :abstract_type(name) } else { :not_defined(name) }
 }
 
-fn Machine.not_understood(self, receiver: Value, selector: Selector) -> Problem {
+fn Machine.not_understood(self, receiver: Word, selector: Selector) -> Problem {
   name = match receiver {
     :nil => "nil"
     :int(_) => "an int"

@@ -106,8 +106,7 @@ inline fn field_cell(field: u32) -> Cell? { Cell { area: :fields, offset: try u8
 // Every program's memory starts with these.
 const lowest_constant = -2
 
-const constants: List<Value> =
-  List.filled_by(255, i => Value.int(lowest_constant + i)) + [Value.nil]
+const constants: List<Word> = List.filled_by(255, i => Word.int(lowest_constant + i)) + [Word.nil]
 
 const zero_cell = Cell { area: :constants, offset: u8(-lowest_constant) }
 const nil_cell = Cell { area: :constants, offset: 255 }

@@ -16,7 +16,7 @@ type Run {
   answer_register: Int? = none,
 }
 
-inline fn Machine.dispatch(self, receiver: Value, selector: Selector) -> Callee? {
+inline fn Machine.dispatch(self, receiver: Word, selector: Selector) -> Callee? {
   claim result?.address
     == if receiver is :object(object) {
       @method_table.get(object.class.index, selector.index)
@@ -39,7 +39,7 @@ fn Program.execute(edit self, machine: Machine, edit run: Run) -> Outcome fails 
     if run.partway is none and next.steps <= run.steps_left and next.action is not :plain {
       stack_end = min(@memory.stack_end(), run.floor + @limits.max_stack)
       result = run_fused(machine, edit @memory, edit run, stack_end)
-      if result is some(value) { return :returned(value) }
+      if result is some(word) { return :returned(@memory.value_of(word)) }
     }
 
     if run.steps_left == 0 { return :out_of_steps }
@@ -117,10 +117,14 @@ inline fn Program.perform(
     :yield(register) => {
       if not run.may_pause { fail :cannot_yield }
       run.answer_register = base + register
-      return :yielded(replace(edit cells[base + register], :nil))
+      word = replace(edit cells[base + register], :nil)
+      return :yielded(@memory.value_of(word))
     }
     :return(from) => {
-      if base == run.floor { return :returned(cells[base + from]) }
+      if base == run.floor {
+        return :returned(@memory.value_of(@memory.cells[base + from]))
+      }
+
       cells[base] = cells[base + from]
       link = @memory.links[base]
       (run.address, run.base) = (link.address, base - link.distance)
@@ -141,13 +145,13 @@ inline fn Program.push_frame(edit self, edit run: Run, first: u32, callee: Calle
   (run.address, run.base) = (callee.address + 1, base)
 }
 
-inline fn Machine.is_instance(self, value: Value, ancestor: TypeId) -> Bool {
+inline fn Machine.is_instance(self, value: Word, ancestor: TypeId) -> Bool {
   claim result == (value is :object(object) and descends(@known, object.class, ancestor))
 
   value is :object(object) and @is_subtype(object.class, ancestor)
 }
 
-inline fn calculate(operator: Operator, left: Value, right: Value) -> Int fails Problem {
+inline fn calculate(operator: Operator, left: Word, right: Word) -> Int fails Problem {
   if operator == :equal { return Int(left == right) }
 
   (x, y) = (int_of(left), int_of(right))
@@ -170,7 +174,7 @@ inline fn arithmetic(operator: Operator, x: Int, y: Int) -> Int? {
   }
 }
 
-inline fn int_of(value: Value) -> Int fails Problem {
+inline fn int_of(value: Word) -> Int fails Problem {
   :int(n) = value else fail :not_an_int
   n
 }

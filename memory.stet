@@ -2,15 +2,22 @@
 
 part of dispatch
 
+// A value as a program keeps it. The host never sees one, so an object is free to move.
+type Word = nil | int(Int) | object(Pointer)
+
+// It carries its object's class, so a call doesn't read the object.
+type Pointer { class: TypeId, address: u32 }
+
 type Memory {
-  // The constants, the stack and the heap. An object is a reference to itself, followed by its
+  // The constants, the stack and the heap. An object is a pointer to itself, followed by its
   // fields.
-  cells: List<Value> = constants,
+  cells: List<Word> = constants,
   heap_start: Size = constants.size,
   // Any cells past the heap's size are nil, and the limit allows new objects to take them.
   heap_size: Size = 0,
   // For each call in progress, the link at its first register leads back to its caller.
   links: List<Link> = [],
+  ids: Ids = Ids.new(),
 }
 
 // The caller's next instruction, and how far below the callee's registers its own begin.
@@ -25,7 +32,14 @@ const max_heap_margin = 4096
 
 inline fn Memory.stack_end(self) -> Size { @heap_start - spare_cells }
 
-inline fn Memory.first_field(self, object: Object) -> Int { @heap_start + object.address + 1 }
+inline fn Memory.first_field(self, object: Pointer) -> Int { @heap_start + object.address + 1 }
+
+inline fn Memory.fields(self, object: Pointer, types: [TypeInfo]) -> [Word] {
+  from self
+
+  first = @first_field(object)
+  @cells[first..first + types[object.class.index].field_count]
+}
 
 // Returns the first field of the object whose method has its registers at `base`.
 inline fn Memory.receiver_fields(self, base: Int) -> Int {
@@ -39,7 +53,7 @@ inline fn Memory.allocate(
   field_count: Int,
   limits: Limits,
   types: ProofOnly<List<TypeInfo>>,
-) -> Object? {
+) -> Pointer? {
   proved require has_objects(types, class, field_count)
 
   if field_count >= Int(limits.max_heap) - @heap_size { return none }
@@ -54,19 +68,19 @@ inline fn Memory.allocate(
 
 // Makes an object out of the spare cells, or returns none if there aren't enough.
 inline fn place_object(
-  edit cells: [Value],
+  edit cells: [Word],
   heap_start: Size,
   edit heap_size: Size,
   class: TypeId,
   field_count: Int,
   types: ProofOnly<List<TypeInfo>>,
-) -> Object? {
+) -> Pointer? {
   // Every object is made here, so each way of asking for one has to prove this.
   proved require has_objects(types, class, field_count)
 
   if field_count >= cells.size - heap_start - heap_size { return none }
 
-  object = Object { class, address: u32(heap_size) }
+  object = Pointer { class, address: u32(heap_size) }
   cells[heap_start + heap_size] = :object(object)
   heap_size += 1 + field_count
   object
@@ -93,6 +107,30 @@ fn Memory.grow_stack(edit self, end: Int, ceiling: Int) {
   @links.grow_to(size, Link { address: 0, distance: 0 })
 }
 
-inline fn Memory.owns(self, value: Value) -> Bool {
-  if value is :object(object) { @cells.get(@heap_start + object.address) == value } else { true }
+// Returns none for a reference that leads to no object here.
+inline fn Memory.word_of(self, value: Value) -> Word? {
+  match value {
+    :nil => :nil
+    :int(n) => :int(n)
+    :object(object) => {
+      address = try @ids.address_of(object.id)
+      word = Word.object(Pointer { class: object.class, address })
+      if @cells.get(@heap_start + address) == word { word } else { none }
+    }
+  }
+}
+
+inline fn Memory.value_of(self, word: Word) -> Value {
+  match word {
+    :nil => :nil
+    :int(n) => :int(n)
+    :object(object) => :object(Object { class: object.class, id: @ids.at(object.address) })
+  }
+}
+
+// Puts values from the host in the cells from `first` on.
+inline fn Memory.write(edit self, first: Int, values: [Value]) {
+  for i, value in values {
+    @cells[first + i] = @word_of(value) else panic("the value was checked, and is still live")
+  }
 }

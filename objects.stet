@@ -9,13 +9,13 @@ Value is Shown {
     match self {
       :nil => "nil"
       :int(n) => "{n}"
-      :object(object) => "object #{object.address}"
+      :object(object) => "object #{object.id}"
     }
   }
 }
 
-// Refers to an object in one Program. It carries its class, so a call doesn't read the object.
-pub type Object { pub readonly class: TypeId, address: u32 }
+// Refers to an object in one Program, which never gives its id to another.
+pub type Object { pub readonly class: TypeId, id: Int }
 
 Object is Equal
 
@@ -43,23 +43,22 @@ pub fn Program.new_object(edit self, machine: Machine, class: TypeId, fields: [V
 
   object = @memory.allocate(class, fields.size, @limits, proof_only(machine.types))
     else fail Fault { problem: :heap_limit }
-  first = @memory.first_field(object)
-  @memory.cells[first..first + fields.size].copy_from(fields)
-  :object(object)
+  @memory.write(@memory.first_field(object), fields)
+  @memory.value_of(:object(object))
 }
 
-// Returns none if the value isn't one of this program's objects.
-pub fn Program.fields(self, machine: Machine, value: Value) -> [Value]? {
-  from self
+// Returns a copy of an object's fields, or none if the value isn't one of this program's objects.
+pub fn Program.fields(self, machine: Machine, value: Value) -> List<Value>? {
+  :object(object) = (try @memory.word_of(value)) else return none
+  @memory.fields(object, machine.types).map(word => @memory.value_of(word))
+}
 
-  :object(object) = value else return none
-  if not @memory.owns(value) { return none }
-  first = @memory.first_field(object)
-  @memory.cells[first..first + machine.types[object.class.index].field_count]
+inline fn Program.check_values(self, values: [Value], expected: Int) fails Fault {
+  if values.size != expected { fail Fault { problem: :wrong_count(expected) } }
+  for value in values { _ = @accept(value) }
 }
 
 // The interpreter trusts every object's address, so each value from the host is checked here.
-inline fn Program.check_values(self, values: [Value], expected: Int) fails Fault {
-  if values.size != expected { fail Fault { problem: :wrong_count(expected) } }
-  if not values.all(value => @memory.owns(value)) { fail Fault { problem: :foreign_object } }
+inline fn Program.accept(self, value: Value) -> Word fails Fault {
+  @memory.word_of(value) else fail Fault { problem: :foreign_object }
 }

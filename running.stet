@@ -60,10 +60,10 @@ pub fn Program.run(edit self, machine: Machine, steps: Steps = Int.max_value()) 
 
 // Sets what the program's `yield` will push, which is otherwise nil.
 pub fn Program.answer(edit self, value: Value) fails Fault {
-  @check_values([value], 1)
+  word = @accept(value)
   run = @paused else fail Fault { problem: :not_yielded }
   register = run.answer_register else fail Fault { problem: :not_yielded }
-  @memory.cells[register] = value
+  @memory.cells[register] = word
 }
 
 inline fn Program.enter(
@@ -75,14 +75,14 @@ inline fn Program.enter(
   floor: Size,
   may_pause: Bool,
 ) -> Run fails Fault {
-  @check_values([receiver], 1)
+  word = @accept(receiver)
   @check_values(arguments, machine.arity(selector))
-  method = machine.dispatch(receiver, selector)
-    else fail Fault { problem: machine.not_understood(receiver, selector) }
+  method = machine.dispatch(word, selector)
+    else fail Fault { problem: machine.not_understood(word, selector) }
   if method.frame_size > @limits.max_stack { fail Fault { problem: :stack_limit } }
 
   @memory.reserve_stack(floor + method.frame_size, floor + @limits.max_stack)
-  @memory.cells[floor] = receiver
-  for i, argument in arguments { @memory.cells[floor + 1 + i] = argument }
+  @memory.cells[floor] = word
+  @memory.write(floor + 1, arguments)
   Run { floor, base: floor, address: method.address + 1, may_pause }
 }
