@@ -107,7 +107,7 @@ simd fn run_fused(machine: Machine, edit memory: Memory, edit run: Run, stack_en
         object = place_object(
           edit cells,
           heap_start,
-          edit memory.heap_size,
+          edit memory.used,
           class,
           info.field_count,
           proof_only(machine.types),

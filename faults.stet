@@ -24,6 +24,8 @@ pub type Problem =
   // The host should have passed this many values.
   | wrong_count(Int)
   | foreign_object
+  // The host released an object that it has no hold on.
+  | not_held
   | cannot_yield
   | not_started
   | not_yielded
@@ -48,6 +50,7 @@ fn describe(problem: Problem) -> Text {
     :heap_limit => "the program's objects would exceed max_heap"
     :wrong_count(expected) => "expected {expected.with_noun("value", "values")}"
     :foreign_object => "the object belongs to another program"
+    :not_held => "the host has no hold on the object"
     :cannot_yield => "a method can yield only if it was begun with start"
     :not_started => "the program has no call to run"
     :not_yielded => "the program isn't waiting for an answer"

@@ -39,7 +39,7 @@ fn Program.execute(edit self, machine: Machine, edit run: Run) -> Outcome fails 
     if run.partway is none and next.steps <= run.steps_left and next.action is not :plain {
       stack_end = min(@memory.stack_end(), run.floor + @limits.max_stack)
       result = run_fused(machine, edit @memory, edit run, stack_end)
-      if result is some(word) { return :returned(@memory.value_of(word)) }
+      if result is some(word) { return :returned(@hand_out(word)) }
     }
 
     if run.steps_left == 0 { return :out_of_steps }
@@ -118,12 +118,10 @@ inline fn Program.perform(
       if not run.may_pause { fail :cannot_yield }
       run.answer_register = base + register
       word = replace(edit cells[base + register], :nil)
-      return :yielded(@memory.value_of(word))
+      return :yielded(@hand_out(word))
     }
     :return(from) => {
-      if base == run.floor {
-        return :returned(@memory.value_of(@memory.cells[base + from]))
-      }
+      if base == run.floor { return :returned(@hand_out(@memory.cells[base + from])) }
 
       cells[base] = cells[base + from]
       link = @memory.links[base]

@@ -13,12 +13,14 @@ type Memory {
   // fields.
   cells: List<Word> = constants,
   heap_start: Size = constants.size,
-  // Any cells past the heap's size are nil, and the limit allows new objects to take them.
-  heap_size: Size = 0,
+  // Any cells past those that are used are nil, and the limit allows new objects to take them.
+  used: Usage = Usage {},
   // For each call in progress, the link at its first register leads back to its caller.
   links: List<Link> = [],
   ids: Ids = Ids.new(),
 }
+
+type Usage { objects: Size = 0, values: Size = 0 }
 
 // The caller's next instruction, and how far below the callee's registers its own begin.
 type Link { address: u32, distance: u32 }
@@ -56,21 +58,21 @@ inline fn Memory.allocate(
 ) -> Pointer? {
   proved require has_objects(types, class, field_count)
 
-  if field_count >= Int(limits.max_heap) - @heap_size { return none }
+  if field_count >= Int(limits.max_heap) - @used.values { return none }
 
-  needed = @heap_size + 1 + field_count
+  needed = @used.values + 1 + field_count
   if @heap_start + needed > @cells.size {
     @cells.grow_to(@heap_start + min(needed + min(needed, max_heap_margin), limits.max_heap), :nil)
   }
 
-  place_object(edit @cells, @heap_start, edit @heap_size, class, field_count, types)
+  place_object(edit @cells, @heap_start, edit @used, class, field_count, types)
 }
 
 // Makes an object out of the spare cells, or returns none if there aren't enough.
 inline fn place_object(
   edit cells: [Word],
   heap_start: Size,
-  edit heap_size: Size,
+  edit used: Usage,
   class: TypeId,
   field_count: Int,
   types: ProofOnly<List<TypeInfo>>,
@@ -78,11 +80,12 @@ inline fn place_object(
   // Every object is made here, so each way of asking for one has to prove this.
   proved require has_objects(types, class, field_count)
 
-  if field_count >= cells.size - heap_start - heap_size { return none }
+  if field_count >= cells.size - heap_start - used.values { return none }
 
-  object = Pointer { class, address: u32(heap_size) }
-  cells[heap_start + heap_size] = :object(object)
-  heap_size += 1 + field_count
+  object = Pointer { class, address: u32(used.values) }
+  cells[heap_start + used.values] = :object(object)
+  used.objects += 1
+  used.values += 1 + field_count
   object
 }
 

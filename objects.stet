@@ -30,11 +30,30 @@ pub data Limits {
 
 // Owns the objects that its code and its host create, until it's dropped. Always use it with the
 // same machine, which can gain classes in between.
-pub type Program { limits: Limits, memory: Memory = Memory {}, paused: Run? = none }
+pub type Program {
+  limits: Limits,
+  memory: Memory = Memory {},
+  paused: Run? = none,
+  // How many holds the host has on each object that has any, by its id.
+  holds: Map<Int, Int> = Map(),
+}
+
+pub data HeapReport {
+  // The objects that aren't yet reclaimed, and what they take, counted as for `max_heap`.
+  objects: Int,
+  values: Int,
+  // How many of those objects the host holds.
+  held: Int,
+}
 
 pub fn Program.new(limits: Limits = Limits {}) -> Program { Program { limits } }
 
-// Creates an object, given all its fields with the superclass's first.
+// It takes constant time, and doesn't collect.
+pub fn Program.report(self) -> HeapReport {
+  HeapReport { objects: @memory.used.objects, values: @memory.used.values, held: @holds.size }
+}
+
+// Creates an object, given all its fields with the superclass's first. The host gets a hold on it.
 pub fn Program.new_object(edit self, machine: Machine, class: TypeId, fields: [Value] = []) -> Value
     fails Fault {
   info = machine.types[class.index]
@@ -44,7 +63,7 @@ pub fn Program.new_object(edit self, machine: Machine, class: TypeId, fields: [V
   object = @memory.allocate(class, fields.size, @limits, proof_only(machine.types))
     else fail Fault { problem: :heap_limit }
   @memory.write(@memory.first_field(object), fields)
-  @memory.value_of(:object(object))
+  @hand_out(:object(object))
 }
 
 // Returns a copy of an object's fields, or none if the value isn't one of this program's objects.
