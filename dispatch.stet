@@ -6,7 +6,7 @@
 pub module
 
 part definitions, recording, defaults, bytecode, translation, packing, fusion, formulas, fused_code
-part objects, holds, memory, running, interpreter, fast_path, faults, space
+part objects, holds, memory, roots, running, interpreter, fast_path, faults, space
 part search, formula_values, proofs/search, proofs/division
 
 import leb128

@@ -11,6 +11,8 @@ type Code {
   fused: List<Fused> = [],
   packed_starts: Positions = Positions {},
   divisions: Divisions = Divisions {},
+  // The sets of roots that `packed` refers to.
+  spans: Set<Span> = Set(),
   // The methods' addresses, in order.
   methods: List<u32> = [],
 }
@@ -166,7 +168,7 @@ inline fn Code.method_around(self, address: u32) -> (Selector, Callee) {
 
 // Adds a method's code in both forms. Each jump comes with the number of the line that it goes to,
 // and is given the address of the fused instruction that starts there.
-fn Code.add_code(edit self, lines: [Line], is_repetitive: Bool) {
+fn Code.add_code(edit self, lines: [Line], root_sets: RootSets, is_repetitive: Bool) {
   claim @has_methods_of(old self)
 
   first_fused = @fused.size
@@ -203,11 +205,12 @@ fn Code.add_code(edit self, lines: [Line], is_repetitive: Bool) {
     }
   }
 
+  roots = share_roots(edit @spans, root_sets)
   for i, line in lines {
     if addresses[i] is not none { @packed_starts.push(@packed.size) }
     var instruction = line.instruction
     instruction.retarget(to => address_of(addresses, to))
-    pack(edit @packed, instruction, line.origin)
+    pack(edit @packed, instruction, line.origin, roots[line.roots])
   }
 }
 

@@ -47,7 +47,7 @@ fn Program.execute(edit self, machine: Machine, edit run: Run) -> Outcome fails 
     address = run.address
     at = run.partway else machine.code.packed_starts.at(address)
     var unpacker = Unpacker { bytes: machine.code.packed, at }
-    (instruction, origin) = unpacker.next()
+    (instruction, origin, _) = unpacker.next()
     is_last = unpacker.at == machine.code.packed_end(address)
     (run.address, run.partway) = if is_last { (address + 1, none) } else { (address, unpacker.at) }
     run.steps_left -= 1

@@ -2,8 +2,9 @@
 
 part of dispatch
 
-// A method's instructions follow each other, each as a kind, its operands and then its origin.
-fn pack(edit bytes: List<u8>, instruction: Instruction, origin: u32) {
+// A method's instructions follow each other, each as a kind, its operands, its origin and its
+// roots.
+fn pack(edit bytes: List<u8>, instruction: Instruction, origin: u32, roots: Roots) {
   match instruction {
     :move(to, from) => put(edit bytes, 0, [to, from])
     :set_nil(to) => put(edit bytes, 1, [to])
@@ -34,6 +35,7 @@ fn pack(edit bytes: List<u8>, instruction: Instruction, origin: u32) {
   }
 
   put_number(edit bytes, origin)
+  put_number(edit bytes, roots)
 }
 
 // Each operator is a kind of its own, from this one on.
@@ -49,7 +51,7 @@ inline fn put_number(edit bytes: List<u8>, n: u32) {
 }
 
 // A list of rising positions, each kept as its distance from the first in its block. An instruction
-// packs into 26 bytes at most, and a group has at most `max_group` of them, so a distance fits.
+// packs into 31 bytes at most, and a group has at most `max_group` of them, so a distance fits.
 type Positions { block_starts: List<Size> = [], distances: List<u16> = [] }
 
 const block_size = 8
@@ -69,8 +71,8 @@ inline fn Code.packed_end(self, address: u32) -> Int {
 
 type Unpacker { bytes: [u8], at: Int }
 
-// Returns the next instruction and its origin.
-inline fn Unpacker.next(edit self) -> (Instruction, u32) {
+// Returns the next instruction, its origin and its roots.
+inline fn Unpacker.next(edit self) -> (Instruction, u32, Roots) {
   kind = @bytes[@at]
   @at += 1
   first = @number()
@@ -97,7 +99,7 @@ inline fn Unpacker.next(edit self) -> (Instruction, u32) {
     else => :calculate(first, Operator.all[kind - first_operator], @number(), @number())
   }
 
-  (instruction, @number())
+  (instruction, @number(), @number())
 }
 
 inline fn Unpacker.number(edit self) -> u32 {

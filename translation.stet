@@ -39,10 +39,12 @@ type Line {
   instruction: Instruction,
   // The position of the Op that it came from.
   origin: u32,
+  // The registers whose values are live just before it.
+  roots: Roots,
   // No register from this one up is read afterward, until it's been set again.
   live: u32 = u32.max_value(),
   is_target: Bool = false,
-  // It clears a local that's always set before it's read.
+  // It clears a local that's always set before it's read, and before it's among the roots.
   is_needless: Bool = false,
 }
 
@@ -64,6 +66,12 @@ type Translation {
   // The next Op, and whether its work has been merged into this one's instruction.
   upcoming: Op? = none,
   has_merged: Bool = false,
+  root_sets: RootSets = RootSets {},
+  // The roots of the next instruction, and those of them that aren't on the stack. The locals from
+  // `locals_end` up can't have been set yet, so they may not have been cleared.
+  roots: Roots = no_roots,
+  local_roots: Roots = no_roots,
+  locals_end: u32 = 0,
 }
 
 // Adds the method to the machine, and returns its address.
@@ -80,7 +88,11 @@ fn Machine.add_method(
 
   @translate_method(edit out, method, scope, verified)
   address = @code.add_header(owner, method.selector, u32(out.stack_start + out.max_depth))
-  @code.add_code(out.lines, out.has_loop() or method.code.has(:call(method.selector)))
+  @code.add_code(
+    out.lines,
+    out.root_sets,
+    out.has_loop() or method.code.has(:call(method.selector)),
+  )
   address
 }
 
@@ -92,12 +104,17 @@ fn Machine.translate_method(
   verified: Verified,
 ) {
   out.restart(@arity(method.selector))
-  out.place_locals(method.code, verified.labels)
+  loop_start = first_loop(method.code, verified.labels)
+  out.place_locals(method.code, verified.labels, loop_start)
   for at, op in method.code {
     if replace(edit out.has_merged, false) { continue }
     out.depth = verified.depths[at] else continue
     out.upcoming = method.code.get(at + 1)
     out.origin = u32(at)
+
+    // Inside a loop, any local may have been set by code that comes later.
+    if at >= loop_start { out.reach_locals(out.home(0)) }
+    out.update_roots()
     line_count = out.lines.size
     @translate(edit out, op, scope)
     if out.lines.size > line_count {
@@ -116,8 +133,7 @@ inline fn Machine.translate(self, edit out: Translation, op: Op, scope: Scope) {
     :load(local) => out.push(:register(out.local_registers[local]))
     :store(local) => {
       value = out.pop()
-      out.settle()
-      out.assign(out.local_registers[local], value)
+      out.assign(out.prepare_store(local), value)
     }
     :get_field(field) => out.produce(to => :get_field(to, field))
     :set_field(field) => out.emit(:set_field(field, out.pop_register()))
@@ -177,10 +193,28 @@ fn Translation.restart(edit self, arity: Int) {
   @jumps.clear()
   @pending.clear()
   (@stack_start, @origin, @max_depth, @has_merged) = (1 + arity, 0, 0, false)
+  @root_sets.spans.clear()
+  @locals_end = 0
+  @reach_locals(@home(0))
+  @roots = @local_roots
+}
+
+// Returns the first position that a jump goes back to, or the code's size if none does.
+fn first_loop(code: [Op], labels: Map<Int, Int>) -> Int {
+  var first = code.size
+  for at, op in code {
+    if op is :jump(label) | :jump_if(label) | :jump_unless(label)
+        and labels.get(label) is some(target)
+        and target < at {
+      first = min(first, target)
+    }
+  }
+
+  first
 }
 
 // Gives a register to each local that's used, and clears those that aren't arguments.
-fn Translation.place_locals(edit self, code: [Op], labels: Map<Int, Int>) {
+fn Translation.place_locals(edit self, code: [Op], labels: Map<Int, Int>, loop_start: Int) {
   arity = @stack_start - 1
   var farthest_target = 0
   for at, op in code {
@@ -203,7 +237,7 @@ fn Translation.place_locals(edit self, code: [Op], labels: Map<Int, Int>) {
     } else {
       @local_registers[local] = u32(@stack_start)
       @emit(:set_nil(u32(@stack_start)))
-      @lines[@lines.size - 1].is_needless = op is :store(_) and farthest_target < at
+      @lines[@lines.size - 1].is_needless = op is :store(_) and farthest_target < at < loop_start
       @stack_start += 1
     }
   }
@@ -216,6 +250,14 @@ fn Translation.push(edit self, operand: Operand) {
   @pending.push(operand)
   @depth += 1
   @max_depth = max(@max_depth, @depth)
+}
+
+// Pushes what the last instruction left in the stack's next register, in place of its operands.
+fn Translation.push_result(edit self) {
+  register = @home(@depth)
+  @roots = @root_sets.below(@roots, register)
+  @add_root(register)
+  @push(:register(register))
 }
 
 fn Translation.pop(edit self) -> Operand {
@@ -233,9 +275,40 @@ fn Translation.pop_register(edit self) -> u32 {
 
 fn Translation.assign(edit self, to: u32, operand: Operand) {
   match operand {
-    :register(from) => if from != to { @emit(:move(to, from)) }
+    :register(from) if from == to => return
+    :register(from) => @emit(:move(to, from))
     :int(n) => @emit(:set_int(to, n))
   }
+
+  @add_root(to)
+}
+
+fn Translation.add_root(edit self, register: u32) {
+  @roots = @root_sets.adding(@roots, register, register + 1)
+}
+
+// Finds the roots for the start of an Op. What it pops stays among them until it's done.
+fn Translation.update_roots(edit self) {
+  @roots = if @pending.is_empty() {
+    @root_sets.adding(@local_roots, @home(0), @home(@depth))
+  } else {
+    @root_sets.below(@roots, @home(@depth))
+  }
+}
+
+// Makes roots of the locals below that register, from the next Op that has nothing pending.
+fn Translation.reach_locals(edit self, end: u32) {
+  if end <= @locals_end { return }
+  @locals_end = end
+  @local_roots = @root_sets.adding(no_roots, 0, end)
+}
+
+// Returns the register of a local that's about to be set.
+fn Translation.prepare_store(edit self, local: u16) -> u32 {
+  @settle()
+  register = @local_registers[local]
+  @reach_locals(register + 1)
+  register
 }
 
 // Puts each pending value in its own register. That's needed where paths part or meet, and before a
@@ -268,14 +341,13 @@ fn Translation.branch_on_less(edit self, label: Int, expected: Bool) {
 fn Translation.produce(edit self, instruction: fn(u32) -> Instruction) {
   if @upcoming is some(:store(local)) {
     @has_merged = true
-    @settle()
-    @emit(instruction(@local_registers[local]))
+    @emit(instruction(@prepare_store(local)))
     return
   }
 
   to = @home(@depth)
   @emit(instruction(to))
-  @push(:register(to))
+  @push_result()
 }
 
 // Emits an instruction that pops two values and pushes one.
@@ -294,7 +366,7 @@ fn Translation.hand_over(edit self, count: Int, instruction: fn(u32) -> Instruct
 
   first = @home(@depth)
   @emit(instruction(first))
-  @push(:register(first))
+  @push_result()
 }
 
 // Puts this method's receiver under the arguments at the top of the stack. Each argument is then
@@ -306,7 +378,7 @@ fn Translation.insert_receiver(edit self, arity: Int) {
 }
 
 fn Translation.emit(edit self, instruction: Instruction) {
-  @lines.push(Line { instruction, origin: @origin })
+  @lines.push(Line { instruction, origin: @origin, roots: @roots })
 }
 
 // The jump gets its address from `link_jumps`.
