@@ -6,13 +6,14 @@
 pub module
 
 part definitions, recording, defaults, bytecode, translation, packing, fusion, formulas, fused_code
-part objects, holds, memory, roots, running, interpreter, fast_path, faults, space
+part objects, holds, memory, roots, collector, running, interpreter, fast_path, faults, space
 part search, formula_values, proofs/search, proofs/division
 
 import leb128
 import ./coloring { ColoredTable }
 import ./grid { nothing }
 import ./ids { Ids }
+import ./marks { Marks, Moves }
 
 // Stands for a class or an interface, which may not be defined yet. Use it only with the machine
 // that it came from.

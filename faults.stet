@@ -23,6 +23,7 @@ pub type Problem =
   | heap_limit
   // The host should have passed this many values.
   | wrong_count(Int)
+  // The reference leads to none of this program's objects, though it may once have.
   | foreign_object
   // The host released an object that it has no hold on.
   | not_held
@@ -49,7 +50,7 @@ fn describe(problem: Problem) -> Text {
     :stack_limit => "the calls in progress would exceed max_stack"
     :heap_limit => "the program's objects would exceed max_heap"
     :wrong_count(expected) => "expected {expected.with_noun("value", "values")}"
-    :foreign_object => "the object belongs to another program"
+    :foreign_object => "the object has been reclaimed, or belongs to another program"
     :not_held => "the host has no hold on the object"
     :cannot_yield => "a method can yield only if it was begun with start"
     :not_started => "the program has no call to run"

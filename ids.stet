@@ -33,3 +33,12 @@ internal inline fn Ids.assign(edit self, address: u32, id: Int) {
   last = @run_before(@runs.size)
   if id != last.id + (address - last.address) { @runs.push(Run { address, id }) }
 }
+
+// Gives the ids of the source's cells in `start..end` to the cells from `to` on.
+internal fn Ids.copy_from(edit self, source: Ids, start: u32, end: u32, to: u32) {
+  @assign(to, source.at(start))
+  for run in source.runs[source.runs.partition_point(run => run.address <= start)..] {
+    if run.address >= end { break }
+    @assign(to + (run.address - start), run.id)
+  }
+}

@@ -14,6 +14,8 @@ type Run {
   may_pause: Bool,
   // Where the host's answer goes, while the run is paused at a `yield`.
   answer_register: Int? = none,
+  // The roots of the instruction that the run has stopped in, or none if it's between two.
+  roots: Roots? = none,
 }
 
 inline fn Machine.dispatch(self, receiver: Word, selector: Selector) -> Callee? {
@@ -42,15 +44,19 @@ fn Program.execute(edit self, machine: Machine, edit run: Run) -> Outcome fails 
       if result is some(word) { return :returned(@hand_out(word)) }
     }
 
-    if run.steps_left == 0 { return :out_of_steps }
+    if run.steps_left == 0 {
+      run.roots = none
+      return :out_of_steps
+    }
 
     address = run.address
     at = run.partway else machine.code.packed_starts.at(address)
     var unpacker = Unpacker { bytes: machine.code.packed, at }
-    (instruction, origin, _) = unpacker.next()
+    (instruction, origin, roots) = unpacker.next()
     is_last = unpacker.at == machine.code.packed_end(address)
     (run.address, run.partway) = if is_last { (address + 1, none) } else { (address, unpacker.at) }
     run.steps_left -= 1
+    run.roots = roots
 
     outcome = @perform(machine, edit run, instruction) catch problem {
       fail machine.fault(address, origin, problem)

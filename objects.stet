@@ -36,6 +36,7 @@ pub type Program {
   paused: Run? = none,
   // How many holds the host has on each object that has any, by its id.
   holds: Map<Int, Int> = Map(),
+  collections: Int = 0,
 }
 
 pub data HeapReport {
@@ -44,13 +45,20 @@ pub data HeapReport {
   values: Int,
   // How many of those objects the host holds.
   held: Int,
+  // How many have run, whether or not the host asked for them.
+  collections: Int,
 }
 
 pub fn Program.new(limits: Limits = Limits {}) -> Program { Program { limits } }
 
 // It takes constant time, and doesn't collect.
 pub fn Program.report(self) -> HeapReport {
-  HeapReport { objects: @memory.used.objects, values: @memory.used.values, held: @holds.size }
+  HeapReport {
+    objects: @memory.used.objects,
+    values: @memory.used.values,
+    held: @holds.size,
+    collections: @collections,
+  }
 }
 
 // Creates an object, given all its fields with the superclass's first. The host gets a hold on it.
@@ -66,7 +74,8 @@ pub fn Program.new_object(edit self, machine: Machine, class: TypeId, fields: [V
   @hand_out(:object(object))
 }
 
-// Returns a copy of an object's fields, or none if the value isn't one of this program's objects.
+// Returns a copy of an object's fields, or none if the value leads to none of this program's
+// objects. It gives no holds.
 pub fn Program.fields(self, machine: Machine, value: Value) -> List<Value>? {
   :object(object) = (try @memory.word_of(value)) else return none
   @memory.fields(object, machine.types).map(word => @memory.value_of(word))

@@ -48,6 +48,18 @@ fn Host.counts(self) -> (Int, Int, Int) {
   (report.objects, report.values, report.held)
 }
 
+fn Host.collect(edit self) -> (Int, Int, Int) {
+  @program.collect(@machine)
+  @counts()
+}
+
+// Returns an object with no fields, whose method `run` has this code.
+fn Host.runner(edit self, code: [Op]) -> Value {
+  method = Method { selector: @machine.selector("run"), code }
+  class = @machine.define_class("Runner", Class { extends: @empty, methods: [method] })
+  @create(class)
+}
+
 test "the host gets a hold each time that it creates an object, or has it returned or yielded" {
   var host = Host.new()
   pair = host.new_pair()
@@ -83,4 +95,112 @@ test "a reference to another program's object can't be held or released" {
   expect host.program.hold(foreign) fails Fault { problem: :foreign_object, place: none }
   expect host.program.release(foreign) fails Fault { problem: :foreign_object, place: none }
   expect host.counts() == (1, 3, 1)
+}
+
+test "a cycle is reclaimed once nothing holds it" {
+  var host = Host.new()
+  first = host.new_pair()
+  second = host.create(host.pair, [first, :nil])
+  _ = host.call(first, "set", [second])
+
+  host.program.release(first)
+  expect host.collect() == (2, 6, 1)
+  host.program.release(second)
+  expect host.counts() == (2, 6, 0) and host.program.report().collections == 1
+  expect host.collect() == (0, 0, 0) and host.program.report().collections == 2
+}
+
+test "a reference to a reclaimed object equals no other, and is refused everywhere" {
+  var host = Host.new()
+  pair = host.new_pair()
+  text = "{pair}"
+  expect host.call(pair, "itself") == pair
+  host.program.release(pair)
+  expect host.collect() == (1, 3, 1) and host.fields(pair) == [Value.nil, Value.nil]
+
+  host.program.release(pair)
+  expect host.collect() == (0, 0, 0)
+  others = List.filled_by(1000, _ => host.new_pair())
+  expect "{pair}" == text and others.all(other => other != pair and "{other}" != text)
+  expect host.program.fields(host.machine, pair) is none
+
+  host.start(others[0], "wait", [:nil])
+  expect host.program.run(host.machine) == :yielded(:nil)
+  expect host.call(pair, "itself") fails Fault { problem: :foreign_object, place: none }
+  expect host.call(others[0], "echo", [pair]) fails Fault { problem: :foreign_object, place: none }
+  expect host.start(pair, "itself") fails Fault { problem: :foreign_object, place: none }
+  expect host.start(others[0], "echo", [pair]) fails Fault { problem: :foreign_object, place: none }
+  expect host.create(host.cell, [pair]) fails Fault { problem: :foreign_object, place: none }
+  expect host.program.answer(pair) fails Fault { problem: :foreign_object, place: none }
+  expect host.program.hold(pair) fails Fault { problem: :foreign_object, place: none }
+  expect host.program.release(pair) fails Fault { problem: :foreign_object, place: none }
+  expect host.program.run(host.machine) == :returned(:nil)
+}
+
+expect "{Fault { problem: :foreign_object }}"
+  == "the object has been reclaimed, or belongs to another program"
+
+test "reading a field gives no hold, and the reference stays the same when its object moves" {
+  var host = Host.new()
+  host.program.release(host.new_pair())
+  made = host.create(host.cell, [:int(7)])
+  pair = host.create(host.pair, [made, :nil])
+  host.program.release(made)
+  expect host.collect() == (2, 5, 1)
+
+  cell = host.fields(pair)[0]
+  expect cell == made and "{cell}" == "{made}"
+  expect host.program.release(cell) fails Fault { problem: :not_held, place: none }
+  host.program.hold(cell)
+  host.program.release(pair)
+  expect host.collect() == (1, 2, 1) and host.call(cell, "get") == :int(7)
+}
+
+test "an operand counts during a yield or a call, though all that's left is to drop it" {
+  var host = Host.new()
+  pause: List<Op> = each([:nil, :yield], [:receiver, :nil, :call(host.machine.selector("wait", 1))])
+  host.start(host.runner([Op.new(host.pair)] + pause + [Op.drop, :drop, :nil, :return]), "run")
+  expect host.program.run(host.machine) == :yielded(:nil)
+  expect host.collect() == (2, 4, 1)
+  expect host.program.run(host.machine) == :returned(:nil)
+  expect host.collect() == (1, 1, 1)
+}
+
+test "an answer is live without a hold" {
+  var host = Host.new()
+  host.start(host.runner([:int(1), :yield, :return]), "run")
+  expect host.program.run(host.machine) == :yielded(:int(1))
+  host.program.release(host.new_pair())
+  pair = host.new_pair()
+  host.program.answer(pair)
+  host.program.release(pair)
+  expect host.collect() == (2, 4, 1)
+  expect host.program.run(host.machine) == :returned(pair)
+}
+
+test "a run that needs a class keeps its locals and operands, until it faults" {
+  var host = Host.new()
+  later = host.machine.declare("Later")
+  making: List<Op> = [:new(host.pair), :drop, :new(host.cell), :store(0), :new(host.pair)]
+  host.start(host.runner(making + [Op.new(later), :return]), "run")
+  expect host.program.run(host.machine) == :needs_class(later)
+  expect host.collect() == (3, 6, 1)
+
+  _ = host.machine.define_class("Later", Class { is_abstract: true })
+  expect host.program.run(host.machine) fails Fault { problem: :abstract_type("Later"), place: _ }
+  expect host.collect() == (1, 1, 1)
+}
+
+test "what an earlier call left in a register isn't taken for a local that's yet to be set" {
+  var host = Host.new()
+  looping: List<Op> = each([], [:label(0)])
+  ending: List<Op> = if looping.is_empty() { [] } else { [:int(0), :jump_if(0)] }
+  runner = host.runner(looping + [Op.nil, :yield, :store(0)] + ending + [Op.nil, :return])
+  pair = host.new_pair()
+  _ = host.call(runner, "echo", [pair])
+  for _ in 0..2 { host.program.release(pair) }
+
+  host.start(runner, "run")
+  _ = host.program.run(host.machine, each(0, 1, 100))
+  expect host.collect() == (1, 1, 1)
 }

@@ -1,0 +1,86 @@
+// Reclaims garbage, by marking the live objects and sliding them to the bottom of the heap.
+
+part of dispatch
+
+// Reclaims every object that isn't live. It's safe during any kind of pause.
+pub fn Program.collect(edit self, machine: Machine) {
+  var stack = StackScan {}
+  if @paused is some(run) { stack.add(run, machine.code, @memory) }
+
+  var roots = stack.pointers.map(((_, object)) => object)
+  for id, _ in @holds { roots.push(@memory.object_with(id)) }
+
+  (marks, objects) = @memory.mark(roots, machine.types)
+  moves = Moves.new(marks)
+  for (register, object) in stack.pointers { @memory.cells[register] = moved(object, moves) }
+  @memory.used = Usage { objects, values: @memory.slide(moves) }
+  @memory.cells.truncate(@memory.heap_start + @memory.used.values)
+  @collections += 1
+}
+
+// The objects that calls in progress have, each with its position in the cells.
+type StackScan { pointers: List<(Int, Pointer)> = [] }
+
+fn StackScan.add(edit self, run: Run, code: Code, memory: Memory) {
+  var base: Int = run.base, end = Int.max_value()
+  var roots = run.roots else code.roots_at(run.partway else code.packed_starts.at(run.address))
+  loop {
+    code.each_root(roots, register => {
+      if base + register < end and memory.cells[base + register] is :object(object) {
+        @pointers.push((base + register, object))
+      }
+    })
+
+    if base == run.floor { return }
+
+    // What the caller passed is now the callee's, and it may have overwritten that.
+    link = memory.links[base]
+    (base, end, roots) = (base - link.distance, base, code.roots_of_call(link.address - 1))
+  }
+}
+
+fn Memory.object_with(self, id: Int) -> Pointer {
+  address = @ids.address_of(id) else panic("a held object is never reclaimed")
+  :object(object) = @cells[@heap_start + address] else panic("an object starts with its pointer")
+  object
+}
+
+// Marks every cell of each object that the roots lead to, and counts those objects.
+fn Memory.mark(self, take roots: List<Pointer>, types: [TypeInfo]) -> (Marks, Size) {
+  var marks = Marks.new(@used.values), unvisited = roots, count = 0
+  while unvisited.pop() is some(object) {
+    if marks.has(object.address) { continue }
+
+    fields = @fields(object, types)
+    marks.add(object.address, object.address + 1 + fields.size)
+    count += 1
+    for field in fields {
+      if field is :object(other) and not marks.has(other.address) { unvisited.push(other) }
+    }
+  }
+
+  (marks, count)
+}
+
+// Moves the marked cells, with their ids, and returns how many there are.
+fn Memory.slide(edit self, moves: Moves) -> Size {
+  edit heap = @cells[@heap_start..]
+  var ids = Ids.new(), size = 0, end = 0
+  while moves.marks.find(end, is_marked: true) is some(start) {
+    end = moves.marks.find(start, is_marked: false) else panic("the last cell is never marked")
+    ids.copy_from(@ids, u32(start), u32(end), to: u32(size))
+    for from in start..end {
+      word = heap[from]
+      heap[size] = if word is :object(object) { moved(object, moves) } else { word }
+      size += 1
+    }
+  }
+
+  ids.assign(u32(size), @ids.at(u32(@used.values)))
+  @ids = ids
+  size
+}
+
+inline fn moved(object: Pointer, moves: Moves) -> Word {
+  :object(Pointer { ..object, address: moves.destination(object.address) })
+}
