@@ -2,13 +2,47 @@
 
 part of dispatch
 
+// However little is live, this many values can be created between collections.
+const min_allowance = 4096
+
 // Reclaims every object that isn't live. It's safe during any kind of pause.
-pub fn Program.collect(edit self, machine: Machine) {
+pub fn Program.collect(edit self, machine: Machine) { @reclaim(machine, none, []) }
+
+// Makes an object, or returns none if it wouldn't fit beside the live ones. `passed` is what the
+// host gave in the request that's under way.
+inline fn Program.allocate(
+  edit self,
+  machine: Machine,
+  class: TypeId,
+  field_count: Int,
+  running: Run?,
+  passed: [Value],
+) -> Pointer? {
+  proved require has_objects(machine.types, class, field_count)
+
+  size = 1 + field_count
+  if @memory.used.values + size > min(@collect_at, @limits.max_heap) {
+    @reclaim(machine, running, passed)
+    if @memory.used.values + size > @limits.max_heap { return none }
+    @collect_at += size
+  }
+
+  edit memory = @memory
+  memory.reserve_heap(memory.used.values + size, min(@collect_at, @limits.max_heap))
+  types: ProofOnly<List<TypeInfo>> = proof_only(machine.types)
+  place_object(edit memory.cells, memory.heap_start, edit memory.used, class, field_count, types)
+}
+
+fn Program.reclaim(edit self, machine: Machine, running: Run?, passed: [Value]) {
   var stack = StackScan {}
   if @paused is some(run) { stack.add(run, machine.code, @memory) }
+  if running is some(run) { stack.add(run, machine.code, @memory) }
 
   var roots = stack.pointers.map(((_, object)) => object)
   for id, _ in @holds { roots.push(@memory.object_with(id)) }
+  for value in passed {
+    if value is :object(object) { roots.push(@memory.object_with(object.id)) }
+  }
 
   (marks, objects) = @memory.mark(roots, machine.types)
   moves = Moves.new(marks)
@@ -16,12 +50,16 @@ pub fn Program.collect(edit self, machine: Machine) {
   @memory.used = Usage { objects, values: @memory.slide(moves) }
   @memory.cells.truncate(@memory.heap_start + @memory.used.values)
   @collections += 1
+
+  // The next collection waits until as much has been created as this one had to look at.
+  @collect_at = @memory.used.values + max(min_allowance, @memory.used.values + stack.size)
 }
 
 // The objects that calls in progress have, each with its position in the cells.
-type StackScan { pointers: List<(Int, Pointer)> = [] }
+type StackScan { pointers: List<(Int, Pointer)> = [], size: Size = 0 }
 
 fn StackScan.add(edit self, run: Run, code: Code, memory: Memory) {
+  @size = max(@size, run.base)
   var base: Int = run.base, end = Int.max_value()
   var roots = run.roots else code.roots_at(run.partway else code.packed_starts.at(run.address))
   loop {
@@ -40,7 +78,7 @@ fn StackScan.add(edit self, run: Run, code: Code, memory: Memory) {
 }
 
 fn Memory.object_with(self, id: Int) -> Pointer {
-  address = @ids.address_of(id) else panic("a held object is never reclaimed")
+  address = @ids.address_of(id) else panic("the host's object is live")
   :object(object) = @cells[@heap_start + address] else panic("an object starts with its pointer")
   object
 }

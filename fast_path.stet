@@ -1,5 +1,6 @@
 // Runs fused instructions. Each one either does all its work or changes nothing, and then the
-// interpreter takes over, so faults, pauses and growing the stack are all dealt with there.
+// interpreter takes over, so faults, pauses, collections and growing the stack are all dealt with
+// there.
 
 part of dispatch
 

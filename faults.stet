@@ -48,7 +48,7 @@ fn describe(problem: Problem) -> Text {
     :not_defined(name) => "{name} isn't defined"
     :abstract_type(name) => "{name} is abstract, so it can't have objects of its own"
     :stack_limit => "the calls in progress would exceed max_stack"
-    :heap_limit => "the program's objects would exceed max_heap"
+    :heap_limit => "the program's live objects would exceed max_heap"
     :wrong_count(expected) => "expected {expected.with_noun("value", "values")}"
     :foreign_object => "the object has been reclaimed, or belongs to another program"
     :not_held => "the host has no hold on the object"

@@ -34,8 +34,9 @@ inline fn Machine.dispatch(self, receiver: Word, selector: Selector) -> Callee? 
 }
 
 // Runs fused instructions where it can, and otherwise the register instructions that they stand
-// for.
-fn Program.execute(edit self, machine: Machine, edit run: Run) -> Outcome fails Fault {
+// for. The values that were `passed` stay live, even if the method overwrites its arguments.
+fn Program.execute(edit self, machine: Machine, edit run: Run, passed: [Value]) -> Outcome
+    fails Fault {
   loop {
     next = machine.code.fused[run.address]
     if run.partway is none and next.steps <= run.steps_left and next.action is not :plain {
@@ -58,7 +59,7 @@ fn Program.execute(edit self, machine: Machine, edit run: Run) -> Outcome fails 
     run.steps_left -= 1
     run.roots = roots
 
-    outcome = @perform(machine, edit run, instruction) catch problem {
+    outcome = @perform(machine, edit run, instruction, passed) catch problem {
       fail machine.fault(address, origin, problem)
     }
 
@@ -73,6 +74,7 @@ inline fn Program.perform(
   machine: Machine,
   edit run: Run,
   instruction: Instruction,
+  passed: [Value],
 ) -> Outcome? fails Problem {
   base = run.base
   edit cells = @memory.cells
@@ -106,8 +108,7 @@ inline fn Program.perform(
       info = machine.types[class.index]
       if info.kind == :undefined and run.may_pause { return :needs_class(class) }
       if info.kind != :class { fail machine.cannot_create(class) }
-      object = @memory.allocate(class, info.field_count, @limits, proof_only(machine.types))
-        else fail :heap_limit
+      object = @allocate(machine, class, info.field_count, run, passed) else fail :heap_limit
       @memory.cells[base + to] = :object(object)
     }
     :is_a(to, from, ancestor) =>

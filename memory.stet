@@ -13,7 +13,7 @@ type Memory {
   // fields.
   cells: List<Word> = constants,
   heap_start: Size = constants.size,
-  // Any cells past those that are used are nil, and the limit allows new objects to take them.
+  // Any cells past those that are used are nil, and new objects can take them with no collection.
   used: Usage = Usage {},
   // For each call in progress, the link at its first register leads back to its caller.
   links: List<Link> = [],
@@ -49,23 +49,9 @@ inline fn Memory.receiver_fields(self, base: Int) -> Int {
   @first_field(object)
 }
 
-inline fn Memory.allocate(
-  edit self,
-  class: TypeId,
-  field_count: Int,
-  limits: Limits,
-  types: ProofOnly<List<TypeInfo>>,
-) -> Pointer? {
-  proved require has_objects(types, class, field_count)
-
-  if field_count >= Int(limits.max_heap) - @used.values { return none }
-
-  needed = @used.values + 1 + field_count
-  if @heap_start + needed > @cells.size {
-    @cells.grow_to(@heap_start + min(needed + min(needed, max_heap_margin), limits.max_heap), :nil)
-  }
-
-  place_object(edit @cells, @heap_start, edit @used, class, field_count, types)
+// Makes the heap reach as far as `end`, of a possible `ceiling`.
+inline fn Memory.reserve_heap(edit self, end: Int, ceiling: Int) {
+  @cells.grow_to(@heap_start + min(end + min(end, max_heap_margin), ceiling), :nil)
 }
 
 // Makes an object out of the spare cells, or returns none if there aren't enough.

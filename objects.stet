@@ -24,12 +24,12 @@ Object is Equal
 pub data Limits {
   // A call takes one for its receiver, and one for each local and each operand on its stack.
   max_stack: u32 = 1 << 20,
-  // An object takes one more than it has fields.
+  // It bounds the live objects, each of which takes one more than it has fields.
   max_heap: u32 = 1 << 26,
 }
 
-// Owns the objects that its code and its host create, until it's dropped. Always use it with the
-// same machine, which can gain classes in between.
+// Owns the objects that its code and its host create, and reclaims those that nothing can reach.
+// Always use it with the same machine, which can gain classes in between.
 pub type Program {
   limits: Limits,
   memory: Memory = Memory {},
@@ -37,6 +37,8 @@ pub type Program {
   // How many holds the host has on each object that has any, by its id.
   holds: Map<Int, Int> = Map(),
   collections: Int = 0,
+  // A creation that would take the heap past this size collects first, as does one past its limit.
+  collect_at: Int = min_allowance,
 }
 
 pub data HeapReport {
@@ -68,7 +70,7 @@ pub fn Program.new_object(edit self, machine: Machine, class: TypeId, fields: [V
   if info.kind != :class { fail Fault { problem: machine.cannot_create(class) } }
   @check_values(fields, info.field_count)
 
-  object = @memory.allocate(class, fields.size, @limits, proof_only(machine.types))
+  object = @allocate(machine, class, fields.size, running: none, passed: fields)
     else fail Fault { problem: :heap_limit }
   @memory.write(@memory.first_field(object), fields)
   @hand_out(:object(object))

@@ -14,7 +14,7 @@ pub type Outcome =
 pub type Steps = Int where it >= 0
 
 // Calls a method and runs it to its end, however long that takes. It's a fault if the method yields
-// or needs a class. This doesn't disturb a run that's paused.
+// or needs a class. This doesn't disturb a run that's paused. The host gets a hold on the result.
 pub fn Program.call(
   edit self,
   machine: Machine,
@@ -32,7 +32,7 @@ pub fn Program.call(
   var run = @enter(machine, receiver, selector, arguments, floor, may_pause: false)
   loop {
     run.steps_left = Int.max_value()
-    if @execute(machine, edit run) is :returned(value) { return value }
+    if @execute(machine, edit run, passed: arguments) is :returned(value) { return value }
   }
 }
 
@@ -48,12 +48,12 @@ pub fn Program.start(
 }
 
 // Continues the call that was started, for at most that many steps. A step is about one Op. A
-// result or a fault ends the call, but the objects stay.
+// result or a fault ends the call. The host gets a hold on what's returned or yielded.
 pub fn Program.run(edit self, machine: Machine, steps: Steps = Int.max_value()) -> Outcome
     fails Fault {
   var run = @paused.take() else fail Fault { problem: :not_started }
   (run.answer_register, run.steps_left) = (none, steps)
-  outcome = @execute(machine, edit run)
+  outcome = @execute(machine, edit run, passed: [])
   if outcome is not :returned(_) { @paused = run }
   outcome
 }

@@ -1,4 +1,4 @@
-import dispatch { Class, Fault, Interface, Limits, Machine, Method, Program, Value }
+import dispatch { Class, Fault, Interface, Limits, Machine, Method, Op, Program, Value }
 
 test "an object has its superclass's fields and then its own, and is equal only to itself" {
   var machine = Machine.new(), program = Program.new()
@@ -50,21 +50,17 @@ test "the heap holds exactly as much as its limit says" {
 test "code can fill the heap exactly, with objects whose fields are nil" {
   var machine = Machine.new()
   (cell, fill) = (machine.declare("Cell"), machine.selector("fill"))
+  link = machine.selector("link", 1)
+
+  // Each new object is linked to the one before, so they all stay live.
+  linking = Method { selector: link, code: [:load(0), :set_field(0), :receiver, :return] }
   counting = Method {
     selector: fill,
-    code: [
-      :label(0),
-      :new(cell),
-      :set_field(0),
-      :get_field(1),
-      :int(1),
-      :add,
-      :set_field(1),
-      :jump(0),
-    ],
+    code: [Op.label(0), :new(cell), :get_field(0), :call(link), :set_field(0)]
+      + [Op.get_field(1), :int(1), :add, :set_field(1), :jump(0)],
   }
 
-  _ = machine.define_class("Cell", Class { field_count: 2, methods: [counting] })
+  _ = machine.define_class("Cell", Class { field_count: 2, methods: [counting, linking] })
   max_heap = each(u32(6), u32(8), u32(9), u32(20_000))
   var program = Program.new(Limits { max_heap })
   first = program.new_object(machine, cell, [:nil, :int(1)])
@@ -72,7 +68,13 @@ test "code can fill the heap exactly, with objects whose fields are nil" {
 
   fields = program.fields(machine, first) else panic("it's this program's")
   expect fields[1] == :int(max_heap / 3)
-  expect program.fields(machine, fields[0]) is some(empty) and empty == [Value.nil, Value.nil]
+  var last = fields
+  for _ in 1..max_heap / 3 {
+    last = program.fields(machine, last[0]) else panic("it's live")
+    expect last[1] == :nil
+  }
+
+  expect last == [Value.nil, Value.nil]
 }
 
 test "a program doesn't accept a reference that leads to none of its objects" {

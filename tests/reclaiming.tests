@@ -60,6 +60,12 @@ fn Host.runner(edit self, code: [Op]) -> Value {
   @create(class)
 }
 
+// Returns code that runs the body that many times, with a countdown in local 1, and returns nil.
+fn repeating(count: Int, body: [Op]) -> List<Op> {
+  again: List<Op> = [:load(1), :int(1), :subtract, :store(1), :load(1), :jump_if(0), :nil, :return]
+  [Op.int(count), :store(1), :label(0)].list() + body + again
+}
+
 test "the host gets a hold each time that it creates an object, or has it returned or yielded" {
   var host = Host.new()
   pair = host.new_pair()
@@ -203,4 +209,98 @@ test "what an earlier call left in a register isn't taken for a local that's yet
   host.start(runner, "run")
   _ = host.program.run(host.machine, each(0, 1, 100))
   expect host.collect() == (1, 1, 1)
+}
+
+test "a loop that makes Pairs needs room for just those that are live, however it's sliced" {
+  (keeping, fits, made): (Op, u32, Int) = each((Op.drop, 4, 0), (Op.store(0), 7, 1))
+  max_heap = each(fits, fits - 1)
+  var host = Host.new(Limits { max_heap })
+  code = repeating(1000, [:new(host.pair), keeping, :nil, :yield, :drop])
+  runner = host.runner(code)
+  host.start(runner, "run")
+
+  slice = each(1, 2, 3, 1000)
+  var pairs = 0
+  loop {
+    outcome = host.program.run(host.machine, slice) catch fault {
+      expect fault.problem == :heap_limit and fault.place?.at == 3
+      break
+    }
+
+    if outcome is :returned(_) { break }
+    pairs += Int(outcome is :yielded(_))
+  }
+
+  expect pairs == if max_heap == fits { 1000 } else { made }
+  expect host.call(runner, "itself") == runner
+}
+
+test "a paused run's operand outlasts collections, a new class and a host's call" {
+  var host = Host.new()
+  (set, get) = (host.machine.selector("set", 1), host.machine.selector("get"))
+  making: List<Op> = [:new(host.cell), :duplicate, :int(7), :call(set), :drop]
+  waiting: List<Op> = [:receiver, :nil, :call(host.machine.selector("wait", 1)), :drop]
+  runner = host.runner(making + waiting + [Op.call(get), :return])
+  host.start(runner, "run")
+  expect host.program.run(host.machine) == :yielded(:nil)
+  expect host.collect() == (2, 3, 1)
+
+  if each(false, true) {
+    host.start(runner, "itself")
+    expect host.collect() == (1, 1, 1)
+    return
+  }
+
+  code = repeating(1_000_000, [:new(host.pair), :drop])
+  method = Method { selector: host.machine.selector("churn"), code }
+  churner = host.machine.define_class("Churner", Class { methods: [method] })
+  expect host.call(host.create(churner), "churn") == :nil
+  expect host.program.report().collections > 1 and host.program.report().values < 10_000
+  expect host.program.run(host.machine) == :returned(:int(7))
+}
+
+test "the room that small objects leave can be taken by a large one" {
+  var host = Host.new(Limits { max_heap: 1000 })
+  empties = List.filled_by(1000, _ => host.create(host.empty))
+  for i in 0..1000 by 2 { host.program.release(empties[i]) }
+  large = host.machine.define_class("Large", Class { field_count: 499 })
+  _ = host.create(large, List.filled(499, Value.nil))
+  expect host.create(host.empty) fails Fault { problem: :heap_limit, place: none }
+  for i in 1..1000 by 2 { expect host.call(empties[i], "itself") == empties[i] }
+}
+
+test "a new object's fields are live while it's being created" {
+  max_heap = each(u32(4), u32(5))
+  var host = Host.new(Limits { max_heap })
+  garbage = host.create(host.empty)
+  pair = host.new_pair()
+  for object in [garbage, pair] { host.program.release(object) }
+
+  if max_heap == 5 {
+    expect host.fields(host.create(host.cell, [pair])) == [pair]
+  } else {
+    expect host.create(host.cell, [pair]) fails Fault { problem: :heap_limit, place: none }
+  }
+
+  expect host.fields(pair) == [Value.nil, Value.nil]
+}
+
+test "an overwritten argument is live until `call` ends, but not after `start` does" {
+  var host = Host.new(Limits { max_heap: 4 })
+  code: List<Op> = [:nil, :store(0), :new(host.pair), :drop, :nil, :return]
+  method = Method { selector: host.machine.selector("forget", 1), code }
+  receiver = host.create(host.machine.define_class("Forgetful", Class { methods: [method] }))
+  pair = host.new_pair()
+  for object in [receiver, pair] { host.program.release(object) }
+
+  expect host.call(receiver, "forget", [pair]) fails Fault { problem: :heap_limit, place: some(_) }
+  host.start(receiver, "forget", [pair])
+  expect host.program.run(host.machine) == :returned(:nil)
+  expect host.program.fields(host.machine, pair) is none
+}
+
+test "collections get rarer as the live objects grow" {
+  var host = Host.new()
+  for _ in 0..100_000 { _ = host.new_pair() }
+  expect host.program.report().collections <= 7
 }

@@ -107,11 +107,14 @@ test "endless recursion or allocation stops at a limit" {
   var machine = Machine.new()
   (code, problem): (List<Op>, Problem) = each(
     ([:receiver, :call(machine.selector("run")), :return], :stack_limit),
-    ([:label(0), :new(machine.declare("Main")), :drop, :jump(0)], :heap_limit),
+    (
+      [:label(0), :new(machine.declare("Main")), :call(machine.selector("run")), :return],
+      :heap_limit,
+    ),
   )
 
   place = Place { owner: "Main", selector: "run/0", at: 1 }
-  expect run_in(edit machine, code, Limits { max_stack: 100, max_heap: 100 }) fails Fault {
+  expect run_in(edit machine, code, Limits { max_stack: 100, max_heap: 20 }) fails Fault {
     problem,
     place,
   }
