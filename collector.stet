@@ -5,8 +5,11 @@ part of dispatch
 // However little is live, this many values can be created between collections.
 const min_allowance = 4096
 
-// Reclaims every object that isn't live. It's safe during any kind of pause.
-pub fn Program.collect(edit self, machine: Machine) { @reclaim(machine, none, []) }
+// Reclaims every object that isn't live, and frees its memory. It's safe during any kind of pause.
+pub fn Program.collect(edit self, machine: Machine) {
+  @reclaim(machine, none, [])
+  @free_spare_memory()
+}
 
 // Makes an object, or returns none if it wouldn't fit beside the live ones. `passed` is what the
 // host gave in the request that's under way.
@@ -23,6 +26,7 @@ inline fn Program.allocate(
   size = 1 + field_count
   if @memory.used.values + size > min(@collect_at, @limits.max_heap) {
     @reclaim(machine, running, passed)
+    if @peak_cells > 2 * (@memory.heap_start + @collect_at) { @free_spare_memory() }
     if @memory.used.values + size > @limits.max_heap { return none }
     @collect_at += size
   }
@@ -48,23 +52,32 @@ fn Program.reclaim(edit self, machine: Machine, running: Run?, passed: [Value]) 
   moves = Moves.new(marks)
   for (register, object) in stack.pointers { @memory.cells[register] = moved(object, moves) }
   @memory.used = Usage { objects, values: @memory.slide(moves) }
-  @memory.cells.truncate(@memory.heap_start + @memory.used.values)
+  @peak_cells = max(@peak_cells, @memory.cells.size)
+  @memory.trim(stack.end)
   @collections += 1
 
   // The next collection waits until as much has been created as this one had to look at.
-  @collect_at = @memory.used.values + max(min_allowance, @memory.used.values + stack.size)
+  @collect_at = @memory.used.values + max(min_allowance, @memory.used.values + stack.end)
 }
 
-// The objects that calls in progress have, each with its position in the cells.
-type StackScan { pointers: List<(Int, Pointer)> = [], size: Size = 0 }
+fn Program.free_spare_memory(edit self) {
+  @memory.cells.shrink_to_fit()
+  @memory.links.shrink_to_fit()
+  @holds.shrink_to_fit()
+  @peak_cells = @memory.cells.size
+}
+
+// The objects that calls in progress have, each with its position in the cells, and where those
+// calls' registers end.
+type StackScan { pointers: List<(Int, Pointer)> = [], end: Size = constants.size }
 
 fn StackScan.add(edit self, run: Run, code: Code, memory: Memory) {
-  @size = max(@size, run.base)
-  var base: Int = run.base, end = Int.max_value()
+  var base: Int = run.base, address = run.address, callee_base = Int.max_value()
   var roots = run.roots else code.roots_at(run.partway else code.packed_starts.at(run.address))
   loop {
+    @end = max(@end, base + code.method_around(address).1.frame_size)
     code.each_root(roots, register => {
-      if base + register < end and memory.cells[base + register] is :object(object) {
+      if base + register < callee_base and memory.cells[base + register] is :object(object) {
         @pointers.push((base + register, object))
       }
     })
@@ -73,7 +86,8 @@ fn StackScan.add(edit self, run: Run, code: Code, memory: Memory) {
 
     // What the caller passed is now the callee's, and it may have overwritten that.
     link = memory.links[base]
-    (base, end, roots) = (base - link.distance, base, code.roots_of_call(link.address - 1))
+    (base, address, callee_base) = (base - link.distance, link.address, base)
+    roots = code.roots_of_call(address - 1)
   }
 }
 

@@ -85,15 +85,29 @@ inline fn Memory.reserve_stack(edit self, end: Int, ceiling: Int) {
   if end > @stack_end() { @grow_stack(end, ceiling) }
 }
 
-// This moves the heap, so the larger that is, the more room is made at once.
+// Growing the stack moves the heap, so the larger that is, the more room is made at once.
+fn roomy_stack_end(end: Int, heap_size: Size) -> Int {
+  end + max(stack_margin, max(end - constants.size, heap_size / 16))
+}
+
 fn Memory.grow_stack(edit self, end: Int, ceiling: Int) {
   heap_size = @cells.size - @heap_start
-  margin = max(stack_margin, max(end - constants.size, heap_size / 16))
-  size = min(end + margin, ceiling) + spare_cells
+  size = min(roomy_stack_end(end, heap_size), ceiling) + spare_cells
   @cells.grow_to(size + heap_size, :nil)
   @cells.copy_items(@heap_start, size, heap_size)
   @heap_start = size
   @links.grow_to(size, Link { address: 0, distance: 0 })
+}
+
+// Drops the heap's unused cells, and most of the stack's if it has far more than it needs.
+fn Memory.trim(edit self, stack_end: Int) {
+  @cells.truncate(@heap_start + @used.values)
+  size = roomy_stack_end(stack_end, @used.values) + spare_cells
+  if @heap_start > 2 * size {
+    @cells.remove_range(size, @heap_start)
+    @links.truncate(size)
+    @heap_start = size
+  }
 }
 
 // Returns none for a reference that leads to no object here.

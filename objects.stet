@@ -39,6 +39,8 @@ pub type Program {
   collections: Int = 0,
   // A creation that would take the heap past this size collects first, as does one past its limit.
   collect_at: Int = min_allowance,
+  // The most cells that a collection has found, since spare memory was last freed.
+  peak_cells: Size = 0,
 }
 
 pub data HeapReport {

@@ -1,3 +1,4 @@
+import bytes
 import dispatch { Class, Fault, Limits, Machine, Method, Op, Program, Selector, TypeId, Value }
 
 // An Empty has no fields, a Cell one and a Pair two, so they take 1, 2 and 3 values.
@@ -303,4 +304,23 @@ test "collections get rarer as the live objects grow" {
   var host = Host.new()
   for _ in 0..100_000 { _ = host.new_pair() }
   expect host.program.report().collections <= 7
+}
+
+test "a collection shortens the stack, but leaves every caller room for its operands" {
+  var host = Host.new()
+  unused = List.filled(50_000, Op.nil) + [Op.return]
+  method = Method { selector: host.machine.selector("wide"), code: unused }
+  wide = host.machine.define_class("Wide", Class { methods: [method] })
+  waiting: List<Op> = [:receiver, :nil, :call(host.machine.selector("wait", 1)), :drop]
+  filling = List.filled(2000, Op.new(host.empty)) + List.filled(1999, Op.equal)
+  runner = host.runner(waiting + filling + [Op.return])
+
+  _ = host.call(host.create(wide), "wide")
+  host.start(runner, "run")
+  expect host.program.run(host.machine) == :yielded(:nil)
+  before = bytes.memory_size(host.program) else panic("a program holds only plain data")
+  expect host.collect() == (2, 2, 2)
+  expect bytes.memory_size(host.program) is some(size) and size < before / 10
+  expect host.program.run(host.machine) == :returned(:int(0))
+  expect host.collect() == (2, 2, 2) and host.call(runner, "itself") == runner
 }
