@@ -15,6 +15,23 @@ type Plain {
   objects: List<PlainObject> = [],
   events: List<Event> = [],
   steps_left: Int = 400,
+  // Live objects are only counted if there's a limit.
+  max_heap: Int? = none,
+  // The receiver, locals and operands of each call that's waiting for another.
+  waiting: List<List<PlainValue>> = [],
+  heap: HeapHistory = HeapHistory {},
+}
+
+// How many objects are live, and how many values they take.
+pub type Census = (Int, Int)
+
+pub data HeapHistory {
+  // Each has the number of events so far.
+  before_ops: List<(Int, Census)> = [],
+  // Each has what was yielded and all that it leads to, as `outline` gives it.
+  at_yields: List<(Census, Text)> = [],
+  // The most that a creation has needed, with the objects that were live.
+  peak: Int = 0,
 }
 
 // Calls a method on a new object, and answers each yield with the number of yields so far. If the
@@ -25,15 +42,26 @@ pub fn plain_events(
   class: TypeId,
   selector: Selector,
 ) -> List<Event> {
-  var plain = Plain { arities, objects: [PlainObject { class }] }
+  plain_run(model, arities, class, selector, max_heap: none).0
+}
+
+// The same with a heap limit, for a host that releases each object once it has looked at it.
+pub fn plain_run(
+  model: Model,
+  arities: Map<Selector, Int>,
+  class: TypeId,
+  selector: Selector,
+  max_heap: Int?,
+) -> (List<Event>, HeapHistory) {
+  var plain = Plain { arities, objects: [PlainObject { class }], max_heap }
   owner = model.method_owner(class, selector) else panic("the class understands the selector")
   arguments = List.filled_by(arities[selector], n => PlainValue.int(n + 3))
   value = plain.run(model, owner, selector, 0, arguments) catch halt {
     if halt is :fault(name, by_owner, at) { plain.events.push(:fault(name, by_owner, at)) }
-    return plain.events
+    return (plain.events, plain.heap)
   }
 
-  plain.events + [Event.returned(plain.seen(value))]
+  (plain.events + [Event.returned(plain.seen(value))], plain.heap)
 }
 
 // These two show what the real machine did in the same terms.
@@ -45,6 +73,7 @@ pub fn event_of(edit machine: Machine, fault: Fault) -> Event {
     :overflow => "overflow"
     :division_by_zero => "division_by_zero"
     :abstract_type(_) => "abstract_type"
+    :heap_limit => "heap_limit"
     else => "{fault}"
   }
 
@@ -82,6 +111,9 @@ fn Plain.run(
     if @steps_left == 0 { fail :gave_up }
     @steps_left -= 1
     op = code[at]
+    frame = if @max_heap is none { [] } else { own_values(receiver, locals, stack) }
+    census = @census(model, frame)
+    @heap.before_ops.push((@events.size, census))
     match op {
       :nil => stack.push(:nil)
       :int(n) => stack.push(:int(n))
@@ -110,6 +142,9 @@ fn Plain.run(
       }
       :new(class) => {
         if not model.has_objects(class) { fail :fault("abstract_type", owner, at) }
+        needed = census.1 + 1 + model.field_count(class)
+        if @max_heap is some(limit) and needed > limit { fail :fault("heap_limit", owner, at) }
+        @heap.peak = max(@heap.peak, needed)
         stack.push(:object(@objects.size))
         @objects.push(PlainObject { class })
       }
@@ -122,15 +157,25 @@ fn Plain.run(
         :object(id) = pop(edit stack) else fail :fault("not_understood", owner, at)
         found = model.method_owner(@objects[id].class, called)
           else fail :fault("not_understood", owner, at)
+        @waiting.push(own_values(receiver, locals, stack))
         stack.push(@run(model, found, called, id, passed))
+        @waiting.pop()
       }
       :call_super(called) => {
         passed = stack.split_off(stack.size - @arities[called])
         found = model.super_owner(owner, called) else panic("the class was accepted")
+        @waiting.push(own_values(receiver, locals, stack))
         stack.push(@run(model, found, called, receiver, passed))
+        @waiting.pop()
       }
       :yield => {
-        @events.push(:yielded(@seen(pop(edit stack))))
+        value = pop(edit stack)
+        @events.push(:yielded(@seen(value)))
+        if @max_heap is not none {
+          shown = outline(value, found => @seen(found), found => @fields(model, found))
+          @heap.at_yields.push((@census(model, own_values(receiver, locals, stack)), shown))
+        }
+
         stack.push(:int(@events.size))
       }
       :return => return pop(edit stack)
@@ -138,6 +183,61 @@ fn Plain.run(
 
     at += 1
   }
+}
+
+fn own_values(
+  receiver: Int,
+  locals: Map<Int, PlainValue>,
+  stack: [PlainValue],
+) -> List<PlainValue> {
+  [PlainValue.object(receiver)] + locals.values() + stack
+}
+
+fn Plain.fields(self, model: Model, value: PlainValue) -> List<PlainValue> {
+  :object(id) = value else return []
+  object = @objects[id]
+  List.filled_by(model.field_count(object.class), n => object.fields.get(u32(n)) else :nil)
+}
+
+fn Plain.census(self, model: Model, frame: [PlainValue]) -> Census {
+  if @max_heap is none { return (0, 0) }
+
+  found = reachable(@waiting.flatten() + frame, value => @fields(model, value))
+  live = found.filter(value => value is :object(_))
+  (live.size, live.sum(object => 1 + @fields(model, object).size))
+}
+
+// Returns the roots and every value that they lead to, once each.
+fn reachable<T: Copy + Equal + Owned>(roots: [T], fields: fn(T) -> List<T>) -> List<T> {
+  var found = List<T>(), next = 0
+  for root in roots { found.push_unique(root) }
+  while next < found.size {
+    current = copy found[next]
+    for field in fields(current) { found.push_unique(field) }
+    next += 1
+  }
+
+  found
+}
+
+// Describes a value and all that it leads to, with each field as a position in that description.
+pub fn outline<T: Copy + Equal + Owned>(
+  root: T,
+  see: fn(T) -> Seen,
+  fields: fn(T) -> List<T>,
+) -> Text {
+  found = reachable([root], fields)
+  lines = found.map(value => {
+    name = match see(value) {
+      :nil => "nil"
+      :int(n) => "{n}"
+      :object(_) => "object"
+    }
+
+    "{name} {fields(value).filter_map(field => found.find(field))}"
+  })
+
+  lines.join(", ")
 }
 
 fn calculate(op: Op, x: i128, y: i128) -> i128 {

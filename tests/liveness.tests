@@ -1,0 +1,221 @@
+// Runs random code that makes and passes around objects, and compares what's live with what the
+// plain interpreter can reach.
+import dispatch { Class, Limits, Machine, Method, Op, Program, Selector, TypeId, Value }
+import random
+import ./model { Model }
+import ./plain_interpreter { Census, Event, HeapHistory, event_of, outline, plain_run, seen }
+
+const method_count = 6
+const local_count = 5
+
+// Writes one method, which can't fault or recurse.
+type Writer {
+  rng: random.Rng,
+  // The selector at each position takes that many arguments.
+  callees: [Selector],
+  super_callees: [Selector],
+  // All but the last understand every selector.
+  classes: [TypeId],
+  code: List<Op> = [],
+  label_count: Int = 0,
+}
+
+fn Writer.local(edit self) -> u16 { u16(@rng.below(local_count)) }
+
+fn Writer.expression(edit self, depth: Int) {
+  match @rng.below(if depth == 0 { 8 } else { 18 }) {
+    0..=2 => @code.push(:new(@classes[@rng.below(@classes.size)]))
+    3 | 4 => @code.push(:load(@local()))
+    5 => @code.push(:get_field(u32(@rng.below(2))))
+    6 => @code.push([Op.nil, :receiver][@rng.below(2)])
+    7 => @code.push(:int(@rng.below(1000)))
+    8..=10 if not @callees.is_empty() => {
+      @code.push([Op.receiver, :new(@classes[0]), :new(@classes[1])][@rng.below(3)])
+      arity = @arguments(@callees.size, depth)
+      @code.push(:call(@callees[arity]))
+    }
+    11 if not @super_callees.is_empty() => {
+      arity = @arguments(@super_callees.size, depth)
+      @code.push(:call_super(@super_callees[arity]))
+    }
+    12 | 13 => {
+      @expression(depth - 1)
+      @statement(depth - 1)
+    }
+    14 => {
+      @expression(depth - 1)
+      @code.push(:duplicate)
+      @consume()
+    }
+    15 => {
+      @expression(depth - 1)
+      @code.push(:yield)
+    }
+    else => @condition(depth - 1)
+  }
+}
+
+fn Writer.arguments(edit self, choices: Int, depth: Int) -> Int {
+  arity = @rng.below(choices)
+  for _ in 0..arity { @expression(@rng.below(depth)) }
+  arity
+}
+
+fn Writer.condition(edit self, depth: Int) {
+  @expression(depth)
+  if @rng.chance(0.5) { return @code.push(:is_a(@classes[0])) }
+  @expression(depth)
+  @code.push(:equal)
+}
+
+fn Writer.consume(edit self) {
+  match @rng.below(6) {
+    0 | 1 => @code.push(:store(@local()))
+    2 | 3 => @code.push(:set_field(u32(@rng.below(2))))
+    4 => @code.push(:drop)
+    else => @code.extend([:yield, :drop])
+  }
+}
+
+fn Writer.statement(edit self, depth: Int) {
+  @label_count += 1
+  label = @label_count
+  match if depth == 0 { 2 } else { @rng.below(8) } {
+    0 => {
+      @condition(depth - 1)
+      @code.push(:jump_if(label))
+      @statement(depth - 1)
+      @code.push(:label(label))
+    }
+    1 => {
+      count = u16(local_count + label)
+      @code.extend([:int(2), :store(count), :label(label)])
+      for _ in 0..2 { @statement(depth - 1) }
+      @code.extend([:load(count), :int(1), :subtract, :duplicate, :store(count), :jump_if(label)])
+    }
+    else => {
+      @expression(depth)
+      @consume()
+    }
+  }
+}
+
+fn Writer.body(edit self) -> List<Op> {
+  // With this many locals, the stack crosses the last register that can be fused.
+  if @rng.chance(0.05) {
+    @code.extend([:jump(0)] + List.filled_by(246, n => Op.load(u16(n + 1000))) + [Op.label(0)])
+  }
+
+  for _ in 0..1 + @rng.below(4) { @statement(@rng.below(4)) }
+  @expression(@rng.below(3))
+  @code.take() + [Op.return]
+}
+
+type World {
+  rng: random.Rng,
+  machine: Machine,
+  model: Model,
+  arities: Map<Selector, Int>,
+  class: TypeId,
+  run: Selector,
+}
+
+fn World.new(seed: Int) -> World {
+  var machine = Machine.new(), model = Model.new(), rng = random.new(seed)
+  selectors = List.filled_by(method_count, arity => machine.selector("m", u16(arity)))
+  classes = ["Base", "Derived", "Empty"].map(name => machine.declare(name))
+  for name in ["Base", "Derived"] {
+    extends = if name == "Base" { none } else { classes[0] }
+    methods = List.filled_by(method_count, arity => {
+      var writer = Writer {
+        rng: random.new(rng.below(1 << 40)),
+        callees: selectors[..arity],
+        super_callees: selectors[..if extends is none { 0 } else { arity + 1 }],
+        classes,
+      }
+
+      Method { selector: selectors[arity], code: writer.body() }
+    })
+
+    class = Class { extends, field_count: 2, methods }
+    model.add_class(machine.define_class(name, class), class)
+  }
+
+  model.add_class(machine.define_class("Empty", Class {}), Class {})
+  arities = Map.of_pairs(List.filled_by(method_count, arity => (selectors[arity], arity)))
+  World { rng, machine, model, arities, class: classes[1], run: selectors[method_count - 1] }
+}
+
+fn World.plain(self, max_heap: Int) -> (List<Event>, HeapHistory) {
+  plain_run(@model, @arities, @class, @run, max_heap)
+}
+
+fn World.collect(self, edit program: Program) -> Census {
+  program.collect(@machine)
+  (program.report().objects, program.report().values)
+}
+
+// Runs in slices of up to that many steps, and has to give the plain interpreter's events. If it's
+// `collecting`, the live objects have to be the plain interpreter's at every pause too.
+fn World.check(edit self, max_heap: Int, slice: Int, collecting: Bool) {
+  (expected, history) = @plain(max_heap)
+  var program = Program.new(Limits { max_heap: u32(max_heap) })
+
+  // The first collection moves everything that comes after this.
+  program.release(program.new_object(@machine, @class, [Value.nil; 4]))
+  receiver = program.new_object(@machine, @class, [Value.nil; 4])
+  program.start(@machine, receiver, @run, List.filled_by(method_count - 1, n => Value.int(n + 3)))
+  program.release(receiver)
+
+  var events = List<Event>(), position = 0
+  while events.size < expected.size {
+    outcome = program.run(@machine, 1 + @rng.below(slice)) catch fault {
+      events.push(event_of(edit @machine, fault))
+      expect @collect(edit program) == (0, 0)
+      break
+    }
+
+    match outcome {
+      :returned(value) => {
+        events.push(:returned(seen(value)))
+        program.release(value)
+        expect @collect(edit program) == (0, 0)
+      }
+      :yielded(value) => {
+        (census, shown) = history.at_yields[events.size]
+        expect outline(value, seen, found => program.fields(@machine, found) else []) == shown
+        events.push(:yielded(seen(value)))
+        program.release(value)
+        if collecting { expect @collect(edit program) == census }
+        program.answer(:int(events.size))
+      }
+      :out_of_steps => if collecting {
+        // It has stopped before some Op, which can't be earlier than the last one.
+        skipped = history.before_ops[position..].find((events.size, @collect(edit program)))
+        position += skipped else panic("the plain interpreter never has that much live here")
+      }
+      :needs_class(_) => panic("every class is defined")
+    }
+  }
+
+  expect events == expected
+}
+
+test "a collection at any pause keeps just the live objects, and changes nothing" (seed: u32) {
+  for n in 0..5 {
+    var world = World.new(Int(seed) * 5 + n)
+    for slice in [1, 4, 12, 1000] { world.check(1_000_000, slice, collecting: true) }
+  }
+}
+
+test "a creation faults exactly when it doesn't fit beside the live objects" (seed: u32) {
+  for n in 0..5 {
+    var world = World.new(Int(seed) * 5 + n)
+
+    // The receiver takes 5 values.
+    peak = max(world.plain(1_000_000).1.peak, 6)
+    for max_heap in [peak, peak - 1, world.rng.between(5, peak)] {
+      for slice in [3, 1000] { world.check(max_heap, slice, collecting: false) }
+    }
+  }
+}
