@@ -68,25 +68,24 @@ fn Program.free_spare_memory(edit self) {
 }
 
 // The objects that calls in progress have, each with its position in the cells, and where those
-// calls' registers end.
+// calls' registers end. A position can be listed twice, since a caller and its callee share some.
 type StackScan { pointers: List<(Int, Pointer)> = [], end: Size = constants.size }
 
 fn StackScan.add(edit self, run: Run, code: Code, memory: Memory) {
-  var base: Int = run.base, address = run.address, callee_base = Int.max_value()
+  var base: Int = run.base, address = run.address
   var roots = run.roots else code.roots_at(run.partway else code.packed_starts.at(run.address))
   loop {
     @end = max(@end, base + code.method_around(address).1.frame_size)
     code.each_root(roots, register => {
-      if base + register < callee_base and memory.cells[base + register] is :object(object) {
+      if memory.cells[base + register] is :object(object) {
         @pointers.push((base + register, object))
       }
     })
 
     if base == run.floor { return }
 
-    // What the caller passed is now the callee's, and it may have overwritten that.
     link = memory.links[base]
-    (base, address, callee_base) = (base - link.distance, link.address, base)
+    (base, address) = (base - link.distance, link.address)
     roots = code.roots_of_call(address - 1)
   }
 }
