@@ -17,11 +17,16 @@ inline fn Program.allocate(
   edit self,
   machine: Machine,
   class: TypeId,
-  field_count: Int,
+  field_count: Size,
   running: Run?,
   passed: [Value],
 ) -> Pointer? {
   proved require has_objects(machine.types, class, field_count)
+  claim if result is none {
+    @collections > old @collections and @memory.used.values + 1 + field_count > @limits.max_heap
+  } else {
+    @memory.used.values <= @limits.max_heap
+  }
 
   size = 1 + field_count
   if @memory.used.values + size > min(@collect_at, @limits.max_heap) {
@@ -38,6 +43,8 @@ inline fn Program.allocate(
 }
 
 fn Program.reclaim(edit self, machine: Machine, running: Run?, passed: [Value]) {
+  claim @collections == old @collections + 1 and @collect_at >= @memory.used.values
+
   var stack = StackScan {}
   if @paused is some(run) { stack.add(run, machine.code, @memory) }
   if running is some(run) { stack.add(run, machine.code, @memory) }
@@ -115,12 +122,45 @@ fn Memory.mark(self, take roots: List<Pointer>, types: [TypeInfo]) -> (Marks, Si
 
 // Moves the marked cells, with their ids, and returns how many there are.
 fn Memory.slide(edit self, moves: Moves) -> Size {
+  spec was = (old @cells)[(old @heap_start)..]
+  spec old_ids = old @ids
+  claim every to: u32 {
+    if to < result {
+      any from in 0..was.size {
+        @ids.id(to) == old_ids.id(from) and is_moved(@cells[@heap_start + to], was[from])
+      }
+    } else {
+      // New cells carry on from the last id that was given out.
+      @ids.id(to) == old_ids.id(@used.values) + (to - result)
+    }
+  }
+
   edit heap = @cells[@heap_start..]
   var ids = Ids.new(), size = 0, end = 0
+  spec var sources = List<Int>()
   while moves.marks.find(end, is_marked: true) is some(start) {
+    invariant sources.size == size and size <= end and size <= was.size
+    invariant every i in size..was.size { heap[i] == was[i] }
+    invariant every i, from in sources { 0 <= from < was.size and is_moved(heap[i], was[from]) }
+    invariant every to: u32 {
+      if to < size { ids.id(to) == old_ids.id(sources[to]) }
+    }
+
     end = moves.marks.find(start, is_marked: false) else panic("the last cell is never marked")
     ids.copy_from(@ids, u32(start), u32(end), to: u32(size))
+    spec first = size
     for from in start..end {
+      invariant sources.size == size and size == first + (from - start) and size <= was.size
+      invariant every i in size..was.size { heap[i] == was[i] }
+      invariant every i, source in sources {
+        0 <= source < was.size and is_moved(heap[i], was[source])
+      }
+
+      invariant every to: u32 {
+        if to < size { ids.id(to) == old_ids.id(sources[to]) }
+      }
+
+      spec sources = sources + [from]
       word = heap[from]
       heap[size] = if word is :object(object) { moved(object, moves) } else { word }
       size += 1
@@ -130,6 +170,15 @@ fn Memory.slide(edit self, moves: Moves) -> Size {
   ids.assign(u32(size), @ids.at(u32(@used.values)))
   @ids = ids
   size
+}
+
+// Whether they differ in nothing but an object's address.
+spec fn is_moved(new: Word, was: Word) -> Bool {
+  if was is :object(object) {
+    new is :object(other) and other.class == object.class
+  } else {
+    new == was
+  }
 }
 
 inline fn moved(object: Pointer, moves: Moves) -> Word {

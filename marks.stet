@@ -13,10 +13,14 @@ internal inline fn Marks.add(edit self, start: Size, end: Size) {
 
 // Returns the first cell from `start` on that is marked, or that isn't.
 internal inline fn Marks.find(self, start: Size, is_marked: Bool) -> Size? {
+  claim if result is some(cell) { cell >= start }
+
   flip: u64 = if is_marked { 0 } else { u64.max_value() }
   var at = start / 64
   var word = (@words[at] ^ flip) & ~(bit(start) - 1)
   while word == 0 {
+    invariant at > start / 64 or (at == start / 64 and (word & (bit(start) - 1)) == 0)
+
     at += 1
     word = (try @words.get(at)) ^ flip
   }
