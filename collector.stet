@@ -151,14 +151,6 @@ fn Memory.slide(edit self, moves: Moves) -> Size {
     spec first = size
     for from in start..end {
       invariant sources.size == size and size == first + (from - start) and size <= was.size
-      invariant every i in size..was.size { heap[i] == was[i] }
-      invariant every i, source in sources {
-        0 <= source < was.size and is_moved(heap[i], was[source])
-      }
-
-      invariant every to: u32 {
-        if to < size { ids.id(to) == old_ids.id(sources[to]) }
-      }
 
       spec sources = sources + [from]
       word = heap[from]

@@ -32,7 +32,6 @@ internal fn Ids.new() -> Ids { Ids {} }
 internal inline fn Ids.at(self, address: u32) -> Int {
   claim result == @id(address)
 
-  proof id_by_run(@runs, address)
   run = @run_before(@runs.partition_point(run => run.address <= address))
   run.id + (address - run.address)
 }
@@ -40,9 +39,7 @@ internal inline fn Ids.at(self, address: u32) -> Int {
 // Returns none if that cell has been removed.
 internal inline fn Ids.address_of(self, id: Int) -> u32? {
   // So no two cells have the same id.
-  claim every address: u32 { (result == address) == (@id(address) == id) } by {
-    id_by_run(@runs, address)
-  }
+  claim every address: u32 { (result == address) == (@id(address) == id) }
 
   next = @runs.partition_point(run => run.id <= id)
   run = @run_before(next)
@@ -81,20 +78,8 @@ internal fn Ids.copy_from(edit self, source: Ids, start: u32, end: u32, to: u32)
 
   @assign(to, source.at(start))
   first = source.runs.partition_point(run => run.address <= start)
-  prove every a: u32 {
-    if to <= a and is_in_run(source.runs, first, start + a - to) {
-      @id(a) == source.id(start + a - to)
-    }
-  } by {
-    id_by_run(source.runs, start)
-    id_by_run(source.runs, start + a - to)
-  }
 
   for next in first..source.runs.size {
-    invariant every a: u32 {
-      if a < to { @id(a) == (old self).id(a) }
-    }
-
     invariant every a: u32 {
       if to <= a and (next == source.runs.size or start + a - to < source.runs[next].address) {
         @id(a) == source.id(start + a - to)
