@@ -160,10 +160,11 @@ fn World.start(self, class: TypeId, selector: Selector, limits: Limits = Limits 
 fn World.interrupt(self, edit program: Program) {
   scribbler = program.new_object(@machine, @scribbler)
   _ = program.call(@machine, scribbler, @scribble, [Value.int(-99); 8])
+  program.release(scribbler)
 }
 
-// Runs a call in short slices until it has that many events. In between, it changes the tables and
-// makes calls of its own.
+// Runs a call in short slices until it has that many events. In between, it changes the tables,
+// collects garbage and makes calls of its own.
 fn World.events(edit self, class: TypeId, selector: Selector, count: Int) -> List<Event> {
   var program = @start(class, selector), events = List<Event>()
   for _ in 0..10_000 {
@@ -171,6 +172,7 @@ fn World.events(edit self, class: TypeId, selector: Selector, count: Int) -> Lis
     if @rng.chance(0.02) and @classes.size < 20 { @add_type() }
     if @rng.chance(0.01) { @machine.compact() }
     if @rng.chance(0.5) { @interrupt(edit program) }
+    if @rng.chance(0.2) { program.collect(@machine) }
     outcome = program.run(@machine, @rng.below(20)) catch fault {
       return events + [event_of(edit @machine, fault)]
     }

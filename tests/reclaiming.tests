@@ -236,6 +236,18 @@ test "a loop that makes Pairs needs room for just those that are live, however i
   expect host.call(runner, "itself") == runner
 }
 
+test "a loop that never pauses needs room for just its live Pairs too" {
+  (keeping, fits): (Op, u32) = each((Op.drop, 4), (Op.store(0), 7))
+  max_heap = each(fits, fits - 1)
+  var host = Host.new(Limits { max_heap })
+  runner = host.runner(repeating(1000, [:new(host.pair), keeping]))
+  if max_heap == fits {
+    expect host.call(runner, "run") == :nil
+  } else {
+    expect host.call(runner, "run") fails Fault { problem: :heap_limit, place: some(_) }
+  }
+}
+
 test "a paused run's operand outlasts collections, a new class and a host's call" {
   var host = Host.new()
   (set, get) = (host.machine.selector("set", 1), host.machine.selector("get"))
