@@ -208,6 +208,36 @@ test "a collection at any pause keeps just the live objects, and changes nothing
   }
 }
 
+// Returns how many slices a run takes, up to its end or 200.
+fn World.slices(self, max_heap: Int, slice: Int) -> Int {
+  var program = Program.new(Limits { max_heap: u32(max_heap) })
+  receiver = program.new_object(@machine, @class, [Value.nil; 4])
+  program.start(@machine, receiver, @run, List.filled(method_count - 1, Value.nil))
+  for count in 0..200 {
+    match program.run(@machine, slice) {
+      :returned(_) => return count
+      :yielded(value) => program.release(value)
+      else => {}
+    }
+  }
+
+  200
+}
+
+test "a collection takes no steps" (seed: u32) {
+  world = World.new(seed)
+  roomy = [1, 7].map(slice => world.slices(1_000_000, slice))
+
+  // The lowest limit that the run fits in makes it collect the most.
+  for max_heap in 5..10_000 {
+    tight = [1, 7].map(slice => world.slices(max_heap, slice)) catch _ { continue }
+    expect tight == roomy
+    return
+  }
+
+  expect false
+}
+
 test "a creation faults exactly when it doesn't fit beside the live objects" (seed: u32) {
   for n in 0..5 {
     var world = World.new(Int(seed) * 5 + n)
