@@ -23,8 +23,15 @@ fn main() {
 
   var program = Program.new()
   tile = program.new_object(machine, square, [:int(5)])
-  Console.print("{program.call(machine, tile, price)}")  // 75
+  result = program.call(machine, tile, price)
+  Console.print("{result}")  // 75
   Console.print("{machine.is_subtype(square, shape)}")  // true
+
+  // Release all that's created, returned or yielded. That does nothing to nil or an int.
+  program.release(result)
+  program.release(tile)
+  program.collect(machine)  // This also happens by itself.
+  Console.print("{program.report().objects}")  // 0
 }
 ```
 
@@ -43,16 +50,38 @@ saved. Run it with `stet run demo/main.stet`.
 
 | `Program` | |
 |-|-|
-| `new_object`, `fields` | Create and read objects. |
+| `new_object`, `fields` | Create an object, and return a copy of one's fields. |
 | `call` | Runs a method to its end, or fails with a `Fault` that says where it went wrong. |
 | `start`, `run(machine, steps)` | Run a method until it returns, yields, needs a class or uses up its steps. Define more classes between runs. Use these for code that might not end. |
 | `answer(value)` | Gives the program the result of its `yield`. |
+| `hold(value)`, `release(value)` | Add a hold on an object, or give one up. |
+| `collect(machine)` | Reclaims all garbage now and frees its memory, even during a pause. |
+| `report()` | Counts the objects not yet reclaimed, their values, those that are held, and the collections so far. |
 
 A method's code is a list of stack instructions, which bytecode.stet describes under `Op`.
 
 A call runs the class's own method, or else the nearest superclass's, or else the default whose
 interface extends all the others that have one. If there are defaults but no such one, the class is
 refused with a `conflict` that names two of them. A method of its own settles that.
+
+## Objects and holds
+An object is *live* if the host holds it, if it's the receiver, a local or an operand of a running
+or paused call, or if a live object's field refers to it. A local counts until it's overwritten or
+its method ends. The rest are reclaimed, cycles included, when an object is being created or the
+host calls `collect`.
+
+- The host gets one more hold each time that it creates an object, or has it returned or yielded,
+  and has to release each of them. Releasing an object that has none is the fault `not_held`.
+- Reading fields gives no hold, so `hold` what you keep from them. What you pass in a request is
+  live until that request ends.
+- A reference works until its object is reclaimed, held or not. Then it's refused with
+  `foreign_object`, `fields` returns none for it, and it never equals a later object.
+- `max_heap` bounds the live objects. A creation faults exactly when they and the new one would
+  exceed it, and the program is still usable afterward.
+
+**Don't mix programs or machines.** An object from another program, or an id from another machine,
+may go undetected. It's then taken for a local one, with no fault, and that's likely if the two were
+set up alike.
 
 ## Size and speed
 These are from `stet build bench/main.stet -o tmp/bench && tmp/bench 5000`, on one core of a Xeon
@@ -64,16 +93,16 @@ virtual machine. Its made-up classes each understand about 60 selectors.
 | 100,000 | 386,398 | 98 MB | 155 GB | 23 MB | 1.5 GB | 5 s | 39 ns | 11 ns |
 
 bench/load.stet is a host that loads 20,000 classes and 2,000 interfaces, half of them while its
-program is paused. It takes about 20 s and 245 MB, of which 150 MB are the program's objects.
+program is paused. It takes about 20 s and 140 MB.
 
 | Part of that load | Time |
 |-|-:|
 | 205 million calls of methods with 5 to 50 instructions, among 5,000 classes | 18 s, or 88 ns each |
 | All the definitions | 0.9 s |
-| 5 million calls from the host | 0.7 s |
+| 5 million calls from the host | 1.1 s |
 | 100 space reports, and the host's 5 million lookups and 5 million type tests | under 0.05 s |
 
-A recursive Fibonacci in bytecode takes about 23 ns a call, and a new `Program` about 150 ns.
+A recursive Fibonacci in bytecode takes about 23 ns a call, and a new `Program` about 210 ns.
 
 A method is translated to register instructions, and runs of those are fused, so that a statement
 is usually one instruction. Whatever is rare is left to the register instructions, at about 15 ns
@@ -86,8 +115,30 @@ method's locals and operands past the 256th. bench/unusual.stet times programs t
   `space()` shows that as a negative saving.
 - A definition sometimes recolors a whole table, which takes about 10 ms at 5,000 classes. While a
   table is recolored or grows, it can briefly take a few times its size.
-- There's no garbage collector. A program's objects are freed when it's dropped, and `Limits` bounds
-  its heap and its stack.
+
+### Collections
+A collection stops the program for a time that follows its live objects and its calls in progress.
+One happens by itself once about as much has been created as was live after the last, or 4,096
+values if that's more. So the heap takes about twice what was then live, at 9 bytes a value, and
+briefly a copy of the live objects too when it's shrunk. These are from bench/collecting.stet.
+
+| Live objects, of one field each | A collection |
+|-|-:|
+| 5,000 | 0.1 ms |
+| 500,000 | 10 ms |
+| 5 million | 0.1 s |
+| 5 million, linked in a random order | 0.9 s |
+
+**Running close to `max_heap` is slow,** since there's a whole collection each time that the room
+under it is used up. Set it to at least twice what will be live. Making and dropping an object of
+two fields takes 11 ns with nothing live, and this long with a million values live:
+
+| Room under the limit, in values | 1,000,000 | 100,000 | 10,000 | 3 |
+|-|-:|-:|-:|-:|
+| Each object | 35 ns | 250 ns | 2 µs | 6 ms |
+
+Objects move, so each reference that the host passes or gets takes a binary search among the gaps
+that collections have left. Running code doesn't need one.
 
 ## What's proved
 The proofs are about calls that return or fail. None of them rules out a panic. The plain search
@@ -119,12 +170,23 @@ with ids, and that each name has an id of its own is only tested.
   fields and superclass that it's told a class has, and that good code is accepted.
 - **Objects.** The host, the register code and the fused code only create objects of a class that's
   defined and isn't abstract.
+- **References.** An id leads to just the heap cell that has it, and no two cells have the same one.
+  When a collection slides cells down, each keeps its id and its contents, apart from the address in
+  a pointer, and later cells get ids that were never given out. That it keeps the right cells, and
+  points them and the registers to the right places, is only tested.
+- **The heap limit.** A creation is refused only if it doesn't fit after a collection that has just
+  run. That this leaves exactly the live objects, and that fused code keeps to the limit, are only
+  tested.
+- **Holds.** A `hold` or a `release` that succeeds changes its object's count by one, and no other
+  count. One that fails changes none. When they fail, and the holds that other calls give, are only
+  tested.
 
 ## What's checked at run time
 These panic if they fail, which would take a foreign id or a bug in the package: every index and sum
 that the compiler hasn't proved, including the interpreter's, that a row is empty before it's
 filled, and that a slot is free before a name moves into it. The tables' proofs rely on the last
-two. A machine also panics if it runs out of 32-bit ids or addresses.
+two. A collection checks that it gives out ids in rising order, which the proof about references
+relies on. A machine also panics if it runs out of 32-bit ids or addresses.
 
 ## What's only tested
 - Calls and type tests take constant time. The lookups are proved to end and to allocate nothing,
@@ -136,6 +198,11 @@ two. A machine also panics if it runs out of 32-bit ids or addresses.
 - Fused code gives the plain interpreter's results and faults, and takes the same number of steps
   however a run is sliced. Besides random code, that's tried for every sequence of three out of 30
   instructions, each operation on each kind of operand, and numbers at a formula's limits.
+- In random programs, a collection at any pause leaves exactly the objects that the plain
+  interpreter can reach, and changes no result or fault. A creation faults exactly where the plain
+  interpreter runs out of room, in long and short slices. A collection takes no steps.
+- test/memory.stet makes and drops 200 million objects in under 20 MB, and a program keeps under
+  1 MB once a chain of 5 million has been collected.
 - A twentieth of the load gives the answers that it gave before any code was fused.
 - Damaged code is refused or runs without a panic, and a program keeps to its `Limits`. It takes no
   memory for methods that it doesn't run.

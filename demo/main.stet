@@ -58,10 +58,12 @@ fn run_checkout(edit machine: Machine, shape: TypeId) {
         if not machine.is_defined(square) { _ = define_square(edit machine, shape) }
         item = program.new_object(machine, square, [:int(side)])
         program.answer(item)
+        program.release(item)  // The run keeps it live for as long as it has it.
       }
       :out_of_steps => {}
       :returned(total) => {
         Console.print("total: {total}")
+        program.release(checkout)
         return
       }
     }
