@@ -31,9 +31,9 @@ inline fn Program.allocate(
   size = 1 + field_count
   if @memory.used.values + size > min(@collect_at, @limits.max_heap) {
     @reclaim(machine, running, passed)
-    if @peak_cells > 2 * (@memory.heap_start + @collect_at) { @free_spare_memory() }
     if @memory.used.values + size > @limits.max_heap { return none }
     @collect_at += size
+    if @peak_cells > 2 * (@memory.heap_start + @collect_at) { @free_spare_memory() }
   }
 
   edit memory = @memory

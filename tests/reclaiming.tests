@@ -1,5 +1,6 @@
 import bytes
 import dispatch { Class, Fault, Limits, Machine, Method, Op, Program, Selector, TypeId, Value }
+import sim
 
 // An Empty has no fields, a Cell one and a Pair two, so they take 1, 2 and 3 values.
 type Host { machine: Machine, program: Program, empty: TypeId, cell: TypeId, pair: TypeId }
@@ -335,4 +336,11 @@ test "a collection shortens the stack, but leaves every caller room for its oper
   expect bytes.memory_size(host.program) is some(size) and size < before / 10
   expect host.program.run(host.machine) == :returned(:int(0))
   expect host.collect() == (2, 2, 2) and host.call(runner, "itself") == runner
+}
+
+test "a loop that makes large objects reuses their memory" {
+  var host = Host.new()
+  large = host.machine.define_class("Large", Class { field_count: 50_000 })
+  runner = host.runner(repeating(100, [:new(large), :drop]))
+  expect sim.bytes_allocated(() => { _ = host.call(runner, "run") }) < 5_000_000
 }
