@@ -201,7 +201,7 @@ relies on. A machine also panics if it runs out of 32-bit ids or addresses.
 - In random programs, a collection at any pause leaves exactly the objects that the plain
   interpreter can reach, and changes no result or fault. A creation faults exactly where the plain
   interpreter runs out of room, in long and short slices. A collection takes no steps.
-- test/memory.stet makes and drops 200 million objects in under 20 MB, and a program keeps under
+- test/memory.sh makes and drops 200 million objects in under 20 MB, and a program keeps under
   1 MB once a chain of 5 million has been collected.
 - A twentieth of the load gives the answers that it gave before any code was fused.
 - Damaged code is refused or runs without a panic, and a program keeps to its `Limits`. It takes no

@@ -74,11 +74,6 @@ fn Host.check_kept(edit self, after: Str) {
 }
 
 fn main() {
-  if not io.exists("/proc/self/status") {
-    io.save("{Env.get("SKIP_FILE") else panic("it needs Linux")}", "it needs Linux's /proc")
-    return
-  }
-
   var host = Host.new()
   _ = host.call("churn", 200_000_000)
   check("the host's peak after 200 million Pairs", memory("VmHWM"), 20 * megabyte)
