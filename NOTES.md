@@ -1,7 +1,9 @@
 # Notes
 
 ## Open questions about the spec
-None.
+- What if `call_default` names an interface that inherits two unrelated defaults for the selector,
+  and has none of its own? The ticket doesn't say. By rule 2, the definition is refused with a
+  `conflict`. That names both interfaces, but unlike bad code, not the method or the position.
 
 ## Rules that must always hold
 1. A call reaches the method that a plain search of the hierarchy would find, or is reported as not
@@ -22,6 +24,9 @@ None.
 11. In its own program, a reference never leads to or equals any object but the one that it was
     given for.
 12. A program whose live objects always fit the heap limit never faults on it.
+13. An accepted call of a default always runs the same default, on a receiver that implements the
+    named interface, whatever is defined later.
+14. Calling a default takes no room in the method table or the ancestry table.
 
 ## Other rules
 - A defined type never changes and is never removed. Its parents have to be defined before it.
@@ -30,6 +35,8 @@ None.
 - An abstract class is refused for a conflict, just as any other is. An interface may extend both
   sides of one.
 - An interface that requires a selector doesn't cancel a default that it inherits for it.
+- A call of a default takes as many steps as a super call. A fault inside the default names the
+  interface whose code it is, which may not be the one that was named.
 - Nil and ints understand no selector, and fail every type test.
 - `method_owner` is none for an interface, even one with a default, and for a type that's only
   declared.
