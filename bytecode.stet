@@ -40,6 +40,9 @@ pub type Op =
   | call(Selector)
   // Pops only the arguments, and runs the superclass's method on this method's receiver.
   | call_super(Selector)
+  // The same for an interface's default, which is its own or one that it inherits. This method's
+  // type has to implement or extend that interface, at any distance.
+  | call_default(TypeId, Selector)
   // Pops a value, pauses to give it to the host, and pushes the host's answer.
   | yield
   // Pops the method's result.
@@ -56,10 +59,19 @@ pub table CodeProblem | description: Str {
   duplicate_label     | "the label is already in use"
   no_such_field       | "there's no such field"
   no_super_method     | "there's no such method in a superclass"
+  not_own_interface   | "that isn't an interface that this type implements or extends"
+  no_default          | "the interface has no such default"
 }
 
 // What a method's code can refer to in the type that has it.
-type Scope { parent: TypeId? = none, field_count: Int = 0 }
+type Scope {
+  parent: TypeId? = none,
+  field_count: Int = 0,
+  // The interfaces that its definition lists.
+  interfaces: [TypeId],
+  // The defaults that a `call_default` in its code may have to choose from.
+  defaults: Map<Selector, List<u32>>,
+}
 
 // What checking a method has found out.
 type Verified {
@@ -67,6 +79,8 @@ type Verified {
   depths: List<Int?>,
   // Each label's position.
   labels: Map<Int, Int>,
+  // The method that each `call_default` runs.
+  callees: Map<(TypeId, Selector), u32>,
 }
 
 // Whether code that starts with an empty stack can only reach instructions that are safe to run.
@@ -132,6 +146,8 @@ fn Machine.verify(self, method: Method, scope: Scope) -> Verified fails Refusal 
     }
   }
 
+  var callees = Map<(TypeId, Selector), u32>()
+
   // Each path is followed as far as it goes, and then the last jump that was passed.
   var depths = List<Int?>.filled(code.size, none), jumps = List<(Int, Int)>(), at = 0, depth = 0
   loop {
@@ -149,6 +165,10 @@ fn Machine.verify(self, method: Method, scope: Scope) -> Verified fails Refusal 
     (popped, pushed) = @stack_effect(op)
     if popped > depth { fail @bad_code(method, at, :stack_underflow) }
     if @scope_problem(op, scope) is some(problem) { fail @bad_code(method, at, problem) }
+    if op is :call_default(interface, selector) {
+      callees[(interface, selector)] = @interface_default(interface, selector, scope.defaults)
+        else fail @bad_code(method, at, :no_default)
+    }
 
     depth += pushed - popped
     if op is :jump(label) | :jump_if(label) | :jump_unless(label) {
@@ -160,7 +180,7 @@ fn Machine.verify(self, method: Method, scope: Scope) -> Verified fails Refusal 
     if op is :jump(_) | :return { (at, depth) = jumps.pop() else break }
   }
 
-  Verified { depths, labels }
+  Verified { depths, labels, callees }
 }
 
 // Returns how many values an instruction pops, and how many it then pushes.
@@ -173,7 +193,7 @@ inline fn Machine.stack_effect(self, op: Op) -> (Int, Int) {
     :duplicate => (1, 2)
     :add | :subtract | :multiply | :divide | :remainder | :less | :equal => (2, 1)
     :call(selector) => (@arity(selector) + 1, 1)
-    :call_super(selector) => (@arity(selector), 1)
+    :call_super(selector) | :call_default(_, selector) => (@arity(selector), 1)
   }
 }
 
@@ -181,8 +201,16 @@ inline fn Machine.scope_problem(self, op: Op, scope: Scope) -> CodeProblem? {
   match op {
     :get_field(field) | :set_field(field) if field >= scope.field_count => :no_such_field
     :call_super(selector) if @inherited_method(scope.parent, selector) is none => :no_super_method
+    :call_default(interface, _) if not @has_interface(scope, interface) => :not_own_interface
     else => none
   }
+}
+
+// The type that's being defined isn't in the ancestry yet, so this asks about its parents.
+fn Machine.has_interface(self, scope: Scope, id: TypeId) -> Bool {
+  @types[id.index].kind == :interface
+    and (scope.interfaces.any(listed => @is_subtype(listed, id))
+      or (scope.parent is some(parent) and @is_subtype(parent, id)))
 }
 
 fn Machine.bad_code(self, method: Method, at: Int, problem: CodeProblem) -> Refusal {

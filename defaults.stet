@@ -1,4 +1,5 @@
-// Decides which interface defaults a new class gets. A method is named by its address.
+// Decides which interface defaults a new class gets, and which one a `call_default` runs. A method
+// is named by its address.
 
 part of dispatch
 
@@ -50,6 +51,33 @@ fn Machine.choose_defaults(
   }
 
   chosen
+}
+
+// Returns the defaults of each interface that a `call_default` in these methods names, and of all
+// that it extends. Interfaces have no rows in the method table, so they're gathered for each
+// definition, and only once however many calls it has.
+fn Machine.callable_defaults(self, methods: [Method]) -> Map<Selector, List<u32>> {
+  var named = Set<TypeId>()
+  for method in methods {
+    for op in method.code {
+      if op is :call_default(interface, _) { named.add(interface) }
+    }
+  }
+
+  @defaults_of(@new_interfaces(none, named.keys()))
+}
+
+// Returns the default that the interface has or inherits, which is the one that a class would get
+// from it alone. It fails if that class would have a conflict.
+fn Machine.interface_default(
+  self,
+  interface: TypeId,
+  selector: Selector,
+  defaults: Map<Selector, List<u32>>,
+) -> u32? fails Refusal {
+  offered = (try defaults.get(selector)).filter(method => @is_subtype(interface, @owner_of(method)))
+  if offered.is_empty() { return none }
+  @winner(offered, proof_only(implementer(interface)), proof_only(selector))
 }
 
 // Returns all the defaults that these interfaces have for each selector.

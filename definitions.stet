@@ -68,10 +68,11 @@ pub fn Machine.define_interface(edit self, name: Str, interface: Interface) -> T
   for parent in interface.extends { @check_is_interface(parent) }
   ancestors = @new_interfaces(none, interface.extends)
   _ = @selectors_of(interface.defaults)
-  verified = interface.defaults.map(method => @verify(method, Scope {}))
+  scope = Scope { interfaces: interface.extends, defaults: @callable_defaults(interface.defaults) }
+  verified = interface.defaults.map(method => @verify(method, scope))
 
   id = @declare(name)
-  defaults = @add_methods(id, interface.defaults, Scope {}, verified)
+  defaults = @add_methods(id, interface.defaults, scope, verified)
   info = TypeInfo { kind: :interface, required: interface.requires, defaults }
   @record(id, info, none, ancestors, [], outline)
   id
@@ -109,7 +110,13 @@ pub fn Machine.define_class(edit self, name: Str, class: Class) -> TypeId fails 
   }
 
   inherited_fields = class.extends.map(parent => @types[parent.index].field_count) else 0
-  scope = Scope { parent: class.extends, field_count: inherited_fields + class.field_count }
+  scope = Scope {
+    parent: class.extends,
+    field_count: inherited_fields + class.field_count,
+    interfaces: class.implements,
+    defaults: @callable_defaults(class.methods),
+  }
+
   verified = class.methods.map(method => @verify(method, scope))
 
   id = @declare(name)
@@ -148,6 +155,7 @@ fn Machine.has_ids_of(self, op: Op) -> Bool {
   match op {
     :new(id) | :is_a(id) => @has_type(id)
     :call(selector) | :call_super(selector) => @has_selector(selector)
+    :call_default(id, selector) => @has_type(id) and @has_selector(selector)
     else => true
   }
 }

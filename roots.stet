@@ -50,7 +50,8 @@ fn share_roots(edit known: Set<Span>, sets: RootSets) -> List<Roots> {
   numbers
 }
 
-// A register can be visited twice, if a super call is moving its arguments.
+// A register can be visited twice, if a call of a super method or a default is moving its
+// arguments.
 inline fn Code.each_root(self, roots: Roots, visit: fn(u32)) {
   var rest = roots
   while rest != no_roots {

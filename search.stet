@@ -23,6 +23,11 @@ spec fn Interface.outline(self) -> Outline {
   Outline { is_interface: true, superclass: none, interfaces: @extends, selectors }
 }
 
+// A class that implements the interface, and says nothing else.
+spec fn implementer(interface: TypeId) -> Outline {
+  Outline { is_interface: false, superclass: none, interfaces: [interface], selectors: [] }
+}
+
 // Whether `id` is defined, and is `ancestor` or inherits from it.
 spec fn descends(known: [Definition], id: TypeId, ancestor: TypeId) -> Bool {
   decreases (known.size, 0)

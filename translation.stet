@@ -116,7 +116,7 @@ fn Machine.translate_method(
     if at >= loop_start { out.reach_locals(out.home(0)) }
     out.update_roots()
     line_count = out.lines.size
-    @translate(edit out, op, scope)
+    @translate(edit out, op, scope, verified)
     if out.lines.size > line_count {
       out.lines[out.lines.size - 1].live = if op is :return { 0 } else { out.home(out.depth) }
     }
@@ -125,7 +125,7 @@ fn Machine.translate_method(
   out.link_jumps()
 }
 
-inline fn Machine.translate(self, edit out: Translation, op: Op, scope: Scope) {
+inline fn Machine.translate(self, edit out: Translation, op: Op, scope: Scope, verified: Verified) {
   match op {
     :nil => out.produce(to => :set_nil(to))
     :int(n) => out.push(:int(n))
@@ -174,9 +174,10 @@ inline fn Machine.translate(self, edit out: Translation, op: Op, scope: Scope) {
     :call_super(selector) => {
       // The superclass never changes, so the method can be chosen now.
       method = @inherited_method(scope.parent, selector) else panic("verify found the method")
-      out.insert_receiver(@arity(selector))
-      out.hand_over(@arity(selector) + 1, first => :call_method(first, method))
+      out.call_method(method, @arity(selector))
     }
+    :call_default(interface, selector) =>
+      out.call_method(verified.callees[(interface, selector)], @arity(selector))
     :yield => out.hand_over(1, register => :yield(register))
     :return => {
       out.emit(:return(out.pop_register()))
@@ -367,6 +368,12 @@ fn Translation.hand_over(edit self, count: Int, instruction: fn(u32) -> Instruct
   first = @home(@depth)
   @emit(instruction(first))
   @push_result()
+}
+
+// Pops the arguments, and runs the method at that address on this method's receiver.
+fn Translation.call_method(edit self, method: u32, arity: Int) {
+  @insert_receiver(arity)
+  @hand_over(arity + 1, first => :call_method(first, method))
 }
 
 // Puts this method's receiver under the arguments at the top of the stack. Each argument is then

@@ -57,18 +57,19 @@ test "a default can't use fields" {
 
 test "an id that the machine never gave out is refused" {
   var machine = Machine.new(), other = Machine.new()
-  selector = machine.selector("run")
-  _ = other.selector("first")
+  (selector, known) = (machine.selector("run"), machine.declare("Known"))
+  _ = (other.selector("first"), other.declare("First"))
   (foreign_selector, foreign_type) = (other.selector("second"), other.declare("Other"))
   op = each(
     Op.new(foreign_type),
     Op.is_a(foreign_type),
     Op.call(foreign_selector),
     Op.call_super(foreign_selector),
+    Op.call_default(foreign_type, selector),
+    Op.call_default(known, foreign_selector),
   )
-  methods: List<Method> = [
-    each(stub(foreign_selector), Method { selector, code: [:nil, op, :return] }),
-  ]
+  code: List<Op> = each([:nil, op, :return], [:nil, :return, op])
+  methods: List<Method> = [each(stub(foreign_selector), Method { selector, code })]
 
   for class in [
     Class { methods },

@@ -27,10 +27,17 @@ pub fn Model.is_subtype(self, id: TypeId, ancestor: TypeId) -> Bool {
 pub fn Model.search(self, class: Class, id: TypeId, selector: Selector) -> List<TypeId> {
   if @search_classes(class, id, selector) is some(owner) { return [owner] }
 
-  offers = @interfaces.keys().filter(interface => {
-    @implements(class, interface) and has_method(@interfaces[interface].defaults, selector)
-  })
+  @unbeaten(@interfaces.keys().filter(interface => @implements(class, interface)), selector)
+}
 
+// Returns the interfaces whose defaults this one has or inherits. Two or more are a conflict.
+pub fn Model.default_owners(self, interface: TypeId, selector: Selector) -> List<TypeId> {
+  @unbeaten(@interfaces.keys().filter(other => @is_subtype(interface, other)), selector)
+}
+
+// Returns those of the interfaces that have a default which none of the others overrides.
+fn Model.unbeaten(self, interfaces: [TypeId], selector: Selector) -> List<TypeId> {
+  offers = interfaces.filter(interface => has_method(@interfaces[interface].defaults, selector))
   offers.filter(offer => not offers.any(other => other != offer and @is_subtype(other, offer)))
 }
 

@@ -168,6 +168,14 @@ fn Plain.run(
         stack.push(@run(model, found, called, receiver, passed))
         @waiting.pop()
       }
+      :call_default(interface, called) => {
+        passed = stack.split_off(stack.size - @arities[called])
+        expect model.is_subtype(@objects[receiver].class, interface)
+        [found] = model.default_owners(interface, called) else panic("the type was accepted")
+        @waiting.push(own_values(receiver, locals, stack))
+        stack.push(@run(model, found, called, receiver, passed))
+        @waiting.pop()
+      }
       :yield => {
         value = pop(edit stack)
         @events.push(:yielded(@seen(value)))
