@@ -195,3 +195,76 @@ test "a default that calls back the method that called it faults at the stack li
   code: List<Op> = [:receiver, :load(0), :call(machine.selector("of", 1)), :return]
   expect meter_of(edit machine, code, 2) fails Fault { problem: :stack_limit, place: some(_) }
 }
+
+// Returns how many steps the method takes, and its result.
+fn count_steps(machine: Machine, class: TypeId, selector: Selector) -> (Int, Value) {
+  var program = Program.new(), steps = 0
+  object = program.new_object(machine, class)
+  program.start(machine, object, selector)
+  loop {
+    steps += 1
+    if program.run(machine, 1) is :returned(value) { return (steps, value) }
+  }
+}
+
+test "a call of a default takes as many steps as a super call" {
+  var machine = Machine.new()
+  arity = each(0..6)
+  (first, run) = (machine.selector("first", u16(arity)), machine.selector("run"))
+  methods: List<Method> = [Method { selector: first, code: [:load(0), :return] }]
+  interface = machine.define_interface("Interface", Interface { defaults: methods })
+  base = machine.define_class("Base", Class { implements: [interface], methods })
+
+  // A number stays pending until the call, and a receiver's type test doesn't.
+  argument: List<Op> = each([:int(7)], [:receiver, :is_a(base)])
+  counts = [Op.call_super(first), :call_default(interface, first)].map(op => {
+    method = Method { selector: run, code: argument.repeat(arity) + [op, :return] }
+    class = machine.define_class(op.name, Class { extends: base, methods: [method] })
+    count_steps(machine, class, run)
+  })
+
+  expect counts[0] == counts[1]
+}
+
+test "an operand outlives a pause in a default, while the tables change and objects move" {
+  var machine = Machine.new(), program = Program.new()
+  (get, set) = (machine.selector("get"), machine.selector("set", 1))
+  (wait, run) = (machine.selector("wait"), machine.selector("run"))
+  accessors: List<Method> = [
+    Method { selector: get, code: [:get_field(0), :return] },
+    Method { selector: set, code: [:load(0), :set_field(0), :nil, :return] },
+  ]
+
+  cell = machine.define_class("Cell", Class { field_count: 1, methods: accessors })
+  waiter = machine.define_interface("Waiter", Interface {
+    defaults: [Method { selector: wait, code: [:nil, :yield, :return] }],
+  })
+
+  code = [Op.new(cell), :duplicate, :int(7), :call(set), :drop, :call_default(waiter, wait)].list()
+    + [Op.store(0), :call(get), :load(0), :add, :return]
+  class = Class { implements: [waiter], methods: [Method { selector: run, code }] }
+  main = machine.define_class("Main", class)
+
+  // The first collection moves everything that comes after this.
+  program.release(program.new_object(machine, main))
+  receiver = program.new_object(machine, main)
+  program.start(machine, receiver, run)
+
+  slice = each(1, 1000)
+  var outcome = program.run(machine, slice)
+  while outcome == :out_of_steps { outcome = program.run(machine, slice) }
+  expect outcome == :yielded(:nil)
+
+  pair = machine.define_class("Pair", Class { extends: cell, implements: [waiter], field_count: 1 })
+  machine.compact()
+  for _ in 0..10_000 {
+    program.release(program.new_object(machine, pair, [:int(1), :int(2)]))
+  }
+
+  expect program.report().collections > 0 and machine.space().methods.reassignments > 0
+
+  program.answer(:int(3))
+  outcome = program.run(machine, slice)
+  while outcome == :out_of_steps { outcome = program.run(machine, slice) }
+  expect outcome == :returned(:int(10))
+}
