@@ -1,5 +1,6 @@
 import dispatch {
-  Class, Conflict, Interface, Machine, Method, MissingMethod, Refusal, Selector, TypeId,
+  BadCode, Class, Conflict, Interface, Machine, Method, MissingMethod, Op, Program, Refusal,
+  Selector, TypeId,
 }
 import random
 import ./model { Model, stub }
@@ -104,7 +105,12 @@ fn World.some_interfaces(edit self) -> List<TypeId> {
 
 fn World.add_interface(edit self, name: Str) {
   requires = @rng.sample(@selectors, Int(@rng.chance(0.3)))
-  interface = Interface { extends: @some_interfaces(), requires, defaults: @some_methods() }
+  extends = @some_interfaces()
+
+  // Each default returns its interface's position.
+  code: List<Op> = [:int(@interfaces.size), :return]
+  defaults = @some_methods().map(method => Method { ..method, code })
+  interface = Interface { extends, requires, defaults }
   id = @machine.define_interface(name, interface)
   @model.add_interface(id, interface)
   @interfaces.push(id)
@@ -165,5 +171,83 @@ test "after each definition, every answer is the one that a plain search finds" 
     if world.rng.chance(0.35) { world.add_interface("I{n}") } else { world.add_class("C{n}") }
     if world.rng.chance(0.2) { world.machine.compact() }
     world.expect_agreement()
+  }
+}
+
+// Tries a type whose method `run` calls a default, and returns it if it's accepted.
+fn World.add_caller(
+  edit self,
+  name: Str,
+  run: Selector,
+  named: TypeId,
+  selector: Selector,
+) -> TypeId? {
+  methods: List<Method> = [
+    Method { selector: run, code: [:call_default(named, selector), :return] },
+  ]
+  is_class = @rng.chance(0.6)
+  extends = if is_class and @rng.chance(0.5) { @rng.choice(@classes) } else { none }
+  class = Class { extends, implements: @some_interfaces(), methods: methods + @selectors.map(stub) }
+  is_own = @interfaces.has(named) and @model.implements(class, named)
+  owners = @model.default_owners(named, selector).map(owner => Text(@machine.type_name(owner)))
+
+  id = {
+    if is_class {
+      @machine.define_class(name, class)
+    } else {
+      @machine.define_interface(name, Interface { extends: class.implements, defaults: methods })
+    }
+  } catch refusal {
+    expect match refusal {
+      :bad_code(BadCode { problem: :not_own_interface, at: 0, .. }) => not is_own
+      :bad_code(BadCode { problem: :no_default, at: 0, .. }) => is_own and owners.is_empty()
+      :conflict(Conflict { first, second, .. }) =>
+        is_own and first != second and owners.has(first) and owners.has(second)
+      else => false
+    }
+
+    return none
+  }
+
+  expect is_own and owners.size == 1
+  id
+}
+
+test "a call of a default is refused or runs as a plain search says, whatever comes later" (
+  seed: u32,
+) {
+  var world = World.new(seed), callers = List<(TypeId, TypeId)>()
+  run = world.machine.selector("run")
+  for n in 0..24 {
+    if n == 0 or world.rng.chance(0.6) {
+      world.add_interface("I{n}")
+    } else {
+      world.add_class("C{n}")
+    }
+
+    if world.rng.chance(0.2) { world.machine.compact() }
+    for i in 0..5 {
+      named = world.rng.choice(world.interfaces + world.classes) else panic("there's an interface")
+      selector = world.selectors[world.rng.below(world.selectors.size)]
+      id = world.add_caller("Caller{n}_{i}", run, named, selector) else continue
+      callers.push((id, world.model.default_owners(named, selector)[0]))
+    }
+  }
+
+  // The receiver's class overrides every default that may have been called.
+  for n, (caller, owner) in callers {
+    methods = world.selectors.map(stub)
+    is_class = world.machine.method_owner(caller, run) is not none
+    class = if is_class {
+      Class { extends: caller, methods }
+    } else {
+      Class { implements: [caller], methods }
+    }
+
+    id = world.machine.define_class("Receiver{n}", class)
+    var program = Program.new()
+    receiver = program.new_object(world.machine, id)
+    expect program.call(world.machine, receiver, run) is :int(position)
+      and world.interfaces[position] == owner
   }
 }

@@ -48,7 +48,7 @@ fn Model.search_classes(self, class: Class, id: TypeId, selector: Selector) -> T
   @search_classes(@classes[parent], parent, selector)
 }
 
-fn Model.implements(self, class: Class, interface: TypeId) -> Bool {
+pub fn Model.implements(self, class: Class, interface: TypeId) -> Bool {
   class.implements.any(listed => @is_subtype(listed, interface))
     or (class.extends is some(parent) and @is_subtype(parent, interface))
 }

@@ -55,8 +55,10 @@ fn World.add_type(edit self) {
   is_class = @rng.chance(0.7)
   extends = if is_class and @rng.chance(0.8) { @rng.choice(@classes) } else { none }
   selectors = @rng.sample(@arities.keys(), 1 + @rng.below(5))
-  methods =
-    selectors.map(selector => Method { selector, code: @some_code(is_class, extends, selectors) })
+  methods = selectors.map(selector => {
+    Method { selector, code: @some_code(is_class, extends, interfaces, selectors) }
+  })
+
   if is_class {
     class = Class { extends, implements: interfaces, field_count: 2, methods }
     id = @machine.define_class(name, class) catch :conflict(_) { return }
@@ -72,11 +74,18 @@ fn World.add_type(edit self) {
 
 // Returns valid code whose jumps go anywhere that the stack has the same depth. A label is named
 // for that depth.
-fn World.some_code(edit self, is_class: Bool, parent: TypeId?, siblings: [Selector]) -> List<Op> {
+fn World.some_code(
+  edit self,
+  is_class: Bool,
+  parent: TypeId?,
+  listed: [TypeId],
+  siblings: [Selector],
+) -> List<Op> {
+  defaults = @default_calls(parent, listed)
   var code: List<Op> = [:int(7), :store(1), :int(2), :store(2)], depth = 0
   if @rng.chance(0.2) { code.clear() }
   for _ in 0..@rng.below(30) {
-    (ops, change) = @some_ops(depth, is_class, parent, siblings)
+    (ops, change) = @some_ops(depth, is_class, parent, defaults, siblings)
     if ops[0] is :label(_) and code.has(ops[0]) { continue }
     code.extend(ops)
     depth += change
@@ -93,6 +102,16 @@ fn World.some_code(edit self, is_class: Bool, parent: TypeId?, siblings: [Select
   code
 }
 
+// Returns each interface and selector whose default a type with these parents can call.
+fn World.default_calls(self, parent: TypeId?, listed: [TypeId]) -> List<(TypeId, Selector)> {
+  class = Class { extends: parent, implements: listed }
+  @interfaces.filter(interface => @model.implements(class, interface)).flat_map(interface => {
+    @arities.keys()
+      .filter(selector => @model.default_owners(interface, selector).size == 1)
+      .map(selector => (interface, selector))
+  })
+}
+
 // Shows the host what's on the stack and in the locals, and returns.
 fn ending(depth: Int) -> List<Op> {
   shown: List<Op> = [:yield, :drop]
@@ -105,10 +124,11 @@ fn World.some_ops(
   depth: Int,
   is_class: Bool,
   parent: TypeId?,
+  defaults: [(TypeId, Selector)],
   siblings: [Selector],
 ) -> (List<Op>, Int) {
   (local, field) = (u16(@rng.below(3)), u32(@rng.below(if parent is none { 2 } else { 4 })))
-  match @rng.below(18) {
+  match @rng.below(19) {
     0 | 1 if depth >= 2 =>
       ([@pick([Op.add, :subtract, :multiply, :divide, :remainder, :less, :equal])], -1)
     2 if depth >= 2 => ([@pick([Op.less, :equal]), @some_branch(depth - 2)], -2)
@@ -133,6 +153,8 @@ fn World.some_ops(
     }
     15 if @rng.chance(0.3) =>
       @pick([([Op.jump(depth)].list(), 0), ([Op.nil].list(), 1), ([Op.receiver].list(), 1)])
+    16 if @rng.choice(defaults) is some((interface, selector)) and depth >= @arities[selector] =>
+      ([:call_default(interface, selector)], 1 - @arities[selector])
     else => ([@pick([Op.load(local), :int(@pick(numbers[..8]))])], 1)
   }
 }
@@ -236,8 +258,10 @@ test "damaged code is refused, or runs without crashing the host" (seed: u32) {
   var world = World.new(seed)
   (selector, parent) = (world.arities.key_at(0), world.classes[0])
   for n in 0..30 {
-    var code = world.some_code(true, parent, [selector])
-    donor = world.some_code(true, parent, [selector])
+    var code = world.some_code(true, parent, [], [selector])
+
+    // The donor may call the defaults of interfaces that this class doesn't have.
+    donor = world.some_code(true, parent, copy world.interfaces, [selector])
       + [Op.get_field(4), :new(world.machine.declare("Missing"))]
     code[world.rng.below(code.size)] = world.pick(donor)
     class = Class { extends: parent, field_count: 2, methods: [Method { selector, code }] }
