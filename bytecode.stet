@@ -165,7 +165,7 @@ fn Machine.verify(self, method: Method, scope: Scope) -> Verified fails Refusal 
     (popped, pushed) = @stack_effect(op)
     if popped > depth { fail @bad_code(method, at, :stack_underflow) }
     if @scope_problem(op, scope) is some(problem) { fail @bad_code(method, at, problem) }
-    if op is :call_default(interface, selector) {
+    if op is :call_default(interface, selector) and not callees.has((interface, selector)) {
       callees[(interface, selector)] = @interface_default(interface, selector, scope.defaults)
         else fail @bad_code(method, at, :no_default)
     }
