@@ -89,6 +89,25 @@ spec fn Machine.is_sound(self, code: [Op], scope: Scope, verified: Verified) -> 
     and has_depth(verified.depths, [], 0, 0)
     and (every label, at in verified.labels { code.get(at) == Op.label(label) })
     and @are_safe(code, scope, verified.labels, verified.depths, [])
+    and @has_callees(code, verified.depths, verified.callees)
+}
+
+// Whether each `call_default` that has a depth has the method that the plain search finds.
+spec fn Machine.has_callees(
+  self,
+  code: [Op],
+  depths: [Int?],
+  callees: Map<(TypeId, Selector), u32>,
+) -> Bool {
+  (every call, method in callees {
+    is_right_choice(@code, @known, implementer(call.0), call.1, method)
+  })
+    and depths.size == code.size
+    and every at, op in code {
+      if depths[at] is not none and op is :call_default(interface, selector) {
+        callees.has((interface, selector))
+      }
+    }
 }
 
 // Whether each instruction that has a depth finds its operands, uses only what its type has, and
@@ -104,7 +123,8 @@ spec fn Machine.are_safe(
   depths.size == code.size and every at, op in code {
     if depths[at] is some(depth) {
       // An unknown selector has no arity, so `stack_effect` wouldn't return.
-      is_known = not (op is :call(s) | :call_super(s) and not @has_selector(s))
+      is_known =
+        not (op is :call(s) | :call_super(s) | :call_default(_, s) and not @has_selector(s))
       (popped, pushed) = if is_known { @stack_effect(op) } else { (0, 0) }
       next = depth + pushed - popped
       is_known
@@ -123,6 +143,9 @@ spec fn Machine.is_in_scope(self, op: Op, scope: Scope) -> Bool {
     :get_field(field) | :set_field(field) => field < scope.field_count
     :call_super(selector) =>
       scope.parent is some(parent) and @method_table.get(parent.index, selector.index) is not none
+    :call_default(interface, _) => not defines_class(@known, interface)
+      and ((scope.parent is some(parent) and descends(@known, parent, interface))
+        or any listed in scope.interfaces { descends(@known, listed, interface) })
     else => true
   }
 }
@@ -133,8 +156,11 @@ spec fn has_depth(depths: [Int?], unvisited: [(Int, Int)], at: Int, depth: Int) 
 }
 
 fn Machine.verify(self, method: Method, scope: Scope) -> Verified fails Refusal {
+  proved require @can_choose_from(scope.defaults, method)
   claim if succeeds { @is_sound(method.code, scope, result) }
-  claim if fails { fails :bad_code(_) }
+  claim if fails {
+    fails :bad_code(_) or (fails :conflict(_) and calls_conflict(@known, method))
+  }
 
   code = method.code
   var labels = Map<Int, Int>()
@@ -153,6 +179,7 @@ fn Machine.verify(self, method: Method, scope: Scope) -> Verified fails Refusal 
   loop {
     invariant has_depth(depths, jumps + [(at, depth)], 0, 0)
     invariant @are_safe(code, scope, labels, depths, jumps + [(at, depth)])
+    invariant @has_callees(code, depths, callees)
 
     op = code.get(at) else fail @bad_code(method, at, :missing_return)
     if depths[at] is some(known) {

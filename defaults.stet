@@ -57,14 +57,58 @@ fn Machine.choose_defaults(
 // that it extends. Interfaces have no rows in the method table, so they're gathered for each
 // definition, and only once however many calls it has.
 fn Machine.callable_defaults(self, methods: [Method]) -> Map<Selector, List<u32>> {
+  claim every method in methods { @can_choose_from(result, method) }
+
+  @defaults_of(@new_interfaces(none, named_interfaces(methods)))
+}
+
+fn named_interfaces(methods: [Method]) -> List<TypeId> {
+  claim every method in methods { names_only(method.code, result) }
+
   var named = Set<TypeId>()
-  for method in methods {
-    for op in method.code {
+  for done, method in methods {
+    for at, op in method.code {
+      invariant every earlier in methods[..done] { names_only(earlier.code, named.keys()) }
+      invariant names_only(method.code[..at], named.keys())
+
       if op is :call_default(interface, _) { named.add(interface) }
     }
   }
 
-  @defaults_of(@new_interfaces(none, named.keys()))
+  named.keys()
+}
+
+spec fn names_only(code: [Op], interfaces: [TypeId]) -> Bool {
+  every op in code {
+    if op is :call_default(interface, _) { interfaces.has(interface) }
+  }
+}
+
+spec fn Machine.can_choose_from(self, defaults: Map<Selector, List<u32>>, method: Method) -> Bool {
+  every op in method.code {
+    if op is :call_default(interface, selector) { @lists_defaults(defaults, interface, selector) }
+  }
+}
+
+// Whether the selector's list has only its defaults, and all that the interface has or inherits.
+spec fn Machine.lists_defaults(
+  self,
+  defaults: Map<Selector, List<u32>>,
+  interface: TypeId,
+  selector: Selector,
+) -> Bool {
+  (if defaults.get(selector) is some(methods) {
+    every m in methods {
+      @code.header(m) is some(h)
+        and h.selector == selector
+        and has_default(@known, h.owner, selector)
+    }
+  })
+    and every i: TypeId {
+      if descends(@known, interface, i) and has_default(@known, i, selector) {
+        defaults.get(selector) is some(methods) and any m in methods { @code.header(m)?.owner == i }
+      }
+    }
 }
 
 // Returns the default that the interface has or inherits, which is the one that a class would get
@@ -75,6 +119,11 @@ fn Machine.interface_default(
   selector: Selector,
   defaults: Map<Selector, List<u32>>,
 ) -> u32? fails Refusal {
+  spec class = implementer(interface)
+  proved require @lists_defaults(defaults, interface, selector)
+  claim if succeeds { is_right_choice(@code, @known, class, selector, result) }
+  claim if fails { fails :conflict(_) and has_conflict(@known, class, selector) }
+
   offered = (try defaults.get(selector)).filter(method => @is_subtype(interface, @owner_of(method)))
   if offered.is_empty() { return none }
   @winner(offered, proof_only(implementer(interface)), proof_only(selector))

@@ -57,6 +57,10 @@ Refusal is Shown {
 // Defines an interface, whose parents have to be defined already.
 pub fn Machine.define_interface(edit self, name: Str, interface: Interface) -> TypeId
     fails Refusal {
+  claim if fails :conflict(_) {
+    any method in interface.defaults { calls_conflict(old @known, method) }
+  }
+
   claim if fails { identical(self, old self) }
   claim if succeeds {
     @known == old @known + [Definition { id: result, outline: interface.outline() }]
@@ -82,7 +86,10 @@ pub fn Machine.define_interface(edit self, name: Str, interface: Interface) -> T
 pub fn Machine.define_class(edit self, name: Str, class: Class) -> TypeId fails Refusal {
   spec conflicts = any s: Selector { has_conflict(old @known, class.outline(), s) }
   claim if succeeds { not conflicts }
-  claim if fails :conflict(_) { conflicts }
+  claim if fails :conflict(_) {
+    conflicts or any method in class.methods { calls_conflict(old @known, method) }
+  }
+
   claim if fails { identical(self, old self) }
   claim if succeeds {
     @known == old @known + [Definition { id: result, outline: class.outline() }]

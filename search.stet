@@ -127,6 +127,14 @@ spec fn is_unbeaten(
   }
 }
 
+// Whether the method calls the default of an interface that inherits two unrelated ones.
+spec fn calls_conflict(known: [Definition], method: Method) -> Bool {
+  any op in method.code {
+    op is :call_default(interface, selector)
+      and has_conflict(known, implementer(interface), selector)
+  }
+}
+
 // Whether a new class would have to pick between two unrelated defaults.
 spec fn has_conflict(known: [Definition], class: Outline, selector: Selector) -> Bool {
   lacks_method(known, class, selector) and any a: TypeId {
