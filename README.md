@@ -64,6 +64,26 @@ A call runs the class's own method, or else the nearest superclass's, or else th
 interface extends all the others that have one. If there are defaults but no such one, the class is
 refused with a `conflict` that names two of them. A method of its own settles that.
 
+## Building on a default
+`:call_default(interface, selector)` works as `:call_super` does, but runs the default that the
+interface has or inherits, whatever the receiver's class would run. A class's method or an
+interface's default can use it. With the example above, this class charges 5 more than Shape does:
+
+```stet
+plus_five = Method { selector: price, code: [:call_default(shape, price), :int(5), :add, :return] }
+framed = machine.define_class("Framed", Class { extends: square, methods: [plus_five] })
+picture = program.new_object(machine, framed, [:int(5)])
+Console.print("{program.call(machine, picture, price)}")  // 80
+```
+
+The default is chosen when the type is defined, and the call takes no room in either table.
+
+| The definition is refused if the instruction names | With |
+|-|-|
+| Anything but an interface that the type implements or extends, directly or through an ancestor | `bad_code`, for `not_own_interface` |
+| An interface that has no default for the selector, even if it requires one | `bad_code`, for `no_default` |
+| An interface that inherits two unrelated defaults, and has none that overrides both | `conflict`, so name one of those two instead |
+
 ## Objects and holds
 An object is *live* if the host holds it, if it's the receiver, a local or an operand of a running
 or paused call, or if a live object's field refers to it. A local counts until it's overwritten or
@@ -152,8 +172,12 @@ with ids, and that each name has an id of its own is only tested.
 - **Type tests.** `is_subtype` is true for exactly a defined type and all that it inherits from. So
   is the test that `is_a` uses, of an object's class.
 - **Conflicts.** A class that would have to pick between two unrelated defaults is never accepted,
-  and no other is refused for a conflict. Which selector and interfaces the report names is only
-  tested, as is when the other refusals are given.
+  and no other type is refused for a conflict, unless it has a `call_default` that would have to.
+  Which selector and interfaces the report names is only tested, as is when the other refusals are
+  given.
+- **Calls of defaults.** The check only accepts a `call_default` that can be reached if the named
+  interface has or inherits a default that extends all its others, and it chooses that one. That the
+  call then runs it, whatever is defined later, and takes no room in the tables, are only tested.
 - **Changes.** No definition and no `compact()` changes those answers for a type that was already
   defined. A refused definition leaves the machine exactly as it was. That a paused program then
   carries on properly is only tested.
@@ -165,9 +189,10 @@ with ids, and that each name has an id of its own is only tested.
   reciprocal are exact. Giving them the right cells, and going back to the register instructions
   for a fault, are only tested.
 - **Accepted bytecode** never pops an empty stack, runs past its end, jumps to a missing label, or
-  names a field or a super method that isn't there. That's about the code as the host wrote it, and
-  its translation is only tested. So are the check's count of each instruction's operands, the
-  fields and superclass that it's told a class has, and that good code is accepted.
+  names a field or a super method that isn't there. It never calls the default of a type that isn't
+  one of its own type's interfaces. That's about the code as the host wrote it, and its translation
+  is only tested. So are the check's count of each instruction's operands, the fields, superclass
+  and interfaces that it's told a type has, and that good code is accepted.
 - **Objects.** The host, the register code and the fused code only create objects of a class that's
   defined and isn't abstract.
 - **References.** An id leads to just the heap cell that has it, and no two cells have the same one.
@@ -193,6 +218,9 @@ relies on. A machine also panics if it runs out of 32-bit ids or addresses.
   and test/constant_time.stet fails if one is 8 times as slow at the bottom of 2,000 subclasses.
 - Conflicts and missing methods are reported where a plain search finds them, after each definition
   in random hierarchies. Lookups and type tests are compared with it too, and among 10,000 classes.
+- In random hierarchies, a `call_default` is refused for the reason that a plain search gives, or
+  still runs the default that it found once more types are defined. It takes as many steps as a
+  super call.
 - Random programs do what a plain interpreter does, while classes are added, slots move and the host
   makes calls of its own.
 - Fused code gives the plain interpreter's results and faults, and takes the same number of steps
