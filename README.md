@@ -161,44 +161,46 @@ Objects move, so each reference that the host passes or gets takes a binary sear
 that collections have left. Running code doesn't need one.
 
 ## What's proved
-The proofs are about calls that return or fail. None of them rules out a panic. The plain search
+The proofs are about calls that return or fail. None of them rules out a panic. The *plain search*
 that they refer to is in search.stet, and reads only the definitions that the host gave. It works
 with ids, and that each name has an id of its own is only tested.
 
+**That a running method does what its bytecode says is only tested.** The interpreter uses the
+lookups, type tests and arithmetic below. But no proof says that it gives them the right operands,
+runs the method that was found for a `call`, `call_super` or `call_default`, faults in the right
+place, or carries on properly after a pause.
+
 - **Lookups.** `method_owner` returns the type that the plain search finds, or none if it finds
   none. A class's method beats every default, and a default is found only if its interface extends
-  all the others that have one. A running call uses the same lookup. That it then runs that method,
-  and that `call_super` looks in the right class, are only tested.
-- **Type tests.** `is_subtype` is true for exactly a defined type and all that it inherits from. So
-  is the test that `is_a` uses, of an object's class.
-- **Conflicts.** A class that would have to pick between two unrelated defaults is never accepted,
-  and no other type is refused for a conflict, unless it has a `call_default` that would have to.
-  Which selector and interfaces the report names is only tested, as is when the other refusals are
-  given.
-- **Calls of defaults.** The check only accepts a `call_default` that can be reached if the named
-  interface has or inherits a default that extends all its others, and it chooses that one. That the
-  call then runs it, whatever is defined later, and takes no room in the tables, are only tested.
-- **Changes.** No definition and no `compact()` changes those answers for a type that was already
-  defined. A refused definition leaves the machine exactly as it was. That a paused program then
-  carries on properly is only tested.
-- **The tables.** Filling a row, moving a key, closing gaps and recoloring keep every other entry.
-  Rows never overlap, and the first slot and all gaps stay empty, so a read past the end of a row
-  never finds an entry for the name that it wants. That any of this saves space is only tested.
-- **Formulas.** Where a formula has a value, the step that was merged into it has no fault and gives
-  that value, and so on back through its operands. The fused sums, products and divisions by a
-  reciprocal are exact. Giving them the right cells, and going back to the register instructions
-  for a fault, are only tested.
-- **Accepted bytecode** never pops an empty stack, runs past its end, jumps to a missing label, or
-  names a field or a super method that isn't there. It never calls the default of a type that isn't
-  one of its own type's interfaces. That's about the code as the host wrote it, and its translation
-  is only tested. So are the check's count of each instruction's operands, the fields, superclass
-  and interfaces that it's told a type has, and that good code is accepted.
-- **Objects.** The host, the register code and the fused code only create objects of a class that's
-  defined and isn't abstract.
-- **References.** An id leads to just the heap cell that has it, and no two cells have the same one.
-  When a collection slides cells down, each keeps its id and its contents, apart from the address in
-  a pointer, and later cells get ids that were never given out. That it keeps the right cells, and
-  points them and the registers to the right places, is only tested.
+  all the others that have one.
+- **Type tests.** `is_subtype` is true for exactly a defined type and all that it inherits from.
+- **Conflicts.** A class that would have to pick between two unrelated defaults is never accepted.
+  The only other type that's refused for a conflict is one with a `call_default` that would have to
+  pick. Which selector and interfaces the report names is only tested, as is when the other refusals
+  are given.
+- **Calls of defaults.** For each `call_default` that a path reaches, an accepted definition chooses
+  the default that the plain search finds from the named interface. That the call takes no room in
+  the tables is only tested.
+- **Changes.** No definition and no `compact()` changes a lookup or a type test for a type that was
+  already defined. That its methods' code stays the same is only tested. A refused definition leaves
+  the machine exactly as it was.
+- **The tables.** Adding a type or moving names to other slots loses no entry, and a lookup never
+  takes another name's or another type's entry for the one that it wants. That the tables save
+  space, and what `space()` reports, are only tested.
+- **Fused arithmetic.** Where several operations are merged into one formula and that gives a
+  result, they'd have given the same one singly, with no fault. That includes dividing by a
+  constant. Turning the formula into an instruction is only tested.
+- **Accepted bytecode** has no path that pops an empty stack, runs past the end, jumps to a missing
+  label, names a field or a super method that isn't there, or calls the default of an interface that
+  its type doesn't have. The check is told how many operands each instruction has, and the type's
+  fields, superclass and interfaces. That those are right is only tested, as is that good code is
+  accepted.
+- **Objects.** The host and running code only create objects of a defined class that the machine has
+  recorded as not abstract. That a class with `is_abstract` is recorded as abstract is only tested.
+- **References.** A reference holds an id, and no two places in the heap have the same one. What a
+  collection keeps has the same id, ints and nils as before, and ids aren't reused. It's only tested
+  that a collection keeps the right objects, that their fields and the running calls still lead to
+  the same objects, and that the host's references are given the right ids and refused once stale.
 - **The heap limit.** A creation is refused only if it doesn't fit after a collection that has just
   run. That this leaves exactly the live objects, and that fused code keeps to the limit, are only
   tested.
