@@ -1,0 +1,79 @@
+// Checks the time that libraries take to define, and the size of their tables.
+import ./shapes { Draft, Shape }
+
+const megabyte = 1_000_000
+
+// Compacting colors the finished tables once, so it's a measure that suits any computer.
+const max_compactions = 30
+
+// Whatever else is running can only add to a time, so a slow one is tried again.
+const tries = 3
+
+type Outcome { draft: Draft, bytes: Int, compacted_bytes: Int }
+
+fn define(shape: Shape) -> Outcome {
+  Console.print("{shape}")
+  for _ in 0..tries {
+    var draft = Draft.new(shape)
+    defining = time(() => draft.define_all())
+    bytes = draft.machine.space().methods.bytes
+    Console.print("  defined in {defining}, with {bytes.with_commas()} bytes")
+    check_answers(draft)
+
+    compacting = time(() => draft.machine.compact())
+    compacted_bytes = draft.machine.space().methods.bytes
+    Console.print("  compacted in {compacting}, to {compacted_bytes.with_commas()}")
+    if defining <= compacting * max_compactions { return Outcome { draft, bytes, compacted_bytes } }
+  }
+
+  panic("defining took too long")
+}
+
+fn time<E>(work: fn() fails E) -> Duration fails E {
+  start = Clock.monotonic()
+  work()
+  Clock.monotonic() - start
+}
+
+// Each class has all its names, and they fill every slot that's filled, so it has no others.
+fn check_answers(draft: Draft) {
+  var understood = 0
+  for class, _ in draft.classes {
+    owners = draft.owners(class)
+    understood += owners.size
+    if owners.any((selector, owner) => draft.machine.method_owner(class, selector) != owner) {
+      panic("{draft.machine.type_name(class)} has a wrong answer")
+    }
+  }
+
+  if draft.machine.space().methods.filled_slots != understood { panic("there's a stray entry") }
+}
+
+fn check_size(bytes: Int, limit: Int) {
+  if bytes > limit {
+    panic("{bytes.with_commas()} bytes should be under {limit.with_commas()}")
+  }
+}
+
+fn check_name_counts(draft: Draft, expected: Int) {
+  selectors = Set.of(draft.classes.keys().flat_map(class => draft.owners(class).keys())).keys()
+  for class, _ in draft.classes {
+    count = selectors.count(selector => draft.machine.method_owner(class, selector) is not none)
+    if count != expected {
+      panic("{draft.machine.type_name(class)} understands {count} names")
+    }
+  }
+}
+
+fn main() {
+  mixing = Shape { classes: 5000, own_names: 3, interfaces: 200, defaults_each: 50, mixed: 4 }
+  mixed = define(mixing)
+  check_size(mixed.bytes, 66 * megabyte)
+  check_size(mixed.compacted_bytes, 65 * megabyte)
+  check_name_counts(mixed.draft, 203)
+
+  sharing = Shape { classes: 20_000, has_superclass: true, shared_names: 20_000, picked: 30 }
+  shared = define(sharing)
+  check_size(shared.bytes, 176 * megabyte)
+  check_size(shared.compacted_bytes, 148 * megabyte)
+}
