@@ -1,4 +1,5 @@
 // Checks the time that libraries take to define, and the size of their tables.
+import random
 import ./shapes { Draft, Shape }
 
 const megabyte = 1_000_000
@@ -65,6 +66,25 @@ fn check_name_counts(draft: Draft, expected: Int) {
   }
 }
 
+// Its classes mix interfaces, share names or do both, with superclasses or without.
+fn some_shape(edit rng: random.Rng) -> Shape {
+  has_superclass = rng.chance(0.5)
+  (mixes, shares) = [(true, false), (false, true), (true, true)][rng.below(3)]
+
+  // A class inherits from about eight others, so each can add fewer names.
+  scale = if has_superclass { 1 } else { 3 }
+  Shape {
+    classes: rng.between(6000, 12_000),
+    has_superclass,
+    own_names: rng.below(6),
+    interfaces: if mixes { rng.between(100, 400) } else { 0 },
+    defaults_each: if mixes { rng.between(10, 35) * scale } else { 0 },
+    mixed: if mixes { rng.between(1, 3) + scale - 1 } else { 0 },
+    shared_names: if shares { rng.between(3000, 30_000) } else { 0 },
+    picked: if shares { rng.between(20, 40) * scale } else { 0 },
+  }
+}
+
 fn main() {
   mixing = Shape { classes: 5000, own_names: 3, interfaces: 200, defaults_each: 50, mixed: 4 }
   mixed = define(mixing)
@@ -76,4 +96,11 @@ fn main() {
   shared = define(sharing)
   check_size(shared.bytes, 176 * megabyte)
   check_size(shared.compacted_bytes, 148 * megabyte)
+
+  // No shape may buy its speed with space, which compacting would take back.
+  var rng = random.new(1)
+  for _ in 0..8 {
+    drawn = define(some_shape(edit rng))
+    check_size(drawn.bytes, drawn.compacted_bytes * 3 / 2)
+  }
 }
