@@ -12,6 +12,9 @@ import ./lineage { Lineage }
 // A smaller table isn't worth recoloring unless the host asks.
 const min_slots_to_recolor = 1024
 
+// Rows that are longer than this take long to search and to copy.
+const long_row = 384
+
 // Keys and rows are each numbered from 0, in the order that they were added. An entry is any number
 // that its key can be told from, by the `key_of` that the methods are given.
 internal type ColoredTable {
@@ -20,6 +23,9 @@ internal type ColoredTable {
   grid: Grid = Grid.new(),
   lineage: Lineage = Lineage.new(),
   next_recolor_at: Int = min_slots_to_recolor,
+  // Whether most slots were in long rows at the last recoloring. Such a table spends some space to
+  // make its moves faster.
+  is_wide: Bool = false,
   // How many times a key that was in use has been given another color.
   internal readonly reassignments: Int = 0,
   // The key of each entry that the table has been given.
@@ -372,8 +378,7 @@ fn ColoredTable.move_key(edit self, key: u32, new_row: u32, lowest: u32, max_slo
     color += 1
   }
 
-  lengthened = users.count(row => @grid.sizes[row] <= color)
-  if @grid.slots.size + lengthened * (Int(color) + 1) > max_slots { return false }
+  if not @lengthen_for(users, color, max_slots) { return false }
 
   old_color = @colors[key]
   for done, row in users {
@@ -396,6 +401,27 @@ fn ColoredTable.move_key(edit self, key: u32, new_row: u32, lowest: u32, max_slo
 
   @colors[key] = color
   @reassignments += 1
+  true
+}
+
+// Makes those rows long enough to have the color. If that could take the grid past `max_slots`, it
+// returns false and changes nothing.
+fn ColoredTable.lengthen_for(edit self, rows: [u32], color: u32, max_slots: Int) -> Bool {
+  claim @grid.has_slots_of(old @grid)
+
+  // Lengthening copies a row, so a long one gets room for the next moves too.
+  size = color + 1 + if @is_wide { color / 16 } else { 0 }
+  if @grid.slots.size + rows.count(row => @grid.sizes[row] <= color) * Int(size) > max_slots {
+    return false
+  }
+
+  // Rows that have nearly every color will all need the new ones, and it's cheaper to shift them
+  // together than to move each to the end.
+  if @is_wide and color >= @grid.width { @grid.widen(least: color - color / 32, size) }
+  for row in rows {
+    if @grid.sizes[row] <= color { @grid.lengthen(row, max(color + 1, min(size, @grid.width))) }
+  }
+
   true
 }
 

@@ -197,3 +197,46 @@ test "filling a row takes memory in proportion to the table, however much has to
 
   pair.expect_agreement()
 }
+
+// Returns a table of long rows, which has just been recolored.
+fn wide_pair(edit rng: random.Rng) -> Pair {
+  var pair = Pair.new(600)
+  pair.add(none, List.filled_by(long_row + 1, key => u32(key)))
+  for _ in 0..15 { pair.add_wide(edit rng, has_parent: true) }
+  pair.recolor()
+  expect pair.table.is_wide
+  pair
+}
+
+// These rows pick from the keys that the first one lacks.
+fn Pair.add_wide(edit self, edit rng: random.Rng, has_parent: Bool) {
+  parent = if has_parent { u32(rng.below(@plain.size)) } else { none }
+  keys = List.filled_by(rng.below(25), _ => u32(rng.between(long_row, @table.colors.size - 1)))
+  @add(parent, Set.of(keys).keys())
+}
+
+test "a wide table agrees with a Map for each row, and reports all its bytes" (seed: u32) {
+  var rng = random.new(seed), pair = wide_pair(edit rng), duplicate = ColoredTable.new()
+  for _ in 0..25 {
+    pair.add_wide(edit rng, has_parent: rng.chance(0.9))
+    expect sim.bytes_allocated(() => { duplicate = pair.table }) == pair.table.bytes()
+    expect duplicate.bytes() == pair.table.bytes()
+    expect pair.table.grid.sizes.max() == pair.table.grid.width
+  }
+
+  pair.expect_agreement()
+}
+
+test "a new color lengthens all the longest rows, with room for more, and leaves no gap" {
+  var pair = Pair.new(482)
+  pair.add(none, List.filled_by(480, key => u32(key)))
+  pair.add(none, [0])
+  for key in [u32(480), 481, 480, 481] { pair.add(0, [key]) }
+  pair.recolor()
+  expect pair.table.grid.sizes == [480, 1, 481, 481, 481, 481]
+
+  pair.add(2, [481])
+  expect pair.table.grid.sizes == [512, 1, 512, 512, 512, 512, 512]
+  expect pair.table.grid.unused_slots() == 1
+  pair.expect_agreement()
+}

@@ -13,6 +13,8 @@ internal type Grid {
   internal readonly slots: List<u32> = [nothing],
   // The total of the rows' sizes.
   internal readonly slot_count: Int = 0,
+  // The size of the longest row.
+  internal readonly width: u32 = 0,
 }
   claim @starts.size == @sizes.size and @slots.size > 0
   // Empty rows start at the first slot, and no others do.
@@ -44,6 +46,13 @@ internal spec fn Grid.at(self, row: Int, column: Int) -> u32 {
     @slots[@starts[row] + column]
   } else {
     nothing
+  }
+}
+
+// Whether the two have the same rows, apart from empty slots at their ends.
+internal spec fn Grid.has_slots_of(self, other: Grid) -> Bool {
+  @sizes.size == other.sizes.size and every r: u32 {
+    every c: u32 { @at(r, c) == other.at(r, c) }
   }
 }
 
@@ -149,6 +158,41 @@ internal fn Grid.lengthen(edit self, row: u32, size: u32) {
   @slots.grow_by(size - old_size, nothing)
   @slot_count += size - old_size
   @sizes[row] = size
+  @width = max(@width, size)
+}
+
+// Lengthens each row that has at least `least` slots to `size`, in one pass that leaves no new gap.
+internal fn Grid.widen(edit self, least: u32, size: u32) {
+  claim @has_slots_of(old self)
+
+  order = @rows_in_order()
+  var shift = order.sum(row => Int(widened(@sizes[row], least, size) - @sizes[row]))
+  @slots.grow_by(shift, nothing)
+  @slot_count += shift
+
+  // Each row moves up by what those below it gain, so the last has to go first.
+  var end = @slots.size
+  for _, row in reverse order {
+    (old_size, new_size) = (@sizes[row], widened(@sizes[row], least, size))
+    shift -= new_size - old_size
+    start = @starts[row] + shift
+    @slots.copy_items(@starts[row], start, old_size)
+    @slots[start + old_size..end].fill(nothing)
+    (@starts[row], @sizes[row], end) = (start, new_size, start)
+    @width = max(@width, new_size)
+  }
+}
+
+inline fn widened(old_size: u32, least: u32, size: u32) -> u32 {
+  if old_size >= least { max(old_size, size) } else { old_size }
+}
+
+// Returns the rows that aren't empty, in the order of their slots.
+inline fn Grid.rows_in_order(self) -> List<u32> {
+  var order = List.filled_by(@sizes.size, row => u32(row))
+  order.retain(row => @sizes[row] > 0)
+  order.sort_by_int(row => @starts[row])
+  order
 }
 
 // Moves the rows down over the slots that others have left.
@@ -158,9 +202,8 @@ internal fn Grid.close_gaps(edit self) {
     every c: u32 { @at(r, c) == (old self).at(r, c) }
   }
 
-  var order = List.filled_by(@sizes.size, row => u32(row)), end = 1
-  order.retain(row => @sizes[row] > 0)
-  order.sort_by_int(row => @starts[row])
+  order = @rows_in_order()
+  var end = 1
 
   // In this order, moving a row down never overwrites one that has yet to move.
   prove every j in 0..order.size {
@@ -204,6 +247,7 @@ internal fn Grid.clear(edit self, room: Int) {
   @slots = [nothing]
   @slots.reserve_exact(room)
   @slot_count = 0
+  @width = 0
 }
 
 // Counts the slots that are in no row, which include the first one.

@@ -22,6 +22,8 @@ internal fn ColoredTable.recolor(edit self, key_of: pure fn(u32) -> u32) {
 
 // A table is recolored whenever it has grown by half, which spreads the cost.
 fn ColoredTable.schedule_recoloring(edit self) {
+  long_slots = @grid.sizes.sum(size => if size > long_row { Int(size) } else { 0 })
+  @is_wide = long_slots > @grid.slot_count / 2
   @next_recolor_at = max(min_slots_to_recolor, @grid.slot_count + @grid.slot_count / 2)
 }
 

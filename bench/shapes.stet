@@ -55,7 +55,9 @@ pub fn Draft.define_all(edit self) {
     _ = @machine.define_interface(Text(@machine.type_name(id)), interface)
   }
 
-  for id, class in @classes { _ = @machine.define_class(Text(@machine.type_name(id)), class) }
+  for id, class in @classes {
+    _ = @machine.define_class(Text(@machine.type_name(id)), class)
+  }
 }
 
 // Returns the owner of each name that the class understands. No two interfaces share a name.
