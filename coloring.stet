@@ -8,6 +8,7 @@ part recoloring, proofs/coloring
 
 import ./grid { Grid, nothing }
 import ./lineage { Lineage }
+import ./row_bits { has_bit, lowest_clear_bit, set_bit }
 
 // A smaller table isn't worth recoloring unless the host asks.
 const min_slots_to_recolor = 1024
@@ -373,9 +374,10 @@ fn ColoredTable.move_key(edit self, key: u32, new_row: u32, lowest: u32, max_slo
   claim @row_count() == (old self).row_count() and @key_count() == (old self).key_count()
 
   users = @lineage.rows_with(key)
-  var color = lowest
-  while not (@grid.is_free(new_row, color) and users.all(row => @grid.is_free(row, color))) {
-    color += 1
+  color = if @is_wide {
+    @grid.first_free_column(users + [new_row])
+  } else {
+    @scan_for_color(users, new_row, lowest)
   }
 
   if not @lengthen_for(users, color, max_slots) { return false }
@@ -423,6 +425,15 @@ fn ColoredTable.lengthen_for(edit self, rows: [u32], color: u32, max_slots: Int)
   }
 
   true
+}
+
+fn ColoredTable.scan_for_color(self, users: [u32], new_row: u32, lowest: u32) -> u32 {
+  var color = lowest
+  while not (@grid.is_free(new_row, color) and users.all(row => @grid.is_free(row, color))) {
+    color += 1
+  }
+
+  color
 }
 
 inline fn ColoredTable.override(edit self, row: u32, key: u32, entry: u32) {

@@ -240,3 +240,12 @@ test "a new color lengthens all the longest rows, with room for more, and leaves
   expect pair.table.grid.unused_slots() == 1
   pair.expect_agreement()
 }
+
+test "the bits give the color that a scan of the slots does, as rows change" (seed: u32) {
+  var rng = random.new(seed), pair = wide_pair(edit rng)
+  for _ in 0..25 {
+    pair.add_wide(edit rng, has_parent: rng.chance(0.9))
+    rows = List.filled_by(1 + rng.below(4), _ => u32(rng.below(pair.plain.size)))
+    expect pair.table.grid.first_free_column(rows) == pair.table.scan_for_color(rows, rows[0], 0)
+  }
+}

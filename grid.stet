@@ -1,5 +1,7 @@
 // Rows of slots that can each be lengthened, kept together in one list.
 
+import ./row_bits { bits_of, clear_bit, lowest_clear_bit, set_bit }
+
 // Marks an empty slot, a key with no color, and the end of a linked list.
 internal const nothing: u32 = 0xffff_ffff
 
@@ -15,6 +17,8 @@ internal type Grid {
   internal readonly slot_count: Int = 0,
   // The size of the longest row.
   internal readonly width: u32 = 0,
+  // A bit for each slot that's filled. They're kept from `first_free_column` until memory is freed.
+  filled: List<List<u64>>? = none,
 }
   claim @starts.size == @sizes.size and @slots.size > 0
   // Empty rows start at the first slot, and no others do.
@@ -70,6 +74,7 @@ internal fn Grid.add_row(edit self) {
 
   @starts.push(0)
   @sizes.push(0)
+  if edit @filled is some(bits) { bits.push([]) }
 }
 
 // Reads a slot without looking at the row's size. Past the end of its row it finds another's slot,
@@ -102,6 +107,16 @@ internal inline fn Grid.is_free(self, row: u32, column: u32) -> Bool {
   column >= @sizes[row] or @slots[@starts[row] + column] == nothing
 }
 
+// Returns the lowest column that's free in all those rows. The first call has to read every slot.
+internal fn Grid.first_free_column(edit self, rows: [u32]) -> u32 {
+  if @filled is some(bits) { return lowest_clear_bit(bits, rows) }
+
+  bits = List.filled_by(@sizes.size, row => bits_of(@slots_of(u32(row)), nothing))
+  column = lowest_clear_bit(bits, rows)
+  @filled = bits
+  column
+}
+
 // Sets a slot, and lengthens the row if it's too short to have it.
 internal inline fn Grid.set(edit self, row: u32, column: u32, value: u32) {
   claim @sizes.size == old @sizes.size
@@ -114,6 +129,13 @@ internal inline fn Grid.set(edit self, row: u32, column: u32, value: u32) {
 
   if column >= @sizes[row] { @lengthen(row, column + 1) }
   @slots[@starts[row] + column] = value
+  if edit @filled is some(bits) {
+    if value == nothing {
+      clear_bit(edit bits[row], column)
+    } else {
+      set_bit(edit bits[row], column)
+    }
+  }
 }
 
 // Sets a slot that has to be empty.
@@ -136,6 +158,7 @@ internal fn Grid.copy_row(edit self, from: u32, to: u32) {
   size = @sizes[from]
   @lengthen(to, size)
   @slots.copy_items(@starts[from], @starts[to], size)
+  if edit @filled is some(bits) { bits[to] = bits[from] }
 }
 
 // Makes the row at least that long. Unless it's the last one, it has to move to the end first.
@@ -233,7 +256,10 @@ internal fn Grid.close_gaps(edit self) {
 }
 
 // Frees the memory that no slot is using.
-internal fn Grid.shrink(edit self) { @slots.shrink_to_fit() }
+internal fn Grid.shrink(edit self) {
+  @slots.shrink_to_fit()
+  @filled = none
+}
 
 // Empties every row, and keeps memory for just that many slots.
 internal fn Grid.clear(edit self, room: Int) {
@@ -248,9 +274,13 @@ internal fn Grid.clear(edit self, room: Int) {
   @slots.reserve_exact(room)
   @slot_count = 0
   @width = 0
+  @filled = none
 }
 
 // Counts the slots that are in no row, which include the first one.
 internal fn Grid.unused_slots(self) -> Int { @slots.size - @slot_count }
 
-internal fn Grid.bytes(self) -> Int { 4 * (@slots.size + @sizes.size) + 8 * @starts.size }
+internal fn Grid.bytes(self) -> Int {
+  bit_bytes = @filled.map(bits => bits.sum(words => 24 + 8 * words.size)) else 0
+  4 * (@slots.size + @sizes.size) + 8 * @starts.size + bit_bytes
+}

@@ -157,7 +157,7 @@ fn ColoredTable.plan_colors(self, joining: Map<u32, u32> = Map()) -> Plan {
 
     var users = @lineage.rows_with(key)
     if joining.get(key) is some(row) { users.push(row) }
-    color = lowest_free_color(taken, users)
+    color = lowest_clear_bit(taken, users)
     colors[key] = color
     spec before = taken
     for marked, row in users {
@@ -174,34 +174,4 @@ fn ColoredTable.plan_colors(self, joining: Map<u32, u32> = Map()) -> Plan {
   }
 
   Plan { colors, row_sizes }
-}
-
-inline fn set_bit(edit words: List<u64>, n: u32) {
-  claim has_bit(words, n)
-  claim every other: u32 {
-    if has_bit(old words, other) { has_bit(words, other) }
-  }
-
-  words.grow_to(n / 64 + 1, 0)
-  words[n / 64] |= u64(1) << (n % 64)
-}
-
-fn lowest_free_color(taken: [List<u64>], rows: [u32]) -> u32 {
-  claim every row in rows { row < taken.size and not has_bit(taken[row], result) }
-
-  var word = 0
-  loop {
-    var bits: u64 = 0
-    for done, row in rows {
-      invariant every r in rows[..done] {
-        r < taken.size and (word >= taken[r].size or taken[r][word] & ~bits == 0)
-      }
-
-      if word < taken[row].size { bits |= taken[row][word] }
-      if bits == u64.max_value() { break }
-    }
-
-    if bits != u64.max_value() { return u32(word * 64 + (~bits).trailing_zeros()) }
-    word += 1
-  }
 }

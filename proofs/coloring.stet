@@ -51,7 +51,3 @@ spec fn ColoredTable.are_rows(self, entries: [u32], bounds: [Size]) -> Bool {
     }
   }
 }
-
-spec fn has_bit(words: [u64], n: u32) -> Bool {
-  n / 64 < words.size and (words[n / 64] >> (n % 64)) & 1 == 1
-}
