@@ -383,6 +383,11 @@ fn ColoredTable.move_key(edit self, key: u32, new_row: u32, lowest: u32, max_slo
   if not @lengthen_for(users, color, max_slots) { return false }
 
   old_color = @colors[key]
+  for row in users {
+    @grid.prefetch_slot(row, old_color)
+    @grid.prefetch_slot(row, color)
+  }
+
   for done, row in users {
     invariant every r: u32 {
       every c: u32 {

@@ -94,6 +94,10 @@ internal inline fn Grid.prefetch(self, row: u32) {
   for line in 0..prefetched_lines { @slots.prefetch(start + line * slots_per_line) }
 }
 
+internal inline fn Grid.prefetch_slot(self, row: u32, column: u32) {
+  @slots.prefetch(@starts[row] + column)
+}
+
 internal inline fn Grid.slots_of(self, row: u32) -> [u32] {
   claim result.size == @sizes[row]
   claim every c in 0..result.size { result[c] == @at(row, c) }

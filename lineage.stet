@@ -203,6 +203,24 @@ internal fn Lineage.introduce(edit self, row: u32, key: u32) {
   @histories = proof_only(@histories.with_item_at(row, history))
 }
 
+// Puts each key's introductions side by side, so that following its list seldom waits for memory.
+internal fn Lineage.regroup(edit self) {
+  claim @rows == old @rows and @histories == old @histories and @usages.size == old @usages.size
+
+  var grouped = List<Introduction>()
+  grouped.reserve_exact(@introductions.size)
+  for edit usage in @usages {
+    var link = replace(edit usage.last_introduction, nothing)
+    while link != nothing {
+      previous = replace(edit usage.last_introduction, next_number(grouped.size))
+      grouped.push(Introduction { row: @introductions[link].row, previous })
+      link = @introductions[link].previous
+    }
+  }
+
+  @introductions = grouped
+}
+
 internal inline fn Lineage.is_childless(self, row: u32) -> Bool {
   @rows[row].first_child == nothing
 }

@@ -9,6 +9,7 @@ internal fn ColoredTable.recolor(edit self, key_of: pure fn(u32) -> u32) {
   claim @has_entries_of(old self)
   claim @row_count() == (old self).row_count() and @key_count() == (old self).key_count()
 
+  if @is_wide { @lineage.regroup() }
   plan = @plan_colors()
   if plan.row_sizes.sum() >= @grid.slot_count {
     @grid.close_gaps()
