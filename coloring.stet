@@ -13,7 +13,7 @@ import ./row_bits { has_bit, lowest_clear_bit, set_bit }
 // A smaller table isn't worth recoloring unless the host asks.
 const min_slots_to_recolor = 1024
 
-// Rows that are longer than this take long to search and to copy.
+// Rows of at least this many slots take long to search and to copy.
 const long_row = 384
 
 // Keys and rows are each numbered from 0, in the order that they were added. An entry is any number
@@ -222,7 +222,10 @@ fn ColoredTable.tidy(edit self, key_of: pure fn(u32) -> u32) {
   claim @has_entries_of(old self)
 
   if @grid.slot_count >= @next_recolor_at { @recolor(key_of) }
-  if @grid.unused_slots() > @grid.slot_count / 8 + min_slots_to_recolor { @grid.close_gaps() }
+
+  // A wide table has spent some of its spare space already.
+  max_gaps = @grid.slot_count / if @is_wide { 16 } else { 8 }
+  if @grid.unused_slots() > max_gaps + min_slots_to_recolor { @grid.close_gaps() }
 }
 
 // Records the entries' keys, which only the proofs read.
@@ -417,16 +420,22 @@ fn ColoredTable.lengthen_for(edit self, rows: [u32], color: u32, max_slots: Int)
   claim @grid.has_slots_of(old @grid)
 
   // Lengthening copies a row, so a long one gets room for the next moves too.
-  size = color + 1 + if @is_wide { color / 16 } else { 0 }
+  is_new = color >= @grid.width
+  roomy = color + 1 + if @is_wide { color / 16 } else { 0 }
+  size = if is_new { roomy } else { min(roomy, @grid.width) }
   if @grid.slots.size + rows.count(row => @grid.sizes[row] <= color) * Int(size) > max_slots {
     return false
   }
 
-  // Rows that have nearly every color will all need the new ones, and it's cheaper to shift them
-  // together than to move each to the end.
-  if @is_wide and color >= @grid.width { @grid.widen(least: color - color / 32, size) }
+  // If most rows have nearly every color, they'll all need the new ones. Shifting them together is
+  // far cheaper than moving each to the end and closing the gaps.
+  nearly_all = color - color / 8
+  if @is_wide and is_new and @grid.slots_in_rows_of(nearly_all) > @grid.slot_count * 2 / 3 {
+    @grid.widen(nearly_all, size)
+  }
+
   for row in rows {
-    if @grid.sizes[row] <= color { @grid.lengthen(row, max(color + 1, min(size, @grid.width))) }
+    if @grid.sizes[row] <= color { @grid.lengthen(row, size) }
   }
 
   true

@@ -281,6 +281,11 @@ internal fn Grid.clear(edit self, room: Int) {
   @filled = none
 }
 
+// Counts the slots in the rows that have at least that many.
+internal fn Grid.slots_in_rows_of(self, least: u32) -> Int {
+  @sizes.sum(size => if size >= least { Int(size) } else { 0 })
+}
+
 // Counts the slots that are in no row, which include the first one.
 internal fn Grid.unused_slots(self) -> Int { @slots.size - @slot_count }
 

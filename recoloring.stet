@@ -21,11 +21,14 @@ internal fn ColoredTable.recolor(edit self, key_of: pure fn(u32) -> u32) {
   @schedule_recoloring()
 }
 
-// A table is recolored whenever it has grown by half, which spreads the cost.
+// A table is recolored whenever it has grown by half, which spreads the cost. Most of that cost is
+// in its entries, so a wide one waits longer if it's dense. A sparse one, whose rows a few moves
+// can lengthen a lot, doesn't wait as long.
 fn ColoredTable.schedule_recoloring(edit self) {
-  long_slots = @grid.sizes.sum(size => if size > long_row { Int(size) } else { 0 })
-  @is_wide = long_slots > @grid.slot_count / 2
-  @next_recolor_at = max(min_slots_to_recolor, @grid.slot_count + @grid.slot_count / 2)
+  slots = @grid.slot_count
+  @is_wide = @grid.slots_in_rows_of(long_row) > slots / 2
+  growth = if @is_wide { (@filled_slots() * 5 / 2).clamp(slots / 4, slots) } else { slots / 2 }
+  @next_recolor_at = max(min_slots_to_recolor, slots + growth)
 }
 
 // Only the entries are set aside meanwhile, since a second table would take far more memory.
