@@ -377,38 +377,10 @@ fn ColoredTable.move_key(edit self, key: u32, new_row: u32, lowest: u32, max_slo
   claim @row_count() == (old self).row_count() and @key_count() == (old self).key_count()
 
   users = @lineage.rows_with(key)
-  color = if @is_wide {
-    @grid.first_free_column(users + [new_row])
-  } else {
-    @scan_for_color(users, new_row, lowest)
-  }
-
+  color = @find_color(users, new_row, lowest)
   if not @lengthen_for(users, color, max_slots) { return false }
 
-  old_color = @colors[key]
-  for row in users {
-    @grid.prefetch_slot(row, old_color)
-    @grid.prefetch_slot(row, color)
-  }
-
-  for done, row in users {
-    invariant every r: u32 {
-      every c: u32 {
-        was = old @grid
-        is_moved = users[..done].has(r)
-        @grid.at(r, c)
-          == if is_moved and c == old_color {
-            nothing
-          } else {
-            was.at(r, if is_moved and c == color { old_color } else { c })
-          }
-      }
-    }
-
-    @grid.put(row, color, @grid.peek(row, old_color))
-    @grid.set(row, old_color, nothing)
-  }
-
+  @grid.move_slots(users, from: @colors[key], to: color)
   @colors[key] = color
   @reassignments += 1
   true
@@ -441,7 +413,11 @@ fn ColoredTable.lengthen_for(edit self, rows: [u32], color: u32, max_slots: Int)
   true
 }
 
-fn ColoredTable.scan_for_color(self, users: [u32], new_row: u32, lowest: u32) -> u32 {
+fn ColoredTable.find_color(edit self, users: [u32], new_row: u32, lowest: u32) -> u32 {
+  claim @grid.has_slots_of(old @grid)
+
+  if @is_wide { return @grid.first_free_column(users + [new_row]) }
+
   var color = lowest
   while not (@grid.is_free(new_row, color) and users.all(row => @grid.is_free(row, color))) {
     color += 1

@@ -246,6 +246,8 @@ test "the bits give the color that a scan of the slots does, as rows change" (se
   for _ in 0..25 {
     pair.add_wide(edit rng, has_parent: rng.chance(0.9))
     rows = List.filled_by(1 + rng.below(4), _ => u32(rng.below(pair.plain.size)))
-    expect pair.table.grid.first_free_column(rows) == pair.table.scan_for_color(rows, rows[0], 0)
+    var column: u32 = 0
+    while rows.any(row => not pair.table.grid.is_free(row, column)) { column += 1 }
+    expect pair.table.grid.first_free_column(rows) == column
   }
 }

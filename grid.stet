@@ -94,10 +94,6 @@ internal inline fn Grid.prefetch(self, row: u32) {
   for line in 0..prefetched_lines { @slots.prefetch(start + line * slots_per_line) }
 }
 
-internal inline fn Grid.prefetch_slot(self, row: u32, column: u32) {
-  @slots.prefetch(@starts[row] + column)
-}
-
 internal inline fn Grid.slots_of(self, row: u32) -> [u32] {
   claim result.size == @sizes[row]
   claim every c in 0..result.size { result[c] == @at(row, c) }
@@ -113,6 +109,8 @@ internal inline fn Grid.is_free(self, row: u32, column: u32) -> Bool {
 
 // Returns the lowest column that's free in all those rows. The first call has to read every slot.
 internal fn Grid.first_free_column(edit self, rows: [u32]) -> u32 {
+  claim @has_slots_of(old self)
+
   if @filled is some(bits) { return lowest_clear_bit(bits, rows) }
 
   bits = List.filled_by(@sizes.size, row => bits_of(@slots_of(u32(row)), nothing))
@@ -147,6 +145,39 @@ internal fn Grid.put(edit self, row: u32, column: u32, value: u32) {
   require @is_free(row, column)
 
   @set(row, column, value)
+}
+
+// In each of those rows, moves a slot's value to another slot, which has to be empty.
+internal fn Grid.move_slots(edit self, rows: [u32], from: u32, to: u32) {
+  claim @has_moved(old self, rows, from, to)
+
+  // The rows are far apart, and this way their waits for memory overlap.
+  for row in rows {
+    @slots.prefetch(@starts[row] + from)
+    @slots.prefetch(@starts[row] + to)
+  }
+
+  for done, row in rows {
+    invariant @has_moved(old self, rows[..done], from, to)
+
+    @put(row, to, @slots_of(row)[from])
+    @set(row, from, nothing)
+  }
+}
+
+spec fn Grid.has_moved(self, was: Grid, rows: [u32], from: u32, to: u32) -> Bool {
+  @sizes.size == was.sizes.size
+    and (every r in rows { was.at(r, to) == nothing })
+    and every r: u32 {
+      every c: u32 {
+        @at(r, c)
+          == if rows.has(r) and c == from {
+            nothing
+          } else {
+            was.at(r, if rows.has(r) and c == to { from } else { c })
+          }
+      }
+    }
 }
 
 // Makes an empty row a copy of another.
@@ -193,29 +224,79 @@ internal fn Grid.widen(edit self, least: u32, size: u32) {
   claim @has_slots_of(old self)
 
   order = @rows_in_order()
-  var shift = order.sum(row => Int(widened(@sizes[row], least, size) - @sizes[row]))
-  @slots.grow_by(shift, nothing)
-  @slot_count += shift
+  sizes = order.map(row => if @sizes[row] >= least { max(@sizes[row], size) } else { @sizes[row] })
+  starts = spread(order.map(row => @starts[row]), sizes)
+  @slots.grow_to(starts[order.size], nothing)
 
-  // Each row moves up by what those below it gain, so the last has to go first.
+  // No row moves down, so in this order none overwrites one that has yet to move.
+  spec before = @slots
   var end = @slots.size
-  for _, row in reverse order {
-    (old_size, new_size) = (@sizes[row], widened(@sizes[row], least, size))
-    shift -= new_size - old_size
-    start = @starts[row] + shift
-    @slots.copy_items(@starts[row], start, old_size)
-    @slots[start + old_size..end].fill(nothing)
-    (@starts[row], @sizes[row], end) = (start, new_size, start)
-    @width = max(@width, new_size)
+  for at, row in reverse order {
+    invariant @slots.size == before.size
+      and end == if at == order.size { before.size } else { starts[at] }
+    invariant @starts.size == old @starts.size and @sizes.size == old @sizes.size
+    invariant every r in 0..@sizes.size {
+      order[at..].has(r) or (@starts[r] == (old @starts)[r] and @sizes[r] == (old @sizes)[r])
+    }
+
+    invariant every j in at..order.size {
+      @starts[order[j]] == starts[j] and @sizes[order[j]] == sizes[j]
+    }
+
+    invariant every i in 0..end { @slots[i] == before[i] }
+    invariant every j in at..order.size {
+      every c in 0..sizes[j] { @slots[starts[j] + c] == (old self).at(order[j], c) }
+    }
+
+    invariant every i in end..@slots.size {
+      @slots[i] == nothing or any j in at..order.size { starts[j] <= i < starts[j] + sizes[j] }
+    }
+
+    @slots.copy_items(@starts[row], starts[at], @sizes[row])
+    @slots[starts[at] + @sizes[row]..end].fill(nothing)
+    @slot_count += sizes[at] - @sizes[row]
+    @width = max(@width, sizes[at])
+    (@starts[row], @sizes[row], end) = (starts[at], sizes[at], starts[at])
+  }
+
+  prove every j in 0..order.size {
+    every i in 0..order.size { i == j or are_apart(@starts, @sizes, order[i], order[j]) }
   }
 }
 
-inline fn widened(old_size: u32, least: u32, size: u32) -> u32 {
-  if old_size >= least { max(old_size, size) } else { old_size }
+// Moves each start up as far as it takes to make room for those sizes, and adds where the last
+// ends.
+fn spread(starts: [Size], sizes: [u32]) -> List<Size> {
+  require starts.size == sizes.size
+  claim result.size == starts.size + 1 and if starts.size > 0 { result[0] == starts[0] }
+  claim every j in 0..starts.size { result[j] >= starts[j] }
+  claim every j in 0..result.size {
+    every i in 0..j { result[i] + sizes[i] <= result[j] }
+  }
+
+  var moved = List<Size>(), end: Size = 0
+  for at, start in starts {
+    invariant moved.size == at and if at == 0 { end == 0 } else { moved[0] == starts[0] }
+    invariant every j in 0..at {
+      starts[j] <= moved[j]
+        and moved[j] + sizes[j] <= end
+        and every i in 0..j { moved[i] + sizes[i] <= moved[j] }
+    }
+
+    moved.push(max(start, end))
+    end = moved[at] + sizes[at]
+  }
+
+  moved + [end]
 }
 
 // Returns the rows that aren't empty, in the order of their slots.
-inline fn Grid.rows_in_order(self) -> List<u32> {
+fn Grid.rows_in_order(self) -> List<u32> {
+  claim every r: u32 { result.has(r) == (r < @sizes.size and @sizes[r] > 0) }
+  claim every j in 0..result.size {
+    every i in 0..j { @starts[result[i]] + @sizes[result[i]] <= @starts[result[j]] }
+  }
+
   var order = List.filled_by(@sizes.size, row => u32(row))
   order.retain(row => @sizes[row] > 0)
   order.sort_by_int(row => @starts[row])
@@ -233,10 +314,6 @@ internal fn Grid.close_gaps(edit self) {
   var end = 1
 
   // In this order, moving a row down never overwrites one that has yet to move.
-  prove every j in 0..order.size {
-    every i in 0..j { @starts[order[i]] + @sizes[order[i]] <= @starts[order[j]] }
-  }
-
   for done, row in order {
     invariant every j in done..order.size {
       end <= @starts[order[j]] and @starts[order[j]] == (old @starts)[order[j]]

@@ -206,19 +206,72 @@ internal fn Lineage.introduce(edit self, row: u32, key: u32) {
 // Puts each key's introductions side by side, so that following its list seldom waits for memory.
 internal fn Lineage.regroup(edit self) {
   claim @rows == old @rows and @histories == old @histories and @usages.size == old @usages.size
+  claim every k, usage in @usages { usage.row_count == (old @usages)[k].row_count }
 
   var grouped = List<Introduction>()
+  spec var sets = List<SpecSet<u32>>()
   grouped.reserve_exact(@introductions.size)
-  for edit usage in @usages {
-    var link = replace(edit usage.last_introduction, nothing)
-    while link != nothing {
-      previous = replace(edit usage.last_introduction, next_number(grouped.size))
-      grouped.push(Introduction { row: @introductions[link].row, previous })
-      link = @introductions[link].previous
+  for key in 0..@usages.size {
+    invariant are_linked(grouped, sets) and @usages.size == old @usages.size
+    invariant every k in key..@usages.size { @usages[k] == (old @usages)[k] }
+    invariant every k in 0..key {
+      is_relinked(@usages[k], sets, (old @usages)[k], @introducers)
     }
+
+    var link = @usages[key].last_introduction, last = nothing
+    spec first = link
+    while link != nothing {
+      invariant are_linked(grouped, sets)
+      invariant every k in 0..key {
+        is_relinked(@usages[k], sets, (old @usages)[k], @introducers)
+      }
+
+      invariant (link == nothing or link < @introductions.size)
+        and (last == nothing or last < grouped.size)
+        and (first != nothing or (link == nothing and last == nothing))
+      invariant every r: u32 {
+        leads_to(@introducers, first, r)
+          == (leads_to(sets, last, r) or leads_to(@introducers, link, r))
+      }
+
+      Introduction { row, previous } = @introductions[link]
+      spec others = if last == nothing { SpecSet<u32>() } else { sets[last] }
+      spec sets = sets + [others.with_key(row)]
+      grouped.push(Introduction { row, previous: replace(edit last, next_number(grouped.size)) })
+      link = previous
+    }
+
+    @usages[key].last_introduction = last
   }
 
   @introductions = grouped
+  @introducers = proof_only(sets)
+}
+
+// Whether a key's new list leads to the same rows as its old one.
+spec fn is_relinked(
+  usage: Usage,
+  introducers: [SpecSet<u32>],
+  was: Usage,
+  old_introducers: [SpecSet<u32>],
+) -> Bool {
+  usage.row_count == was.row_count
+    and (usage.last_introduction == nothing
+      or (usage.last_introduction < introducers.size and usage.row_count > 0))
+    and every r: u32 {
+      leads_to(introducers, usage.last_introduction, r)
+        == leads_to(old_introducers, was.last_introduction, r)
+    }
+}
+
+// Whether each introduction leads to its own row, and to those that the previous one leads to.
+spec fn are_linked(introductions: [Introduction], introducers: [SpecSet<u32>]) -> Bool {
+  introducers.size == introductions.size <= nothing and every i in 0..introductions.size {
+    Introduction { row, previous } = introductions[i]
+    (previous == nothing or previous < i) and every r: u32 {
+      introducers[i].has(r) == (r == row or leads_to(introducers, previous, r))
+    }
+  }
 }
 
 internal inline fn Lineage.is_childless(self, row: u32) -> Bool {

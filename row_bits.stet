@@ -42,13 +42,24 @@ internal simd fn lowest_clear_bit(bits: [List<u64>], rows: [u32]) -> u32 {
   }
 
   var union = List<u64>()
-  for row in rows {
-    words = bits[row]
-    union.grow_to(words.size, 0)
-    edit shared = union[..words.size]
-    for at, word in words { shared[at] |= word }
+  for done, row in rows {
+    invariant every r in rows[..done] { r < bits.size and covers(union, bits[r]) }
+
+    add_bits(edit union, bits[row])
   }
 
   at = union.find_where(word => word != u64.max_value()) else return u32(64 * union.size)
   u32(64 * at + (~union[at]).trailing_zeros())
+}
+
+inline fn add_bits(edit union: List<u64>, words: [u64]) {
+  claim covers(union, words) and covers(union, old union)
+
+  union.grow_to(words.size, 0)
+  edit shared = union[..words.size]
+  for at, word in words { shared[at] |= word }
+}
+
+spec fn covers(union: [u64], words: [u64]) -> Bool {
+  words.size <= union.size and every at, word in words { word & ~union[at] == 0 }
 }
