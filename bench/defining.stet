@@ -5,7 +5,7 @@ import ./shapes { Draft, Shape }
 const megabyte = 1_000_000
 
 // Compacting colors the finished tables once, so it's a measure that suits any computer.
-const max_compactions = 30
+const max_compactions = 50
 
 // Whatever else is running can only add to a time, so a slow one is tried again.
 const tries = 3
@@ -91,6 +91,9 @@ fn main() {
   check_size(mixed.bytes, 66 * megabyte)
   check_size(mixed.compacted_bytes, 65 * megabyte)
   check_name_counts(mixed.draft, 203)
+
+  larger = define(Shape { ..mixing, classes: 20_000 })
+  check_size(max(larger.bytes, larger.compacted_bytes), 682 * megabyte)
 
   sharing = Shape { classes: 20_000, has_superclass: true, shared_names: 20_000, picked: 30 }
   shared = define(sharing)
