@@ -1,5 +1,7 @@
 import bytes
-import dispatch { Class, Fault, Limits, Machine, Method, Op, Program, Selector, TypeId, Value }
+import dispatch {
+  Class, Fault, Limits, Machine, Method, Op, Outcome, Place, Program, Selector, TypeId, Value,
+}
 import sim
 
 // An Empty has no fields, a Cell one and a Pair two, so they take 1, 2 and 3 values.
@@ -343,4 +345,68 @@ test "a loop that makes large objects reuses their memory" {
   large = host.machine.define_class("Large", Class { field_count: 50_000 })
   runner = host.runner(repeating(100, [:new(large), :drop]))
   expect sim.bytes_allocated(() => { _ = host.call(runner, "run") }) < 5_000_000
+}
+
+// Runs a slice for a host that doesn't trust the code, and returns how many collections it ran too.
+fn Host.careful_slice(edit self, steps: Int) -> (Outcome, Int) {
+  before = @program.report().collections
+  outcome = @program.run(@machine, steps)
+  (outcome, @program.report().collections - before)
+}
+
+test "a slice next to the heap limit ends with its first collection" {
+  set_time_limit(120s)
+  var host = Host.new(Limits { max_heap: 1_000_003 })
+  runner = host.runner([:label(0), :new(host.empty), :drop, :jump(0)])
+  var head = Value.nil
+  for _ in 0..500_000 {
+    host.program.release(replace(edit head, host.create(host.cell, [head])))
+  }
+
+  host.start(runner, "run")
+  for _ in 0..3 {
+    expect host.careful_slice(10_000) == (Outcome.out_of_steps, 1)
+  }
+}
+
+// Starts `down(1000)`, which makes and drops a Pair in each call.
+fn Host.start_descent(edit self) {
+  down = @machine.selector("down", 1)
+  code: List<Op> = [Op.new(@pair), :drop, :load(0), :jump_if(0), :int(0), :return, :label(0)]
+    + [Op.receiver, :load(0), :int(1), :subtract, :call(down), :return]
+  class = @machine.define_class("Diver", Class { methods: [Method { selector: down, code }] })
+  @start(@create(class), "down", [:int(1000)])
+}
+
+test "deep calls under a small heap limit run one collection in a slice, if the host asks" {
+  var host = Host.new(Limits { max_heap: 100 }), slices = List<(Outcome, Int)>()
+  host.start_descent()
+  while slices.last()?.0 is none | some(:out_of_steps) {
+    slices.push(host.careful_slice(1_000_000))
+  }
+
+  expect slices.size > 1 and slices.last()?.0 == Outcome.returned(:int(0))
+  expect slices.all(((_, collections)) => collections <= 1)
+
+  host = Host.new(Limits { max_heap: 100 })
+  host.start_descent()
+  expect host.program.run(host.machine, 1_000_000) == :returned(:int(0))
+}
+
+test "a creation that doesn't fit is a fault, whether or not the slice was to stop after it" {
+  var host = Host.new(Limits { max_heap: 3 })
+  host.start_descent()
+  _ = {
+    if each(true, false) {
+      host.careful_slice(1_000_000).0
+    } else {
+      host.program.run(host.machine, 1_000_000)
+    }
+  } catch fault {
+    expect fault.problem == :heap_limit
+    expect fault.place == Place { owner: "Diver", selector: "down/1", at: 0 }
+    return
+  }
+
+  expect false
 }
