@@ -1,6 +1,6 @@
 // Runs random code that makes and passes around objects, and compares what's live with what the
 // plain interpreter can reach.
-import dispatch { Class, Limits, Machine, Method, Op, Program, Selector, TypeId, Value }
+import dispatch { Class, Limits, Machine, Method, Op, Outcome, Program, Selector, TypeId, Value }
 import random
 import ./model { Model }
 import ./plain_interpreter { Census, Event, HeapHistory, event_of, outline, plain_run, seen }
@@ -155,10 +155,8 @@ fn World.collect(self, edit program: Program) -> Census {
   (program.report().objects, program.report().values)
 }
 
-// Runs in slices of up to that many steps, and has to give the plain interpreter's events. If it's
-// `collecting`, the live objects have to be the plain interpreter's at every pause too.
-fn World.check(edit self, max_heap: Int, slice: Int, collecting: Bool) {
-  (expected, history) = @plain(max_heap)
+// Starts the call that the plain interpreter makes.
+fn World.start(self, max_heap: Int) -> Program {
   var program = Program.new(Limits { max_heap: u32(max_heap) })
 
   // The first collection moves everything that comes after this.
@@ -166,7 +164,14 @@ fn World.check(edit self, max_heap: Int, slice: Int, collecting: Bool) {
   receiver = program.new_object(@machine, @class, [Value.nil; 4])
   program.start(@machine, receiver, @run, List.filled_by(method_count - 1, n => Value.int(n + 3)))
   program.release(receiver)
+  program
+}
 
+// Runs in slices of up to that many steps, and has to give the plain interpreter's events. If it's
+// `collecting`, the live objects have to be the plain interpreter's at every pause too.
+fn World.check(edit self, max_heap: Int, slice: Int, collecting: Bool) {
+  (expected, history) = @plain(max_heap)
+  var program = @start(max_heap)
   var events = List<Event>(), position = 0
   while events.size < expected.size {
     outcome = program.run(@machine, 1 + @rng.below(slice)) catch fault {
@@ -247,5 +252,54 @@ test "a creation faults exactly when it doesn't fit beside the live objects" (se
     for max_heap in [peak, peak - 1, world.rng.between(5, peak)] {
       for slice in [3, 1000] { world.check(max_heap, slice, collecting: false) }
     }
+  }
+}
+
+// Runs a slice that's to stop after a collection.
+fn World.careful_slice(self, edit program: Program, steps: Int) -> Outcome {
+  program.run(@machine, steps)
+}
+
+// The same for a host that can't ask for that, and so looks after each step.
+fn World.watched_slice(self, edit program: Program, steps: Int) -> Outcome {
+  before = program.report().collections
+  for _ in 0..steps {
+    outcome = program.run(@machine, 1)
+    if outcome != :out_of_steps or program.report().collections > before { return outcome }
+  }
+
+  :out_of_steps
+}
+
+test "a careful slice ends just after its first collection, and the run goes on as ever" (
+  seed: u32,
+) {
+  var world = World.new(seed)
+  peak = max(world.plain(1_000_000).1.peak, 6)
+  for max_heap in [peak, peak - 1, peak + world.rng.below(20)] {
+    expected = world.plain(max_heap).0
+    var program = world.start(max_heap), events = List<Event>()
+    var watched = copy program
+    while events.size < expected.size {
+      (steps, before) = (1 + world.rng.below(200), program.report().collections)
+      outcome = world.careful_slice(edit program, steps) catch fault {
+        events.push(event_of(edit world.machine, fault))
+        break
+      }
+
+      expect program.report().collections <= before + 1
+      expect outcome == world.watched_slice(edit watched, steps)
+      expect program.report() == watched.report()
+      if outcome is :returned(value) { events.push(:returned(seen(value))) }
+      if outcome is :yielded(value) {
+        events.push(:yielded(seen(value)))
+        program.release(value)
+        program.answer(:int(events.size))
+        watched.release(value)
+        watched.answer(:int(events.size))
+      }
+    }
+
+    expect events == expected
   }
 }
