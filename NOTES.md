@@ -27,6 +27,8 @@
 13. An accepted call of a default always runs the same default, on a receiver that implements the
     named interface, whatever is defined later.
 14. Calling a default takes no room in the method table or the ancestry table.
+15. A slice that's asked to stop after a collection runs one at most.
+16. Stopping after collections changes no result or fault, and never keeps a run from finishing.
 
 ## Other rules
 - A defined type never changes and is never removed. Its parents have to be defined before it.

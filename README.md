@@ -52,7 +52,7 @@ saved. Run it with `stet run demo/main.stet`.
 |-|-|
 | `new_object`, `fields` | Create an object, and return a copy of one's fields. |
 | `call` | Runs a method to its end, or fails with a `Fault` that says where it went wrong. |
-| `start`, `run(machine, steps)` | Run a method until it returns, yields, needs a class or uses up its steps. Define more classes between runs. Use these for code that might not end. |
+| `start`, `run(machine, steps)` | Run a method until it returns, yields, needs a class or uses up its steps. Define more classes between runs. Use these for code that might not end, and see "Bounding a slice's time". |
 | `answer(value)` | Gives the program the result of its `yield`. |
 | `hold(value)`, `release(value)` | Add a hold on an object, or give one up. |
 | `collect(machine)` | Reclaims all garbage now and frees its memory, even during a pause. |
@@ -103,6 +103,30 @@ host calls `collect`.
 may go undetected. It's then taken for a local one, with no fault, and that's likely if the two were
 set up alike.
 
+## Bounding a slice's time
+A slice's time is that of its steps and of its collections. Collections take no steps, and code that
+has little room under `max_heap` can cause one at each creation, so **steps alone don't bound it.**
+For code that you don't trust, ask for the slice to stop after a collection:
+
+```stet
+program.start(machine, picture, price)
+while program.run(machine, 10_000, stop_after_collection: true) == :out_of_steps {
+  // Do the host's other work here, or give up on the run.
+}
+```
+
+The slice then ends, as `out_of_steps`, right after the first creation that needed a collection. If
+that creation doesn't fit, it's a fault as always. So a slice takes its steps, the time to fill the
+heap's spare room, and one collection at most. That collection's time follows the live values, which
+`max_heap` bounds, and the calls in progress, which `max_stack` bounds. It's about 10 ms for a
+million values linked in order, and up to 50 ms for a full stack of the default size. The choice
+changes no result or fault, and doesn't make the whole run any shorter.
+
+**Set the two limits together.** To keep collections rare, make `max_heap` at least twice what will
+be live, plus `max_stack`. So if you lower `max_heap`, lower `max_stack` too. With a `max_heap` of
+1,000 and the default stack, a method that makes garbage as it recurses takes from 20 s to a minute
+to reach the stack limit, with almost nothing live.
+
 ## Size and speed
 These are from `stet build bench/main.stet -o tmp/bench && tmp/bench 5000`, on one core of a Xeon
 virtual machine. Its made-up classes each understand about 60 selectors.
@@ -138,8 +162,8 @@ method's locals and operands past the 256th. bench/unusual.stet times programs t
 
 ### Collections
 A collection stops the program for a time that follows its live objects and its calls in progress.
-One happens by itself once about as much has been created as was live after the last, or 4,096
-values if that's more. So the heap takes about twice what was then live, at 9 bytes a value, and
+One happens by itself once about as much has been created as was live or on the stack after the
+last, or 4,096 values if that's more. So the heap takes about twice what was then live, at 9 bytes a value, and
 briefly a copy of the live objects too when it's shrunk. These are from bench/collecting.stet.
 
 | Live objects, of one field each | A collection |
@@ -150,8 +174,8 @@ briefly a copy of the live objects too when it's shrunk. These are from bench/co
 | 5 million, linked in a random order | 0.9 s |
 
 **Running close to `max_heap` is slow,** since there's a whole collection each time that the room
-under it is used up. Set it to at least twice what will be live. Making and dropping an object of
-two fields takes 11 ns with nothing live, and this long with a million values live:
+under it is used up. Set it as "Bounding a slice's time" says. Making and dropping an object of two
+fields takes 11 ns with nothing live, and this long with a million values live:
 
 | Room under the limit, in values | 1,000,000 | 100,000 | 10,000 | 3 |
 |-|-:|-:|-:|-:|
@@ -204,6 +228,8 @@ place, or carries on properly after a pause.
 - **The heap limit.** A creation is refused only if it doesn't fit after a collection that has just
   run. That this leaves exactly the live objects, and that fused code keeps to the limit, are only
   tested.
+- **Slices.** One that's asked to stop after a collection raises the count of collections by one at
+  most. That it stops no sooner or later than it should is only tested.
 - **Holds.** A `hold` or a `release` that succeeds changes its object's count by one, and no other
   count. One that fails changes none. When they fail, and the holds that other calls give, are only
   tested.
@@ -231,6 +257,8 @@ relies on. A machine also panics if it runs out of 32-bit ids or addresses.
 - In random programs, a collection at any pause leaves exactly the objects that the plain
   interpreter can reach, and changes no result or fault. A creation faults exactly where the plain
   interpreter runs out of room, in long and short slices. A collection takes no steps.
+- In random programs under tight heap limits, a slice that stops after a collection ends just where
+  a host that looked after each step would, and the run has the same results and faults.
 - test/memory.sh makes and drops 200 million objects in under 20 MB, and a program keeps under
   1 MB once a chain of 5 million has been collected.
 - A twentieth of the load gives the answers that it gave before any code was fused.

@@ -35,9 +35,19 @@ inline fn Machine.dispatch(self, receiver: Word, selector: Selector) -> Callee? 
 
 // Runs fused instructions where it can, and otherwise the register instructions that they stand
 // for. The values that were `passed` stay live, even if the method overwrites its arguments.
-fn Program.execute(edit self, machine: Machine, edit run: Run, passed: [Value]) -> Outcome
-    fails Fault {
+fn Program.execute(
+  edit self,
+  machine: Machine,
+  edit run: Run,
+  passed: [Value],
+  stop_after_collection: Bool,
+) -> Outcome fails Fault {
+  claim if stop_after_collection { @collections <= old @collections + 1 }
+
+  collections = @collections
   loop {
+    invariant if stop_after_collection { @collections == collections }
+
     next = machine.code.fused[run.address]
     if run.partway is none and next.steps <= run.steps_left and next.action is not :plain {
       stack_end = min(@memory.stack_end(), run.floor + @limits.max_stack)
@@ -45,10 +55,7 @@ fn Program.execute(edit self, machine: Machine, edit run: Run, passed: [Value]) 
       if result is some(word) { return :returned(@hand_out(word)) }
     }
 
-    if run.steps_left == 0 {
-      run.roots = none
-      return :out_of_steps
-    }
+    if run.steps_left == 0 { break }
 
     address = run.address
     at = run.partway else machine.code.packed_starts.at(address)
@@ -65,7 +72,11 @@ fn Program.execute(edit self, machine: Machine, edit run: Run, passed: [Value]) 
 
     if outcome is some(:needs_class(_)) { (run.address, run.partway) = (address, at) }
     if outcome is some(reason) { return reason }
+    if stop_after_collection and @collections != collections { break }
   }
+
+  run.roots = none
+  :out_of_steps
 }
 
 // Carries out one instruction, and returns none unless the run has to stop.

@@ -24,7 +24,8 @@ Object is Equal
 pub data Limits {
   // A call takes one for its receiver, and one for each local and each operand on its stack.
   max_stack: u32 = 1 << 20,
-  // It bounds the live objects, each of which takes one more than it has fields.
+  // It bounds the live objects, each of which takes one more than it has fields. Collections are
+  // frequent unless it's at least twice what will be live, plus `max_stack`.
   max_heap: u32 = 1 << 26,
 }
 

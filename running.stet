@@ -32,7 +32,10 @@ pub fn Program.call(
   var run = @enter(machine, receiver, selector, arguments, floor, may_pause: false)
   loop {
     run.steps_left = Int.max_value()
-    if @execute(machine, edit run, passed: arguments) is :returned(value) { return value }
+    if @execute(machine, edit run, passed: arguments, stop_after_collection: false)
+        is :returned(value) {
+      return value
+    }
   }
 }
 
@@ -49,11 +52,20 @@ pub fn Program.start(
 
 // Continues the call that was started, for at most that many steps. A step is about one Op. A
 // result or a fault ends the call. The host gets a hold on what's returned or yielded.
-pub fn Program.run(edit self, machine: Machine, steps: Steps = Int.max_value()) -> Outcome
-    fails Fault {
+//
+// Collections take no steps, so steps alone don't bound a slice's time. With
+// `stop_after_collection`, it's out of steps right after the first creation that needs one.
+pub fn Program.run(
+  edit self,
+  machine: Machine,
+  steps: Steps = Int.max_value(),
+  stop_after_collection: Bool = false,
+) -> Outcome fails Fault {
+  claim if stop_after_collection { @collections <= old @collections + 1 }
+
   var run = @paused.take() else fail Fault { problem: :not_started }
   (run.answer_register, run.steps_left) = (none, steps)
-  outcome = @execute(machine, edit run, passed: [])
+  outcome = @execute(machine, edit run, passed: [], stop_after_collection)
   if outcome is not :returned(_) { @paused = run }
   outcome
 }

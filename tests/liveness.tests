@@ -255,12 +255,7 @@ test "a creation faults exactly when it doesn't fit beside the live objects" (se
   }
 }
 
-// Runs a slice that's to stop after a collection.
-fn World.careful_slice(self, edit program: Program, steps: Int) -> Outcome {
-  program.run(@machine, steps)
-}
-
-// The same for a host that can't ask for that, and so looks after each step.
+// Runs a slice a step at a time, and stops once there has been a collection.
 fn World.watched_slice(self, edit program: Program, steps: Int) -> Outcome {
   before = program.report().collections
   for _ in 0..steps {
@@ -282,7 +277,7 @@ test "a careful slice ends just after its first collection, and the run goes on 
     var watched = copy program
     while events.size < expected.size {
       (steps, before) = (1 + world.rng.below(200), program.report().collections)
-      outcome = world.careful_slice(edit program, steps) catch fault {
+      outcome = program.run(world.machine, steps, stop_after_collection: true) catch fault {
         events.push(event_of(edit world.machine, fault))
         break
       }

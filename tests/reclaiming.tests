@@ -350,12 +350,11 @@ test "a loop that makes large objects reuses their memory" {
 // Runs a slice for a host that doesn't trust the code, and returns how many collections it ran too.
 fn Host.careful_slice(edit self, steps: Int) -> (Outcome, Int) {
   before = @program.report().collections
-  outcome = @program.run(@machine, steps)
+  outcome = @program.run(@machine, steps, stop_after_collection: true)
   (outcome, @program.report().collections - before)
 }
 
 test "a slice next to the heap limit ends with its first collection" {
-  set_time_limit(120s)
   var host = Host.new(Limits { max_heap: 1_000_003 })
   runner = host.runner([:label(0), :new(host.empty), :drop, :jump(0)])
   var head = Value.nil
