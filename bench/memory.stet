@@ -1,6 +1,6 @@
 // Checks the built program's real memory, while it makes garbage and after a large heap has died.
 import dispatch { Class, Machine, Method, Op, Program, Value }
-import io
+import ./resident { memory }
 
 const megabyte = 1_000_000
 
@@ -50,13 +50,6 @@ fn Host.collect(edit self, expected: (Int, Int, Int)) {
   report = @program.report()
   Console.print("collected in {Clock.monotonic() - start}, leaving {report}")
   if (report.objects, report.values, report.held) != expected { panic("expected {expected}") }
-}
-
-// Returns one of Linux's figures for this process: VmRSS is its memory, and VmHWM the most so far.
-fn memory(name: Str) -> Int {
-  status = io.read("/proc/self/status").utf8_lossy()
-  line = status.lines().first_where(line => line.starts_with(name)) else panic("there's no {name}")
-  1024 * (line.words().get(1)?.to_int() else panic("{name} isn't a number"))
 }
 
 fn check(what: Str, bytes: Int, limit: Int) {
