@@ -5,7 +5,6 @@ if [ ! -r /proc/self/status ]; then
   echo "it needs Linux's /proc" > "$SKIP_FILE"
   exit 0
 fi
-most() { grep -o '[0-9][0-9]* bytes a value' "$1" | sort -n | tail -1 | cut -d ' ' -f 1; }
-figure=$(most README.md)
+figure=$(grep -o '[0-9][0-9]* bytes a value' README.md | sort -n | tail -1 | cut -d ' ' -f 1)
 stet build bench/peak.stet -o tmp/test-peak
-tmp/test-peak "$figure" 10000000
+for shape in $(seq 0 16); do tmp/test-peak "$figure" "$shape"; done
