@@ -163,8 +163,8 @@ method's locals and operands past the 256th. bench/unusual.stet times programs t
 ### Collections
 A collection stops the program for a time that follows its live objects and its calls in progress.
 One happens by itself once about as much has been created as was live or on the stack after the
-last, or 4,096 values if that's more. So the heap takes about twice what was then live, at 9 bytes a value, and
-briefly a copy of the live objects too when it's shrunk. These are from bench/collecting.stet.
+last, or 4,096 values if that's more. So the heap holds about twice what was then live. These are
+from bench/collecting.stet.
 
 | Live objects, of one field each | A collection |
 |-|-:|
@@ -183,6 +183,20 @@ fields takes 11 ns with nothing live, and this long with a million values live:
 
 Objects move, so each reference that the host passes or gets takes a binary search among the gaps
 that collections have left. Running code doesn't need one.
+
+### Memory
+The heap takes 9 bytes a value, but **allow for 32 bytes a value of `max_heap` at the peak.** Each
+gap between live objects needs a record, a collection briefly has two sets of those, and a heap is
+copied when it's shrunk. At the default limit, a chain of one-field objects peaks at about 610 MB,
+or at 1,400 MB if an object was dropped between each two links.
+
+| | Usually | At the peak, at most |
+|-|-:|-:|
+| Each value of `max_heap` | 9 bytes | 32 bytes |
+| Each value of `max_stack` | 17 bytes | 80 bytes |
+| Freed blocks that the allocator keeps | a few MB | 50 MB |
+
+No limit counts holds. Each object that the host holds takes about 45 bytes more.
 
 ## What's proved
 The proofs are about calls that return or fail. None of them rules out a panic. The *plain search*
@@ -261,6 +275,8 @@ relies on. A machine also panics if it runs out of 32-bit ids or addresses.
   a host that looked after each step would, and the run has the same results and faults.
 - test/memory.sh makes and drops 200 million objects in under 20 MB, and a program keeps under
   1 MB once a chain of 5 million has been collected.
+- test/peak.sh fills heaps of many shapes to their limits, and their peak memory is within the
+  figures under "Memory".
 - A twentieth of the load gives the answers that it gave before any code was fused.
 - Damaged code is refused or runs without a panic, and a program keeps to its `Limits`. It takes no
   memory for methods that it doesn't run.

@@ -19,8 +19,8 @@ pub type Object { pub readonly class: TypeId, id: Int }
 
 Object is Equal
 
-// Both are counted in values, which take 17 bytes each on the stack and 9 on the heap. Memory is
-// only taken as it's needed.
+// Both are counted in values, which take 17 bytes each on the stack and 9 on the heap. At the peak,
+// one can cost up to 80 on the stack and 32 on the heap. Memory is only taken as it's needed.
 pub data Limits {
   // A call takes one for its receiver, and one for each local and each operand on its stack.
   max_stack: u32 = 1 << 20,
