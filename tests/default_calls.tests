@@ -1,7 +1,7 @@
 // Methods that call an interface's default.
 import dispatch {
   BadCode, Class, CodeProblem, Conflict, Fault, Interface, Machine, Method, Op, Place, Program,
-  Selector, TypeId, Value,
+  Refusal, Selector, TypeId, Value,
 }
 
 fn returning(selector: Selector, n: Int) -> Method { Method { selector, code: [:int(n), :return] } }
@@ -168,6 +168,46 @@ test "an interface that inherits two unrelated defaults is a conflict to call" {
     [both],
     [:call_default(pond.swimmer, pond.move), :return, op],
   ) succeeds
+}
+
+// Returns the refusal of a type that has its own `move`, and calls Both's from `other`.
+fn Pond.refuse_other(edit self, is_class: Bool) -> Refusal {
+  both = @machine.define_interface("Both", Interface { extends: [@walker, @swimmer] })
+  code: List<Op> = [:int(1), :drop, :call_default(both, @move), :return]
+  methods: List<Method> = [
+    returning(@move, 3),
+    Method { selector: @machine.selector("other"), code },
+  ]
+  _ = {
+    if is_class {
+      @machine.define_class("New", Class { implements: [both], methods })
+    } else {
+      @machine.define_interface("New", Interface { extends: [both], defaults: methods })
+    }
+  } catch refusal {
+    return refusal
+  }
+
+  panic("it should have been refused")
+}
+
+test "a conflict from a call of a default says where the call is" {
+  var pond = Pond.new()
+  is_class = each(true, false)
+  refusal = pond.refuse_other(is_class)
+  expect "{refusal}" == "in other/0 at 2, Walker and Swimmer have unrelated defaults for move/0"
+  expect pond.define(is_class, [], [:nil, :return]) succeeds
+}
+
+test "a class's own conflict names no method or position" {
+  var pond = Pond.new()
+  both = pond.machine.define_interface("Both", Interface { extends: [pond.walker, pond.swimmer] })
+  _ = pond.machine.define_class("New", Class { implements: [both] }) catch refusal {
+    expect "{refusal}" == "Walker and Swimmer have unrelated defaults for move/0"
+    return
+  }
+
+  expect false
 }
 
 // Meter's `of` calls Rate's default, which is inherited from Ratio and has this code.
