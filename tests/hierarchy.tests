@@ -182,9 +182,9 @@ fn World.add_caller(
   named: TypeId,
   selector: Selector,
 ) -> TypeId? {
-  methods: List<Method> = [
-    Method { selector: run, code: [:call_default(named, selector), :return] },
-  ]
+  before = [Op.nil, :drop].repeat(@rng.below(3))
+  code = before + [Op.call_default(named, selector), :return]
+  methods: List<Method> = [Method { selector: run, code }]
   is_class = @rng.chance(0.6)
   extends = if is_class and @rng.chance(0.5) { @rng.choice(@classes) } else { none }
   class = Class { extends, implements: @some_interfaces(), methods: methods + @selectors.map(stub) }
@@ -198,9 +198,12 @@ fn World.add_caller(
       @machine.define_interface(name, Interface { extends: class.implements, defaults: methods })
     }
   } catch refusal {
+    // Whatever is wrong with an instruction, the refusal says where it is.
+    expect "{refusal}".starts_with("in run/0 at {before.size}, ")
     expect match refusal {
-      :bad_code(BadCode { problem: :not_own_interface, at: 0, .. }) => not is_own
-      :bad_code(BadCode { problem: :no_default, at: 0, .. }) => is_own and owners.is_empty()
+      :bad_code(BadCode { problem: :not_own_interface, at, .. }) => at == before.size and not is_own
+      :bad_code(BadCode { problem: :no_default, at, .. }) =>
+        at == before.size and is_own and owners.is_empty()
       :conflict(Conflict { first, second, .. }) =>
         is_own and first != second and owners.has(first) and owners.has(second)
       else => false
