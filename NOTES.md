@@ -1,9 +1,7 @@
 # Notes
 
 ## Open questions about the spec
-- What if `call_default` names an interface that inherits two unrelated defaults for the selector,
-  and has none of its own? The ticket doesn't say. By rule 2, the definition is refused with a
-  `conflict`. That names both interfaces, but unlike bad code, not the method or the position.
+None.
 
 ## Rules that must always hold
 1. A call reaches the method that a plain search of the hierarchy would find, or is reported as not

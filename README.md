@@ -82,7 +82,7 @@ The default is chosen when the type is defined, and the call takes no room in ei
 |-|-|
 | Anything but an interface that the type implements or extends, directly or through an ancestor | `bad_code`, for `not_own_interface` |
 | An interface that has no default for the selector, even if it requires one | `bad_code`, for `no_default` |
-| An interface that inherits two unrelated defaults, and has none that overrides both | `conflict`, so name one of those two instead |
+| An interface that inherits two unrelated defaults, and has none that overrides both | `conflict`, whose `caller` gives the method and the position. Name one of those two instead |
 
 ## Objects and holds
 An object is *live* if the host holds it, if it's the receiver, a local or an operand of a running
@@ -214,8 +214,8 @@ place, or carries on properly after a pause.
 - **Type tests.** `is_subtype` is true for exactly a defined type and all that it inherits from.
 - **Conflicts.** A class that would have to pick between two unrelated defaults is never accepted.
   The only other type that's refused for a conflict is one with a `call_default` that would have to
-  pick. Which selector and interfaces the report names is only tested, as is when the other refusals
-  are given.
+  pick. Which selector, interfaces and caller the report names is only tested, as is when the other
+  refusals are given.
 - **Calls of defaults.** For each `call_default` that a path reaches, an accepted definition chooses
   the default that the plain search finds from the named interface. That the call takes no room in
   the tables is only tested.

@@ -162,6 +162,10 @@ fn Machine.verify(self, method: Method, scope: Scope) -> Verified fails Refusal 
     fails :bad_code(_) or (fails :conflict(_) and calls_conflict(@known, method))
   }
 
+  claim if fails :conflict(both) {
+    both.caller is some(caller) and calls_conflict_at(@known, method, caller.at)
+  }
+
   code = method.code
   var labels = Map<Int, Int>()
   for at, op in code {
@@ -193,8 +197,12 @@ fn Machine.verify(self, method: Method, scope: Scope) -> Verified fails Refusal 
     if popped > depth { fail @bad_code(method, at, :stack_underflow) }
     if @scope_problem(op, scope) is some(problem) { fail @bad_code(method, at, problem) }
     if op is :call_default(interface, selector) and not callees.has((interface, selector)) {
-      callees[(interface, selector)] = @interface_default(interface, selector, scope.defaults)
-        else fail @bad_code(method, at, :no_default)
+      callee = @interface_default(interface, selector, scope.defaults) catch :conflict(both) {
+        caller = CallSite { selector: @selector_name(method.selector), at }
+        fail :conflict(Conflict { ..both, caller })
+      }
+
+      callees[(interface, selector)] = callee else fail @bad_code(method, at, :no_default)
     }
 
     depth += pushed - popped

@@ -3,8 +3,12 @@
 
 part of dispatch
 
-// Two interfaces have a default for the selector, and neither extends the other.
-pub data Conflict { selector: Text, first: Text, second: Text }
+// Two interfaces have a default for the selector, and neither extends the other. `caller` is none
+// unless it's a `call_default` that would have to pick between them.
+pub data Conflict { selector: Text, first: Text, second: Text, caller: CallSite? = none }
+
+// `at` is a position in the code of the refused type's method for `selector`.
+pub data CallSite { selector: Text, at: Int }
 
 // Returns the defaults that go in the row of a class that has the `own` selectors, and adds
 // `interfaces` to those of its parent.

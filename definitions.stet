@@ -45,8 +45,11 @@ Refusal is Shown {
       :not_a_class(name) => "{name} is an interface, where a class is needed"
       :not_an_interface(name) => "{name} is a class, where an interface is needed"
       :duplicate_method(name) => "there are two methods for {name}"
-      :conflict(both) =>
-        "{both.first} and {both.second} have unrelated defaults for {both.selector}"
+      :conflict(both) => {
+        problem = "{both.first} and {both.second} have unrelated defaults for {both.selector}"
+        caller = both.caller else return problem
+        "in {caller.selector} at {caller.at}, {problem}"
+      }
       :missing_method(missing) => "{missing.interface} requires a method for {missing.selector}"
       :bad_code(bad) => "in {bad.selector} at {bad.at}, {bad.problem.description}"
       :foreign_id => "a type or a selector came from another machine"

@@ -135,6 +135,12 @@ spec fn calls_conflict(known: [Definition], method: Method) -> Bool {
   }
 }
 
+// The same for the instruction at that position.
+spec fn calls_conflict_at(known: [Definition], method: Method, at: Int) -> Bool {
+  method.code.get(at) is some(:call_default(interface, selector))
+    and has_conflict(known, implementer(interface), selector)
+}
+
 // Whether a new class would have to pick between two unrelated defaults.
 spec fn has_conflict(known: [Definition], class: Outline, selector: Selector) -> Bool {
   lacks_method(known, class, selector) and any a: TypeId {

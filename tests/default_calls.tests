@@ -1,7 +1,7 @@
 // Methods that call an interface's default.
 import dispatch {
-  BadCode, Class, CodeProblem, Conflict, Fault, Interface, Machine, Method, Op, Place, Program,
-  Refusal, Selector, TypeId, Value,
+  BadCode, CallSite, Class, CodeProblem, Conflict, Fault, Interface, Machine, Method, Op, Place,
+  Program, Refusal, Selector, TypeId, Value,
 }
 
 fn returning(selector: Selector, n: Int) -> Method { Method { selector, code: [:int(n), :return] } }
@@ -160,6 +160,7 @@ test "an interface that inherits two unrelated defaults is a conflict to call" {
     selector: "move/0",
     first: "Walker",
     second: "Swimmer",
+    caller: CallSite { selector: "move/0", at: 0 },
   })
 
   // It can still name one side, and code that no path reaches can name either or both.
@@ -195,6 +196,9 @@ test "a conflict from a call of a default says where the call is" {
   var pond = Pond.new()
   is_class = each(true, false)
   refusal = pond.refuse_other(is_class)
+  caller = CallSite { selector: "other/0", at: 2 }
+  expect refusal
+    == :conflict(Conflict { selector: "move/0", first: "Walker", second: "Swimmer", caller })
   expect "{refusal}" == "in other/0 at 2, Walker and Swimmer have unrelated defaults for move/0"
   expect pond.define(is_class, [], [:nil, :return]) succeeds
 }
@@ -203,6 +207,7 @@ test "a class's own conflict names no method or position" {
   var pond = Pond.new()
   both = pond.machine.define_interface("Both", Interface { extends: [pond.walker, pond.swimmer] })
   _ = pond.machine.define_class("New", Class { implements: [both] }) catch refusal {
+    expect refusal is :conflict(Conflict { caller: none, .. })
     expect "{refusal}" == "Walker and Swimmer have unrelated defaults for move/0"
     return
   }

@@ -69,6 +69,7 @@ test "two unrelated defaults are a conflict, however they arrive" {
     selector: "greet/0",
     first: "Left",
     second: "Right",
+    caller: none,
   })
 }
 

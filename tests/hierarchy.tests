@@ -1,6 +1,6 @@
 import dispatch {
-  BadCode, Class, Conflict, Interface, Machine, Method, MissingMethod, Op, Program, Refusal,
-  Selector, TypeId,
+  BadCode, CallSite, Class, Conflict, Interface, Machine, Method, MissingMethod, Op, Program,
+  Refusal, Selector, TypeId,
 }
 import random
 import ./model { Model, stub }
@@ -141,7 +141,7 @@ fn World.is_justified(self, refusal: Refusal, class: Class, id: TypeId) -> Bool 
     owners = @model.search(class, id, selector).map(owner => Text(@machine.type_name(owner)))
     requirers = @model.requirers(class, selector).map(owner => Text(@machine.type_name(owner)))
     match refusal {
-      :conflict(Conflict { selector: named, first, second }) =>
+      :conflict(Conflict { selector: named, first, second, caller: none }) =>
         named == name and first != second and owners.has(first) and owners.has(second)
       :missing_method(MissingMethod { selector: named, interface }) =>
         named == name and requirers.has(interface) and owners.is_empty() and not class.is_abstract
@@ -204,8 +204,12 @@ fn World.add_caller(
       :bad_code(BadCode { problem: :not_own_interface, at, .. }) => at == before.size and not is_own
       :bad_code(BadCode { problem: :no_default, at, .. }) =>
         at == before.size and is_own and owners.is_empty()
-      :conflict(Conflict { first, second, .. }) =>
-        is_own and first != second and owners.has(first) and owners.has(second)
+      :conflict(Conflict { first, second, caller, .. }) => caller
+          == CallSite { selector: "run/0", at: before.size }
+        and is_own
+        and first != second
+        and owners.has(first)
+        and owners.has(second)
       else => false
     }
 
