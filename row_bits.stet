@@ -36,28 +36,43 @@ internal simd fn bits_of(items: [u32], blank: u32) -> List<u64> {
 internal simd fn lowest_clear_bit(bits: [List<u64>], rows: [u32]) -> u32 {
   claim every row in rows { row < bits.size and not has_bit(bits[row], result) }
 
+  // A base class's names fill the first words of every row below it, so those needn't be read.
+  first = rows.first() else return 0
+  skipped = count_full(bits[first])
+
   // The rows are far apart, and this way their waits for memory overlap.
   for row in rows {
-    for at in 0..bits[row].size by words_per_line { bits[row].prefetch(at) }
+    for at in skipped..bits[row].size by words_per_line { bits[row].prefetch(at) }
   }
 
-  var union = List<u64>()
+  var union = List.filled(skipped, u64.max_value())
   for done, row in rows {
     invariant every r in rows[..done] { r < bits.size and covers(union, bits[r]) }
+    invariant is_full(union, skipped)
 
-    add_bits(edit union, bits[row])
+    add_bits(edit union, bits[row], skipped)
   }
 
-  at = union.find_where(word => word != u64.max_value()) else return u32(64 * union.size)
-  u32(64 * at + (~union[at]).trailing_zeros())
+  at = count_full(union)
+  u32(64 * at + if at < union.size { (~union[at]).trailing_zeros() } else { 0 })
 }
 
-inline fn add_bits(edit union: List<u64>, words: [u64]) {
-  claim covers(union, words) and covers(union, old union)
+// Counts the words at the start that have every bit set.
+inline fn count_full(words: [u64]) -> Size {
+  words.find_where(word => word != u64.max_value()) else words.size
+}
+
+inline fn add_bits(edit union: List<u64>, words: [u64], skipped: Size) {
+  proved require is_full(union, skipped)
+  claim covers(union, words) and covers(union, old union) and is_full(union, skipped)
 
   union.grow_to(words.size, 0)
   edit shared = union[..words.size]
-  for at, word in words { shared[at] |= word }
+  for at in skipped..words.size { shared[at] |= words[at] }
+}
+
+spec fn is_full(words: [u64], count: Int) -> Bool {
+  count <= words.size and every at in 0..count { words[at] == u64.max_value() }
 }
 
 spec fn covers(union: [u64], words: [u64]) -> Bool {
