@@ -13,7 +13,8 @@ None.
    a program, and even if slots are reassigned. A refused definition changes nothing.
 5. A call or a type test takes a fixed few reads, however large the hierarchy is.
 6. For a large library of ordinary shape, the tables are far smaller than full ones. The saving that
-   the host sees is the real one, even when it's negative.
+   the host sees is the real one, even when it's negative. A library whose classes each have dozens
+   of interfaces isn't of ordinary shape.
 7. Bad bytecode is refused or ends in a fault. It never crashes the host.
 8. How a run is sliced changes none of its results or faults, nor the steps that it takes in all.
 9. A definition takes memory in proportion to the tables, and a program only for what it runs.
@@ -27,6 +28,8 @@ None.
 14. Calling a default takes no room in the method table or the ancestry table.
 15. A slice that's asked to stop after a collection runs one at most.
 16. Stopping after collections changes no result or fault, and never keeps a run from finishing.
+17. A library of tens of thousands of classes is defined in seconds, however they mix interfaces or
+    share names.
 
 ## Other rules
 - A defined type never changes and is never removed. Its parents have to be defined before it.
@@ -46,7 +49,8 @@ None.
 - Ids belong to one machine, and objects to one program. A definition refuses an id that its machine
   never gave out, and other calls panic on one. A program refuses a reference that leads to none of
   its objects, which includes one whose object has been reclaimed.
-- A table's reported bytes include the gaps that rows leave when they grow, until `compact()`.
+- A table's reported bytes include the gaps that rows leave when they grow, until `compact()`. Its
+  reported slots include the room that long rows are given to grow into.
 - Between recolorings, a table may keep up to about as much memory again as it reports, for reuse.
 - A host's call has the whole of `max_stack`, even while another call is paused.
 - By default a program has about a million values of stack, and 67 million of heap.
@@ -60,4 +64,6 @@ None.
   an object that has no hold is a fault. Holding or releasing nil or an int does nothing.
 - A creation faults exactly when the live objects and the new one would exceed `max_heap`.
 - Only a creation or the host starts a collection, and it takes no steps.
+- A class that has a conflict of its own is refused for that, with no `caller`, even if one of its
+  methods also has a call of a default that's a conflict.
 - The report's `held` counts objects, however many holds each one has.

@@ -155,10 +155,25 @@ method's locals and operands past the 256th. bench/unusual.stet times programs t
 
 - The saving depends on the hierarchy. One class that uses thousands of other classes' names forces
   that many colors, and each of those classes then has a long row. A chain of thousands of
-  subclasses, or a few hundred types in all, takes more for its ancestry than a bit matrix would.
-  `space()` shows that as a negative saving.
+  subclasses, classes with dozens of interfaces each, or a few hundred types in all, can take more
+  for their ancestry than a bit matrix would. `space()` shows that as a negative saving.
 - A definition sometimes recolors a whole table, which takes about 10 ms at 5,000 classes. While a
   table is recolored or grows, it can briefly take a few times its size.
+
+### Libraries that mix names freely
+If classes combine interfaces or shared names at random, their rows are thousands of slots long and
+names keep having to move. Such a table gives its rows room to grow, and keeps a bit for each slot
+to find a free one by. `space()` counts both, and `compact()` takes most of that back. These are
+from bench/defining.stet.
+
+| Classes | Each has | Defining all | Method table | After `compact()` |
+|-:|-|-:|-:|-:|
+| 5,000 | 3 names of its own, and 4 of 200 interfaces with 50 defaults each | 0.9 s | 60 MB | 52 MB |
+| 20,000 | the same | 8 s | 594 MB | 547 MB |
+| 20,000 | a random superclass, and 30 of 20,000 shared names | 3.3 s | 155 MB | 119 MB |
+
+That time follows the table's size. 100,000 such classes, with a table of 700 MB or more, take from
+half a minute to over a minute.
 
 ### Collections
 A collection stops the program for a time that follows its live objects and its calls in progress.
@@ -282,4 +297,6 @@ relies on. A machine also panics if it runs out of 32-bit ids or addresses.
   memory for methods that it doesn't run.
 - A table's reported size is what a copy of it allocates, and a recoloring frees what it saves. At
   10,000 classes, the method table is under a hundredth of a full one.
+- test/defining.sh defines the libraries above that mix names freely, and eight of drawn shapes.
+  Each gives the right owners, and takes under 50 times as long to define as to compact.
 - However many names a definition moves, it takes memory in proportion to the tables.
