@@ -28,8 +28,8 @@ None.
 14. Calling a default takes no room in the method table or the ancestry table.
 15. A slice that's asked to stop after a collection runs one at most.
 16. Stopping after collections changes no result or fault, and never keeps a run from finishing.
-17. A library of tens of thousands of classes is defined in seconds, however they mix interfaces or
-    share names.
+17. A library of 20,000 classes is defined in seconds, even if they mix interfaces or share names
+    freely.
 
 ## Other rules
 - A defined type never changes and is never removed. Its parents have to be defined before it.

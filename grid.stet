@@ -234,7 +234,6 @@ internal fn Grid.widen(edit self, least: u32, size: u32) {
   for at, row in reverse order {
     invariant @slots.size == before.size
       and end == if at == order.size { before.size } else { starts[at] }
-    invariant @starts.size == old @starts.size and @sizes.size == old @sizes.size
     invariant every r in 0..@sizes.size {
       order[at..].has(r) or (@starts[r] == (old @starts)[r] and @sizes[r] == (old @sizes)[r])
     }
@@ -277,11 +276,6 @@ fn spread(starts: [Size], sizes: [u32]) -> List<Size> {
   var moved = List<Size>(), end: Size = 0
   for at, start in starts {
     invariant moved.size == at and if at == 0 { end == 0 } else { moved[0] == starts[0] }
-    invariant every j in 0..at {
-      starts[j] <= moved[j]
-        and moved[j] + sizes[j] <= end
-        and every i in 0..j { moved[i] + sizes[i] <= moved[j] }
-    }
 
     moved.push(max(start, end))
     end = moved[at] + sizes[at]

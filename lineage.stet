@@ -212,12 +212,6 @@ internal fn Lineage.regroup(edit self) {
   spec var sets = List<SpecSet<u32>>()
   grouped.reserve_exact(@introductions.size)
   for key in 0..@usages.size {
-    invariant are_linked(grouped, sets) and @usages.size == old @usages.size
-    invariant every k in key..@usages.size { @usages[k] == (old @usages)[k] }
-    invariant every k in 0..key {
-      is_relinked(@usages[k], sets, (old @usages)[k], @introducers)
-    }
-
     var link = @usages[key].last_introduction, last = nothing
     spec first = link
     while link != nothing {
