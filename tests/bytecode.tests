@@ -1,4 +1,4 @@
-import dispatch { BadCode, Class, CodeProblem, Interface, Machine, Method, Op }
+import dispatch { BadCode, Class, CodeProblem, Interface, Machine, Method, Op, Program, Refusal }
 import ./model { stub }
 
 // Checks code as a method of a class with two fields, and returns what's wrong with it and where.
@@ -86,4 +86,18 @@ test "an id that the machine never gave out is refused" {
   ] {
     expect machine.define_interface("I", interface) fails :foreign_id
   }
+}
+
+test "code that no path reaches can't repeat a label, but can call a missing super method" {
+  var machine = Machine.new(), program = Program.new()
+  run = machine.selector("run")
+  labeled = Method { selector: run, code: [:nil, :return, :label(0), :label(0)] }
+  refusal = Refusal.bad_code(BadCode { selector: "run/0", at: 3, problem: :duplicate_label })
+  expect machine.define_class("Main", Class { methods: [labeled] }) fails refusal
+  expect "{refusal}" == "in run/0 at 3, the label is already in use"
+
+  calling = Method { selector: run, code: [:nil, :return, :call_super(run)] }
+  class = machine.define_class("Main", Class { methods: [calling] })
+  object = program.new_object(machine, class)
+  expect program.call(machine, object, run) == :nil
 }

@@ -313,3 +313,42 @@ test "an operand outlives a pause in a default, while the tables change and obje
   while outcome == :out_of_steps { outcome = program.run(machine, slice) }
   expect outcome == :returned(:int(10))
 }
+
+test "a class's own conflict is reported ahead of one in its code, even if it's abstract" {
+  var machine = Machine.new()
+  go = machine.selector("go")
+  sides = ["L", "R"].map(name => {
+    machine.define_interface(name, Interface { defaults: [returning(go, 1)] })
+  })
+
+  both = machine.define_interface("Both", Interface { extends: sides })
+  calling = Method { selector: machine.selector("run"), code: [:call_default(both, go), :return] }
+  class = Class { implements: [both], methods: [calling], is_abstract: each(false, true) }
+  _ = machine.define_class("New", class) catch refusal {
+    expect refusal is :conflict(Conflict { caller: none, .. })
+    expect "{refusal}" == "L and R have unrelated defaults for go/0"
+    return
+  }
+
+  expect false
+}
+
+test "of a bad call and other bad code, the one that a path reaches first is reported" {
+  var pond = Pond.new()
+  both = pond.machine.define_interface("Both", Interface { extends: [pond.walker, pond.swimmer] })
+  op = each(
+    Op.call_default(both, pond.move),
+    Op.call_default(both, pond.machine.selector("other")),
+    Op.call_super(pond.move),
+  )
+
+  // The jump makes the path reach the later instruction first.
+  (earlier, later) = each((op, Op.add), (Op.add, op))
+  code: List<Op> = [:jump(1), :label(0), earlier, :return, :label(1), later, :drop, :jump(0)]
+  _ = pond.define(true, [both], code) catch refusal {
+    expect "{refusal}".starts_with("in move/0 at 5, ")
+    return
+  }
+
+  expect false
+}

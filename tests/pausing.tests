@@ -1,5 +1,5 @@
 import dispatch {
-  Class, Fault, Interface, Limits, Machine, Method, Op, Place, Program, Selector, Value,
+  Class, Fault, Interface, Limits, Machine, Method, Op, Place, Program, Selector, TypeId, Value,
 }
 import sim
 
@@ -235,4 +235,43 @@ test "a host's call keeps a paused program to its limits, though the machine has
   program.start(machine, object, wait)
   expect program.run(machine) == :yielded(:nil)
   expect sim.bytes_allocated(() => { _ = program.call(machine, object, size) }) < 20_000
+}
+
+// Defines 40 unrelated interfaces, each with 50 defaults whose names are its own. Default j of
+// interface i is called "i_j", and returns 100 * i + j.
+fn define_mixins(edit machine: Machine) -> List<TypeId> {
+  List.filled_by(40, i => {
+    defaults = List.filled_by(50, j => returning(machine.selector("{i}_{j}"), 100 * i + j))
+    machine.define_interface("I{i}", Interface { defaults })
+  })
+}
+
+test "a paused run reaches the right defaults after the method table has become wide" {
+  var machine = Machine.new(), program = Program.new()
+  mixins = define_mixins(edit machine)
+  (run, first, last) = (machine.selector("run"), machine.selector("0_7"), machine.selector("39_49"))
+  code: List<Op> = [:nil, :yield, :drop, :receiver, :call(first), :receiver, :call(last), :add]
+  method = Method { selector: run, code: code + [Op.return] }
+  class = Class { implements: [mixins[0], mixins[39]], methods: [method] }
+  main = machine.define_class("Main", class)
+  receiver = program.new_object(machine, main)
+  program.start(machine, receiver, run)
+  expect program.run(machine) == :yielded(:nil)
+
+  for j in 0..40 {
+    for i in 0..j {
+      _ = machine.define_class("C{i}_{j}", Class { implements: [mixins[i], mixins[j]] })
+    }
+  }
+
+  expect program.run(machine) == :returned(:int(3956))
+
+  machine.compact()
+  program.start(machine, receiver, run)
+  expect program.run(machine) == :yielded(:nil)
+  expect program.run(machine) == :returned(:int(3956))
+
+  pair = machine.declare("C3_20")
+  expect machine.method_owner(pair, machine.selector("20_5")) == mixins[20]
+  expect machine.method_owner(pair, machine.selector("21_5")) is none
 }

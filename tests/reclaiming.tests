@@ -409,3 +409,33 @@ test "a creation that doesn't fit is a fault, whether or not the slice was to st
 
   expect false
 }
+
+test "the object whose creation ended a slice outlasts the host's collection" {
+  var host = Host.new(Limits { max_heap: 4 })
+  host.start(host.runner([:new(host.pair), :drop, :new(host.pair), :return]), "run")
+  expect host.careful_slice(1000) == (Outcome.out_of_steps, 1)
+  expect host.collect() == (2, 4, 1)
+  expect host.careful_slice(1000).0 is :returned(pair)
+    and host.fields(pair) == [Value.nil, Value.nil]
+}
+
+test "the host's collection during a pause doesn't end the next slice" {
+  var host = Host.new()
+  host.start(host.runner([:nil, :yield, :drop, :new(host.pair), :drop, :int(7), :return]), "run")
+  expect host.program.run(host.machine) == :yielded(:nil)
+  _ = host.collect()
+  expect host.careful_slice(1000) == (Outcome.returned(:int(7)), 0)
+  expect host.program.report().collections == 1
+}
+
+test "a slice that has waited for a class still ends with its first collection" {
+  var host = Host.new(Limits { max_heap: 2 })
+  later = host.machine.declare("Later")
+  host.start(host.runner([:new(later), :drop, :new(later), :drop, :int(7), :return]), "run")
+  expect host.careful_slice(1000) == (Outcome.needs_class(later), 0)
+
+  _ = host.machine.define_class("Later", Class {})
+  expect host.careful_slice(1000) == (Outcome.out_of_steps, 1)
+  expect host.careful_slice(1000) == (Outcome.returned(:int(7)), 0)
+  expect host.program.report().collections == 1
+}

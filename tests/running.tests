@@ -1,5 +1,5 @@
 import dispatch {
-  Class, Fault, Interface, Limits, Machine, Method, Op, Place, Problem, Program, Value,
+  Class, Fault, Interface, Limits, Machine, Method, Op, Place, Problem, Program, Selector, Value,
 }
 
 // Adds a class Main with one field, whose method `run` has this code, and calls that.
@@ -252,4 +252,39 @@ test "a call can use the last of the stack, in a slice of any size" {
   var outcome = program.run(machine, slice)
   while outcome == :out_of_steps { outcome = program.run(machine, slice) }
   expect outcome == :returned(:nil)
+}
+
+// Returns the text of the fault that a call with no arguments ends in.
+fn fault_text(edit program: Program, machine: Machine, object: Value, selector: Selector) -> Text {
+  result = program.call(machine, object, selector) catch fault { return "{fault}" }
+  panic("the call returned {result}")
+}
+
+test "one name with different numbers of arguments is different selectors" {
+  var machine = Machine.new(), program = Program.new()
+  add = List.filled_by(3, arity => machine.selector("add", u16(arity)))
+  one = Method { selector: add[1], code: [:int(1), :return] }
+  two = Method { selector: add[2], code: [:int(2), :return] }
+  a = machine.define_interface("A", Interface { defaults: [one] })
+  b = machine.define_interface("B", Interface { defaults: [two] })
+  class = machine.define_class("C", Class { implements: [a, b] })
+  object = program.new_object(machine, class)
+
+  expect program.call(machine, object, add[1], [:nil]) == :int(1)
+  expect program.call(machine, object, add[2], [:nil, :nil]) == :int(2)
+  expect fault_text(edit program, machine, object, add[0]) == "C doesn't understand add/0"
+  expect fault_text(edit program, machine, object, add[1]) == "expected 1 value"
+}
+
+test "endless recursion gets exactly as deep as the default stack allows" {
+  var machine = Machine.new(), program = Program.new()
+  run = machine.selector("run")
+  code: List<Op> = [:get_field(0), :int(1), :add, :set_field(0), :receiver, :call(run), :return]
+  methods: List<Method> = [Method { selector: run, code }]
+  class = machine.define_class("D", Class { field_count: 1, methods })
+  object = program.new_object(machine, class, [:int(0)])
+
+  expect fault_text(edit program, machine, object, run)
+    == "in D.run/0 at 5, the calls in progress would exceed max_stack"
+  expect program.fields(machine, object) is some(fields) and fields == [Value.int(1_048_574)]
 }
