@@ -1,20 +1,17 @@
 // A sparse table of rows by keys, in which keys that no row uses together share a column.
 //
-// Each key has a color, which is its slot in every row that has it, and a row is only as long as
-// its highest color. The machine keeps two such tables, one from classes and selectors to methods,
-// and one from types to their ancestors.
+// Each key has a color, which is its slot in every row that has it. A row reaches as far as its
+// highest color, and may have room past that to grow into, as policy.stet decides.
+//
+// The machine keeps two such tables, one from classes and selectors to methods, and one from types
+// to their ancestors.
 
 part recoloring, proofs/coloring
 
 import ./grid { Grid, nothing }
 import ./lineage { Lineage }
+import ./policy { Policy, max_slots_for_moves }
 import ./row_bits { has_bit, lowest_clear_bit, set_bit }
-
-// A smaller table isn't worth recoloring unless the host asks.
-const min_slots_to_recolor = 1024
-
-// Rows of at least this many slots take long to search and to copy.
-const long_row = 384
 
 // Keys and rows are each numbered from 0, in the order that they were added. An entry is any number
 // that its key can be told from, by the `key_of` that the methods are given.
@@ -23,10 +20,7 @@ internal type ColoredTable {
   colors: List<u32> = [],
   grid: Grid = Grid.new(),
   lineage: Lineage = Lineage.new(),
-  next_recolor_at: Int = min_slots_to_recolor,
-  // Whether most slots were in long rows at the last recoloring. Such a table spends some space to
-  // make its moves faster.
-  is_wide: Bool = false,
+  policy: Policy = Policy.initial(),
   // How many times a key that was in use has been given another color.
   internal readonly reassignments: Int = 0,
   // The key of each entry that the table has been given.
@@ -221,11 +215,8 @@ fn ColoredTable.tidy(edit self, key_of: pure fn(u32) -> u32) {
   proved require tells(key_of, @keys)
   claim @has_entries_of(old self)
 
-  if @grid.slot_count >= @next_recolor_at { @recolor(key_of) }
-
-  // A wide table has spent some of its spare space already.
-  max_gaps = @grid.slot_count / if @is_wide { 16 } else { 8 }
-  if @grid.unused_slots() > max_gaps + min_slots_to_recolor { @grid.close_gaps() }
+  if @grid.slot_count >= @policy.recolor_at { @recolor(key_of) }
+  if @grid.unused_slots() > @policy.max_gaps(@grid) { @grid.close_gaps() }
 }
 
 // Records the entries' keys, which only the proofs read.
@@ -275,8 +266,7 @@ fn ColoredTable.place_where_free(
 }
 
 // Puts in entries whose keys have no color yet, or one that's taken in this row, and returns how
-// many it got through. A move copies each row that it lengthens, so it stops before those copies
-// would double the table.
+// many it got through before the moves would have taken too much memory.
 fn ColoredTable.place_by_moving(
   edit self,
   row: u32,
@@ -287,7 +277,7 @@ fn ColoredTable.place_by_moving(
   claim @has_shape_of(old self) and @differs_only_in(old self, row, entries)
   claim result <= entries.size and @has_all(row, entries[..result])
 
-  max_slots = 2 * @grid.slots.size + min_slots_to_recolor
+  max_slots = max_slots_for_moves(@grid)
   var first_free: u32 = 0
   for done, entry in entries {
     invariant @has_shape_of(old self) and @differs_only_in(old self, row, entries)
@@ -312,7 +302,7 @@ fn ColoredTable.place_by_recoloring(
   claim @has_shape_of(old self) and @has_placed(old self, row, entries)
 
   @rearrange(@plan_colors(joining: Map.of(entries, entry => (key_of(entry), row))), key_of)
-  @schedule_recoloring()
+  @policy = Policy.choose(@grid, @lineage)
   for entry in entries {
     invariant @has_shape_of(old self) and @differs_only_in(old self, row, entries)
 
@@ -370,14 +360,20 @@ fn ColoredTable.make_room(
   @move_key(mover, row, first_free, max_slots)
 }
 
-// Gives the key the lowest color from `lowest` up that's free in `new_row` and wherever it's used.
-// If that could take the grid past `max_slots`, it returns false and changes nothing.
-fn ColoredTable.move_key(edit self, key: u32, new_row: u32, lowest: u32, max_slots: Int) -> Bool {
+// Gives the key the lowest color that's free in `new_row` and wherever it's used. If that could
+// take the grid past `max_slots`, it returns false and changes nothing.
+fn ColoredTable.move_key(
+  edit self,
+  key: u32,
+  new_row: u32,
+  first_free: u32,
+  max_slots: Int,
+) -> Bool {
   claim @has_entries_of(old self)
   claim @row_count() == (old self).row_count() and @key_count() == (old self).key_count()
 
   users = @lineage.rows_with(key)
-  color = @find_color(users, new_row, lowest)
+  color = @find_color(users, new_row, first_free)
   if not @lengthen_for(users, color, max_slots) { return false }
 
   @grid.move_slots(users, from: @colors[key], to: color)
@@ -391,21 +387,12 @@ fn ColoredTable.move_key(edit self, key: u32, new_row: u32, lowest: u32, max_slo
 fn ColoredTable.lengthen_for(edit self, rows: [u32], color: u32, max_slots: Int) -> Bool {
   claim @grid.has_slots_of(old @grid)
 
-  // Lengthening copies a row, so a long one gets room for the next moves too.
-  is_new = color >= @grid.width
-  roomy = color + 1 + if @is_wide { color / 16 } else { 0 }
-  size = if is_new { roomy } else { min(roomy, @grid.width) }
+  size = @policy.lengthened_size(@grid, color)
   if @grid.slots.size + rows.count(row => @grid.sizes[row] <= color) * Int(size) > max_slots {
     return false
   }
 
-  // If most rows have nearly every color, they'll all need the new ones. Shifting them together is
-  // far cheaper than moving each to the end and closing the gaps.
-  nearly_all = color - color / 8
-  if @is_wide and is_new and @grid.slots_in_rows_of(nearly_all) > @grid.slot_count * 2 / 3 {
-    @grid.widen(nearly_all, size)
-  }
-
+  if @policy.rows_to_widen(@grid, color) is some(least) { @grid.widen(least, size) }
   for row in rows {
     if @grid.sizes[row] <= color { @grid.lengthen(row, size) }
   }
@@ -413,12 +400,14 @@ fn ColoredTable.lengthen_for(edit self, rows: [u32], color: u32, max_slots: Int)
   true
 }
 
-fn ColoredTable.find_color(edit self, users: [u32], new_row: u32, lowest: u32) -> u32 {
+// Returns the lowest color that's free in all those rows. `new_row` has none below `first_free`, so
+// starting there only saves time, and the search by bits finds the same color without it.
+fn ColoredTable.find_color(edit self, users: [u32], new_row: u32, first_free: u32) -> u32 {
   claim @grid.has_slots_of(old @grid)
 
-  if @is_wide { return @grid.first_free_column(users + [new_row]) }
+  if @policy.searches_bits() { return @grid.first_free_column(users + [new_row]) }
 
-  var color = lowest
+  var color = first_free
   while not (@grid.is_free(new_row, color) and users.all(row => @grid.is_free(row, color))) {
     color += 1
   }

@@ -1,5 +1,6 @@
 import random
 import sim
+import ./policy { few_slots, long_row }
 
 // A table beside a plain version, which has a Map from keys to entries for each row.
 type Pair {
@@ -131,7 +132,7 @@ test "the gaps that lengthened rows leave behind are closed before they're much 
     pair.add(none, [key])
     for _ in 0..45 { pair.add(u32(pair.plain.size - 1), []) }
     pair.add(0, [key])
-    expect pair.table.grid.slots.size <= pair.table.slot_count() * 9 / 8 + min_slots_to_recolor
+    expect pair.table.grid.slots.size <= pair.table.slot_count() * 9 / 8 + few_slots
   }
 
   pair.expect_agreement()
@@ -172,9 +173,9 @@ test "after any recoloring, a table holds memory for just the slots that it repo
   for _ in 0..12 {
     (parent, keys, count) = pair.some_rows(edit rng)
     for _ in 0..count {
-      (is_asked, was_due_at) = (rng.chance(0.05), pair.table.next_recolor_at)
+      (is_asked, was_due_at) = (rng.chance(0.05), pair.table.policy.recolor_at)
       if is_asked { pair.recolor() } else { pair.add(parent, keys) }
-      if is_asked or pair.table.next_recolor_at != was_due_at {
+      if is_asked or pair.table.policy.recolor_at != was_due_at {
         duplicate = copy pair.table
         expect spare_slots(replace(edit pair.table, duplicate)) == 0
       }
@@ -204,7 +205,7 @@ fn wide_pair(edit rng: random.Rng) -> Pair {
   pair.add(none, List.filled_by(long_row + 1, key => u32(key)))
   for _ in 0..15 { pair.add_wide(edit rng, has_parent: true) }
   pair.recolor()
-  expect pair.table.is_wide
+  expect pair.table.policy.is_wide
   pair
 }
 

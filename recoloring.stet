@@ -9,7 +9,7 @@ internal fn ColoredTable.recolor(edit self, key_of: pure fn(u32) -> u32) {
   claim @has_entries_of(old self)
   claim @row_count() == (old self).row_count() and @key_count() == (old self).key_count()
 
-  if @is_wide { @lineage.regroup() }
+  if @policy.regroups_lineage() { @lineage.regroup() }
   plan = @plan_colors()
   if plan.row_sizes.sum() >= @grid.slot_count {
     @grid.close_gaps()
@@ -18,17 +18,7 @@ internal fn ColoredTable.recolor(edit self, key_of: pure fn(u32) -> u32) {
     @rearrange(plan, key_of)
   }
 
-  @schedule_recoloring()
-}
-
-// A table is recolored whenever it has grown by half, which spreads the cost. Most of that cost is
-// in its entries, so a wide one waits longer if it's dense. A sparse one, whose rows a few moves
-// can lengthen a lot, doesn't wait as long.
-fn ColoredTable.schedule_recoloring(edit self) {
-  slots = @grid.slot_count
-  @is_wide = @grid.slots_in_rows_of(long_row) > slots / 2
-  growth = if @is_wide { (@filled_slots() * 5 / 2).clamp(slots / 4, slots) } else { slots / 2 }
-  @next_recolor_at = max(min_slots_to_recolor, slots + growth)
+  @policy = Policy.choose(@grid, @lineage)
 }
 
 // Only the entries are set aside meanwhile, since a second table would take far more memory.

@@ -23,7 +23,8 @@ pub data TableSpace {
   reassignments: Int,
 }
 
-// It's negative for a hierarchy so small that the bookkeeping outweighs the empty slots.
+// It's negative if the table takes more than a full one would. A small hierarchy's bookkeeping can
+// do that, as can a large one's rows, if it's very deep or its classes mix many names.
 pub fn TableSpace.saved_bytes(self) -> Int { @full_bytes - @bytes }
 
 pub fn Space.saved_bytes(self) -> Int { @methods.saved_bytes() + @ancestry.saved_bytes() }
