@@ -4,20 +4,27 @@
 
 part of dispatch
 
-// Where each Area begins in the program's cells.
+// Where each Area begins in the program's cells. The constants come first and never move. The
+// registers are the running method's, and the fields are those of its receiver.
 type Starts = [Int; 3]
+
+const register_area = Int(Area.registers)
+const field_area = Int(Area.fields)
 
 inline fn index_of(cell: Cell, starts: Starts) -> Int { starts[Int(cell.area)] + cell.offset }
 
 // Returns the result of the host's call, or none on reaching an instruction that it can't finish.
 // The run has to have enough steps left for its first stretch.
-simd fn run_fused(machine: Machine, edit memory: Memory, edit run: Run, stack_end: Size) -> Word? {
+simd fn run_fused(machine: Machine, edit memory: Memory, edit run: Run) -> Word? {
+  stack_end = min(memory.stack_end(), run.ceiling)
   edit cells = memory.cells[..]
   edit links = memory.links[..]
   heap_start = memory.heap_start
   (code, divisions) = (machine.code.fused[..], machine.code.divisions.items[..])
   var address: Size = run.address
-  var starts: Starts = [0, run.base, fields_of(cells[run.base], heap_start)]
+  var starts: Starts = [0; 3]
+  starts[register_area] = run.base
+  starts[field_area] = fields_of(cells[run.base], heap_start)
   run.steps_left -= code[address].steps
 
   // An action either continues with its stretch, or gives the address where the next one starts.
@@ -88,12 +95,12 @@ simd fn run_fused(machine: Machine, edit memory: Memory, edit run: Run, stack_en
         continue
       }
       :get_field(to, field) => {
-        cells[index_of(to, starts)] = cells[starts[2] + field]
+        cells[index_of(to, starts)] = cells[starts[field_area] + field]
         address += 1
         continue
       }
       :set_field(field) => {
-        cells[starts[2] + field] = source
+        cells[starts[field_area] + field] = source
         address += 1
         continue
       }
@@ -144,30 +151,30 @@ simd fn run_fused(machine: Machine, edit memory: Memory, edit run: Run, stack_en
         fields = heap_start + receiver.address + 1
         prefetch_object(machine, cells, receiver.class, fields)
         callee = machine.find_method(receiver.class, selector) else break
-        if starts[1] + first + callee.frame_size > stack_end { break }
+        if starts[register_area] + first + callee.frame_size > stack_end { break }
         push_link(edit cells, edit links, edit starts, address, first, source, passed)
-        starts[2] = fields
+        starts[field_area] = fields
         first_instruction(code, callee)
       }
       :call_own(first, passed, selector) => {
         callee = machine.dispatch(source, selector) else break
-        if starts[1] + first + callee.frame_size > stack_end { break }
+        if starts[register_area] + first + callee.frame_size > stack_end { break }
         push_link(edit cells, edit links, edit starts, address, first, source, passed)
         first_instruction(code, callee)
       }
       :call_method(first, passed, method) => {
         (_, callee) = header_at(code, method)
-        if starts[1] + first + callee.frame_size > stack_end { break }
+        if starts[register_area] + first + callee.frame_size > stack_end { break }
         push_link(edit cells, edit links, edit starts, address, first, source, passed)
         first_instruction(code, callee)
       }
       :return => {
-        base = starts[1]
+        base = starts[register_area]
         if base == run.floor { return source }
         cells[base] = source
         link = links[base]
-        starts[1] = base - link.distance
-        starts[2] = fields_of(cells[base - link.distance], heap_start)
+        starts[register_area] = base - link.distance
+        starts[field_area] = fields_of(cells[base - link.distance], heap_start)
         link.address
       }
     }
@@ -177,7 +184,7 @@ simd fn run_fused(machine: Machine, edit memory: Memory, edit run: Run, stack_en
   }
 
   run.steps_left += code[address].steps
-  (run.address, run.base) = (u32(address), starts[1])
+  (run.address, run.base) = (u32(address), starts[register_area])
   none
 }
 
@@ -210,11 +217,11 @@ inline fn push_link(
   a = cells[index_of(passed[0], starts)]
   b = cells[index_of(passed[1], starts)]
   c = cells[index_of(passed[2], starts)]
-  base = starts[1] + first
+  base = starts[register_area] + first
   edit frame = cells[base..base + 4]
   (frame[0], frame[1], frame[2], frame[3]) = (receiver, a, b, c)
   links[base] = Link { address: u32(address + 1), distance: first }
-  starts[1] = base
+  starts[register_area] = base
 }
 
 inline fn fields_of(receiver: Word, heap_start: Size) -> Int {

@@ -7,6 +7,8 @@ type Run {
   // The first register of the method that the host called, and of the one that's running.
   floor: Size,
   base: Size,
+  // Its registers have to stay below this, which is `max_stack` above the floor.
+  ceiling: Size,
   // The next fused instruction, and the next of its register instructions if some have been run.
   address: u32,
   partway: Int? = none,
@@ -50,8 +52,7 @@ fn Program.execute(
 
     next = machine.code.fused[run.address]
     if run.partway is none and next.steps <= run.steps_left and next.action is not :plain {
-      stack_end = min(@memory.stack_end(), run.floor + @limits.max_stack)
-      result = run_fused(machine, edit @memory, edit run, stack_end)
+      result = run_fused(machine, edit @memory, edit run)
       if result is some(word) { return :returned(@hand_out(word)) }
     }
 
@@ -153,10 +154,9 @@ inline fn Program.perform(
 // Saves the caller's place, and enters the callee, whose registers begin at the caller's `first`.
 inline fn Program.push_frame(edit self, edit run: Run, first: u32, callee: Callee) fails Problem {
   base = run.base + first
-  ceiling = run.floor + @limits.max_stack
-  if base + callee.frame_size > ceiling { fail :stack_limit }
+  if base + callee.frame_size > run.ceiling { fail :stack_limit }
 
-  @memory.reserve_stack(base + callee.frame_size, ceiling)
+  @memory.reserve_stack(base + callee.frame_size, run.ceiling)
   @memory.links[base] = Link { address: run.address, distance: first }
   (run.address, run.base) = (callee.address + 1, base)
 }

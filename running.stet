@@ -30,6 +30,8 @@ pub fn Program.call(
   }
 
   var run = @enter(machine, receiver, selector, arguments, floor, may_pause: false)
+
+  // It can't pause, so it stops early only if it has used 2^63 steps, and then it's given more.
   loop {
     run.steps_left = Int.max_value()
     if @execute(machine, edit run, passed: arguments, stop_after_collection: false)
@@ -91,10 +93,11 @@ inline fn Program.enter(
   @check_values(arguments, machine.arity(selector))
   method = machine.dispatch(word, selector)
     else fail Fault { problem: machine.not_understood(word, selector) }
-  if method.frame_size > @limits.max_stack { fail Fault { problem: :stack_limit } }
+  ceiling = floor + @limits.max_stack
+  if floor + method.frame_size > ceiling { fail Fault { problem: :stack_limit } }
 
-  @memory.reserve_stack(floor + method.frame_size, floor + @limits.max_stack)
+  @memory.reserve_stack(floor + method.frame_size, ceiling)
   @memory.cells[floor] = word
   @memory.write(floor + 1, arguments)
-  Run { floor, base: floor, address: method.address + 1, may_pause }
+  Run { floor, base: floor, ceiling, address: method.address + 1, may_pause }
 }
