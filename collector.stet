@@ -79,8 +79,7 @@ fn Program.free_spare_memory(edit self) {
 type StackScan { pointers: List<(Int, Pointer)> = [], end: Size = constants.size }
 
 fn StackScan.add(edit self, run: Run, code: Code, memory: Memory) {
-  var base: Int = run.base, address = run.address
-  var roots = run.roots else code.roots_at(run.partway else code.packed_starts.at(run.address))
+  var base: Int = run.base, address = run.cursor.address, roots = code.roots_at(run.cursor)
   loop {
     @end = max(@end, base + code.method_around(address).1.frame_size)
     code.each_root(roots, register => {

@@ -13,15 +13,23 @@ const field_area = Int(Area.fields)
 
 inline fn index_of(cell: Cell, starts: Starts) -> Int { starts[Int(cell.area)] + cell.offset }
 
+// Whether the run is at the start of a fused instruction, and can pay for the stretch from there.
+inline fn Run.can_run_fused(self, code: Code) -> Bool {
+  if @cursor.offset > 0 { return false }
+
+  fused = code.fused[@cursor.address]
+  fused.steps <= @steps_left and fused.action is not :plain
+}
+
 // Returns the result of the host's call, or none on reaching an instruction that it can't finish.
-// The run has to have enough steps left for its first stretch.
+// Ask `can_run_fused` first.
 simd fn run_fused(machine: Machine, edit memory: Memory, edit run: Run) -> Word? {
   stack_end = min(memory.stack_end(), run.ceiling)
   edit cells = memory.cells[..]
   edit links = memory.links[..]
   heap_start = memory.heap_start
   (code, divisions) = (machine.code.fused[..], machine.code.divisions.items[..])
-  var address: Size = run.address
+  var address: Size = run.cursor.address
   var starts: Starts = [0; 3]
   starts[register_area] = run.base
   starts[field_area] = fields_of(cells[run.base], heap_start)
@@ -184,7 +192,7 @@ simd fn run_fused(machine: Machine, edit memory: Memory, edit run: Run) -> Word?
   }
 
   run.steps_left += code[address].steps
-  (run.address, run.base) = (u32(address), starts[register_area])
+  (run.cursor, run.base) = (Cursor { address: u32(address) }, starts[register_area])
   none
 }
 

@@ -9,15 +9,20 @@ type Run {
   base: Size,
   // Its registers have to stay below this, which is `max_stack` above the floor.
   ceiling: Size,
-  // The next fused instruction, and the next of its register instructions if some have been run.
-  address: u32,
-  partway: Int? = none,
+  // The first instruction that hasn't finished. A collection keeps what that one's roots lead to,
+  // so the cursor stays on an instruction that's creating an object, or waiting for the host.
+  cursor: Cursor,
   steps_left: Int = 0,
   may_pause: Bool,
   // Where the host's answer goes, while the run is paused at a `yield`.
   answer_register: Int? = none,
-  // The roots of the instruction that the run has stopped in, or none if it's between two.
-  roots: Roots? = none,
+}
+
+// Gets the run ready for another slice, which finishes any `yield` that it's paused at. That's
+// never fused with its neighbors, so the next instruction is at the next address.
+inline fn Run.resume(edit self, steps: Int) {
+  if @answer_register is not none { @cursor.address += 1 }
+  (@answer_register, @steps_left) = (none, steps)
 }
 
 inline fn Machine.dispatch(self, receiver: Word, selector: Selector) -> Callee? {
@@ -50,47 +55,39 @@ fn Program.execute(
   loop {
     invariant if stop_after_collection { @collections == collections }
 
-    next = machine.code.fused[run.address]
-    if run.partway is none and next.steps <= run.steps_left and next.action is not :plain {
-      result = run_fused(machine, edit @memory, edit run)
-      if result is some(word) { return :returned(@hand_out(word)) }
+    if run.can_run_fused(machine.code)
+        and run_fused(machine, edit @memory, edit run) is some(result) {
+      return :returned(@hand_out(result))
     }
 
-    if run.steps_left == 0 { break }
-
-    address = run.address
-    at = run.partway else machine.code.packed_starts.at(address)
-    var unpacker = Unpacker { bytes: machine.code.packed, at }
-    (instruction, origin, roots) = unpacker.next()
-    is_last = unpacker.at == machine.code.packed_end(address)
-    (run.address, run.partway) = if is_last { (address + 1, none) } else { (address, unpacker.at) }
-    run.steps_left -= 1
-    run.roots = roots
-
-    outcome = @perform(machine, edit run, instruction, passed) catch problem {
-      fail machine.fault(address, origin, problem)
-    }
-
-    if outcome is some(:needs_class(_)) { (run.address, run.partway) = (address, at) }
-    if outcome is some(reason) { return reason }
-    if stop_after_collection and @collections != collections { break }
+    if run.steps_left == 0 { return :out_of_steps }
+    if @take_step(machine, edit run, passed) is some(outcome) { return outcome }
+    if stop_after_collection and @collections != collections { return :out_of_steps }
   }
-
-  run.roots = none
-  :out_of_steps
 }
 
-// Carries out one instruction, and returns none unless the run has to stop.
+// Runs the register instruction at the cursor, and returns none unless the run has to stop.
+inline fn Program.take_step(edit self, machine: Machine, edit run: Run, passed: [Value]) -> Outcome?
+    fails Fault {
+  step = machine.code.step_at(run.cursor)
+  run.steps_left -= 1
+  @perform(machine, edit run, step, passed) catch problem {
+    fail machine.fault(run.cursor.address, step.origin, problem)
+  }
+}
+
+// Carries out the instruction, and moves the cursor on unless the run has to stop there.
 inline fn Program.perform(
   edit self,
   machine: Machine,
   edit run: Run,
-  instruction: Instruction,
+  step: Step,
   passed: [Value],
 ) -> Outcome? fails Problem {
+  var next = step.next
   base = run.base
   edit cells = @memory.cells
-  match instruction {
+  match step.instruction {
     :move(to, from) => cells[base + to] = cells[base + from]
     :set_nil(to) => cells[base + to] = :nil
     :set_int(to, n) => cells[base + to] = :int(n)
@@ -105,16 +102,16 @@ inline fn Program.perform(
     :calculate(to, operator, a, b) =>
       cells[base + to] = :int(calculate(operator, cells[base + a], cells[base + b]))
     :add_int(to, a, n) => cells[base + to] = :int(calculate(:add, cells[base + a], :int(n)))
-    :jump(target) => run.address = target
+    :jump(target) => next = Cursor { address: target }
     :branch(target, from, expected) => if (int_of(cells[base + from]) != 0) == expected {
-      run.address = target
+      next = Cursor { address: target }
     }
     :branch_less(target, a, b, expected) => if (int_of(cells[base + a]) < int_of(cells[base + b]))
         == expected {
-      run.address = target
+      next = Cursor { address: target }
     }
     :branch_less_int(target, a, n, expected) => if (int_of(cells[base + a]) < n) == expected {
-      run.address = target
+      next = Cursor { address: target }
     }
     :new(to, class) => {
       info = machine.types[class.index]
@@ -129,10 +126,12 @@ inline fn Program.perform(
       receiver = cells[base + first]
       callee =
         machine.dispatch(receiver, selector) else fail machine.not_understood(receiver, selector)
-      @push_frame(edit run, first, callee)
+      next = @push_frame(edit run, first, callee, return_to: next.address)
     }
-    :call_method(first, address) =>
-      @push_frame(edit run, first, header_at(machine.code.fused, address).1)
+    :call_method(first, address) => {
+      (_, callee) = header_at(machine.code.fused, address)
+      next = @push_frame(edit run, first, callee, return_to: next.address)
+    }
     :yield(register) => {
       if not run.may_pause { fail :cannot_yield }
       run.answer_register = base + register
@@ -144,21 +143,30 @@ inline fn Program.perform(
 
       cells[base] = cells[base + from]
       link = @memory.links[base]
-      (run.address, run.base) = (link.address, base - link.distance)
+      (next, run.base) = (Cursor { address: link.address }, base - link.distance)
     }
   }
 
+  run.cursor = next
   none
 }
 
-// Saves the caller's place, and enters the callee, whose registers begin at the caller's `first`.
-inline fn Program.push_frame(edit self, edit run: Run, first: u32, callee: Callee) fails Problem {
+// Moves on to the callee's registers, which begin at the caller's `first`, and returns its first
+// instruction. A call is the last part of its fused instruction, so it returns to an address.
+inline fn Program.push_frame(
+  edit self,
+  edit run: Run,
+  first: u32,
+  callee: Callee,
+  return_to: u32,
+) -> Cursor fails Problem {
   base = run.base + first
   if base + callee.frame_size > run.ceiling { fail :stack_limit }
 
   @memory.reserve_stack(base + callee.frame_size, run.ceiling)
-  @memory.links[base] = Link { address: run.address, distance: first }
-  (run.address, run.base) = (callee.address + 1, base)
+  @memory.links[base] = Link { address: return_to, distance: first }
+  run.base = base
+  Cursor { address: callee.address + 1 }
 }
 
 inline fn Machine.is_instance(self, value: Word, ancestor: TypeId) -> Bool {

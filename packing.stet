@@ -63,6 +63,30 @@ fn Positions.push(edit self, position: Size) {
 
 inline fn Positions.at(self, i: Size) -> Int { @block_starts[i / block_size] + @distances[i] }
 
+// Points at a register instruction, by the fused one that it's part of and how many bytes into that
+// one's packed code it is.
+type Cursor { address: u32, offset: u32 = 0 }
+
+// A register instruction, as it's run. `origin` is the position of the Op that it came from.
+type Step { instruction: Instruction, origin: u32, next: Cursor }
+
+inline fn Code.step_at(self, cursor: Cursor) -> Step {
+  var unpacker = @unpacker_at(cursor)
+  start = unpacker.at
+  (instruction, origin, _) = unpacker.next()
+  next = if unpacker.at == @packed_end(cursor.address) {
+    Cursor { address: cursor.address + 1 }
+  } else {
+    Cursor { ..cursor, offset: u32(cursor.offset + unpacker.at - start) }
+  }
+
+  Step { instruction, origin, next }
+}
+
+inline fn Code.unpacker_at(self, cursor: Cursor) -> Unpacker {
+  Unpacker { bytes: @packed, at: @packed_starts.at(cursor.address) + cursor.offset }
+}
+
 // Returns where the register instructions of the fused one at that address end.
 inline fn Code.packed_end(self, address: u32) -> Int {
   next = Int(address) + 1

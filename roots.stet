@@ -61,16 +61,15 @@ inline fn Code.each_root(self, roots: Roots, visit: fn(u32)) {
   }
 }
 
-// Returns the roots of the register instruction at that position in `packed`.
-fn Code.roots_at(self, at: Int) -> Roots {
-  var unpacker = Unpacker { bytes: @packed, at }
+fn Code.roots_at(self, cursor: Cursor) -> Roots {
+  var unpacker = @unpacker_at(cursor)
   unpacker.next().2
 }
 
 // Returns the roots of the call that ends the fused instruction at that address. Those of the next
 // instruction wouldn't do, since operands may be dropped in between.
 fn Code.roots_of_call(self, address: u32) -> Roots {
-  var unpacker = Unpacker { bytes: @packed, at: @packed_starts.at(address) }
+  var unpacker = @unpacker_at(Cursor { address })
   loop {
     (instruction, _, roots) = unpacker.next()
     if instruction is :call(_, _) | :call_method(_, _) { return roots }

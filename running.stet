@@ -24,7 +24,7 @@ pub fn Program.call(
 ) -> Value fails Fault {
   // Its registers go above any that the paused run is using.
   floor = if @paused is some(paused) {
-    paused.base + machine.code.method_around(paused.address).1.frame_size
+    paused.base + machine.code.method_around(paused.cursor.address).1.frame_size
   } else {
     constants.size
   }
@@ -33,7 +33,7 @@ pub fn Program.call(
 
   // It can't pause, so it stops early only if it has used 2^63 steps, and then it's given more.
   loop {
-    run.steps_left = Int.max_value()
+    run.resume(Int.max_value())
     if @execute(machine, edit run, passed: arguments, stop_after_collection: false)
         is :returned(value) {
       return value
@@ -66,7 +66,7 @@ pub fn Program.run(
   claim if stop_after_collection { @collections <= old @collections + 1 }
 
   var run = @paused.take() else fail Fault { problem: :not_started }
-  (run.answer_register, run.steps_left) = (none, steps)
+  run.resume(steps)
   outcome = @execute(machine, edit run, passed: [], stop_after_collection)
   if outcome is not :returned(_) { @paused = run }
   outcome
@@ -99,5 +99,5 @@ inline fn Program.enter(
   @memory.reserve_stack(floor + method.frame_size, ceiling)
   @memory.cells[floor] = word
   @memory.write(floor + 1, arguments)
-  Run { floor, base: floor, ceiling, address: method.address + 1, may_pause }
+  Run { floor, base: floor, ceiling, cursor: Cursor { address: method.address + 1 }, may_pause }
 }
