@@ -79,8 +79,15 @@ type Verified {
   depths: List<Int?>,
   // Each label's position.
   labels: Map<Int, Int>,
-  // The method that each `call_default` runs.
-  callees: Map<(TypeId, Selector), u32>,
+  // These are for the calls that a path reaches.
+  callees: Callees,
+}
+
+// What following a method's paths has found so far.
+type Paths {
+  depths: List<Int?>,
+  // The positions of the fixed calls, in the order that they were reached.
+  fixed_calls: List<Int> = [],
 }
 
 // Whether code that starts with an empty stack can only reach instructions that are safe to run.
@@ -89,25 +96,17 @@ spec fn Machine.is_sound(self, code: [Op], scope: Scope, verified: Verified) -> 
     and has_depth(verified.depths, [], 0, 0)
     and (every label, at in verified.labels { code.get(at) == Op.label(label) })
     and @are_safe(code, scope, verified.labels, verified.depths, [])
-    and @has_callees(code, verified.depths, verified.callees)
+    and (every op, method in verified.callees { @is_callee(op, scope, method) })
+    and every at, op in code {
+      if verified.depths[at] is not none and op.is_fixed_call() { verified.callees.has(op) }
+    }
 }
 
-// Whether each `call_default` that has a depth has the method that the plain search finds.
-spec fn Machine.has_callees(
-  self,
-  code: [Op],
-  depths: [Int?],
-  callees: Map<(TypeId, Selector), u32>,
-) -> Bool {
-  (every call, method in callees {
-    is_right_choice(@code, @known, implementer(call.0), call.1, method)
-  })
-    and depths.size == code.size
-    and every at, op in code {
-      if depths[at] is not none and op is :call_default(interface, selector) {
-        callees.has((interface, selector))
-      }
-    }
+// Whether each fixed call that has a depth is listed.
+spec fn Paths.lists_fixed_calls(self, code: [Op]) -> Bool {
+  @depths.size == code.size and every at, op in code {
+    if @depths[at] is not none and op.is_fixed_call() { @fixed_calls.has(at) }
+  }
 }
 
 // Whether each instruction that has a depth finds its operands, uses only what its type has, and
@@ -141,8 +140,6 @@ spec fn Machine.are_safe(
 spec fn Machine.is_in_scope(self, op: Op, scope: Scope) -> Bool {
   match op {
     :get_field(field) | :set_field(field) => field < scope.field_count
-    :call_super(selector) =>
-      scope.parent is some(parent) and @method_table.get(parent.index, selector.index) is not none
     :call_default(interface, _) => not defines_class(@known, interface)
       and ((scope.parent is some(parent) and descends(@known, parent, interface))
         or any listed in scope.interfaces { descends(@known, listed, interface) })
@@ -158,64 +155,85 @@ spec fn has_depth(depths: [Int?], unvisited: [(Int, Int)], at: Int, depth: Int) 
 fn Machine.verify(self, method: Method, scope: Scope) -> Verified fails Refusal {
   proved require @can_choose_from(scope.defaults, method)
   claim if succeeds { @is_sound(method.code, scope, result) }
-  claim if fails {
-    fails :bad_code(_) or (fails :conflict(_) and calls_conflict(@known, method))
-  }
-
+  claim if fails { fails :bad_code(_) or fails :conflict(_) }
   claim if fails :conflict(both) {
     both.caller is some(caller) and calls_conflict_at(@known, method, caller.at)
   }
 
-  code = method.code
+  labels = @find_labels(method)
+  var paths = Paths { depths: List<Int?>.filled(method.code.size, none) }
+  flaw = @follow_paths(method.code, scope, labels, edit paths)
+
+  // A method is refused for the first thing that a path meets, and these came before any flaw.
+  callees = @choose_callees(method, paths.fixed_calls, scope)
+  if flaw is some((at, problem)) { fail @bad_code(method, at, problem) }
+  Verified { depths: paths.depths, labels, callees }
+}
+
+// Returns each label's position.
+fn Machine.find_labels(self, method: Method) -> Map<Int, Int> fails Refusal {
+  claim if succeeds {
+    every label, at in result { method.code.get(at) == Op.label(label) }
+  }
+
+  claim if fails { fails :bad_code(_) }
+
   var labels = Map<Int, Int>()
-  for at, op in code {
-    invariant every label, position in labels { code.get(position) == Op.label(label) }
+  for at, op in method.code {
+    invariant every label, position in labels { method.code.get(position) == Op.label(label) }
 
     if op is :label(label) and labels.put(label, at) is not none {
       fail @bad_code(method, at, :duplicate_label)
     }
   }
 
-  var callees = Map<(TypeId, Selector), u32>()
+  labels
+}
 
-  // Each path is followed as far as it goes, and then the last jump that was passed.
-  var depths = List<Int?>.filled(code.size, none), jumps = List<(Int, Int)>(), at = 0, depth = 0
+// Follows each path as far as it goes, and then the last jump that was passed. It stops at the
+// first flaw, and returns that with its position.
+fn Machine.follow_paths(
+  self,
+  code: [Op],
+  scope: Scope,
+  labels: Map<Int, Int>,
+  edit paths: Paths,
+) -> (Int, CodeProblem)? {
+  proved require paths.depths.size == code.size and every depth in paths.depths { depth is none }
+  claim if result is none {
+    has_depth(paths.depths, [], 0, 0)
+      and @are_safe(code, scope, labels, paths.depths, [])
+      and paths.lists_fixed_calls(code)
+  }
+
+  var jumps = List<(Int, Int)>(), at = 0, depth = 0
   loop {
-    invariant has_depth(depths, jumps + [(at, depth)], 0, 0)
-    invariant @are_safe(code, scope, labels, depths, jumps + [(at, depth)])
-    invariant @has_callees(code, depths, callees)
+    invariant has_depth(paths.depths, jumps + [(at, depth)], 0, 0)
+    invariant @are_safe(code, scope, labels, paths.depths, jumps + [(at, depth)])
+    invariant paths.lists_fixed_calls(code)
 
-    op = code.get(at) else fail @bad_code(method, at, :missing_return)
-    if depths[at] is some(known) {
-      if known != depth { fail @bad_code(method, at, :stack_mismatch) }
-      (at, depth) = jumps.pop() else break
+    op = code.get(at) else return (at, :missing_return)
+    if paths.depths[at] is some(known) {
+      if known != depth { return (at, :stack_mismatch) }
+      (at, depth) = jumps.pop() else return none
       continue
     }
 
-    depths[at] = depth
+    paths.depths[at] = depth
     (popped, pushed) = @stack_effect(op)
-    if popped > depth { fail @bad_code(method, at, :stack_underflow) }
-    if @scope_problem(op, scope) is some(problem) { fail @bad_code(method, at, problem) }
-    if op is :call_default(interface, selector) and not callees.has((interface, selector)) {
-      callee = @interface_default(interface, selector, scope.defaults) catch :conflict(both) {
-        caller = CallSite { selector: @selector_name(method.selector), at }
-        fail :conflict(Conflict { ..both, caller })
-      }
-
-      callees[(interface, selector)] = callee else fail @bad_code(method, at, :no_default)
-    }
+    if popped > depth { return (at, :stack_underflow) }
+    if @scope_problem(op, scope) is some(problem) { return (at, problem) }
+    if op.is_fixed_call() { paths.fixed_calls.push(at) }
 
     depth += pushed - popped
     if op is :jump(label) | :jump_if(label) | :jump_unless(label) {
-      target = labels.get(label) else fail @bad_code(method, at, :unknown_label)
+      target = labels.get(label) else return (at, :unknown_label)
       jumps.push((target, depth))
     }
 
     at += 1
-    if op is :jump(_) | :return { (at, depth) = jumps.pop() else break }
+    if op is :jump(_) | :return { (at, depth) = jumps.pop() else return none }
   }
-
-  Verified { depths, labels, callees }
 }
 
 // Returns how many values an instruction pops, and how many it then pushes.
@@ -235,7 +253,6 @@ inline fn Machine.stack_effect(self, op: Op) -> (Int, Int) {
 inline fn Machine.scope_problem(self, op: Op, scope: Scope) -> CodeProblem? {
   match op {
     :get_field(field) | :set_field(field) if field >= scope.field_count => :no_such_field
-    :call_super(selector) if @inherited_method(scope.parent, selector) is none => :no_super_method
     :call_default(interface, _) if not @has_interface(scope, interface) => :not_own_interface
     else => none
   }

@@ -10,6 +10,9 @@ pub data Conflict { selector: Text, first: Text, second: Text, caller: CallSite?
 // `at` is a position in the code of the refused type's method for `selector`.
 pub data CallSite { selector: Text, at: Int }
 
+// A CallSite before its selector's name has been looked up, which only a conflict needs.
+type Caller { selector: Selector, at: Int }
+
 // Returns the defaults that go in the row of a class that has the `own` selectors, and adds
 // `interfaces` to those of its parent.
 fn Machine.choose_defaults(
@@ -122,15 +125,17 @@ fn Machine.interface_default(
   interface: TypeId,
   selector: Selector,
   defaults: Map<Selector, List<u32>>,
+  caller: Caller,
 ) -> u32? fails Refusal {
   spec class = implementer(interface)
   proved require @lists_defaults(defaults, interface, selector)
   claim if succeeds { is_right_choice(@code, @known, class, selector, result) }
   claim if fails { fails :conflict(_) and has_conflict(@known, class, selector) }
+  claim if fails :conflict(both) { both.caller?.at == caller.at }
 
   offered = (try defaults.get(selector)).filter(method => @is_subtype(interface, @owner_of(method)))
   if offered.is_empty() { return none }
-  @winner(offered, proof_only(implementer(interface)), proof_only(selector))
+  @winner(offered, caller, proof_only(implementer(interface)), proof_only(selector))
 }
 
 // Returns all the defaults that these interfaces have for each selector.
@@ -230,7 +235,7 @@ fn Machine.choose_default(
     candidates.insert(0, inherited)
   }
 
-  @winner(candidates, class, proof_only(selector))
+  @winner(candidates, caller: none, class, proof_only(selector))
 }
 
 spec fn Machine.are_offered(self, class: Outline, selector: Selector, methods: [u32]) -> Bool {
@@ -254,6 +259,7 @@ spec fn Machine.cover_offers(self, class: Outline, selector: Selector, methods: 
 fn Machine.winner(
   self,
   candidates: [u32],
+  caller: Caller?,
   class: ProofOnly<Outline>,
   selector: ProofOnly<Selector>,
 ) -> u32 fails Refusal {
@@ -262,6 +268,7 @@ fn Machine.winner(
   proved require @cover_offers(class, selector, candidates)
   claim if succeeds { is_right_choice(@code, @known, class, selector, result) }
   claim if fails { fails :conflict(_) and has_conflict(@known, class, selector) }
+  claim if fails :conflict(both) { both.caller?.at == caller?.at }
 
   best = @most_specific(candidates)
   rivals = candidates.filter(other => not @overrides(best, other))
@@ -271,7 +278,7 @@ fn Machine.winner(
   rival = @most_specific(rivals)
   prove @is_most_specific(rival, candidates)
   proof rivals_conflict(self, class, selector, candidates, best, rival)
-  fail :conflict(@conflict(best, rival))
+  fail :conflict(@conflict(best, rival, caller))
 }
 
 spec fn Machine.beats(self, method: u32, other: u32) -> Bool {
@@ -321,10 +328,11 @@ fn Machine.most_specific(self, candidates: [u32]) -> u32 {
 }
 
 // The interface that was defined first is named first.
-fn Machine.conflict(self, method: u32, rival: u32) -> Conflict {
+fn Machine.conflict(self, method: u32, rival: u32, caller: Caller?) -> Conflict {
   Conflict {
     selector: @selector_name(selector_at(@code.fused, method)),
     first: @type_name(@owner_of(min(method, rival))),
     second: @type_name(@owner_of(max(method, rival))),
+    caller: caller.map(site => CallSite { selector: @selector_name(site.selector), at: site.at }),
   }
 }

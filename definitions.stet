@@ -270,7 +270,7 @@ fn Machine.add_methods(
 
   var translation = Translation {}, addresses = List<u32>()
   for i, method in methods {
-    addresses.push(@add_method(owner, method, scope, verified[i], edit translation))
+    addresses.push(@add_method(owner, method, verified[i], edit translation))
   }
 
   addresses

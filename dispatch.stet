@@ -5,7 +5,8 @@
 
 pub module
 
-part definitions, recording, defaults, bytecode, translation, packing, fusion, formulas, fused_code
+part definitions, recording, defaults, bytecode, callees
+part translation, packing, fusion, formulas, fused_code
 part objects, holds, memory, roots, collector, running, interpreter, fast_path, faults, space
 part search, formula_values, proofs/search, proofs/division
 

@@ -129,13 +129,10 @@ spec fn is_unbeaten(
 
 // Whether the method calls the default of an interface that inherits two unrelated ones.
 spec fn calls_conflict(known: [Definition], method: Method) -> Bool {
-  any op in method.code {
-    op is :call_default(interface, selector)
-      and has_conflict(known, implementer(interface), selector)
-  }
+  any at in 0..method.code.size { calls_conflict_at(known, method, at) }
 }
 
-// The same for the instruction at that position.
+// Whether the instruction at that position is such a call.
 spec fn calls_conflict_at(known: [Definition], method: Method, at: Int) -> Bool {
   method.code.get(at) is some(:call_default(interface, selector))
     and has_conflict(known, implementer(interface), selector)

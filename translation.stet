@@ -79,14 +79,13 @@ fn Machine.add_method(
   edit self,
   owner: TypeId,
   method: Method,
-  scope: Scope,
   verified: Verified,
   edit out: Translation,
 ) -> u32 {
   claim @code.has_methods_of(old @code)
   claim @code.header(result) == Header { owner, selector: method.selector }
 
-  @translate_method(edit out, method, scope, verified)
+  @translate_method(edit out, method, verified)
   address = @code.add_header(owner, method.selector, u32(out.stack_start + out.max_depth))
   @code.add_code(
     out.lines,
@@ -96,13 +95,7 @@ fn Machine.add_method(
   address
 }
 
-fn Machine.translate_method(
-  self,
-  edit out: Translation,
-  method: Method,
-  scope: Scope,
-  verified: Verified,
-) {
+fn Machine.translate_method(self, edit out: Translation, method: Method, verified: Verified) {
   out.restart(@arity(method.selector))
   loop_start = first_loop(method.code, verified.labels)
   out.place_locals(method.code, verified.labels, loop_start)
@@ -116,7 +109,7 @@ fn Machine.translate_method(
     if at >= loop_start { out.reach_locals(out.home(0)) }
     out.update_roots()
     line_count = out.lines.size
-    @translate(edit out, op, scope, verified)
+    @translate(edit out, op, verified.callees)
     if out.lines.size > line_count {
       out.lines[out.lines.size - 1].live = if op is :return { 0 } else { out.home(out.depth) }
     }
@@ -125,7 +118,7 @@ fn Machine.translate_method(
   out.link_jumps()
 }
 
-inline fn Machine.translate(self, edit out: Translation, op: Op, scope: Scope, verified: Verified) {
+inline fn Machine.translate(self, edit out: Translation, op: Op, callees: Callees) {
   match op {
     :nil => out.produce(to => :set_nil(to))
     :int(n) => out.push(:int(n))
@@ -171,13 +164,8 @@ inline fn Machine.translate(self, edit out: Translation, op: Op, scope: Scope, v
       out.produce(to => :is_a(to, value, ancestor))
     }
     :call(selector) => out.hand_over(@arity(selector) + 1, first => :call(first, selector))
-    :call_super(selector) => {
-      // The superclass never changes, so the method can be chosen now.
-      method = @inherited_method(scope.parent, selector) else panic("verify found the method")
-      out.call_method(method, @arity(selector))
-    }
-    :call_default(interface, selector) =>
-      out.call_method(verified.callees[(interface, selector)], @arity(selector))
+    :call_super(selector) | :call_default(_, selector) =>
+      out.call_method(callees[op], @arity(selector))
     :yield => out.hand_over(1, register => :yield(register))
     :return => {
       out.emit(:return(out.pop_register()))
