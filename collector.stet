@@ -11,15 +11,15 @@ pub fn Program.collect(edit self, machine: Machine) {
   @free_spare_memory()
 }
 
-// Makes an object, or returns none if it wouldn't fit beside the live ones. `passed` is what the
-// host gave in the request that's under way.
+// Makes an object, or returns none if it wouldn't fit beside the live ones. `host_values` are what
+// the host gave in the request that's under way.
 inline fn Program.allocate(
   edit self,
   machine: Machine,
   class: TypeId,
   field_count: Size,
   running: Run?,
-  passed: [Value],
+  host_values: [Value],
 ) -> Pointer? {
   proved require has_objects(machine.types, class, field_count)
   claim if result is none {
@@ -30,7 +30,7 @@ inline fn Program.allocate(
 
   size = 1 + field_count
   if @memory.used.values + size > min(@collect_at, @limits.max_heap) {
-    @reclaim(machine, running, passed)
+    @reclaim(machine, running, host_values)
     if @memory.used.values + size > @limits.max_heap { return none }
     @collect_at += size
     if @peak_cells > 2 * (@memory.heap_start + @collect_at) { @free_spare_memory() }
@@ -42,7 +42,7 @@ inline fn Program.allocate(
   place_object(edit memory.cells, memory.heap_start, edit memory.used, class, field_count, types)
 }
 
-fn Program.reclaim(edit self, machine: Machine, running: Run?, passed: [Value]) {
+fn Program.reclaim(edit self, machine: Machine, running: Run?, host_values: [Value]) {
   claim @collections == old @collections + 1 and @collect_at >= @memory.used.values
 
   var stack = StackScan {}
@@ -51,14 +51,14 @@ fn Program.reclaim(edit self, machine: Machine, running: Run?, passed: [Value]) 
 
   var roots = stack.pointers.map(((_, object)) => object)
   for id, _ in @holds { roots.push(@memory.object_with(id)) }
-  for value in passed {
+  for value in host_values {
     if value is :object(object) { roots.push(@memory.object_with(object.id)) }
   }
 
   (marks, objects) = @memory.mark(roots, machine.types)
   moves = Moves.new(marks)
   for (register, object) in stack.pointers { @memory.cells[register] = moved(object, moves) }
-  @memory.used = Usage { objects, values: @memory.slide(moves) }
+  @memory.used = HeapUsage { objects, values: @memory.slide(moves) }
   @peak_cells = max(@peak_cells, @memory.cells.size)
   @memory.trim(stack.end)
   @collections += 1

@@ -154,26 +154,26 @@ simd fn run_fused(machine: Machine, edit memory: Memory, edit run: Run) -> Word?
         passes = machine.is_instance(source, ancestor)
         if passes == expected { target } else { address + 1 }
       }
-      :call(first, passed, selector) => {
+      :call(first, arguments, selector) => {
         :object(receiver) = source else break
         fields = heap_start + receiver.address + 1
         prefetch_object(machine, cells, receiver.class, fields)
         callee = machine.find_method(receiver.class, selector) else break
         if starts[register_area] + first + callee.frame_size > stack_end { break }
-        push_link(edit cells, edit links, edit starts, address, first, source, passed)
+        push_link(edit cells, edit links, edit starts, address, first, source, arguments)
         starts[field_area] = fields
         first_instruction(code, callee)
       }
-      :call_own(first, passed, selector) => {
+      :call_own(first, arguments, selector) => {
         callee = machine.dispatch(source, selector) else break
         if starts[register_area] + first + callee.frame_size > stack_end { break }
-        push_link(edit cells, edit links, edit starts, address, first, source, passed)
+        push_link(edit cells, edit links, edit starts, address, first, source, arguments)
         first_instruction(code, callee)
       }
-      :call_method(first, passed, method) => {
+      :call_method(first, arguments, method) => {
         (_, callee) = header_at(code, method)
         if starts[register_area] + first + callee.frame_size > stack_end { break }
-        push_link(edit cells, edit links, edit starts, address, first, source, passed)
+        push_link(edit cells, edit links, edit starts, address, first, source, arguments)
         first_instruction(code, callee)
       }
       :return => {
@@ -219,12 +219,12 @@ inline fn push_link(
   address: Int,
   first: u8,
   receiver: Word,
-  passed: Passed,
+  arguments: Arguments,
 ) {
   // One argument may be where another is going, so all are read first.
-  a = cells[index_of(passed[0], starts)]
-  b = cells[index_of(passed[1], starts)]
-  c = cells[index_of(passed[2], starts)]
+  a = cells[index_of(arguments[0], starts)]
+  b = cells[index_of(arguments[1], starts)]
+  c = cells[index_of(arguments[2], starts)]
   base = starts[register_area] + first
   edit frame = cells[base..base + 4]
   (frame[0], frame[1], frame[2], frame[3]) = (receiver, a, b, c)

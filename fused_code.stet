@@ -74,10 +74,10 @@ type Action =
   | branch_less_int(u32, i32, Bool)
   | branch_equal(u32, Cell, Bool)
   | branch_is_a(u32, TypeId, Bool)
-  | call(u8, Passed, Selector)
+  | call(u8, Arguments, Selector)
   // The source is this method's own receiver.
-  | call_own(u8, Passed, Selector)
-  | call_method(u8, Passed, u32)
+  | call_own(u8, Arguments, Selector)
+  | call_method(u8, Arguments, u32)
   | return
 
 // An operand. Every area is read in the same way, so that reading one takes no branch.
@@ -85,7 +85,7 @@ type Cell { area: Area, offset: u8 }
 type Area = constants | registers | fields
 
 // Where a call finds its first three arguments. Any more are in place already.
-type Passed = [Cell; 3]
+type Arguments = [Cell; 3]
 
 // A slice that's shorter than a stretch takes it a step at a time, so stretches are kept short.
 const max_stretch = 1000

@@ -96,12 +96,12 @@ inline fn Group.ending_with(edit self, instruction: Instruction) -> Fused? {
     :branch_less_int(target, a, n, expected) =>
       (try @read_cell(a), :branch_less_int(target, n, expected))
     :call(first, selector) => {
-      (receiver, register, passed) = (try @read_cell(first), try u8.of(first), try @pass(first))
+      (receiver, register, arguments) = (try @read_cell(first), try u8.of(first), try @pass(first))
       if receiver == register_cell(0) {
-        return Fused { source: receiver, action: :call_own(register, passed, selector) }
+        return Fused { source: receiver, action: :call_own(register, arguments, selector) }
       }
 
-      (receiver, :call(register, passed, selector))
+      (receiver, :call(register, arguments, selector))
     }
     :call_method(first, method) =>
       (try @read_cell(first), :call_method(try u8.of(first), try @pass(first), method))
@@ -179,13 +179,13 @@ fn Symbol.write_to(self, to: Cell) -> Fused {
 
 // Hands over the deferred writes to a call whose receiver goes in `first`. A register past its last
 // argument is dead, and is copied onto itself.
-fn Group.pass(edit self, first: u32) -> Passed? {
-  var passed = [nil_cell; 3]
-  for i in 0..u32(3) { passed[i] = try @read_cell(first + 1 + i) }
+fn Group.pass(edit self, first: u32) -> Arguments? {
+  var arguments = [nil_cell; 3]
+  for i in 0..u32(3) { arguments[i] = try @read_cell(first + 1 + i) }
   if not @deferred.all(write => first <= write.register <= first + 3) { return none }
 
   @deferred.clear()
-  passed
+  arguments
 }
 
 inline fn Group.read(edit self, register: u32) -> Symbol? {

@@ -41,12 +41,12 @@ inline fn Machine.dispatch(self, receiver: Word, selector: Selector) -> Callee? 
 }
 
 // Runs fused instructions where it can, and otherwise the register instructions that they stand
-// for. The values that were `passed` stay live, even if the method overwrites its arguments.
+// for. The `host_values` stay live, even if the method overwrites those arguments.
 fn Program.execute(
   edit self,
   machine: Machine,
   edit run: Run,
-  passed: [Value],
+  host_values: [Value],
   stop_after_collection: Bool,
 ) -> Outcome fails Fault {
   claim if stop_after_collection { @collections <= old @collections + 1 }
@@ -61,17 +61,21 @@ fn Program.execute(
     }
 
     if run.steps_left == 0 { return :out_of_steps }
-    if @take_step(machine, edit run, passed) is some(outcome) { return outcome }
+    if @take_step(machine, edit run, host_values) is some(outcome) { return outcome }
     if stop_after_collection and @collections != collections { return :out_of_steps }
   }
 }
 
 // Runs the register instruction at the cursor, and returns none unless the run has to stop.
-inline fn Program.take_step(edit self, machine: Machine, edit run: Run, passed: [Value]) -> Outcome?
-    fails Fault {
+inline fn Program.take_step(
+  edit self,
+  machine: Machine,
+  edit run: Run,
+  host_values: [Value],
+) -> Outcome? fails Fault {
   step = machine.code.step_at(run.cursor)
   run.steps_left -= 1
-  @perform(machine, edit run, step, passed) catch problem {
+  @perform(machine, edit run, step, host_values) catch problem {
     fail machine.fault(run.cursor.address, step.origin, problem)
   }
 }
@@ -82,7 +86,7 @@ inline fn Program.perform(
   machine: Machine,
   edit run: Run,
   step: Step,
-  passed: [Value],
+  host_values: [Value],
 ) -> Outcome? fails Problem {
   var next = step.next
   base = run.base
@@ -117,7 +121,7 @@ inline fn Program.perform(
       info = machine.types[class.index]
       if info.kind == :undefined and run.may_pause { return :needs_class(class) }
       if info.kind != :class { fail machine.cannot_create(class) }
-      object = @allocate(machine, class, info.field_count, run, passed) else fail :heap_limit
+      object = @allocate(machine, class, info.field_count, run, host_values) else fail :heap_limit
       @memory.cells[base + to] = :object(object)
     }
     :is_a(to, from, ancestor) =>

@@ -4,7 +4,7 @@ import ./grid { nothing }
 
 internal type Lineage {
   rows: List<Row> = [],
-  usages: List<Usage> = [],
+  usages: List<KeyUsage> = [],
   introductions: List<Introduction> = [],
   // What each row has been given, and the rows that each introduction's list leads to.
   histories: ProofOnly<List<History>> = proof_only([]),
@@ -98,7 +98,7 @@ internal spec fn Lineage.is_alone(self, row: u32) -> Bool {
 }
 
 type Row { first_child: u32 = nothing, next_sibling: u32 = nothing }
-type Usage { row_count: u32 = 0, last_introduction: u32 = nothing }
+type KeyUsage { row_count: u32 = 0, last_introduction: u32 = nothing }
 
 // A row that has a key although its parent doesn't. All the rows below it have that key too.
 type Introduction { row: u32, previous: u32 }
@@ -120,7 +120,7 @@ internal fn Lineage.add_key(edit self) -> u32 {
   claim every r: u32 { @is_alone(r) == (old self).is_alone(r) }
 
   key = next_number(@usages.size)
-  @usages.push(Usage {})
+  @usages.push(KeyUsage {})
   key
 }
 
@@ -244,9 +244,9 @@ internal fn Lineage.regroup(edit self) {
 
 // Whether a key's new list leads to the same rows as its old one.
 spec fn is_relinked(
-  usage: Usage,
+  usage: KeyUsage,
   introducers: [SpecSet<u32>],
-  was: Usage,
+  was: KeyUsage,
   old_introducers: [SpecSet<u32>],
 ) -> Bool {
   usage.row_count == was.row_count

@@ -14,13 +14,13 @@ type Memory {
   cells: List<Word> = constants,
   heap_start: Size = constants.size,
   // Any cells past those that are used are nil, and new objects can take them with no collection.
-  used: Usage = Usage {},
+  used: HeapUsage = HeapUsage {},
   // For each call in progress, the link at its first register leads back to its caller.
   links: List<Link> = [],
   ids: Ids = Ids.new(),
 }
 
-type Usage { objects: Size = 0, values: Size = 0 }
+type HeapUsage { objects: Size = 0, values: Size = 0 }
 
 // The caller's next instruction, and how far below the callee's registers its own begin.
 type Link { address: u32, distance: u32 }
@@ -58,7 +58,7 @@ inline fn Memory.reserve_heap(edit self, end: Int, ceiling: Int) {
 inline fn place_object(
   edit cells: [Word],
   heap_start: Size,
-  edit used: Usage,
+  edit used: HeapUsage,
   class: TypeId,
   field_count: Int,
   types: ProofOnly<List<TypeInfo>>,

@@ -73,7 +73,7 @@ pub fn Program.new_object(edit self, machine: Machine, class: TypeId, fields: [V
   if info.kind != :class { fail Fault { problem: machine.cannot_create(class) } }
   @check_values(fields, info.field_count)
 
-  object = @allocate(machine, class, fields.size, running: none, passed: fields)
+  object = @allocate(machine, class, fields.size, running: none, host_values: fields)
     else fail Fault { problem: :heap_limit }
   @memory.write(@memory.first_field(object), fields)
   @hand_out(:object(object))

@@ -34,7 +34,7 @@ pub fn Program.call(
   // It can't pause, so it stops early only if it has used 2^63 steps, and then it's given more.
   loop {
     run.resume(Int.max_value())
-    if @execute(machine, edit run, passed: arguments, stop_after_collection: false)
+    if @execute(machine, edit run, host_values: arguments, stop_after_collection: false)
         is :returned(value) {
       return value
     }
@@ -67,7 +67,7 @@ pub fn Program.run(
 
   var run = @paused.take() else fail Fault { problem: :not_started }
   run.resume(steps)
-  outcome = @execute(machine, edit run, passed: [], stop_after_collection)
+  outcome = @execute(machine, edit run, host_values: [], stop_after_collection)
   if outcome is not :returned(_) { @paused = run }
   outcome
 }
