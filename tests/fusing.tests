@@ -1,9 +1,9 @@
 // Runs the kind of code that a compiler writes, whose instructions are fused the most, and compares
 // it with the plain interpreter.
-import dispatch { Class, Machine, Method, Op, Program, Selector, TypeId, Value }
+import dispatch { Class, Method, Op, Program, Selector, TypeId, Value }
 import random
-import ./model { Model }
 import ./plain_interpreter { Event, event_of, plain_events, seen }
+import ./twins { Twins }
 
 // A fused instruction has room for the fields on one side of 256, and not for those on the other.
 const fields: List<u32> = [0, 1, 255, 256]
@@ -94,46 +94,35 @@ fn Writer.body(edit self) -> List<Op> {
   @code.take() + [Op.return]
 }
 
-type World {
-  machine: Machine,
-  model: Model,
-  arities: Map<Selector, Int>,
-  class: TypeId,
-  run: Selector,
-}
+// `run` is a random method of `class`.
+type Sample { twins: Twins, class: TypeId, run: Selector }
 
-fn World.new(seed: Int) -> World {
-  var machine = Machine.new(), model = Model.new()
-  callees = List.filled_by(max_arity, n => machine.selector("show", u16(n)))
+fn Sample.new(seed: Int) -> Sample {
+  var twins = Twins {}
+  callees = List.filled_by(max_arity, arity => twins.selector("show", arity))
   showing = List.filled_by(max_arity, arity => {
     shown = List.filled_by(arity, n => [Op.load(u16(n)), :yield, :drop].list()).flatten()
     Method { selector: callees[arity], code: shown + [Op.get_field(1), :return] }
   })
 
-  base_class = Class { field_count, methods: showing }
-  base = machine.define_class("Base", base_class)
-  model.add_class(base, base_class)
+  base = twins.define_class("Base", Class { field_count, methods: showing })
 
   var writer = Writer { rng: random.new(seed), callees, base }
-  run = machine.selector("run")
+  run = twins.selector("run")
   main = Class { extends: base, methods: [Method { selector: run, code: writer.body() }] }
-  class = machine.define_class("Main", main)
-  model.add_class(class, main)
-
-  var arities = Map.of_pairs([(run, 0)])
-  for arity, selector in callees { arities[selector] = arity }
-  World { machine, model, arities, class, run }
+  class = twins.define_class("Main", main)
+  Sample { twins, class, run }
 }
 
 // Returns each event, with the number of slices that it took to get there from the one before.
-fn World.events(edit self, slice: Int) -> List<(Event, Int)> {
+fn Sample.events(self, slice: Int) -> List<(Event, Int)> {
   var program = Program.new(), events = List<(Event, Int)>(), slices = 0
-  receiver = program.new_object(@machine, @class, List.filled(field_count, Value.nil))
-  program.start(@machine, receiver, @run)
+  receiver = program.new_object(@twins.machine, @class, List.filled(field_count, Value.nil))
+  program.start(@twins.machine, receiver, @run)
   loop {
     slices += 1
-    outcome = program.run(@machine, slice) catch fault {
-      return events + [(event_of(edit @machine, fault), slices)]
+    outcome = program.run(@twins.machine, slice) catch fault {
+      return events + [(event_of(fault), slices)]
     }
 
     if outcome is :returned(value) { return events + [(Event.returned(seen(value)), slices)] }
@@ -146,17 +135,17 @@ fn World.events(edit self, slice: Int) -> List<(Event, Int)> {
 
 test "fused code does what the plain interpreter does" (seed: u32) {
   for n in 0..20 {
-    var world = World.new(Int(seed) * 20 + n)
-    expected = plain_events(world.model, world.arities, world.class, world.run)
-    found = world.events(1000).map(((event, _)) => event)
+    sample = Sample.new(Int(seed) * 20 + n)
+    expected = plain_events(sample.twins.model, sample.class, sample.run)
+    found = sample.events(1000).map(((event, _)) => event)
     expect found.first_items(expected.size) == expected
   }
 }
 
 test "fused code takes as many steps as it does one step at a time" (seed: u32) {
   for slice in 2..12 {
-    var world = World.new(Int(seed) * 12 + slice)
-    expect world.events(slice)
-      == world.events(1).map(((event, steps)) => (event, steps.ceil_div(slice)))
+    sample = Sample.new(Int(seed) * 12 + slice)
+    expect sample.events(slice)
+      == sample.events(1).map(((event, steps)) => (event, steps.ceil_div(slice)))
   }
 }

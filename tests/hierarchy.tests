@@ -3,7 +3,8 @@ import dispatch {
   Refusal, Selector, TypeId,
 }
 import random
-import ./model { Model, stub }
+import ./model { stub }
+import ./twins { Twins }
 
 test "a type test follows superclasses, interfaces and what they extend" {
   var machine = Machine.new()
@@ -79,44 +80,40 @@ test "only an abstract class may lack a method that an interface requires" {
   expect machine.define_class("Blob", Class { ..incomplete, methods: [stub(area)] }) succeeds
 }
 
-// A machine and a model that are given the same random definitions.
-type World {
+// It keeps gaining random classes and interfaces.
+type Hierarchy {
   rng: random.Rng,
-  machine: Machine = Machine.new(),
-  model: Model = Model.new(),
+  twins: Twins = Twins {},
   classes: List<TypeId> = [],
   interfaces: List<TypeId> = [],
   selectors: List<Selector> = [],
 }
 
-fn World.new(seed: u32) -> World {
-  var world = World { rng: random.new(seed) }
-  for n in 0..12 { world.selectors.push(world.machine.selector("m{n}")) }
-  world
+fn Hierarchy.new(seed: u32) -> Hierarchy {
+  var hierarchy = Hierarchy { rng: random.new(seed) }
+  for n in 0..12 { hierarchy.selectors.push(hierarchy.twins.selector("m{n}")) }
+  hierarchy
 }
 
-fn World.some_methods(edit self) -> List<Method> {
+fn Hierarchy.some_methods(edit self) -> List<Method> {
   @rng.sample(@selectors, @rng.below(4)).map(stub)
 }
 
-fn World.some_interfaces(edit self) -> List<TypeId> {
+fn Hierarchy.some_interfaces(edit self) -> List<TypeId> {
   @rng.sample(@interfaces, min(@rng.below(4), @interfaces.size))
 }
 
-fn World.add_interface(edit self, name: Str) {
+fn Hierarchy.add_interface(edit self, name: Str) {
   requires = @rng.sample(@selectors, Int(@rng.chance(0.3)))
   extends = @some_interfaces()
 
   // Each default returns its interface's position.
   code: List<Op> = [:int(@interfaces.size), :return]
   defaults = @some_methods().map(method => Method { ..method, code })
-  interface = Interface { extends, requires, defaults }
-  id = @machine.define_interface(name, interface)
-  @model.add_interface(id, interface)
-  @interfaces.push(id)
+  @interfaces.push(@twins.define_interface(name, Interface { extends, requires, defaults }))
 }
 
-fn World.add_class(edit self, name: Str) {
+fn Hierarchy.add_class(edit self, name: Str) {
   extends = if @rng.chance(0.7) { @rng.choice(@classes) } else { none }
   class = Class {
     extends,
@@ -125,21 +122,24 @@ fn World.add_class(edit self, name: Str) {
     is_abstract: @rng.chance(0.3),
   }
 
-  id = @machine.declare(name)
-  _ = @machine.define_class(name, class) catch refusal {
-    expect @is_justified(refusal, class, id) and not @machine.is_defined(id)
+  id = @twins.machine.declare(name)
+  _ = @twins.define_class(name, class) catch refusal {
+    expect @is_justified(refusal, class, id) and not @twins.machine.is_defined(id)
     return
   }
 
-  @model.add_class(id, class)
   @classes.push(id)
 }
 
-fn World.is_justified(self, refusal: Refusal, class: Class, id: TypeId) -> Bool {
+fn Hierarchy.names(self, ids: [TypeId]) -> List<Text> {
+  ids.map(id => Text(@twins.machine.type_name(id)))
+}
+
+fn Hierarchy.is_justified(self, refusal: Refusal, class: Class, id: TypeId) -> Bool {
   @selectors.any(selector => {
-    name = @machine.selector_name(selector)
-    owners = @model.search(class, id, selector).map(owner => Text(@machine.type_name(owner)))
-    requirers = @model.requirers(class, selector).map(owner => Text(@machine.type_name(owner)))
+    name = @twins.machine.selector_name(selector)
+    owners = @names(@twins.model.search(class, id, selector))
+    requirers = @names(@twins.model.requirers(class, selector))
     match refusal {
       :conflict(Conflict { selector: named, first, second, caller: none }) =>
         named == name and first != second and owners.has(first) and owners.has(second)
@@ -150,32 +150,38 @@ fn World.is_justified(self, refusal: Refusal, class: Class, id: TypeId) -> Bool 
   })
 }
 
-fn World.expect_agreement(self) {
+fn Hierarchy.expect_agreement(self) {
   types = @classes + @interfaces
   for id in types {
     for other in types {
-      expect @machine.is_subtype(id, other) == @model.is_subtype(id, other)
+      expect @twins.machine.is_subtype(id, other) == @twins.model.is_subtype(id, other)
     }
   }
 
   for class in @classes {
     for selector in @selectors {
-      expect @machine.method_owner(class, selector) == @model.method_owner(class, selector)
+      expect @twins.machine.method_owner(class, selector)
+        == @twins.model.method_owner(class, selector)
     }
   }
 }
 
 test "after each definition, every answer is the one that a plain search finds" (seed: u32) {
-  var world = World.new(seed)
+  var hierarchy = Hierarchy.new(seed)
   for n in 0..24 {
-    if world.rng.chance(0.35) { world.add_interface("I{n}") } else { world.add_class("C{n}") }
-    if world.rng.chance(0.2) { world.machine.compact() }
-    world.expect_agreement()
+    if hierarchy.rng.chance(0.35) {
+      hierarchy.add_interface("I{n}")
+    } else {
+      hierarchy.add_class("C{n}")
+    }
+
+    if hierarchy.rng.chance(0.2) { hierarchy.twins.machine.compact() }
+    hierarchy.expect_agreement()
   }
 }
 
 // Tries a type whose method `run` calls a default, and returns it if it's accepted.
-fn World.add_caller(
+fn Hierarchy.add_caller(
   edit self,
   name: Str,
   run: Selector,
@@ -188,14 +194,17 @@ fn World.add_caller(
   is_class = @rng.chance(0.6)
   extends = if is_class and @rng.chance(0.5) { @rng.choice(@classes) } else { none }
   class = Class { extends, implements: @some_interfaces(), methods: methods + @selectors.map(stub) }
-  is_own = @interfaces.has(named) and @model.implements(class, named)
-  owners = @model.default_owners(named, selector).map(owner => Text(@machine.type_name(owner)))
+  is_own = @interfaces.has(named) and @twins.model.implements(class, named)
+  owners = @names(@twins.model.default_owners(named, selector))
 
   id = {
     if is_class {
-      @machine.define_class(name, class)
+      @twins.machine.define_class(name, class)
     } else {
-      @machine.define_interface(name, Interface { extends: class.implements, defaults: methods })
+      @twins.machine.define_interface(name, Interface {
+        extends: class.implements,
+        defaults: methods,
+      })
     }
   } catch refusal {
     // Whatever is wrong with an instruction, the refusal says where it is.
@@ -223,38 +232,39 @@ fn World.add_caller(
 test "a call of a default is refused or runs as a plain search says, whatever comes later" (
   seed: u32,
 ) {
-  var world = World.new(seed), callers = List<(TypeId, TypeId)>()
-  run = world.machine.selector("run")
+  var hierarchy = Hierarchy.new(seed), callers = List<(TypeId, TypeId)>()
+  run = hierarchy.twins.machine.selector("run")
   for n in 0..24 {
-    if n == 0 or world.rng.chance(0.6) {
-      world.add_interface("I{n}")
+    if n == 0 or hierarchy.rng.chance(0.6) {
+      hierarchy.add_interface("I{n}")
     } else {
-      world.add_class("C{n}")
+      hierarchy.add_class("C{n}")
     }
 
-    if world.rng.chance(0.2) { world.machine.compact() }
+    if hierarchy.rng.chance(0.2) { hierarchy.twins.machine.compact() }
     for i in 0..5 {
-      named = world.rng.choice(world.interfaces + world.classes) else panic("there's an interface")
-      selector = world.selectors[world.rng.below(world.selectors.size)]
-      id = world.add_caller("Caller{n}_{i}", run, named, selector) else continue
-      callers.push((id, world.model.default_owners(named, selector)[0]))
+      named = hierarchy.rng.choice(hierarchy.interfaces + hierarchy.classes)
+        else panic("there's an interface")
+      selector = hierarchy.selectors[hierarchy.rng.below(hierarchy.selectors.size)]
+      id = hierarchy.add_caller("Caller{n}_{i}", run, named, selector) else continue
+      callers.push((id, hierarchy.twins.model.default_owners(named, selector)[0]))
     }
   }
 
   // The receiver's class overrides every default that may have been called.
   for n, (caller, owner) in callers {
-    methods = world.selectors.map(stub)
-    is_class = world.machine.method_owner(caller, run) is not none
+    methods = hierarchy.selectors.map(stub)
+    is_class = hierarchy.twins.machine.method_owner(caller, run) is not none
     class = if is_class {
       Class { extends: caller, methods }
     } else {
       Class { implements: [caller], methods }
     }
 
-    id = world.machine.define_class("Receiver{n}", class)
+    id = hierarchy.twins.machine.define_class("Receiver{n}", class)
     var program = Program.new()
-    receiver = program.new_object(world.machine, id)
-    expect program.call(world.machine, receiver, run) is :int(position)
-      and world.interfaces[position] == owner
+    receiver = program.new_object(hierarchy.twins.machine, id)
+    expect program.call(hierarchy.twins.machine, receiver, run) is :int(position)
+      and hierarchy.interfaces[position] == owner
   }
 }

@@ -1,9 +1,9 @@
 // Runs random code that makes and passes around objects, and compares what's live with what the
 // plain interpreter can reach.
-import dispatch { Class, Limits, Machine, Method, Op, Outcome, Program, Selector, TypeId, Value }
+import dispatch { Class, Limits, Method, Op, Outcome, Program, Selector, TypeId, Value }
 import random
-import ./model { Model }
 import ./plain_interpreter { Census, Event, HeapHistory, event_of, outline, plain_run, seen }
+import ./twins { Twins }
 
 const method_count = 6
 const local_count = 5
@@ -111,19 +111,13 @@ fn Writer.body(edit self) -> List<Op> {
   @code.take() + [Op.return]
 }
 
-type World {
-  rng: random.Rng,
-  machine: Machine,
-  model: Model,
-  arities: Map<Selector, Int>,
-  class: TypeId,
-  run: Selector,
-}
+// `run` is the method of `class` that can call all the others.
+type Workload { rng: random.Rng, twins: Twins, class: TypeId, run: Selector }
 
-fn World.new(seed: Int) -> World {
-  var machine = Machine.new(), model = Model.new(), rng = random.new(seed)
-  selectors = List.filled_by(method_count, arity => machine.selector("m", u16(arity)))
-  classes = ["Base", "Derived", "Empty"].map(name => machine.declare(name))
+fn Workload.new(seed: Int) -> Workload {
+  var twins = Twins {}, rng = random.new(seed)
+  selectors = List.filled_by(method_count, arity => twins.selector("m", arity))
+  classes = ["Base", "Derived", "Empty"].map(name => twins.machine.declare(name))
   for name in ["Base", "Derived"] {
     extends = if name == "Base" { none } else { classes[0] }
     methods = List.filled_by(method_count, arity => {
@@ -137,45 +131,48 @@ fn World.new(seed: Int) -> World {
       Method { selector: selectors[arity], code: writer.body() }
     })
 
-    class = Class { extends, field_count: 2, methods }
-    model.add_class(machine.define_class(name, class), class)
+    _ = twins.define_class(name, Class { extends, field_count: 2, methods })
   }
 
-  model.add_class(machine.define_class("Empty", Class {}), Class {})
-  arities = Map.of_pairs(List.filled_by(method_count, arity => (selectors[arity], arity)))
-  World { rng, machine, model, arities, class: classes[1], run: selectors[method_count - 1] }
+  _ = twins.define_class("Empty", Class {})
+  Workload { rng, twins, class: classes[1], run: selectors[method_count - 1] }
 }
 
-fn World.plain(self, max_heap: Int) -> (List<Event>, HeapHistory) {
-  plain_run(@model, @arities, @class, @run, max_heap)
+fn Workload.plain(self, max_heap: Int) -> (List<Event>, HeapHistory) {
+  plain_run(@twins.model, @class, @run, max_heap)
 }
 
-fn World.collect(self, edit program: Program) -> Census {
-  program.collect(@machine)
+fn Workload.collect(self, edit program: Program) -> Census {
+  program.collect(@twins.machine)
   (program.report().objects, program.report().values)
 }
 
 // Starts the call that the plain interpreter makes.
-fn World.start(self, max_heap: Int) -> Program {
+fn Workload.start(self, max_heap: Int) -> Program {
   var program = Program.new(Limits { max_heap: u32(max_heap) })
 
   // The first collection moves everything that comes after this.
-  program.release(program.new_object(@machine, @class, [Value.nil; 4]))
-  receiver = program.new_object(@machine, @class, [Value.nil; 4])
-  program.start(@machine, receiver, @run, List.filled_by(method_count - 1, n => Value.int(n + 3)))
+  program.release(program.new_object(@twins.machine, @class, [Value.nil; 4]))
+  receiver = program.new_object(@twins.machine, @class, [Value.nil; 4])
+  program.start(
+    @twins.machine,
+    receiver,
+    @run,
+    List.filled_by(method_count - 1, n => Value.int(n + 3)),
+  )
   program.release(receiver)
   program
 }
 
 // Runs in slices of up to that many steps, and has to give the plain interpreter's events. If it's
 // `collecting`, the live objects have to be the plain interpreter's at every pause too.
-fn World.check(edit self, max_heap: Int, slice: Int, collecting: Bool) {
+fn Workload.check(edit self, max_heap: Int, slice: Int, collecting: Bool) {
   (expected, history) = @plain(max_heap)
   var program = @start(max_heap)
   var events = List<Event>(), position = 0
   while events.size < expected.size {
-    outcome = program.run(@machine, 1 + @rng.below(slice)) catch fault {
-      events.push(event_of(edit @machine, fault))
+    outcome = program.run(@twins.machine, 1 + @rng.below(slice)) catch fault {
+      events.push(event_of(fault))
       expect @collect(edit program) == (0, 0)
       break
     }
@@ -188,7 +185,7 @@ fn World.check(edit self, max_heap: Int, slice: Int, collecting: Bool) {
       }
       :yielded(value) => {
         (census, shown) = history.at_yields[events.size]
-        expect outline(value, seen, found => program.fields(@machine, found) else []) == shown
+        expect outline(value, seen, found => program.fields(@twins.machine, found) else []) == shown
         events.push(:yielded(seen(value)))
         program.release(value)
         if collecting { expect @collect(edit program) == census }
@@ -208,18 +205,18 @@ fn World.check(edit self, max_heap: Int, slice: Int, collecting: Bool) {
 
 test "a collection at any pause keeps just the live objects, and changes nothing" (seed: u32) {
   for n in 0..5 {
-    var world = World.new(Int(seed) * 5 + n)
-    for slice in [1, 4, 12, 1000] { world.check(1_000_000, slice, collecting: true) }
+    var workload = Workload.new(Int(seed) * 5 + n)
+    for slice in [1, 4, 12, 1000] { workload.check(1_000_000, slice, collecting: true) }
   }
 }
 
 // Returns how many slices a run takes, up to its end or 200.
-fn World.slices(self, max_heap: Int, slice: Int) -> Int {
+fn Workload.slices(self, max_heap: Int, slice: Int) -> Int {
   var program = Program.new(Limits { max_heap: u32(max_heap) })
-  receiver = program.new_object(@machine, @class, [Value.nil; 4])
-  program.start(@machine, receiver, @run, List.filled(method_count - 1, Value.nil))
+  receiver = program.new_object(@twins.machine, @class, [Value.nil; 4])
+  program.start(@twins.machine, receiver, @run, List.filled(method_count - 1, Value.nil))
   for count in 0..200 {
-    match program.run(@machine, slice) {
+    match program.run(@twins.machine, slice) {
       :returned(_) => return count
       :yielded(value) => program.release(value)
       else => {}
@@ -230,12 +227,12 @@ fn World.slices(self, max_heap: Int, slice: Int) -> Int {
 }
 
 test "a collection takes no steps" (seed: u32) {
-  world = World.new(seed)
-  roomy = [1, 7].map(slice => world.slices(1_000_000, slice))
+  workload = Workload.new(seed)
+  roomy = [1, 7].map(slice => workload.slices(1_000_000, slice))
 
   // The lowest limit that the run fits in makes it collect the most.
   for max_heap in 5..10_000 {
-    tight = [1, 7].map(slice => world.slices(max_heap, slice)) catch _ { continue }
+    tight = [1, 7].map(slice => workload.slices(max_heap, slice)) catch _ { continue }
     expect tight == roomy
     return
   }
@@ -245,21 +242,21 @@ test "a collection takes no steps" (seed: u32) {
 
 test "a creation faults exactly when it doesn't fit beside the live objects" (seed: u32) {
   for n in 0..5 {
-    var world = World.new(Int(seed) * 5 + n)
+    var workload = Workload.new(Int(seed) * 5 + n)
 
     // The receiver takes 5 values.
-    peak = max(world.plain(1_000_000).1.peak, 6)
-    for max_heap in [peak, peak - 1, world.rng.between(5, peak)] {
-      for slice in [3, 1000] { world.check(max_heap, slice, collecting: false) }
+    peak = max(workload.plain(1_000_000).1.peak, 6)
+    for max_heap in [peak, peak - 1, workload.rng.between(5, peak)] {
+      for slice in [3, 1000] { workload.check(max_heap, slice, collecting: false) }
     }
   }
 }
 
 // Runs a slice a step at a time, and stops once there has been a collection.
-fn World.watched_slice(self, edit program: Program, steps: Int) -> Outcome {
+fn Workload.watched_slice(self, edit program: Program, steps: Int) -> Outcome {
   before = program.report().collections
   for _ in 0..steps {
-    outcome = program.run(@machine, 1)
+    outcome = program.run(@twins.machine, 1)
     if outcome != :out_of_steps or program.report().collections > before { return outcome }
   }
 
@@ -269,21 +266,25 @@ fn World.watched_slice(self, edit program: Program, steps: Int) -> Outcome {
 test "a careful slice ends just after its first collection, and the run goes on as ever" (
   seed: u32,
 ) {
-  var world = World.new(seed)
-  peak = max(world.plain(1_000_000).1.peak, 6)
-  for max_heap in [peak, peak - 1, peak + world.rng.below(20)] {
-    expected = world.plain(max_heap).0
-    var program = world.start(max_heap), events = List<Event>()
+  var workload = Workload.new(seed)
+  peak = max(workload.plain(1_000_000).1.peak, 6)
+  for max_heap in [peak, peak - 1, peak + workload.rng.below(20)] {
+    expected = workload.plain(max_heap).0
+    var program = workload.start(max_heap), events = List<Event>()
     var watched = copy program
     while events.size < expected.size {
-      (steps, before) = (1 + world.rng.below(200), program.report().collections)
-      outcome = program.run(world.machine, steps, stop_after_collection: true) catch fault {
-        events.push(event_of(edit world.machine, fault))
+      (steps, before) = (1 + workload.rng.below(200), program.report().collections)
+      outcome = program.run(
+        workload.twins.machine,
+        steps,
+        stop_after_collection: true,
+      ) catch fault {
+        events.push(event_of(fault))
         break
       }
 
       expect program.report().collections <= before + 1
-      expect outcome == world.watched_slice(edit watched, steps)
+      expect outcome == workload.watched_slice(edit watched, steps)
       expect program.report() == watched.report()
       if outcome is :returned(value) { events.push(:returned(seen(value))) }
       if outcome is :yielded(value) {

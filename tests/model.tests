@@ -2,15 +2,32 @@
 // given, and searches them to answer each question.
 import dispatch { Class, Interface, Method, Op, Selector, TypeId }
 
-pub type Model { classes: Map<TypeId, Class> = Map(), interfaces: Map<TypeId, Interface> = Map() }
+pub type Model {
+  arities: Map<Selector, Int> = Map(),
+  names: Map<TypeId, Text> = Map(),
+  classes: Map<TypeId, Class> = Map(),
+  interfaces: Map<TypeId, Interface> = Map(),
+}
 
 pub fn Model.new() -> Model { Model {} }
 
-pub fn Model.add_class(edit self, id: TypeId, take class: Class) { @classes[id] = class }
+pub fn Model.add_selector(edit self, selector: Selector, arity: Int) { @arities[selector] = arity }
 
-pub fn Model.add_interface(edit self, id: TypeId, take interface: Interface) {
+pub fn Model.add_class(edit self, id: TypeId, name: Str, take class: Class) {
+  @names[id] = name
+  @classes[id] = class
+}
+
+pub fn Model.add_interface(edit self, id: TypeId, name: Str, take interface: Interface) {
+  @names[id] = name
   @interfaces[id] = interface
 }
+
+pub fn Model.selectors(self) -> List<Selector> { @arities.keys() }
+
+pub fn Model.arity(self, selector: Selector) -> Int { @arities[selector] }
+
+pub fn Model.name(self, id: TypeId) -> Text { @names[id] }
 
 pub fn Model.is_subtype(self, id: TypeId, ancestor: TypeId) -> Bool {
   if @classes.get(id) is some(class) {

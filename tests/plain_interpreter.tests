@@ -1,9 +1,9 @@
 // Runs stack code just as it's written, and searches the model's hierarchy at each call.
-import dispatch { Fault, Machine, Op, Selector, TypeId, Value }
+import dispatch { Fault, Op, Selector, TypeId, Value }
 import ./model { Model }
 
-// What the host can see of a run. A fault names its method's owner and its position.
-pub type Event = yielded(Seen) | returned(Seen) | fault(Text, TypeId, Int)
+// What the host can see of a run. A fault names its problem, its method's owner and its position.
+pub type Event = yielded(Seen) | returned(Seen) | fault(Text, Text, Int)
 pub type Seen = nil | int(Int) | object(TypeId)
 
 type PlainValue = nil | int(Int) | object(Int)
@@ -11,7 +11,6 @@ type PlainObject { class: TypeId, fields: Map<u32, PlainValue> = Map() }
 type Halt = fault(Text, TypeId, Int) | gave_up
 
 type Plain {
-  arities: Map<Selector, Int>,
   objects: List<PlainObject> = [],
   events: List<Event> = [],
   steps_left: Int = 400,
@@ -36,28 +35,25 @@ pub data HeapHistory {
 
 // Calls a method on a new object, and answers each yield with the number of yields so far. If the
 // run is long, it returns just the first events.
-pub fn plain_events(
-  model: Model,
-  arities: Map<Selector, Int>,
-  class: TypeId,
-  selector: Selector,
-) -> List<Event> {
-  plain_run(model, arities, class, selector, max_heap: none).0
+pub fn plain_events(model: Model, class: TypeId, selector: Selector) -> List<Event> {
+  plain_run(model, class, selector, max_heap: none).0
 }
 
 // The same with a heap limit, for a host that releases each object once it has looked at it.
 pub fn plain_run(
   model: Model,
-  arities: Map<Selector, Int>,
   class: TypeId,
   selector: Selector,
   max_heap: Int?,
 ) -> (List<Event>, HeapHistory) {
-  var plain = Plain { arities, objects: [PlainObject { class }], max_heap }
+  var plain = Plain { objects: [PlainObject { class }], max_heap }
   owner = model.method_owner(class, selector) else panic("the class understands the selector")
-  arguments = List.filled_by(arities[selector], n => PlainValue.int(n + 3))
+  arguments = List.filled_by(model.arity(selector), n => PlainValue.int(n + 3))
   value = plain.run(model, owner, selector, 0, arguments) catch halt {
-    if halt is :fault(name, by_owner, at) { plain.events.push(:fault(name, by_owner, at)) }
+    if halt is :fault(name, by_owner, at) {
+      plain.events.push(:fault(name, model.name(by_owner), at))
+    }
+
     return (plain.events, plain.heap)
   }
 
@@ -65,7 +61,7 @@ pub fn plain_run(
 }
 
 // These two show what the real machine did in the same terms.
-pub fn event_of(edit machine: Machine, fault: Fault) -> Event {
+pub fn event_of(fault: Fault) -> Event {
   place = fault.place else panic("the fault is in a method")
   name = match fault.problem {
     :not_understood(_) => "not_understood"
@@ -77,7 +73,7 @@ pub fn event_of(edit machine: Machine, fault: Fault) -> Event {
     else => "{fault}"
   }
 
-  :fault(name, machine.declare(place.owner), place.at)
+  :fault(name, place.owner, place.at)
 }
 
 pub fn seen(value: Value) -> Seen {
@@ -153,7 +149,7 @@ fn Plain.run(
         stack.push(:int(Int(passes)))
       }
       :call(called) => {
-        passed = stack.split_off(stack.size - @arities[called])
+        passed = stack.split_off(stack.size - model.arity(called))
         :object(id) = pop(edit stack) else fail :fault("not_understood", owner, at)
         found = model.method_owner(@objects[id].class, called)
           else fail :fault("not_understood", owner, at)
@@ -162,14 +158,14 @@ fn Plain.run(
         @waiting.pop()
       }
       :call_super(called) => {
-        passed = stack.split_off(stack.size - @arities[called])
+        passed = stack.split_off(stack.size - model.arity(called))
         found = model.super_owner(owner, called) else panic("the class was accepted")
         @waiting.push(own_values(receiver, locals, stack))
         stack.push(@run(model, found, called, receiver, passed))
         @waiting.pop()
       }
       :call_default(interface, called) => {
-        passed = stack.split_off(stack.size - @arities[called])
+        passed = stack.split_off(stack.size - model.arity(called))
         expect model.is_subtype(@objects[receiver].class, interface)
         [found] = model.default_owners(interface, called) else panic("the type was accepted")
         @waiting.push(own_values(receiver, locals, stack))

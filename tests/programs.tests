@@ -1,9 +1,10 @@
 // Runs random programs on the machine and on the plain interpreter, and compares what they do.
 import bytes
-import dispatch { Class, Interface, Limits, Machine, Method, Op, Program, Selector, TypeId, Value }
+import dispatch { Class, Interface, Limits, Method, Op, Program, Selector, TypeId, Value }
 import random
-import ./model { Model }
+import ./model { stub }
 import ./plain_interpreter { Event, event_of, plain_events, seen }
+import ./twins { Twins }
 
 const numbers = [
   0,
@@ -20,11 +21,10 @@ const numbers = [
   Int.max_value(),
 ]
 
-type World {
+// It keeps gaining types, whose methods have random code.
+type Library {
   rng: random.Rng,
-  machine: Machine = Machine.new(),
-  model: Model = Model.new(),
-  arities: Map<Selector, Int> = Map(),
+  twins: Twins,
   classes: List<TypeId> = [],
   interfaces: List<TypeId> = [],
   // The host calls this class's method to overwrite any registers that it's given.
@@ -32,49 +32,45 @@ type World {
   scribble: Selector,
 }
 
-fn World.new(seed: u32) -> World {
-  var machine = Machine.new()
-  scribble = machine.selector("scribble", 8)
-  methods: List<Method> = [Method { selector: scribble, code: [:nil, :return] }]
-  scribbler = machine.define_class("Scribbler", Class { methods })
-  var world = World { rng: random.new(seed), machine, scribbler, scribble }
-  for n in 0..10 {
-    world.arities[world.machine.selector("m{n}", u16(n % 3))] = n % 3
-  }
+fn Library.new(seed: u32) -> Library {
+  var twins = Twins {}
+  scribble = twins.machine.selector("scribble", 8)
+  scribbler = twins.machine.define_class("Scribbler", Class { methods: [stub(scribble)] })
+  for n in 0..10 { _ = twins.selector("m{n}", n % 3) }
 
-  while world.classes.size < 6 { world.add_type() }
-  world
+  var library = Library { rng: random.new(seed), twins, scribbler, scribble }
+  while library.classes.size < 6 { library.add_type() }
+  library
 }
 
-fn World.pick<T: Copy>(edit self, items: [T]) -> T { items[@rng.below(items.size)] }
+fn Library.pick<T: Copy>(edit self, items: [T]) -> T { items[@rng.below(items.size)] }
+
+fn Library.arity(self, selector: Selector) -> Int { @twins.model.arity(selector) }
 
 // Tries to add a class or an interface. A class may be refused, for a conflict.
-fn World.add_type(edit self) {
+fn Library.add_type(edit self) {
   name = "T{@classes.size + @interfaces.size}"
   interfaces = @rng.sample(@interfaces, min(@rng.below(3), @interfaces.size))
   is_class = @rng.chance(0.7)
   extends = if is_class and @rng.chance(0.8) { @rng.choice(@classes) } else { none }
-  selectors = @rng.sample(@arities.keys(), 1 + @rng.below(5))
+  selectors = @rng.sample(@twins.model.selectors(), 1 + @rng.below(5))
   methods = selectors.map(selector => {
     Method { selector, code: @some_code(is_class, extends, interfaces, selectors) }
   })
 
   if is_class {
     class = Class { extends, implements: interfaces, field_count: 2, methods }
-    id = @machine.define_class(name, class) catch :conflict(_) { return }
-    @model.add_class(id, class)
+    id = @twins.define_class(name, class) catch :conflict(_) { return }
     @classes.push(id)
   } else {
     interface = Interface { extends: interfaces, defaults: methods }
-    id = @machine.define_interface(name, interface)
-    @model.add_interface(id, interface)
-    @interfaces.push(id)
+    @interfaces.push(@twins.define_interface(name, interface))
   }
 }
 
 // Returns valid code whose jumps go anywhere that the stack has the same depth. A label is named
 // for that depth.
-fn World.some_code(
+fn Library.some_code(
   edit self,
   is_class: Bool,
   parent: TypeId?,
@@ -103,11 +99,11 @@ fn World.some_code(
 }
 
 // Returns each interface and selector whose default a type with these parents can call.
-fn World.default_calls(self, parent: TypeId?, listed: [TypeId]) -> List<(TypeId, Selector)> {
+fn Library.default_calls(self, parent: TypeId?, listed: [TypeId]) -> List<(TypeId, Selector)> {
   class = Class { extends: parent, implements: listed }
-  @interfaces.filter(interface => @model.implements(class, interface)).flat_map(interface => {
-    @arities.keys()
-      .filter(selector => @model.default_owners(interface, selector).size == 1)
+  @interfaces.filter(interface => @twins.model.implements(class, interface)).flat_map(interface => {
+    @twins.model.selectors()
+      .filter(selector => @twins.model.default_owners(interface, selector).size == 1)
       .map(selector => (interface, selector))
   })
 }
@@ -119,7 +115,7 @@ fn ending(depth: Int) -> List<Op> {
 }
 
 // Returns a few Ops that can run on a stack of that depth, and how much they deepen it.
-fn World.some_ops(
+fn Library.some_ops(
   edit self,
   depth: Int,
   is_class: Bool,
@@ -142,61 +138,66 @@ fn World.some_ops(
     11 if is_class => ([:get_field(field), :yield], 1)
     12 if not @classes.is_empty() => ([@some_object(), :is_a(@pick(@classes + @interfaces))], 1)
     13 => {
-      selector = if @rng.chance(0.7) { @pick(siblings) } else { @pick(@arities.keys()) }
-      arguments = List.filled_by(@arities[selector], n => @pick([Op.load(u16(n)), :int(n)]))
+      selector = if @rng.chance(0.7) { @pick(siblings) } else { @pick(@twins.model.selectors()) }
+      arguments = List.filled_by(@arity(selector), n => @pick([Op.load(u16(n)), :int(n)]))
       ([@some_object()] + arguments + [Op.call(selector)], 1)
     }
     14 if parent is some(class) => {
-      selector = @pick(@arities.keys())
-      is_valid = @model.method_owner(class, selector) is not none and depth >= @arities[selector]
-      if is_valid { ([:call_super(selector)], 1 - @arities[selector]) } else { ([:int(1)], 1) }
+      selector = @pick(@twins.model.selectors())
+      arity = @arity(selector)
+      is_valid = @twins.model.method_owner(class, selector) is not none and depth >= arity
+      if is_valid { ([:call_super(selector)], 1 - arity) } else { ([:int(1)], 1) }
     }
     15 if @rng.chance(0.3) =>
       @pick([([Op.jump(depth)].list(), 0), ([Op.nil].list(), 1), ([Op.receiver].list(), 1)])
-    16 if @rng.choice(defaults) is some((interface, selector)) and depth >= @arities[selector] =>
-      ([:call_default(interface, selector)], 1 - @arities[selector])
+    16 if @rng.choice(defaults) is some((interface, selector)) and depth >= @arity(selector) =>
+      ([:call_default(interface, selector)], 1 - @arity(selector))
     else => ([@pick([Op.load(local), :int(@pick(numbers[..8]))])], 1)
   }
 }
 
-fn World.some_branch(edit self, label: Int) -> Op {
+fn Library.some_branch(edit self, label: Int) -> Op {
   @pick([Op.jump_if(label), :jump_unless(label)])
 }
 
-fn World.some_object(edit self) -> Op {
+fn Library.some_object(edit self) -> Op {
   if @classes.is_empty() or @rng.chance(0.6) { :receiver } else { :new(@pick(@classes)) }
 }
 
-fn World.start(self, class: TypeId, selector: Selector, limits: Limits = Limits {}) -> Program {
+fn Library.start(self, class: TypeId, selector: Selector, limits: Limits = Limits {}) -> Program {
   var program = Program.new(limits)
-  receiver = program.new_object(@machine, class, List.filled(@model.field_count(class), Value.nil))
+  receiver = program.new_object(
+    @twins.machine,
+    class,
+    List.filled(@twins.model.field_count(class), Value.nil),
+  )
   program.start(
-    @machine,
+    @twins.machine,
     receiver,
     selector,
-    List.filled_by(@arities[selector], n => Value.int(n + 3)),
+    List.filled_by(@arity(selector), n => Value.int(n + 3)),
   )
   program
 }
 
-fn World.interrupt(self, edit program: Program) {
-  scribbler = program.new_object(@machine, @scribbler)
-  _ = program.call(@machine, scribbler, @scribble, [Value.int(-99); 8])
+fn Library.interrupt(self, edit program: Program) {
+  scribbler = program.new_object(@twins.machine, @scribbler)
+  _ = program.call(@twins.machine, scribbler, @scribble, [Value.int(-99); 8])
   program.release(scribbler)
 }
 
 // Runs a call in short slices until it has that many events. In between, it changes the tables,
 // collects garbage and makes calls of its own.
-fn World.events(edit self, class: TypeId, selector: Selector, count: Int) -> List<Event> {
+fn Library.events(edit self, class: TypeId, selector: Selector, count: Int) -> List<Event> {
   var program = @start(class, selector), events = List<Event>()
   for _ in 0..10_000 {
     if events.size == count { break }
     if @rng.chance(0.02) and @classes.size < 20 { @add_type() }
-    if @rng.chance(0.01) { @machine.compact() }
+    if @rng.chance(0.01) { @twins.machine.compact() }
     if @rng.chance(0.5) { @interrupt(edit program) }
-    if @rng.chance(0.2) { program.collect(@machine) }
-    outcome = program.run(@machine, @rng.below(20)) catch fault {
-      return events + [event_of(edit @machine, fault)]
+    if @rng.chance(0.2) { program.collect(@twins.machine) }
+    outcome = program.run(@twins.machine, @rng.below(20)) catch fault {
+      return events + [event_of(fault)]
     }
 
     match outcome {
@@ -214,21 +215,21 @@ fn World.events(edit self, class: TypeId, selector: Selector, count: Int) -> Lis
 }
 
 test "a program does what the plain interpreter does, while classes are added" (seed: u32) {
-  var world = World.new(seed)
-  for class in copy world.classes {
-    for selector in world.arities.keys() {
-      if world.model.method_owner(class, selector) is none { continue }
-      expected = plain_events(world.model, world.arities, class, selector)
-      expect world.events(class, selector, expected.size) == expected
+  var library = Library.new(seed)
+  for class in copy library.classes {
+    for selector in library.twins.model.selectors() {
+      if library.twins.model.method_owner(class, selector) is none { continue }
+      expected = plain_events(library.twins.model, class, selector)
+      expect library.events(class, selector, expected.size) == expected
     }
   }
 }
 
 // Returns the size of a program after its first slices, with a host's call after each.
-fn World.bytes_taken(self, class: TypeId, selector: Selector, limits: Limits) -> Int {
+fn Library.bytes_taken(self, class: TypeId, selector: Selector, limits: Limits) -> Int {
   var program = @start(class, selector, limits)
   for _ in 0..20 {
-    _ = program.run(@machine, 7) catch _ { break }
+    _ = program.run(@twins.machine, 7) catch _ { break }
     @interrupt(edit program)
   }
 
@@ -236,42 +237,43 @@ fn World.bytes_taken(self, class: TypeId, selector: Selector, limits: Limits) ->
 }
 
 test "a program takes no memory for methods that it doesn't run" (seed: u32) {
-  var world = World.new(seed)
-  limits = world.pick([Limits {}, Limits { max_stack: 50 }])
-  class = world.pick(copy world.classes)
-  selectors = world.arities.keys().filter(s => world.model.method_owner(class, s) is not none)
-  before = selectors.map(selector => world.bytes_taken(class, selector, limits))
+  var library = Library.new(seed)
+  limits = library.pick([Limits {}, Limits { max_stack: 50 }])
+  class = library.pick(copy library.classes)
+  selectors = library.twins.model.selectors()
+    .filter(s => library.twins.model.method_owner(class, s) is not none)
+  before = selectors.map(selector => library.bytes_taken(class, selector, limits))
 
-  size = u16(world.rng.below(2000))
+  size = u16(library.rng.below(2000))
   deep = List.filled(Int(size) + 1, Op.nil) + [Op.return]
   many_locals = List.filled_by(size, n => [Op.nil, :store(u16(n))].list()).flatten()
   method = Method {
-    selector: world.machine.selector("unused", world.pick([0, size])),
-    code: world.pick([deep, many_locals + [Op.nil, :return]]),
+    selector: library.twins.machine.selector("unused", library.pick([0, size])),
+    code: library.pick([deep, many_locals + [Op.nil, :return]]),
   }
 
-  _ = world.machine.define_class("Unused", Class { methods: [method] })
-  expect selectors.map(selector => world.bytes_taken(class, selector, limits)) == before
+  _ = library.twins.machine.define_class("Unused", Class { methods: [method] })
+  expect selectors.map(selector => library.bytes_taken(class, selector, limits)) == before
 }
 
 test "damaged code is refused, or runs without crashing the host" (seed: u32) {
-  var world = World.new(seed)
-  (selector, parent) = (world.arities.key_at(0), world.classes[0])
+  var library = Library.new(seed)
+  (selector, parent) = (library.twins.model.selectors()[0], library.classes[0])
   for n in 0..30 {
-    var code = world.some_code(true, parent, [], [selector])
+    var code = library.some_code(true, parent, [], [selector])
 
     // The donor may call the defaults of interfaces that this class doesn't have.
-    donor = world.some_code(true, parent, copy world.interfaces, [selector])
-      + [Op.get_field(4), :new(world.machine.declare("Missing"))]
-    code[world.rng.below(code.size)] = world.pick(donor)
+    donor = library.some_code(true, parent, copy library.interfaces, [selector])
+      + [Op.get_field(4), :new(library.twins.machine.declare("Missing"))]
+    code[library.rng.below(code.size)] = library.pick(donor)
     class = Class { extends: parent, field_count: 2, methods: [Method { selector, code }] }
-    id = world.machine.define_class("Damaged{n}", class) catch :bad_code(_) { continue }
+    id = library.twins.machine.define_class("Damaged{n}", class) catch :bad_code(_) { continue }
 
     var program = Program.new()
-    receiver = program.new_object(world.machine, id, [Value.int(1); 4])
-    program.start(world.machine, receiver, selector)
+    receiver = program.new_object(library.twins.machine, id, [Value.int(1); 4])
+    program.start(library.twins.machine, receiver, selector)
     for _ in 0..20 {
-      outcome = program.run(world.machine, 50) catch fault {
+      outcome = program.run(library.twins.machine, 50) catch fault {
         expect fault.place is not none
         break
       }

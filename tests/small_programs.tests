@@ -1,13 +1,12 @@
 // Tries every short program, and every operation on every pair of awkward operands. Random programs
 // seldom give each fused instruction each operand that it has to refuse.
-import dispatch { Class, Interface, Machine, Method, Op, Program, Selector, TypeId, Value }
-import ./model { Model }
+import dispatch { Class, Interface, Method, Op, Program, Selector, TypeId, Value }
 import ./plain_interpreter { Event, event_of, plain_events, seen }
+import ./twins { Twins }
 
 // Each program is a method of a new subclass of `base`.
-type World {
-  machine: Machine,
-  model: Model,
+type Testbed {
+  twins: Twins,
   shape: TypeId,
   base: TypeId,
   other: TypeId,
@@ -18,27 +17,20 @@ type World {
   count: Int = 0,
 }
 
-fn World.new() -> World {
-  var machine = Machine.new(), model = Model.new()
-  (run, swap, rare) =
-    (machine.selector("run"), machine.selector("swap", 1), machine.selector("rare", 1))
-  shape = machine.define_interface("Shape", Interface {})
-  model.add_interface(shape, Interface {})
-
-  abstract = Class {
+fn Testbed.new() -> Testbed {
+  var twins = Twins {}
+  (run, swap, rare) = (twins.selector("run"), twins.selector("swap", 1), twins.selector("rare", 1))
+  shape = twins.define_interface("Shape", Interface {})
+  base = twins.define_class("Base", Class {
     implements: [shape],
     field_count: 2,
     methods: [swapping(swap, 0)],
     is_abstract: true,
-  }
-
-  base = machine.define_class("Base", abstract)
-  model.add_class(base, abstract)
+  })
 
   unrelated = Class { field_count: 2, methods: [swapping(swap, 1), swapping(rare, 0)] }
-  other = machine.define_class("Other", unrelated)
-  model.add_class(other, unrelated)
-  World { machine, model, shape, base, other, run, swap, rare }
+  other = twins.define_class("Other", unrelated)
+  Testbed { twins, shape, base, other, run, swap, rare }
 }
 
 // Puts its argument in the field, and returns what was there.
@@ -48,14 +40,12 @@ fn swapping(selector: Selector, field: u32) -> Method {
 
 // Compares a run in long slices, and one in single steps, with the plain interpreter's. It returns
 // false if the code is refused.
-fn World.check(edit self, code: [Op]) -> Bool {
+fn Testbed.check(edit self, code: [Op]) -> Bool {
   @count += 1
   main = Class { extends: @base, methods: [Method { selector: @run, code }] }
-  class = @machine.define_class("Main{@count}", main) catch :bad_code(_) { return false }
-  @model.add_class(class, main)
+  class = @twins.define_class("Main{@count}", main) catch :bad_code(_) { return false }
 
-  arities = Map.of_pairs([(@run, 0), (@swap, 1), (@rare, 1)])
-  expected = plain_events(@model, arities, class, @run)
+  expected = plain_events(@twins.model, class, @run)
   stepped = @events(class, 1, expected.size)
   expect (code, stepped.map(((event, _)) => event)) == (code, expected)
   for slice in [3, 1000] {
@@ -67,14 +57,14 @@ fn World.check(edit self, code: [Op]) -> Bool {
 }
 
 // Returns the first events, each with the number of slices since the one before.
-fn World.events(edit self, class: TypeId, slice: Int, count: Int) -> List<(Event, Int)> {
+fn Testbed.events(self, class: TypeId, slice: Int, count: Int) -> List<(Event, Int)> {
   var program = Program.new(), events = List<(Event, Int)>(), slices = 0
-  receiver = program.new_object(@machine, class, [Value.nil; 2])
-  program.start(@machine, receiver, @run)
+  receiver = program.new_object(@twins.machine, class, [Value.nil; 2])
+  program.start(@twins.machine, receiver, @run)
   while events.size < count and slices < 1000 {
     slices += 1
-    outcome = program.run(@machine, slice) catch fault {
-      return events + [(event_of(edit @machine, fault), slices)]
+    outcome = program.run(@twins.machine, slice) catch fault {
+      return events + [(event_of(fault), slices)]
     }
 
     if outcome is :returned(value) { return events + [(Event.returned(seen(value)), slices)] }
@@ -88,7 +78,7 @@ fn World.events(edit self, class: TypeId, slice: Int, count: Int) -> List<(Event
 }
 
 // Runs code that has the two operands as its first locals, and leaves one value.
-fn World.check_on(edit self, x: Op, y: Op, body: [Op]) {
+fn Testbed.check_on(edit self, x: Op, y: Op, body: [Op]) {
   // The label keeps the operands from being known in advance, and a loop changes how code is fused.
   code = [x, :store(0), y, :store(1), :label(8)].list() + body
   expect @check(code + [Op.return])
@@ -107,19 +97,19 @@ const endings: List<List<Op>> = [
 ]
 
 test "each operation treats each kind of operand as the plain interpreter does" {
-  var world = World.new()
-  operands: List<Op> = [:nil, :receiver, :new(world.other), :int(0), :int(-7)]
+  var testbed = Testbed.new()
+  operands: List<Op> = [:nil, :receiver, :new(testbed.other), :int(0), :int(-7)]
   var bodies: List<List<Op>> = [
     [:load(0)],
-    [:load(0), :call_super(world.swap), :drop, :get_field(0)],
+    [:load(0), :call_super(testbed.swap), :drop, :get_field(0)],
   ]
-  for op in operators + [Op.call(world.swap), :call(world.rare)] {
+  for op in operators + [Op.call(testbed.swap), :call(testbed.rare)] {
     bodies.push([:load(0), :load(1), op])
     bodies.push([:load(0), :int(-7), op])
     bodies.push([if op is :call(_) { :receiver } else { :int(3) }, :load(0), op])
   }
 
-  for id in [world.shape, world.base, world.other] {
+  for id in [testbed.shape, testbed.base, testbed.other] {
     bodies.push([:load(0), :is_a(id)])
     bodies.push([:new(id)])
   }
@@ -128,41 +118,41 @@ test "each operation treats each kind of operand as the plain interpreter does" 
   for body in bodies {
     for x in operands {
       for y in operands.first_items(if body.has(:load(1)) { operands.size } else { 1 }) {
-        world.check_on(x, y, body + ending)
+        testbed.check_on(x, y, body + ending)
       }
     }
   }
 }
 
 test "a method sees its own fields when it's called through a field, and so does its caller after" {
-  var world = World.new()
-  calling: List<Op> = [:load(0), :set_field(0), :get_field(0), :load(1), :call(world.swap)]
+  var testbed = Testbed.new()
+  calling: List<Op> = [:load(0), :set_field(0), :get_field(0), :load(1), :call(testbed.swap)]
   ending: List<Op> = each([], [:get_field(1)])
-  world.check_on(:new(world.other), :int(4), calling + ending)
+  testbed.check_on(:new(testbed.other), :int(4), calling + ending)
 }
 
 test "arithmetic is exact on both sides of each limit that a formula has" {
-  var world = World.new(), numbers: List<Int> = [-1, 0, Int.min_value(), Int.max_value()]
+  var testbed = Testbed.new(), numbers: List<Int> = [-1, 0, Int.min_value(), Int.max_value()]
   for bits in [31, 60, 61, 62] { numbers.extend([(1 << bits) - 1, 1 << bits, -(1 << bits)]) }
 
   op = operators[each(0..operators.size)]
   rest: List<Op> =
     each([], [:int(9), :add, :int(7), :remainder], [:int(-2), :multiply, :int(3), :divide])
   for x in numbers {
-    world.check_on(:int(x), :nil, [Op.load(0), :int(3), op].list() + rest)
+    testbed.check_on(:int(x), :nil, [Op.load(0), :int(3), op].list() + rest)
     for y in numbers {
-      world.check_on(:int(x), :int(y), [Op.load(0), :load(1), op].list() + rest)
+      testbed.check_on(:int(x), :int(y), [Op.load(0), :load(1), op].list() + rest)
     }
   }
 }
 
 test "every three instructions are refused, or do what the plain interpreter does" {
-  var world = World.new()
+  var testbed = Testbed.new()
   ops = operators
     + [Op.nil, :int(2), :receiver, :load(0), :store(0), :load(1), :store(1), :duplicate, :drop]
     + [Op.get_field(0), :set_field(0), :get_field(2), :yield, :return]
-    + [Op.label(0), :jump(0), :jump_if(0), :jump_unless(0), :is_a(world.shape)]
-    + [Op.new(world.other), :new(world.base), :call(world.swap), :call_super(world.swap)]
+    + [Op.label(0), :jump(0), :jump_if(0), :jump_unless(0), :is_a(testbed.shape)]
+    + [Op.new(testbed.other), :new(testbed.base), :call(testbed.swap), :call_super(testbed.swap)]
   before: List<Op> = [:int(5), :store(0), :int(300), :receiver, :load(0), :int(3)]
   after: List<Op> = [:yield, :drop, :load(0), :yield, :load(1), :yield, :get_field(0), :return]
 
@@ -170,7 +160,7 @@ test "every three instructions are refused, or do what the plain interpreter doe
   var accepted = 0
   for second in ops {
     for third in ops {
-      accepted += Int(world.check(before + [first, second, third] + after))
+      accepted += Int(testbed.check(before + [first, second, third] + after))
     }
   }
 
