@@ -1,8 +1,9 @@
 // Runs the kind of code that a compiler writes, whose instructions are fused the most, and compares
 // it with the plain interpreter.
-import dispatch { Class, Method, Op, Program, Selector, TypeId, Value }
+import dispatch { Class, Method, Op, Selector, TypeId }
 import random
-import ./plain_interpreter { Event, event_of, plain_events, seen }
+import ./events { Trace, events_of, record_in_slices, resliced }
+import ./plain_interpreter { plain_events }
 import ./twins { Twins }
 
 // A fused instruction has room for the fields on one side of 256, and not for those on the other.
@@ -114,38 +115,19 @@ fn Sample.new(seed: Int) -> Sample {
   Sample { twins, class, run }
 }
 
-// Returns each event, with the number of slices that it took to get there from the one before.
-fn Sample.events(self, slice: Int) -> List<(Event, Int)> {
-  var program = Program.new(), events = List<(Event, Int)>(), slices = 0
-  receiver = program.new_object(@twins.machine, @class, List.filled(field_count, Value.nil))
-  program.start(@twins.machine, receiver, @run)
-  loop {
-    slices += 1
-    outcome = program.run(@twins.machine, slice) catch fault {
-      return events + [(event_of(fault), slices)]
-    }
-
-    if outcome is :returned(value) { return events + [(Event.returned(seen(value)), slices)] }
-    if outcome is :yielded(value) {
-      events.push((:yielded(seen(value)), replace(edit slices, 0)))
-      program.answer(:int(events.size))
-    }
-  }
-}
+fn Sample.trace(self, slice: Int) -> Trace { record_in_slices(@twins, @class, @run, slice) }
 
 test "fused code does what the plain interpreter does" (seed: u32) {
   for n in 0..20 {
     sample = Sample.new(Int(seed) * 20 + n)
     expected = plain_events(sample.twins.model, sample.class, sample.run)
-    found = sample.events(1000).map(((event, _)) => event)
-    expect found.first_items(expected.size) == expected
+    expect events_of(sample.trace(1000)).first_items(expected.size) == expected
   }
 }
 
 test "fused code takes as many steps as it does one step at a time" (seed: u32) {
   for slice in 2..12 {
     sample = Sample.new(Int(seed) * 12 + slice)
-    expect sample.events(slice)
-      == sample.events(1).map(((event, steps)) => (event, steps.ceil_div(slice)))
+    expect sample.trace(slice) == resliced(sample.trace(1), slice)
   }
 }

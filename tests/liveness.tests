@@ -2,7 +2,8 @@
 // plain interpreter can reach.
 import dispatch { Class, Limits, Method, Op, Outcome, Program, Selector, TypeId, Value }
 import random
-import ./plain_interpreter { Census, Event, HeapHistory, event_of, outline, plain_run, seen }
+import ./events { events_of, record, seen }
+import ./plain_interpreter { Census, Event, HeapHistory, outline, plain_run }
 import ./twins { Twins }
 
 const method_count = 6
@@ -168,39 +169,30 @@ fn Workload.start(self, max_heap: Int) -> Program {
 // `collecting`, the live objects have to be the plain interpreter's at every pause too.
 fn Workload.check(edit self, max_heap: Int, slice: Int, collecting: Bool) {
   (expected, history) = @plain(max_heap)
-  var program = @start(max_heap)
-  var events = List<Event>(), position = 0
-  while events.size < expected.size {
-    outcome = program.run(@twins.machine, 1 + @rng.below(slice)) catch fault {
-      events.push(event_of(fault))
-      expect @collect(edit program) == (0, 0)
-      break
+  var started = @start(max_heap), position = 0
+  trace = record(edit started, expected.size, (edit program, event_count) => {
+    outcome = program.run(@twins.machine, 1 + @rng.below(slice))
+    if outcome is :returned(value) { program.release(value) }
+    if outcome is :yielded(value) {
+      (census, shown) = history.at_yields[event_count]
+      expect outline(value, seen, found => program.fields(@twins.machine, found) else []) == shown
+      program.release(value)
+      if collecting { expect @collect(edit program) == census }
     }
 
-    match outcome {
-      :returned(value) => {
-        events.push(:returned(seen(value)))
-        program.release(value)
-        expect @collect(edit program) == (0, 0)
-      }
-      :yielded(value) => {
-        (census, shown) = history.at_yields[events.size]
-        expect outline(value, seen, found => program.fields(@twins.machine, found) else []) == shown
-        events.push(:yielded(seen(value)))
-        program.release(value)
-        if collecting { expect @collect(edit program) == census }
-        program.answer(:int(events.size))
-      }
-      :out_of_steps => if collecting {
-        // It has stopped before some Op, which can't be earlier than the last one.
-        skipped = history.before_ops[position..].find((events.size, @collect(edit program)))
-        position += skipped else panic("the plain interpreter never has that much live here")
-      }
-      :needs_class(_) => panic("every class is defined")
+    if outcome == :out_of_steps and collecting {
+      // It has stopped before some Op, which can't be earlier than the last one.
+      skipped = history.before_ops[position..].find((event_count, @collect(edit program)))
+      position += skipped else panic("the plain interpreter never has that much live here")
     }
+
+    outcome
+  })
+
+  expect events_of(trace) == expected
+  if expected.last() is some(:returned(_) | :fault(_, _, _)) {
+    expect @collect(edit started) == (0, 0)
   }
-
-  expect events == expected
 }
 
 test "a collection at any pause keeps just the live objects, and changes nothing" (seed: u32) {
@@ -263,39 +255,28 @@ fn Workload.watched_slice(self, edit program: Program, steps: Int) -> Outcome {
   :out_of_steps
 }
 
-test "a careful slice ends just after its first collection, and the run goes on as ever" (
-  seed: u32,
-) {
+test "a slice can stop just after its first collection, and the run goes on as ever" (seed: u32) {
   var workload = Workload.new(seed)
   peak = max(workload.plain(1_000_000).1.peak, 6)
   for max_heap in [peak, peak - 1, peak + workload.rng.below(20)] {
     expected = workload.plain(max_heap).0
-    var program = workload.start(max_heap), events = List<Event>()
-    var watched = copy program
-    while events.size < expected.size {
+    var started = workload.start(max_heap)
+    var watched = copy started
+    trace = record(edit started, expected.size, (edit program, event_count) => {
       (steps, before) = (1 + workload.rng.below(200), program.report().collections)
-      outcome = program.run(
-        workload.twins.machine,
-        steps,
-        stop_after_collection: true,
-      ) catch fault {
-        events.push(event_of(fault))
-        break
-      }
-
+      outcome = program.run(workload.twins.machine, steps, stop_after_collection: true)
       expect program.report().collections <= before + 1
       expect outcome == workload.watched_slice(edit watched, steps)
       expect program.report() == watched.report()
-      if outcome is :returned(value) { events.push(:returned(seen(value))) }
       if outcome is :yielded(value) {
-        events.push(:yielded(seen(value)))
         program.release(value)
-        program.answer(:int(events.size))
         watched.release(value)
-        watched.answer(:int(events.size))
+        watched.answer(:int(event_count + 1))
       }
-    }
 
-    expect events == expected
+      outcome
+    })
+
+    expect events_of(trace) == expected
   }
 }

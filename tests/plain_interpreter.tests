@@ -1,5 +1,5 @@
 // Runs stack code just as it's written, and searches the model's hierarchy at each call.
-import dispatch { Fault, Op, Selector, TypeId, Value }
+import dispatch { Op, Selector, TypeId }
 import ./model { Model }
 
 // What the host can see of a run. A fault names its problem, its method's owner and its position.
@@ -58,30 +58,6 @@ pub fn plain_run(
   }
 
   (plain.events + [Event.returned(plain.seen(value))], plain.heap)
-}
-
-// These two show what the real machine did in the same terms.
-pub fn event_of(fault: Fault) -> Event {
-  place = fault.place else panic("the fault is in a method")
-  name = match fault.problem {
-    :not_understood(_) => "not_understood"
-    :not_an_int => "not_an_int"
-    :overflow => "overflow"
-    :division_by_zero => "division_by_zero"
-    :abstract_type(_) => "abstract_type"
-    :heap_limit => "heap_limit"
-    else => "{fault}"
-  }
-
-  :fault(name, place.owner, place.at)
-}
-
-pub fn seen(value: Value) -> Seen {
-  match value {
-    :nil => :nil
-    :int(n) => :int(n)
-    :object(object) => :object(object.class)
-  }
 }
 
 fn Plain.seen(self, value: PlainValue) -> Seen {

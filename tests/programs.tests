@@ -2,8 +2,9 @@
 import bytes
 import dispatch { Class, Interface, Limits, Method, Op, Program, Selector, TypeId, Value }
 import random
+import ./events { events_of, record, start }
 import ./model { stub }
-import ./plain_interpreter { Event, event_of, plain_events, seen }
+import ./plain_interpreter { Event, plain_events }
 import ./twins { Twins }
 
 const numbers = [
@@ -164,22 +165,6 @@ fn Library.some_object(edit self) -> Op {
   if @classes.is_empty() or @rng.chance(0.6) { :receiver } else { :new(@pick(@classes)) }
 }
 
-fn Library.start(self, class: TypeId, selector: Selector, limits: Limits = Limits {}) -> Program {
-  var program = Program.new(limits)
-  receiver = program.new_object(
-    @twins.machine,
-    class,
-    List.filled(@twins.model.field_count(class), Value.nil),
-  )
-  program.start(
-    @twins.machine,
-    receiver,
-    selector,
-    List.filled_by(@arity(selector), n => Value.int(n + 3)),
-  )
-  program
-}
-
 fn Library.interrupt(self, edit program: Program) {
   scribbler = program.new_object(@twins.machine, @scribbler)
   _ = program.call(@twins.machine, scribbler, @scribble, [Value.int(-99); 8])
@@ -189,29 +174,17 @@ fn Library.interrupt(self, edit program: Program) {
 // Runs a call in short slices until it has that many events. In between, it changes the tables,
 // collects garbage and makes calls of its own.
 fn Library.events(edit self, class: TypeId, selector: Selector, count: Int) -> List<Event> {
-  var program = @start(class, selector), events = List<Event>()
-  for _ in 0..10_000 {
-    if events.size == count { break }
-    if @rng.chance(0.02) and @classes.size < 20 { @add_type() }
+  var started = start(@twins, class, selector)
+  events_of(record(edit started, count, (edit program, _) => {
+    if @rng.chance(0.02) and @classes.size < 20 {
+      @add_type() catch refusal { panic("only a conflict should be refused, but {refusal}") }
+    }
+
     if @rng.chance(0.01) { @twins.machine.compact() }
     if @rng.chance(0.5) { @interrupt(edit program) }
     if @rng.chance(0.2) { program.collect(@twins.machine) }
-    outcome = program.run(@twins.machine, @rng.below(20)) catch fault {
-      return events + [event_of(fault)]
-    }
-
-    match outcome {
-      :returned(value) => return events + [Event.returned(seen(value))]
-      :yielded(value) => {
-        events.push(:yielded(seen(value)))
-        program.answer(:int(events.size))
-      }
-      :needs_class(_) => panic("every class is defined")
-      :out_of_steps => {}
-    }
-  }
-
-  events
+    program.run(@twins.machine, @rng.below(20))
+  }))
 }
 
 test "a program does what the plain interpreter does, while classes are added" (seed: u32) {
@@ -227,7 +200,7 @@ test "a program does what the plain interpreter does, while classes are added" (
 
 // Returns the size of a program after its first slices, with a host's call after each.
 fn Library.bytes_taken(self, class: TypeId, selector: Selector, limits: Limits) -> Int {
-  var program = @start(class, selector, limits)
+  var program = start(@twins, class, selector, limits)
   for _ in 0..20 {
     _ = program.run(@twins.machine, 7) catch _ { break }
     @interrupt(edit program)

@@ -1,7 +1,8 @@
 // Tries every short program, and every operation on every pair of awkward operands. Random programs
 // seldom give each fused instruction each operand that it has to refuse.
-import dispatch { Class, Interface, Method, Op, Program, Selector, TypeId, Value }
-import ./plain_interpreter { Event, event_of, plain_events, seen }
+import dispatch { Class, Interface, Method, Op, Selector, TypeId }
+import ./events { events_of, record_in_slices, resliced }
+import ./plain_interpreter { plain_events }
 import ./twins { Twins }
 
 // Each program is a method of a new subclass of `base`.
@@ -46,35 +47,14 @@ fn Testbed.check(edit self, code: [Op]) -> Bool {
   class = @twins.define_class("Main{@count}", main) catch :bad_code(_) { return false }
 
   expected = plain_events(@twins.model, class, @run)
-  stepped = @events(class, 1, expected.size)
-  expect (code, stepped.map(((event, _)) => event)) == (code, expected)
+  stepped = record_in_slices(@twins, class, @run, 1, expected.size)
+  expect (code, events_of(stepped)) == (code, expected)
   for slice in [3, 1000] {
-    in_slices = stepped.map(((event, steps)) => (event, steps.ceil_div(slice)))
-    expect (code, @events(class, slice, expected.size)) == (code, in_slices)
+    found = record_in_slices(@twins, class, @run, slice, expected.size)
+    expect (code, found) == (code, resliced(stepped, slice))
   }
 
   true
-}
-
-// Returns the first events, each with the number of slices since the one before.
-fn Testbed.events(self, class: TypeId, slice: Int, count: Int) -> List<(Event, Int)> {
-  var program = Program.new(), events = List<(Event, Int)>(), slices = 0
-  receiver = program.new_object(@twins.machine, class, [Value.nil; 2])
-  program.start(@twins.machine, receiver, @run)
-  while events.size < count and slices < 1000 {
-    slices += 1
-    outcome = program.run(@twins.machine, slice) catch fault {
-      return events + [(event_of(fault), slices)]
-    }
-
-    if outcome is :returned(value) { return events + [(Event.returned(seen(value)), slices)] }
-    if outcome is :yielded(value) {
-      events.push((:yielded(seen(value)), replace(edit slices, 0)))
-      program.answer(:int(events.size))
-    }
-  }
-
-  events
 }
 
 // Runs code that has the two operands as its first locals, and leaves one value.
