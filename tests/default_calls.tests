@@ -3,8 +3,7 @@ import dispatch {
   BadCode, CallSite, Class, CodeProblem, Conflict, Fault, Interface, Machine, Method, Op, Place,
   Program, Refusal, Selector, TypeId, Value,
 }
-
-fn returning(selector: Selector, n: Int) -> Method { Method { selector, code: [:int(n), :return] } }
+import ./model { returning }
 
 // Calls a method on a new object of a class that has no fields.
 fn call(machine: Machine, class: TypeId, selector: Selector, numbers: [Int] = []) -> Value {
@@ -30,8 +29,14 @@ fn Pond.define_duck(edit self, code: [Op]) -> TypeId {
 }
 
 // Defines a class or an interface called New, with those interfaces and that code for `move`.
-fn Pond.define(edit self, is_class: Bool, interfaces: [TypeId], code: [Op]) -> TypeId {
-  methods: List<Method> = [Method { selector: @move, code }]
+fn Pond.define(
+  edit self,
+  is_class: Bool,
+  interfaces: [TypeId],
+  code: [Op],
+  others: [Method] = [],
+) -> TypeId {
+  methods = [Method { selector: @move, code }].list() + others
   if is_class {
     @machine.define_class("New", Class { implements: interfaces, methods })
   } else {
@@ -171,34 +176,18 @@ test "an interface that inherits two unrelated defaults is a conflict to call" {
   ) succeeds
 }
 
-// Returns the refusal of a type that has its own `move`, and calls Both's from `other`.
-fn Pond.refuse_other(edit self, is_class: Bool) -> Refusal {
-  both = @machine.define_interface("Both", Interface { extends: [@walker, @swimmer] })
-  code: List<Op> = [:int(1), :drop, :call_default(both, @move), :return]
-  methods: List<Method> = [
-    returning(@move, 3),
-    Method { selector: @machine.selector("other"), code },
-  ]
-  _ = {
-    if is_class {
-      @machine.define_class("New", Class { implements: [both], methods })
-    } else {
-      @machine.define_interface("New", Interface { extends: [both], defaults: methods })
-    }
-  } catch refusal {
-    return refusal
-  }
-
-  panic("it should have been refused")
-}
-
 test "a conflict from a call of a default says where the call is" {
   var pond = Pond.new()
-  is_class = each(true, false)
-  refusal = pond.refuse_other(is_class)
+  both = pond.machine.define_interface("Both", Interface { extends: [pond.walker, pond.swimmer] })
+  code: List<Op> = [:int(1), :drop, :call_default(both, pond.move), :return]
+  other = Method { selector: pond.machine.selector("other"), code }
   caller = CallSite { selector: "other/0", at: 2 }
-  expect refusal
-    == :conflict(Conflict { selector: "move/0", first: "Walker", second: "Swimmer", caller })
+  refusal =
+    Refusal.conflict(Conflict { selector: "move/0", first: "Walker", second: "Swimmer", caller })
+
+  // The type has its own `move`, so the only conflict is the call's.
+  is_class = each(true, false)
+  expect pond.define(is_class, [both], [:int(3), :return], others: [other]) fails refusal
   expect "{refusal}" == "in other/0 at 2, Walker and Swimmer have unrelated defaults for move/0"
   expect pond.define(is_class, [], [:nil, :return]) succeeds
 }

@@ -108,3 +108,7 @@ fn has_method(methods: [Method], selector: Selector) -> Bool {
 
 // A method for tests that don't run it.
 pub fn stub(selector: Selector) -> Method { Method { selector, code: [:nil, :return] } }
+
+pub fn returning(selector: Selector, n: Int) -> Method {
+  Method { selector, code: [:int(n), :return] }
+}

@@ -1,9 +1,8 @@
 import dispatch {
-  Class, Fault, Interface, Limits, Machine, Method, Op, Place, Program, Selector, TypeId, Value,
+  Class, Fault, Interface, Limits, Machine, Method, Op, Place, Program, TypeId, Value,
 }
 import sim
-
-fn returning(selector: Selector, n: Int) -> Method { Method { selector, code: [:int(n), :return] } }
+import ./model { returning }
 
 // Adds a class Main whose method `run` has this code, and starts a program on it.
 fn start(edit machine: Machine, code: [Op]) -> Program {

@@ -347,8 +347,8 @@ test "a loop that makes large objects reuses their memory" {
   expect sim.bytes_allocated(() => { _ = host.call(runner, "run") }) < 5_000_000
 }
 
-// Runs a slice for a host that doesn't trust the code, and returns how many collections it ran too.
-fn Host.careful_slice(edit self, steps: Int) -> (Outcome, Int) {
+// Runs a slice that stops after a collection, and also returns how many collections it ran.
+fn Host.run_until_collection(edit self, steps: Int) -> (Outcome, Int) {
   before = @program.report().collections
   outcome = @program.run(@machine, steps, stop_after_collection: true)
   (outcome, @program.report().collections - before)
@@ -364,7 +364,7 @@ test "a slice next to the heap limit ends with its first collection" {
 
   host.start(runner, "run")
   for _ in 0..3 {
-    expect host.careful_slice(10_000) == (Outcome.out_of_steps, 1)
+    expect host.run_until_collection(10_000) == (Outcome.out_of_steps, 1)
   }
 }
 
@@ -381,7 +381,7 @@ test "deep calls under a small heap limit run one collection in a slice, if the 
   var host = Host.new(Limits { max_heap: 100 }), slices = List<(Outcome, Int)>()
   host.start_descent()
   while slices.last()?.0 is none | some(:out_of_steps) {
-    slices.push(host.careful_slice(1_000_000))
+    slices.push(host.run_until_collection(1_000_000))
   }
 
   expect slices.size > 1 and slices.last()?.0 == Outcome.returned(:int(0))
@@ -397,7 +397,7 @@ test "a creation that doesn't fit is a fault, whether or not the slice was to st
   host.start_descent()
   _ = {
     if each(true, false) {
-      host.careful_slice(1_000_000).0
+      host.run_until_collection(1_000_000).0
     } else {
       host.program.run(host.machine, 1_000_000)
     }
@@ -413,9 +413,9 @@ test "a creation that doesn't fit is a fault, whether or not the slice was to st
 test "the object whose creation ended a slice outlasts the host's collection" {
   var host = Host.new(Limits { max_heap: 4 })
   host.start(host.runner([:new(host.pair), :drop, :new(host.pair), :return]), "run")
-  expect host.careful_slice(1000) == (Outcome.out_of_steps, 1)
+  expect host.run_until_collection(1000) == (Outcome.out_of_steps, 1)
   expect host.collect() == (2, 4, 1)
-  expect host.careful_slice(1000).0 is :returned(pair)
+  expect host.run_until_collection(1000).0 is :returned(pair)
     and host.fields(pair) == [Value.nil, Value.nil]
 }
 
@@ -424,7 +424,7 @@ test "the host's collection during a pause doesn't end the next slice" {
   host.start(host.runner([:nil, :yield, :drop, :new(host.pair), :drop, :int(7), :return]), "run")
   expect host.program.run(host.machine) == :yielded(:nil)
   _ = host.collect()
-  expect host.careful_slice(1000) == (Outcome.returned(:int(7)), 0)
+  expect host.run_until_collection(1000) == (Outcome.returned(:int(7)), 0)
   expect host.program.report().collections == 1
 }
 
@@ -432,10 +432,10 @@ test "a slice that has waited for a class still ends with its first collection" 
   var host = Host.new(Limits { max_heap: 2 })
   later = host.machine.declare("Later")
   host.start(host.runner([:new(later), :drop, :new(later), :drop, :int(7), :return]), "run")
-  expect host.careful_slice(1000) == (Outcome.needs_class(later), 0)
+  expect host.run_until_collection(1000) == (Outcome.needs_class(later), 0)
 
   _ = host.machine.define_class("Later", Class {})
-  expect host.careful_slice(1000) == (Outcome.out_of_steps, 1)
-  expect host.careful_slice(1000) == (Outcome.returned(:int(7)), 0)
+  expect host.run_until_collection(1000) == (Outcome.out_of_steps, 1)
+  expect host.run_until_collection(1000) == (Outcome.returned(:int(7)), 0)
   expect host.program.report().collections == 1
 }
