@@ -164,7 +164,7 @@ method's locals and operands past the 256th. bench/unusual.stet times programs t
 If classes combine interfaces or shared names at random, their rows are thousands of slots long and
 names keep having to move. Such a table gives its rows room to grow, and keeps a bit for each slot
 to find a free one by. `space()` counts both, and `compact()` takes most of that back. These are
-from bench/defining.stet.
+from test/optimized/defining.stet.
 
 | Classes | Each has | Defining all | Method table | After `compact()` |
 |-:|-|-:|-:|-:|

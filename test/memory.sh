@@ -6,5 +6,5 @@ if [ ! -r /proc/self/status ]; then
   echo "it needs Linux's /proc" > "$SKIP_FILE"
   exit 0
 fi
-stet build bench/memory.stet -o tmp/test-memory
+stet build test/optimized/memory.stet -o tmp/test-memory
 tmp/test-memory

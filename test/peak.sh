@@ -6,5 +6,5 @@ if [ ! -r /proc/self/status ]; then
   exit 0
 fi
 figure=$(grep -o '[0-9][0-9]* bytes a value' README.md | sort -n | tail -1 | cut -d ' ' -f 1)
-stet build bench/peak.stet -o tmp/test-peak
+stet build test/optimized/peak.stet -o tmp/test-peak
 for shape in $(seq 0 16); do tmp/test-peak "$figure" "$shape"; done

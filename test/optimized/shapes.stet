@@ -2,7 +2,7 @@
 import dispatch { Class, Interface, Machine, Method, Selector, TypeId }
 import random
 
-pub data Shape {
+pub data LibraryShape {
   classes: Int,
   // Each class has a random earlier superclass, or else none.
   has_superclass: Bool = false,
@@ -19,7 +19,7 @@ pub data Shape {
 // The definitions are made up first, so that adding them to the machine can be timed by itself.
 pub data Draft { machine: Machine, interfaces: Map<TypeId, Interface>, classes: Map<TypeId, Class> }
 
-pub fn Draft.new(shape: Shape) -> Draft {
+pub fn Draft.new(shape: LibraryShape) -> Draft {
   var machine = Machine.new(), rng = random.new(1)
   interface_ids = List.filled_by(shape.interfaces, n => machine.declare("I{n}"))
   interfaces = Map.of(interface_ids, id => {

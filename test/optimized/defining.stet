@@ -1,6 +1,6 @@
 // Checks the time that libraries take to define, and the size of their tables.
 import random
-import ./shapes { Draft, Shape }
+import ./shapes { Draft, LibraryShape }
 
 const megabyte = 1_000_000
 
@@ -10,9 +10,9 @@ const max_compactions = 50
 // Whatever else is running can only add to a time, so a slow one is tried again.
 const tries = 3
 
-type Outcome { draft: Draft, bytes: Int, compacted_bytes: Int }
+type Measured { draft: Draft, bytes: Int, compacted_bytes: Int }
 
-fn define(shape: Shape) -> Outcome {
+fn define(shape: LibraryShape) -> Measured {
   Console.print("{shape}")
   for _ in 0..tries {
     var draft = Draft.new(shape)
@@ -24,7 +24,9 @@ fn define(shape: Shape) -> Outcome {
     compacting = time(() => draft.machine.compact())
     compacted_bytes = draft.machine.space().methods.bytes
     Console.print("  compacted in {compacting}, to {compacted_bytes.with_commas()}")
-    if defining <= compacting * max_compactions { return Outcome { draft, bytes, compacted_bytes } }
+    if defining <= compacting * max_compactions {
+      return Measured { draft, bytes, compacted_bytes }
+    }
   }
 
   panic("defining took too long")
@@ -67,13 +69,13 @@ fn check_name_counts(draft: Draft, expected: Int) {
 }
 
 // Its classes mix interfaces, share names or do both, with superclasses or without.
-fn some_shape(edit rng: random.Rng) -> Shape {
+fn some_shape(edit rng: random.Rng) -> LibraryShape {
   has_superclass = rng.chance(0.5)
   (mixes, shares) = [(true, false), (false, true), (true, true)][rng.below(3)]
 
   // A class inherits from about eight others, so each can add fewer names.
   scale = if has_superclass { 1 } else { 3 }
-  Shape {
+  LibraryShape {
     classes: rng.between(6000, 12_000),
     has_superclass,
     own_names: rng.below(6),
@@ -86,16 +88,23 @@ fn some_shape(edit rng: random.Rng) -> Shape {
 }
 
 fn main() {
-  mixing = Shape { classes: 5000, own_names: 3, interfaces: 200, defaults_each: 50, mixed: 4 }
+  mixing = LibraryShape {
+    classes: 5000,
+    own_names: 3,
+    interfaces: 200,
+    defaults_each: 50,
+    mixed: 4,
+  }
+
   mixed = define(mixing)
   check_size(mixed.bytes, 66 * megabyte)
   check_size(mixed.compacted_bytes, 65 * megabyte)
   check_name_counts(mixed.draft, 203)
 
-  larger = define(Shape { ..mixing, classes: 20_000 })
+  larger = define(LibraryShape { ..mixing, classes: 20_000 })
   check_size(max(larger.bytes, larger.compacted_bytes), 682 * megabyte)
 
-  sharing = Shape { classes: 20_000, has_superclass: true, shared_names: 20_000, picked: 30 }
+  sharing = LibraryShape { classes: 20_000, has_superclass: true, shared_names: 20_000, picked: 30 }
   shared = define(sharing)
   check_size(shared.bytes, 176 * megabyte)
   check_size(shared.compacted_bytes, 148 * megabyte)

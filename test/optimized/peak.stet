@@ -11,7 +11,7 @@ const bytes_per_stack_value = 80
 // A heap is a chain of nodes. Each has the previous one in its last field, and these in its others.
 type Filling = nils | own_objects | shared_object
 
-data Shape {
+data HeapShape {
   max_heap: Int,
   fields: Int = 1,
   filling: Filling = :nils,
@@ -24,11 +24,11 @@ data Shape {
 }
 
 // The first is a plain chain with gaps, and the others are drawn.
-fn Shape.numbered(n: Int) -> Shape {
-  if n == 0 { return Shape { max_heap: 10_000_000 } }
+fn HeapShape.numbered(n: Int) -> HeapShape {
+  if n == 0 { return HeapShape { max_heap: 10_000_000 } }
 
   var rng = random.new(n)
-  Shape {
+  HeapShape {
     max_heap: rng.between(1_000_000, 10_000_000),
     fields: [1, 2, 5, 1000][rng.below(4)],
     filling: Filling.all[rng.below(Filling.all.size)],
@@ -39,7 +39,7 @@ fn Shape.numbered(n: Int) -> Shape {
 }
 
 // Returns a class whose `fill` adds nodes forever.
-fn define_filler(edit machine: Machine, shape: Shape) -> TypeId {
+fn define_filler(edit machine: Machine, shape: HeapShape) -> TypeId {
   empty = machine.define_class("Empty", Class {})
   gap: List<Op> = if shape.has_gaps { [:new(empty), :drop] } else { [] }
   value: List<Op> = match shape.filling {
@@ -76,7 +76,7 @@ fn main() -> u8 {
     return 2
   }
 
-  shape = Shape.numbered(number)
+  shape = HeapShape.numbered(number)
   max_stack = if shape.is_deep { shape.max_heap } else { 100 }
   var machine = Machine.new()
   var program = Program.new(Limits { max_stack: u32(max_stack), max_heap: u32(shape.max_heap) })
