@@ -4,6 +4,7 @@ import dispatch { Class, Machine, Method, Op, Program, Selector, TypeId, Value }
 import random
 import ./application { Application }
 import ./bodies
+import ./timing { time }
 
 const batches = 100
 const slice_steps = 100_000
@@ -64,9 +65,7 @@ fn Host.run_and_load(edit self, batch_size: Int, visits: Int) {
       slices += 1
       if @application.classes.size == first_new {
         @application.grow(edit @machine, batch_size)
-        report_start = Clock.monotonic()
-        filled_slots += @machine.space().methods.filled_slots
-        reporting += Clock.monotonic() - report_start
+        reporting += time(() => { filled_slots += @machine.space().methods.filled_slots })
       }
 
       if outcome is not :out_of_steps { break }
@@ -145,7 +144,7 @@ fn Host.make_requests(edit self, count: Int) {
   size = min(count, distinct_requests)
   calls = List.filled_by(size, _ => (@some_object(), short[@rng.below(short.size)]))
   arguments = [Value.int(1), :int(2), :int(3)]
-  time("host calls", count / size, () => {
+  repeat_requests("host calls", count / size, () => {
     calls.sum(((object, name)) => {
       result = @program.call(@machine, object, name.selector, arguments[..name.arity])
       if result is :int(n) { n } else { panic("the method returns an int") }
@@ -153,12 +152,12 @@ fn Host.make_requests(edit self, count: Int) {
   })
 
   lookups = List.filled_by(size, _ => @some_lookup())
-  time("host lookups", count / size, () => {
+  repeat_requests("host lookups", count / size, () => {
     lookups.count(((class, selector)) => @machine.method_owner(class, selector) == class)
   })
 
   tests = lookups.map(((class, _)) => (class, @application.probe().id))
-  time("host type tests", count / size, () => {
+  repeat_requests("host type tests", count / size, () => {
     tests.count(((class, ancestor)) => @machine.is_subtype(class, ancestor))
   })
 }
@@ -170,10 +169,13 @@ fn Host.some_lookup(edit self) -> (TypeId, Selector) {
   (@application.classes[class].id, @application.understood_name(source).selector)
 }
 
-fn time<E>(name: Str, rounds: Int, work: fn() -> Int fails E) fails E {
-  start = Clock.monotonic()
+// Makes a list of requests that many times, and prints the sum of their answers.
+fn repeat_requests<E>(name: Str, rounds: Int, requests: fn() -> Int fails E) fails E {
   var answer = 0
-  for _ in 0..rounds { answer += work() }
-  Log.line("{name}: {(Clock.monotonic() - start).ms()} ms")
+  taken = time(() => {
+    for _ in 0..rounds { answer += requests() }
+  })
+
+  Log.line("{name}: {taken.ms()} ms")
   Console.print("{name} gave {answer}")
 }

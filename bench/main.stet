@@ -2,6 +2,7 @@
 import dispatch { Class, Machine, Method, Op, Program, Value }
 import random
 import ./library { Library }
+import ./timing { time, time_each }
 
 const rounds = 20_000_000
 
@@ -17,21 +18,19 @@ fn main() -> u8 {
   Console.print("defined {class_count} classes in {Clock.monotonic() - start}")
   Console.print("{built.machine.space()}")
 
-  compact_start = Clock.monotonic()
-  built.machine.compact()
-  Console.print("compacted in {Clock.monotonic() - compact_start}\n{built.machine.space()}")
+  compacting = time(() => built.machine.compact())
+  Console.print("compacted in {compacting}\n{built.machine.space()}")
 
   time_lookups(built)
   time_bytecode(edit built)
   0
 }
 
-// Runs work that does something `count` times, and prints how long each took.
-fn time<E>(name: Str, count: Int, work: fn() -> Int fails E) fails E {
-  start = Clock.monotonic()
-  answer = work()
-  nanoseconds = (Clock.monotonic() - start).float_seconds() * 1e9 / F64(count)
-  Console.print("{name}: {nanoseconds.to_fixed(1)} ns (answer {answer})")
+// The answer is printed too, so that the work can't be optimized away.
+fn report<E>(name: Str, count: Int, work: fn() -> Int fails E) fails E {
+  var answer = 0
+  taken = time_each(count, () => { answer = work() })
+  Console.print("{name}: {taken} (answer {answer})")
 }
 
 fn time_lookups(built: Library) {
@@ -39,11 +38,11 @@ fn time_lookups(built: Library) {
   calls = List.filled_by(2_000_000, _ => built.calls[rng.below(built.calls.size)])
   tests = calls.map(((class, _)) => (class, built.interfaces[rng.below(built.interfaces.size)]))
 
-  time("lookup in a random class", calls.size, () => {
+  report("lookup in a random class", calls.size, () => {
     calls.count(((class, selector)) => built.machine.method_owner(class, selector) == class)
   })
 
-  time("type test of a random class", tests.size, () => {
+  report("type test of a random class", tests.size, () => {
     tests.count(((class, interface)) => built.machine.is_subtype(class, interface))
   })
 }
@@ -60,11 +59,11 @@ fn time_bytecode(edit built: Library) {
   var program = Program.new()
   main_object = program.new_object(machine, main_class)
   receiver = program.new_object(machine, built.classes[built.classes.size - 1])
-  time("loop around a call", rounds, () => {
+  report("loop around a call", rounds, () => {
     int_of(program.call(machine, main_object, repeat, [:int(rounds), receiver]))
   })
 
-  time("call in fibonacci(35)", 29_860_703, () => {
+  report("call in fibonacci(35)", 29_860_703, () => {
     int_of(program.call(machine, main_object, fibonacci, [:int(35)]))
   })
 }

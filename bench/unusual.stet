@@ -1,5 +1,6 @@
 // Times programs that are nothing like the load, so that tuning for it doesn't slow them unseen.
 import dispatch { Class, Machine, Method, Op, Program }
+import ./timing { time_each }
 
 const rounds = 2_000_000
 
@@ -36,10 +37,10 @@ fn time_loop(name: Str, body: [Op], first: Int = 1, slice: Int = Int.max_value()
   class = machine.define_class("Loop", Class { field_count: 300, methods: [method] })
   receiver = program.new_object(machine, class, List.filled(300, :nil))
 
-  start = Clock.monotonic()
-  program.start(machine, receiver, run, [:int(rounds), :int(first)])
-  while program.run(machine, slice) is not :returned(_) {}
-  report(name, start)
+  report(name, () => {
+    program.start(machine, receiver, run, [:int(rounds), :int(first)])
+    while program.run(machine, slice) is not :returned(_) {}
+  })
 }
 
 fn time_new_programs() {
@@ -48,17 +49,16 @@ fn time_new_programs() {
   method = Method { selector: twin, code: [:new(cell), :return] }
   _ = machine.define_class("Cell", Class { field_count: 2, methods: [method] })
 
-  start = Clock.monotonic()
-  for _ in 0..rounds {
-    var program = Program.new()
-    receiver = program.new_object(machine, cell, [:nil, :nil])
-    _ = program.call(machine, receiver, twin)
-  }
-
-  report("a new program for one call", start)
+  report("a new program for one call", () => {
+    for _ in 0..rounds {
+      var program = Program.new()
+      receiver = program.new_object(machine, cell, [:nil, :nil])
+      _ = program.call(machine, receiver, twin)
+    }
+  })
 }
 
-fn report(name: Str, start: MonotonicTime) {
-  nanoseconds = (Clock.monotonic() - start).float_seconds() * 1e9 / F64(rounds)
-  Console.print("{name}: {nanoseconds.to_fixed(1)} ns")
+fn report<E>(name: Str, work: fn() fails E) fails E {
+  taken = time_each(rounds, work)
+  Console.print("{name}: {taken}")
 }

@@ -1,5 +1,6 @@
 // Checks the time that libraries take to define, and the size of their tables.
 import random
+import ../../bench/timing { time }
 import ./shapes { Draft, LibraryShape }
 
 const megabyte = 1_000_000
@@ -30,12 +31,6 @@ fn define(shape: LibraryShape) -> Measured {
   }
 
   panic("defining took too long")
-}
-
-fn time<E>(work: fn() fails E) -> Duration fails E {
-  start = Clock.monotonic()
-  work()
-  Clock.monotonic() - start
 }
 
 // Each class has all its names, and they fill every slot that's filled, so it has no others.
