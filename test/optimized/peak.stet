@@ -1,12 +1,24 @@
-// Fills the heap to its limit, and checks the process's peak memory against the documents' figure.
+// Fills the heap to its limit, and checks the process's peak memory against README.md's figures.
 // The peak never falls, so each heap needs a process of its own.
 import dispatch { Class, Limits, Machine, Method, Op, Program, TypeId }
 import random
 import ./resident { memory }
 
-// README.md gives these too.
-const allocator_bytes = 50_000_000
-const bytes_per_stack_value = 80
+const readme: [u8] = embed "../../README.md"
+
+// Returns the bytes in the last column of the row of README.md's table that starts like this.
+fn promised(row: Str) -> Int {
+  text = readme.utf8_lossy()
+  line = text.lines().first_where(line => line.starts_with("| {row} |"))
+    else panic("README.md has no row for {row}")
+  (number, unit) = line.trim_suffix(" |").cut_last('|').1?.trim().cut(' ') else panic("it's a row")
+  count = number.to_int() else panic("{number} isn't a number")
+  match unit {
+    some("bytes") => count
+    some("MB") => count * 1_000_000
+    else => panic("the figure for {row} isn't in bytes or MB")
+  }
+}
 
 // A heap is a chain of nodes. Each has the previous one in its last field, and these in its others.
 type Filling = nils | own_objects | shared_object
@@ -71,8 +83,8 @@ fn define_filler(edit machine: Machine, shape: HeapShape) -> TypeId {
 }
 
 fn main() -> u8 {
-  [some(bytes_per_value), some(number)] = Env.args().map(arg => arg.to_int()) else {
-    Log.line("usage: peak BYTES_PER_VALUE SHAPE_NUMBER")
+  [some(number)] = Env.args().map(arg => arg.to_int()) else {
+    Log.line("usage: peak SHAPE_NUMBER")
     return 2
   }
 
@@ -96,9 +108,9 @@ fn main() -> u8 {
 
   // The plain chain has to be within the figure even with what the allocator keeps.
   peak = memory("VmHWM") - before
-  allowed = bytes_per_value * shape.max_heap
-    + bytes_per_stack_value * max_stack
-    + if number == 0 { 0 } else { allocator_bytes }
+  allowed = promised("Each value of `max_heap`") * shape.max_heap
+    + promised("Each value of `max_stack`") * max_stack
+    + if number == 0 { 0 } else { promised("Freed blocks that the allocator keeps") }
   Console.print("{peak.with_commas()} of {allowed.with_commas()} bytes for {shape}")
   u8(peak > allowed)
 }
