@@ -56,6 +56,8 @@ None.
 - An argument of `call` is live until that call ends. One of `start` is then just a local, and an
   answer is just an operand.
 - A run that's out of steps has already dropped the operands that it can drop without a step.
+- A collection happens by itself once about as much has been created as was live or on the stack
+  after the last, or 4,096 values if that's more.
 - The report's `held` counts objects, however many holds each one has.
 - A table's reported bytes include the gaps that rows leave when they grow, until `compact()`. Its
   reported slots include the room that long rows are given to grow into.
