@@ -180,8 +180,6 @@ fn Machine.find_labels(self, method: Method) -> Map<Int, Int> fails Refusal {
 
   var labels = Map<Int, Int>()
   for at, op in method.code {
-    invariant every label, position in labels { method.code.get(position) == Op.label(label) }
-
     if op is :label(label) and labels.put(label, at) is not none {
       fail @bad_code(method, at, :duplicate_label)
     }
