@@ -98,14 +98,18 @@ spec fn Machine.is_sound(self, code: [Op], scope: Scope, verified: Verified) -> 
     and @are_safe(code, scope, verified.labels, verified.depths, [])
     and (every op, method in verified.callees { @is_callee(op, scope, method) })
     and every at, op in code {
-      if verified.depths[at] is not none and op.is_fixed_call() { verified.callees.has(op) }
+      if verified.depths[at] is not none and op is :call_super(_) | :call_default(_, _) {
+        verified.callees.has(op)
+      }
     }
 }
 
 // Whether each fixed call that has a depth is listed.
 spec fn Paths.lists_fixed_calls(self, code: [Op]) -> Bool {
   @depths.size == code.size and every at, op in code {
-    if @depths[at] is not none and op.is_fixed_call() { @fixed_calls.has(at) }
+    if @depths[at] is not none and op is :call_super(_) | :call_default(_, _) {
+      @fixed_calls.has(at)
+    }
   }
 }
 
@@ -221,7 +225,7 @@ fn Machine.follow_paths(
     (popped, pushed) = @stack_effect(op)
     if popped > depth { return (at, :stack_underflow) }
     if @scope_problem(op, scope) is some(problem) { return (at, problem) }
-    if op.is_fixed_call() { paths.fixed_calls.push(at) }
+    if op is :call_super(_) | :call_default(_, _) { paths.fixed_calls.push(at) }
 
     depth += pushed - popped
     if op is :jump(label) | :jump_if(label) | :jump_unless(label) {

@@ -6,8 +6,6 @@ part of dispatch
 // The address of the method that each fixed call runs.
 type Callees = Map<Op, u32>
 
-inline fn Op.is_fixed_call(self) -> Bool { self is :call_super(_) | :call_default(_, _) }
-
 // Whether that's the method which the superclass has, or the default that the plain search finds.
 spec fn Machine.is_callee(self, op: Op, scope: Scope, method: u32) -> Bool {
   match op {
